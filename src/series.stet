@@ -1,0 +1,86 @@
+// Readings of memory, and how they're divided into one series for each run of the service.
+
+pub type Kib = Int where 0 <= it <= 1 << 47  // Linux has at most 2^57 bytes of address space.
+pub type Millis = Int where 0 <= it <= 1 << 48
+
+pub data Reading {
+  process: Text,      // This differs for each run of a program, even if its pid is used again.
+  uptime_ms: Millis,  // The machine's uptime, which doesn't jump when someone sets the date.
+  resident_kib: Kib,
+  swapped_kib: Kib,
+  time: Moment,  // This is only shown, and never used to measure.
+}
+
+// All that the analysis sees of a reading. It can't tell swapped memory from resident memory.
+pub data Sample { at_ms: Millis, held_kib: Held }
+pub type Held = Int where 0 <= it <= 1 << 48
+
+pub fn Reading.sample(self) -> Sample {
+  Sample { at_ms: @uptime_ms, held_kib: @resident_kib + @swapped_kib }
+}
+
+pub proof fn swapping_changes_nothing(before: Reading, after: Reading, moved_kib: Int) {
+  require after.uptime_ms == before.uptime_ms
+  require after.resident_kib == before.resident_kib - moved_kib
+  require after.swapped_kib == before.swapped_kib + moved_kib
+
+  claim after.sample() == before.sample()
+}
+
+// The readings of one run of the service.
+pub type Series {
+  pub readonly first: Reading,
+  pub readonly last: Reading,
+  pub readonly samples: List<Sample>,
+}
+  claim @first.process == @last.process
+  claim @samples.size > 0 and @samples[@samples.size - 1] == @last.sample()
+
+pub fn Series.length(self) -> Duration { Duration.from_ms(@last.uptime_ms - @first.uptime_ms) }
+
+pub type History { pub readonly series: List<Series> }
+
+pub fn History.new() -> History { History { series: [] } }
+
+// Returns false, and adds nothing, if the reading isn't later than its process's last one.
+pub fn History.add(edit self, reading: Reading) -> Bool {
+  // A reading of another process begins a new series, and joins none of the earlier ones.
+  claim if not continues(old @series, reading) {
+    result
+      and @series.size == (old @series).size + 1
+      and @series[..@series.size - 1] == old @series
+      and @series[@series.size - 1].samples == [reading.sample()]
+      and @series[@series.size - 1].first == reading
+  }
+
+  // A reading of the same process goes at the end of its series, and nowhere else.
+  claim if continues(old @series, reading) {
+    latest = (old @series).size - 1
+    @series.size == latest + 1
+      and @series[..latest] == (old @series)[..latest]
+      and result == (reading.uptime_ms > (old @series)[latest].last.uptime_ms)
+      and @series[latest].first == (old @series)[latest].first
+      and @series[latest].samples
+        == (old @series)[latest].samples + if result { [reading.sample()] } else { [] }
+  }
+
+  if @series.is_empty() or @series[@series.size - 1].last.process != reading.process {
+    @series.push(Series { first: reading, last: reading, samples: [reading.sample()] })
+    return true
+  }
+
+  @series[@series.size - 1].add(reading)
+}
+
+spec fn continues(series: [Series], reading: Reading) -> Bool {
+  series.size > 0 and series[series.size - 1].first.process == reading.process
+}
+
+fn Series.add(edit self, reading: Reading) -> Bool {
+  require reading.process == @last.process
+
+  if reading.uptime_ms <= @last.uptime_ms { return false }
+  @samples.push(reading.sample())
+  @last = reading
+  true
+}
