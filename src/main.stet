@@ -22,7 +22,7 @@ fn print_report(recorded: Recording) -> u8 {
   }
 
   if recorded.history.series.is_empty() { fail NoReadings {} }
-  io.write_stdout(report.describe(recorded.history))
+  io.write_stdout(report.describe(recorded.history, 1024))
   0
 }
 

@@ -1,11 +1,15 @@
 // The report that's printed for a history.
 import time
+import ./cycles { Drop, find_cycles }
 import ./series { History, Series }
 import ./units { duration_text, size_text }
 
-pub fn describe(history: History) -> Text {
+pub fn describe(history: History, min_drop: Drop) -> Text {
   var text = ""
-  for index, series in history.series { text += heading(series, index + 1, history.series.size) }
+  for index, series in history.series {
+    text += heading(series, index + 1, history.series.size)
+    text += "Cycles:   {find_cycles(series.samples, min_drop).size} complete\n"
+  }
 
   text
 }

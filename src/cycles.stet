@@ -1,0 +1,99 @@
+// Finds the cleanup cycles in a series.
+import ./series { Sample }
+import ./stats
+
+// A pause in the readings is a gap if it's this many times as long as a pause next to it.
+const gap_factor = 10
+
+// With normal noise, this many times the lower quartile of the bends is about 8 standard
+// deviations.
+const noise_factor = 10.0
+
+pub type Drop = Int where it > 0  // in KiB
+
+// A complete cycle runs from the low of one cleanup, over a peak, to the low of the next. The
+// fields are positions in the samples.
+pub data Cycle { start: Size, peak: Size, end: Size }
+
+// Each cycle rises and then falls by at least `drop`, and no stretch of time is counted twice.
+pub spec fn are_complete(cycles: [Cycle], samples: [Sample], drop: Int) -> Bool {
+  (every cycle in cycles {
+    cycle.start < cycle.peak < cycle.end < samples.size - 1
+      and samples[cycle.peak].held_kib - samples[cycle.start].held_kib >= drop
+      and samples[cycle.peak].held_kib - samples[cycle.end].held_kib >= drop
+  }) and every i in 1..cycles.size { cycles[i - 1].end <= cycles[i].start }
+}
+
+pub fn find_cycles(samples: [Sample], min_drop: Drop) -> List<Cycle> {
+  claim are_complete(result, samples, min_drop)
+
+  follow_turns(samples, max(min_drop, noise_kib(samples)), at => follows_gap(samples, at))
+}
+
+// A fall counts once it's `drop` deep. Its low counts once memory has risen by `drop` again, since
+// until then the cleanup may still be under way.
+fn follow_turns(samples: [Sample], drop: Drop, is_after_gap: fn(Int) -> Bool) -> List<Cycle> {
+  claim are_complete(result, samples, drop)
+
+  var cycles = List<Cycle>()
+  var start: Size? = none, peak: Size = 0, low: Size? = none
+  for at in 1..samples.size {
+    invariant are_complete(cycles, samples, drop) and peak < at
+    invariant if cycles.last() is some(latest) { latest.end <= (start else peak) }
+    invariant if start is some(from) {
+      from < peak and samples[peak].held_kib - samples[from].held_kib >= drop
+    }
+
+    invariant if low is some(end) {
+      peak < end < at and samples[peak].held_kib - samples[end].held_kib >= drop
+    }
+
+    held = samples[at].held_kib
+    if is_after_gap(at) {
+      (start, peak, low) = (none, at, none)
+    } else if low is some(end) {
+      if held < samples[end].held_kib {
+        low = at
+      } else if held - samples[end].held_kib >= drop {
+        if start is some(from) { cycles.push(Cycle { start: from, peak, end }) }
+        (start, peak, low) = (end, at, none)
+      }
+    } else if held >= samples[peak].held_kib {
+      peak = at
+    } else if samples[peak].held_kib - held >= drop {
+      low = at
+    }
+  }
+
+  cycles
+}
+
+// Nobody saw what happened during a gap, so no cycle that has one in it is complete.
+fn follows_gap(samples: [Sample], at: Int) -> Bool {
+  pause = pause_before(samples, at)
+  (at > 1 and pause > gap_factor * pause_before(samples, at - 1))
+    or (at + 1 < samples.size and pause > gap_factor * pause_before(samples, at + 1))
+}
+
+fn pause_before(samples: [Sample], at: Int) -> Int { samples[at].at_ms - samples[at - 1].at_ms }
+
+// The largest fall that jitter alone could explain. It's judged by how much the graph bends from
+// one reading to the next, which a steep rise doesn't affect, and a cleanup affects only twice.
+fn noise_kib(samples: [Sample]) -> Int {
+  if samples.size < 3 { return 0 }
+  bends = List.filled_by(samples.size - 2, at => {
+    F64(samples[at].held_kib - 2 * samples[at + 1].held_kib + samples[at + 2].held_kib).abs()
+  })
+
+  (noise_factor * stats.quantile(bends, 0.25)).to_int() else panic("a bend is at most 2^49 KiB")
+}
+
+// How far memory typically rises between a low and the next reading. The true low fell between two
+// readings, so it may be up to this much below the one that was seen.
+pub fn blur_kib(samples: [Sample], cycles: [Cycle]) -> F64 {
+  require cycles.size > 0
+
+  stats.median(cycles.map(cycle => {
+    F64(samples[cycle.end + 1].held_kib - samples[cycle.end].held_kib)
+  }))
+}

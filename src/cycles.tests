@@ -1,0 +1,44 @@
+import ./graphs { Teeth, graph, sample, sawtooth }
+
+const one_mib = 1024
+
+test "a cycle runs from one low to the next" {
+  samples = graph([5, 7, 9, 1, 3, 5, 7, 9, 11, 6, 2, 4, 6, 8, 10, 12, 14, 3, 5, 7])
+  cycles = find_cycles(samples, one_mib)
+  expect cycles == [Cycle { start: 3, peak: 8, end: 10 }, Cycle { start: 10, peak: 16, end: 17 }]
+  expect blur_kib(samples, cycles) == 2048.0
+}
+
+test "a cleanup that may still be under way completes no cycle" {
+  expect find_cycles(graph([5, 7, 9, 1, 3, 5, 7, 9, 11, 6, 2]), one_mib) == []
+}
+
+test "a fall that's smaller than the least drop is no cleanup" {
+  samples = graph([5, 7, 9, 1, 3, 5, 7, 9, 1, 3, 5, 7, 9])
+  expect find_cycles(samples, 8 * one_mib).size == 1
+  expect find_cycles(samples, 8 * one_mib + 1) == []
+}
+
+test "jitter on a steep rise is no cleanup" {
+  teeth = Teeth { height_mib: 0.0, jitter_mib: 3.0, seed: each(0..10) }
+  expect find_cycles(sawtooth(teeth, hour => 100.0 + 200.0 * hour), one_mib) == []
+}
+
+test "every tooth is found, with or without jitter" {
+  teeth = Teeth { jitter_mib: each(0.0, 1.0), seed: each(0..5) }
+
+  // Six hours have 70 cleanups in them.
+  expect find_cycles(sawtooth(teeth, _ => 100.0), one_mib).size == 69
+}
+
+test "no cycle reaches across a gap in the readings" {
+  whole = sawtooth(Teeth {}, _ => 100.0)
+  samples = whole[..700] + whole[1400..]
+  cycles = find_cycles(samples, one_mib)
+  expect cycles.size == 21 + 24
+  expect cycles.all(cycle => cycle.end < 700 or cycle.start > 700)
+}
+
+test "too few readings have no cycles" {
+  expect find_cycles(List.filled_by(each(0..4), at => sample(at, 5.0)), one_mib) == []
+}

@@ -1,0 +1,39 @@
+// Made-up memory graphs for the tests.
+import random
+import ./series { Sample }
+
+pub fn sample(seconds: Int, mib: F64) -> Sample {
+  Sample { at_ms: seconds * 1000, held_kib: (mib * 1024.0).to_int() else panic("a huge size") }
+}
+
+// One reading every ten seconds, in MiB.
+pub fn graph(sizes: [Int]) -> List<Sample> {
+  List.filled_by(sizes.size, at => sample(at * 10, F64(sizes[at])))
+}
+
+pub data Teeth {
+  hours: F64 = 6.0,
+  period_seconds: F64 = 307.0,
+  height_mib: F64 = 40.0,
+  floor_noise_mib: F64 = 0.0,  // the standard deviation of what each cleanup leaves behind
+  jitter_mib: F64 = 0.0,       // the standard deviation of each reading
+  seed: Int = 0,
+}
+
+// A sawtooth that's read every ten seconds. `floor_mib` gives the floor at each hour.
+pub fn sawtooth(teeth: Teeth, floor_mib: fn(F64) -> F64) -> List<Sample> {
+  var rng = random.new(teeth.seed), samples = List<Sample>()
+  var tooth = -1.0, left_behind = 0.0, seconds = 0
+  while F64(seconds) <= teeth.hours * 3600.0 {
+    phase = F64(seconds) / teeth.period_seconds
+    if phase.floor() > tooth {
+      (tooth, left_behind) = (phase.floor(), rng.normal() * teeth.floor_noise_mib)
+    }
+
+    garbage = (phase - tooth) * teeth.height_mib + rng.normal() * teeth.jitter_mib
+    samples.push(sample(seconds, floor_mib(F64(seconds) / 3600.0) + left_behind + garbage))
+    seconds += 10
+  }
+
+  samples
+}
