@@ -15,3 +15,45 @@ pub fn median(values: [F64]) -> F64 {
 }
 
 expect median([9.0, 1.0, 2.0]) == 2.0
+
+pub fn mean(values: [F64]) -> F64 {
+  require values.size > 0
+
+  values.sum() / F64(values.size)
+}
+
+pub data Line { intercept: F64, slope: F64 }
+
+pub fn Line.at(self, x: F64) -> F64 { @intercept + @slope * x }
+
+// The sum of the squared distances from the mean.
+pub fn spread(values: [F64]) -> F64 {
+  center = mean(values)
+  values.sum(value => (value - center).powi(2))
+}
+
+// Least squares. If the xs are all the same, the line is level.
+pub fn fit_line(xs: [F64], ys: [F64]) -> Line {
+  require xs.size == ys.size and xs.size > 0
+
+  (mean_x, mean_y, spread_x) = (mean(xs), mean(ys), spread(xs))
+  var covariance = 0.0
+  for at, x in xs { covariance += (x - mean_x) * (ys[at] - mean_y) }
+  slope = if spread_x > 0.0 { covariance / spread_x } else { 0.0 }
+  Line { intercept: mean_y - slope * mean_x, slope }
+}
+
+expect fit_line([0.0, 1.0, 2.0], [5.0, 7.0, 9.0]) == Line { intercept: 5.0, slope: 2.0 }
+
+// Student's t for a two-sided 99% interval. This is at most 1% low, and at most 10% high.
+pub fn t_99(degrees_of_freedom: Int) -> F64 {
+  require degrees_of_freedom >= 2
+
+  degrees = F64(degrees_of_freedom)
+  2.576 + 5.0 / degrees + 19.0 / (degrees * degrees)
+}
+
+test "t_99 is near the printed tables" {
+  (degrees, printed) = each((2, 9.925), (3, 5.841), (4, 4.604), (8, 3.355), (14, 2.977))
+  expect 0.99 * printed <= t_99(degrees) <= 1.1 * printed
+}

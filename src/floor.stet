@@ -1,0 +1,34 @@
+// The floor under a sawtooth, which has a point for the low that ends each complete cycle.
+import ./cycles { Cycle }
+import ./series { Sample }
+import ./stats
+
+pub data Point { hour: F64, kib: F64 }
+
+pub fn extract_floor(samples: [Sample], cycles: [Cycle]) -> List<Point> {
+  cycles.map(cycle => Point {
+    hour: F64(samples[cycle.end].at_ms - samples[0].at_ms) / 3_600_000.0,
+    kib: F64(samples[cycle.end].held_kib),
+  })
+}
+
+pub fn span_hours(points: [Point]) -> F64 { points[points.size - 1].hour - points[0].hour }
+
+// Replaces each run of neighbors by its median, to leave at most `count` points. Neighboring lows
+// tend to err together, so a thousand of them aren't a thousand separate pieces of evidence.
+pub fn condense(points: [Point], count: Int) -> List<Point> {
+  size = min(count, points.size)
+  List.filled_by(size, index => {
+    run = points[index * points.size / size..(index + 1) * points.size / size]
+    Point {
+      hour: stats.median(run.map(point => point.hour)),
+      kib: stats.median(run.map(point => point.kib)),
+    }
+  })
+}
+
+test "condensing ignores a stray point" {
+  points = [1.0, 2.0, 90.0, 4.0, 5.0, 6.0].map(kib => Point { hour: kib, kib })
+  expect condense(points, 2).map(point => point.kib) == [2.0, 5.0]
+  expect condense(points, 9) == points
+}
