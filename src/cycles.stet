@@ -81,11 +81,12 @@ fn pause_before(samples: [Sample], at: Int) -> Int { samples[at].at_ms - samples
 // one reading to the next, which a steep rise doesn't affect, and a cleanup affects only twice.
 fn noise_kib(samples: [Sample]) -> Int {
   if samples.size < 3 { return 0 }
-  bends = List.filled_by(samples.size - 2, at => {
-    F64(samples[at].held_kib - 2 * samples[at + 1].held_kib + samples[at + 2].held_kib).abs()
-  })
-
+  bends = stats.bends(samples.map(sample => F64(sample.held_kib)))
   (noise_factor * stats.quantile(bends, 0.25)).to_int() else panic("a bend is at most 2^49 KiB")
+}
+
+pub fn Cycle.length(self, samples: [Sample]) -> Duration {
+  Duration.from_ms(samples[@end].at_ms - samples[@start].at_ms)
 }
 
 // How far memory typically rises between a low and the next reading. The true low fell between two

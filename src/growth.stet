@@ -20,15 +20,37 @@ pub fn measure_growth(floor: [Point], blur_kib: F64) -> Growth {
 
   points = condense(floor, max_points)
   hours = points.map(point => point.hour)
-  line = stats.fit_line(hours, points.map(point => point.kib))
-  misses = points.map(point => point.kib - line.at(point.hour))
-  degrees = points.size - 2
-  variance = stats.spread(misses) / F64(degrees) / stats.spread(hours) * drift_factor(misses)
+  (rate, scatter_margin) = slope_and_margin(hours, points.map(point => point.kib), points.size - 2)
 
   // If readings fall ever later after each cleanup, a flat floor seems to rise. Errors of between 0
   // and the blur tilt a line most when the first half are 0 and the rest are the blur.
   blur_margin = 1.5 * blur_kib / span_hours(floor)
-  Growth { rate: line.slope, scatter_margin: stats.t_99(degrees) * variance.sqrt(), blur_margin }
+  Growth { rate, scatter_margin, blur_margin }
+}
+
+// How much the rate has fallen from the first low to the last, at the least, in KiB an hour. This
+// fits a parabola, by first taking the best straight line out of both sides.
+pub fn least_slowdown(floor: [Point]) -> F64 {
+  require floor.size > min_points
+
+  points = condense(floor, max_points)
+  hours = points.map(point => point.hour - floor[0].hour)
+  squares = line_misses(hours, hours.map(hour => hour * hour))
+  sizes = line_misses(hours, points.map(point => point.kib))
+  (curvature, margin) = slope_and_margin(squares, sizes, points.size - 3)
+  -2.0 * (curvature + margin) * span_hours(floor)
+}
+
+fn slope_and_margin(xs: [F64], ys: [F64], degrees_of_freedom: Int) -> (F64, F64) {
+  misses = line_misses(xs, ys)
+  variance = stats.spread(misses) / F64(degrees_of_freedom) / stats.spread(xs)
+  margin = stats.t_99(degrees_of_freedom) * (variance * drift_factor(misses)).sqrt()
+  (stats.fit_line(xs, ys).slope, margin)
+}
+
+fn line_misses(xs: [F64], ys: [F64]) -> List<F64> {
+  line = stats.fit_line(xs, ys)
+  List.filled_by(xs.size, at => ys[at] - line.at(xs[at]))
 }
 
 // How many times less certain the slope is because each miss resembles the one before it.

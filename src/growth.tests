@@ -29,3 +29,8 @@ test "watching for as long as it says narrows the range about as much as it says
   later = growth_of(Teeth { ..teeth, hours: teeth.hours * stretch }, 0.0)
   expect 100.0 < later.high() - later.rate < 400.0
 }
+
+test "the slowdown of a parabola is how far its slope falls" {
+  floor = List.filled_by(9, at => Point { hour: F64(at + 50), kib: F64(100 * at - 3 * at * at) })
+  expect least_slowdown(floor).is_near(48.0, 0.001)
+}

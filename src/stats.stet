@@ -57,3 +57,12 @@ test "t_99 is near the printed tables" {
   (degrees, printed) = each((2, 9.925), (3, 5.841), (4, 4.604), (8, 3.355), (14, 2.977))
   expect 0.99 * printed <= t_99(degrees) <= 1.1 * printed
 }
+
+// How far each value is from the straight line through the two before it.
+pub fn bends(values: [F64]) -> List<F64> {
+  require values.size >= 2
+
+  List.filled_by(values.size - 2, at => (values[at] - 2.0 * values[at + 1] + values[at + 2]).abs())
+}
+
+expect bends([1.0, 2.0, 3.0, 0.0]) == [0.0, 4.0]

@@ -1,0 +1,222 @@
+// Weighs the cycles, the shapes and the growth of one series, and decides.
+import ./cycles { Cycle, Drop, are_complete, blur_kib, find_cycles }
+import ./floor { Point, extract_floor }
+import ./growth { Growth, least_slowdown, measure_growth }
+import ./series { Sample }
+import ./shapes { Contest, compare_shapes }
+import ./stats
+
+// Growth is steady if its later half is known to keep this share of its earlier half's rate. More
+// is asked once a warm-up has been left out, since the tail of any curve looks straighter.
+const kept_share = 0.6
+const kept_share_after_warm_up = 0.8
+
+// It isn't steady if it's known to have lost more than this share of its rate along the way.
+const lost_share = 0.1
+
+pub type RequiredCycles = Int where it >= shapes.min_points, "has to be at least 8"
+pub type Tolerance = Int where it > 0  // in KiB an hour
+pub type Wait = Duration where it >= 1s
+
+pub data Criteria {
+  required_cycles: RequiredCycles = 12,
+  tolerance: Tolerance = 1024,
+  min_drop: Drop = 1024,
+}
+
+pub table Doubt  | explanation: Str {
+  no_cycles      | "No complete cleanup cycle has been seen, so there's no floor to judge."
+  too_few_cycles | "There are too few complete cycles to judge, however the graph looks."
+  imprecise      | "The growth range is too wide to tell a leak from none."
+  unsteady       | "The floor is rising, but not clearly at a steady rate. It may yet level off."
+  stepping       | "The floor has risen in sudden steps, and more may come."
+  given_back     | "The floor was rising, but the latest cleanup gave much of that back."
+  climbing       | "The floor was level, but memory has now climbed far above its usual peaks."
+}
+
+pub type Verdict = leak | no_leak | unsure(doubt: Doubt, wait: Wait)
+
+// The growth over the last `cycle_count` cycles.
+pub data Trend { growth: Growth, cycle_count: Int }
+
+pub data Assessment {
+  verdict: Verdict,
+  cycles: List<Cycle>,
+  trend: Trend? = none,
+  contest: Contest? = none,
+}
+
+pub fn assess(samples: [Sample], criteria: Criteria) -> Assessment {
+  require samples.size > 0
+
+  claim are_complete(result.cycles, samples, criteria.min_drop)
+  claim if result.cycles.size < criteria.required_cycles { result.verdict is :unsure(_, _) }
+  claim if result.verdict is :leak {
+    result.trend is some(trend)
+      and trend.cycle_count >= criteria.required_cycles
+      and trend.growth.low() > F64(criteria.tolerance)
+  }
+
+  claim if result.verdict is :no_leak {
+    result.trend is some(trend) and trend.growth.high() <= F64(criteria.tolerance)
+  }
+
+  // However steeply memory rises, it isn't called a leak if no cleanup was ever seen.
+  claim if (every i in 0..samples.size {
+    every j in i..samples.size { samples[i].held_kib <= samples[j].held_kib }
+  }) {
+    result.verdict is not :leak
+  }
+
+  cycles = find_cycles(samples, criteria.min_drop)
+  if cycles.is_empty() {
+    return Assessment { verdict: :unsure(:no_cycles, as_wait(watched(samples))), cycles }
+  }
+
+  floor = extract_floor(samples, cycles)
+  evidence = Evidence { samples, cycles, floor, blur_kib: blur_kib(samples, cycles), criteria }
+  if cycles.size < criteria.required_cycles { return evidence.too_few_cycles() }
+
+  contest = compare_shapes(floor)
+  evidence.find_leak(contest) else evidence.rule_out_leak(contest)
+}
+
+type Evidence {
+  samples: [Sample],
+  cycles: [Cycle],
+  floor: [Point],
+  blur_kib: F64,
+  criteria: Criteria,
+}
+
+fn Evidence.tolerance(self) -> F64 { F64(@criteria.tolerance) }
+
+fn Evidence.trend(self, window: [Point]) -> Trend {
+  Trend { growth: measure_growth(window, @blur_kib), cycle_count: window.size }
+}
+
+fn later_half(window: [Point]) -> [Point] { window[window.size / 2..] }
+
+fn watched(samples: [Sample]) -> Duration {
+  Duration.from_ms(samples[samples.size - 1].at_ms - samples[0].at_ms)
+}
+
+fn as_wait(length: Duration) -> Wait { max(length, 1s) }
+
+fn Evidence.too_few_cycles(self) -> Assessment {
+  // The second estimate is the larger if cleanups have stopped, or the watch has gaps.
+  usual = Duration.from_ms(@cycles.sum(cycle => cycle.length(@samples).ms()) / @cycles.size)
+  period = max(usual, watched(@samples) / (@cycles.size + 2))
+  Assessment {
+    verdict: :unsure(:too_few_cycles, as_wait(period * (@criteria.required_cycles - @cycles.size))),
+    cycles: @cycles,
+    trend: if @floor.size >= growth.min_points { @trend(@floor) } else { none },
+  }
+}
+
+// A warm-up, or a quiet start, can hide a leak in the floor as a whole. So the later half is also
+// tried alone, if it has the required number of cycles by itself.
+fn Evidence.find_leak(self, contest: Contest) -> Assessment? {
+  if @judge_growth(@floor, contest, kept_share) is some(found) { return found }
+  later = later_half(@floor)
+  if later.size < @criteria.required_cycles { return none }
+  @judge_growth(later, compare_shapes(later), kept_share_after_warm_up)
+}
+
+fn Evidence.judge_growth(self, window: [Point], contest: Contest, share: F64) -> Assessment? {
+  trend = @trend(window)
+  is_growing = contest.winner == :growth and trend.growth.low() > @tolerance()
+  if not is_growing or not is_steady(window, share) { return none }
+
+  verdict: Verdict = if @was_given_back(window) { @unsure(:given_back, 1.5) } else { :leak }
+  Assessment { verdict, cycles: @cycles, trend, contest }
+}
+
+// Blur is left out here. It's already been shown not to explain the rise, and so little of the
+// floor goes into each part that it would hide any slowing.
+fn is_steady(window: [Point], share: F64) -> Bool {
+  early = measure_growth(window[..window.size / 2], 0.0)
+  late = measure_growth(later_half(window), 0.0)
+  late.low() > max(share * early.rate, 0.0)
+    and least_slowdown(window) <= lost_share * early.rate
+    and not has_stalled(window, early.low())
+}
+
+// A cache that has only just reached its limit shows in the last lows alone.
+fn has_stalled(window: [Point], earlier_rate: F64) -> Bool {
+  [4, 8, 16].any(parts => {
+    tail = window.last_items(max(window.size / parts, growth.min_points))
+    measure_growth(tail, 0.0).high() < earlier_rate / 2.0
+  })
+}
+
+// Whether memory has fallen, since the last peak, clearly below the middle of the window's rise.
+fn Evidence.was_given_back(self, window: [Point]) -> Bool {
+  since = @samples[@cycles[@cycles.size - 1].end..]
+  lowest = since.map(sample => sample.held_kib).min() else panic("a cycle ends at a sample")
+  lows = window.map(point => point.kib)
+  F64(lowest) < stats.median(lows) - 2.0 * stats.median(stats.bends(lows))
+}
+
+// What counts is whether the floor is rising now. So this goes by its later half, unless the whole
+// floor is flat, which gives a narrower range.
+fn Evidence.rule_out_leak(self, contest: Contest) -> Assessment {
+  recent = @trend(later_half(@floor))
+  is_flat = contest.winner == :flat and recent.growth.rate <= @tolerance()
+  trend = if is_flat { @trend(@floor) } else { recent }
+  verdict: Verdict = if trend.growth.high() <= @tolerance() {
+    @pending_steps(contest) else @late_climb() else :no_leak
+  } else {
+    @explain_doubt(contest, trend.growth)
+  }
+
+  Assessment { verdict, cycles: @cycles, trend, contest }
+}
+
+// A floor that keeps stepping up is a leak between two steps. So after several, it has to hold for
+// twice as long as it ever did between them.
+fn Evidence.pending_steps(self, contest: Contest) -> Verdict? {
+  rises = contest.rise_hours
+  if contest.winner != :steps or rises.size < 2 { return none }
+  if @trend(@floor).growth.high() <= @tolerance() { return none }
+
+  var longest = 0.0
+  for at in 1..rises.size { longest = max(longest, rises[at] - rises[at - 1]) }
+  stretch = (rises[rises.size - 1] + 2.0 * longest) / @floor[@floor.size - 1].hour
+  if stretch > 1.0 { @unsure(:stepping, stretch) } else { none }
+}
+
+// The floor says nothing about the time since the last cleanup, and little about the last few. So
+// the latest reading mustn't be more than a whole tooth above the peaks that came before those.
+fn Evidence.late_climb(self) -> Verdict? {
+  usual = @cycles[@cycles.size / 2..@cycles.size * 9 / 10]
+  tallest = usual.max_by(cycle => @samples[cycle.peak].held_kib) else panic("there are 8 cycles")
+  (peak, latest) = (@samples[tallest.peak], @samples[@samples.size - 1])
+  tooth = peak.held_kib - @samples[tallest.end].held_kib
+  tolerated = @tolerance() * F64(latest.at_ms - peak.at_ms) / 3_600_000.0
+  is_far_above = F64(latest.held_kib - peak.held_kib - tooth) > tolerated
+  if is_far_above { @unsure(:climbing, 1.5) } else { none }
+}
+
+fn Evidence.explain_doubt(self, contest: Contest, growth: Growth) -> Verdict {
+  if contest.winner == :steps and contest.rise_hours.last() is some(last_rise) {
+    // At this stretch, the last step has passed into the earlier half.
+    stretch = 2.0 * last_rise / @floor[@floor.size - 1].hour
+    if stretch > 1.0 { return @unsure(:stepping, stretch) }
+  }
+
+  has_risen = @trend(@floor).growth.low() > @tolerance()
+  is_still_warming = contest.winner == :leveling and has_risen and growth.rate > @tolerance()
+  if is_still_warming or growth.low() > @tolerance() { return @unsure(:unsteady, 2.0) }
+
+  // The range has to clear the tolerance. A rate that's very near it might never do so.
+  room = max((growth.rate - @tolerance()).abs(), @tolerance() / 2.0)
+  @unsure(:imprecise, growth.stretch_for(room))
+}
+
+// Asks for the watch to be `stretch` times as long as it is, and at least a quarter longer, since
+// less would hardly change the evidence.
+fn Evidence.unsure(self, doubt: Doubt, stretch: F64) -> Verdict {
+  more_ms = F64(watched(@samples).ms()) * max(stretch - 1.0, 0.25)
+  :unsure(doubt, as_wait(Duration.from_ms(more_ms.to_int_clamped())))
+}

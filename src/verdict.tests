@@ -1,0 +1,131 @@
+import ./graphs { Teeth, graph, sample, sawtooth }
+
+// A day of noisy teeth. A test that calls this runs once for each seed.
+fn day() -> Teeth {
+  Teeth { hours: 24.0, floor_noise_mib: 1.5, jitter_mib: 0.2, seed: each(0..4) }
+}
+
+fn verdict_on(teeth: Teeth, floor_mib: fn(F64) -> F64) -> Verdict {
+  assess(sawtooth(teeth, floor_mib), Criteria {}).verdict
+}
+
+fn warming(hour: F64, time_constant: F64) -> F64 { 400.0 - 200.0 * (-hour / time_constant).exp() }
+
+fn steps(hour: F64, step_hours: [F64]) -> F64 {
+  200.0 + 50.0 * F64(step_hours.count(step_hour => step_hour <= hour))
+}
+
+test "a flat or falling floor is no leak" {
+  rate = each(0.0, -3.0)
+  expect verdict_on(day(), hour => 200.0 + rate * hour) == :no_leak
+}
+
+test "a steady rise is a leak, and its range holds the true rate" {
+  rate = each(2.0, 100.0)
+  assessment = assess(sawtooth(day(), hour => 200.0 + rate * hour), Criteria {})
+  expect assessment.verdict == :leak
+  expect assessment.trend is some(trend)
+    and trend.growth.low() < rate * 1024.0 < trend.growth.high()
+}
+
+test "a rise within the tolerance is no leak" {
+  samples = sawtooth(day(), hour => 200.0 + 2.0 * hour)
+  expect assess(samples, Criteria { tolerance: 4096 }).verdict == :no_leak
+}
+
+test "a cache that has warmed up is no leak" {
+  expect verdict_on(day(), hour => warming(hour, 2.0)) == :no_leak
+  expect verdict_on(day(), hour => 200.0 + 20.0 * min(hour, 9.0)) == :no_leak
+}
+
+test "a cache that's still warming isn't called a leak" {
+  time_constant = each(8.0, 24.0)
+  expect verdict_on(day(), hour => warming(hour, time_constant)) is :unsure(:unsteady, _)
+}
+
+test "a cache that has only just filled isn't called a leak" {
+  expect verdict_on(day(), hour => 200.0 + 20.0 * min(hour, 21.5)) is :unsure(_, _)
+}
+
+test "a leak is found behind a warm-up" {
+  expect verdict_on(day(), hour => warming(hour, 1.5) + 10.0 * hour) == :leak
+}
+
+test "a leak that has only just begun isn't cleared" {
+  began = each(18.0, 23.5)
+  expect verdict_on(day(), hour => 200.0 + 200.0 * max(hour - began, 0.0)) is :unsure(_, _)
+}
+
+test "one step is no leak, once the floor has held since" {
+  expect verdict_on(day(), hour => steps(hour, [5.0])) == :no_leak
+  expect verdict_on(day(), hour => steps(hour, [18.0])) is :unsure(:stepping, wait)
+    and 11h < wait < 13h
+}
+
+test "steps that may come again aren't cleared in the lull between them" {
+  expect verdict_on(day(), hour => steps(hour, [2.0, 11.0])) is :unsure(:stepping, _)
+}
+
+test "a staircase that goes on and on is a leak" {
+  expect verdict_on(day(), hour => 200.0 + 10.0 * hour.floor()) == :leak
+}
+
+test "the steepest leak is declared at exactly the required number of cycles" {
+  required = each(8, 12, 30)
+  whole = sawtooth(Teeth { height_mib: 400.0 }, hour => 200.0 + 2000.0 * hour)
+  for size in 1..1200 by 7 {
+    assessment = assess(whole[..size], Criteria { required_cycles: required })
+
+    // A cleanup comes every 30.7 readings, and takes one more reading to confirm.
+    complete = max((size - 2) * 10 / 307 - 1, 0)
+    expect assessment.cycles.size == complete
+    expect (assessment.verdict == :leak) == (complete >= required)
+  }
+}
+
+test "with too few cycles, it asks for the time that the rest will take" {
+  // Six cycles are complete, and six more take about 31 minutes.
+  expect verdict_on(Teeth { hours: 0.62 }, _ => 200.0) is :unsure(:too_few_cycles, wait)
+    and 30m < wait < 32m
+}
+
+test "memory that only ever rises has no cycles to judge" {
+  expect verdict_on(Teeth { height_mib: 0.0 }, hour => 5000.0 * hour) == :unsure(:no_cycles, 6h)
+}
+
+test "a flat floor isn't cleared if cleanups have stopped and memory is climbing" {
+  climb = List.filled_by(60, at => sample(86_410 + at * 10, 240.0 + 5.0 * F64(at)))
+  samples = sawtooth(day(), _ => 200.0) + climb
+  expect assess(samples, Criteria {}).verdict is :unsure(:climbing, _)
+}
+
+test "a rise that the last cleanup gave back isn't called a leak" {
+  samples = sawtooth(day(), hour => 200.0 + 10.0 * hour) + [sample(86_410, 200.0)]
+  expect assess(samples, Criteria {}).verdict is :unsure(:given_back, _)
+}
+
+test "following its advice settles a doubt within a few rounds" {
+  rate = each(0.0, 3.0)
+  var teeth = Teeth { hours: 0.5, floor_noise_mib: 2.0, seed: each(0..5) }
+  for _ in 0..5 {
+    :unsure(_, wait) = verdict_on(teeth, hour => 200.0 + rate * hour) else break
+    teeth.hours += wait.float_seconds() / 3600.0
+  }
+
+  expect teeth.hours < 48.0
+  expect verdict_on(teeth, hour => 200.0 + rate * hour) == if rate > 0.0 { :leak } else { :no_leak }
+}
+
+test "any lows at all get a verdict" (lows: List<u32>, pause_ms: u32) {
+  var samples = graph([0])
+  for low in lows + lows + lows {
+    for rise in 0..6 {
+      at_ms = samples.size * (Int(pause_ms) + 1)
+      samples.push(Sample { at_ms, held_kib: Int(low) + rise * (1 << 32) })
+    }
+  }
+
+  assessment = assess(samples, Criteria { required_cycles: 8 })
+  expect assessment.cycles.size == max(3 * lows.size - 2, 0)
+  if assessment.trend is some(trend) { expect trend.growth.low() <= trend.growth.high() }
+}
