@@ -1,26 +1,106 @@
 // The report that's printed for a history.
 import time
-import ./cycles { Drop, find_cycles }
 import ./series { History, Series }
+import ./shapes { Contest }
 import ./units { duration_text, size_text }
+import ./verdict { Assessment, Criteria, Trend, Verdict, assess }
 
-pub fn describe(history: History, min_drop: Drop) -> Text {
+pub data Report { text: Text, latest_verdict: Verdict }
+
+// Each series is judged alone. The latest one has the last word, since a restart may have been a
+// fix, and only that one can be watched any longer.
+pub fn build(history: History, criteria: Criteria) -> Report {
+  require history.series.size > 0
+
+  count = history.series.size
   var text = ""
-  for index, series in history.series {
-    text += heading(series, index + 1, history.series.size)
-    text += "Cycles:   {find_cycles(series.samples, min_drop).size} complete\n"
+  for index, series in history.series[..count - 1] {
+    text += heading(series, index + 1, count)
+    text += summary(assess(series.samples, criteria), criteria)
+    text += "\n"
+  }
+
+  latest = history.series[count - 1]
+  assessment = assess(latest.samples, criteria)
+  text += heading(latest, count, count)
+  text += details(latest, assessment, criteria)
+  Report { text, latest_verdict: assessment.verdict }
+}
+
+fn row(label: Str, value: Str) -> Text { "{label.pad_end(10)}{value}\n" }
+
+fn heading(series: Series, number: Int, count: Int) -> Text {
+  (pid, _) = series.first.process.cut(':')
+  began = series.first.time
+  clock = time.time_of_day(began)
+  start = "{time.date(began)} {clock.hour.zero_pad(2)}:{clock.minute.zero_pad(2)} UTC"
+  readings = series.samples.size.with_noun("reading", "readings")
+  "Series {number} of {count}: process {pid}, from {start}\n"
+    + row("Watched:", "{duration_text(series.length())}, {readings}")
+}
+
+fn summary(assessment: Assessment, criteria: Criteria) -> Text {
+  cycles_row(assessment, criteria)
+    + growth_row(assessment.trend, criteria)
+    + row("Verdict:", headline(assessment.verdict))
+}
+
+fn details(series: Series, assessment: Assessment, criteria: Criteria) -> Text {
+  held = size_text(F64(series.last.sample().held_kib))
+  swapped = size_text(F64(series.last.swapped_kib))
+  var text = row("Held:", "{held} at the last reading, with {swapped} of it in swap")
+  text += cycles_row(assessment, criteria)
+  if assessment.contest is some(contest) { text += shape_rows(contest) }
+  text += growth_row(assessment.trend, criteria)
+  text += row("Verdict:", "{headline(assessment.verdict)}. {explanation(assessment)}")
+  if assessment.verdict is :unsure(_, wait) {
+    text += row("Next:", "Watch for about {duration_text(wait)} more.")
   }
 
   text
 }
 
-fn heading(series: Series, number: Int, count: Int) -> Text {
-  (pid, _) = series.first.process.cut(':')
-  readings = series.samples.size.with_noun("reading", "readings")
-  began = time.format(Moment.from_seconds(series.first.time.seconds()))
-  held = size_text(F64(series.last.sample().held_kib))
-  swapped = size_text(F64(series.last.swapped_kib))
-  "Series {number} of {count}: process {pid}, from {began}\n"
-    + "Watched:  {duration_text(series.length())}, {readings}\n"
-    + "Held:     {held} at the last reading, with {swapped} of it in swap\n"
+fn cycles_row(assessment: Assessment, criteria: Criteria) -> Text {
+  row("Cycles:", "{assessment.cycles.size} complete ({criteria.required_cycles} required)")
+}
+
+fn shape_rows(contest: Contest) -> Text {
+  var text = row("Shapes:", "how far each typically missed the lows that came later")
+  for score in contest.scores {
+    mark = if score.shape == contest.winner { "  <- chosen" } else { "" }
+    text += row(
+      "",
+      "{score.shape.title.pad_end(15)}{size_text(score.miss_kib).pad_start(11)}{mark}",
+    )
+  }
+
+  text
+}
+
+fn growth_row(trend: Trend?, criteria: Criteria) -> Text {
+  Trend { growth, cycle_count } = trend else return row("Growth:", "not known yet")
+  range = "{size_text(growth.low())} to {size_text(growth.high())} an hour"
+  tolerance = size_text(F64(criteria.tolerance))
+  row("Growth:", "{range} over the last {cycle_count} cycles ({tolerance} tolerated)")
+}
+
+table headline(verdict: Verdict) -> Str {
+  :leak         => "LEAK"
+  :no_leak      => "NO LEAK"
+  :unsure(_, _) => "UNSURE"
+}
+
+fn explanation(assessment: Assessment) -> Str {
+  match assessment.verdict {
+    :leak => "The floor is rising steadily, and shows no sign of leveling off."
+    :unsure(doubt, _) => doubt.explanation
+    :no_leak if assessment.trend is some(trend) and trend.growth.high() < 0.0 =>
+      "The floor is falling."
+    :no_leak => match assessment.contest?.winner else panic("a floor is cleared after a contest") {
+      :flat => "The floor is flat."
+      :leveling => "The floor rose and then leveled off, as a warming cache does."
+      :steps => "The floor moved in sudden steps, and has held since."
+      :growth => "The floor is creeping up, but within the tolerance."
+    }
+  }
 }

@@ -1,4 +1,23 @@
 // Sizes and lengths of time, as a person would write them.
+import settings
+
+// A size on the command line, such as 512K or 2M.
+pub type SizeOption { pub readonly kib: Int } where kib > 0
+
+pub const one_mib = SizeOption { kib: 1024 }
+
+pub SizeOption is Shown, FromText {
+  misfit = "must be a size of 1K or more, such as 512K or 2M"
+
+  fn text(self) -> Text {
+    if @kib % 1024 == 0 { "{@kib / 1024}M" } else { "{@kib}K" }
+  }
+
+  fn read(text: Str) -> SizeOption? {
+    kib = (try settings.SizeBase.binary.parse_size(text)) / 1024
+    if kib > 0 { SizeOption { kib } } else { none }
+  }
+}
 
 pub fn size_text(kib: F64) -> Text {
   if kib.abs() >= 1024.0 * 1024.0 { return "{(kib / 1024.0 / 1024.0).to_fixed(2)} GiB" }
