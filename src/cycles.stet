@@ -21,13 +21,48 @@ pub spec fn are_complete(cycles: [Cycle], samples: [Sample], drop: Int) -> Bool 
     cycle.start < cycle.peak < cycle.end < samples.size - 1
       and samples[cycle.peak].held_kib - samples[cycle.start].held_kib >= drop
       and samples[cycle.peak].held_kib - samples[cycle.end].held_kib >= drop
-  }) and every i in 1..cycles.size { cycles[i - 1].end <= cycles[i].start }
+  })
+    and every later in 0..cycles.size {
+      every earlier in 0..later { cycles[earlier].end <= cycles[later].start }
+    }
 }
 
 pub fn find_cycles(samples: [Sample], min_drop: Drop) -> List<Cycle> {
   claim are_complete(result, samples, min_drop)
 
-  follow_turns(samples, max(min_drop, noise_kib(samples)), at => follows_gap(samples, at))
+  cycles = follow_turns(samples, max(min_drop, noise_kib(samples)), at => follows_gap(samples, at))
+  find_major_cycles(samples, cycles, min_drop) else cycles
+}
+
+// Under a generational collector, the lows of minor cleanups form a slower sawtooth of their own,
+// and each of its teeth looks like a leak. The true floor is then under the major cleanups. Returns
+// none unless such teeth make up a third of the lows, as even a single complete one does.
+fn find_major_cycles(samples: [Sample], minor: [Cycle], min_drop: Drop) -> List<Cycle>? {
+  proved require are_complete(minor, samples, min_drop)
+
+  claim if result is some(major) { are_complete(major, samples, min_drop) }
+
+  if minor.is_empty() { return none }
+  lows = minor.map(cycle => samples[cycle.end])
+  blur = (2.0 * blur_kib(samples, minor)).to_int() else panic("a rise is at most 2^48 KiB")
+  drop = max(min_drop, max(noise_kib(lows), blur))
+  major = follow_turns(lows, drop, at => minor[at].start != minor[at - 1].end)
+  covered = major.filter(cycle => is_tooth(lows, cycle)).sum(cycle => cycle.end - cycle.start)
+  if 3 * covered < lows.size { return none }
+
+  major.map(cycle => {
+    Cycle { start: minor[cycle.start].end, peak: minor[cycle.peak].end, end: minor[cycle.end].end }
+  })
+}
+
+// A tooth builds up over several lows, unlike a burst of work, and then gives most of its rise
+// back.
+fn is_tooth(lows: [Sample], cycle: Cycle) -> Bool {
+  sizes = lows[cycle.start..=cycle.end].map(low => F64(low.held_kib))
+  (start, peak, end) = (sizes[0], sizes[cycle.peak - cycle.start], sizes[sizes.size - 1])
+  sizes.size > 4
+    and stats.median(sizes) - start >= (peak - start) / 4.0
+    and peak - end >= (peak - start) / 2.0
 }
 
 // A fall counts once it's `drop` deep. Its low counts once memory has risen by `drop` again, since
@@ -39,7 +74,7 @@ fn follow_turns(samples: [Sample], drop: Drop, is_after_gap: fn(Int) -> Bool) ->
   var start: Size? = none, peak: Size = 0, low: Size? = none
   for at in 1..samples.size {
     invariant are_complete(cycles, samples, drop) and peak < at
-    invariant if cycles.last() is some(latest) { latest.end <= (start else peak) }
+    invariant every cycle in cycles { cycle.end <= (start else peak) }
     invariant if start is some(from) {
       from < peak and samples[peak].held_kib - samples[from].held_kib >= drop
     }

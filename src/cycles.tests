@@ -42,3 +42,20 @@ test "no cycle reaches across a gap in the readings" {
 test "too few readings have no cycles" {
   expect find_cycles(List.filled_by(each(0..4), at => sample(at, 5.0)), one_mib) == []
 }
+
+test "major cleanups are followed where the lows of minor ones form a sawtooth" {
+  teeth = Teeth { hours: 12.5, period_seconds: 61.0, floor_noise_mib: 0.3, seed: each(0..3) }
+  samples = sawtooth(teeth, hour => 100.0 + 200.0 * hour.floor_mod(1.0))
+  cycles = find_cycles(samples, one_mib)
+  expect cycles.size == 11
+  expect cycles.all(cycle => samples[cycle.end].held_kib < 115 * one_mib)
+}
+
+test "a few bursts of work aren't major cycles" {
+  rate = each(0.0, 5.0, 50.0)
+  samples = sawtooth(Teeth { hours: 24.0, floor_noise_mib: 0.5 }, hour => {
+    100.0 + rate * hour + if 7.0 < hour.floor_mod(9.0) < 7.5 { 200.0 } else { 0.0 }
+  })
+
+  expect find_cycles(samples, one_mib).size > 270
+}

@@ -1,6 +1,6 @@
 // Weighs the cycles, the shapes and the growth of one series, and decides.
 import ./cycles { Cycle, Drop, are_complete, blur_kib, find_cycles }
-import ./floor { Point, extract_floor }
+import ./floor { Point, condense, extract_floor }
 import ./growth { Growth, least_slowdown, measure_growth }
 import ./series { Sample }
 import ./shapes { Contest, compare_shapes }
@@ -119,8 +119,14 @@ fn Evidence.too_few_cycles(self) -> Assessment {
 fn Evidence.find_leak(self, contest: Contest) -> Assessment? {
   if @judge_growth(@floor, contest, kept_share) is some(found) { return found }
   later = later_half(@floor)
-  if later.size < @criteria.required_cycles { return none }
+  if later.size < @criteria.required_cycles or not reaches_new_heights(@floor) { return none }
   @judge_growth(later, compare_shapes(later), kept_share_after_warm_up)
+}
+
+// A rise that only regains what an earlier cleanup gave back may be the next tooth of a slow cycle.
+fn reaches_new_heights(floor: [Point]) -> Bool {
+  later = stats.median(later_half(floor).map(point => point.kib))
+  condense(floor[..floor.size / 2], 8).all(point => point.kib < later)
 }
 
 fn Evidence.judge_growth(self, window: [Point], contest: Contest, share: F64) -> Assessment? {

@@ -129,3 +129,16 @@ test "any lows at all get a verdict" (lows: List<u32>, pause_ms: u32) {
   expect assessment.cycles.size == max(3 * lows.size - 2, 0)
   if assessment.trend is some(trend) { expect trend.growth.low() <= trend.growth.high() }
 }
+
+test "what minor cleanups leave for a major one isn't a leak, but what that leaves is" {
+  teeth = Teeth { hours: 30.9, period_seconds: 61.0, floor_noise_mib: 0.3 }
+  expect verdict_on(teeth, hour => 200.0 + 100.0 * hour.floor_mod(1.0)) == :no_leak
+  expect verdict_on(teeth, hour => 200.0 + 100.0 * hour.floor_mod(1.0) + 5.0 * hour) == :leak
+}
+
+test "the rise after the only major cleanup so far isn't called a leak" {
+  began = each(0.1, 0.5, 0.9)
+  teeth = Teeth { hours: 2.0 - began - 0.05, period_seconds: 61.0, floor_noise_mib: 0.3 }
+  verdict = verdict_on(teeth, hour => 200.0 + 300.0 * (hour + began).floor_mod(1.0))
+  expect verdict is :unsure(_, _)
+}
