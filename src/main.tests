@@ -1,6 +1,6 @@
 // These tests run the real main on a simulated machine.
 import server/scenarios { CommandResult, run_command }
-import ./graphs { Teeth, sawtooth }
+import ./graphs { Teeth, sample, sawtooth }
 import ./series { Sample }
 
 fn report_on(lines: Str, options: Str = "") -> CommandResult {
@@ -104,5 +104,14 @@ test "an earlier series keeps its own verdict, and lends the next no cycles" wit
     expect result.exit_code == 3
     expect result.stdout.contains("Verdict:  LEAK\n\nSeries 2 of 2")
     expect result.stdout.contains("Cycles:   6 complete")
+  })
+}
+
+test "memory that's freed on the way to a restart isn't taken for a cleanup" with scenarios {
+  scenarios.run(main, autostart: false, () => {
+    shutdown = [sample(10_810, 20.0), sample(10_820, 20.0)]
+    leaking = sawtooth(Teeth { hours: 3.0 }, hour => 100.0 + 20.0 * hour) + shutdown
+    result = report_on(lines_for("7", leaking, _ => 0) + run_of("8", 0.1, _ => 100.0))
+    expect result.stdout.contains("Verdict:  LEAK\n\nSeries 2 of 2")
   })
 }

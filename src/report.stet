@@ -3,7 +3,7 @@ import time
 import ./series { History, Series }
 import ./shapes { Contest }
 import ./units { duration_text, size_text }
-import ./verdict { Assessment, Criteria, Trend, Verdict, assess }
+import ./verdict { Assessment, Criteria, Trend, Verdict, assess, without_shutdown }
 
 pub data Report { text: Text, latest_verdict: Verdict }
 
@@ -16,7 +16,7 @@ pub fn build(history: History, criteria: Criteria) -> Report {
   var text = ""
   for index, series in history.series[..count - 1] {
     text += heading(series, index + 1, count)
-    text += summary(assess(series.samples, criteria), criteria)
+    text += summary(assess(without_shutdown(series.samples, criteria), criteria), criteria)
     text += "\n"
   }
 

@@ -30,7 +30,7 @@ pub table Doubt  | explanation: Str {
   imprecise      | "The growth range is too wide to tell a leak from none."
   unsteady       | "The floor is rising, but not clearly at a steady rate. It may yet level off."
   stepping       | "The floor has risen in sudden steps, and more may come."
-  given_back     | "The floor was rising, but the latest cleanup gave much of that back."
+  given_back     | "The floor was rising, but memory has just fallen far below it."
   climbing       | "The floor was level, but memory has now climbed far above its usual peaks."
 }
 
@@ -79,6 +79,16 @@ pub fn assess(samples: [Sample], criteria: Criteria) -> Assessment {
 
   contest = compare_shapes(floor)
   evidence.find_leak(contest) else evidence.rule_out_leak(contest)
+}
+
+// Leaves out the last fall of a series that has ended. A service may free its memory as it shuts
+// down, and that's part of the restart.
+pub fn without_shutdown(samples: [Sample], criteria: Criteria) -> [Sample] {
+  require samples.size > 0
+
+  from = find_cycles(samples, criteria.min_drop).last()?.end else 0
+  top = samples[from..].find_max_by(sample => sample.held_kib) else panic("there are samples")
+  samples[..=from + top]
 }
 
 type Evidence {
