@@ -30,11 +30,12 @@ pub fn FakeProcess.rollup(self) -> Text {
 // Starts the process, or changes it.
 pub fn FakeProcess.show(self) {
   write_file("/proc/sys/kernel/random/boot_id", "42962227-90dd-4665-8b26-9d9e3006f602\n")
+  write_file("/proc/{@pid}/comm", "{@name}\n")
   write_file("/proc/{@pid}/stat", @stat())
   write_file("/proc/{@pid}/status", @status())
   write_file("/proc/{@pid}/smaps_rollup", @rollup())
 }
 
 pub fn FakeProcess.exit(self) {
-  for name in ["stat", "status", "smaps_rollup"] { remove_file("/proc/{@pid}/{name}") }
+  for name in ["comm", "stat", "status", "smaps_rollup"] { remove_file("/proc/{@pid}/{name}") }
 }

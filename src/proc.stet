@@ -53,6 +53,11 @@ pub fn identify(pid: Pid) -> Instance? {
   if stat.is_alive { Instance { pid, started: stat.started, stack: stat.stack } } else { none }
 }
 
+pub fn name_of(pid: Pid) -> List<u8>? {
+  line = try read_process_file(pid, "comm")
+  copy (line.strip_suffix("\n") else fail Unexpected { file: "{pid}/comm" })
+}
+
 data Memory { resident_kib: Kib, swapped_kib: Kib }
 
 // Private memory here is anonymous memory. The kernel's own Private_Clean and Private_Dirty fall
