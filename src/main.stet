@@ -2,10 +2,14 @@
 import cli
 import io
 import system
+import ./proc { Pid, Unexpected }
 import ./recording { NotARecording, Recording }
 import ./report
+import ./series { History }
+import ./target { Target }
 import ./units { SizeOption }
 import ./verdict { Criteria, RequiredCycles, Verdict }
+import ./watch { NoTarget, Schedule }
 
 // Tells a memory leak from garbage collection and warming caches. Exits with 0 for no leak, 1 for a
 // leak, 2 for an error and 3 if it's unsure.
@@ -17,7 +21,23 @@ data Options {
 }
 
 type Command =
+  | watch(Watch)                  // take readings of a running service, and then judge them
   | report(file: cli.FileOrDash)  // judge a recording
+
+data Watch {
+  pid: Pid?,             // watch this process until it ends
+  pid_file: cli.File?,   // or the one that this file names, through restarts
+  name: Text?,           // or the one with this name, through restarts
+  every: Interval = 5s,  // the time between readings
+  length: Length?,       // stop after this long, and not only at Ctrl-C
+}
+  where [pid is not none, pid_file is not none, name is not none].count(is_given => is_given) == 1,
+    "give just one of --pid, --pid-file and --name"
+
+type Interval = Duration where it >= 1ms, "has to be at least 1ms"
+type Length = Duration where it > 0s, "has to be more than 0s"
+
+Watch is cli.Cli { name as "--name NAME", length as "--for TIME" }
 
 Options is cli.Cli {
   tolerance as "--tolerance SIZE"
@@ -47,6 +67,26 @@ fn print_report(recorded: Recording, criteria: Criteria) -> u8 {
   exit_code(built.latest_verdict)
 }
 
+fn Watch.target(self) -> Target {
+  if @pid is some(pid) { return :pid(pid) }
+  if @pid_file is some(file) { return :pid_file(file.path()) }
+  :name(@name else panic("one of the three is given"))
+}
+
+fn run_watch(options: Watch, criteria: Criteria) -> u8 {
+  target = options.target()
+  first = watch.find_first(target)
+  schedule = Schedule { every: options.every, length: options.length else forever }
+  var recorded = Recording { history: History() }
+  watch.follow(target, first, schedule, reading => { _ = recorded.history.add(reading) }) catch e {
+    // The readings so far may have taken days, so they're still judged.
+    if not recorded.history.series.is_empty() { _ = print_report(recorded, criteria) }
+    fail e
+  }
+
+  print_report(recorded, criteria)
+}
+
 fn run(options: Options) -> u8 {
   criteria = Criteria {
     required_cycles: options.cycles,
@@ -55,6 +95,7 @@ fn run(options: Options) -> u8 {
   }
 
   match options.command {
+    :watch(watch_options) => run_watch(watch_options, criteria)
     :report(file) => print_report(recording.load(io.reader_or_stdin(file.path())), criteria)
   }
 }
@@ -65,6 +106,9 @@ fn main() -> u8 {
     message: Text = match e {
       io.Error(failure) => failure.unquoted()
       NotARecording(_) => "that file isn't a recording, which begins with {recording.header}"
+      NoTarget(:not_running) => "no such process is running, or it has no memory of its own"
+      NoTarget(:several(pids)) => "processes {pids} all have that name; use --pid or --pid-file"
+      Unexpected(unexpected) => "/proc/{unexpected.file} isn't in the form that was expected"
       NoReadings(_) => "there are no readings to judge"
     }
 

@@ -1,5 +1,6 @@
 // These tests run the real main on a simulated machine.
-import server/scenarios { CommandResult, run_command }
+import server/scenarios { CommandResult, run_command, start_command, wait, write_file }
+import ./fake_proc { FakeProcess }
 import ./graphs { Teeth, sample, sawtooth }
 import ./series { Sample }
 
@@ -113,5 +114,92 @@ test "memory that's freed on the way to a restart isn't taken for a cleanup" wit
     leaking = sawtooth(Teeth { hours: 3.0 }, hour => 100.0 + 20.0 * hour) + shutdown
     result = report_on(lines_for("7", leaking, _ => 0) + run_of("8", 0.1, _ => 100.0))
     expect result.stdout.contains("Verdict:  LEAK\n\nSeries 2 of 2")
+  })
+}
+
+// Plays teeth of ten seconds, over a floor that rises with each.
+fn play_teeth(edit process: FakeProcess, count: Int, leak_mib: Int) {
+  for _ in 0..count {
+    for second in 1..=10 {
+      wait(1s)
+      process.resident_mib += if second < 10 { 5 } else { leak_mib - 45 }
+      process.show()
+    }
+  }
+}
+
+test "a watch finds a leak, and reports at Ctrl-C or SIGTERM" with scenarios {
+  scenarios.run(main, autostart: false, () => {
+    var process = FakeProcess {}
+    process.show()
+    watcher = start_command("watch --pid 42 --every 1s")
+    wait(500ms)
+    play_teeth(edit process, 15, 3)
+    watcher.signal(each(:int, :term))
+    expect watcher.wait_for_exit(1s) == 1
+    expect watcher.stderr() == "sawtooth: watching process 42\n"
+    expect watcher.stdout().contains("Verdict:  LEAK")
+  })
+}
+
+test "a watch stops when its time is up, or its process ends" with scenarios {
+  scenarios.run(main, autostart: false, () => {
+    FakeProcess { swapped_mib: 20 }.show()
+    timed = run_command("watch --pid 42 --for 62s")
+    expect timed.exit_code == 3 and timed.stdout.contains("Watched:  1m, 13 readings")
+    expect timed.stdout.contains("120.0 MiB at the last reading, with 20.0 MiB of it in swap")
+
+    watcher = start_command("watch --pid 42")
+    wait(12s)
+    FakeProcess {}.exit()
+    expect watcher.wait_for_exit(5s) == 3
+    expect watcher.stderr().ends_with("the process has ended\n")
+  })
+}
+
+test "each kind of restart begins a new series" with scenarios {
+  scenarios.run(main, autostart: false, files: [("pid", "42\n")], () => {
+    before = FakeProcess { resident_mib: 900 }
+    before.show()
+    watcher = start_command("watch {each("--name paywall", "--pid-file pid")} --for 62s")
+    wait(22s)
+    before.exit()
+    wait(each(0s, 10s))
+    after = each(FakeProcess { pid: 50 }, FakeProcess { started: 9000 }, FakeProcess { stack: 1 })
+    after.show()
+    write_file("pid", "{after.pid}\n")
+    expect watcher.wait_for_exit(1m) == 3
+    expect watcher.stdout().contains("Series 1 of 2: process 42")
+    expect watcher.stdout().contains("Watched:  20s, 5 readings")
+    expect watcher.stdout().contains("Series 2 of 2: process {after.pid}")
+  })
+}
+
+test "a watch that fails still judges what it has read" with scenarios {
+  scenarios.run(main, autostart: false, () => {
+    FakeProcess {}.show()
+    watcher = start_command("watch --pid 42")
+    wait(12s)
+    write_file("/proc/42/stat", "nonsense")
+    expect watcher.wait_for_exit(5s) == 2
+    expect watcher.stdout().contains("3 readings")
+    expect watcher.stderr().ends_with("/proc/42/stat isn't in the form that was expected\n")
+  })
+}
+
+test "a watch needs exactly one running process" with scenarios {
+  scenarios.run(main, autostart: false, () => {
+    FakeProcess {}.show()
+    FakeProcess { pid: 43 }.show()
+    expect run_command("watch --name paywall")
+      == refusal("processes [42, 43] all have that name; use --pid or --pid-file")
+    for option in ["--pid 44", "--name paywal", "--pid-file pid"] {
+      expect run_command("watch {option}")
+        == refusal("no such process is running, or it has no memory of its own")
+    }
+
+    for options in ["", "--pid 42 --name paywall", "--pid 0", "--pid 42 --every 0s"] {
+      expect run_command("watch {options}").exit_code == 2
+    }
   })
 }

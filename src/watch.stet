@@ -1,0 +1,55 @@
+// The loop that takes readings.
+import io
+import sockets
+import ./proc { Instance, Pid, take_reading }
+import ./series { Reading }
+import ./target { Search, Target }
+
+pub data Schedule { every: Duration, length: Duration }
+
+// Why a watch can't begin. Later on, either of these is waited out as part of a restart.
+pub type NoTarget = not_running | several(List<Pid>)
+
+pub fn find_first(target: Target) -> Instance {
+  match target.find(none) {
+    :found(instance) => if take_reading(instance) is not none { return instance }
+    :several(pids) => fail NoTarget.several(pids)
+    :absent | :ended => {}
+  }
+
+  fail NoTarget.not_running
+}
+
+// Passes each reading to `keep`, until the time is up, the process has ended for good, or SIGINT or
+// SIGTERM arrives. SIGHUP is left alone, so that nohup works.
+pub fn follow<E>(target: Target, first: Instance, schedule: Schedule, keep: fn(Reading) fails E) {
+  sockets.receive_signals([:int, :term], signals => {
+    began = Clock.monotonic()
+    var instance = first, previous = Search.absent
+    loop {
+      turn_began = Clock.monotonic()
+      search = target.find(instance)
+      if search != previous { io.print_error("sawtooth: {news(search)}") }
+      previous = search
+      if search is :ended { return }
+      if search is :found(current) {
+        instance = current
+        if take_reading(current) is some(reading) { keep(reading) }
+      }
+
+      // A late turn isn't made up for, since a burst of readings would tell nothing new.
+      next_turn = turn_began + schedule.every
+      if next_turn - began > schedule.length { return }
+      if signals.next(max(next_turn - Clock.monotonic(), 1ms)) is not none { return }
+    }
+  })
+}
+
+fn news(search: Search) -> Text {
+  match search {
+    :found(instance) => "watching process {instance.pid}"
+    :absent => "the service isn't running; waiting for it to restart"
+    :several(pids) => "processes {pids} all have that name; waiting until there's just one"
+    :ended => "the process has ended"
+  }
+}
