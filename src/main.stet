@@ -3,7 +3,7 @@ import cli
 import io
 import system
 import ./proc { Pid, Unexpected }
-import ./recording { NotARecording, Recording }
+import ./recording { InUse, NotARecording, Recorder, Recording }
 import ./report
 import ./series { History }
 import ./target { Target }
@@ -28,6 +28,7 @@ data Watch {
   pid: Pid?,             // watch this process until it ends
   pid_file: cli.File?,   // or the one that this file names, through restarts
   name: Text?,           // or the one with this name, through restarts
+  log: cli.File?,        // add the readings to this recording, and judge all of it
   every: Interval = 5s,  // the time between readings
   length: Length?,       // stop after this long, and not only at Ctrl-C
 }
@@ -77,8 +78,12 @@ fn run_watch(options: Watch, criteria: Criteria) -> u8 {
   target = options.target()
   first = watch.find_first(target)
   schedule = Schedule { every: options.every, length: options.length else forever }
-  var recorded = Recording { history: History() }
-  watch.follow(target, first, schedule, reading => { _ = recorded.history.add(reading) }) catch e {
+  var recorder: Recorder? = none, recorded = Recording { history: History() }
+  if options.log is some(log) { (recorder, recorded) = recording.open(log.path()) }
+
+  watch.follow(target, first, schedule, reading => {
+    if recorded.history.add(reading) and edit recorder is some(file) { file.add(reading) }
+  }) catch e {
     // The readings so far may have taken days, so they're still judged.
     if not recorded.history.series.is_empty() { _ = print_report(recorded, criteria) }
     fail e
@@ -109,6 +114,7 @@ fn main() -> u8 {
       NoTarget(:not_running) => "no such process is running, or it has no memory of its own"
       NoTarget(:several(pids)) => "processes {pids} all have that name; use --pid or --pid-file"
       Unexpected(unexpected) => "/proc/{unexpected.file} isn't in the form that was expected"
+      InUse(_) => "another watch is adding to that recording"
       NoReadings(_) => "there are no readings to judge"
     }
 

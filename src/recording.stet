@@ -10,6 +10,7 @@ pub const header = "process,uptime_ms,resident_kib,swapped_kib,time"
 pub data Recording { history: History, damaged_lines: Int = 0 }
 
 pub data NotARecording {}
+pub data InUse {}
 
 pub fn format_line(reading: Reading) -> Text {
   sizes = "{reading.resident_kib},{reading.swapped_kib}"
@@ -42,4 +43,36 @@ pub fn load(take input: io.Reader) -> Recording {
   })
 
   recording
+}
+
+// A recording that's being added to. It holds the file's lock, so no other watch can mix its
+// readings in. Reading the file needs no lock.
+pub type Recorder { appender: io.Appender }
+
+// Creates the file, or carries on from what it has, which is also returned.
+pub fn open(path: Path) -> (Recorder, Recording) {
+  var appender = io.open_appender(
+    path,
+    wait: 0s,
+    append_only: true,
+  ) catch io.Error { reason: :busy, .. } {
+    fail InUse {}
+  }
+
+  // The file may be new, or a crash may have cut its first line short.
+  first_line = "{header}\n"
+  if appender.size < first_line.size {
+    written = appender.file.read_all()
+    if not first_line.starts_with(written) { fail NotARecording {} }
+    appender.add(first_line.bytes[written.size..])
+  }
+
+  recording = load(appender.file.reader())
+  if appender.file.read_exact(appender.size - 1, 1) != ['\n'] { appender.add("\n") }
+  (Recorder { appender }, recording)
+}
+
+pub fn Recorder.add(edit self, reading: Reading) {
+  @appender.add("{format_line(reading)}\n")
+  @appender.sync()
 }

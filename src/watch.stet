@@ -22,7 +22,12 @@ pub fn find_first(target: Target) -> Instance {
 
 // Passes each reading to `keep`, until the time is up, the process has ended for good, or SIGINT or
 // SIGTERM arrives. SIGHUP is left alone, so that nohup works.
-pub fn follow<E>(target: Target, first: Instance, schedule: Schedule, keep: fn(Reading) fails E) {
+pub fn follow(
+  target: Target,
+  first: Instance,
+  schedule: Schedule,
+  keep: fn(Reading) fails io.Error,
+) {
   sockets.receive_signals([:int, :term], signals => {
     began = Clock.monotonic()
     var instance = first, previous = Search.absent
