@@ -1,5 +1,6 @@
 // The report that's printed for a history.
 import time
+import ./chart
 import ./series { History, Series }
 import ./shapes { Contest }
 import ./units { duration_text, size_text }
@@ -49,6 +50,7 @@ fn details(series: Series, assessment: Assessment, criteria: Criteria) -> Text {
   held = size_text(F64(series.last.sample().held_kib))
   swapped = size_text(F64(series.last.swapped_kib))
   var text = row("Held:", "{held} at the last reading, with {swapped} of it in swap")
+  text += chart.draw(series.samples, assessment.cycles)
   text += cycles_row(assessment, criteria)
   if assessment.contest is some(contest) { text += shape_rows(contest) }
   text += growth_row(assessment.trend, criteria)
