@@ -30,8 +30,36 @@ pub spec fn are_complete(cycles: [Cycle], samples: [Sample], drop: Int) -> Bool 
 pub fn find_cycles(samples: [Sample], min_drop: Drop) -> List<Cycle> {
   claim are_complete(result, samples, min_drop)
 
-  cycles = follow_turns(samples, max(min_drop, noise_kib(samples)), at => follows_gap(samples, at))
+  drop = max(min_drop, cleanup_threshold(samples, min_drop))
+  cycles = follow_turns(samples, drop, at => follows_gap(samples, at))
   find_major_cycles(samples, cycles, min_drop) else cycles
+}
+
+// A cleanup has to be deeper than the jitter. But memory that grows in bursts bends the graph as
+// jitter does, so half a tooth will do if there are teeth that jitter couldn't make.
+fn cleanup_threshold(samples: [Sample], min_drop: Drop) -> Int {
+  noise = noise_kib(samples)
+  var drop: Drop = min_drop
+  while drop < noise {
+    cycles = follow_turns(samples, drop, at => follows_gap(samples, at))
+    if plain_tooth_fall(samples, cycles, drop) is some(fall) { return min(noise, fall / 2) }
+    drop *= 2
+  }
+
+  noise
+}
+
+// Returns the typical fall, if most cycles are plainly teeth. Jitter turns every three or four
+// readings, or falls only just past the threshold, or gives back little of a steep rise.
+fn plain_tooth_fall(samples: [Sample], cycles: [Cycle], drop: Drop) -> Int? {
+  falls = cycles.filter_map(cycle => {
+    peak = samples[cycle.peak].held_kib
+    (rise, fall) = (peak - samples[cycle.start].held_kib, peak - samples[cycle.end].held_kib)
+    if cycle.end - cycle.start >= 6 and fall >= 2 * drop and 2 * fall >= rise { fall } else { none }
+  })
+
+  if falls.size < 3 or 3 * falls.size < 2 * cycles.size { return none }
+  falls.sorted()[falls.size / 2]
 }
 
 // Under a generational collector, the lows of minor cleanups form a slower sawtooth of their own,
@@ -125,11 +153,13 @@ pub fn Cycle.length(self, samples: [Sample]) -> Duration {
 }
 
 // How far memory typically rises between a low and the next reading. The true low fell between two
-// readings, so it may be up to this much below the one that was seen.
+// readings, so it may be up to this much below the one that was seen. That isn't so if memory had
+// come to rest, and the reading before was about as low.
 pub fn blur_kib(samples: [Sample], cycles: [Cycle]) -> F64 {
   require cycles.size > 0
 
   stats.median(cycles.map(cycle => {
-    F64(samples[cycle.end + 1].held_kib - samples[cycle.end].held_kib)
+    beside = min(samples[cycle.end - 1].held_kib, samples[cycle.end + 1].held_kib)
+    F64(beside - samples[cycle.end].held_kib)
   }))
 }

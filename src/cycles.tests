@@ -20,8 +20,15 @@ test "a fall that's smaller than the least drop is no cleanup" {
 }
 
 test "jitter on a steep rise is no cleanup" {
-  teeth = Teeth { height_mib: 0.0, jitter_mib: 3.0, seed: each(0..10) }
-  expect find_cycles(sawtooth(teeth, hour => 100.0 + 200.0 * hour), one_mib) == []
+  teeth = Teeth { height_mib: 0.0, jitter_mib: each(0.3, 1.0, 3.0, 10.0), seed: each(0..10) }
+  rate = each(20.0, 200.0, 2000.0)
+  expect find_cycles(sawtooth(teeth, hour => 100.0 + rate * hour), one_mib) == []
+}
+
+test "memory that grows in bursts still has its teeth found" {
+  tooth = [8, 8, 16, 16, 24, 24, 32, 32]
+  samples = graph(List.filled_by(80, at => tooth[at % 8] + 4 * (at / 8)))
+  expect find_cycles(samples, one_mib).size == 8
 }
 
 test "every tooth is found, with or without jitter" {
@@ -58,4 +65,10 @@ test "a few bursts of work aren't major cycles" {
   })
 
   expect find_cycles(samples, one_mib).size > 270
+}
+
+test "a low that memory rests at isn't blurred" {
+  tooth = [8.004, 8.0, 16.0, 24.0, 32.0, 40.0, 48.0, 56.0]
+  samples = List.filled_by(80, at => sample(at, tooth[at % 8]))
+  expect blur_kib(samples, find_cycles(samples, one_mib)) == 4.0
 }

@@ -110,7 +110,7 @@ test "an earlier series keeps its own verdict, and lends the next no cycles" wit
 
 test "memory that's freed on the way to a restart isn't taken for a cleanup" with scenarios {
   scenarios.run(main, autostart: false, () => {
-    shutdown = [sample(10_810, 20.0), sample(10_820, 20.0)]
+    shutdown = List.filled_by(40, at => sample(10_810 + at * 10, 20.0))
     leaking = sawtooth(Teeth { hours: 3.0 }, hour => 100.0 + 20.0 * hour) + shutdown
     result = report_on(lines_for("7", leaking, _ => 0) + run_of("8", 0.1, _ => 100.0))
     expect result.stdout.contains("Verdict:  LEAK\n\nSeries 2 of 2")

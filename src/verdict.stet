@@ -25,12 +25,12 @@ pub data Criteria {
 }
 
 pub table Doubt  | explanation: Str {
-  no_cycles      | "No complete cleanup cycle has been seen, so there's no floor to judge."
+  no_cycles      | "No complete cycle has been seen. If the graph is jagged, take readings more often."
   too_few_cycles | "There are too few complete cycles to judge, however the graph looks."
   imprecise      | "The growth range is too wide to tell a leak from none."
   unsteady       | "The floor is rising, but not clearly at a steady rate. It may yet level off."
   stepping       | "The floor has risen in sudden steps, and more may come."
-  given_back     | "The floor was rising, but memory has just fallen far below it."
+  given_back     | "The floor was rising, but memory has since fallen far below it."
   climbing       | "The floor was level, but memory has now climbed far above its usual peaks."
 }
 
@@ -113,10 +113,13 @@ fn watched(samples: [Sample]) -> Duration {
 
 fn as_wait(length: Duration) -> Wait { max(length, 1s) }
 
+fn Evidence.usual_period(self) -> Duration {
+  Duration.from_ms(@cycles.sum(cycle => cycle.length(@samples).ms()) / @cycles.size)
+}
+
 fn Evidence.too_few_cycles(self) -> Assessment {
   // The second estimate is the larger if cleanups have stopped, or the watch has gaps.
-  usual = Duration.from_ms(@cycles.sum(cycle => cycle.length(@samples).ms()) / @cycles.size)
-  period = max(usual, watched(@samples) / (@cycles.size + 2))
+  period = max(@usual_period(), watched(@samples) / (@cycles.size + 2))
   Assessment {
     verdict: :unsure(:too_few_cycles, as_wait(period * (@criteria.required_cycles - @cycles.size))),
     cycles: @cycles,
@@ -166,12 +169,14 @@ fn has_stalled(window: [Point], earlier_rate: F64) -> Bool {
   })
 }
 
-// Whether memory has fallen, since the last peak, clearly below the middle of the window's rise.
+// Whether memory has fallen clearly below the middle of the window's rise. A fall that no rise has
+// confirmed counts only once it's lasted for a cycle, since it may be the service shutting down.
 fn Evidence.was_given_back(self, window: [Point]) -> Bool {
-  since = @samples[@cycles[@cycles.size - 1].end..]
-  lowest = since.map(sample => sample.held_kib).min() else panic("a cycle ends at a sample")
   lows = window.map(point => point.kib)
-  F64(lowest) < stats.median(lows) - 2.0 * stats.median(stats.bends(lows))
+  limit = stats.median(lows) - 2.0 * stats.median(stats.bends(lows))
+  since = @samples[@cycles[@cycles.size - 1].end..]
+  fallen = since.find_where(sample => F64(sample.held_kib) < limit) else return false
+  fallen == 0 or watched(since[fallen..]) >= @usual_period()
 }
 
 // What counts is whether the floor is rising now. So this goes by its later half, unless the whole

@@ -100,8 +100,15 @@ test "a flat floor isn't cleared if cleanups have stopped and memory is climbing
 }
 
 test "a rise that the last cleanup gave back isn't called a leak" {
-  samples = sawtooth(day(), hour => 200.0 + 10.0 * hour) + [sample(86_410, 200.0)]
+  rising_again = [sample(86_410, 200.0), sample(86_420, 205.0)]
+  resting = List.filled_by(40, at => sample(86_410 + at * 10, 200.0))
+  samples = sawtooth(day(), hour => 200.0 + 10.0 * hour) + each(rising_again[..], resting[..])
   expect assess(samples, Criteria {}).verdict is :unsure(:given_back, _)
+}
+
+test "a leak isn't excused by a last reading that caught the service shutting down" {
+  samples = sawtooth(day(), hour => 200.0 + 10.0 * hour) + [sample(86_410, 8.0)]
+  expect assess(samples, Criteria {}).verdict == :leak
 }
 
 test "following its advice settles a doubt within a few rounds" {
