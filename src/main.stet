@@ -81,8 +81,8 @@ fn run_watch(options: Watch, criteria: Criteria) -> u8 {
   var recorder: Recorder? = none, recorded = Recording { history: History() }
   if options.log is some(log) { (recorder, recorded) = recording.open(log.path()) }
 
-  watch.follow(target, first, schedule, reading => {
-    if recorded.history.add(reading) and edit recorder is some(file) { file.add(reading) }
+  watch.follow(target, first, schedule, event => {
+    if recorded.history.apply(event) and edit recorder is some(file) { file.add(event) }
   }) catch e {
     // The readings so far may have taken days, so they're still judged.
     if not recorded.history.series.is_empty() { _ = print_report(recorded, criteria) }

@@ -114,6 +114,7 @@ test "memory that's freed on the way to a restart isn't taken for a cleanup" wit
     leaking = sawtooth(Teeth { hours: 3.0 }, hour => 100.0 + 20.0 * hour) + shutdown
     result = report_on(lines_for("7", leaking, _ => 0) + run_of("8", 0.1, _ => 100.0))
     expect result.stdout.contains("Verdict:  LEAK\n\nSeries 2 of 2")
+    expect report_on(lines_for("7", leaking, _ => 0) + "7,,,,ended\n").exit_code == 1
   })
 }
 
@@ -149,11 +150,13 @@ test "a watch stops when its time is up, or its process ends" with scenarios {
     expect timed.exit_code == 3 and timed.stdout.contains("Watched:  1m, 13 readings")
     expect timed.stdout.contains("120.0 MiB at the last reading, with 20.0 MiB of it in swap")
 
-    watcher = start_command("watch --pid 42")
+    watcher = start_command("watch --pid 42 --log log")
     wait(12s)
     FakeProcess {}.exit()
     expect watcher.wait_for_exit(5s) == 3
     expect watcher.stderr().ends_with("the process has ended\n")
+    expect watcher.stdout().contains("This run has ended. Watch the next one")
+    expect run_command("report log") == CommandResult { exit_code: 3, stdout: watcher.stdout() }
   })
 }
 

@@ -1,7 +1,7 @@
-// The recording: a CSV file with a line for each reading.
+// The recording: a CSV file with a line for each reading, and one for each end of a process.
 import io
 import time
-import ./series { History, Kib, Millis, Reading }
+import ./series { Event, History, Kib, Millis, Reading }
 
 // The time comes last because no part of a time is a valid one. So a line that a crash has cut
 // short is never read as a smaller number or as another process.
@@ -12,23 +12,29 @@ pub data Recording { history: History, damaged_lines: Int = 0 }
 pub data NotARecording {}
 pub data InUse {}
 
-pub fn format_line(reading: Reading) -> Text {
-  sizes = "{reading.resident_kib},{reading.swapped_kib}"
-  "{reading.process},{reading.uptime_ms},{sizes},{time.format(reading.time)}"
+fn format_line(event: Event) -> Text {
+  match event {
+    :reading(reading) => {
+      sizes = "{reading.resident_kib},{reading.swapped_kib}"
+      "{reading.process},{reading.uptime_ms},{sizes},{time.format(reading.time)}"
+    }
+    :ended(process) => "{process},,,,ended"
+  }
 }
 
-fn parse_line(line: [u8]) -> Reading? {
+fn parse_line(line: [u8]) -> Event? {
   text = try line.utf8()
   [process, uptime, resident, swapped, moment] = text.split(',').list() else return none
   if process.is_empty() or process.chars.any(c => c.is_unsafe_to_print()) { return none }
+  if text.ends_with(",,,,ended") { return :ended(process) }
 
-  Reading {
+  :reading(Reading {
     process,
     uptime_ms: try Millis.of(try uptime.to_int()),
     resident_kib: try Kib.of(try resident.to_int()),
     swapped_kib: try Kib.of(try swapped.to_int()),
     time: try time.parse(moment),
-  }
+  })
 }
 
 // Damaged lines are counted and passed over, so that one power cut doesn't spoil a week's watch.
@@ -38,7 +44,7 @@ pub fn load(take input: io.Reader) -> Recording {
   if first_line != header.bytes { fail NotARecording {} }
 
   input.each_line(line => {
-    was_added = parse_line(line) is some(reading) and recording.history.add(reading)
+    was_added = parse_line(line) is some(event) and recording.history.apply(event)
     if not was_added { recording.damaged_lines += 1 }
   })
 
@@ -72,7 +78,7 @@ pub fn open(path: Path) -> (Recorder, Recording) {
   (Recorder { appender }, recording)
 }
 
-pub fn Recorder.add(edit self, reading: Reading) {
-  @appender.add("{format_line(reading)}\n")
+pub fn Recorder.add(edit self, event: Event) {
+  @appender.add("{format_line(event)}\n")
   @appender.sync()
 }

@@ -1,6 +1,6 @@
 const line = "42:900:7ffe:b007,61000,204800,1024,2027-01-09T10:00:00.250Z"
 
-test "a reading is read back as it was written" (
+test "an event is read back as it was written" (
   uptime_ms: Millis,
   resident_kib: Kib,
   swapped_kib: Kib,
@@ -8,7 +8,8 @@ test "a reading is read back as it was written" (
 ) {
   moment = Moment.from_seconds(Int(seconds))
   reading = Reading { process: "42:900", uptime_ms, resident_kib, swapped_kib, time: moment }
-  expect parse_line(format_line(reading)) == reading
+  event = each(Event.reading(reading), Event.ended("42:900"))
+  expect parse_line(format_line(event)) == event
 }
 
 test "no part of a line is taken for a reading" {

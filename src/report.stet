@@ -4,7 +4,7 @@ import ./chart
 import ./series { History, Series }
 import ./shapes { Contest }
 import ./units { duration_text, size_text }
-import ./verdict { Assessment, Criteria, Trend, Verdict, assess, without_shutdown }
+import ./verdict { Assessment, Criteria, Trend, Verdict, assess, assess_ended }
 
 pub data Report { text: Text, latest_verdict: Verdict }
 
@@ -17,12 +17,17 @@ pub fn build(history: History, criteria: Criteria) -> Report {
   var text = ""
   for index, series in history.series[..count - 1] {
     text += heading(series, index + 1, count)
-    text += summary(assess(without_shutdown(series.samples, criteria), criteria), criteria)
+    text += summary(assess_ended(series.samples, criteria), criteria)
     text += "\n"
   }
 
   latest = history.series[count - 1]
-  assessment = assess(latest.samples, criteria)
+  assessment = if latest.was_seen_to_end {
+    assess_ended(latest.samples, criteria)
+  } else {
+    assess(latest.samples, criteria)
+  }
+
   text += heading(latest, count, count)
   text += details(latest, assessment, criteria)
   Report { text, latest_verdict: assessment.verdict }
@@ -55,11 +60,14 @@ fn details(series: Series, assessment: Assessment, criteria: Criteria) -> Text {
   if assessment.contest is some(contest) { text += shape_rows(contest) }
   text += growth_row(assessment.trend, criteria)
   text += row("Verdict:", "{headline(assessment.verdict)}. {explanation(assessment)}")
-  if assessment.verdict is :unsure(_, wait) {
-    text += row("Next:", "Watch for about {duration_text(wait)} more.")
-  }
+  if assessment.verdict is :unsure(_, wait) { text += row("Next:", advice(series, wait)) }
 
   text
+}
+
+fn advice(series: Series, wait: Duration) -> Text {
+  if not series.was_seen_to_end { return "Watch for about {duration_text(wait)} more." }
+  "This run has ended. Watch the next one for about {duration_text(series.length() + wait)}."
 }
 
 fn cycles_row(assessment: Assessment, criteria: Criteria) -> Text {

@@ -32,6 +32,7 @@ pub type Series {
   pub readonly first: Reading,
   pub readonly last: Reading,
   pub readonly samples: List<Sample>,
+  pub readonly was_seen_to_end: Bool = false,
 }
   claim @first.process == @last.process
   claim @samples.size > 0 and @samples[@samples.size - 1] == @last.sample()
@@ -43,7 +44,7 @@ pub type History { pub readonly series: List<Series> }
 pub fn History.new() -> History { History { series: [] } }
 
 // Returns false, and adds nothing, if the reading isn't later than its process's last one.
-pub fn History.add(edit self, reading: Reading) -> Bool {
+fn History.add(edit self, reading: Reading) -> Bool {
   // A reading of another process begins a new series, and joins none of the earlier ones.
   claim if not continues(old @series, reading) {
     result
@@ -72,6 +73,22 @@ pub fn History.add(edit self, reading: Reading) -> Bool {
   @series[@series.size - 1].add(reading)
 }
 
+// What a watch can see happen.
+pub type Event = reading(Reading) | ended(process: Text)
+
+// Returns false, and changes nothing, if the event doesn't fit after the earlier ones.
+pub fn History.apply(edit self, event: Event) -> Bool {
+  match event {
+    :reading(reading) => @add(reading)
+    :ended(process) => {
+      edit latest = @series.last() else return false
+      if latest.last.process != process { return false }
+      latest.was_seen_to_end = true
+      true
+    }
+  }
+}
+
 spec fn continues(series: [Series], reading: Reading) -> Bool {
   series.size > 0 and series[series.size - 1].first.process == reading.process
 }
@@ -81,6 +98,6 @@ fn Series.add(edit self, reading: Reading) -> Bool {
 
   if reading.uptime_ms <= @last.uptime_ms { return false }
   @samples.push(reading.sample())
-  @last = reading
+  (@last, @was_seen_to_end) = (reading, false)
   true
 }

@@ -46,20 +46,24 @@ pub data Assessment {
   contest: Contest? = none,
 }
 
+// A leak's whole range is above the tolerance, and comes from enough cycles. For no leak, none of
+// the range is above it.
+spec fn agrees_with_range(assessment: Assessment, criteria: Criteria) -> Bool {
+  match assessment.verdict {
+    :leak => assessment.trend is some(trend)
+      and trend.cycle_count >= criteria.required_cycles
+      and trend.growth.low() > F64(criteria.tolerance)
+    :no_leak => assessment.trend is some(trend) and trend.growth.high() <= F64(criteria.tolerance)
+    :unsure(_, _) => true
+  }
+}
+
 pub fn assess(samples: [Sample], criteria: Criteria) -> Assessment {
   require samples.size > 0
 
   claim are_complete(result.cycles, samples, criteria.min_drop)
   claim if result.cycles.size < criteria.required_cycles { result.verdict is :unsure(_, _) }
-  claim if result.verdict is :leak {
-    result.trend is some(trend)
-      and trend.cycle_count >= criteria.required_cycles
-      and trend.growth.low() > F64(criteria.tolerance)
-  }
-
-  claim if result.verdict is :no_leak {
-    result.trend is some(trend) and trend.growth.high() <= F64(criteria.tolerance)
-  }
+  claim agrees_with_range(result, criteria)
 
   // However steeply memory rises, it isn't called a leak if no cleanup was ever seen.
   claim if (every i in 0..samples.size {
@@ -83,12 +87,16 @@ pub fn assess(samples: [Sample], criteria: Criteria) -> Assessment {
 
 // Leaves out the last fall of a series that has ended. A service may free its memory as it shuts
 // down, and that's part of the restart.
-pub fn without_shutdown(samples: [Sample], criteria: Criteria) -> [Sample] {
+pub fn assess_ended(samples: [Sample], criteria: Criteria) -> Assessment {
   require samples.size > 0
+
+  claim are_complete(result.cycles, samples, criteria.min_drop)
+  claim if result.cycles.size < criteria.required_cycles { result.verdict is :unsure(_, _) }
+  claim agrees_with_range(result, criteria)
 
   from = find_cycles(samples, criteria.min_drop).last()?.end else 0
   top = samples[from..].find_max_by(sample => sample.held_kib) else panic("there are samples")
-  samples[..=from + top]
+  assess(samples[..=from + top], criteria)
 }
 
 type Evidence {

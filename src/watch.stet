@@ -1,8 +1,8 @@
 // The loop that takes readings.
 import io
 import sockets
-import ./proc { Instance, Pid, take_reading }
-import ./series { Reading }
+import ./proc { Instance, Pid, identify, take_reading }
+import ./series { Event }
 import ./target { Search, Target }
 
 pub data Schedule { every: Duration, length: Duration }
@@ -20,26 +20,29 @@ pub fn find_first(target: Target) -> Instance {
   fail NoTarget.not_running
 }
 
-// Passes each reading to `keep`, until the time is up, the process has ended for good, or SIGINT or
+// Passes each event to `keep`, until the time is up, the process has ended for good, or SIGINT or
 // SIGTERM arrives. SIGHUP is left alone, so that nohup works.
-pub fn follow(
-  target: Target,
-  first: Instance,
-  schedule: Schedule,
-  keep: fn(Reading) fails io.Error,
-) {
+pub fn follow(target: Target, first: Instance, schedule: Schedule, keep: fn(Event) fails io.Error) {
   sockets.receive_signals([:int, :term], signals => {
     began = Clock.monotonic()
     var instance = first, previous = Search.absent
+    var last_read: Text? = none
     loop {
       turn_began = Clock.monotonic()
       search = target.find(instance)
       if search != previous { io.print_error("sawtooth: {news(search)}") }
       previous = search
+      if search is not :found(_) and has_exited(instance) and last_read.take() is some(process) {
+        keep(:ended(process))
+      }
+
       if search is :ended { return }
       if search is :found(current) {
         instance = current
-        if take_reading(current) is some(reading) { keep(reading) }
+        if take_reading(current) is some(reading) {
+          last_read = reading.process
+          keep(:reading(reading))
+        }
       }
 
       // A late turn isn't made up for, since a burst of readings would tell nothing new.
@@ -48,6 +51,10 @@ pub fn follow(
       if signals.next(max(next_turn - Clock.monotonic(), 1ms)) is not none { return }
     }
   })
+}
+
+fn has_exited(instance: Instance) -> Bool {
+  not (identify(instance.pid) is some(current) and current.is_same_process(instance))
 }
 
 fn news(search: Search) -> Text {
