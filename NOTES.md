@@ -18,3 +18,23 @@
 5. We're never told "no leak" while the growth range still reaches above the tolerance.
 6. If the tool is unsure, it says how much longer to watch.
 7. Watching never changes the service, and never damages a recording or any other file.
+
+## Other rules
+- Private memory is anonymous memory, in RAM or in swap, and private hugetlb pages, less what was
+  freed by `MADV_FREE`. Mapped files and shared memory don't count.
+- A complete cycle runs from one cleanup's low to the next. A low counts once memory has risen again.
+- A fall has to be deeper than the graph's jitter to be a cleanup.
+- If the lows form a slower sawtooth of their own, its cycles are the ones that count.
+- A pause in the readings of over ten times the one beside it is a gap. No cycle spans one.
+- A leak has to be steady, over the whole floor or over a later half that has the required cycles by
+  itself. "No leak" goes by the later half, unless the whole floor is flat.
+- The growth range is a 99% interval, widened by what could have been missed between two readings.
+- After several steps up, the floor has to hold for twice the longest time between them.
+- Each series is judged alone, and the latest one sets the exit code. The last fall of a series that
+  has ended is left out, as part of its shutdown.
+- A watch won't begin unless just one process fits. After a restart it waits until just one does.
+- A recording is CSV, with the columns `process,uptime_ms,resident_kib,swapped_kib,time`. The line
+  `PROCESS,,,,ended` says that a process was seen to exit. Lines that are damaged or out of order are
+  passed over, with a warning.
+- Only one watch at a time can add to a recording. A file that isn't a recording is left alone.
+- A watch that fails partway still prints its report, and then exits with 2.

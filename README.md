@@ -1,4 +1,79 @@
 # sawtooth
 
-Tells a memory leak from garbage collection and warming caches, by following the floor under a
-service's memory graph.
+Tells a memory leak from garbage collection and warming caches, on Linux. It samples a process's
+private memory, finds the cleanup cycles, and follows the floor beneath them. It fits four shapes to
+that floor, and checks each against the lows that came later. Then it gives a verdict, a growth range
+and, if it's unsure, how much longer to watch.
+
+Build it with `stet build`, and copy tmp/main to somewhere on your PATH as `sawtooth`.
+
+    sawtooth watch --name paywall --for 6h --log paywall.csv
+    sawtooth report paywall.csv
+
+```
+Series 1 of 1: process 4182, from 2027-01-09 06:00 UTC
+Watched:  6h, 4,321 readings
+Held:     397.1 MiB at the last reading, with 20.0 MiB of it in swap
+  453.3 MiB │                                                     ░   ░  ░░  ░░
+            │                                      ░  ░   ░   ░  ░░  ░░  ░░ ░░░
+            │                      ░░  ░   ░  ░░  ░░ ░░  ░░  ░░ ░░░ ░░░ ░░░ ░ ░
+            │           ░   ░  ░░  ░░  ░  ░░  ░░ ░░░ ░░ ░░░ ░░░ ░ ░░░ ░░░ ░░  ░
+            │   ░  ░░  ░░  ░░  ░░ ░░░ ░░ ░░░ ░░░ ░ ░░░░ ░ ░ ░ ░░░ ░░  ░░  ░░  ░
+            │  ░░  ░░  ░░ ░░░ ░░░░░ ░░░░ ░ ░░░ ░░░ ░░ ░░░ ░░░ ░░  ●░  ●░  ●   ●
+            │  ░░ ░░░ ░░░ ░ ░░░ ░░  ░░ ░░░ ░░  ░░  ░  ●░  ●░  ●
+            │ ░ ░░░ ░░░ ░░░ ░░  ░░  ░  ●░  ●   ●   ●
+            │░░ ░░  ░░  ░░  ●   ●   ●
+  310.2 MiB │░  ░░  ●   ●
+            └──────────────────────────────────────────────────────────────────
+             ░ held  ● floor  over 6h
+Cycles:   16 complete (12 required)
+Shapes:   how far each typically missed the lows that came later
+          flat floor        22.0 MiB
+          leveling curve     7.8 MiB
+          sudden steps      13.2 MiB
+          steady growth      1.4 MiB  <- chosen
+Growth:   10.7 MiB to 12.1 MiB an hour over the last 16 cycles (1.0 MiB tolerated)
+Verdict:  LEAK. The floor is rising steadily, and shows no sign of leveling off.
+```
+
+`watch` reports when its time is up, or at Ctrl-C or SIGTERM. `report` reads a recording, even while
+a watch is adding to it. To watch for longer, run `watch` again with the same `--log`.
+
+| Option | Meaning |
+|-|-|
+| `--name NAME`, `--pid-file PATH` | Watch this service, and follow it through restarts |
+| `--pid N` | Watch this process until it ends |
+| `--every 5s` | The time between readings. Aim for ten or more in each cycle |
+| `--cycles 12` | The complete cycles that a verdict requires |
+| `--tolerance 1M` | Growth an hour that doesn't count as a leak |
+| `--drop 1M` | The smallest fall that can be a cleanup |
+
+It exits with 0 for no leak, 1 for a leak, 2 for an error and 3 if it's unsure.
+
+## What it can't see
+- A verdict is about the time that was watched. A cache that's still filling at a nearly steady rate,
+  or filled only just now, looks like a leak. So does the rising side of a day's traffic. Watch for
+  longer than those take.
+- It sees what the kernel sees. A runtime that keeps its freed memory shows no cleanups.
+- Run it as the service's user, or as root. For anyone else, Linux hides a restart by `exec`, memory
+  that was freed by `MADV_FREE`, and hugetlb pages. A restart by `exec` is noticed by the stack's new
+  address, so it's also hidden if address randomization is off.
+
+## How sure it is
+**Proved:**
+- Moving memory between RAM and swap doesn't change the figure that's analyzed.
+- A reading from a different process begins a new series, and joins no earlier one. Telling processes
+  apart is only tested.
+- Neither "leak" nor "no leak" is given with fewer than the required number of cycles. Each cycle that
+  is counted rises and falls by at least `--drop`, and no two overlap. Memory that never falls is
+  never called a leak.
+- For "leak", the whole growth range is above the tolerance. For "no leak", none of it is. That the
+  range holds the true rate is only tested.
+
+**Only tested:** finding the cycles, choosing the shape, reaching a verdict when there's enough to go
+on, the time to watch, reading /proc, the recording and the printed report. The tests use made-up
+floors with noise, a simulated machine with restarts, power cuts and a full disk, real processes, and
+a month of readings. Swap is tested with simulated /proc files, and not with real swapping.
+
+**Checked as it runs:** an unsure verdict has a time to watch, of a second or more. The program can
+read only /proc and the files that you name, and can write only to `--log`.
