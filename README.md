@@ -10,6 +10,8 @@ Build it with `stet build`, and copy tmp/main to somewhere on your PATH as `sawt
     sawtooth watch --name paywall --for 6h --log paywall.csv
     sawtooth report paywall.csv
 
+Here is the report for a made-up service that leaks 12 MiB an hour:
+
 ```
 Series 1 of 1: process 4182, from 2027-01-09 06:00 UTC
 Watched:  6h, 4,321 readings

@@ -101,6 +101,8 @@ fn follow_turns(samples: [Sample], drop: Drop, is_after_gap: fn(Int) -> Bool) ->
   var cycles = List<Cycle>()
   var start: Size? = none, peak: Size = 0, low: Size? = none
   for at in 1..samples.size {
+    // The cycles so far are complete, and the one under way has risen and fallen as far as it has
+    // to.
     invariant are_complete(cycles, samples, drop) and peak < at
     invariant every cycle in cycles { cycle.end <= (start else peak) }
     invariant if start is some(from) {
