@@ -1,13 +1,7 @@
 # Notes
 
 ## Open questions about the spec
-- **How many complete cycles are required?** The spec gives no number. It's 12, and `--cycles` can
-  set any number from 8 up. With fewer there's too little to fit a shape to and then check it against.
-- **How slow can a leak be and still count?** No watch can show that growth is exactly zero, so there
-  is a tolerance: 1 MiB an hour, or `--tolerance`.
-- **What if a service has no cleanups at all?** Then it's never said to leak, however fast it grows,
-  as the spec demands. The verdict stays "unsure".
-- **Is a service one process?** It's taken to be. For a pool of workers, watch one worker.
+None.
 
 ## Rules that must always hold
 1. Memory that moves to swap still counts as held, so swapping never looks like a cleanup.
@@ -20,6 +14,11 @@
 7. Watching never changes the service, and never damages a recording or any other file.
 
 ## Other rules
+- A verdict requires 12 complete cycles, and `--cycles` can set any number from 8 up. With fewer
+  there's too little to fit a shape to and then check it against.
+- Growth of up to 1 MiB an hour, or `--tolerance`, isn't a leak.
+- A service with no cleanups stays "unsure", however fast it grows.
+- A service is one process. For a pool of workers, watch one worker.
 - Private memory is anonymous memory, in RAM or in swap, and private hugetlb pages, less what was
   freed by `MADV_FREE`. Mapped files and shared memory don't count.
 - A complete cycle runs from one cleanup's low to the next. A low counts once memory has risen again.
