@@ -18,9 +18,20 @@ pub data Teeth {
   floor_noise_mib: F64 = 0.0,  // the standard deviation of what each cleanup leaves behind
   jitter_mib: F64 = 0.0,       // the standard deviation of each reading
   seed: Int = 0,
+  every_seconds: Int = 10,  // the time between readings
 }
 
-// A sawtooth that's read every ten seconds. `floor_mib` gives the floor at each hour.
+// Three small teeth an hour, with ten readings in each.
+pub fn slow_teeth(hours: F64) -> Teeth {
+  Teeth { hours, period_seconds: 1200.0, height_mib: 20.0, every_seconds: 120 }
+}
+
+// How much of a cache has been given back by this hour, if it's emptied at `flush_hour`.
+pub fn flushed(hour: F64, flush_hour: F64, mib: F64) -> F64 {
+  if hour >= flush_hour { mib } else { 0.0 }
+}
+
+// `floor_mib` gives the floor at each hour.
 pub fn sawtooth(teeth: Teeth, floor_mib: fn(F64) -> F64) -> List<Sample> {
   var rng = random.new(teeth.seed), samples = List<Sample>()
   var tooth = -1.0, left_behind = 0.0, seconds = 0
@@ -32,7 +43,7 @@ pub fn sawtooth(teeth: Teeth, floor_mib: fn(F64) -> F64) -> List<Sample> {
 
     garbage = (phase - tooth) * teeth.height_mib + rng.normal() * teeth.jitter_mib
     samples.push(sample(seconds, floor_mib(F64(seconds) / 3600.0) + left_behind + garbage))
-    seconds += 10
+    seconds += teeth.every_seconds
   }
 
   samples

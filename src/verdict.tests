@@ -1,4 +1,4 @@
-import ./graphs { Teeth, graph, sample, sawtooth }
+import ./graphs { Teeth, flushed, graph, sample, sawtooth, slow_teeth }
 
 // A day of noisy teeth. A test that calls this runs once for each seed.
 fn day() -> Teeth {
@@ -148,4 +148,11 @@ test "the rise after the only major cleanup so far isn't called a leak" {
   teeth = Teeth { hours: 2.0 - began - 0.05, period_seconds: 61.0, floor_noise_mib: 0.3 }
   verdict = verdict_on(teeth, hour => 200.0 + 300.0 * (hour + began).floor_mod(1.0))
   expect verdict is :unsure(_, _)
+}
+
+// Leaks 5 MiB an hour, and empties a cache of 300 MiB at hour 18.
+fn flushed_leak(hour: F64) -> F64 { 600.0 + 5.0 * hour - flushed(hour, 18.0, 300.0) }
+
+test "a climb with a flush in it isn't said to have risen in steps" {
+  expect verdict_on(slow_teeth(48.0), flushed_leak) is :unsure(doubt, _) and doubt != :stepping
 }
