@@ -1,3 +1,4 @@
+import random
 import ./graphs { Teeth, flushed, graph, sample, sawtooth, slow_teeth }
 
 // A day of noisy teeth. A test that calls this runs once for each seed.
@@ -155,4 +156,52 @@ fn flushed_leak(hour: F64) -> F64 { 600.0 + 5.0 * hour - flushed(hour, 18.0, 300
 
 test "a climb with a flush in it isn't said to have risen in steps" {
   expect verdict_on(slow_teeth(48.0), flushed_leak) is :unsure(doubt, _) and doubt != :stepping
+}
+
+// A floor that moves at one rate, empties a cache, and goes on at another rate.
+data Story {
+  teeth: Teeth,
+  rate_before: F64,  // in MiB an hour
+  rate_after: F64,
+  flush_hour: F64,
+  flush_mib: F64,
+}
+
+fn pick(edit rng: random.Rng, choices: [F64]) -> F64 { choices[rng.below(choices.size)] }
+
+// These come from a seed, since generated parameters lean to the ends of their ranges, and a fall
+// does most harm well inside the watch.
+fn draw_story(edit rng: random.Rng) -> Story {
+  teeth = Teeth {
+    ..slow_teeth(pick(edit rng, [24.0, 48.0, 96.0])),
+    floor_noise_mib: pick(edit rng, [0.0, 1.0]),
+    seed: rng.below(1000),
+  }
+
+  rate_after = pick(edit rng, [1.5, 3.0, 5.0, 20.0])
+  Story {
+    teeth,
+    rate_before: pick(edit rng, [rate_after, rate_after, 0.0, -3.0]),
+    rate_after,
+    flush_hour: 3.0 + rng.float() * (teeth.hours - 3.5),
+    flush_mib: pick(edit rng, [30.0, 100.0, 300.0, 1000.0]),
+  }
+}
+
+fn Story.floor_mib(self, hour: F64) -> F64 {
+  climb = @rate_before * min(hour, @flush_hour) + @rate_after * max(hour - @flush_hour, 0.0)
+  4000.0 + climb - flushed(hour, @flush_hour, @flush_mib)
+}
+
+test "a floor that never steps up is never said to have" {
+  var rng = random.new(each(0..300))
+  story = draw_story(edit rng)
+  (other_hour, other_mib) = (rng.float() * story.teeth.hours, pick(edit rng, [0.0, 5.0, 200.0]))
+  var samples =
+    sawtooth(story.teeth, hour => { story.floor_mib(hour) - flushed(hour, other_hour, other_mib) })
+
+  // The floor also climbs unseen during a gap in the readings.
+  gap = rng.below(samples.size - 100)
+  if rng.below(3) == 0 { samples.remove_range(gap, gap + 100) }
+  expect assess(samples, Criteria {}).verdict is not :unsure(:stepping, _)
 }
