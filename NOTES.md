@@ -12,6 +12,7 @@ None.
 5. We're never told "no leak" while the growth range still reaches above the tolerance.
 6. If the tool is unsure, it says how much longer to watch.
 7. Watching never changes the service, and never damages a recording or any other file.
+8. We're never told that the floor rose in steps when it only stepped down.
 
 ## Other rules
 - A verdict requires 12 complete cycles, and `--cycles` can set any number from 8 up. With fewer

@@ -2,6 +2,7 @@
 import ./cycles { Cycle, Drop, are_complete, blur_kib, find_cycles }
 import ./floor { Point, condense, extract_floor }
 import ./growth { Growth, least_slowdown, measure_growth }
+import ./jumps
 import ./series { Sample }
 import ./shapes { Contest, compare_shapes }
 import ./stats
@@ -113,6 +114,12 @@ fn Evidence.trend(self, window: [Point]) -> Trend {
   Trend { growth: measure_growth(window, @blur_kib), cycle_count: window.size }
 }
 
+// Two lows may differ by the blur when the floor hasn't moved at all.
+fn Evidence.least_jump_kib(self) -> F64 { max(F64(@criteria.min_drop), 2.0 * @blur_kib) }
+
+// The step shape also cuts a smooth climb into stairs, so its rises are no proof of a sudden one.
+fn Evidence.sudden_rises(self) -> List<F64> { jumps.find_rises(@floor, @least_jump_kib()) }
+
 fn later_half(window: [Point]) -> [Point] { window[window.size / 2..] }
 
 fn watched(samples: [Sample]) -> Duration {
@@ -212,7 +219,8 @@ fn Evidence.pending_steps(self, contest: Contest) -> Verdict? {
   var longest = 0.0
   for at in 1..rises.size { longest = max(longest, rises[at] - rises[at - 1]) }
   stretch = (rises[rises.size - 1] + 2.0 * longest) / @floor[@floor.size - 1].hour
-  if stretch > 1.0 { @unsure(:stepping, stretch) } else { none }
+  if stretch <= 1.0 { return none }
+  @unsure(if @sudden_rises().is_empty() { :unsteady } else { :stepping }, stretch)
 }
 
 // The floor says nothing about the time since the last cleanup, and little about the last few. So
@@ -228,7 +236,7 @@ fn Evidence.late_climb(self) -> Verdict? {
 }
 
 fn Evidence.explain_doubt(self, contest: Contest, growth: Growth) -> Verdict {
-  if contest.winner == :steps and contest.rise_hours.last() is some(last_rise) {
+  if contest.winner == :steps and @sudden_rises().last() is some(last_rise) {
     // At this stretch, the last step has passed into the earlier half.
     stretch = 2.0 * last_rise / @floor[@floor.size - 1].hour
     if stretch > 1.0 { return @unsure(:stepping, stretch) }

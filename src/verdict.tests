@@ -67,6 +67,14 @@ test "steps that may come again aren't cleared in the lull between them" {
   expect verdict_on(day(), hour => steps(hour, [2.0, 11.0])) is :unsure(:stepping, _)
 }
 
+test "nor are slow rises, but they aren't called sudden steps" {
+  verdict = verdict_on(day(), hour => {
+    200.0 + 25.0 * ((hour - 1.0).clamp(0.0, 2.0) + (hour - 10.0).clamp(0.0, 2.0))
+  })
+
+  expect verdict is :unsure(:unsteady, _)
+}
+
 test "a staircase that goes on and on is a leak" {
   expect verdict_on(day(), hour => 200.0 + 10.0 * hour.floor()) == :leak
 }
@@ -194,7 +202,7 @@ fn Story.floor_mib(self, hour: F64) -> F64 {
 }
 
 test "a floor that never steps up is never said to have" {
-  var rng = random.new(each(0..300))
+  var rng = random.new(each(0..1000))
   story = draw_story(edit rng)
   (other_hour, other_mib) = (rng.float() * story.teeth.hours, pick(edit rng, [0.0, 5.0, 200.0]))
   var samples =
