@@ -1,7 +1,7 @@
 // These tests run the real main on a simulated machine.
 import server/scenarios { CommandResult, read_file, run_command, start_command, wait, write_file }
 import ./fake_proc { FakeProcess }
-import ./graphs { Teeth, sample, sawtooth }
+import ./graphs { Teeth, flushed, sample, sawtooth, slow_teeth }
 import ./series { Sample }
 
 fn report_on(lines: Str, options: Str = "") -> CommandResult {
@@ -77,6 +77,32 @@ test "the options set the criteria" with scenarios {
     for option in ["--cycles 7", "--tolerance 0", "--drop 100", "--drop lots"] {
       expect report_on(lines, option).exit_code == 2
     }
+  })
+}
+
+// A floor that starts at 600 MiB, and gives back `flush_mib` at hour 18.
+fn flushing(hours: F64, mib_an_hour: F64, flush_mib: F64) -> List<Sample> {
+  sawtooth(slow_teeth(hours), hour => 600.0 + mib_an_hour * hour - flushed(hour, 18.0, flush_mib))
+}
+
+fn report_on_run(samples: [Sample], options: Str = "") -> CommandResult {
+  report_on(lines_for("7", samples, _ => 0), options)
+}
+
+test "a service that flushes a cache is cleared only if it doesn't leak" with scenarios {
+  scenarios.run(main, autostart: false, () => {
+    expect report_on_run(flushing(24.0, 0.0, 300.0)).exit_code == 0
+    expect report_on_run(flushing(24.0, -3.0, 0.0)).exit_code == 0
+    expect report_on_run(flushing(24.0, 5.0, 0.0)).exit_code == 1
+
+    leaking = flushing(24.0, 5.0, 300.0)
+    restarted = lines_for("7", leaking[..540], _ => 0) + lines_for("8", leaking[540..], _ => 0)
+    expect report_on(restarted).exit_code == 1
+    expect report_on_run(leaking, "--tolerance 10M").exit_code == 0
+
+    result = report_on_run(leaking)
+    expect result.exit_code == 3
+    expect result.stdout.contains("Next:     Watch for about ")
   })
 }
 

@@ -166,6 +166,41 @@ test "a climb with a flush in it isn't said to have risen in steps" {
   expect verdict_on(slow_teeth(48.0), flushed_leak) is :unsure(doubt, _) and doubt != :stepping
 }
 
+fn holds_rate(assessment: Assessment, mib_an_hour: F64) -> Bool {
+  assessment.trend is some(trend)
+    and trend.growth.low() <= mib_an_hour * 1024.0 <= trend.growth.high()
+}
+
+test "a flush doesn't clear a leak, and the range holds its rate" {
+  (start, rate, flush_hours, mib) = each(
+    (600.0, 5.0, [18.0][..], 300.0),
+    (900.0, 10.0, [17.0][..], 800.0),
+    (600.0, 3.0, [16.0, 19.0][..], 200.0),
+  )
+
+  samples = sawtooth(slow_teeth(24.0), hour => {
+    start + rate * hour - flush_hours.sum(flush_hour => flushed(hour, flush_hour, mib))
+  })
+
+  assessment = assess(samples, Criteria {})
+  expect assessment.verdict is :unsure(_, _)
+  expect holds_rate(assessment, rate)
+}
+
+test "a flush doesn't cancel the steps before it" {
+  verdict = verdict_on(day(), hour => {
+    800.0 + steps(hour, [2.0, 11.0]) - flushed(hour, 18.0, 800.0)
+  })
+
+  expect verdict is :unsure(:stepping, _)
+}
+
+test "the peaks before a flush don't excuse a climb after the last cleanup" {
+  climb = List.filled_by(40, at => sample(86_410 + at * 10, 240.0 + 5.0 * F64(at)))
+  samples = sawtooth(day(), hour => 500.0 - flushed(hour, 18.0, 300.0)) + climb
+  expect assess(samples, Criteria {}).verdict is :unsure(:climbing, _)
+}
+
 // A floor that moves at one rate, empties a cache, and goes on at another rate.
 data Story {
   teeth: Teeth,
