@@ -248,3 +248,46 @@ test "a floor that never steps up is never said to have" {
   if rng.below(3) == 0 { samples.remove_range(gap, gap + 100) }
   expect assess(samples, Criteria {}).verdict is not :unsure(:stepping, _)
 }
+
+test "a floor that has climbed ever since its last sudden fall is never cleared" {
+  var rng = random.new(each(0..1000))
+  story = draw_story(edit rng)
+  (earlier_hour, earlier_mib) = (rng.float() * story.flush_hour, pick(edit rng, [0.0, 200.0]))
+  verdict = verdict_on(story.teeth, hour => {
+    story.floor_mib(hour) - flushed(hour, earlier_hour, earlier_mib)
+  })
+
+  expect verdict != :no_leak
+}
+
+test "a floor that has regained only part of a flush is unsure, with a range that holds its rate" {
+  var rng = random.new(each(0..300))
+  drawn = draw_story(edit rng)
+  hours_since = drawn.teeth.hours - drawn.flush_hour
+  story = Story {
+    ..drawn,
+    teeth: slow_teeth(drawn.teeth.hours),  // With noise, one range in a hundred is meant to miss.
+    flush_mib: drawn.flush_mib + drawn.rate_after * hours_since,
+  }
+
+  assessment = assess(sawtooth(story.teeth, hour => story.floor_mib(hour)), Criteria {})
+  expect assessment.verdict is :unsure(_, _)
+  expect holds_rate(assessment, story.rate_after)
+    or (assessment.trend is none and hours_since < 2.0)
+}
+
+test "a floor that holds or sinks after a flush is no leak, once enough has been seen since" {
+  var rng = random.new(each(0..300))
+  drawn = draw_story(edit rng)
+  story = Story {
+    ..drawn,
+    rate_after: pick(edit rng, [0.0, -3.0]),
+    flush_hour: drawn.flush_hour.floor(),
+    flush_mib: 2000.0,
+  }
+
+  // The flush comes with a cleanup, and the twelfth low from there on is 3h 40m later.
+  hours_since = pick(edit rng, [0.1, 3.5, 3.8, 30.0])
+  verdict = verdict_on(slow_teeth(story.flush_hour + hours_since), hour => story.floor_mib(hour))
+  if hours_since < 3.7 { expect verdict is :unsure(_, _) } else { expect verdict == :no_leak }
+}
