@@ -13,6 +13,8 @@ None.
 6. If the tool is unsure, it says how much longer to watch.
 7. Watching never changes the service, and never damages a recording or any other file.
 8. We're never told that the floor rose in steps when it only stepped down.
+9. We're never told "no leak" while the floor has been climbing faster than the tolerance ever since
+   its last sudden fall.
 
 ## Other rules
 - A verdict requires 12 complete cycles, and `--cycles` can set any number from 8 up. With fewer
@@ -27,9 +29,13 @@ None.
 - If the lows form a slower sawtooth of their own, its cycles are the ones that count.
 - A pause in the readings of over ten times the one beside it is a gap. No cycle spans one.
 - A leak has to be steady, over the whole floor or over a later half that has the required cycles by
-  itself. "No leak" goes by the later half, unless the whole floor is flat.
+  itself. "No leak" goes by the later half, unless the whole floor is flat. Neither reaches back past
+  a sudden fall.
+- "No leak" isn't given while the floor is clearly climbing from its lowest recent point, however it
+  got down there.
 - The growth range is a 99% interval, widened by what could have been missed between two readings.
-- After several steps up, the floor has to hold for twice the longest time between them.
+- After several steps up, the floor has to hold for twice the longest time between them. A fall
+  doesn't cancel that.
 - Each series is judged alone, and the latest one sets the exit code. The last fall of a series that
   has ended is left out, as part of its shutdown.
 - A watch won't begin unless just one process fits. After a restart it waits until just one does.

@@ -52,6 +52,24 @@ a watch is adding to it. To watch for longer, run `watch` again with the same `-
 
 It exits with 0 for no leak, 1 for a leak, 2 for an error and 3 if it's unsure.
 
+## When the floor falls
+A sudden, lasting fall of the floor, such as a cache flush, is no evidence that growth has stopped.
+After one, "no leak" goes only by the floor since, and needs the required number of cycles there,
+counting the one that ended the fall. "Leak" needs the floor to have climbed past its earlier height.
+Until one of those holds, the verdict is unsure.
+
+A fall counts if it's all of these:
+- **Deep.** It's at least `--drop`, about five times the scatter of the lows, and twice what memory
+  rises in one reading after a cleanup. If the floor was sinking anyway, it's that much more than
+  twice the usual sinking. A fall that's spread out has to be this deep in each eighth of it.
+- **Sudden.** It's over within 8 cycles, or within a thirtieth of the watch if that's longer. It may
+  count up to a fifteenth. A gap in the readings counts as one cycle.
+- **Lasting.** The floor was up for over a sixteenth of the watch before it, and stays down for as
+  long, or for most of the time since. So a brief burst of work and a brief dip don't count.
+
+If flushes come so regularly that the lows form a slower sawtooth, they're the cleanups, and the
+floor is the one beneath them.
+
 ## What it can't see
 - A verdict is about the time that was watched. A cache that's still filling at a nearly steady rate,
   or filled only just now, looks like a leak. So does the rising side of a day's traffic. Watch for

@@ -3,13 +3,21 @@ import ./floor { Point, condense }
 import ./stats
 
 // A move is sudden if it's over within `reach` points, and stands out from the noise. With normal
-// noise, each unit of `noise_factor` is about 1.65 standard deviations.
+// noise, each unit of `noise_factor` is about 1.65 standard deviations. Missing a fall could clear
+// a leak, so it takes less to see one.
 table Direction | reach: Int | noise_factor: F64 {
   up            | 2          | 6.0
+  down          | 8          | 3.0
 }
 
 // It takes this many points on each side to tell a step from a warm-up or a stray low.
 const side_points = 3
+
+// A level is the median of this many points, so that a stray low or two can't set it.
+const level_points = 5
+
+// Falls are looked for in no coarser a floor than this, so that `reach` is a small part of it.
+const min_fall_points = 120
 
 // The hours at which the floor stepped up by at least `least_kib`, and stayed up.
 pub fn find_rises(floor: [Point], least_kib: F64) -> List<F64> {
@@ -36,6 +44,62 @@ pub fn find_rises(floor: [Point], least_kib: F64) -> List<F64> {
 
   hours
 }
+
+// The position of the first low after the last sudden, lasting fall of at least `least_kib`. A fall
+// that's spread over many short cycles shows only in runs of lows, so ever longer runs are tried.
+pub fn find_last_fall(floor: [Point], least_kib: F64) -> Size? {
+  if floor.size < 3 { return none }
+
+  var found: Size? = none, least = least_kib, count = floor.size
+  loop {
+    runs = condense(floor, count)
+    least = max(least, noise_kib(runs, :down))
+    for at in reverse 1..count {
+      // Shorter runs have already placed that fall more exactly.
+      if (at - 1) * floor.size / count < (found else 0) { break }
+      if is_sudden_fall(runs, at, least) and is_lasting_fall(runs, at, least) {
+        found = (2 * at + 1) * floor.size / (2 * count)  // the middle of the run
+        break
+      }
+    }
+
+    count /= 2
+    if count < min_fall_points { return found }
+  }
+}
+
+// A fall during a gap may have been sudden, so the time that it took isn't held against it.
+fn is_sudden_fall(points: [Point], at: Int, least: F64) -> Bool {
+  fall = points[at - 1].kib - points[at].kib
+  fall >= least and fall >= least - 2.0 * usual_change(points, at, :down, point => point.kib)
+}
+
+// The end of a brief burst of work isn't a lasting fall, and nor is a brief dip. So little of the
+// floor widens a growth range more than it tilts it.
+fn is_lasting_fall(points: [Point], at: Int, least: F64) -> Bool {
+  high = level(points[..at].last_items(level_points))
+  low = level(points[at..].first_items(level_points))
+  brief = points.size / 16
+  before = points[..at].last_items(2 * brief + 1)
+  after = points[at..].first_items(2 * brief + 1)
+  high - low >= least
+    and before.count(point => point.kib >= low + least) > brief
+    and after.count(point => point.kib <= high - least) > after.size / 2
+}
+
+// How far the floor has yet to rise to be `least_kib` above its height before the fall, if it isn't
+// there yet. That height may have been reached before an earlier fall.
+pub fn left_to_regain(floor: [Point], fall: Size, least_kib: F64) -> F64? {
+  var height = level(floor[..fall].last_items(level_points))
+  for run in condense(floor, 16) {
+    if run.hour < floor[fall].hour { height = max(height, run.kib) }
+  }
+
+  kib = height + least_kib - level(floor[fall..].last_items(level_points))
+  if kib > 0.0 { kib } else { none }
+}
+
+fn level(points: [Point]) -> F64 { stats.median(points.map(point => point.kib)) }
 
 fn noise_kib(points: [Point], direction: Direction) -> F64 {
   direction.noise_factor * stats.median(stats.bends(points.map(point => point.kib)))

@@ -29,3 +29,40 @@ test "a gradual rise, a stray low and a climb through a gap aren't steps" {
   climb = lows(60, 0.5, hour => 5.0 * hour)
   expect find_rises(climb[..20] + climb[40..], least_kib) == []
 }
+
+test "a fall ends at the first low after it, on a floor that sinks, holds or climbs" {
+  (rate, length) = (each(-5.0, 0.0, 5.0), each(1.0, 3.0, 8.0))
+  end = each(20, 58, 59)
+  floor = lows(60, each(0.0, 0.5), hour => rate * hour - 400.0 * ramp(hour, F64(end), length))
+  expect find_last_fall(floor, least_kib) == end
+}
+
+test "of several falls, the last counts" {
+  floor = lows(60, 0.5, hour => -400.0 * ramp(hour, 30.0, 1.0) - 20.0 * ramp(hour, 34.0, 1.0))
+  expect find_last_fall(floor, least_kib) == 34
+}
+
+test "a fall over many short cycles is sudden if it takes a thirtieth of the watch" {
+  floor = lows(6000, 0.5, hour => -100.0 * ramp(hour, 4000.0, 200.0))
+  expect find_last_fall(floor, least_kib) is some(at) and 3950 <= at <= 4050
+}
+
+test "a gradual sinking isn't a sudden fall, however steep it is" {
+  (end, length) = each((59.0, 59.0), (59.0, 9.0), (30.0, 9.0))
+  expect find_last_fall(lows(60, 0.0, hour => -900.0 * ramp(hour, end, length)), least_kib) is none
+}
+
+test "a brief burst, a brief dip and a high start aren't lasting falls" {
+  (from, mib) = each((0.0, 200.0), (60.0, 200.0), (60.0, -200.0))
+  floor = lows(112, 0.5, hour => if from <= hour < from + 7.0 { mib } else { 0.0 })
+  expect find_last_fall(floor, least_kib) is none
+}
+
+test "what's left to regain includes what an earlier fall gave back" {
+  floor = lows(64, 0.0, hour => {
+    -100.0 * ramp(hour, 20.0, 1.0) - 10.0 * ramp(hour, 30.0, 1.0) + 50.0 * ramp(hour, 50.0, 10.0)
+  })
+
+  expect left_to_regain(floor, 30, least_kib) == 61.0 * 1024.0
+  expect left_to_regain(floor[20..], 10, least_kib) is none
+}

@@ -106,6 +106,19 @@ test "a service that flushes a cache is cleared only if it doesn't leak" with sc
   })
 }
 
+test "the explanation after a flush is true of the floor" with scenarios {
+  (hours, rate, words) = each(
+    (19.0, 5.0, "and too few cycles have been seen since.\nNext:     Watch for about 3h more."),
+    (48.0, 5.0, "It's climbing, but hasn't passed its earlier height."),
+    (24.0, 0.4, "and its growth is now within the tolerance."),
+  )
+
+  scenarios.run(main, autostart: false, () => {
+    report = report_on_run(flushing(hours, rate, 300.0)).stdout
+    expect report.contains(". The floor fell suddenly") and report.contains(words)
+  })
+}
+
 test "swapping in and out changes nothing in the report" with scenarios {
   scenarios.run(main, autostart: false, () => {
     samples = sawtooth(Teeth { hours: 3.0 }, hour => 100.0 + 20.0 * hour)

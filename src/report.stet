@@ -104,6 +104,8 @@ fn explanation(assessment: Assessment) -> Str {
   match assessment.verdict {
     :leak => "The floor is rising steadily, and shows no sign of leveling off."
     :unsure(doubt, _) => doubt.explanation
+    :no_leak if assessment.fall is not none =>
+      "The floor fell suddenly, and its growth is now within the tolerance."
     :no_leak if assessment.trend is some(trend) and trend.growth.high() < 0.0 =>
       "The floor is falling."
     :no_leak => match assessment.contest?.winner else panic("a floor is cleared after a contest") {

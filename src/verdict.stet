@@ -33,6 +33,9 @@ pub table Doubt  | explanation: Str {
   stepping       | "The floor has risen in sudden steps, and more may come."
   given_back     | "The floor was rising, but memory has since fallen far below it."
   climbing       | "The floor was level, but memory has now climbed far above its usual peaks."
+  just_fell      | "The floor fell suddenly, and too few cycles have been seen since."
+  regaining      | "The floor fell suddenly. It's climbing, but hasn't passed its earlier height."
+  turned_up      | "The floor was lower not long ago, and has been climbing since."
 }
 
 pub type Verdict = leak | no_leak | unsure(doubt: Doubt, wait: Wait)
@@ -45,6 +48,7 @@ pub data Assessment {
   cycles: List<Cycle>,
   trend: Trend? = none,
   contest: Contest? = none,
+  fall: Size? = none,  // the cycle that ended the floor's last sudden fall
 }
 
 // A leak's whole range is above the tolerance, and comes from enough cycles. For no leak, none of
@@ -79,11 +83,9 @@ pub fn assess(samples: [Sample], criteria: Criteria) -> Assessment {
   }
 
   floor = extract_floor(samples, cycles)
-  evidence = Evidence { samples, cycles, floor, blur_kib: blur_kib(samples, cycles), criteria }
-  if cycles.size < criteria.required_cycles { return evidence.too_few_cycles() }
-
-  contest = compare_shapes(floor)
-  evidence.find_leak(contest) else evidence.rule_out_leak(contest)
+  var evidence = Evidence { samples, cycles, floor, blur_kib: blur_kib(samples, cycles), criteria }
+  evidence.fall = jumps.find_last_fall(floor, evidence.least_jump_kib())
+  Assessment { ..evidence.judge(), fall: evidence.fall }
 }
 
 // Leaves out the last fall of a series that has ended. A service may free its memory as it shuts
@@ -106,6 +108,22 @@ type Evidence {
   floor: [Point],
   blur_kib: F64,
   criteria: Criteria,
+  fall: Size? = none,  // the first low after the floor's last sudden fall
+}
+
+// A sudden fall is no evidence that growth has stopped, so only the floor since can clear a
+// service.
+fn Evidence.judge(self) -> Assessment {
+  if @cycles.size < @criteria.required_cycles { return @too_few_cycles() }
+
+  contest = compare_shapes(@floor)
+  if @find_leak(contest) is some(found) { return found }
+  if @fall is none { return @rule_out_leak(contest) }
+
+  since = @since_fall()
+  if since.size < @criteria.required_cycles { return @too_few_cycles() }
+  contest_since = compare_shapes(since)
+  @judge_growth(since, contest_since, kept_share_after_warm_up) else @rule_out_leak(contest_since)
 }
 
 fn Evidence.tolerance(self) -> F64 { F64(@criteria.tolerance) }
@@ -119,6 +137,13 @@ fn Evidence.least_jump_kib(self) -> F64 { max(F64(@criteria.min_drop), 2.0 * @bl
 
 // The step shape also cuts a smooth climb into stairs, so its rises are no proof of a sudden one.
 fn Evidence.sudden_rises(self) -> List<F64> { jumps.find_rises(@floor, @least_jump_kib()) }
+
+// This is the whole floor if it has never fallen suddenly.
+fn Evidence.since_fall(self) -> [Point] { @floor[(@fall else 0)..] }
+
+fn Evidence.left_to_regain(self) -> F64? {
+  jumps.left_to_regain(@floor, try @fall, @least_jump_kib())
+}
 
 fn later_half(window: [Point]) -> [Point] { window[window.size / 2..] }
 
@@ -135,10 +160,12 @@ fn Evidence.usual_period(self) -> Duration {
 fn Evidence.too_few_cycles(self) -> Assessment {
   // The second estimate is the larger if cleanups have stopped, or the watch has gaps.
   period = max(@usual_period(), watched(@samples) / (@cycles.size + 2))
+  doubt: Doubt = if @fall is none { :too_few_cycles } else { :just_fell }
+  seen = @since_fall()
   Assessment {
-    verdict: :unsure(:too_few_cycles, as_wait(period * (@criteria.required_cycles - @cycles.size))),
+    verdict: :unsure(doubt, as_wait(period * (@criteria.required_cycles - seen.size))),
     cycles: @cycles,
-    trend: if @floor.size >= growth.min_points { @trend(@floor) } else { none },
+    trend: if seen.size >= growth.min_points { @trend(seen) } else { none },
   }
 }
 
@@ -163,6 +190,7 @@ fn Evidence.judge_growth(self, window: [Point], contest: Contest, share: F64) ->
   if not is_growing or not is_steady(window, share) { return none }
 
   verdict: Verdict = if @was_given_back(window) { @unsure(:given_back, 1.5) } else { :leak }
+  if verdict == :leak and @left_to_regain() is not none { return none }
   Assessment { verdict, cycles: @cycles, trend, contest }
 }
 
@@ -195,26 +223,40 @@ fn Evidence.was_given_back(self, window: [Point]) -> Bool {
 }
 
 // What counts is whether the floor is rising now. So this goes by its later half, unless the whole
-// floor is flat, which gives a narrower range.
+// floor is flat, which gives a narrower range. Neither reaches back past a sudden fall.
 fn Evidence.rule_out_leak(self, contest: Contest) -> Assessment {
-  recent = @trend(later_half(@floor))
+  since = @since_fall()
+  window = later_half(@floor).last_items(since.size)
+  recent = @trend(window)
   is_flat = contest.winner == :flat and recent.growth.rate <= @tolerance()
-  trend = if is_flat { @trend(@floor) } else { recent }
+  trend = if is_flat { @trend(since) } else { recent }
   verdict: Verdict = if trend.growth.high() <= @tolerance() {
     @pending_steps(contest) else @late_climb() else :no_leak
   } else {
     @explain_doubt(contest, trend.growth)
   }
 
+  if verdict == :no_leak and @upturn(window) is some(climb) {
+    return Assessment { verdict: @unsure(:turned_up, 1.5), cycles: @cycles, trend: climb, contest }
+  }
+
   Assessment { verdict, cycles: @cycles, trend, contest }
+}
+
+// The trend since the window's lowest point, if that's clearly above the tolerance. A fall that was
+// too slow, small or brief to count can still hide such a climb.
+fn Evidence.upturn(self, window: [Point]) -> Trend? {
+  lowest = window.find_min_by(point => point.kib) else panic("there are cycles")
+  if window.size - lowest < growth.min_points { return none }
+  trend = @trend(window[lowest..])
+  if trend.growth.low() > @tolerance() { trend } else { none }
 }
 
 // A floor that keeps stepping up is a leak between two steps. So after several, it has to hold for
 // twice as long as it ever did between them.
 fn Evidence.pending_steps(self, contest: Contest) -> Verdict? {
-  rises = contest.rise_hours
-  if contest.winner != :steps or rises.size < 2 { return none }
-  if @trend(@floor).growth.high() <= @tolerance() { return none }
+  rises = @step_hours(contest)
+  if rises.size < 2 { return none }
 
   var longest = 0.0
   for at in 1..rises.size { longest = max(longest, rises[at] - rises[at - 1]) }
@@ -223,10 +265,19 @@ fn Evidence.pending_steps(self, contest: Contest) -> Verdict? {
   @unsure(if @sudden_rises().is_empty() { :unsteady } else { :stepping }, stretch)
 }
 
+// A fall doesn't cancel the steps before it, though it hides them from the contest and the trend.
+fn Evidence.step_hours(self, contest: Contest) -> List<F64> {
+  if @fall is not none { return @sudden_rises() }
+  is_stepping = contest.winner == :steps and @trend(@floor).growth.high() > @tolerance()
+  if is_stepping { contest.rise_hours } else { [] }
+}
+
 // The floor says nothing about the time since the last cleanup, and little about the last few. So
 // the latest reading mustn't be more than a whole tooth above the peaks that came before those.
 fn Evidence.late_climb(self) -> Verdict? {
-  usual = @cycles[@cycles.size / 2..@cycles.size * 9 / 10]
+  // The cycle that ended a fall has its peak from before it.
+  after_fall = if @fall is some(fall) { @cycles[fall + 1..] } else { @cycles }
+  usual = after_fall[max(after_fall.size - @cycles.size.ceil_div(2), 0)..after_fall.size * 9 / 10]
   tallest = usual.max_by(cycle => @samples[cycle.peak].held_kib) else panic("there are 8 cycles")
   (peak, latest) = (@samples[tallest.peak], @samples[@samples.size - 1])
   tooth = peak.held_kib - @samples[tallest.end].held_kib
@@ -242,13 +293,20 @@ fn Evidence.explain_doubt(self, contest: Contest, growth: Growth) -> Verdict {
     if stretch > 1.0 { return @unsure(:stepping, stretch) }
   }
 
-  has_risen = @trend(@floor).growth.low() > @tolerance()
+  if growth.low() > @tolerance() and @left_to_regain() is some(kib) {
+    return @unsure(:regaining, 1.0 + kib / growth.rate / @floor[@floor.size - 1].hour)
+  }
+
+  since = @since_fall()
+  has_risen = @trend(since).growth.low() > @tolerance()
   is_still_warming = contest.winner == :leveling and has_risen and growth.rate > @tolerance()
   if is_still_warming or growth.low() > @tolerance() { return @unsure(:unsteady, 2.0) }
 
   // The range has to clear the tolerance. A rate that's very near it might never do so.
   room = max((growth.rate - @tolerance()).abs(), @tolerance() / 2.0)
-  @unsure(:imprecise, growth.stretch_for(room))
+
+  // It's only the floor since a fall that has to be stretched.
+  @unsure(:imprecise, 1.0 + (growth.stretch_for(room) - 1.0) * F64(since.size) / F64(@floor.size))
 }
 
 // Asks for the watch to be `stretch` times as long as it is, and at least a quarter longer, since

@@ -187,6 +187,42 @@ test "a flush doesn't clear a leak, and the range holds its rate" {
   expect holds_rate(assessment, rate)
 }
 
+test "it asks to watch until a flush has been regained, and then finds the leak" {
+  expect verdict_on(slow_teeth(24.0), flushed_leak) is :unsure(:regaining, wait)
+    and 54h < wait < 56h
+  expect verdict_on(slow_teeth(77.0), flushed_leak) is :unsure(:regaining, _)
+  expect verdict_on(slow_teeth(80.0), flushed_leak) == :leak
+}
+
+test "a cache that refills after a flush is no leak, once the floor has held since" {
+  verdict = verdict_on(day(), hour => {
+    600.0 - flushed(hour, 4.0, 300.0) + 100.0 * (hour - 4.0).clamp(0.0, 3.0)
+  })
+
+  expect verdict == :no_leak
+}
+
+test "a high start and bursts of work don't hide a leak, or keep a flat floor from being cleared" {
+  (rate, expected) = each((0.0, Verdict.no_leak), (5.0, Verdict.leak))
+  verdict = verdict_on(day(), hour => {
+    200.0 + rate * hour + if hour.floor_mod(11.6) < 0.25 { 500.0 } else { 0.0 }
+  })
+
+  expect verdict == expected
+}
+
+test "a climb isn't hidden by a fall that was too slow or too brief to count as sudden" {
+  (fall_hours, fall_mib) = each((6.0, 600.0), (0.01, 15.0))
+  samples = sawtooth(day(), hour => {
+    fallen = (1.0 + (hour - 22.5) / fall_hours).clamp(0.0, 1.0)
+    2000.0 - 20.0 * hour - fall_mib * fallen + 40.0 * max(hour - 22.5, 0.0)
+  })
+
+  assessment = assess(samples, Criteria {})
+  expect assessment.verdict is :unsure(:turned_up, _)
+  expect holds_rate(assessment, 20.0)
+}
+
 test "a flush doesn't cancel the steps before it" {
   verdict = verdict_on(day(), hour => {
     800.0 + steps(hour, [2.0, 11.0]) - flushed(hour, 18.0, 800.0)
@@ -263,10 +299,12 @@ test "a floor that has climbed ever since its last sudden fall is never cleared"
 test "a floor that has regained only part of a flush is unsure, with a range that holds its rate" {
   var rng = random.new(each(0..300))
   drawn = draw_story(edit rng)
-  hours_since = drawn.teeth.hours - drawn.flush_hour
+  flush_hour = max(drawn.flush_hour, drawn.teeth.hours / 14.0)  // Any sooner, it's a high start.
+  hours_since = drawn.teeth.hours - flush_hour
   story = Story {
     ..drawn,
     teeth: slow_teeth(drawn.teeth.hours),  // With noise, one range in a hundred is meant to miss.
+    flush_hour,
     flush_mib: drawn.flush_mib + drawn.rate_after * hours_since,
   }
 
@@ -286,8 +324,13 @@ test "a floor that holds or sinks after a flush is no leak, once enough has been
     flush_mib: 2000.0,
   }
 
-  // The flush comes with a cleanup, and the twelfth low from there on is 3h 40m later.
-  hours_since = pick(edit rng, [0.1, 3.5, 3.8, 30.0])
+  // The flush comes with a cleanup, and the twelfth low from there on is 3h 40m later. Over so
+  // short a time, the blur alone can make the range too wide.
+  hours_since = pick(edit rng, [0.1, 3.5, 3.8, 5.0, 30.0])
   verdict = verdict_on(slow_teeth(story.flush_hour + hours_since), hour => story.floor_mib(hour))
-  if hours_since < 3.7 { expect verdict is :unsure(_, _) } else { expect verdict == :no_leak }
+  if hours_since < 3.7 {
+    expect verdict is :unsure(_, _)
+  } else {
+    expect verdict == :no_leak or (hours_since < 4.0 and verdict is :unsure(:imprecise, _))
+  }
 }
