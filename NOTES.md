@@ -1,7 +1,12 @@
 # Notes
 
 ## Open questions about the spec
-None.
+- **What if a leaking service flushes its cache over and over?** Its lows then form a slower sawtooth,
+  which can't be told from a generational collector's. The flushes are taken as its cleanups, so it's
+  "no leak" if the floor beneath the required number of them is within the tolerance.
+- **Does all of the floor since a sudden fall have to be within the tolerance, however long ago it
+  was?** Only while the fall is in the later half of the watch. After that the later half is enough,
+  as for any warm-up, so that a cache that was flushed and has refilled can be cleared.
 
 ## Rules that must always hold
 1. Memory that moves to swap still counts as held, so swapping never looks like a cleanup.

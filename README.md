@@ -74,6 +74,8 @@ floor is the one beneath them.
 - A verdict is about the time that was watched. A cache that's still filling at a nearly steady rate,
   or filled only just now, looks like a leak. So does the rising side of a day's traffic. Watch for
   longer than those take.
+- A fall that's too slow or shallow to count still tilts the growth range down. It can hide a leak
+  until the climb after it is clearly above the tolerance.
 - It sees what the kernel sees. A runtime that keeps its freed memory shows no cleanups.
 - Run it as the service's user, or as root. For anyone else, Linux hides a restart by `exec`, memory
   that was freed by `MADV_FREE`, and hugetlb pages. A restart by `exec` is noticed by the stack's new
@@ -89,11 +91,15 @@ floor is the one beneath them.
   never called a leak.
 - For "leak", the whole growth range is above the tolerance. For "no leak", none of it is. That the
   range holds the true rate is only tested.
+- Once a sudden fall has been found, "no leak" needs the required number of cycles since it, and a
+  growth range from no more cycles than that. Finding the fall is only tested, and so is that the
+  range is measured on the latest cycles.
 
-**Only tested:** finding the cycles, choosing the shape, reaching a verdict when there's enough to go
-on, the time to watch, reading /proc, the recording and the printed report. The tests use made-up
-floors with noise, a simulated machine with restarts, power cuts and a full disk, real processes, and
-a month of readings. Swap is tested with simulated /proc files, and not with real swapping.
+**Only tested:** finding the cycles, choosing the shape and the explanation, reaching a verdict when
+there's enough to go on, the time to watch, reading /proc, the recording and the printed report. The
+tests use made-up floors with noise, a simulated machine with restarts, power cuts and a full disk,
+real processes, and a month of readings. Swap is tested with simulated /proc files, and not with real
+swapping.
 
 **Checked as it runs:** an unsure verdict has a time to watch, of a second or more. The program can
 read only /proc and the files that you name, and can write only to `--log`.

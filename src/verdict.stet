@@ -63,12 +63,26 @@ spec fn agrees_with_range(assessment: Assessment, criteria: Criteria) -> Bool {
   }
 }
 
+// After a sudden fall, no leak needs the required cycles since, and a range from those cycles
+// alone.
+spec fn is_cleared_only_since_fall(assessment: Assessment, criteria: Criteria) -> Bool {
+  if assessment.verdict is :no_leak and assessment.fall is some(fall) {
+    cycles_since = assessment.cycles.size - fall
+    cycles_since >= criteria.required_cycles
+      and assessment.trend is some(trend)
+      and trend.cycle_count <= cycles_since
+  } else {
+    true
+  }
+}
+
 pub fn assess(samples: [Sample], criteria: Criteria) -> Assessment {
   require samples.size > 0
 
   claim are_complete(result.cycles, samples, criteria.min_drop)
   claim if result.cycles.size < criteria.required_cycles { result.verdict is :unsure(_, _) }
   claim agrees_with_range(result, criteria)
+  claim is_cleared_only_since_fall(result, criteria)
 
   // However steeply memory rises, it isn't called a leak if no cleanup was ever seen.
   claim if (every i in 0..samples.size {
@@ -96,6 +110,7 @@ pub fn assess_ended(samples: [Sample], criteria: Criteria) -> Assessment {
   claim are_complete(result.cycles, samples, criteria.min_drop)
   claim if result.cycles.size < criteria.required_cycles { result.verdict is :unsure(_, _) }
   claim agrees_with_range(result, criteria)
+  claim is_cleared_only_since_fall(result, criteria)
 
   from = find_cycles(samples, criteria.min_drop).last()?.end else 0
   top = samples[from..].find_max_by(sample => sample.held_kib) else panic("there are samples")
@@ -185,6 +200,14 @@ fn reaches_new_heights(floor: [Point]) -> Bool {
 }
 
 fn Evidence.judge_growth(self, window: [Point], contest: Contest, share: F64) -> Assessment? {
+  claim if result is some(found) {
+    found.cycles == @cycles
+      and found.verdict is not :no_leak
+      and found.trend is some(shown)
+      and shown.cycle_count == window.size
+      and shown.growth.low() > @tolerance()
+  }
+
   trend = @trend(window)
   is_growing = contest.winner == :growth and trend.growth.low() > @tolerance()
   if not is_growing or not is_steady(window, share) { return none }
@@ -225,6 +248,9 @@ fn Evidence.was_given_back(self, window: [Point]) -> Bool {
 // What counts is whether the floor is rising now. So this goes by its later half, unless the whole
 // floor is flat, which gives a narrower range. Neither reaches back past a sudden fall.
 fn Evidence.rule_out_leak(self, contest: Contest) -> Assessment {
+  claim result.cycles == @cycles and result.verdict is not :leak
+  claim agrees_with_range(result, @criteria)
+
   since = @since_fall()
   window = later_half(@floor).last_items(since.size)
   recent = @trend(window)
