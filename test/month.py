@@ -5,18 +5,28 @@ import random
 import re
 import subprocess
 
-rng = random.Random(1)
-with open("month.csv", "w") as file:
-    file.write("process,uptime_ms,resident_kib,swapped_kib,time\n")
-    for second in range(30 * 24 * 3600):
-        # The leak is 2 MiB an hour, under teeth of 47 seconds.
-        held = 300_000 + second * 2048 // 3600 + second % 47 * 1500 + int(rng.random() * 2000)
-        file.write(f"7:1,{second * 1000},{held - 5000},5000,2027-01-09T10:00:00Z\n")
+DAY = 24 * 3600
 
-done = subprocess.run(
-    [os.environ["PROGRAM"], "report", "month.csv"], capture_output=True, text=True, timeout=60
-)
-os.remove("month.csv")
-assert done.returncode == 1, done.stdout + done.stderr
-assert "55147 complete" in done.stdout, done.stdout
-assert re.search(r"Growth: +2\.0 MiB to 2\.0 MiB an hour", done.stdout), done.stdout
+
+def check(flush_kib, exit_code, *phrases):
+    rng = random.Random(1)
+    with open("month.csv", "w") as file:
+        file.write("process,uptime_ms,resident_kib,swapped_kib,time\n")
+        for second in range(30 * DAY):
+            # The leak is 2 MiB an hour, under teeth of 47 seconds.
+            held = 300_000 + second * 2048 // 3600 + second % 47 * 1500 + int(rng.random() * 2000)
+            if second < 22 * DAY:
+                held += flush_kib
+            file.write(f"7:1,{second * 1000},{held - 5000},5000,2027-01-09T10:00:00Z\n")
+
+    done = subprocess.run(
+        [os.environ["PROGRAM"], "report", "month.csv"], capture_output=True, text=True, timeout=60
+    )
+    os.remove("month.csv")
+    assert done.returncode == exit_code, done.stdout + done.stderr
+    assert all(phrase in done.stdout for phrase in phrases), done.stdout
+    assert re.search(r"Growth: +2\.0 MiB to 2\.0 MiB an hour", done.stdout), done.stdout
+
+
+check(0, 1, "55147 complete")
+check(4_000_000, 3, "The floor fell suddenly")
