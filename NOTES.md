@@ -33,9 +33,10 @@
 - A fall has to be deeper than the graph's jitter to be a cleanup.
 - If the lows form a slower sawtooth of their own, its cycles are the ones that count.
 - A pause in the readings of over ten times the one beside it is a gap. No cycle spans one.
-- A leak has to be steady, over the whole floor or over a later half that has the required cycles by
-  itself. "No leak" goes by the later half, unless the whole floor is flat. Neither reaches back past
-  a sudden fall.
+- A leak has to be steady, over the whole floor, its later half or the floor since a sudden fall. That
+  stretch has to have the required cycles by itself.
+- "No leak" goes by the later half, unless the whole floor is flat. It never reaches back past a
+  sudden fall.
 - "No leak" isn't given while the floor is clearly climbing from its lowest recent point, however it
   got down there.
 - The growth range is a 99% interval, widened by what could have been missed between two readings.
