@@ -48,3 +48,5 @@ pub fn sawtooth(teeth: Teeth, floor_mib: fn(F64) -> F64) -> List<Sample> {
 
   samples
 }
+
+pub fn pick(edit rng: random.Rng, choices: [F64]) -> F64 { choices[rng.below(choices.size)] }

@@ -1,5 +1,5 @@
 import random
-import ./graphs { Teeth, flushed, graph, sample, sawtooth, slow_teeth }
+import ./graphs { Teeth, flushed, graph, pick, sample, sawtooth, slow_teeth }
 
 // A day of noisy teeth. A test that calls this runs once for each seed.
 fn day() -> Teeth {
@@ -245,8 +245,6 @@ data Story {
   flush_hour: F64,
   flush_mib: F64,
 }
-
-fn pick(edit rng: random.Rng, choices: [F64]) -> F64 { choices[rng.below(choices.size)] }
 
 // These come from a seed, since generated parameters lean to the ends of their ranges, and a fall
 // does most harm well inside the watch.
