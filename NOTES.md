@@ -1,6 +1,9 @@
 # Notes
 
 ## Open questions about the spec
+- **Can the time between two watches count as evidence?** Not by itself. One step in it can look like
+  a leak (rule 4), and one flush can hide one (rule 9). So two short watches a week apart, which end at
+  the same height, are unsure until what was really watched is enough.
 - **What if a leaking service flushes its cache over and over?** Its lows then form a slower sawtooth,
   which can't be told from a generational collector's. The flushes are taken as its cleanups, so it's
   "no leak" if the floor beneath the required number of them is within the tolerance.
@@ -33,6 +36,9 @@
 - A fall has to be deeper than the graph's jitter to be a cleanup.
 - If the lows form a slower sawtooth of their own, its cycles are the ones that count.
 - A pause in the readings of over ten times the one beside it is a gap. No cycle spans one.
+- A lull is a time between two lows that's over three times the usual, and over an eighth of the
+  stretch that's being judged. It may be a gap, or a pause in the cleanups. "Leak" and "no leak" both
+  have to hold with any one lull left out.
 - A leak has to be steady, over the whole floor, its later half or the floor since a sudden fall. That
   stretch has to have the required cycles by itself.
 - "No leak" goes by the later half, unless the whole floor is flat. It never reaches back past a

@@ -1,7 +1,7 @@
 // What the verdict has to be on drawn floors, whatever the teeth above them are like. These come
 // from seeds, since generated parameters lean to the ends of their ranges.
 import random
-import ./graphs { Teeth, pick, sawtooth }
+import ./graphs { Teeth, flushed, pick, sawtooth, slow_teeth }
 import ./verdict { Criteria, Verdict, assess, assess_ended }
 
 fn between(edit rng: random.Rng, low: F64, high: F64) -> F64 { low + rng.float() * (high - low) }
@@ -82,4 +82,79 @@ test "a long watch finds a steady leak, and no watch clears one" {
   rate = between(edit rng, 2.0, 15.0)
   expect assess(sawtooth(long, hour => 500.0 + rate * hour), Criteria {}).verdict == :leak
   expect assess(sawtooth(brief, hour => 500.0 + rate * hour), Criteria {}).verdict != :no_leak
+}
+
+// Two watches that add to one recording, with a gap between them.
+data TwoWatches { teeth: Teeth, gap_from_hour: F64, gap_hours: F64 }
+
+fn draw_two_watches(edit rng: random.Rng, take teeth: Teeth) -> TwoWatches {
+  gap_hours = teeth.hours * pick(edit rng, [0.3, 1.0, 2.0, 5.0])
+  TwoWatches {
+    gap_from_hour: teeth.hours * between(edit rng, 0.1, 0.95),
+    teeth: Teeth { ..teeth, hours: teeth.hours + gap_hours },
+    gap_hours,
+  }
+}
+
+fn TwoWatches.verdict_on(self, floor_mib: fn(F64) -> F64) -> Verdict {
+  samples = sawtooth(@teeth, floor_mib).filter(sample => {
+    not (0.0 < F64(sample.at_ms) / 3_600_000.0 - @gap_from_hour < @gap_hours)
+  })
+
+  assess(samples, Criteria {}).verdict
+}
+
+test "a single step between two watches is never called a leak" {
+  var rng = random.new(each(0..1000))
+  teeth = draw_any_watch(edit rng)
+  watches = draw_two_watches(edit rng, teeth)
+  step = draw_settling(edit rng, :step, watches.gap_from_hour, watches.gap_from_hour)
+  expect watches.verdict_on(hour => step.floor_mib(hour)) != :leak
+}
+
+test "a flush in or near a gap never clears a floor that has climbed ever since" {
+  var rng = random.new(each(0..500))
+  teeth = draw_any_watch(edit rng)
+  watches = draw_two_watches(edit rng, teeth)
+  rate = pick(edit rng, [2.0, 5.0, 20.0])
+
+  // A flush is hardest to see if it's about what the floor gained during the gap.
+  flush_mib = rate * watches.gap_hours * between(edit rng, 0.5, 1.2)
+  gap_end = watches.gap_from_hour + watches.gap_hours
+  near = teeth.hours * between(edit rng, 0.0, 0.04)
+  flush_hour = each(watches.gap_from_hour - near, gap_end, gap_end + near)
+  expect watches.verdict_on(hour => 9000.0 + rate * hour - flushed(hour, flush_hour, flush_mib))
+    != :no_leak
+}
+
+test "a flush just after a gap isn't taken for the end of a brief burst" {
+  watches = TwoWatches { teeth: slow_teeth(96.0), gap_from_hour: 31.0, gap_hours: 55.0 }
+  verdict = watches.verdict_on(hour => 500.0 + 1.5 * hour - flushed(hour, 86.9, 85.0))
+  expect verdict is :unsure(:lull, _)
+}
+
+test "a gap doesn't keep a long watch from its verdict" {
+  var rng = random.new(each(0..60))
+  teeth = draw_long_watch(edit rng)
+  watches = draw_two_watches(edit rng, teeth)
+  expect watches.verdict_on(_ => 500.0) == :no_leak
+  expect watches.verdict_on(hour => 500.0 + 5.0 * hour) == :leak
+}
+
+test "a doubt about a gap asks for time by what was watched, and that settles it" {
+  rate = each(0.0, 5.0)
+  var watches = TwoWatches {
+    teeth: Teeth { hours: 169.5, every_seconds: 30, floor_noise_mib: 1.0 },
+    gap_from_hour: 1.0,
+    gap_hours: 168.0,
+  }
+
+  expect watches.verdict_on(_ => 500.0) is :unsure(:lull, wait) and 1h < wait < 12h
+  for _ in 0..4 {
+    :unsure(_, more) = watches.verdict_on(hour => 500.0 + rate * hour) else break
+    watches.teeth.hours += more.float_seconds() / 3600.0
+  }
+
+  verdict = watches.verdict_on(hour => 500.0 + rate * hour)
+  expect verdict == if rate > 0.0 { :leak } else { :no_leak }
 }

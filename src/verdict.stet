@@ -1,8 +1,9 @@
 // Weighs the cycles, the shapes and the growth of one series, and decides.
 import ./cycles { Cycle, Drop, are_complete, blur_kib, find_cycles }
-import ./floor { Point, condense, extract_floor }
+import ./floor { Point, condense, extract_floor, span_hours }
 import ./growth { Growth, least_slowdown, measure_growth }
 import ./jumps
+import ./lulls { close_lull, find_lulls }
 import ./series { Sample }
 import ./shapes { Contest, compare_shapes }
 import ./stats
@@ -36,6 +37,7 @@ pub table Doubt  | explanation: Str {
   just_fell      | "The floor fell suddenly, and too few cycles have been seen since."
   regaining      | "The floor fell suddenly. It's climbing, but hasn't passed its earlier height."
   turned_up      | "The floor was lower not long ago, and has been climbing since."
+  lull           | "The floor may have jumped in a long pause between lows. The range leaves that out."
 }
 
 pub type Verdict = leak | no_leak | unsure(doubt: Doubt, wait: Wait)
@@ -99,7 +101,7 @@ pub fn assess(samples: [Sample], criteria: Criteria) -> Assessment {
   floor = extract_floor(samples, cycles)
   var evidence = Evidence { samples, cycles, floor, blur_kib: blur_kib(samples, cycles), criteria }
   evidence.fall = jumps.find_last_fall(floor, evidence.least_jump_kib())
-  Assessment { ..evidence.judge(), fall: evidence.fall }
+  Assessment { ..evidence.check_lulls(evidence.judge()), fall: evidence.fall }
 }
 
 // Leaves out the last fall of a series that has ended. A service may free its memory as it shuts
@@ -139,6 +141,34 @@ fn Evidence.judge(self) -> Assessment {
   if since.size < @criteria.required_cycles { return @too_few_cycles() }
   contest_since = compare_shapes(since)
   @judge_growth(since, contest_since, kept_share_after_warm_up) else @rule_out_leak(contest_since)
+}
+
+// Nobody saw what the floor did during a lull. One step there can pass for steady growth, and one
+// flush can cancel a climb. So a verdict has to hold with any one lull left out.
+fn Evidence.check_lulls(self, take found: Assessment) -> Assessment {
+  if found.verdict is :unsure(_, _) { return found }
+
+  window = @floor.last_items(found.trend?.cycle_count else panic("a verdict has a range"))
+  for end in find_lulls(window) {
+    closed = close_lull(window, end)
+    trend = @trend(closed)
+    is_confirmed = if found.verdict == :leak {
+      trend.growth.low() > @tolerance()
+    } else {
+      // A fall just after the lull was taken for the end of a brief burst.
+      trend.growth.high() <= @tolerance()
+        and jumps.find_last_fall(closed, @least_jump_kib()) is none
+    }
+
+    if not is_confirmed {
+      // The lull may have been days, so the wait goes by the time that was really watched.
+      more_hours = span_hours(closed) * max(@stretch_to_settle(trend.growth) - 1.0, 1.0)
+      wait = as_wait(Duration.from_ms((more_hours * 3_600_000.0).to_int_clamped()))
+      return Assessment { ..found, verdict: :unsure(:lull, wait), trend }
+    }
+  }
+
+  found
 }
 
 fn Evidence.tolerance(self) -> F64 { F64(@criteria.tolerance) }
@@ -328,11 +358,13 @@ fn Evidence.explain_doubt(self, contest: Contest, growth: Growth) -> Verdict {
   is_still_warming = contest.winner == :leveling and has_risen and growth.rate > @tolerance()
   if is_still_warming or growth.low() > @tolerance() { return @unsure(:unsteady, 2.0) }
 
-  // The range has to clear the tolerance. A rate that's very near it might never do so.
-  room = max((growth.rate - @tolerance()).abs(), @tolerance() / 2.0)
-
   // It's only the floor since a fall that has to be stretched.
-  @unsure(:imprecise, 1.0 + (growth.stretch_for(room) - 1.0) * F64(since.size) / F64(@floor.size))
+  @unsure(:imprecise, 1.0 + (@stretch_to_settle(growth) - 1.0) * F64(since.size) / F64(@floor.size))
+}
+
+// The range has to clear the tolerance. A rate that's very near it might never do so.
+fn Evidence.stretch_to_settle(self, growth: Growth) -> F64 {
+  growth.stretch_for(max((growth.rate - @tolerance()).abs(), @tolerance() / 2.0))
 }
 
 // Asks for the watch to be `stretch` times as long as it is, and at least a quarter longer, since
