@@ -52,7 +52,7 @@
   has ended is left out, as part of its shutdown.
 - A watch won't begin unless just one process fits. After a restart it waits until just one does.
 - A recording is CSV, with the columns `process,uptime_ms,resident_kib,swapped_kib,time`. The line
-  `PROCESS,,,,ended` says that a process was seen to exit. Lines that are damaged or out of order are
-  passed over, with a warning.
+  `PROCESS,,,,ended` says that a process was seen to exit, so a later reading begins a new series
+  whatever its name. Lines that are damaged or out of order are passed over, with a warning.
 - Only one watch at a time can add to a recording. A file that isn't a recording is left alone.
 - A watch that fails partway still prints its report, and then exits with 2.

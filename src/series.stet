@@ -45,7 +45,7 @@ pub fn History.new() -> History { History { series: [] } }
 
 // Returns false, and adds nothing, if the reading isn't later than its process's last one.
 fn History.add(edit self, reading: Reading) -> Bool {
-  // A reading of another process begins a new series, and joins none of the earlier ones.
+  // A reading of another process, or one after an exit, begins a new series and joins no other.
   claim if not continues(old @series, reading) {
     result
       and @series.size == (old @series).size + 1
@@ -65,7 +65,7 @@ fn History.add(edit self, reading: Reading) -> Bool {
         == (old @series)[latest].samples + if result { [reading.sample()] } else { [] }
   }
 
-  if @series.is_empty() or @series[@series.size - 1].last.process != reading.process {
+  if not (@series.last() is some(latest) and latest.is_running_as(reading.process)) {
     @series.push(Series { first: reading, last: reading, samples: [reading.sample()] })
     return true
   }
@@ -90,7 +90,13 @@ pub fn History.apply(edit self, event: Event) -> Bool {
 }
 
 spec fn continues(series: [Series], reading: Reading) -> Bool {
-  series.size > 0 and series[series.size - 1].first.process == reading.process
+  series.size > 0
+    and series[series.size - 1].first.process == reading.process
+    and not series[series.size - 1].was_seen_to_end
+}
+
+fn Series.is_running_as(self, process: Str) -> Bool {
+  @last.process == process and not @was_seen_to_end
 }
 
 fn Series.add(edit self, reading: Reading) -> Bool {
@@ -98,6 +104,6 @@ fn Series.add(edit self, reading: Reading) -> Bool {
 
   if reading.uptime_ms <= @last.uptime_ms { return false }
   @samples.push(reading.sample())
-  (@last, @was_seen_to_end) = (reading, false)
+  @last = reading
   true
 }

@@ -28,3 +28,20 @@ test "a reading that's out of order is refused" {
   expect not history.add(reading("a", each(49, 50), 100))
   expect held_by_series(history) == [[900]]
 }
+
+test "a reading after its process was seen to exit is from a new run, though the name is the same" {
+  var history = History()
+  expect history.apply(:reading(reading("a", 50, 900)))
+  expect history.apply(:ended("a"))
+  expect history.apply(:reading(reading("a", each(5, 60), 100)))
+  expect held_by_series(history) == [[900], [100]]
+  expect history.series.map(series => series.was_seen_to_end) == [true, false]
+}
+
+test "the end of some other process is refused" {
+  var history = History()
+  expect not history.apply(:ended("a"))
+  expect history.apply(:reading(reading("b", 50, 900)))
+  expect not history.apply(:ended("a"))
+  expect not history.series[0].was_seen_to_end
+}
