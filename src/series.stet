@@ -36,6 +36,7 @@ pub type Series {
 }
   claim @first.process == @last.process
   claim @samples.size > 0 and @samples[@samples.size - 1] == @last.sample()
+  claim every at in 1..@samples.size { @samples[at - 1].at_ms < @samples[at].at_ms }
 
 pub fn Series.length(self) -> Duration { Duration.from_ms(@last.uptime_ms - @first.uptime_ms) }
 
@@ -43,19 +44,25 @@ pub type History { pub readonly series: List<Series> }
 
 pub fn History.new() -> History { History { series: [] } }
 
-// Returns false, and adds nothing, if the reading isn't later than its process's last one.
-fn History.add(edit self, reading: Reading) -> Bool {
+// What a watch can see happen.
+pub type Event = reading(Reading) | ended(process: Text)
+
+// Returns false, and changes nothing, if the event doesn't fit after the earlier ones.
+pub fn History.apply(edit self, event: Event) -> Bool {
+  claim result or @series == old @series
+
   // A reading of another process, or one after an exit, begins a new series and joins no other.
-  claim if not continues(old @series, reading) {
+  claim if event is :reading(reading) and not continues(old @series, reading) {
     result
       and @series.size == (old @series).size + 1
       and @series[..@series.size - 1] == old @series
       and @series[@series.size - 1].samples == [reading.sample()]
       and @series[@series.size - 1].first == reading
+      and not @series[@series.size - 1].was_seen_to_end
   }
 
   // A reading of the same process goes at the end of its series, and nowhere else.
-  claim if continues(old @series, reading) {
+  claim if event is :reading(reading) and continues(old @series, reading) {
     latest = (old @series).size - 1
     @series.size == latest + 1
       and @series[..latest] == (old @series)[..latest]
@@ -63,21 +70,22 @@ fn History.add(edit self, reading: Reading) -> Bool {
       and @series[latest].first == (old @series)[latest].first
       and @series[latest].samples
         == (old @series)[latest].samples + if result { [reading.sample()] } else { [] }
+      and not @series[latest].was_seen_to_end
   }
 
-  if not (@series.last() is some(latest) and latest.is_running_as(reading.process)) {
-    @series.push(Series { first: reading, last: reading, samples: [reading.sample()] })
-    return true
+  // An exit closes the latest series if it's that process's, and adds or removes no reading.
+  claim if event is :ended(process) {
+    latest = (old @series).size - 1
+    result == (latest >= 0 and (old @series)[latest].first.process == process)
+      and if result {
+        @series.size == latest + 1
+          and @series[..latest] == (old @series)[..latest]
+          and @series[latest].first == (old @series)[latest].first
+          and @series[latest].samples == (old @series)[latest].samples
+          and @series[latest].was_seen_to_end
+      }
   }
 
-  @series[@series.size - 1].add(reading)
-}
-
-// What a watch can see happen.
-pub type Event = reading(Reading) | ended(process: Text)
-
-// Returns false, and changes nothing, if the event doesn't fit after the earlier ones.
-pub fn History.apply(edit self, event: Event) -> Bool {
   match event {
     :reading(reading) => @add(reading)
     :ended(process) => {
@@ -87,6 +95,16 @@ pub fn History.apply(edit self, event: Event) -> Bool {
       true
     }
   }
+}
+
+// Returns false, and adds nothing, if the reading isn't later than its process's last one.
+fn History.add(edit self, reading: Reading) -> Bool {
+  if not (@series.last() is some(latest) and latest.is_running_as(reading.process)) {
+    @series.push(Series { first: reading, last: reading, samples: [reading.sample()] })
+    return true
+  }
+
+  @series[@series.size - 1].add(reading)
 }
 
 spec fn continues(series: [Series], reading: Reading) -> Bool {
