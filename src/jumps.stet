@@ -48,13 +48,31 @@ pub fn find_rises(floor: [Point], least_kib: F64) -> List<F64> {
 // The position of the first low after the last sudden, lasting fall of at least `least_kib`. A fall
 // that's spread over many short cycles shows only in runs of lows, so ever longer runs are tried.
 pub fn find_last_fall(floor: [Point], least_kib: F64) -> Size? {
+  claim if result is some(fall) { 0 < fall < floor.size }
+
+  // No fall from one low to the next is missed, or passed over for an earlier one.
+  claim if floor.size >= 3 {
+    every at in (result else 0) + 1..floor.size { not falls_at(floor, at, least_kib) }
+  }
+
   if floor.size < 3 { return none }
 
   var found: Size? = none, least = least_kib, count = floor.size
   loop {
+    invariant count <= floor.size and (found else 1) > 0 and (found else 0) < floor.size
+    invariant if count == floor.size {
+      found is none and identical(least, least_kib)
+    } else {
+      every at in (found else 0) + 1..floor.size { not falls_at(floor, at, least_kib) }
+    }
+
     runs = condense(floor, count)
     least = max(least, noise_kib(runs, :down))
     for at in reverse 1..count {
+      invariant if count == floor.size {
+        every later in at..count { not falls_at(floor, later, least_kib) }
+      }
+
       // Shorter runs have already placed that fall more exactly.
       if (at - 1) * floor.size / count < (found else 0) { break }
       if is_sudden_fall(runs, at, least) and is_lasting_fall(runs, at, least) {
@@ -66,6 +84,13 @@ pub fn find_last_fall(floor: [Point], least_kib: F64) -> Size? {
     count /= 2
     if count < min_fall_points { return found }
   }
+}
+
+// Whether the low at `at` ends a sudden, lasting fall from the one before it.
+spec fn falls_at(floor: [Point], at: Int, least_kib: F64) -> Bool {
+  lows = condense(floor, floor.size)
+  least = max(least_kib, noise_kib(lows, :down))
+  is_sudden_fall(lows, at, least) and is_lasting_fall(lows, at, least)
 }
 
 // A fall during a gap may have been sudden, so the time that it took isn't held against it.

@@ -43,7 +43,7 @@ pub table Doubt  | explanation: Str {
 pub type Verdict = leak | no_leak | unsure(doubt: Doubt, wait: Wait)
 
 // The growth over the last `cycle_count` cycles.
-pub data Trend { growth: Growth, cycle_count: Int }
+pub data Trend { growth: Growth, cycle_count: Size }
 
 pub data Assessment {
   verdict: Verdict,
@@ -86,6 +86,19 @@ pub fn assess(samples: [Sample], criteria: Criteria) -> Assessment {
   claim agrees_with_range(result, criteria)
   claim is_cleared_only_since_fall(result, criteria)
 
+  // The cycles, the fall and the range that those claims go by are the samples' own.
+  claim result.cycles == find_cycles(samples, criteria.min_drop)
+  claim if result.cycles.size > 0 {
+    lows = extract_floor(samples, result.cycles)
+    blur = blur_kib(samples, result.cycles)
+    result.fall == jumps.find_last_fall(lows, max(F64(criteria.min_drop), 2.0 * blur))
+      and if result.verdict is :leak | :no_leak {
+        result.trend is some(trend)
+          and growth.min_points <= trend.cycle_count <= lows.size
+          and identical(trend.growth, measure_growth(lows.last_items(trend.cycle_count), blur))
+      }
+  }
+
   // However steeply memory rises, it isn't called a leak if no cleanup was ever seen.
   claim if (every i in 0..samples.size {
     every j in i..samples.size { samples[i].held_kib <= samples[j].held_kib }
@@ -127,10 +140,19 @@ type Evidence {
   criteria: Criteria,
   fall: Size? = none,  // the first low after the floor's last sudden fall
 }
+  claim @floor.size == @cycles.size
 
 // A sudden fall is no evidence that growth has stopped, so only the floor since can clear a
 // service.
 fn Evidence.judge(self) -> Assessment {
+  claim result.cycles == @cycles
+  claim agrees_with_range(result, @criteria)
+  claim if result.verdict is :leak | :no_leak { result.trend is some(trend) and @is_latest(trend) }
+
+  claim if result.verdict is :no_leak and result.trend is some(trend) {
+    @since_fall().size >= max(@criteria.required_cycles, trend.cycle_count)
+  }
+
   if @cycles.size < @criteria.required_cycles { return @too_few_cycles() }
 
   contest = compare_shapes(@floor)
@@ -146,6 +168,9 @@ fn Evidence.judge(self) -> Assessment {
 // Nobody saw what the floor did during a lull. One step there can pass for steady growth, and one
 // flush can cancel a climb. So a verdict has to hold with any one lull left out.
 fn Evidence.check_lulls(self, take found: Assessment) -> Assessment {
+  claim result.cycles == found.cycles
+  claim identical(result, found) or result.verdict is :unsure(:lull, _)
+
   if found.verdict is :unsure(_, _) { return found }
 
   window = @floor.last_items(found.trend?.cycle_count else panic("a verdict has a range"))
@@ -169,6 +194,11 @@ fn Evidence.check_lulls(self, take found: Assessment) -> Assessment {
   }
 
   found
+}
+
+spec fn Evidence.is_latest(self, trend: Trend) -> Bool {
+  growth.min_points <= trend.cycle_count <= @floor.size
+    and identical(trend.growth, measure_growth(@floor.last_items(trend.cycle_count), @blur_kib))
 }
 
 fn Evidence.tolerance(self) -> F64 { F64(@criteria.tolerance) }
@@ -234,7 +264,7 @@ fn Evidence.judge_growth(self, window: [Point], contest: Contest, share: F64) ->
     found.cycles == @cycles
       and found.verdict is not :no_leak
       and found.trend is some(shown)
-      and shown.cycle_count == window.size
+      and identical(shown, @trend(window))
       and shown.growth.low() > @tolerance()
   }
 
@@ -280,6 +310,9 @@ fn Evidence.was_given_back(self, window: [Point]) -> Bool {
 fn Evidence.rule_out_leak(self, contest: Contest) -> Assessment {
   claim result.cycles == @cycles and result.verdict is not :leak
   claim agrees_with_range(result, @criteria)
+  claim if result.verdict is :no_leak {
+    result.trend is some(trend) and @is_latest(trend) and trend.cycle_count <= @since_fall().size
+  }
 
   since = @since_fall()
   window = later_half(@floor).last_items(since.size)
