@@ -99,6 +99,26 @@ pub fn assess(samples: [Sample], criteria: Criteria) -> Assessment {
       }
   }
 
+  // It isn't unsure when the evidence is plain, and it speaks of steps only if it found one up.
+  claim if result.cycles.size >= criteria.required_cycles {
+    evidence = Evidence {
+      samples,
+      cycles: result.cycles,
+      floor: extract_floor(samples, result.cycles),
+      blur_kib: blur_kib(samples, result.cycles),
+      criteria,
+      fall: result.fall,
+    }
+
+    (if evidence.is_plain_leak() { result.verdict is :leak })
+      and (if evidence.has_plainly_settled() { result.verdict is :no_leak })
+      and (if result.verdict is :unsure(:stepping, _) { evidence.sudden_rises().size > 0 })
+  }
+
+  claim if result.cycles.size < criteria.required_cycles {
+    result.verdict is :unsure(:no_cycles | :too_few_cycles | :just_fell, _)
+  }
+
   // However steeply memory rises, it isn't called a leak if no cleanup was ever seen.
   claim if (every i in 0..samples.size {
     every j in i..samples.size { samples[i].held_kib <= samples[j].held_kib }
@@ -142,6 +162,31 @@ type Evidence {
 }
   claim @floor.size == @cycles.size
 
+// The whole floor has risen steadily, with no fall or lull, and is clearly above the tolerance.
+spec fn Evidence.is_plain_leak(self) -> Bool {
+  @fall is none
+    and find_lulls(@floor).is_empty()
+    and compare_shapes(@floor).winner == :growth
+    and @trend(@floor).growth.low() > F64(@criteria.tolerance)
+    and is_steady(@floor, kept_share)
+    and not @was_given_back(@floor)
+}
+
+// The floor is flat or has leveled off, with no fall or lull, and nothing has climbed lately.
+spec fn Evidence.has_plainly_settled(self) -> Bool {
+  (winner, later) = (compare_shapes(@floor).winner, later_half(@floor))
+  @fall is none
+    and (winner == :leveling or (winner == :flat and @is_within_tolerance(@floor)))
+    and @is_within_tolerance(later)
+    and @late_climb() is none
+    and @upturn(later) is none
+}
+
+spec fn Evidence.is_within_tolerance(self, window: [Point]) -> Bool {
+  range = @trend(window).growth
+  find_lulls(window).is_empty() and range.low() <= range.high() <= F64(@criteria.tolerance)
+}
+
 // A sudden fall is no evidence that growth has stopped, so only the floor since can clear a
 // service.
 fn Evidence.judge(self) -> Assessment {
@@ -152,6 +197,18 @@ fn Evidence.judge(self) -> Assessment {
   claim if result.verdict is :no_leak and result.trend is some(trend) {
     @since_fall().size >= max(@criteria.required_cycles, trend.cycle_count)
   }
+
+  claim if @cycles.size >= @criteria.required_cycles and @is_plain_leak() {
+    result.verdict is :leak and result.trend?.cycle_count == @floor.size
+  }
+
+  claim if @cycles.size >= @criteria.required_cycles and @has_plainly_settled() {
+    result.verdict is :no_leak
+      and result.trend is some(trend)
+      and find_lulls(@floor.last_items(trend.cycle_count)).is_empty()
+  }
+
+  claim if result.verdict is :unsure(:stepping, _) { @sudden_rises().size > 0 }
 
   if @cycles.size < @criteria.required_cycles { return @too_few_cycles() }
 
