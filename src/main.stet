@@ -2,13 +2,14 @@
 import cli
 import io
 import system
+import ./cycles { are_complete }
 import ./proc { Pid, Unexpected }
 import ./recording { InUse, NotARecording, Recorder, Recording }
 import ./report
 import ./series { History }
 import ./target { Target }
 import ./units { SizeOption }
-import ./verdict { Criteria, RequiredCycles, Verdict }
+import ./verdict { Assessment, Criteria, RequiredCycles, Verdict }
 import ./watch { NoTarget, Schedule }
 
 // Tells a memory leak from garbage collection and warming caches. Exits with 0 for no leak, 1 for a
@@ -56,7 +57,37 @@ const error_exit_code: u8 = 2
 
 data NoReadings {}
 
+// Exit codes 0 and 1 need the required number of complete cycles since the last restart, and a
+// growth range that's wholly on their side of the tolerance.
+spec fn is_right_exit_code(
+  code: u8,
+  found: Assessment,
+  history: History,
+  criteria: Criteria,
+) -> Bool {
+  samples = history.series[history.series.size - 1].samples
+  has_cycles = found.cycles.size >= criteria.required_cycles
+    and are_complete(found.cycles, samples, criteria.min_drop)
+  tolerance = F64(criteria.tolerance)
+  match found.verdict {
+    :leak =>
+      code == 1 and has_cycles and found.trend is some(trend) and trend.growth.low() > tolerance
+    :no_leak =>
+      code == 0 and has_cycles and found.trend is some(trend) and trend.growth.high() <= tolerance
+    :unsure(_, _) => code == 3
+  }
+}
+
 fn print_report(recorded: Recording, criteria: Criteria) -> u8 {
+  claim if succeeds {
+    io.printed() == report.build(recorded.history, criteria).text
+  }
+
+  claim if succeeds {
+    found = report.assess_latest(recorded.history, criteria)
+    is_right_exit_code(result, found, recorded.history, criteria)
+  }
+
   if recorded.damaged_lines > 0 {
     lines = recorded.damaged_lines.with_noun("damaged line", "damaged lines")
     io.print_error("sawtooth: passed over {lines} in the recording")
@@ -93,6 +124,13 @@ fn run_watch(options: Watch, criteria: Criteria) -> u8 {
 }
 
 fn run(options: Options) -> u8 {
+  claim if succeeds { last print_report returned code and code == result }
+  claim before print_report(_, criteria) {
+    criteria.required_cycles == options.cycles
+      and criteria.tolerance == options.tolerance.kib
+      and criteria.min_drop == options.drop.kib
+  }
+
   criteria = Criteria {
     required_cycles: options.cycles,
     tolerance: options.tolerance.kib,
@@ -106,6 +144,13 @@ fn run(options: Options) -> u8 {
 }
 
 fn main() -> u8 {
+  // Once the options have been read, any exit code but 2 is the report's.
+  claim if run called { result == 2 or (last run returned code and code == result) }
+  claim if result is 1 | 3 { run called }
+  claim before run(given) {
+    any cli.read<Options>(_, _, _, _, _) returned read { identical(given, read) }
+  }
+
   options = cli.read<Options>("sawtooth") catch e { return cli.report(e) }
   run(options) catch e {
     message: Text = match e {

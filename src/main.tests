@@ -67,6 +67,32 @@ test "each verdict has its words and its exit code" with scenarios {
   })
 }
 
+test "the printed range is the one that the verdict came from" with scenarios {
+  // With no noise, each margin is 1.5 times the rise in one reading, over the span of the lows.
+  (rate, range, cycle_count, words) = each(
+    (20.0, "19.2 MiB to 20.8 MiB", 16, "LEAK."),
+    (0.0, "-614 KiB to 614 KiB", 16, "NO LEAK."),
+    (1.0, "-315 KiB to 2.3 MiB", 8, "UNSURE."),
+  )
+
+  scenarios.run(main, autostart: false, () => {
+    report = report_on_run(sawtooth(slow_teeth(6.0), hour => 100.0 + rate * hour)).stdout
+    expect report.lines().filter(line => line.starts_with("Growth:"))
+      == ["Growth:   {range} an hour over the last {cycle_count} cycles (1.0 MiB tolerated)"]
+    expect report.contains("\nVerdict:  {words} ")
+  })
+}
+
+test "the largest options leave it unsure or clear it, and never crash it" with scenarios {
+  scenarios.run(main, autostart: false, () => {
+    lines = run_of("7", 3.0, hour => 100.0 + 20.0 * hour) + each("", "7,,,,ended\n")
+    endless = report_on(lines, "--cycles {Int.max_value()}")
+    expect endless.exit_code == 3 and endless.stdout.contains("\nNext:  ")
+    expect report_on(lines, "--drop 8000000000G").exit_code == 3
+    expect report_on(lines, "--tolerance 8000000000G").exit_code == 0
+  })
+}
+
 test "the options set the criteria" with scenarios {
   scenarios.run(main, autostart: false, () => {
     lines = run_of("7", 3.0, hour => 100.0 + 20.0 * hour)

@@ -13,6 +13,13 @@ pub data Report { text: Text, latest_verdict: Verdict }
 pub fn build(history: History, criteria: Criteria) -> Report {
   require history.series.size > 0
 
+  claim result.latest_verdict == assess_latest(history, criteria).verdict
+
+  // An unsure report ends by saying how long to watch.
+  claim if result.latest_verdict is :unsure(_, wait) {
+    result.text.ends_with(row("Next:", advice(history.series[history.series.size - 1], wait)))
+  }
+
   count = history.series.size
   var text = ""
   for index, series in history.series[..count - 1] {
@@ -21,16 +28,21 @@ pub fn build(history: History, criteria: Criteria) -> Report {
     text += "\n"
   }
 
-  latest = history.series[count - 1]
-  assessment = if latest.was_seen_to_end {
+  (latest, assessment) = (history.series[count - 1], assess_latest(history, criteria))
+  text += heading(latest, count, count)
+  text += details(latest, assessment, criteria)
+  Report { text, latest_verdict: assessment.verdict }
+}
+
+pub fn assess_latest(history: History, criteria: Criteria) -> Assessment {
+  require history.series.size > 0
+
+  latest = history.series[history.series.size - 1]
+  if latest.was_seen_to_end {
     assess_ended(latest.samples, criteria)
   } else {
     assess(latest.samples, criteria)
   }
-
-  text += heading(latest, count, count)
-  text += details(latest, assessment, criteria)
-  Report { text, latest_verdict: assessment.verdict }
 }
 
 fn row(label: Str, value: Str) -> Text { "{label.pad_end(10)}{value}\n" }

@@ -137,8 +137,6 @@ pub fn assess(samples: [Sample], criteria: Criteria) -> Assessment {
   Assessment { ..evidence.check_lulls(evidence.judge()), fall: evidence.fall }
 }
 
-// Leaves out the last fall of a series that has ended. A service may free its memory as it shuts
-// down, and that's part of the restart.
 pub fn assess_ended(samples: [Sample], criteria: Criteria) -> Assessment {
   require samples.size > 0
 
@@ -146,10 +144,26 @@ pub fn assess_ended(samples: [Sample], criteria: Criteria) -> Assessment {
   claim if result.cycles.size < criteria.required_cycles { result.verdict is :unsure(_, _) }
   claim agrees_with_range(result, criteria)
   claim is_cleared_only_since_fall(result, criteria)
+  claim identical(result, assess(before_shutdown(samples, criteria.min_drop), criteria))
 
-  from = find_cycles(samples, criteria.min_drop).last()?.end else 0
+  assess(before_shutdown(samples, criteria.min_drop), criteria)
+}
+
+// Leaves out the last fall of a series that has ended. A service may free its memory as it shuts
+// down, and that's part of the restart.
+fn before_shutdown(samples: [Sample], min_drop: Drop) -> [Sample] {
+  require samples.size > 0
+
+  // It leaves out no complete cycle, and nothing that's higher than where it stops.
+  claim result.size > 0 and result.is_prefix_of(samples)
+  claim every cycle in find_cycles(samples, min_drop) { cycle.end < result.size }
+  claim every at in result.size..samples.size {
+    samples[at].held_kib <= result[result.size - 1].held_kib
+  }
+
+  from = find_cycles(samples, min_drop).last()?.end else 0
   top = samples[from..].find_max_by(sample => sample.held_kib) else panic("there are samples")
-  assess(samples[..=from + top], criteria)
+  samples[..=from + top]
 }
 
 type Evidence {
