@@ -208,6 +208,22 @@ test "a watch finds a leak, and reports at Ctrl-C or SIGTERM" with scenarios {
   })
 }
 
+test "a watch sees no cleanups in memory that only goes to swap and back" with scenarios {
+  scenarios.run(main, autostart: false, () => {
+    FakeProcess {}.show()
+    watcher = start_command("watch --pid 42 --every 1s --for 150s")
+    wait(500ms)
+    for second in 0..150 {
+      swapped_mib = 90 - second % 10 * 10
+      FakeProcess { resident_mib: 100 - swapped_mib, swapped_mib }.show()
+      wait(1s)
+    }
+
+    expect watcher.wait_for_exit(5s) == 3
+    expect watcher.stdout().contains("Cycles:   0 complete")
+  })
+}
+
 test "a watch stops when its time is up, or its process ends" with scenarios {
   scenarios.run(main, autostart: false, () => {
     FakeProcess { swapped_mib: 20 }.show()
