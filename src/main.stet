@@ -2,6 +2,7 @@
 import cli
 import io
 import system
+import unix { Process }
 import ./cycles { are_complete }
 import ./proc { Pid, Unexpected }
 import ./recording { InUse, NotARecording, Recorder, Recording }
@@ -11,6 +12,11 @@ import ./target { Target }
 import ./units { SizeOption }
 import ./verdict { Assessment, Criteria, RequiredCycles, Verdict }
 import ./watch { NoTarget, Schedule }
+
+// Watching changes neither the service nor any file, except by adding to a recording.
+claim never uses files except [files.read, recording.open, recording.Recorder.add]
+claim never uses programs
+claim never uses Process except [Process.pid, Process.read_clock]
 
 // Tells a memory leak from garbage collection and warming caches. Exits with 0 for no leak, 1 for a
 // leak, 2 for an error and 3 if it's unsure.

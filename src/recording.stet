@@ -39,6 +39,10 @@ fn parse_line(line: [u8]) -> Event? {
 
 // Damaged lines are counted and passed over, so that one power cut doesn't spoil a week's watch.
 pub fn load(take input: io.Reader) -> Recording {
+  claim if succeeds {
+    any io.Reader.read_line returned first { (first else header.bytes) == header.bytes }
+  }
+
   var recording = Recording { history: History() }
   first_line = input.read_line() else return recording
   if first_line != header.bytes { fail NotARecording {} }
@@ -57,6 +61,16 @@ pub type Recorder { appender: io.Appender }
 
 // Creates the file, or carries on from what it has, which is also returned.
 pub fn open(path: Path) -> (Recorder, Recording) {
+  // No byte that's in the file is ever changed or removed.
+  claim never uses files except [files.read, io.open_appender, io.Appender.add]
+  claim before io.open_appender(_, _, _, append_only) { append_only }
+
+  // Nothing is added until the file has been read as a recording, or as the start of its header.
+  claim if succeeds { load returned _ }
+  claim before io.Appender.add(_, _) {
+    load returned _ or any io.File.read_all returned written { "{header}\n".starts_with(written) }
+  }
+
   var appender = io.open_appender(
     path,
     wait: 0s,
@@ -79,6 +93,8 @@ pub fn open(path: Path) -> (Recorder, Recording) {
 }
 
 pub fn Recorder.add(edit self, event: Event) {
+  claim never uses files except [io.Appender.add, io.Appender.sync]
+
   @appender.add("{format_line(event)}\n")
   @appender.sync()
 }
