@@ -2,6 +2,7 @@
 // from seeds, since generated parameters lean to the ends of their ranges.
 import random
 import ./graphs { Teeth, flushed, pick, sawtooth, slow_teeth }
+import ./series { Sample }
 import ./verdict { Criteria, Verdict, assess, assess_ended }
 
 fn between(edit rng: random.Rng, low: F64, high: F64) -> F64 { low + rng.float() * (high - low) }
@@ -157,4 +158,23 @@ test "a doubt about a gap asks for time by what was watched, and that settles it
 
   verdict = watches.verdict_on(hour => 500.0 + rate * hour)
   expect verdict == if rate > 0.0 { :leak } else { :no_leak }
+}
+
+test "a recording with any pauses in it gets a verdict and a range" {
+  var rng = random.new(each(0..500))
+  var samples = List<Sample>(), at_ms = 0
+  (every_ms, rise_kib) = (1 << rng.below(20), rng.below(3) << rng.below(30))
+  for tooth in 0..12 + rng.below(30) {
+    if rng.below(10) == 0 { at_ms += 1 << rng.below(43) }
+    low_kib = tooth * rise_kib + rng.below(1 << rng.below(8))
+    for part in 0..8 {
+      at_ms += every_ms
+      samples.push(Sample { at_ms, held_kib: low_kib + part * (rise_kib + 4096) })
+    }
+  }
+
+  assessment = assess(samples, Criteria { required_cycles: 8, tolerance: 1 << rng.below(40) })
+  expect assessment.cycles.size < 8
+    or (assessment.trend is some(trend) and trend.growth.low() <= trend.growth.high())
+    or assessment.verdict is :unsure(:just_fell, _)
 }
