@@ -115,6 +115,7 @@ pub fn assess(samples: [Sample], criteria: Criteria) -> Assessment {
       and (if result.verdict is :unsure(:stepping, _) { evidence.sudden_rises().size > 0 })
   }
 
+  // With too few cycles, that's the reason that it gives.
   claim if result.cycles.size < criteria.required_cycles {
     result.verdict is :unsure(:no_cycles | :too_few_cycles | :just_fell, _)
   }
@@ -137,6 +138,7 @@ pub fn assess(samples: [Sample], criteria: Criteria) -> Assessment {
   Assessment { ..evidence.check_lulls(evidence.judge()), fall: evidence.fall }
 }
 
+// Judges a series whose process has exited.
 pub fn assess_ended(samples: [Sample], criteria: Criteria) -> Assessment {
   require samples.size > 0
 
@@ -241,6 +243,9 @@ fn Evidence.judge(self) -> Assessment {
 fn Evidence.check_lulls(self, take found: Assessment) -> Assessment {
   claim result.cycles == found.cycles
   claim identical(result, found) or result.verdict is :unsure(:lull, _)
+  claim if found.trend is some(trend) and trend.cycle_count >= 2 and @floor.size >= 2 {
+    identical(result, found) or not find_lulls(@floor.last_items(trend.cycle_count)).is_empty()
+  }
 
   if found.verdict is :unsure(_, _) { return found }
 
