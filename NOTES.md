@@ -4,6 +4,9 @@
 - **Can the time between two watches count as evidence?** Not by itself. One step in it can look like
   a leak (rule 4), and one flush can hide one (rule 9). So two short watches a week apart, which end at
   the same height, are unsure until what was really watched is enough.
+- **How long does a cache have to be full to have "warmed up" (rule 4)?** Until its flat stretch stands
+  out from the noise. One that filled at a steady rate until the last fifth or so of the watch can
+  still be called a leak. Ruling that out would mean never calling a noisy leak one either.
 - **What if a leaking service flushes its cache over and over?** Its lows then form a slower sawtooth,
   which can't be told from a generational collector's. The flushes are taken as its cleanups, so it's
   "no leak" if the floor beneath the required number of them is within the tolerance.

@@ -70,10 +70,16 @@ A fall counts if it's all of these:
 If flushes come so regularly that the lows form a slower sawtooth, they're the cleanups, and the
 floor is the one beneath them.
 
+## When the watch has a gap
+Nobody saw what the floor did between two watches. One step up there can pass for a leak, and one
+flush can hide one. So "leak" and "no leak" both have to hold with any one long pause between lows
+left out, whether it was the readings or the cleanups that paused. If they don't, the verdict is
+unsure, and the range that's shown leaves that pause out.
+
 ## What it can't see
 - A verdict is about the time that was watched. A cache that's still filling at a nearly steady rate,
-  or filled only just now, looks like a leak. So does the rising side of a day's traffic. Watch for
-  longer than those take.
+  or filled in the last fifth or so of the watch, can look like a leak. So does the rising side of a
+  day's traffic. Watch for longer than those take.
 - A fall that's too slow or shallow to count still tilts the growth range down. It can hide a leak
   until the climb after it is clearly above the tolerance.
 - It sees what the kernel sees. A runtime that keeps its freed memory shows no cleanups.
@@ -82,24 +88,39 @@ floor is the one beneath them.
   address, so it's also hidden if address randomization is off.
 
 ## How sure it is
-**Proved:**
-- Moving memory between RAM and swap doesn't change the figure that's analyzed.
-- A reading from a different process begins a new series, and joins no earlier one. Telling processes
-  apart is only tested.
-- Neither "leak" nor "no leak" is given with fewer than the required number of cycles. Each cycle that
-  is counted rises and falls by at least `--drop`, and no two overlap. Memory that never falls is
-  never called a leak.
-- For "leak", the whole growth range is above the tolerance. For "no leak", none of it is. That the
-  range holds the true rate is only tested.
-- Once a sudden fall has been found, "no leak" needs the required number of cycles since it, and a
-  growth range from no more cycles than that. Finding the fall is only tested, and so is that the
-  range is measured on the latest cycles.
+The proofs are about runs that don't crash. Here is what they show, and where each one stops.
 
-**Only tested:** finding the cycles, choosing the shape and the explanation, reaching a verdict when
-there's enough to go on, the time to watch, reading /proc, the recording and the printed report. The
-tests use made-up floors with noise, a simulated machine with restarts, power cuts and a full disk,
-real processes, and a month of readings. Swap is tested with simulated /proc files, and not with real
-swapping.
+- **Swap.** Two runs of readings that differ only in how much is in swap get the same verdict for the
+  latest series. Reading the figures from /proc or a recording is only tested, and not with real
+  swapping.
+- **Restarts.** A reading from a different process, or one after an exit, begins a new series and joins
+  no earlier one. The cycles behind the exit code all lie in the latest series. What's left out of a
+  series that has ended comes after its last complete cycle, and is no higher than the last reading
+  that's kept. Telling processes apart is only tested.
+- **Enough cycles.** A report exits with 0 or 1 only if it has the cycles that `--cycles` asks for. Each
+  one rises and falls by at least `--drop`, and no two overlap. Memory that never falls is never called
+  a leak. That every cycle is found, and that jitter isn't taken for one, is only tested.
+- **The range.** For exit code 1, the whole growth range is above `--tolerance`. For 0, none of it is.
+  In both cases it's measured on the latest lows. That it holds the true rate is only tested.
+- **A sudden fall.** After the last one that's found, "no leak" needs the required number of cycles, and
+  a range from those alone. The search is always made, and misses no fall from one low to the next that
+  passes its tests for "sudden" and "lasting". That those tests pick out the falls described above is
+  only tested, and so is finding one that's spread over many cycles.
+- **Reaching a verdict.** Given the required cycles, and no sudden fall or long pause, it says "leak" if
+  steady growth is the chosen shape, the range is above the tolerance, and the rise hasn't slowed or
+  been given back. It says "no leak" if the floor is flat or has leveled off, the range is within the
+  tolerance, and nothing has climbed lately. Choosing the shape, and each of those checks, is only
+  tested.
+- **Being unsure.** An unsure report ends with a time to watch. It says that the floor rose in steps
+  only if it found a step up. Finding one, and whether the time is enough, is only tested.
+- **Doing no harm.** It signals no process and starts none. The only change that it makes to a file is
+  to append, and only once it has read that file as a recording, or as empty or the start of a header.
 
-**Checked as it runs:** an unsure verdict has a time to watch, of a second or more. The program can
-read only /proc and the files that you name, and can write only to `--log`.
+**Only tested,** besides those: that a flat floor, a warm cache and a single step aren't called leaks,
+that a leak isn't cleared, the handling of long pauses, the recording's format, and the words and
+numbers in the report. The tests use thousands of drawn floors with noise, steps, flushes and gaps, a
+simulated machine with restarts, power cuts and a full disk, real processes, and a month of readings.
+The drawn caches are full by seven tenths of the way through the watch.
+
+**Checked as it runs:** the time to watch is a second or more. The program can read only /proc and the
+files that you name, and can write only to `--log`.
