@@ -108,13 +108,13 @@ The proofs are about runs that don't crash. Here is what they show, and where ea
   only tested, and so is finding one that's spread over many cycles.
 - **Reaching a verdict.** Given the required cycles, and no sudden fall or long pause, it says "leak" if
   steady growth is the chosen shape, the range is above the tolerance, and the rise hasn't slowed or
-  been given back. It says "no leak" if the floor is flat or has leveled off, the range is within the
-  tolerance, and nothing has climbed lately. Choosing the shape, and each of those checks, is only
-  tested.
+  been given back. It says "no leak" if the floor is flat or has leveled off, its later half is within
+  the tolerance (and all of it, if it's flat), and nothing has climbed lately. Choosing the shape, and
+  each of those checks, is only tested.
 - **Being unsure.** An unsure report ends with a time to watch. It says that the floor rose in steps
   only if it found a step up. Finding one, and whether the time is enough, is only tested.
-- **Doing no harm.** It signals no process and starts none. The only change that it makes to a file is
-  to append, and only once it has read that file as a recording, or as empty or the start of a header.
+- **Doing no harm.** It signals no process and starts none. It only ever creates a file or appends to
+  one, and it appends only once it has read that file as a recording, as empty or as part of a header.
 
 **Only tested,** besides those: that a flat floor, a warm cache and a single step aren't called leaks,
 that a leak isn't cleared, the handling of long pauses, the recording's format, and the words and
