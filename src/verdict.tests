@@ -332,3 +332,32 @@ test "a floor that holds or sinks after a flush is no leak, once enough has been
     expect verdict == :no_leak or (hours_since < 4.0 and verdict is :unsure(:imprecise, _))
   }
 }
+
+// Memory stays at `mib` for this many more hours.
+fn then_resting(samples: [Sample], hours: Int, mib: F64) -> List<Sample> {
+  from = samples[samples.size - 1].at_ms / 1000
+  samples + List.filled_by(hours * 360, at => sample(from + 10 * (at + 1), mib))
+}
+
+test "a cache isn't called a leak if the cleanups stopped when it was full" {
+  samples = then_resting(sawtooth(Teeth { hours: 2.0 }, hour => 500.0 + 50.0 * hour), 20, 620.0)
+  expect assess(samples, Criteria {}).verdict is :unsure(_, _)
+  expect assess_ended(samples, Criteria {}).verdict is :unsure(_, _)
+}
+
+test "nor if only the major cleanups stopped" {
+  verdict = verdict_on(Teeth { hours: 40.0, period_seconds: 61.0 }, hour => {
+    500.0 + if hour < 16.0 { 20.0 * hour + 100.0 * hour.floor_mod(1.0) } else { 320.0 }
+  })
+
+  expect verdict is :unsure(_, _)
+}
+
+test "nor if its last three lows are plainly level" {
+  expect verdict_on(slow_teeth(16.1), hour => 500.0 + 40.0 * min(hour, 15.3)) is :unsure(_, _)
+}
+
+test "three days of rest before an exit aren't left out as its shutdown" {
+  samples = then_resting(sawtooth(Teeth {}, hour => 500.0 + 50.0 * hour), 72, 300.0)
+  expect assess_ended(samples, Criteria {}).verdict is :unsure(:given_back, _)
+}
