@@ -70,7 +70,36 @@ test "a flat floor, a warm cache and a single step are never called leaks" {
   expect assess_ended(samples, criteria).verdict != :leak
 }
 
-test "a long watch clears them, if they settled early in it" {
+// What the cleanups do once a cache is full. The major ones run only while it's filling.
+type Afterward = cleanups_go_on | cleanups_stop | major_cleanups_stop
+
+test "a cache that has plainly stopped filling is never called a leak, whatever the cleanups do" {
+  var rng = random.new(each(0..100))
+  afterward = each(Afterward.all)
+  cycle_count = between(edit rng, 200.0, 400.0)
+  teeth = draw_teeth(edit rng, cycle_count, between(edit rng, 30.0, 1800.0))
+  latest_share = if afterward == :cleanups_go_on { 0.98 } else { 0.8 }
+  full_hour = teeth.hours * between(edit rng, latest_share - 0.3, latest_share)
+
+  // Had it gone on filling, it would have gained well over a tooth since.
+  rate = between(edit rng, 150.0, 600.0) / (teeth.hours - full_hour)
+  var samples = sawtooth(teeth, hour => {
+    has_majors = afterward == :major_cleanups_stop and hour < full_hour
+    promoted = if has_majors { (14.0 * hour / full_hour).floor_mod(1.0) } else { 0.0 }
+    500.0 + rate * (min(hour, full_hour) + promoted * full_hour / 3.0)
+  })
+
+  if afterward == :cleanups_stop {
+    full = samples.partition_point(sample => F64(sample.at_ms) < full_hour * 3_600_000.0)
+    resting_kib = samples[full].held_kib
+    for edit sample in samples[full..] { sample.held_kib = resting_kib }
+  }
+
+  expect assess(samples, Criteria {}).verdict != :leak
+  if full_hour < 0.8 * teeth.hours { expect assess_ended(samples, Criteria {}).verdict != :leak }
+}
+
+test "a long watch clears a flat floor, a cache or a step, if they settled early in it" {
   var rng = random.new(each(0..60))
   (kind, teeth) = (each(Harmless.all), draw_long_watch(edit rng))
   floor = draw_settling(edit rng, kind, 0.01 * teeth.hours, 0.3 * teeth.hours)
