@@ -6,10 +6,11 @@ import ./stats
 pub data Point { hour: F64, kib: F64 }
 
 pub fn extract_floor(samples: [Sample], cycles: [Cycle]) -> List<Point> {
-  cycles.map(cycle => Point {
-    hour: F64(samples[cycle.end].at_ms - samples[0].at_ms) / 3_600_000.0,
-    kib: F64(samples[cycle.end].held_kib),
-  })
+  cycles.map(cycle => as_point(samples[cycle.end], samples[0]))
+}
+
+pub fn as_point(sample: Sample, first: Sample) -> Point {
+  Point { hour: F64(sample.at_ms - first.at_ms) / 3_600_000.0, kib: F64(sample.held_kib) }
 }
 
 pub fn span_hours(points: [Point]) -> F64 { points[points.size - 1].hour - points[0].hour }

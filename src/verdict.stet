@@ -1,6 +1,7 @@
 // Weighs the cycles, the shapes and the growth of one series, and decides.
 import ./cycles { Cycle, Drop, are_complete, blur_kib, find_cycles }
-import ./floor { Point, condense, extract_floor, span_hours }
+import ./floor { Point, as_point, condense, extract_floor, span_hours }
+import ./forecast { Forecast }
 import ./growth { Growth, least_slowdown, measure_growth }
 import ./jumps
 import ./lulls { close_lull, find_lulls }
@@ -15,6 +16,9 @@ const kept_share_after_warm_up = 0.8
 
 // It isn't steady if it's known to have lost more than this share of its rate along the way.
 const lost_share = 0.1
+
+// A shutdown takes no longer than this, or than an eighth of the watch if that's longer.
+const slow_shutdown = 5m
 
 pub type RequiredCycles = Int where it >= shapes.min_points, "has to be at least 8"
 pub type Tolerance = Int where it > 0  // in KiB an hour
@@ -163,7 +167,10 @@ fn before_shutdown(samples: [Sample], min_drop: Drop) -> [Sample] {
     samples[at].held_kib <= result[result.size - 1].held_kib
   }
 
-  from = find_cycles(samples, min_drop).last()?.end else 0
+  longest = max(slow_shutdown, watched(samples) / 8)
+  began_ms = samples[samples.size - 1].at_ms - longest.ms()
+  earliest = samples.find_where(sample => sample.at_ms >= began_ms) else panic("the last one is")
+  from = max(earliest, find_cycles(samples, min_drop).last()?.end else 0)
   top = samples[from..].find_max_by(sample => sample.held_kib) else panic("there are samples")
   samples[..=from + top]
 }
@@ -186,6 +193,7 @@ spec fn Evidence.is_plain_leak(self) -> Bool {
     and @trend(@floor).growth.low() > F64(@criteria.tolerance)
     and is_steady(@floor, kept_share)
     and not @was_given_back(@floor)
+    and not @has_fallen_behind(@floor)
 }
 
 // The floor is flat or has leveled off, with no fall or lull, and nothing has climbed lately.
@@ -349,7 +357,10 @@ fn Evidence.judge_growth(self, window: [Point], contest: Contest, share: F64) ->
   if not is_growing or not is_steady(window, share) { return none }
 
   verdict: Verdict = if @was_given_back(window) { @unsure(:given_back, 1.5) } else { :leak }
-  if verdict == :leak and @left_to_regain() is not none { return none }
+  if verdict == :leak and (@left_to_regain() is not none or @has_fallen_behind(window)) {
+    return none
+  }
+
   Assessment { verdict, cycles: @cycles, trend, contest }
 }
 
@@ -371,14 +382,33 @@ fn has_stalled(window: [Point], earlier_rate: F64) -> Bool {
   })
 }
 
-// Whether memory has fallen clearly below the middle of the window's rise. A fall that no rise has
-// confirmed counts only once it's lasted for a cycle, since it may be the service shutting down.
+// Whether memory has fallen clearly below the middle of the window's rise.
 fn Evidence.was_given_back(self, window: [Point]) -> Bool {
   lows = window.map(point => point.kib)
   limit = stats.median(lows) - 2.0 * stats.median(stats.bends(lows))
-  since = @samples[@cycles[@cycles.size - 1].end..]
-  fallen = since.find_where(sample => F64(sample.held_kib) < limit) else return false
-  fallen == 0 or watched(since[fallen..]) >= @usual_period()
+  @floor[@floor.size - 1].kib < limit or @later_readings().any(reading => reading.kib < limit)
+}
+
+// Whether the last lows, or the readings since, are clearly below the rise that came before them.
+fn Evidence.has_fallen_behind(self, window: [Point]) -> Bool {
+  var count = 1
+  while count <= window.size / 4 {
+    early = Forecast(window[..window.size - count], @blur_kib, @least_jump_kib())
+    if window.last_items(count).count(low => early.is_above(low)) > count / 2 { return true }
+    count *= 2
+  }
+
+  whole = Forecast(window, @blur_kib, @least_jump_kib())
+  @later_readings().any(reading => whole.is_above(reading))
+}
+
+// The readings after the last low. Those within a cycle of the end are left out, since they may
+// have caught the service shutting down.
+fn Evidence.later_readings(self) -> List<Point> {
+  until_ms = @samples[@samples.size - 1].at_ms - @usual_period().ms()
+  @samples[@cycles[@cycles.size - 1].end + 1..]
+    .filter(sample => sample.at_ms <= until_ms)
+    .map(sample => as_point(sample, @samples[0]))
 }
 
 // What counts is whether the floor is rising now. So this goes by its later half, unless the whole
