@@ -361,3 +361,10 @@ test "three days of rest before an exit aren't left out as its shutdown" {
   samples = then_resting(sawtooth(Teeth {}, hour => 500.0 + 50.0 * hour), 72, 300.0)
   expect assess_ended(samples, Criteria {}).verdict is :unsure(:given_back, _)
 }
+
+test "a week of flat floor doesn't clear a leak that has run for the last twelve hours" {
+  teeth = Teeth { hours: 168.0, floor_noise_mib: 0.5, every_seconds: 25 }
+  assessment = assess(sawtooth(teeth, hour => 500.0 + 4.0 * max(hour - 156.0, 0.0)), Criteria {})
+  expect assessment.verdict is :unsure(:turned_up, _)
+  expect holds_rate(assessment, 4.0)
+}
