@@ -114,6 +114,17 @@ test "a long watch finds a steady leak, and no watch clears one" {
   expect assess(sawtooth(brief, hour => 500.0 + rate * hour), Criteria {}).verdict != :no_leak
 }
 
+test "a stretch that's a leak by itself is never cleared by the flat floor before it" {
+  var rng = random.new(each(0..100))
+  (leaking_cycles, flat_cycles) = (between(edit rng, 20.0, 60.0), between(edit rng, 20.0, 1500.0))
+  teeth = draw_teeth(edit rng, flat_cycles + leaking_cycles, between(edit rng, 1200.0, 2400.0))
+  (began, rate) = (flat_cycles * teeth.period_seconds / 3600.0, between(edit rng, 3.0, 10.0))
+  samples = sawtooth(teeth, hour => 500.0 + rate * max(hour - began, 0.0))
+  leaking = samples.filter(sample => F64(sample.at_ms) >= began * 3_600_000.0)
+  expect assess(leaking, Criteria {}).verdict != :leak
+    or assess(samples, Criteria {}).verdict != :no_leak
+}
+
 // Two watches that add to one recording, with a gap between them.
 data TwoWatches { teeth: Teeth, gap_from_hour: F64, gap_hours: F64 }
 
