@@ -3,7 +3,7 @@
 import random
 import ./graphs { Teeth, flushed, pick, sawtooth, slow_teeth }
 import ./series { Sample }
-import ./verdict { Criteria, Verdict, assess, assess_ended }
+import ./verdict { Criteria, Doubt, Verdict, assess, assess_ended }
 
 fn between(edit rng: random.Rng, low: F64, high: F64) -> F64 { low + rng.float() * (high - low) }
 
@@ -170,8 +170,11 @@ test "a flush in or near a gap never clears a floor that has climbed ever since"
 
 test "a flush just after a gap isn't taken for the end of a brief burst" {
   watches = TwoWatches { teeth: slow_teeth(96.0), gap_from_hour: 31.0, gap_hours: 55.0 }
-  verdict = watches.verdict_on(hour => 500.0 + 1.5 * hour - flushed(hour, 86.9, 85.0))
-  expect verdict is :unsure(:lull, _)
+
+  // The faster climb shows in the lows since the flush. The slower one is lost in their blur.
+  (rate, mib, expected) = each((1.5, 85.0, Doubt.turned_up), (1.2, 68.0, Doubt.lull))
+  verdict = watches.verdict_on(hour => 500.0 + rate * hour - flushed(hour, 86.9, mib))
+  expect verdict is :unsure(doubt, _) and doubt == expected
 }
 
 test "a gap doesn't keep a long watch from its verdict" {

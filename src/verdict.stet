@@ -438,12 +438,25 @@ fn Evidence.rule_out_leak(self, contest: Contest) -> Assessment {
   Assessment { verdict, cycles: @cycles, trend, contest }
 }
 
-// The trend since the window's lowest point, if that's clearly above the tolerance. A fall that was
-// too slow, small or brief to count can still hide such a climb.
+// A recent trend that's clearly above the tolerance. A fall that was too slow, small or brief to
+// count can hide one, so this tries the floor since its lowest point. So can a long flat past, so
+// it also tries ever longer stretches at the end.
 fn Evidence.upturn(self, window: [Point]) -> Trend? {
   lowest = window.find_min_by(point => point.kib) else panic("there are cycles")
-  if window.size - lowest < growth.min_points { return none }
-  trend = @trend(window[lowest..])
+  if @clear_climb(window[lowest..]) is some(trend) { return trend }
+
+  var count: Int = @criteria.required_cycles
+  while count < window.size {
+    if @clear_climb(window.last_items(count)) is some(trend) { return trend }
+    count += count / 2
+  }
+
+  none
+}
+
+fn Evidence.clear_climb(self, lows: [Point]) -> Trend? {
+  if lows.size < growth.min_points { return none }
+  trend = @trend(lows)
   if trend.growth.low() > @tolerance() { trend } else { none }
 }
 
