@@ -368,3 +368,9 @@ test "a week of flat floor doesn't clear a leak that has run for the last twelve
   expect assessment.verdict is :unsure(:turned_up, _)
   expect holds_rate(assessment, 4.0)
 }
+
+test "one spike doesn't excuse a climb of gigabytes after the last cleanup" {
+  spiking = sawtooth(Teeth { hours: 12.0 }, hour => if 8.0 < hour < 8.02 { 2500.0 } else { 500.0 })
+  climb = List.filled_by(3000, at => sample(43_210 + at * 10, 540.0 + F64(at)))
+  expect assess(spiking + climb, Criteria {}).verdict is :unsure(:climbing, _)
+}
