@@ -125,6 +125,27 @@ test "a stretch that's a leak by itself is never cleared by the flat floor befor
     or assess(samples, Criteria {}).verdict != :no_leak
 }
 
+test "memory that has climbed far and stayed there is never cleared, whatever came before" {
+  var rng = random.new(each(0..200))
+  teeth = draw_long_watch(edit rng)
+  (burst_from, burst_mib) = (between(edit rng, 0.0, teeth.hours), between(edit rng, 0.0, 3000.0))
+  burst_hours = teeth.period_seconds / 3600.0 * between(edit rng, 0.2, 4.0)
+  var samples = sawtooth(teeth, hour => {
+    500.0 + if 0.0 < hour - burst_from < burst_hours { burst_mib } else { 0.0 }
+  })
+
+  // It then goes for ten cycles or more without a cleanup.
+  (last, count) = (samples[samples.size - 1], 160 + rng.below(500))
+  climb_kib = (400 + rng.below(3000)) * 1024
+  for at in 1..=count {
+    at_ms = last.at_ms + at * teeth.every_seconds * 1000
+    samples.push(Sample { at_ms, held_kib: last.held_kib + climb_kib * at / count })
+  }
+
+  expect assess(samples, Criteria {}).verdict != :no_leak
+  expect assess_ended(samples, Criteria {}).verdict != :no_leak
+}
+
 // Two watches that add to one recording, with a gap between them.
 data TwoWatches { teeth: Teeth, gap_from_hour: F64, gap_hours: F64 }
 
