@@ -17,6 +17,9 @@ const kept_share_after_warm_up = 0.8
 // It isn't steady if it's known to have lost more than this share of its rate along the way.
 const lost_share = 0.1
 
+// Memory that hasn't come down in this many cycles' time has stayed up.
+const brief_cycles = 3
+
 // A shutdown takes no longer than this, or than an eighth of the watch if that's longer.
 const slow_shutdown = 5m
 
@@ -167,9 +170,7 @@ fn before_shutdown(samples: [Sample], min_drop: Drop) -> [Sample] {
     samples[at].held_kib <= result[result.size - 1].held_kib
   }
 
-  longest = max(slow_shutdown, watched(samples) / 8)
-  began_ms = samples[samples.size - 1].at_ms - longest.ms()
-  earliest = samples.find_where(sample => sample.at_ms >= began_ms) else panic("the last one is")
+  earliest = samples.size - last_readings(samples, max(slow_shutdown, watched(samples) / 8)).size
   from = max(earliest, find_cycles(samples, min_drop).last()?.end else 0)
   top = samples[from..].find_max_by(sample => sample.held_kib) else panic("there are samples")
   samples[..=from + top]
@@ -308,6 +309,11 @@ fn later_half(window: [Point]) -> [Point] { window[window.size / 2..] }
 
 fn watched(samples: [Sample]) -> Duration {
   Duration.from_ms(samples[samples.size - 1].at_ms - samples[0].at_ms)
+}
+
+fn last_readings(samples: [Sample], length: Duration) -> [Sample] {
+  from_ms = samples[samples.size - 1].at_ms - length.ms()
+  samples[samples.partition_point(sample => sample.at_ms < from_ms)..]
 }
 
 fn as_wait(length: Duration) -> Wait { max(length, 1s) }
@@ -481,17 +487,27 @@ fn Evidence.step_hours(self, contest: Contest) -> List<F64> {
 }
 
 // The floor says nothing about the time since the last cleanup, and little about the last few. So
-// the latest reading mustn't be more than a whole tooth above the peaks that came before those.
+// memory mustn't be far above the tallest peak that came before those. That may have been a spike,
+// so nor may it have stayed far above a typical one.
 fn Evidence.late_climb(self) -> Verdict? {
   // The cycle that ended a fall has its peak from before it.
   after_fall = if @fall is some(fall) { @cycles[fall + 1..] } else { @cycles }
   usual = after_fall[max(after_fall.size - @cycles.size.ceil_div(2), 0)..after_fall.size * 9 / 10]
-  tallest = usual.max_by(cycle => @samples[cycle.peak].held_kib) else panic("there are 8 cycles")
-  (peak, latest) = (@samples[tallest.peak], @samples[@samples.size - 1])
-  tooth = peak.held_kib - @samples[tallest.end].held_kib
-  tolerated = @tolerance() * F64(latest.at_ms - peak.at_ms) / 3_600_000.0
-  is_far_above = F64(latest.held_kib - peak.held_kib - tooth) > tolerated
-  if is_far_above { @unsure(:climbing, 1.5) } else { none }
+  by_height = usual.sorted_by(cycle => @samples[cycle.peak].held_kib)
+  (typical, tallest) = (by_height[usual.size / 2], by_height[usual.size - 1])
+  latest = @samples[@samples.size - 1]
+  lowest = last_readings(@samples, @usual_period() * brief_cycles).min_by(sample => sample.held_kib)
+    else panic("the latest is one")
+  is_climbing = @is_far_above(latest, tallest) or @is_far_above(lowest, typical)
+  if is_climbing { @unsure(:climbing, 1.5) } else { none }
+}
+
+// Whether a reading is more than a whole tooth above a cycle's peak, and the tolerance since.
+fn Evidence.is_far_above(self, reading: Sample, cycle: Cycle) -> Bool {
+  peak = @samples[cycle.peak]
+  tooth = peak.held_kib - @samples[cycle.end].held_kib
+  tolerated = @tolerance() * F64(reading.at_ms - peak.at_ms) / 3_600_000.0
+  F64(reading.held_kib - peak.held_kib - tooth) > tolerated
 }
 
 fn Evidence.explain_doubt(self, contest: Contest, growth: Growth) -> Verdict {
