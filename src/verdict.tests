@@ -374,3 +374,9 @@ test "one spike doesn't excuse a climb of gigabytes after the last cleanup" {
   climb = List.filled_by(3000, at => sample(43_210 + at * 10, 540.0 + F64(at)))
   expect assess(spiking + climb, Criteria {}).verdict is :unsure(:climbing, _)
 }
+
+test "a minor tooth that's taller than the major ones isn't taken for a climb" {
+  teeth = Teeth { hours: 14.914, period_seconds: 60.0, height_mib: 400.0, every_seconds: 2 }
+  samples = sawtooth(teeth, hour => 500.0 + 100.0 * hour.floor_mod(1.0))
+  expect assess(samples, Criteria { tolerance: 4096 }).verdict == :no_leak
+}
