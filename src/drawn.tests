@@ -146,6 +146,21 @@ test "memory that has climbed far and stayed there is never cleared, whatever ca
   expect assess_ended(samples, Criteria {}).verdict != :no_leak
 }
 
+test "a long watch clears a flat floor under major and minor teeth, wherever in them it ends" {
+  var rng = random.new(each(0..40))
+  teeth = Teeth {
+    hours: between(edit rng, 40.0, 50.0),
+    period_seconds: 225.0,
+    height_mib: between(edit rng, 20.0, 400.0),
+    every_seconds: 15,
+  }
+
+  major_mib = between(edit rng, 80.0, 400.0)
+  samples = sawtooth(teeth, hour => 500.0 + major_mib * hour.floor_mod(1.0))
+  expect assess(samples, Criteria { tolerance: 4096 }).verdict == :no_leak
+  expect assess_ended(samples, Criteria { tolerance: 4096 }).verdict == :no_leak
+}
+
 // Two watches that add to one recording, with a gap between them.
 data TwoWatches { teeth: Teeth, gap_from_hour: F64, gap_hours: F64 }
 
