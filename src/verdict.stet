@@ -498,14 +498,18 @@ fn Evidence.late_climb(self) -> Verdict? {
   latest = @samples[@samples.size - 1]
   lowest = last_readings(@samples, @usual_period() * brief_cycles).min_by(sample => sample.held_kib)
     else panic("the latest is one")
-  is_climbing = @is_far_above(latest, tallest) or @is_far_above(lowest, typical)
+
+  // A major cycle's peak is only the highest of its lows, and a reading may be on a minor tooth.
+  top = @samples[tallest.start..tallest.end].max_by(sample => sample.held_kib)
+    else panic("a cycle has readings")
+  is_climbing =
+    @is_far_above(latest, top, tallest) or @is_far_above(lowest, @samples[typical.peak], typical)
   if is_climbing { @unsure(:climbing, 1.5) } else { none }
 }
 
-// Whether a reading is more than a whole tooth above a cycle's peak, and the tolerance since.
-fn Evidence.is_far_above(self, reading: Sample, cycle: Cycle) -> Bool {
-  peak = @samples[cycle.peak]
-  tooth = peak.held_kib - @samples[cycle.end].held_kib
+// Whether a reading is above a peak by more than the cycle's whole tooth, and the tolerance since.
+fn Evidence.is_far_above(self, reading: Sample, peak: Sample, cycle: Cycle) -> Bool {
+  tooth = @samples[cycle.peak].held_kib - @samples[cycle.end].held_kib
   tolerated = @tolerance() * F64(reading.at_ms - peak.at_ms) / 3_600_000.0
   F64(reading.held_kib - peak.held_kib - tooth) > tolerated
 }
