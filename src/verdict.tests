@@ -380,3 +380,13 @@ test "a minor tooth that's taller than the major ones isn't taken for a climb" {
   samples = sawtooth(teeth, hour => 500.0 + 100.0 * hour.floor_mod(1.0))
   expect assess(samples, Criteria { tolerance: 4096 }).verdict == :no_leak
 }
+
+test "a major tooth that's lower than earlier ones isn't a leak, though the watch has gaps" {
+  watches = [(1.0, 4.99), (6.0, 9.99), (11.0, 14.99), (16.0, 19.99), (21.0, 23.0), (25.1, 29.9)]
+  whole = sawtooth(Teeth { hours: 30.0 }, hour => 500.0 + 100.0 * hour.floor_mod(5.0))
+  samples = whole.filter(sample => {
+    watches.any(((from, to)) => from <= F64(sample.at_ms) / 3_600_000.0 <= to)
+  })
+
+  expect assess(samples, Criteria {}).verdict is :unsure(_, _)
+}
