@@ -213,6 +213,25 @@ test "a flush just after a gap isn't taken for the end of a brief burst" {
   expect verdict is :unsure(doubt, _) and doubt == expected
 }
 
+test "major teeth on a flat floor are never a leak, once a watch has seen the top of one" {
+  var rng = random.new(each(0..150))
+  (tooth_count, lows_in_tooth) = (3 + rng.below(10), between(edit rng, 40.0, 80.0))
+  cycle_count = (F64(tooth_count) - between(edit rng, 0.04, 0.3)) * lows_in_tooth
+  teeth = draw_teeth(edit rng, cycle_count, 3600.0 / lows_in_tooth)
+
+  // A tooth takes an hour. All of the first and the last is watched, and a part of each other one.
+  seen = List.filled_by(tooth_count, at => {
+    if 0 < at < tooth_count - 1 { between(edit rng, 0.3, 1.0) } else { 1.0 }
+  })
+
+  mib = between(edit rng, 300.0, 1000.0)
+  samples = sawtooth(teeth, hour => 500.0 + mib * hour.floor_mod(1.0)).filter(sample => {
+    F64(sample.at_ms % 3_600_000) / 3_600_000.0 <= seen[sample.at_ms / 3_600_000]
+  })
+
+  expect assess(samples, Criteria {}).verdict != :leak
+}
+
 test "a gap doesn't keep a long watch from its verdict" {
   var rng = random.new(each(0..60))
   teeth = draw_long_watch(edit rng)
