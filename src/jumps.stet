@@ -16,6 +16,9 @@ const side_points = 3
 // A level is the median of this many points, so that a stray low or two can't set it.
 const level_points = 5
 
+// A service may be high as it boots, for one of this many parts of the floor.
+const high_start_parts = 32
+
 // Falls are looked for in no coarser a floor than this, so that `reach` is a small part of it.
 const min_fall_points = 120
 
@@ -113,11 +116,12 @@ fn is_lasting_fall(points: [Point], at: Int, least: F64) -> Bool {
 }
 
 // How far the floor has yet to rise to be `least_kib` above its height before the fall, if it isn't
-// there yet. That height may have been reached before an earlier fall.
+// there yet. That height may have been reached before an earlier fall, but a high start doesn't
+// count.
 pub fn left_to_regain(floor: [Point], fall: Size, least_kib: F64) -> F64? {
   var height = level(floor[..fall].last_items(level_points))
-  for run in condense(floor, 16) {
-    if run.hour < floor[fall].hour { height = max(height, run.kib) }
+  for at in floor.size / high_start_parts..=fall - level_points {
+    height = max(height, level(floor[at..at + level_points]))
   }
 
   kib = height + least_kib - level(floor[fall..].last_items(level_points))
