@@ -358,3 +358,13 @@ test "a full disk ends the watch with an error" with scenarios {
     expect run_command("report log").stdout.contains("2 readings")
   })
 }
+
+test "the week between two watches isn't counted as time that was watched" with scenarios {
+  scenarios.run(main, autostart: false, () => {
+    samples = sawtooth(slow_teeth(172.0), _ => 100.0)
+    report = report_on_run(samples[..=60] + samples.last_items(61)).stdout
+    expect report.contains("Watched:  4h in 7d 4h, 122 readings\n")
+    expect report.contains("Cycles:   8 complete")
+    expect report.contains("Next:     Watch for about 1h 20m more.")
+  })
+}
