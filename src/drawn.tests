@@ -258,6 +258,21 @@ test "a doubt about a gap asks for time by what was watched, and that settles it
   expect verdict == if rate > 0.0 { :leak } else { :no_leak }
 }
 
+test "the time to watch is the same, however long ago an earlier brief watch was" {
+  var rng = random.new(each(0..100))
+  teeth = draw_any_watch(edit rng)
+  floor = draw_settling(edit rng, each(Harmless.all), 0.01 * teeth.hours, 2.0 * teeth.hours)
+  (flush_hour, flush_mib) = (between(edit rng, 0.0, teeth.hours), pick(edit rng, [0.0, 200.0]))
+  samples = sawtooth(teeth, hour => floor.floor_mib(hour) - flushed(hour, flush_hour, flush_mib))
+  waits = [2, 365].map(days => {
+    later = samples[2..].map(sample => Sample { ..sample, at_ms: sample.at_ms + days * 86_400_000 })
+    verdict = assess(samples[..2] + later, Criteria {}).verdict
+    if verdict is :unsure(_, wait) { wait.float_seconds() } else { 0.0 }
+  })
+
+  expect waits[0].is_near(waits[1], 1.0)
+}
+
 test "a recording with any pauses in it gets a verdict and a range" {
   var rng = random.new(each(0..500))
   var samples = List<Sample>(), at_ms = 0
