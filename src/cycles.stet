@@ -140,6 +140,16 @@ fn follows_gap(samples: [Sample], at: Int) -> Bool {
     or (at + 1 < samples.size and pause > gap_factor * pause_before(samples, at + 1))
 }
 
+// The time from the first reading to the last, less the gaps.
+pub fn watched(samples: [Sample]) -> Duration {
+  var length = 0s
+  for at in 1..samples.size {
+    if not follows_gap(samples, at) { length += Duration.from_ms(pause_before(samples, at)) }
+  }
+
+  length
+}
+
 fn pause_before(samples: [Sample], at: Int) -> Int { samples[at].at_ms - samples[at - 1].at_ms }
 
 // The largest fall that jitter alone could explain. It's judged by how much the graph bends from

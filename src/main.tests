@@ -365,6 +365,6 @@ test "the week between two watches isn't counted as time that was watched" with 
     report = report_on_run(samples[..=60] + samples.last_items(61)).stdout
     expect report.contains("Watched:  4h in 7d 4h, 122 readings\n")
     expect report.contains("Cycles:   8 complete")
-    expect report.contains("Next:     Watch for about 1h 20m more.")
+    expect report.contains("Next:     Watch for about 1h 36m more.")
   })
 }

@@ -1,6 +1,7 @@
 // The report that's printed for a history.
 import time
 import ./chart
+import ./cycles { watched }
 import ./series { History, Series }
 import ./shapes { Contest }
 import ./units { duration_text, size_text }
@@ -54,7 +55,12 @@ fn heading(series: Series, number: Int, count: Int) -> Text {
   start = "{time.date(began)} {clock.hour.zero_pad(2)}:{clock.minute.zero_pad(2)} UTC"
   readings = series.samples.size.with_noun("reading", "readings")
   "Series {number} of {count}: process {pid}, from {start}\n"
-    + row("Watched:", "{duration_text(series.length())}, {readings}")
+    + row("Watched:", "{watched_text(series)}, {readings}")
+}
+
+fn watched_text(series: Series) -> Text {
+  (seen, whole) = (duration_text(watched(series.samples)), duration_text(series.length()))
+  if seen == whole { seen } else { "{seen} in {whole}" }
 }
 
 fn summary(assessment: Assessment, criteria: Criteria) -> Text {
@@ -79,7 +85,8 @@ fn details(series: Series, assessment: Assessment, criteria: Criteria) -> Text {
 
 fn advice(series: Series, wait: Duration) -> Text {
   if not series.was_seen_to_end { return "Watch for about {duration_text(wait)} more." }
-  "This run has ended. Watch the next one for about {duration_text(series.length() + wait)}."
+  whole = watched(series.samples) + wait
+  "This run has ended. Watch the next one for about {duration_text(whole)}."
 }
 
 fn cycles_row(assessment: Assessment, criteria: Criteria) -> Text {

@@ -1,5 +1,5 @@
 // Weighs the cycles, the shapes and the growth of one series, and decides.
-import ./cycles { Cycle, Drop, are_complete, blur_kib, find_cycles }
+import ./cycles { Cycle, Drop, are_complete, blur_kib, find_cycles, watched }
 import ./floor { Point, as_point, condense, extract_floor, span_hours }
 import ./forecast { Forecast }
 import ./growth { Growth, least_slowdown, measure_growth }
@@ -273,8 +273,7 @@ fn Evidence.check_lulls(self, take found: Assessment) -> Assessment {
     if not is_confirmed {
       // The lull may have been days, so the wait goes by the time that was really watched.
       more_hours = span_hours(closed) * max(@stretch_to_settle(trend.growth) - 1.0, 1.0)
-      wait = as_wait(Duration.from_ms((more_hours * 3_600_000.0).to_int_clamped()))
-      return Assessment { ..found, verdict: :unsure(:lull, wait), trend }
+      return Assessment { ..found, verdict: :unsure(:lull, as_wait(from_hours(more_hours))), trend }
     }
   }
 
@@ -307,9 +306,7 @@ fn Evidence.left_to_regain(self) -> F64? {
 
 fn later_half(window: [Point]) -> [Point] { window[window.size / 2..] }
 
-fn watched(samples: [Sample]) -> Duration {
-  Duration.from_ms(samples[samples.size - 1].at_ms - samples[0].at_ms)
-}
+fn from_hours(hours: F64) -> Duration { Duration.from_ms((hours * 3_600_000.0).to_int_clamped()) }
 
 fn last_readings(samples: [Sample], length: Duration) -> [Sample] {
   from_ms = samples[samples.size - 1].at_ms - length.ms()
@@ -362,7 +359,12 @@ fn Evidence.judge_growth(self, window: [Point], contest: Contest, share: F64) ->
   is_growing = contest.winner == :growth and trend.growth.low() > @tolerance()
   if not is_growing or not is_steady(window, share) { return none }
 
-  verdict: Verdict = if @was_given_back(window) { @unsure(:given_back, 1.5) } else { :leak }
+  verdict: Verdict = if @was_given_back(window) {
+    @unsure(:given_back, watched(@samples) / 2)
+  } else {
+    :leak
+  }
+
   if verdict == :leak and (@left_to_regain() is not none or @has_fallen_behind(window)) {
     return none
   }
@@ -438,7 +440,12 @@ fn Evidence.rule_out_leak(self, contest: Contest) -> Assessment {
   }
 
   if verdict == :no_leak and @upturn(window) is some(climb) {
-    return Assessment { verdict: @unsure(:turned_up, 1.5), cycles: @cycles, trend: climb, contest }
+    return Assessment {
+      verdict: @unsure(:turned_up, watched(@samples) / 2),
+      cycles: @cycles,
+      trend: climb,
+      contest,
+    }
   }
 
   Assessment { verdict, cycles: @cycles, trend, contest }
@@ -474,9 +481,9 @@ fn Evidence.pending_steps(self, contest: Contest) -> Verdict? {
 
   var longest = 0.0
   for at in 1..rises.size { longest = max(longest, rises[at] - rises[at - 1]) }
-  stretch = (rises[rises.size - 1] + 2.0 * longest) / @floor[@floor.size - 1].hour
-  if stretch <= 1.0 { return none }
-  @unsure(if @sudden_rises().is_empty() { :unsteady } else { :stepping }, stretch)
+  more_hours = rises[rises.size - 1] + 2.0 * longest - @floor[@floor.size - 1].hour
+  if more_hours <= 0.0 { return none }
+  @unsure(if @sudden_rises().is_empty() { :unsteady } else { :stepping }, from_hours(more_hours))
 }
 
 // A fall doesn't cancel the steps before it, though it hides them from the contest and the trend.
@@ -504,7 +511,7 @@ fn Evidence.late_climb(self) -> Verdict? {
     else panic("a cycle has readings")
   is_climbing =
     @is_far_above(latest, top, tallest) or @is_far_above(lowest, @samples[typical.peak], typical)
-  if is_climbing { @unsure(:climbing, 1.5) } else { none }
+  if is_climbing { @unsure(:climbing, watched(@samples) / 2) } else { none }
 }
 
 // Whether a reading is above a peak by more than the cycle's whole tooth, and the tolerance since.
@@ -516,22 +523,25 @@ fn Evidence.is_far_above(self, reading: Sample, peak: Sample, cycle: Cycle) -> B
 
 fn Evidence.explain_doubt(self, contest: Contest, growth: Growth) -> Verdict {
   if contest.winner == :steps and @sudden_rises().last() is some(last_rise) {
-    // At this stretch, the last step has passed into the earlier half.
-    stretch = 2.0 * last_rise / @floor[@floor.size - 1].hour
-    if stretch > 1.0 { return @unsure(:stepping, stretch) }
+    // After this many more cycles, the last step has passed into the earlier half.
+    count = 2 * @floor.count(low => low.hour <= last_rise) - @floor.size
+    if count > 0 { return @unsure(:stepping, @usual_period() * count) }
   }
 
   if growth.low() > @tolerance() and @left_to_regain() is some(kib) {
-    return @unsure(:regaining, 1.0 + kib / growth.rate / @floor[@floor.size - 1].hour)
+    return @unsure(:regaining, from_hours(kib / growth.rate))
   }
 
   since = @since_fall()
   has_risen = @trend(since).growth.low() > @tolerance()
   is_still_warming = contest.winner == :leveling and has_risen and growth.rate > @tolerance()
-  if is_still_warming or growth.low() > @tolerance() { return @unsure(:unsteady, 2.0) }
+  if is_still_warming or growth.low() > @tolerance() {
+    return @unsure(:unsteady, watched(@samples))
+  }
 
   // It's only the floor since a fall that has to be stretched.
-  @unsure(:imprecise, 1.0 + (@stretch_to_settle(growth) - 1.0) * F64(since.size) / F64(@floor.size))
+  hours_since = watched(@samples).float_seconds() / 3600.0 * F64(since.size) / F64(@floor.size)
+  @unsure(:imprecise, from_hours(hours_since * (@stretch_to_settle(growth) - 1.0)))
 }
 
 // The range has to clear the tolerance. A rate that's very near it might never do so.
@@ -539,9 +549,7 @@ fn Evidence.stretch_to_settle(self, growth: Growth) -> F64 {
   growth.stretch_for(max((growth.rate - @tolerance()).abs(), @tolerance() / 2.0))
 }
 
-// Asks for the watch to be `stretch` times as long as it is, and at least a quarter longer, since
-// less would hardly change the evidence.
-fn Evidence.unsure(self, doubt: Doubt, stretch: F64) -> Verdict {
-  more_ms = F64(watched(@samples).ms()) * max(stretch - 1.0, 0.25)
-  :unsure(doubt, as_wait(Duration.from_ms(more_ms.to_int_clamped())))
+// Asks for at least a quarter more than was watched, since less would hardly change the evidence.
+fn Evidence.unsure(self, doubt: Doubt, more: Duration) -> Verdict {
+  :unsure(doubt, as_wait(max(more, watched(@samples) / 4)))
 }
