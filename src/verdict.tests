@@ -390,3 +390,11 @@ test "a major tooth that's lower than earlier ones isn't a leak, though the watc
 
   expect assess(samples, Criteria {}).verdict is :unsure(_, _)
 }
+
+test "a second watch, for as long as it asks, brings the one cycle that was missing" {
+  whole = sawtooth(slow_teeth(12.0), _ => 100.0)
+  first = whole[..125]
+  :unsure(:too_few_cycles, wait) = assess(first, Criteria {}).verdict else panic("there are 11")
+  second = whole[201..].filter(sample => sample.at_ms <= whole[201].at_ms + wait.ms())
+  expect assess(first + second, Criteria {}).cycles.size >= 12
+}
