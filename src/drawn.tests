@@ -273,6 +273,17 @@ test "the time to watch is the same, however long ago an earlier brief watch was
   expect waits[0].is_near(waits[1], 1.0)
 }
 
+test "with too few cycles, the time that it asks for is enough, whenever the next watch begins" {
+  var rng = random.new(each(0..300))
+  teeth = draw_teeth(edit rng, 100.0, between(edit rng, 30.0, 1800.0))
+  whole = sawtooth(teeth, _ => 500.0)
+  first = whole[..(F64(whole.size) * between(edit rng, 0.05, 0.128)).to_int_clamped()]
+  :unsure(:too_few_cycles, wait) = assess(first, Criteria {}).verdict else panic("it has 3 to 11")
+  later = whole[first.size + rng.below(whole.size / 2)..]
+  second = later.filter(sample => sample.at_ms <= later[0].at_ms + wait.ms())
+  expect assess(first + second, Criteria {}).cycles.size >= 12
+}
+
 test "a recording with any pauses in it gets a verdict and a range" {
   var rng = random.new(each(0..500))
   var samples = List<Sample>(), at_ms = 0
