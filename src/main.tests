@@ -63,7 +63,7 @@ test "each verdict has its words and its exit code" with scenarios {
     brief = report_on(run_of("7", 0.62, hour => 100.0 + 200.0 * hour))
     expect brief.exit_code == 3 and brief.stdout.contains("6 complete (12 required)")
     expect brief.stdout.contains("Verdict:  UNSURE. There are too few complete cycles")
-    expect brief.stdout.contains("Next:     Watch for about 30m")
+    expect brief.stdout.contains("Next:     Watch for about 40m")
   })
 }
 
@@ -134,7 +134,7 @@ test "a service that flushes a cache is cleared only if it doesn't leak" with sc
 
 test "the explanation after a flush is true of the floor" with scenarios {
   (hours, rate, words) = each(
-    (19.0, 5.0, "and too few cycles have been seen since.\nNext:     Watch for about 3h more."),
+    (19.0, 5.0, "and too few cycles have been seen since.\nNext:     Watch for about 3h 40m more."),
     (48.0, 5.0, "It's climbing, but hasn't passed its earlier height."),
     (24.0, 0.4, "and its growth is now within the tolerance."),
   )
@@ -365,6 +365,6 @@ test "the week between two watches isn't counted as time that was watched" with 
     report = report_on_run(samples[..=60] + samples.last_items(61)).stdout
     expect report.contains("Watched:  4h in 7d 4h, 122 readings\n")
     expect report.contains("Cycles:   8 complete")
-    expect report.contains("Next:     Watch for about 1h 36m more.")
+    expect report.contains("Next:     Watch for about 2h 24m more.")
   })
 }

@@ -324,8 +324,11 @@ fn Evidence.too_few_cycles(self) -> Assessment {
   period = max(@usual_period(), watched(@samples) / (@cycles.size + 2))
   doubt: Doubt = if @fall is none { :too_few_cycles } else { :just_fell }
   seen = @since_fall()
+
+  // A new watch begins partway through a cycle, and has to see memory rise after its last low.
+  wait = period * (@criteria.required_cycles - seen.size) + period * 2
   Assessment {
-    verdict: :unsure(doubt, as_wait(period * (@criteria.required_cycles - seen.size))),
+    verdict: :unsure(doubt, as_wait(wait)),
     cycles: @cycles,
     trend: if seen.size >= growth.min_points { @trend(seen) } else { none },
   }

@@ -93,9 +93,9 @@ test "the steepest leak is declared at exactly the required number of cycles" {
 }
 
 test "with too few cycles, it asks for the time that the rest will take" {
-  // Six cycles are complete, and six more take about 31 minutes.
+  // Six cycles are complete, and six more take about 31 minutes. A new watch needs two to spare.
   expect verdict_on(Teeth { hours: 0.62 }, _ => 200.0) is :unsure(:too_few_cycles, wait)
-    and 30m < wait < 32m
+    and 40m < wait < 42m
 }
 
 test "memory that only ever rises has no cycles to judge" {
