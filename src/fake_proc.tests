@@ -10,6 +10,8 @@ pub data FakeProcess {
   resident_mib: Int = 100,
   swapped_mib: Int = 0,
   lazy_free_mib: Int = 0,
+  peak_size_mib: Int = 20_000,
+  peak_resident_mib: Int = 10_000,
 }
 
 pub fn FakeProcess.stat(self) -> Text {
@@ -19,6 +21,7 @@ pub fn FakeProcess.stat(self) -> Text {
 
 pub fn FakeProcess.status(self) -> Text {
   "Name:\t{@name}\nVmSize:\t 9999999 kB\nVmRSS:\t 8888888 kB\n"
+    + "VmPeak:\t {@peak_size_mib * 1024} kB\nVmHWM:\t {@peak_resident_mib * 1024} kB\n"
     + "RssAnon:\t  {@resident_mib * 1024} kB\nRssFile:\t    1580 kB\nRssShmem:\t     64 kB\n"
     + "VmSwap:\t  {@swapped_mib * 1024} kB\n"
 }

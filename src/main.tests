@@ -259,6 +259,29 @@ test "each kind of restart begins a new series" with scenarios {
   })
 }
 
+test "restarts by exec aren't cleanups, though another user's stack is hidden" with scenarios {
+  scenarios.run(main, autostart: false, () => {
+    FakeProcess { stack: 0, peak_size_mib: 600, peak_resident_mib: 100 }.show()
+    watcher = start_command("watch --pid 42 --every 1s")
+    wait(500ms)
+    for second in 1..155 {
+      mib = 100 + 3 * (second / 10) + 5 * (second % 10)
+      FakeProcess {
+        stack: 0,
+        resident_mib: mib,
+        peak_size_mib: 500 + mib,
+        peak_resident_mib: mib,
+      }.show()
+
+      wait(1s)
+    }
+
+    watcher.signal(:term)
+    expect watcher.wait_for_exit(1s) == 3
+    expect watcher.stdout().count("Cycles:   0 complete") == 16
+  })
+}
+
 test "a watch that fails still judges what it has read" with scenarios {
   scenarios.run(main, autostart: false, () => {
     FakeProcess {}.show()
