@@ -1,4 +1,5 @@
 // These tests run the real main on a simulated machine.
+import random
 import server/scenarios { CommandResult, read_file, run_command, start_command, wait, write_file }
 import ./fake_proc { FakeProcess }
 import ./graphs { Teeth, flushed, sample, sawtooth, slow_teeth }
@@ -279,6 +280,50 @@ test "restarts by exec aren't cleanups, though another user's stack is hidden" w
     watcher.signal(:term)
     expect watcher.wait_for_exit(1s) == 3
     expect watcher.stdout().count("Cycles:   0 complete") == 16
+  })
+}
+
+// Linux's count of resident pages is inexact, and mremap counts a moving block twice for a moment.
+// So either peak can slip back by itself.
+type Change = growth | cleanup | resident_peak_slips | size_peak_slips | exec
+
+test "each exec begins a series, and nothing else does, wherever the stack is" with scenarios {
+  var rng = random.new(each(0..10))
+  stack_move = each(0, 4096)
+  scenarios.run(main, autostart: false, () => {
+    var process = FakeProcess { stack: stack_move }, runs = 1
+    process.show()
+    watcher = start_command("watch {each("--pid 42", "--name paywall")} --every 1s --log log")
+    wait(500ms)
+    for _ in 0..30 {
+      match Change.all[rng.below(Change.all.size)] {
+        :growth => {
+          process.resident_mib += 50
+          process.peak_size_mib += 50
+          process.peak_resident_mib += 50
+        }
+        :cleanup => process.resident_mib /= 2
+        :resident_peak_slips => process.peak_resident_mib -= 1
+        :size_peak_slips => process.peak_size_mib -= 100
+        :exec => {
+          process = FakeProcess {
+            stack: process.stack + stack_move,
+            peak_size_mib: process.peak_size_mib - 1 - rng.below(100),
+            peak_resident_mib: process.peak_resident_mib - 1 - rng.below(100),
+          }
+
+          runs += 1
+        }
+      }
+
+      process.show()
+      wait(1s)
+    }
+
+    watcher.signal(:term)
+    _ = watcher.wait_for_exit(1s)
+    expect watcher.stdout().contains("Series {runs} of {runs}:")
+    expect run_command("report log").stdout == watcher.stdout()
   })
 }
 
