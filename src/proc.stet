@@ -58,7 +58,20 @@ pub fn name_of(pid: Pid) -> List<u8>? {
   copy (line.strip_suffix("\n") else fail Unexpected { file: "{pid}/comm" })
 }
 
-data Memory { resident_kib: Kib, swapped_kib: Kib }
+// The most that the running program has ever had mapped, and resident.
+type Peaks { size_kib: Kib, resident_kib: Kib }
+
+pub type Observation { pub readonly reading: Reading, peaks: Peaks }
+
+// Whether the process has restarted by exec since `earlier`, though its stack didn't show that.
+// Either peak can slip back a little by itself, so it takes both.
+pub fn Observation.follows_hidden_exec(self, earlier: Observation) -> Bool {
+  @reading.process == earlier.reading.process
+    and @peaks.size_kib < earlier.peaks.size_kib
+    and @peaks.resident_kib < earlier.peaks.resident_kib
+}
+
+data Memory { resident_kib: Kib, swapped_kib: Kib, peaks: Peaks }
 
 // Private memory here is anonymous memory. The kernel's own Private_Clean and Private_Dirty fall
 // when a process forks or a mapped file is evicted, and either would look like a cleanup.
@@ -68,10 +81,13 @@ data Memory { resident_kib: Kib, swapped_kib: Kib }
 fn read_memory(pid: Pid) -> Memory? {
   status = try read_process_file(pid, "status")
   if field_kib(status, "VmSize:") is none { return none }
-  (some(anonymous), some(swapped_kib)) = (
+  (some(anonymous), some(swapped_kib), some(size_kib), some(resident_kib)) = (
     field_kib(status, "RssAnon:"),
     field_kib(status, "VmSwap:"),
+    field_kib(status, "VmPeak:"),
+    field_kib(status, "VmHWM:"),
   ) else fail Unexpected { file: "{pid}/status" }
+  peaks = Peaks { size_kib, resident_kib }
 
   // Only the owner may read this file, and old kernels lack it or some of its lines.
   rollup = read_process_file(pid, "smaps_rollup") catch io.Error { reason: :denied, .. } { none }
@@ -80,27 +96,29 @@ fn read_memory(pid: Pid) -> Memory? {
   // Pages that were given back by MADV_FREE stay resident until the kernel wants them. If there are
   // more of those than there were pages, memory changed between the reads, and there's no reading.
   given_back = field_kib(rollup else [], "LazyFree:") else 0
-  Memory { resident_kib: try Kib.of(anonymous + huge - given_back), swapped_kib }
+  Memory { resident_kib: try Kib.of(anonymous + huge - given_back), swapped_kib, peaks }
 }
 
 // Returns none unless the same program was running from before the reading until after it.
-pub fn take_reading(instance: Instance) -> Reading? {
+pub fn observe(instance: Instance) -> Observation? {
   memory = read_memory(instance.pid) catch e {
     if identify(instance.pid) != instance { return none }
     fail e
   }
 
-  Memory { resident_kib, swapped_kib } = try memory
+  Memory { resident_kib, swapped_kib, peaks } = try memory
   if identify(instance.pid) != instance { return none }
 
   boot = io.read_text("/proc/sys/kernel/random/boot_id")
   uptime_ms = Millis.of(Process.read_clock(:since_boot) / 1_000_000)
     else panic("no machine has been up for 8,000 years")
-  Reading {
+  reading = Reading {
     process: "{instance.pid}:{instance.started}:{instance.stack}:{boot.trim().first_bytes(8)}",
     uptime_ms,
     resident_kib,
     swapped_kib,
     time: Moment.from_ms(Clock.now().ms()),
   }
+
+  Observation { reading, peaks }
 }

@@ -25,7 +25,7 @@ test "a zombie isn't running, and nor is a pid with no files" {
 test "a reading has anonymous and swapped memory, less what was given back lazily" {
   instance = install(FakeProcess { resident_mib: 100, swapped_mib: 30, lazy_free_mib: 10 })
   Process.read_clock.answer_next(5_000_000_000)
-  reading = take_reading(instance) else panic("it's running")
+  reading = observe(instance)?.reading else panic("it's running")
   expect (reading.resident_kib, reading.swapped_kib) == (90 * 1024, 30 * 1024)
   expect reading.uptime_ms == 5000
   expect reading.process == "42:5538:140722364764992:42962227"
@@ -35,23 +35,23 @@ test "another user's process is read from its status alone" {
   instance = install(FakeProcess { stack: 0, swapped_mib: 30 })
   Process.read_clock.answer_next(5_000_000_000)
   Fs.denied = ["/proc/42/smaps_rollup"]
-  expect take_reading(instance)?.sample().held_kib == 130 * 1024
+  expect observe(instance)?.reading.sample().held_kib == 130 * 1024
 }
 
 test "memory isn't credited to a process that was replaced during the reading" {
   instance = install(FakeProcess {})
   _ = install(each(FakeProcess { started: 9000 }, FakeProcess { stack: 1 }))
-  expect take_reading(instance) is none
+  expect observe(instance) is none
 }
 
 test "a process with no memory left gives no reading, rather than one of zero" {
   instance = install(FakeProcess {})
   Fs.files["/proc/42/status"] = copy "Name:\tpaywall\nThreads:\t1\n".bytes
-  expect take_reading(instance) is none
+  expect observe(instance) is none
 }
 
 test "a status that doesn't say what's in swap is refused" {
   instance = install(FakeProcess {})
   Fs.files["/proc/42/status"] = FakeProcess {}.status().replace("VmSwap", "Other").into_bytes()
-  expect take_reading(instance) fails Unexpected { .. }
+  expect observe(instance) fails Unexpected { .. }
 }

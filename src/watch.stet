@@ -1,7 +1,7 @@
 // The loop that takes readings.
 import io
 import sockets
-import ./proc { Instance, Pid, identify, take_reading }
+import ./proc { Instance, Observation, Pid, identify, observe }
 import ./series { Event }
 import ./target { Search, Target }
 
@@ -12,7 +12,7 @@ pub type NoTarget = not_running | several(List<Pid>)
 
 pub fn find_first(target: Target) -> Instance {
   match target.find(none) {
-    :found(instance) => if take_reading(instance) is not none { return instance }
+    :found(instance) => if observe(instance) is not none { return instance }
     :several(pids) => fail NoTarget.several(pids)
     :absent | :ended => {}
   }
@@ -26,22 +26,26 @@ pub fn follow(target: Target, first: Instance, schedule: Schedule, keep: fn(Even
   sockets.receive_signals([:int, :term], signals => {
     began = Clock.monotonic()
     var instance = first, previous = Search.absent
-    var last_read: Text? = none
+    var last_seen: Observation? = none
     loop {
       turn_began = Clock.monotonic()
       search = target.find(instance)
       if search != previous { io.print_error("sawtooth: {news(search)}") }
       previous = search
-      if search is not :found(_) and has_exited(instance) and last_read.take() is some(process) {
-        keep(:ended(process))
+      if search is not :found(_) and has_exited(instance) and last_seen.take() is some(last) {
+        keep(:ended(last.reading.process))
       }
 
       if search is :ended { return }
       if search is :found(current) {
         instance = current
-        if take_reading(current) is some(reading) {
-          last_read = reading.process
-          keep(:reading(reading))
+        if observe(current) is some(seen) {
+          if last_seen is some(last) and seen.follows_hidden_exec(last) {
+            keep(:ended(last.reading.process))
+          }
+
+          keep(:reading(seen.reading))
+          last_seen = seen
         }
       }
 
