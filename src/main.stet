@@ -153,6 +153,7 @@ fn main() -> u8 {
   // Once the options have been read, any exit code but 2 is the report's.
   claim if run called { result == 2 or (last run returned code and code == result) }
   claim if result is 1 | 3 { run called }
+  claim after cli.read<Options>(_, _, _, _, _) returned _ { run called }
   claim before run(given) {
     any cli.read<Options>(_, _, _, _, _) returned read { identical(given, read) }
   }
