@@ -5,8 +5,14 @@
   a leak (rule 4), and one flush can hide one (rule 9). So two short watches a week apart, which end at
   the same height, are unsure until what was really watched is enough.
 - **How long does a cache have to be full to have "warmed up" (rule 4)?** Until its flat stretch stands
-  out from the noise. One that filled at a steady rate until the last fifth or so of the watch can
-  still be called a leak. Ruling that out would mean never calling a noisy leak one either.
+  out from the noise. One that filled at a steady rate until late in the watch can still be called a
+  leak, if what it would have gained since is lost in the scatter of the lows, or is under `--drop`.
+  Ruling that out would mean never calling a noisy leak one either.
+- **Can a floor that's sinking be cleared?** Yes, as "the floor is falling". So a leak is cleared if the
+  later half of the watch is the falling side of a day's traffic, or a slow release of a cache. The
+  alternative is to stay unsure until the floor is level.
+- **Is a process still running if its main thread has exited, and other threads go on?** It's taken
+  to have ended. The alternative is to read its memory through one of the other threads.
 - **What if a leaking service flushes its cache over and over?** Its lows then form a slower sawtooth,
   which can't be told from a generational collector's. The flushes are taken as its cleanups, so it's
   "no leak" if the floor beneath the required number of them is within the tolerance.
@@ -44,18 +50,25 @@
   have to hold with any one lull left out.
 - A leak has to be steady, over the whole floor, its later half or the floor since a sudden fall. That
   stretch has to have the required cycles by itself.
+- "Leak" isn't given if the last lows, or the readings since, are clearly below the line through the
+  lows before them.
 - "No leak" goes by the later half, unless the whole floor is flat. It never reaches back past a
   sudden fall.
 - "No leak" isn't given while the floor is clearly climbing from its lowest recent point, however it
-  got down there.
+  got down there, or over any stretch at the end that has the required cycles.
+- "No leak" isn't given while memory is over a tooth above its tallest recent peak, or has stayed that
+  far above a typical one for three cycles' time.
+- Gaps don't count as time watched. With too few cycles, the time to watch allows for two more than
+  are missing, since a new watch begins partway through one.
 - The growth range is a 99% interval, widened by what could have been missed between two readings.
 - After several steps up, the floor has to hold for twice the longest time between them. A fall
   doesn't cancel that.
 - Each series is judged alone, and the latest one sets the exit code. The last fall of a series that
-  has ended is left out, as part of its shutdown.
+  has ended is left out, as part of its shutdown. That's at most an eighth of the watch, or five minutes
+  if that's longer.
 - A watch won't begin unless just one process fits. After a restart it waits until just one does.
 - A recording is CSV, with the columns `process,uptime_ms,resident_kib,swapped_kib,time`. The line
-  `PROCESS,,,,ended` says that a process was seen to exit, so a later reading begins a new series
-  whatever its name. Lines that are damaged or out of order are passed over, with a warning.
+  `PROCESS,,,,ended` says that a process was seen to exit or restart, so a later reading begins a new
+  series whatever its name. Lines that are damaged or out of order are passed over, with a warning.
 - Only one watch at a time can add to a recording. A file that isn't a recording is left alone.
 - A watch that fails partway still prints its report, and then exits with 2.

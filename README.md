@@ -55,8 +55,9 @@ It exits with 0 for no leak, 1 for a leak, 2 for an error and 3 if it's unsure.
 ## When the floor falls
 A sudden, lasting fall of the floor, such as a cache flush, is no evidence that growth has stopped.
 After one, "no leak" goes only by the floor since, and needs the required number of cycles there,
-counting the one that ended the fall. "Leak" needs the floor to have climbed past its earlier height.
-Until one of those holds, the verdict is unsure.
+counting the one that ended the fall. "Leak" needs the floor to have climbed past its earlier height,
+which is the highest that it held over five lows, apart from a high start. Until one of those holds,
+the verdict is unsure.
 
 A fall counts if it's all of these:
 - **Deep.** It's at least `--drop`, about five times the scatter of the lows, and twice what memory
@@ -78,14 +79,18 @@ unsure, and the range that's shown leaves that pause out.
 
 ## What it can't see
 - A verdict is about the time that was watched. A cache that's still filling at a nearly steady rate,
-  or filled in the last fifth or so of the watch, can look like a leak. So does the rising side of a
-  day's traffic. Watch for longer than those take.
+  or filled too lately for that to stand out from the noise, can look like a leak. So does the rising
+  side of a day's traffic, or of a major cycle whose top was never watched. The falling side of a
+  day's traffic can hide a leak. Watch for longer than those take.
+- A leak that began too lately to stand out from the noise can be cleared.
 - A fall that's too slow or shallow to count still tilts the growth range down. It can hide a leak
   until the climb after it is clearly above the tolerance.
 - It sees what the kernel sees. A runtime that keeps its freed memory shows no cleanups.
-- Run it as the service's user, or as root. For anyone else, Linux hides a restart by `exec`, memory
-  that was freed by `MADV_FREE`, and hugetlb pages. A restart by `exec` is noticed by the stack's new
-  address, so it's also hidden if address randomization is off.
+- Run it as the service's user, or as root. For anyone else, Linux hides memory that was freed by
+  `MADV_FREE`, hugetlb pages and the stack's address.
+- A restart by `exec` is noticed by the stack's new address. If that's hidden, or address randomization
+  is off, it's noticed only during a watch, and only if the new run's peak size and peak resident size
+  are both still below the old run's at the next reading.
 
 ## How sure it is
 The proofs are about runs that don't crash. Here is what they show, and where each one stops.
@@ -96,7 +101,7 @@ The proofs are about runs that don't crash. Here is what they show, and where ea
 - **Restarts.** A reading from a different process, or one after an exit, begins a new series and joins
   no earlier one. The cycles behind the exit code all lie in the latest series. What's left out of a
   series that has ended comes after its last complete cycle, and is no higher than the last reading
-  that's kept. Telling processes apart is only tested.
+  that's kept. How long that may be, and telling runs apart, is only tested.
 - **Enough cycles.** A report exits with 0 or 1 only if it has the cycles that `--cycles` asks for. Each
   one rises and falls by at least `--drop`, and no two overlap. Memory that never falls is never called
   a leak. That every cycle is found, and that jitter isn't taken for one, is only tested.
@@ -106,21 +111,24 @@ The proofs are about runs that don't crash. Here is what they show, and where ea
   a range from those alone. The search is always made, and misses no fall from one low to the next that
   passes its tests for "sudden" and "lasting". That those tests pick out the falls described above is
   only tested, and so is finding one that's spread over many cycles.
-- **Reaching a verdict.** Given the required cycles, and no sudden fall or long pause, it says "leak" if
-  steady growth is the chosen shape, the range is above the tolerance, and the rise hasn't slowed or
-  been given back. It says "no leak" if the floor is flat or has leveled off, its later half is within
-  the tolerance (and all of it, if it's flat), and nothing has climbed lately. Choosing the shape, and
-  each of those checks, is only tested.
-- **Being unsure.** An unsure report ends with a time to watch. It says that the floor rose in steps
-  only if it found a step up. Finding one, and whether the time is enough, is only tested.
+- **Reaching a verdict.** Given the required cycles, and no sudden fall or long pause, it says "leak"
+  if steady growth is the chosen shape, the range is above the tolerance, and the rise hasn't slowed,
+  fallen behind or been given back. It says "no leak" if the floor is flat or has leveled off, its
+  later half is within the tolerance (and all of it, if it's flat), and nothing has climbed lately.
+  Choosing the shape, and each of those checks, is only tested.
+- **Being unsure.** An unsure verdict has a time to watch, and the report ends with the line that's made
+  from it. It says that the floor rose in steps only if it found a step up. Finding one, the line's
+  words, and whether the time is enough, are only tested.
 - **Doing no harm.** It signals no process and starts none. It only ever creates a file or appends to
   one, and it appends only once it has read that file as a recording, as empty or as part of a header.
 
 **Only tested,** besides those: that a flat floor, a warm cache and a single step aren't called leaks,
-that a leak isn't cleared, the handling of long pauses, the recording's format, and the words and
+that a leak or a late climb isn't cleared, that no cycle spans a gap, the earlier height that a leak
+has to pass, the handling of long pauses, the recording's format, and the words and
 numbers in the report. The tests use thousands of drawn floors with noise, steps, flushes and gaps, a
 simulated machine with restarts, power cuts and a full disk, real processes, and a month of readings.
-The drawn caches are full by seven tenths of the way through the watch.
+The drawn caches are full by seven tenths of the way through the watch, or later if they would have
+gained several teeth since.
 
 **Checked as it runs:** the time to watch is a second or more. The program can read only /proc and the
 files that you name, and can write only to `--log`.
