@@ -1,4 +1,5 @@
 // These tests run the real main on a simulated machine.
+import math
 import random
 import server/scenarios { CommandResult, read_file, run_command, start_command, wait, write_file }
 import ./fake_proc { FakeProcess }
@@ -434,5 +435,35 @@ test "the week between two watches isn't counted as time that was watched" with 
     expect report.contains("Watched:  4h in 7d 4h, 122 readings\n")
     expect report.contains("Cycles:   8 complete")
     expect report.contains("Next:     Watch for about 2h 24m more.")
+  })
+}
+
+fn report_on_floor(hours: F64, floor_mib: fn(F64) -> F64) -> CommandResult {
+  report_on_run(sawtooth(Teeth { ..slow_teeth(hours), height_mib: 40.0 }, floor_mib))
+}
+
+// Slowly gives back 400 MiB from its start.
+fn releasing(hour: F64) -> F64 { 300.0 + 400.0 * (-hour / 4.0).exp() }
+
+test "a leak isn't cleared while a release or the day's ebb makes the floor sink" with scenarios {
+  scenarios.run(main, autostart: false, () => {
+    released = report_on_floor(10.0, hour => releasing(hour) + 5.0 * hour)
+    ebbing = report_on_floor(18.0, hour => {
+      300.0 + 3.0 * hour + 40.0 * (math.tau * (hour - 2.0) / 24.0).sin()
+    })
+
+    for result in [released, ebbing] {
+      expect result.exit_code == 3
+      expect result.stdout.contains("UNSURE. The floor is still sinking, which could hide a leak.")
+      expect result.stdout.contains("\nNext:     Watch for about ")
+    }
+  })
+}
+
+test "a floor that has leveled off, or sinks within the tolerance, is cleared" with scenarios {
+  scenarios.run(main, autostart: false, () => {
+    expect report_on_floor(60.0, releasing).exit_code == 0
+    expect report_on_floor(48.0, hour => 600.0 - 0.4 * hour).exit_code == 0
+    expect report_on_run(flushing(24.0, -3.0, 0.0), "--tolerance 5M").exit_code == 0
   })
 }
