@@ -302,3 +302,35 @@ test "a recording with any pauses in it gets a verdict and a range" {
     or (assessment.trend is some(trend) and trend.growth.low() <= trend.growth.high())
     or assessment.verdict is :unsure(:just_fell, _)
 }
+
+test "a floor that sinks faster than the tolerance is never cleared, after a flush or not" {
+  var rng = random.new(each(0..300))
+  teeth = draw_any_watch(edit rng)
+  rate = pick(edit rng, [1.5, 3.0, 20.0])
+  (flush_hour, flush_mib) = (between(edit rng, 0.0, teeth.hours), pick(edit rng, [0.0, 500.0]))
+  samples = sawtooth(teeth, hour => 9000.0 - rate * hour - flushed(hour, flush_hour, flush_mib))
+  expect assess(samples, Criteria {}).verdict is :unsure(_, _)
+  expect assess_ended(samples, Criteria {}).verdict is :unsure(_, _)
+}
+
+test "nor is it cleared by a step up between two watches" {
+  var rng = random.new(each(0..300))
+  teeth = draw_any_watch(edit rng)
+  watches = draw_two_watches(edit rng, teeth)
+  rate = pick(edit rng, [2.0, 5.0, 20.0])
+  step_mib = rate * watches.teeth.hours * between(edit rng, 0.5, 1.2)
+  verdict = watches.verdict_on(hour => {
+    9000.0 - rate * hour + if hour > watches.gap_from_hour { step_mib } else { 0.0 }
+  })
+
+  expect verdict != :no_leak
+}
+
+test "a long watch clears a floor that sank early in it, or that sinks within the tolerance" {
+  var rng = random.new(each(0..60))
+  (kind, teeth) = (each(Harmless.all), draw_long_watch(edit rng))
+  floor = draw_settling(edit rng, kind, 0.01 * teeth.hours, 0.3 * teeth.hours)
+  rate = pick(edit rng, [0.0, 0.3])
+  samples = sawtooth(teeth, hour => 3000.0 - floor.floor_mib(hour) - rate * hour)
+  expect assess(samples, Criteria {}).verdict == :no_leak
+}

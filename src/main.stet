@@ -64,7 +64,7 @@ const error_exit_code: u8 = 2
 data NoReadings {}
 
 // Exit codes 0 and 1 need the required number of complete cycles since the last restart, and a
-// growth range that's wholly on their side of the tolerance.
+// growth range that's wholly above the tolerance for 1, or within it either way for 0.
 spec fn is_right_exit_code(
   code: u8,
   found: Assessment,
@@ -78,8 +78,11 @@ spec fn is_right_exit_code(
   match found.verdict {
     :leak =>
       code == 1 and has_cycles and found.trend is some(trend) and trend.growth.low() > tolerance
-    :no_leak =>
-      code == 0 and has_cycles and found.trend is some(trend) and trend.growth.high() <= tolerance
+    :no_leak => code == 0
+      and has_cycles
+      and found.trend is some(trend)
+      and trend.growth.low() >= -tolerance
+      and trend.growth.high() <= tolerance
     :unsure(_, _) => code == 3
   }
 }

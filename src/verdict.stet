@@ -72,6 +72,12 @@ spec fn agrees_with_range(assessment: Assessment, criteria: Criteria) -> Bool {
   }
 }
 
+// For no leak, none of the range is below minus the tolerance either.
+spec fn is_cleared_only_if_not_sinking(assessment: Assessment, criteria: Criteria) -> Bool {
+  assessment.verdict is not :no_leak
+    or (assessment.trend is some(trend) and trend.growth.low() >= -F64(criteria.tolerance))
+}
+
 // After a sudden fall, no leak needs the required cycles since, and a range from those cycles
 // alone.
 spec fn is_cleared_only_since_fall(assessment: Assessment, criteria: Criteria) -> Bool {
@@ -91,6 +97,7 @@ pub fn assess(samples: [Sample], criteria: Criteria) -> Assessment {
   claim are_complete(result.cycles, samples, criteria.min_drop)
   claim if result.cycles.size < criteria.required_cycles { result.verdict is :unsure(_, _) }
   claim agrees_with_range(result, criteria)
+  claim is_cleared_only_if_not_sinking(result, criteria)
   claim is_cleared_only_since_fall(result, criteria)
 
   // The cycles, the fall and the range that those claims go by are the samples' own.
@@ -152,6 +159,7 @@ pub fn assess_ended(samples: [Sample], criteria: Criteria) -> Assessment {
   claim are_complete(result.cycles, samples, criteria.min_drop)
   claim if result.cycles.size < criteria.required_cycles { result.verdict is :unsure(_, _) }
   claim agrees_with_range(result, criteria)
+  claim is_cleared_only_if_not_sinking(result, criteria)
   claim is_cleared_only_since_fall(result, criteria)
   claim identical(result, assess(before_shutdown(samples, criteria.min_drop), criteria))
 
