@@ -1,24 +1,7 @@
 # Notes
 
 ## Open questions about the spec
-- **Can the time between two watches count as evidence?** Not by itself. One step in it can look like
-  a leak (rule 4), and one flush can hide one (rule 9). So two short watches a week apart, which end at
-  the same height, are unsure until what was really watched is enough.
-- **How long does a cache have to be full to have "warmed up" (rule 4)?** Until its flat stretch stands
-  out from the noise. One that filled at a steady rate until late in the watch can still be called a
-  leak, if what it would have gained since is lost in the scatter of the lows, or is under `--drop`.
-  Ruling that out would mean never calling a noisy leak one either.
-- **Can a floor that's sinking be cleared?** Yes, as "the floor is falling". So a leak is cleared if the
-  later half of the watch is the falling side of a day's traffic, or a slow release of a cache. The
-  alternative is to stay unsure until the floor is level.
-- **Is a process still running if its main thread has exited, and other threads go on?** It's taken
-  to have ended. The alternative is to read its memory through one of the other threads.
-- **What if a leaking service flushes its cache over and over?** Its lows then form a slower sawtooth,
-  which can't be told from a generational collector's. The flushes are taken as its cleanups, so it's
-  "no leak" if the floor beneath the required number of them is within the tolerance.
-- **Does all of the floor since a sudden fall have to be within the tolerance, however long ago it
-  was?** Only while the fall is in the later half of the watch. After that the later half is enough,
-  as for any warm-up, so that a cache that was flushed and has refilled can be cleared.
+None.
 
 ## Rules that must always hold
 1. Memory that moves to swap still counts as held, so swapping never looks like a cleanup.
@@ -26,7 +9,7 @@
 3. No leak is declared from fewer than the required number of complete cycles, however steep the
    graph looks.
 4. A sawtooth on a flat floor, a cache that has warmed up and a single step aren't called leaks.
-5. We're never told "no leak" while the growth range still reaches above the tolerance.
+5. We're never told "no leak" while the growth range reaches beyond the tolerance in either direction.
 6. If the tool is unsure, it says how much longer to watch.
 7. Watching never changes the service, and never damages a recording or any other file.
 8. We're never told that the floor rose in steps when it only stepped down.
@@ -36,15 +19,19 @@
 ## Other rules
 - A verdict requires 12 complete cycles, and `--cycles` can set any number from 8 up. With fewer
   there's too little to fit a shape to and then check it against.
-- Growth of up to 1 MiB an hour, or `--tolerance`, isn't a leak.
+- The tolerance is 1 MiB an hour, or `--tolerance`, either way. Both ends are within it.
+- A floor that's still sinking is to be watched for as long again.
 - A service with no cleanups stays "unsure", however fast it grows.
 - A service is one process. For a pool of workers, watch one worker.
 - Private memory is anonymous memory, in RAM or in swap, and private hugetlb pages, less what was
   freed by `MADV_FREE`. Mapped files and shared memory don't count.
 - A complete cycle runs from one cleanup's low to the next. A low counts once memory has risen again.
 - A fall has to be deeper than the graph's jitter to be a cleanup.
-- If the lows form a slower sawtooth of their own, its cycles are the ones that count.
+- If the lows form a slower sawtooth of their own, its cycles are the ones that count. That goes for
+  a cache that's flushed over and over, too.
 - A pause in the readings of over ten times the one beside it is a gap. No cycle spans one.
+- The time between two watches is no evidence by itself. Two short watches a week apart that end at
+  the same height are unsure until what was really watched is enough.
 - A lull is a time between two lows that's over three times the usual, and over an eighth of the
   stretch that's being judged. It may be a gap, or a pause in the cleanups. "Leak" and "no leak" both
   have to hold with any one lull left out.
@@ -52,8 +39,9 @@
   stretch has to have the required cycles by itself.
 - "Leak" isn't given if the last lows, or the readings since, are clearly below the line through the
   lows before them.
+- A cache has warmed up (rule 4) once its flat stretch stands out from the noise.
 - "No leak" goes by the later half, unless the whole floor is flat. It never reaches back past a
-  sudden fall.
+  sudden fall. Once a fall is in the earlier half, the later half is enough.
 - "No leak" isn't given while the floor is clearly climbing from its lowest recent point, however it
   got down there, or over any stretch at the end that has the required cycles.
 - "No leak" isn't given while memory is over a tooth above its tallest recent peak, or has stayed that

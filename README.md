@@ -47,10 +47,16 @@ a watch is adding to it. To watch for longer, run `watch` again with the same `-
 | `--pid N` | Watch this process until it ends |
 | `--every 5s` | The time between readings. Aim for ten or more in each cycle |
 | `--cycles 12` | The complete cycles that a verdict requires |
-| `--tolerance 1M` | Growth an hour that doesn't count as a leak |
+| `--tolerance 1M` | How far the floor may rise or sink in an hour and still be cleared |
 | `--drop 1M` | The smallest fall that can be a cleanup |
 
 It exits with 0 for no leak, 1 for a leak, 2 for an error and 3 if it's unsure.
+
+## When the floor sinks
+Memory that's slowly being given back can hide a leak beneath it. So "no leak" needs the whole growth
+range to be within the tolerance either way, which is from -1 to 1 MiB an hour by default. If all of
+the range is below that, the verdict is unsure, and the report says that the floor is still sinking.
+If only part of it is, the range is too wide. A floor that has leveled off is cleared.
 
 ## When the floor falls
 A sudden, lasting fall of the floor, such as a cache flush, is no evidence that growth has stopped.
@@ -80,8 +86,10 @@ unsure, and the range that's shown leaves that pause out.
 ## What it can't see
 - A verdict is about the time that was watched. A cache that's still filling at a nearly steady rate,
   or filled too lately for that to stand out from the noise, can look like a leak. So does the rising
-  side of a day's traffic, or of a major cycle whose top was never watched. The falling side of a
-  day's traffic can hide a leak. Watch for longer than those take.
+  side of a day's traffic, or of a major cycle whose top was never watched. Watch for longer than
+  those take.
+- A release of memory that just cancels a leak, to within the tolerance, looks like a flat floor, and
+  is cleared. The ebb of a day's traffic can do that too.
 - A leak that began too lately to stand out from the noise can be cleared.
 - A fall that's too slow or shallow to count still tilts the growth range down. It can hide a leak
   until the climb after it is clearly above the tolerance.
@@ -105,8 +113,9 @@ The proofs are about runs that don't crash. Here is what they show, and where ea
 - **Enough cycles.** A report exits with 0 or 1 only if it has the cycles that `--cycles` asks for. Each
   one rises and falls by at least `--drop`, and no two overlap. Memory that never falls is never called
   a leak. That every cycle is found, and that jitter isn't taken for one, is only tested.
-- **The range.** For exit code 1, the whole growth range is above `--tolerance`. For 0, none of it is.
-  In both cases it's measured on the latest lows. That it holds the true rate is only tested.
+- **The range.** For exit code 1, the whole growth range is above `--tolerance`. For 0, all of it is
+  within the tolerance either way. In both cases it's measured on the latest lows. That it holds the
+  true rate is only tested.
 - **A sudden fall.** After the last one that's found, "no leak" needs the required number of cycles, and
   a range from those alone. The search is always made, and misses no fall from one low to the next that
   passes its tests for "sudden" and "lasting". That those tests pick out the falls described above is
@@ -117,8 +126,9 @@ The proofs are about runs that don't crash. Here is what they show, and where ea
   later half is within the tolerance (and all of it, if it's flat), and nothing has climbed lately.
   Choosing the shape, and each of those checks, is only tested.
 - **Being unsure.** An unsure verdict has a time to watch, and the report ends with the line that's made
-  from it. It says that the floor rose in steps only if it found a step up. Finding one, the line's
-  words, and whether the time is enough, are only tested.
+  from it. It gives steps as its reason only if it found a step up, and sinking only if the whole range
+  is below minus the tolerance. Finding a step, the report's words, and whether the time is enough,
+  are only tested.
 - **Doing no harm.** It signals no process and starts none. It only ever creates a file or appends to
   one, and it appends only once it has read that file as a recording, as empty or as part of a header.
 

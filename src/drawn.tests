@@ -248,7 +248,7 @@ test "a doubt about a gap asks for time by what was watched, and that settles it
     gap_hours: 168.0,
   }
 
-  expect watches.verdict_on(_ => 500.0) is :unsure(:lull, wait) and 1h < wait < 12h
+  expect watches.verdict_on(_ => 500.0) is :unsure(:lull, wait) and 12h < wait < 14h
   for _ in 0..4 {
     :unsure(_, more) = watches.verdict_on(hour => 500.0 + rate * hour) else break
     watches.teeth.hours += more.float_seconds() / 3600.0

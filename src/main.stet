@@ -22,7 +22,7 @@ claim never uses Process except [Process.pid, Process.read_clock]
 // leak, 2 for an error and 3 if it's unsure.
 data Options {
   cycles: RequiredCycles = 12,            // complete cycles that a verdict requires
-  tolerance: SizeOption = units.one_mib,  // growth an hour that isn't a leak
+  tolerance: SizeOption = units.one_mib,  // the rise or fall an hour that's still no leak
   drop: SizeOption = units.one_mib,       // the smallest fall that can be a cleanup
   command: Command,
 }

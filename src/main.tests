@@ -120,7 +120,7 @@ fn report_on_run(samples: [Sample], options: Str = "") -> CommandResult {
 test "a service that flushes a cache is cleared only if it doesn't leak" with scenarios {
   scenarios.run(main, autostart: false, () => {
     expect report_on_run(flushing(24.0, 0.0, 300.0)).exit_code == 0
-    expect report_on_run(flushing(24.0, -3.0, 0.0)).exit_code == 0
+    expect report_on_run(flushing(24.0, -3.0, 0.0)).exit_code == 3
     expect report_on_run(flushing(24.0, 5.0, 0.0)).exit_code == 1
 
     leaking = flushing(24.0, 5.0, 300.0)

@@ -38,6 +38,7 @@ pub table Doubt  | explanation: Str {
   too_few_cycles | "There are too few complete cycles to judge, however the graph looks."
   imprecise      | "The growth range is too wide to tell a leak from none."
   unsteady       | "The floor is rising, but not clearly at a steady rate. It may yet level off."
+  sinking        | "The floor is still sinking, which could hide a leak."
   stepping       | "The floor has risen in sudden steps, and more may come."
   given_back     | "The floor was rising, but memory has since fallen far below it."
   climbing       | "The floor was level, but memory has now climbed far above its usual peaks."
@@ -129,6 +130,11 @@ pub fn assess(samples: [Sample], criteria: Criteria) -> Assessment {
       and (if result.verdict is :unsure(:stepping, _) { evidence.sudden_rises().size > 0 })
   }
 
+  // It says that the floor is sinking only if the whole range is below minus the tolerance.
+  claim if result.verdict is :unsure(:sinking, _) {
+    result.trend is some(trend) and trend.growth.high() < -F64(criteria.tolerance)
+  }
+
   // With too few cycles, that's the reason that it gives.
   claim if result.cycles.size < criteria.required_cycles {
     result.verdict is :unsure(:no_cycles | :too_few_cycles | :just_fell, _)
@@ -149,7 +155,8 @@ pub fn assess(samples: [Sample], criteria: Criteria) -> Assessment {
   floor = extract_floor(samples, cycles)
   var evidence = Evidence { samples, cycles, floor, blur_kib: blur_kib(samples, cycles), criteria }
   evidence.fall = jumps.find_last_fall(floor, evidence.least_jump_kib())
-  Assessment { ..evidence.check_lulls(evidence.judge()), fall: evidence.fall }
+  found = evidence.check_sinking(evidence.check_lulls(evidence.judge()))
+  Assessment { ..found, fall: evidence.fall }
 }
 
 // Judges a series whose process has exited.
@@ -217,7 +224,8 @@ spec fn Evidence.has_plainly_settled(self) -> Bool {
 
 spec fn Evidence.is_within_tolerance(self, window: [Point]) -> Bool {
   range = @trend(window).growth
-  find_lulls(window).is_empty() and range.low() <= range.high() <= F64(@criteria.tolerance)
+  find_lulls(window).is_empty()
+    and -F64(@criteria.tolerance) <= range.low() <= range.high() <= F64(@criteria.tolerance)
 }
 
 // A sudden fall is no evidence that growth has stopped, so only the floor since can clear a
@@ -238,10 +246,12 @@ fn Evidence.judge(self) -> Assessment {
   claim if @cycles.size >= @criteria.required_cycles and @has_plainly_settled() {
     result.verdict is :no_leak
       and result.trend is some(trend)
+      and trend.growth.low() >= -@tolerance()
       and find_lulls(@floor.last_items(trend.cycle_count)).is_empty()
   }
 
   claim if result.verdict is :unsure(:stepping, _) { @sudden_rises().size > 0 }
+  claim result.verdict is not :unsure(:sinking, _)
 
   if @cycles.size < @criteria.required_cycles { return @too_few_cycles() }
 
@@ -286,6 +296,55 @@ fn Evidence.check_lulls(self, take found: Assessment) -> Assessment {
   }
 
   found
+}
+
+// Memory that's being given back can hide a leak beneath it. So a floor isn't cleared while its
+// range reaches below minus the tolerance, as it is or with any one lull left out.
+fn Evidence.check_sinking(self, take found: Assessment) -> Assessment {
+  claim result.cycles == found.cycles
+  claim is_cleared_only_if_not_sinking(result, @criteria)
+  claim identical(result, found) or (found.verdict is :no_leak and @is_held_back(result))
+  claim if found.trend is some(trend) and trend.cycle_count >= 2 and @floor.size >= 2 {
+    identical(result, found)
+      or @may_be_sinking(trend.growth)
+      or not find_lulls(@floor.last_items(trend.cycle_count)).is_empty()
+  }
+
+  if found.verdict != :no_leak { return found }
+
+  whole = found.trend else panic("a verdict has a range")
+  if @may_be_sinking(whole.growth) { return @hold_back(found, whole) }
+
+  window = @floor.last_items(whole.cycle_count)
+  for end in find_lulls(window) {
+    trend = @trend(close_lull(window, end))
+    if @may_be_sinking(trend.growth) { return @hold_back(found, trend) }
+  }
+
+  found
+}
+
+fn Evidence.may_be_sinking(self, growth: Growth) -> Bool { not (growth.low() >= -@tolerance()) }
+
+spec fn Evidence.is_held_back(self, assessment: Assessment) -> Bool {
+  assessment.trend is some(trend)
+    and if trend.growth.high() < -@tolerance() {
+      assessment.verdict is :unsure(:sinking, _)
+    } else {
+      assessment.verdict is :unsure(:imprecise, _)
+    }
+}
+
+fn Evidence.hold_back(self, take found: Assessment, trend: Trend) -> Assessment {
+  claim result.cycles == found.cycles and @is_held_back(result)
+
+  verdict = if trend.growth.high() < -@tolerance() {
+    @unsure(:sinking, watched(@samples))
+  } else {
+    @too_wide(trend.growth)
+  }
+
+  Assessment { ..found, verdict, trend }
 }
 
 spec fn Evidence.is_latest(self, trend: Trend) -> Bool {
@@ -441,9 +500,11 @@ fn Evidence.rule_out_leak(self, contest: Contest) -> Assessment {
 
   since = @since_fall()
   window = later_half(@floor).last_items(since.size)
-  recent = @trend(window)
-  is_flat = contest.winner == :flat and recent.growth.rate <= @tolerance()
-  trend = if is_flat { @trend(since) } else { recent }
+  (whole, recent) = (@trend(since), @trend(window))
+  is_flat = contest.winner == :flat
+    and recent.growth.rate.abs() <= @tolerance()
+    and not @has_sunk(whole.growth, recent.growth)
+  trend = if is_flat { whole } else { recent }
   verdict: Verdict = if trend.growth.high() <= @tolerance() {
     @pending_steps(contest) else @late_climb() else :no_leak
   } else {
@@ -460,6 +521,11 @@ fn Evidence.rule_out_leak(self, contest: Contest) -> Assessment {
   }
 
   Assessment { verdict, cycles: @cycles, trend, contest }
+}
+
+// No shape slopes down, so a floor that sank and then leveled off may be read as flat.
+fn Evidence.has_sunk(self, whole: Growth, recent: Growth) -> Bool {
+  whole.high() <= @tolerance() and whole.low() < min(recent.low(), -@tolerance())
 }
 
 // A recent trend that's clearly above the tolerance. A fall that was too slow, small or brief to
@@ -543,21 +609,26 @@ fn Evidence.explain_doubt(self, contest: Contest, growth: Growth) -> Verdict {
     return @unsure(:regaining, from_hours(kib / growth.rate))
   }
 
-  since = @since_fall()
-  has_risen = @trend(since).growth.low() > @tolerance()
+  has_risen = @trend(@since_fall()).growth.low() > @tolerance()
   is_still_warming = contest.winner == :leveling and has_risen and growth.rate > @tolerance()
   if is_still_warming or growth.low() > @tolerance() {
     return @unsure(:unsteady, watched(@samples))
   }
 
+  @too_wide(growth)
+}
+
+fn Evidence.too_wide(self, growth: Growth) -> Verdict {
   // It's only the floor since a fall that has to be stretched.
+  since = @since_fall()
   hours_since = watched(@samples).float_seconds() / 3600.0 * F64(since.size) / F64(@floor.size)
   @unsure(:imprecise, from_hours(hours_since * (@stretch_to_settle(growth) - 1.0)))
 }
 
-// The range has to clear the tolerance. A rate that's very near it might never do so.
+// The range has to clear the nearer end of the tolerance. A rate that's very near it might never do
+// so.
 fn Evidence.stretch_to_settle(self, growth: Growth) -> F64 {
-  growth.stretch_for(max((growth.rate - @tolerance()).abs(), @tolerance() / 2.0))
+  growth.stretch_for(max((growth.rate.abs() - @tolerance()).abs(), @tolerance() / 2.0))
 }
 
 // Asks for at least a quarter more than was watched, since less would hardly change the evidence.

@@ -16,9 +16,26 @@ fn steps(hour: F64, step_hours: [F64]) -> F64 {
   200.0 + 50.0 * F64(step_hours.count(step_hour => step_hour <= hour))
 }
 
-test "a flat or falling floor is no leak" {
-  rate = each(0.0, -3.0)
-  expect verdict_on(day(), hour => 200.0 + rate * hour) == :no_leak
+test "a flat floor is no leak, and a sinking one is unsure" {
+  teeth = day()
+  expect verdict_on(teeth, _ => 200.0) == :no_leak
+  expect verdict_on(teeth, hour => 200.0 - 3.0 * hour) == :unsure(:sinking, 24h)
+}
+
+test "a range that's only partly below minus the tolerance is too wide" {
+  rate = each(-0.9, -1.1)
+  expect verdict_on(slow_teeth(24.0), hour => 200.0 + rate * hour) is :unsure(:imprecise, _)
+}
+
+test "both ends of the tolerance are within it" {
+  // Memory rests at each low, so there's no blur, and the range is a single rate.
+  (kib_an_hour, is_cleared) = each((-1028, false), (-1024, true), (1024, true), (1028, false))
+  samples = List.filled_by(34 * 8, at => {
+    held_kib = 500_000 + at / 8 * kib_an_hour / 4 + max(at % 8 - 1, 0) * 4000
+    Sample { at_ms: at * 112_500, held_kib }
+  })
+
+  expect (assess(samples, Criteria {}).verdict == :no_leak) == is_cleared
 }
 
 test "a steady rise is a leak, and its range holds the true rate" {
@@ -312,7 +329,7 @@ test "a floor that has regained only part of a flush is unsure, with a range tha
     or (assessment.trend is none and hours_since < 2.0)
 }
 
-test "a floor that holds or sinks after a flush is no leak, once enough has been seen since" {
+test "once enough has been seen since a flush, a floor is cleared if it holds and not if it sinks" {
   var rng = random.new(each(0..300))
   drawn = draw_story(edit rng)
   story = Story {
@@ -328,6 +345,8 @@ test "a floor that holds or sinks after a flush is no leak, once enough has been
   verdict = verdict_on(slow_teeth(story.flush_hour + hours_since), hour => story.floor_mib(hour))
   if hours_since < 3.7 {
     expect verdict is :unsure(_, _)
+  } else if story.rate_after < 0.0 {
+    expect verdict is :unsure(:sinking, _)
   } else {
     expect verdict == :no_leak or (hours_since < 4.0 and verdict is :unsure(:imprecise, _))
   }
