@@ -467,3 +467,16 @@ test "a floor that has leveled off, or sinks within the tolerance, is cleared" w
     expect report_on_run(flushing(24.0, -3.0, 0.0), "--tolerance 5M").exit_code == 0
   })
 }
+
+// A job holds 2,000 MiB from hour 5 to hour 7, and a flush frees 100 MiB at hour 14.
+fn job_and_flush(hour: F64) -> F64 {
+  (if 5.0 <= hour < 7.0 { 2000.0 } else { 0.0 }) - flushed(hour, 14.0, 100.0)
+}
+
+test "an early burst of work doesn't hide a leak, though a gradual climb counts" with scenarios {
+  scenarios.run(main, autostart: false, () => {
+    expect report_on_floor(48.0, hour => 600.0 + 5.0 * hour + job_and_flush(hour)).exit_code == 1
+    expect report_on_floor(48.0, hour => 600.0 + job_and_flush(hour)).exit_code == 0
+    expect report_on_floor(30.0, hour => 600.0 + 20.0 * hour.floor_mod(16.0)).exit_code == 3
+  })
+}
