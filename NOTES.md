@@ -37,6 +37,13 @@ None.
   have to hold with any one lull left out.
 - A leak has to be steady, over the whole floor, its later half or the floor since a sudden fall. That
   stretch has to have the required cycles by itself.
+- A brief burst doesn't set the earlier height that a leak has to pass, whether that's after a fall or
+  for the later half alone. Its sixteenth of the watch is of the time watched, to within a cycle.
+- A burst's jump is sudden if it's about ten times the scatter of the lows, four times what the floor
+  moved in as many cycles on either side, and a third of the burst's height. The floor also has to stay
+  at the top for about as long as the jump took.
+- A floor is back to about where it was if it's within an eighth of the jump, or the scatter of the
+  lows, allowing for its usual climb.
 - "Leak" isn't given if the last lows, or the readings since, are clearly below the line through the
   lows before them.
 - A cache has warmed up (rule 4) once its flat stretch stands out from the noise.

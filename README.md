@@ -62,8 +62,12 @@ If only part of it is, the range is too wide. A floor that has leveled off is cl
 A sudden, lasting fall of the floor, such as a cache flush, is no evidence that growth has stopped.
 After one, "no leak" goes only by the floor since, and needs the required number of cycles there,
 counting the one that ended the fall. "Leak" needs the floor to have climbed past its earlier height,
-which is the highest that it held over five lows, apart from a high start. Until one of those holds,
-the verdict is unsure.
+which is the highest that it held over five lows, apart from a high start and any brief burst. Until
+one of those holds, the verdict is unsure.
+
+In a brief burst, the floor is seen to jump up suddenly and, within a sixteenth of the watch, to come
+suddenly back to about where it was. A height that it climbed to or left gradually still counts, and so
+does one whose rise or fall was in a gap.
 
 A fall counts if it's all of these:
 - **Deep.** It's at least `--drop`, about five times the scatter of the lows, and twice what memory

@@ -164,6 +164,10 @@ pub fn Cycle.length(self, samples: [Sample]) -> Duration {
   Duration.from_ms(samples[@end].at_ms - samples[@start].at_ms)
 }
 
+pub fn usual_period(samples: [Sample], cycles: [Cycle]) -> Duration {
+  Duration.from_ms(cycles.sum(cycle => cycle.length(samples).ms()) / cycles.size)
+}
+
 // How far memory typically rises between a low and the next reading. The true low fell between two
 // readings, so it may be up to this much below the one that was seen. That isn't so if memory had
 // come to rest, and the reading before was about as low.

@@ -5,9 +5,9 @@ import ./stats
 // A move is sudden if it's over within `reach` points, and stands out from the noise. With normal
 // noise, each unit of `noise_factor` is about 1.65 standard deviations. Missing a fall could clear
 // a leak, so it takes less to see one.
-table Direction | reach: Int | noise_factor: F64 {
-  up            | 2          | 6.0
-  down          | 8          | 3.0
+pub table Direction | reach: Int | noise_factor: F64 {
+  up                | 2          | 6.0
+  down              | 8          | 3.0
 }
 
 // It takes this many points on each side to tell a step from a warm-up or a stray low.
@@ -130,7 +130,7 @@ pub fn left_to_regain(floor: [Point], fall: Size, least_kib: F64) -> F64? {
 
 fn level(points: [Point]) -> F64 { stats.median(points.map(point => point.kib)) }
 
-fn noise_kib(points: [Point], direction: Direction) -> F64 {
+pub fn noise_kib(points: [Point], direction: Direction) -> F64 {
   direction.noise_factor * stats.median(stats.bends(points.map(point => point.kib)))
 }
 

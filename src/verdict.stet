@@ -1,5 +1,6 @@
 // Weighs the cycles, the shapes and the growth of one series, and decides.
-import ./cycles { Cycle, Drop, are_complete, blur_kib, find_cycles, watched }
+import ./bursts { flatten_bursts }
+import ./cycles { Cycle, Drop, are_complete, blur_kib, find_cycles, usual_period, watched }
 import ./floor { Point, as_point, condense, extract_floor, span_hours }
 import ./forecast { Forecast }
 import ./growth { Growth, least_slowdown, measure_growth }
@@ -367,8 +368,14 @@ fn Evidence.sudden_rises(self) -> List<F64> { jumps.find_rises(@floor, @least_ju
 // This is the whole floor if it has never fallen suddenly.
 fn Evidence.since_fall(self) -> [Point] { @floor[(@fall else 0)..] }
 
+// A brief burst of work doesn't set the earlier height that a leak has to pass.
+fn Evidence.floor_without_bursts(self) -> List<Point> {
+  flatten_bursts(@samples, @cycles, @least_jump_kib())
+}
+
 fn Evidence.left_to_regain(self) -> F64? {
-  jumps.left_to_regain(@floor, try @fall, @least_jump_kib())
+  fall = try @fall
+  jumps.left_to_regain(@floor_without_bursts(), fall, @least_jump_kib())
 }
 
 fn later_half(window: [Point]) -> [Point] { window[window.size / 2..] }
@@ -382,9 +389,7 @@ fn last_readings(samples: [Sample], length: Duration) -> [Sample] {
 
 fn as_wait(length: Duration) -> Wait { max(length, 1s) }
 
-fn Evidence.usual_period(self) -> Duration {
-  Duration.from_ms(@cycles.sum(cycle => cycle.length(@samples).ms()) / @cycles.size)
-}
+fn Evidence.usual_period(self) -> Duration { usual_period(@samples, @cycles) }
 
 fn Evidence.too_few_cycles(self) -> Assessment {
   // The second estimate is the larger if cleanups have stopped, or the watch has gaps.
@@ -406,7 +411,8 @@ fn Evidence.too_few_cycles(self) -> Assessment {
 fn Evidence.find_leak(self, contest: Contest) -> Assessment? {
   if @judge_growth(@floor, contest, kept_share) is some(found) { return found }
   later = later_half(@floor)
-  if later.size < @criteria.required_cycles or not reaches_new_heights(@floor) { return none }
+  if later.size < @criteria.required_cycles { return none }
+  if not reaches_new_heights(@floor_without_bursts()) { return none }
   @judge_growth(later, compare_shapes(later), kept_share_after_warm_up)
 }
 

@@ -2,13 +2,12 @@
 """Gives the built program, $PROGRAM, a month of readings taken a second apart."""
 import os
 import random
-import re
 import subprocess
 
 DAY = 24 * 3600
 
 
-def check(flush_kib, exit_code, *phrases):
+def check(flush_kib, burst_kib, exit_code, *phrases):
     rng = random.Random(1)
     with open("month.csv", "w") as file:
         file.write("process,uptime_ms,resident_kib,swapped_kib,time\n")
@@ -17,6 +16,8 @@ def check(flush_kib, exit_code, *phrases):
             held = 300_000 + second * 2048 // 3600 + second % 47 * 1500 + int(rng.random() * 2000)
             if second < 22 * DAY:
                 held += flush_kib
+            if 2 * DAY < second < 20 * DAY and second % (DAY // 4) < 600:
+                held += burst_kib
             file.write(f"7:1,{second * 1000},{held - 5000},5000,2027-01-09T10:00:00Z\n")
 
     done = subprocess.run(
@@ -25,8 +26,8 @@ def check(flush_kib, exit_code, *phrases):
     os.remove("month.csv")
     assert done.returncode == exit_code, done.stdout + done.stderr
     assert all(phrase in done.stdout for phrase in phrases), done.stdout
-    assert re.search(r"Growth: +2\.0 MiB to 2\.0 MiB an hour", done.stdout), done.stdout
 
 
-check(0, 1, "55147 complete")
-check(4_000_000, 3, "The floor fell suddenly")
+check(0, 0, 1, "55147 complete", "Growth:   2.0 MiB to 2.0 MiB an hour")
+check(4_000_000, 0, 3, "The floor fell suddenly", "Growth:   2.0 MiB to 2.0 MiB an hour")
+check(100_000, 4_000_000, 1, "Verdict:  LEAK", "Growth:   1.6 MiB to 2.1 MiB an hour")
