@@ -4,11 +4,13 @@
 After each change to its memory, a service waits until the recording has grown. So a slow machine
 makes this test slower, but doesn't hide a tooth from the watch.
 """
+import ctypes
 import mmap
 import os
 import signal
 import subprocess
 import sys
+import threading
 import time
 from concurrent.futures import ThreadPoolExecutor
 
@@ -53,6 +55,20 @@ def serve(kind, log):
         os.execv(sys.executable, [sys.executable, __file__, "once", log])
 
 
+def serve_without_main_thread(kind, log):
+    """The main thread exits, at once or after some readings, and another one leaks."""
+    def work():
+        try:
+            serve("leak", log)
+        finally:
+            os._exit(0)
+
+    if kind == "main-exits-later":
+        await_readings(log)
+    threading.Thread(target=work).start()
+    ctypes.CDLL(None).pthread_exit(None)
+
+
 def start_service(kind, log):
     return subprocess.Popen([sys.executable, __file__, kind, log])
 
@@ -78,6 +94,19 @@ def watch_to_the_end(kind, exit_code, *phrases):
     assert service.wait() == 0
 
 
+def watch_without_main_thread(kind):
+    service = start_service(kind, kind + ".csv")
+    while kind == "main-exits-first" and "zombie" not in open(f"/proc/{service.pid}/status").read():
+        time.sleep(0.002)
+    watch = start_watch(kind + ".csv", "--pid", str(service.pid), "--tolerance", "4G")
+    try:
+        # The watch has to see the service end before this collects it.
+        check(watch, 1, "Series 1 of 1", "Verdict:  LEAK")
+    finally:
+        service.kill()
+        service.wait()
+
+
 def follow_a_pid_file():
     watch = None
     try:
@@ -93,16 +122,23 @@ def follow_a_pid_file():
 
 
 def main():
-    with ThreadPoolExecutor(5) as pool:
+    with ThreadPoolExecutor(7) as pool:
         for job in [
             pool.submit(watch_to_the_end, "leak", 1, "Verdict:  LEAK"),
             pool.submit(watch_to_the_end, "flat", 0, "Verdict:  NO LEAK"),
             pool.submit(watch_to_the_end, "lazy", 0, "Verdict:  NO LEAK"),
             pool.submit(watch_to_the_end, "exec", 3, "Series 2 of", "0 complete"),
+            pool.submit(watch_without_main_thread, "main-exits-first"),
+            pool.submit(watch_without_main_thread, "main-exits-later"),
             pool.submit(follow_a_pid_file),
         ]:
             job.result()
 
 
 if __name__ == "__main__":
-    serve(*sys.argv[1:]) if len(sys.argv) > 1 else main()
+    if len(sys.argv) == 1:
+        main()
+    elif sys.argv[1].startswith("main-exits"):
+        serve_without_main_thread(*sys.argv[1:])
+    else:
+        serve(*sys.argv[1:])
