@@ -2,7 +2,7 @@
 import math
 import random
 import server/scenarios { CommandResult, read_file, run_command, start_command, wait, write_file }
-import ./fake_proc { FakeProcess }
+import ./fake_proc { FakeProcess, FakeThread, exiting }
 import ./graphs { Teeth, flushed, sample, sawtooth, slow_teeth }
 import ./series { Sample }
 
@@ -325,6 +325,57 @@ test "each exec begins a series, and nothing else does, wherever the stack is" w
     _ = watcher.wait_for_exit(1s)
     expect watcher.stdout().contains("Series {runs} of {runs}:")
     expect run_command("report log").stdout == watcher.stdout()
+  })
+}
+
+// Up to three threads of any kind come and go, besides one that's running. That's the main thread
+// until it exits.
+fn change_threads(edit rng: random.Rng, edit process: FakeProcess) {
+  process.exit()
+  if rng.below(4) == 0 {
+    process.state = if process.state == "S" { exiting } else { "Z" }
+  }
+
+  first_id = 50 + rng.below(100)
+  process.threads = List.filled_by(rng.below(4), at => {
+    FakeThread { id: first_id + at, state: ["S", exiting, "Z", "X"][rng.below(4)] }
+  })
+
+  if process.state != "S" {
+    process.threads.push(FakeThread { id: 200 + rng.below(1000) })
+  }
+
+  process.show()
+}
+
+test "a process is one series for as long as any thread runs, and ends when none does"
+    with scenarios {
+  var rng = random.new(each(0..8))
+  target = each("--pid 42", "--name paywall", "--pid-file pid")
+  scenarios.run(main, autostart: false, files: [("pid", "42\n")], () => {
+    var process = FakeProcess { swapped_mib: 20, lazy_free_mib: 10 }
+    process.show()
+    for _ in 0..rng.below(12) { change_threads(edit rng, edit process) }
+    watcher = start_command("watch {target} --every 1s --for 30s --log log")
+    wait(500ms)
+    for _ in 0..20 {
+      change_threads(edit rng, edit process)
+      wait(1s)
+    }
+
+    expect watcher.stderr() == "sawtooth: watching process 42\n"
+
+    // Nothing collects it. A debugger may keep its other threads as zombies, too.
+    process.exit()
+    zombies = List.filled_by(rng.below(3), at => FakeThread { id: 50 + at, state: "Z" })
+    FakeProcess { ..process, state: "Z", threads: zombies }.show()
+    expect watcher.wait_for_exit(1m) == 3
+    expect watcher.stdout().starts_with("Series 1 of 1: process 42")
+    expect watcher.stdout().contains("This run has ended.")
+    lines = (read_file("log") else panic("it was written")).lines().map(line => copy line)
+    expect lines.size == 23 and lines.count(line => line.contains(",92160,20480,")) == 21
+    expect run_command("watch {target}")
+      == refusal("no such process is running, or it has no memory of its own")
   })
 }
 
