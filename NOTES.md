@@ -15,6 +15,7 @@ None.
 8. We're never told that the floor rose in steps when it only stepped down.
 9. We're never told "no leak" while the floor has been climbing faster than the tolerance ever since
    its last sudden fall.
+10. A service is never said to have ended while one of its threads is running.
 
 ## Other rules
 - A verdict requires 12 complete cycles, and `--cycles` can set any number from 8 up. With fewer
@@ -23,6 +24,8 @@ None.
 - A floor that's still sinking is to be watched for as long again.
 - A service with no cleanups stays "unsure", however fast it grows.
 - A service is one process. For a pool of workers, watch one worker.
+- A process's name is its main thread's, even once that has exited. If every thread that's tried exits
+  during a reading, that reading is skipped.
 - Private memory is anonymous memory, in RAM or in swap, and private hugetlb pages, less what was
   freed by `MADV_FREE`. Mapped files and shared memory don't count.
 - A complete cycle runs from one cleanup's low to the next. A low counts once memory has risen again.

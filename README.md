@@ -50,6 +50,9 @@ a watch is adding to it. To watch for longer, run `watch` again with the same `-
 | `--tolerance 1M` | How far the floor may rise or sink in an hour and still be cleared |
 | `--drop 1M` | The smallest fall that can be a cleanup |
 
+A process is running for as long as any of its threads is, even if its main thread has exited, and its
+memory is counted once. One with no live thread has ended, whether or not its parent has collected it.
+
 It exits with 0 for no leak, 1 for a leak, 2 for an error and 3 if it's unsure.
 
 ## When the floor sinks
@@ -138,8 +141,8 @@ The proofs are about runs that don't crash. Here is what they show, and where ea
 
 **Only tested,** besides those: that a flat floor, a warm cache and a single step aren't called leaks,
 that a leak or a late climb isn't cleared, that no cycle spans a gap, the earlier height that a leak
-has to pass, the handling of long pauses, the recording's format, and the words and
-numbers in the report. The tests use thousands of drawn floors with noise, steps, flushes and gaps, a
+has to pass, that a process hasn't ended while a thread runs, the handling of long pauses, the
+recording's format, and the words and numbers in the report. The tests use thousands of drawn floors with noise, steps, flushes and gaps, a
 simulated machine with restarts, power cuts and a full disk, real processes, and a month of readings.
 The drawn caches are full by seven tenths of the way through the watch, or later if they would have
 gained several teeth since.

@@ -168,7 +168,7 @@ fn main() -> u8 {
       NotARecording(_) => "that file isn't a recording, which begins with {recording.header}"
       NoTarget(:not_running) => "no such process is running, or it has no memory of its own"
       NoTarget(:several(pids)) => "processes {pids} all have that name; use --pid or --pid-file"
-      Unexpected(unexpected) => "/proc/{unexpected.file} isn't in the form that was expected"
+      Unexpected(unexpected) => "{unexpected.file} isn't in the form that was expected"
       InUse(_) => "another watch is adding to that recording"
       NoReadings(_) => "there are no readings to judge"
     }

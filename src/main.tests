@@ -1,7 +1,9 @@
 // These tests run the real main on a simulated machine.
 import math
 import random
-import server/scenarios { CommandResult, read_file, run_command, start_command, wait, write_file }
+import server/scenarios {
+  CommandResult, read_file, remove_file, run_command, start_command, wait, write_file,
+}
 import ./fake_proc { FakeProcess, FakeThread, exiting }
 import ./graphs { Teeth, flushed, sample, sawtooth, slow_teeth }
 import ./series { Sample }
@@ -376,6 +378,25 @@ test "a process is one series for as long as any thread runs, and ends when none
     expect lines.size == 23 and lines.count(line => line.contains(",92160,20480,")) == 21
     expect run_command("watch {target}")
       == refusal("no such process is running, or it has no memory of its own")
+  })
+}
+
+test "a process hasn't ended while it has a thread that came too lately to be listed"
+    with scenarios {
+  scenarios.run(main, autostart: false, () => {
+    process = FakeProcess { state: "Z", threads: [FakeThread { id: 50 }] }
+    process.show()
+    remove_file("/proc/42/task/50/stat")
+    watcher = start_command("watch --pid 42 --every 1s --for 6500ms")
+    wait(1500ms)
+    process.show()
+    wait(2s)
+    remove_file("/proc/42/task/50/stat")
+    wait(2s)
+    process.show()
+    expect watcher.wait_for_exit(5s) == 3
+    expect watcher.stderr() == "sawtooth: watching process 42\n"
+    expect watcher.stdout().contains("Series 1 of 1") and watcher.stdout().contains(", 3 readings")
   })
 }
 

@@ -1,13 +1,11 @@
 import system { FakeDisk }
-import ./fake_proc { FakeProcess }
+import ./fake_proc { FakeProcess, FakeThread }
 
 with Fs, Disk, FileInfo, FileControl = FakeDisk.new()
 
 fn install(process: FakeProcess) -> Instance {
   Fs.files["/proc/sys/kernel/random/boot_id"] = copy "42962227-90dd\n".bytes
-  Fs.files["/proc/42/stat"] = process.stat().into_bytes()
-  Fs.files["/proc/42/status"] = process.status().into_bytes()
-  Fs.files["/proc/42/smaps_rollup"] = process.rollup().into_bytes()
+  for (path, text) in process.files() { Fs.files[path] = copy text.bytes }
   Instance { pid: 42, started: process.started, stack: u64(process.stack) }
 }
 
@@ -41,6 +39,13 @@ test "another user's process is read from its status alone" {
 test "memory isn't credited to a process that was replaced during the reading" {
   instance = install(FakeProcess {})
   _ = install(each(FakeProcess { started: 9000 }, FakeProcess { stack: 1 }))
+  expect observe(instance) is none
+}
+
+test "a reading isn't taken from a thread that exited partway through it" {
+  process = FakeProcess { state: "Z", threads: [FakeThread { id: 50 }], lazy_free_mib: 10 }
+  instance = install(process)
+  for name in ["smaps_rollup", "stat"] { _ = Fs.files.swap_remove("/proc/42/task/50/{name}") }
   expect observe(instance) is none
 }
 

@@ -1,7 +1,7 @@
 // The loop that takes readings.
 import io
 import sockets
-import ./proc { Instance, Observation, Pid, identify, observe }
+import ./proc { Instance, Observation, Pid, has_several_threads, identify, observe }
 import ./series { Event }
 import ./target { Search, Target }
 
@@ -12,7 +12,10 @@ pub type NoTarget = not_running | several(List<Pid>)
 
 pub fn find_first(target: Target) -> Instance {
   match target.find(none) {
-    :found(instance) => if observe(instance) is not none { return instance }
+    :found(instance) => {
+      // Threads that come and go quickly can spoil any one reading.
+      if observe(instance) is not none or has_several_threads(instance.pid) { return instance }
+    }
     :several(pids) => fail NoTarget.several(pids)
     :absent | :ended => {}
   }
@@ -30,8 +33,12 @@ pub fn follow(target: Target, first: Instance, schedule: Schedule, keep: fn(Even
     loop {
       turn_began = Clock.monotonic()
       search = target.find(instance)
-      if search != previous { io.print_error("sawtooth: {news(search)}") }
-      previous = search
+      is_unreadable = search is :found(current) and current.stack is none
+      if search != previous and not is_unreadable {
+        io.print_error("sawtooth: {news(search)}")
+        previous = search
+      }
+
       if search is not :found(_) and has_exited(instance) and last_seen.take() is some(last) {
         keep(:ended(last.reading.process))
       }
