@@ -552,3 +552,10 @@ test "an early burst of work doesn't hide a leak, though a gradual climb counts"
     expect report_on_floor(30.0, hour => 600.0 + 20.0 * hour.floor_mod(16.0)).exit_code == 3
   })
 }
+
+test "a floor that sank smoothly isn't said to have moved in sudden steps" with scenarios {
+  scenarios.run(main, autostart: false, () => {
+    expect report_on_floor(60.0, releasing).stdout
+      .ends_with("NO LEAK. The floor has moved, but its growth is now within the tolerance.\n")
+  })
+}
