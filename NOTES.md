@@ -1,7 +1,12 @@
 # Notes
 
 ## Open questions about the spec
-None.
+- **Should the table of shapes mark "sudden steps" as chosen for a smooth floor?** It still can, since
+  it shows which shape predicted best, and stairs follow a sinking curve better than the other three
+  do. It's the verdict's explanation that speaks of steps only if the floor had one.
+- **Is it still a brief burst if a flush or a step comes in the middle of it?** Only if that's small
+  beside the burst. Otherwise the floor isn't back where it was, so the height counts and the verdict
+  stays unsure.
 
 ## Rules that must always hold
 1. Memory that moves to swap still counts as held, so swapping never looks like a cleanup.
@@ -59,6 +64,7 @@ None.
 - Gaps don't count as time watched. With too few cycles, the time to watch allows for two more than
   are missing, since a new watch begins partway through one.
 - The growth range is a 99% interval, widened by what could have been missed between two readings.
+- An explanation speaks of sudden steps only if a sudden, lasting step up was found.
 - After several steps up, the floor has to hold for twice the longest time between them. A fall
   doesn't cancel that.
 - Each series is judged alone, and the latest one sets the exit code. The last fall of a series that

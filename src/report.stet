@@ -130,7 +130,8 @@ fn explanation(assessment: Assessment) -> Str {
     :no_leak => match assessment.contest?.winner else panic("a floor is cleared after a contest") {
       :flat => "The floor is flat."
       :leveling => "The floor rose and then leveled off, as a warming cache does."
-      :steps => "The floor moved in sudden steps, and has held since."
+      :steps if assessment.has_stepped_up => "The floor moved in sudden steps, and has held since."
+      :steps => "The floor has moved, but its growth is now within the tolerance."
       :growth => "The floor is creeping up, but within the tolerance."
     }
   }

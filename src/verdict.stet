@@ -60,6 +60,7 @@ pub data Assessment {
   trend: Trend? = none,
   contest: Contest? = none,
   fall: Size? = none,  // the cycle that ended the floor's last sudden fall
+  has_stepped_up: Bool = false,
 }
 
 // A leak's whole range is above the tolerance, and comes from enough cycles. For no leak, none of
@@ -153,11 +154,15 @@ pub fn assess(samples: [Sample], criteria: Criteria) -> Assessment {
     return Assessment { verdict: :unsure(:no_cycles, as_wait(watched(samples))), cycles }
   }
 
+  // A cycle has a fall in it, so this memory doesn't only rise.
+  prove samples[cycles[0].end].held_kib < samples[cycles[0].peak].held_kib
+
   floor = extract_floor(samples, cycles)
   var evidence = Evidence { samples, cycles, floor, blur_kib: blur_kib(samples, cycles), criteria }
   evidence.fall = jumps.find_last_fall(floor, evidence.least_jump_kib())
   found = evidence.check_sinking(evidence.check_lulls(evidence.judge()))
-  Assessment { ..found, fall: evidence.fall }
+  has_stepped_up = floor.size >= 3 and not evidence.sudden_rises().is_empty()
+  Assessment { ..found, fall: evidence.fall, has_stepped_up }
 }
 
 // Judges a series whose process has exited.
@@ -253,6 +258,9 @@ fn Evidence.judge(self) -> Assessment {
 
   claim if result.verdict is :unsure(:stepping, _) { @sudden_rises().size > 0 }
   claim result.verdict is not :unsure(:sinking, _)
+  claim if @cycles.size < @criteria.required_cycles {
+    result.verdict is :unsure(:too_few_cycles | :just_fell, _)
+  }
 
   if @cycles.size < @criteria.required_cycles { return @too_few_cycles() }
 
@@ -270,7 +278,8 @@ fn Evidence.judge(self) -> Assessment {
 // flush can cancel a climb. So a verdict has to hold with any one lull left out.
 fn Evidence.check_lulls(self, take found: Assessment) -> Assessment {
   claim result.cycles == found.cycles
-  claim identical(result, found) or result.verdict is :unsure(:lull, _)
+  claim identical(result, found)
+    or (found.verdict is :leak | :no_leak and result.verdict is :unsure(:lull, _))
   claim if found.trend is some(trend) and trend.cycle_count >= 2 and @floor.size >= 2 {
     identical(result, found) or not find_lulls(@floor.last_items(trend.cycle_count)).is_empty()
   }
