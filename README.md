@@ -68,10 +68,6 @@ counting the one that ended the fall. "Leak" needs the floor to have climbed pas
 which is the highest that it held over five lows, apart from a high start and any brief burst. Until
 one of those holds, the verdict is unsure.
 
-In a brief burst, the floor is seen to jump up suddenly and, within a sixteenth of the watch, to come
-suddenly back to about where it was. A height that it climbed to or left gradually still counts, and so
-does one whose rise or fall was in a gap.
-
 A fall counts if it's all of these:
 - **Deep.** It's at least `--drop`, about five times the scatter of the lows, and twice what memory
   rises in one reading after a cleanup. If the floor was sinking anyway, it's that much more than
@@ -80,6 +76,10 @@ A fall counts if it's all of these:
   count up to a fifteenth. A gap in the readings counts as one cycle.
 - **Lasting.** The floor was up for over a sixteenth of the watch before it, and stays down for as
   long, or for most of the time since. So a brief burst of work and a brief dip don't count.
+
+A burst doesn't set the earlier height if the floor is seen to jump up suddenly and, within a sixteenth
+of the watch, to come suddenly back to about where it was. A height that it climbed to or left
+gradually still counts, and so does one whose rise or fall was in a gap.
 
 If flushes come so regularly that the lows form a slower sawtooth, they're the cleanups, and the
 floor is the one beneath them.
@@ -142,10 +142,10 @@ The proofs are about runs that don't crash. Here is what they show, and where ea
 **Only tested,** besides those: that a flat floor, a warm cache and a single step aren't called leaks,
 that a leak or a late climb isn't cleared, that no cycle spans a gap, the earlier height that a leak
 has to pass, that a process hasn't ended while a thread runs, the handling of long pauses, the
-recording's format, and the words and numbers in the report. The tests use thousands of drawn floors with noise, steps, flushes and gaps, a
-simulated machine with restarts, power cuts and a full disk, real processes, and a month of readings.
-The drawn caches are full by seven tenths of the way through the watch, or later if they would have
-gained several teeth since.
+recording's format, and the words and numbers in the report. The tests use thousands of drawn floors
+with noise, steps, bursts, flushes and gaps, a simulated machine with restarts, power cuts and a full
+disk, real processes, and a month of readings. The drawn caches are full by seven tenths of the way
+through the watch, or later if they would have gained several teeth since.
 
 **Checked as it runs:** the time to watch is a second or more. The program can read only /proc and the
 files that you name, and can write only to `--log`.

@@ -59,8 +59,8 @@ pub data Assessment {
   cycles: List<Cycle>,
   trend: Trend? = none,
   contest: Contest? = none,
-  fall: Size? = none,  // the cycle that ended the floor's last sudden fall
-  has_stepped_up: Bool = false,
+  fall: Size? = none,            // the cycle that ended the floor's last sudden fall
+  has_stepped_up: Bool = false,  // whether the floor ever rose suddenly, and stayed up
 }
 
 // A leak's whole range is above the tolerance, and comes from enough cycles. For no leak, none of
@@ -515,11 +515,9 @@ fn Evidence.rule_out_leak(self, contest: Contest) -> Assessment {
 
   since = @since_fall()
   window = later_half(@floor).last_items(since.size)
-  (whole, recent) = (@trend(since), @trend(window))
-  is_flat = contest.winner == :flat
-    and recent.growth.rate.abs() <= @tolerance()
-    and not @has_sunk(whole.growth, recent.growth)
-  trend = if is_flat { whole } else { recent }
+  recent = @trend(window)
+  is_flat = contest.winner == :flat and recent.growth.rate.abs() <= @tolerance()
+  trend = if is_flat { @trend(since) } else { recent }
   verdict: Verdict = if trend.growth.high() <= @tolerance() {
     @pending_steps(contest) else @late_climb() else :no_leak
   } else {
@@ -536,11 +534,6 @@ fn Evidence.rule_out_leak(self, contest: Contest) -> Assessment {
   }
 
   Assessment { verdict, cycles: @cycles, trend, contest }
-}
-
-// No shape slopes down, so a floor that sank and then leveled off may be read as flat.
-fn Evidence.has_sunk(self, whole: Growth, recent: Growth) -> Bool {
-  whole.high() <= @tolerance() and whole.low() < min(recent.low(), -@tolerance())
 }
 
 // A recent trend that's clearly above the tolerance. A fall that was too slow, small or brief to
