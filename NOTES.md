@@ -1,12 +1,7 @@
 # Notes
 
 ## Open questions about the spec
-- **Should the table of shapes mark "sudden steps" as chosen for a smooth floor?** It still can, since
-  it shows which shape predicted best, and stairs follow a sinking curve better than the other three
-  do. It's the verdict's explanation that speaks of steps only if the floor had one.
-- **Is it still a brief burst if a flush or a step comes in the middle of it?** Only if that's small
-  beside the burst. Otherwise the floor isn't back where it was, so the height counts and the verdict
-  stays unsure.
+None.
 
 ## Rules that must always hold
 1. Memory that moves to swap still counts as held, so swapping never looks like a cleanup.
@@ -21,6 +16,8 @@
 9. We're never told "no leak" while the floor has been climbing faster than the tolerance ever since
    its last sudden fall.
 10. A service is never said to have ended while one of its threads is running.
+11. With a period, we never get "leak" or "no leak" from fewer than three periods of watching.
+12. With a period, a floor that comes back to the same level in every period is never called a leak.
 
 ## Other rules
 - A verdict requires 12 complete cycles, and `--cycles` can set any number from 8 up. With fewer
@@ -36,7 +33,7 @@
 - A complete cycle runs from one cleanup's low to the next. A low counts once memory has risen again.
 - A fall has to be deeper than the graph's jitter to be a cleanup.
 - If the lows form a slower sawtooth of their own, its cycles are the ones that count. That goes for
-  a cache that's flushed over and over, too.
+  a cache that's flushed over and over, too, but not for the swing of a `--period`.
 - A pause in the readings of over ten times the one beside it is a gap. No cycle spans one.
 - The time between two watches is no evidence by itself. Two short watches a week apart that end at
   the same height are unsure until what was really watched is enough.
@@ -51,7 +48,8 @@
   moved in as many cycles on either side, and a third of the burst's height. The floor also has to stay
   at the top for about as long as the jump took.
 - A floor is back to about where it was if it's within an eighth of the jump, or the scatter of the
-  lows, allowing for its usual climb.
+  lows, allowing for its usual climb. After a larger flush or step in the middle of a burst it isn't
+  back, so the burst's height counts.
 - "Leak" isn't given if the last lows, or the readings since, are clearly below the line through the
   lows before them.
 - A cache has warmed up (rule 4) once its flat stretch stands out from the noise.
@@ -64,7 +62,8 @@
 - Gaps don't count as time watched. With too few cycles, the time to watch allows for two more than
   are missing, since a new watch begins partway through one.
 - The growth range is a 99% interval, widened by what could have been missed between two readings.
-- An explanation speaks of sudden steps only if a sudden, lasting step up was found.
+- An explanation speaks of sudden steps only if a sudden, lasting step up was found. The table of
+  shapes may still mark them as chosen for a smooth floor, since it shows which predicted best.
 - After several steps up, the floor has to hold for twice the longest time between them. A fall
   doesn't cancel that.
 - Each series is judged alone, and the latest one sets the exit code. The last fall of a series that
@@ -76,3 +75,15 @@
   series whatever its name. Lines that are damaged or out of order are passed over, with a warning.
 - Only one watch at a time can add to a recording. A file that isn't a recording is left alone.
 - A watch that fails partway still prints its report, and then exits with 2.
+
+## Other rules, with `--period`
+- Growth is how far the floor moves from one period to the next, by elapsed time with gaps included.
+  What repeats is the swing, which is no growth, sinking, step or fall, even if it's abrupt.
+- A verdict needs three periods of watching in its series, without gaps, less a hundredth of one
+  period. With fewer, that's the reason that's given, and the time to watch is at least what's missing.
+- The cycles are the cleanups within the periods. With no other cleanup, each swing is one cycle.
+- Periods that differ only in how high their busy hours go neither make a leak nor hide one.
+- A floor that ends clearly above the same hours of every earlier period isn't cleared until the quiet
+  hours have been seen again.
+- After a lasting step or sudden fall that doesn't repeat, "no leak" needs three periods since.
+- Without a period, an unsure report on 48 hours of watching or more suggests `--period 24h`.
