@@ -3,7 +3,8 @@ import cli
 import io
 import system
 import unix { Process }
-import ./cycles { are_complete }
+import ./cycles { are_complete, watched }
+import ./periods { Period, has_three_periods }
 import ./proc { Pid, Unexpected }
 import ./recording { InUse, NotARecording, Recorder, Recording }
 import ./report
@@ -24,6 +25,7 @@ data Options {
   cycles: RequiredCycles = 12,            // complete cycles that a verdict requires
   tolerance: SizeOption = units.one_mib,  // the rise or fall an hour that's still no leak
   drop: SizeOption = units.one_mib,       // the smallest fall that can be a cleanup
+  period: Period?,                        // allow for a load that repeats this often, as in 24h
   command: Command,
 }
 
@@ -50,6 +52,7 @@ Watch is cli.Cli { name as "--name NAME", length as "--for TIME" }
 Options is cli.Cli {
   tolerance as "--tolerance SIZE"
   drop as "--drop SIZE"
+  period as "--period TIME"
   command as "COMMAND"
 }
 
@@ -64,7 +67,8 @@ const error_exit_code: u8 = 2
 data NoReadings {}
 
 // Exit codes 0 and 1 need the required number of complete cycles since the last restart, and a
-// growth range that's wholly above the tolerance for 1, or within it either way for 0.
+// growth range that's wholly above the tolerance for 1, or within it either way for 0. With a
+// period, they need three of those as well.
 spec fn is_right_exit_code(
   code: u8,
   found: Assessment,
@@ -72,14 +76,15 @@ spec fn is_right_exit_code(
   criteria: Criteria,
 ) -> Bool {
   samples = history.series[history.series.size - 1].samples
-  has_cycles = found.cycles.size >= criteria.required_cycles
+  has_enough = found.cycles.size >= criteria.required_cycles
     and are_complete(found.cycles, samples, criteria.min_drop)
+    and (criteria.period is not some(period) or has_three_periods(watched(samples), period))
   tolerance = F64(criteria.tolerance)
   match found.verdict {
     :leak =>
-      code == 1 and has_cycles and found.trend is some(trend) and trend.growth.low() > tolerance
+      code == 1 and has_enough and found.trend is some(trend) and trend.growth.low() > tolerance
     :no_leak => code == 0
-      and has_cycles
+      and has_enough
       and found.trend is some(trend)
       and trend.growth.low() >= -tolerance
       and trend.growth.high() <= tolerance
@@ -138,12 +143,14 @@ fn run(options: Options) -> u8 {
     criteria.required_cycles == options.cycles
       and criteria.tolerance == options.tolerance.kib
       and criteria.min_drop == options.drop.kib
+      and criteria.period == options.period
   }
 
   criteria = Criteria {
     required_cycles: options.cycles,
     tolerance: options.tolerance.kib,
     min_drop: options.drop.kib,
+    period: options.period,
   }
 
   match options.command {

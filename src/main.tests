@@ -559,3 +559,60 @@ test "a floor that sank smoothly isn't said to have moved in sudden steps" with 
       .ends_with("NO LEAK. The floor has moved, but its growth is now within the tolerance.\n")
   })
 }
+
+// Two teeth an hour, with ten readings in each. The last reading is three minutes short of `hours`.
+fn days_of(hours: F64, floor_mib: fn(F64) -> F64) -> List<Sample> {
+  sawtooth(Teeth { hours: hours - 0.01, period_seconds: 1800.0, every_seconds: 180 }, floor_mib)
+}
+
+fn report_on_days(samples: [Sample]) -> CommandResult { report_on_run(samples, "--period 24h") }
+
+test "both commands take a period, which is written like --for and isn't stored" with scenarios {
+  scenarios.run(main, autostart: false, () => {
+    FakeProcess {}.show()
+    watch = run_command("watch --pid 42 --log log --for 62s --period 20s")
+    expect watch.stdout.contains("(12 required)\nPeriod:   20s, 3 watched (3 required)\n")
+    expect run_command("report log --period 20s").stdout == watch.stdout
+    expect not run_command("report log").stdout.contains("Period:")
+    for length in ["0s", "-1h", "24", "daily"] {
+      expect run_command("report log --period {length}").exit_code == 2
+      expect run_command("watch --pid 42 --for 1s --period {length}").exit_code == 2
+    }
+  })
+}
+
+test "a verdict needs three periods, less a hundredth of one" with scenarios {
+  (rate, exit_code) = each((0.0, 0), (5.0, 1))
+  ending = each("", "7,,,,ended\n")
+  scenarios.run(main, autostart: false, () => {
+    samples = days_of(72.0, hour => 300.0 + rate * hour)
+    enough = report_on(lines_for("7", samples[..=1436], _ => 0) + ending, "--period 24h")
+    expect enough.exit_code == exit_code and enough.stdout.contains("24h, 3 watched")
+
+    short = report_on(lines_for("7", samples[..=1435], _ => 0) + ending, "--period 24h")
+    expect short.exit_code == 3 and short.stdout.contains("24h, 2 watched (3 required)\n")
+    expect short.stdout.contains("UNSURE. Too few periods were watched")
+    expect short.stdout.ends_with(if ending == "" { " 15m more.\n" } else { " about 3d.\n" })
+  })
+}
+
+test "the time that's asked for is never cut short of the missing periods" with scenarios {
+  scenarios.run(main, autostart: false, () => {
+    samples = days_of(each(0.1, 0.6), _ => 300.0)
+    expect report_on_days(samples).stdout.ends_with("Next:     Watch for about 3d more.\n")
+  })
+}
+
+test "gaps aren't periods, and a restart begins the count again" with scenarios {
+  scenarios.run(main, autostart: false, () => {
+    samples = days_of(96.0, hour => 300.0 + 10.0 * hour)
+    gapped = report_on_days(samples[..=800] + samples[1300..])
+    expect gapped.exit_code == 3 and gapped.stdout.ends_with("Watch for about 1h 3m more.\n")
+
+    runs = lines_for("7", samples[..1440], _ => 0) + lines_for("8", samples[1440..], _ => 0)
+    restarted = report_on(runs, "--period 24h")
+    expect restarted.exit_code == 3
+    expect restarted.stdout.lines().filter(line => line.starts_with("Period:"))
+      == ["Period:   24h, 3 watched (3 required)", "Period:   24h, 1 watched (3 required)"]
+  })
+}

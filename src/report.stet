@@ -2,9 +2,10 @@
 import time
 import ./chart
 import ./cycles { watched }
+import ./periods { required_periods, whole_periods }
 import ./series { History, Series }
 import ./shapes { Contest }
-import ./units { duration_text, size_text }
+import ./units { duration_text, round_up_to_shown, size_text }
 import ./verdict { Assessment, Criteria, Trend, Verdict, assess, assess_ended }
 
 pub data Report { text: Text, latest_verdict: Verdict }
@@ -18,14 +19,16 @@ pub fn build(history: History, criteria: Criteria) -> Report {
 
   // An unsure report ends by saying how long to watch.
   claim if result.latest_verdict is :unsure(_, wait) {
-    result.text.ends_with(row("Next:", advice(history.series[history.series.size - 1], wait)))
+    result.text.ends_with(
+      row("Next:", advice(history.series[history.series.size - 1], wait, criteria))
+    )
   }
 
   count = history.series.size
   var text = ""
   for index, series in history.series[..count - 1] {
     text += heading(series, index + 1, count)
-    text += summary(assess_ended(series.samples, criteria), criteria)
+    text += summary(series, assess_ended(series.samples, criteria), criteria)
     text += "\n"
   }
 
@@ -63,8 +66,9 @@ fn watched_text(series: Series) -> Text {
   if seen == whole { seen } else { "{seen} in {whole}" }
 }
 
-fn summary(assessment: Assessment, criteria: Criteria) -> Text {
+fn summary(series: Series, assessment: Assessment, criteria: Criteria) -> Text {
   cycles_row(assessment, criteria)
+    + period_row(series, criteria)
     + growth_row(assessment.trend, criteria)
     + row("Verdict:", headline(assessment.verdict))
 }
@@ -75,22 +79,32 @@ fn details(series: Series, assessment: Assessment, criteria: Criteria) -> Text {
   var text = row("Held:", "{held} at the last reading, with {swapped} of it in swap")
   text += chart.draw(series.samples, assessment.cycles)
   text += cycles_row(assessment, criteria)
+  text += period_row(series, criteria)
   if assessment.contest is some(contest) { text += shape_rows(contest) }
   text += growth_row(assessment.trend, criteria)
   text += row("Verdict:", "{headline(assessment.verdict)}. {explanation(assessment)}")
-  if assessment.verdict is :unsure(_, wait) { text += row("Next:", advice(series, wait)) }
+  if assessment.verdict is :unsure(_, wait) { text += row("Next:", advice(series, wait, criteria)) }
 
   text
 }
 
-fn advice(series: Series, wait: Duration) -> Text {
-  if not series.was_seen_to_end { return "Watch for about {duration_text(wait)} more." }
-  whole = watched(series.samples) + wait
-  "This run has ended. Watch the next one for about {duration_text(whole)}."
+fn advice(series: Series, wait: Duration, criteria: Criteria) -> Text {
+  needed = if series.was_seen_to_end { watched(series.samples) + wait } else { wait }
+
+  // Periods are counted closely, so the minutes that would be left off could matter.
+  length = duration_text(if criteria.period is none { needed } else { round_up_to_shown(needed) })
+  if not series.was_seen_to_end { return "Watch for about {length} more." }
+  "This run has ended. Watch the next one for about {length}."
 }
 
 fn cycles_row(assessment: Assessment, criteria: Criteria) -> Text {
   row("Cycles:", "{assessment.cycles.size} complete ({criteria.required_cycles} required)")
+}
+
+fn period_row(series: Series, criteria: Criteria) -> Text {
+  period = criteria.period else return ""
+  count = whole_periods(watched(series.samples), period)
+  row("Period:", "{duration_text(period)}, {count} watched ({required_periods} required)")
 }
 
 fn shape_rows(contest: Contest) -> Text {

@@ -38,6 +38,11 @@ pub fn duration_text(length: Duration) -> Text {
   two_units(seconds / 86_400, "d", seconds / 3600 % 24, "h")
 }
 
+// The shortest length from this one up that `duration_text` gives in full.
+pub fn round_up_to_shown(length: Duration) -> Duration {
+  length.round_up(if length < 1h { 1s } else if length < 48h { 1m } else { 1h })
+}
+
 fn two_units(large: Int, large_unit: Str, small: Int, small_unit: Str) -> Text {
   if small == 0 { "{large}{large_unit}" } else { "{large}{large_unit} {small}{small_unit}" }
 }
@@ -47,5 +52,7 @@ expect size_text(-1536.0) == "-1.5 MiB"
 expect size_text(3_145_728.0) == "3.00 GiB"
 expect duration_text(250ms) == "250ms"
 expect duration_text(90s) == "1m 30s"
+expect round_up_to_shown(50h + 5m) == 51h
+expect round_up_to_shown(90s) == 90s
 expect duration_text(36h) == "36h"
 expect duration_text(50h + 5m) == "2d 2h"

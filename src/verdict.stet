@@ -6,6 +6,7 @@ import ./forecast { Forecast }
 import ./growth { Growth, least_slowdown, measure_growth }
 import ./jumps
 import ./lulls { close_lull, find_lulls }
+import ./periods { Period, has_three_periods, missing_time }
 import ./series { Sample }
 import ./shapes { Contest, compare_shapes }
 import ./stats
@@ -32,21 +33,23 @@ pub data Criteria {
   required_cycles: RequiredCycles = 12,
   tolerance: Tolerance = 1024,
   min_drop: Drop = 1024,
+  period: Period? = none,  // how often the load repeats
 }
 
-pub table Doubt  | explanation: Str {
-  no_cycles      | "No complete cycle has been seen. If the graph is jagged, take readings more often."
-  too_few_cycles | "There are too few complete cycles to judge, however the graph looks."
-  imprecise      | "The growth range is too wide to tell a leak from none."
-  unsteady       | "The floor is rising, but not clearly at a steady rate. It may yet level off."
-  sinking        | "The floor is still sinking, which could hide a leak."
-  stepping       | "The floor has risen in sudden steps, and more may come."
-  given_back     | "The floor was rising, but memory has since fallen far below it."
-  climbing       | "The floor was level, but memory has now climbed far above its usual peaks."
-  just_fell      | "The floor fell suddenly, and too few cycles have been seen since."
-  regaining      | "The floor fell suddenly. It's climbing, but hasn't passed its earlier height."
-  turned_up      | "The floor was lower not long ago, and has been climbing since."
-  lull           | "The floor may have jumped in a long pause between lows. The range leaves that out."
+pub table Doubt   | explanation: Str {
+  no_cycles       | "No complete cycle has been seen. If the graph is jagged, take readings more often."
+  too_few_cycles  | "There are too few complete cycles to judge, however the graph looks."
+  too_few_periods | "Too few periods were watched to compare like with like."
+  imprecise       | "The growth range is too wide to tell a leak from none."
+  unsteady        | "The floor is rising, but not clearly at a steady rate. It may yet level off."
+  sinking         | "The floor is still sinking, which could hide a leak."
+  stepping        | "The floor has risen in sudden steps, and more may come."
+  given_back      | "The floor was rising, but memory has since fallen far below it."
+  climbing        | "The floor was level, but memory has now climbed far above its usual peaks."
+  just_fell       | "The floor fell suddenly, and too few cycles have been seen since."
+  regaining       | "The floor fell suddenly. It's climbing, but hasn't passed its earlier height."
+  turned_up       | "The floor was lower not long ago, and has been climbing since."
+  lull            | "The floor may have jumped in a long pause between lows. The range leaves that out."
 }
 
 pub type Verdict = leak | no_leak | unsure(doubt: Doubt, wait: Wait)
@@ -94,7 +97,45 @@ spec fn is_cleared_only_since_fall(assessment: Assessment, criteria: Criteria) -
   }
 }
 
+// With a period, there's no verdict until three have been watched, and the rest are asked for.
+pub spec fn waits_for_periods(verdict: Verdict, length: Duration, criteria: Criteria) -> Bool {
+  if criteria.period is some(period) and not has_three_periods(length, period) {
+    verdict is :unsure(:too_few_periods, wait) and wait >= period * 3 - length
+  } else {
+    true
+  }
+}
+
 pub fn assess(samples: [Sample], criteria: Criteria) -> Assessment {
+  require samples.size > 0
+
+  claim are_complete(result.cycles, samples, criteria.min_drop)
+  claim if result.cycles.size < criteria.required_cycles { result.verdict is :unsure(_, _) }
+  claim agrees_with_range(result, criteria)
+  claim is_cleared_only_if_not_sinking(result, criteria)
+  claim is_cleared_only_since_fall(result, criteria)
+  claim waits_for_periods(result.verdict, watched(samples), criteria)
+  claim identical(result, check_periods(weigh(samples, criteria), watched(samples), criteria))
+
+  check_periods(weigh(samples, criteria), watched(samples), criteria)
+}
+
+fn check_periods(take found: Assessment, length: Duration, criteria: Criteria) -> Assessment {
+  claim waits_for_periods(result.verdict, length, criteria)
+  claim identical(result, Assessment { ..found, verdict: result.verdict })
+  claim result.verdict == found.verdict
+    or (criteria.period is some(period) and not has_three_periods(length, period))
+
+  period = criteria.period else return found
+  missing = missing_time(length, period) else return found
+
+  // Any other doubt may be about the swing, and so about nothing.
+  for_cycles = if found.verdict is :unsure(:too_few_cycles, wait) { wait } else { 0s }
+  Assessment { ..found, verdict: :unsure(:too_few_periods, as_wait(max(missing, for_cycles))) }
+}
+
+// Judges the readings, however few periods they cover.
+fn weigh(samples: [Sample], criteria: Criteria) -> Assessment {
   require samples.size > 0
 
   claim are_complete(result.cycles, samples, criteria.min_drop)
@@ -174,9 +215,19 @@ pub fn assess_ended(samples: [Sample], criteria: Criteria) -> Assessment {
   claim agrees_with_range(result, criteria)
   claim is_cleared_only_if_not_sinking(result, criteria)
   claim is_cleared_only_since_fall(result, criteria)
-  claim identical(result, assess(before_shutdown(samples, criteria.min_drop), criteria))
+  claim waits_for_periods(result.verdict, watched(samples), criteria)
+  claim identical(
+    result,
+    check_periods(
+      weigh(before_shutdown(samples, criteria.min_drop), criteria),
+      watched(samples),
+      criteria,
+    ),
+  )
 
-  assess(before_shutdown(samples, criteria.min_drop), criteria)
+  // The shutdown isn't judged, but it's time that was watched.
+  found = weigh(before_shutdown(samples, criteria.min_drop), criteria)
+  check_periods(found, watched(samples), criteria)
 }
 
 // Leaves out the last fall of a series that has ended. A service may free its memory as it shuts
