@@ -616,3 +616,22 @@ test "gaps aren't periods, and a restart begins the count again" with scenarios 
       == ["Period:   24h, 3 watched (3 required)", "Period:   24h, 1 watched (3 required)"]
   })
 }
+
+test "only an unsure report on 48 hours of watching, with no period, suggests one" with scenarios {
+  scenarios.run(main, autostart: false, () => {
+    sinking = days_of(50.0, hour => 900.0 - 5.0 * hour)
+    expect report_on_run(sinking[..=960]).stdout
+      .contains("\nHint:     If the load repeats each day, try --period 24h.\nNext:  ")
+
+    restarted = lines_for("7", sinking, _ => 0) + lines_for("8", sinking[..9], _ => 0)
+    for result in [
+      report_on_run(sinking[..960]),
+      report_on_run(sinking[..400] + sinking[500..]),
+      report_on_days(sinking),
+      report_on_run(days_of(50.0, _ => 300.0)),
+      report_on(restarted),
+    ] {
+      expect not result.stdout.contains("--period")
+    }
+  })
+}

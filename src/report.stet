@@ -8,6 +8,9 @@ import ./shapes { Contest }
 import ./units { duration_text, round_up_to_shown, size_text }
 import ./verdict { Assessment, Criteria, Trend, Verdict, assess, assess_ended }
 
+// With this much watching and no period, a day's traffic may be what keeps a verdict unsure.
+const hint_after = 48h
+
 pub data Report { text: Text, latest_verdict: Verdict }
 
 // Each series is judged alone. The latest one has the last word, since a restart may have been a
@@ -83,9 +86,17 @@ fn details(series: Series, assessment: Assessment, criteria: Criteria) -> Text {
   if assessment.contest is some(contest) { text += shape_rows(contest) }
   text += growth_row(assessment.trend, criteria)
   text += row("Verdict:", "{headline(assessment.verdict)}. {explanation(assessment)}")
-  if assessment.verdict is :unsure(_, wait) { text += row("Next:", advice(series, wait, criteria)) }
+  if assessment.verdict is :unsure(_, wait) {
+    text += hint_row(series, criteria)
+    text += row("Next:", advice(series, wait, criteria))
+  }
 
   text
+}
+
+fn hint_row(series: Series, criteria: Criteria) -> Text {
+  if criteria.period is not none or watched(series.samples) < hint_after { return "" }
+  row("Hint:", "If the load repeats each day, try --period 24h.")
 }
 
 fn advice(series: Series, wait: Duration, criteria: Criteria) -> Text {
