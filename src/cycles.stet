@@ -1,4 +1,5 @@
 // Finds the cleanup cycles in a series.
+import ./periods { Period }
 import ./series { Sample }
 import ./stats
 
@@ -8,6 +9,12 @@ const gap_factor = 10
 // With normal noise, this many times the lower quartile of the bends is about 8 standard
 // deviations.
 const noise_factor = 10.0
+
+// A swing has up to about this many humps in a period. Teeth that come more often are cleanups.
+const most_humps = 4.5
+
+// A fall comes at the same time in two periods if it's within one of this many parts of a period.
+const same_time_parts = 24
 
 pub type Drop = Int where it > 0  // in KiB
 
@@ -27,12 +34,47 @@ pub spec fn are_complete(cycles: [Cycle], samples: [Sample], drop: Int) -> Bool 
     }
 }
 
-pub fn find_cycles(samples: [Sample], min_drop: Drop) -> List<Cycle> {
+pub fn find_cycles(samples: [Sample], min_drop: Drop, period: Period? = none) -> List<Cycle> {
   claim are_complete(result, samples, min_drop)
 
   drop = max(min_drop, cleanup_threshold(samples, min_drop))
   cycles = follow_turns(samples, drop, at => follows_gap(samples, at))
-  find_major_cycles(samples, cycles, min_drop) else cycles
+  major = find_major_cycles(samples, cycles, min_drop) else return cycles
+  lows = cycles.map(cycle => samples[cycle.end])
+  if period is some(length) and are_swing(samples, major, lows, length) { cycles } else { major }
+}
+
+// Whether these cycles are the humps of a swing: they're slow, and most of them fall when the floor
+// also fell a period before or after. A slower sawtooth that keeps its own time isn't a swing.
+fn are_swing(samples: [Sample], cycles: [Cycle], floor: [Sample], period: Period) -> Bool {
+  is_slow = usual_period(samples, cycles).float_seconds() * most_humps > period.float_seconds()
+  if not is_slow { return false }
+
+  slack = period.ms() / same_time_parts
+  repeats = cycles.filter_map(cycle => {
+    (peak, end) = (samples[cycle.peak], samples[cycle.end])
+    deepest = try [-period.ms(), period.ms()]
+      .filter_map(
+        shift => deepest_fall(floor, peak.at_ms + shift - slack, end.at_ms + shift + slack)
+      )
+      .max()
+    4 * deepest >= peak.held_kib - end.held_kib  // That period may have been far quieter.
+  })
+
+  2 * repeats.count(is_repeated => is_repeated) >= repeats.size
+}
+
+// Returns none if nothing was seen between those times.
+fn deepest_fall(samples: [Sample], from_ms: Int, to_ms: Int) -> Int? {
+  later = samples[samples.partition_point(sample => sample.at_ms < from_ms)..]
+  seen = later[..later.partition_point(sample => sample.at_ms <= to_ms)]
+  var top = (try seen.first()).held_kib, deepest = 0
+  for sample in seen {
+    top = max(top, sample.held_kib)
+    deepest = max(deepest, top - sample.held_kib)
+  }
+
+  deepest
 }
 
 // A cleanup has to be deeper than the jitter. But memory that grows in bursts bends the graph as

@@ -1,4 +1,4 @@
-import ./graphs { Teeth, graph, sample, sawtooth }
+import ./graphs { Day, Teeth, days_of, graph, sample, sawtooth }
 
 const one_mib = 1024
 
@@ -71,4 +71,23 @@ test "a low that memory rests at isn't blurred" {
   tooth = [8.004, 8.0, 16.0, 24.0, 32.0, 40.0, 48.0, 56.0]
   samples = List.filled_by(80, at => sample(at, tooth[at % 8]))
   expect blur_kib(samples, find_cycles(samples, one_mib)) == 4.0
+}
+
+test "with a period, the swing doesn't merge the cleanups within it" {
+  (day, rate) = (each(Day.all), each(0.0, 2.0))
+  samples = days_of(120.0, hour => 300.0 + rate * hour + 120.0 * day.busyness(hour))
+
+  // When the office opens, the floor jumps by more than that moment's cleanup frees.
+  expect find_cycles(samples, one_mib, 24h).size == if day == :office_hours { 233 } else { 238 }
+  if day is :wave | :nightly_flush { expect find_cycles(samples, one_mib).size < 12 }
+}
+
+test "major cleanups are still followed if they're frequent, or keep their own time" {
+  (every_hours, swing_mib) = (each(1.0, 3.0, 7.0, 10.0), each(0.0, 80.0))
+  samples = sawtooth(Teeth { hours: 120.0, every_seconds: 30 }, hour => {
+    300.0 + swing_mib * Day.wave.busyness(hour) + 200.0 * (hour / every_hours).floor_mod(1.0)
+  })
+
+  count = F64(find_cycles(samples, one_mib, 24h).size)
+  expect 120.0 / every_hours - 2.0 <= count <= 120.0 / every_hours
 }

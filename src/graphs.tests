@@ -1,4 +1,5 @@
 // Made-up memory graphs for the tests.
+import math
 import random
 import ./series { Sample }
 
@@ -50,3 +51,37 @@ pub fn sawtooth(teeth: Teeth, floor_mib: fn(F64) -> F64) -> List<Sample> {
 }
 
 pub fn pick(edit rng: random.Rng, choices: [F64]) -> F64 { choices[rng.below(choices.size)] }
+
+// The ways in which a day's traffic can move the floor.
+pub type Day = two_humps | wave | office_hours | nightly_flush
+
+// From 0 at the day's quietest, which includes three in the morning, to 1 at its busiest.
+pub fn Day.busyness(self, hour: F64) -> F64 {
+  since_three = (hour - 3.0).floor_mod(24.0)
+  match self {
+    :two_humps => {
+      turns = [
+        (0.0, 0.0),
+        (2.0, 0.0),
+        (5.0, 1.0),
+        (9.0, 0.6),
+        (14.0, 0.7),
+        (17.0, 0.9),
+        (21.0, 0.15),
+        (22.0, 0.0),
+        (24.0, 0.0),
+      ]
+      next = turns.partition_point(turn => turn.0 <= since_three)
+      ((from_hour, from), (to_hour, to)) = (turns[next - 1], turns[next])
+      from + (to - from) * (since_three - from_hour) / (to_hour - from_hour)
+    }
+    :wave => (1.0 - (math.tau * since_three / 24.0).cos()) / 2.0
+    :office_hours => if 6.0 <= since_three < 15.0 { 1.0 } else { 0.0 }
+    :nightly_flush => since_three / 24.0
+  }
+}
+
+// Two teeth an hour, with ten readings in each. The last reading is three minutes short of `hours`.
+pub fn days_of(hours: F64, floor_mib: fn(F64) -> F64) -> List<Sample> {
+  sawtooth(Teeth { hours: hours - 0.01, period_seconds: 1800.0, every_seconds: 180 }, floor_mib)
+}

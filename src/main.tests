@@ -5,7 +5,7 @@ import server/scenarios {
   CommandResult, read_file, remove_file, run_command, start_command, wait, write_file,
 }
 import ./fake_proc { FakeProcess, FakeThread, exiting }
-import ./graphs { Teeth, flushed, sample, sawtooth, slow_teeth }
+import ./graphs { Teeth, days_of, flushed, sample, sawtooth, slow_teeth }
 import ./series { Sample }
 
 fn report_on(lines: Str, options: Str = "") -> CommandResult {
@@ -558,11 +558,6 @@ test "a floor that sank smoothly isn't said to have moved in sudden steps" with 
     expect report_on_floor(60.0, releasing).stdout
       .ends_with("NO LEAK. The floor has moved, but its growth is now within the tolerance.\n")
   })
-}
-
-// Two teeth an hour, with ten readings in each. The last reading is three minutes short of `hours`.
-fn days_of(hours: F64, floor_mib: fn(F64) -> F64) -> List<Sample> {
-  sawtooth(Teeth { hours: hours - 0.01, period_seconds: 1800.0, every_seconds: 180 }, floor_mib)
 }
 
 fn report_on_days(samples: [Sample]) -> CommandResult { report_on_run(samples, "--period 24h") }

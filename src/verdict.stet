@@ -145,7 +145,7 @@ fn weigh(samples: [Sample], criteria: Criteria) -> Assessment {
   claim is_cleared_only_since_fall(result, criteria)
 
   // The cycles, the fall and the range that those claims go by are the samples' own.
-  claim result.cycles == find_cycles(samples, criteria.min_drop)
+  claim result.cycles == find_cycles(samples, criteria.min_drop, criteria.period)
   claim if result.cycles.size > 0 {
     lows = extract_floor(samples, result.cycles)
     blur = blur_kib(samples, result.cycles)
@@ -190,7 +190,7 @@ fn weigh(samples: [Sample], criteria: Criteria) -> Assessment {
     result.verdict is not :leak
   }
 
-  cycles = find_cycles(samples, criteria.min_drop)
+  cycles = find_cycles(samples, criteria.min_drop, criteria.period)
   if cycles.is_empty() {
     return Assessment { verdict: :unsure(:no_cycles, as_wait(watched(samples))), cycles }
   }
@@ -218,32 +218,31 @@ pub fn assess_ended(samples: [Sample], criteria: Criteria) -> Assessment {
   claim waits_for_periods(result.verdict, watched(samples), criteria)
   claim identical(
     result,
-    check_periods(
-      weigh(before_shutdown(samples, criteria.min_drop), criteria),
-      watched(samples),
-      criteria,
-    ),
+    check_periods(weigh(before_shutdown(samples, criteria), criteria), watched(samples), criteria),
   )
 
   // The shutdown isn't judged, but it's time that was watched.
-  found = weigh(before_shutdown(samples, criteria.min_drop), criteria)
+  found = weigh(before_shutdown(samples, criteria), criteria)
   check_periods(found, watched(samples), criteria)
 }
 
 // Leaves out the last fall of a series that has ended. A service may free its memory as it shuts
 // down, and that's part of the restart.
-fn before_shutdown(samples: [Sample], min_drop: Drop) -> [Sample] {
+fn before_shutdown(samples: [Sample], criteria: Criteria) -> [Sample] {
   require samples.size > 0
 
   // It leaves out no complete cycle, and nothing that's higher than where it stops.
   claim result.size > 0 and result.is_prefix_of(samples)
-  claim every cycle in find_cycles(samples, min_drop) { cycle.end < result.size }
+  claim every cycle in find_cycles(samples, criteria.min_drop, criteria.period) {
+    cycle.end < result.size
+  }
+
   claim every at in result.size..samples.size {
     samples[at].held_kib <= result[result.size - 1].held_kib
   }
 
   earliest = samples.size - last_readings(samples, max(slow_shutdown, watched(samples) / 8)).size
-  from = max(earliest, find_cycles(samples, min_drop).last()?.end else 0)
+  from = max(earliest, find_cycles(samples, criteria.min_drop, criteria.period).last()?.end else 0)
   top = samples[from..].find_max_by(sample => sample.held_kib) else panic("there are samples")
   samples[..=from + top]
 }
