@@ -15,6 +15,18 @@ pub fn as_point(sample: Sample, first: Sample) -> Point {
 
 pub fn span_hours(points: [Point]) -> F64 { points[points.size - 1].hour - points[0].hour }
 
+// The height at this hour of straight lines between the points. The first and last lines go on.
+pub fn kib_between(points: [Point], hour: F64) -> F64 {
+  require points.size >= 2
+
+  next = points.partition_point(point => point.hour <= hour).clamp(1, points.size - 1)
+  from = points[next - 1]
+  from.kib + rate_between(from, points[next]) * (hour - from.hour)
+}
+
+// In KiB an hour.
+pub fn rate_between(from: Point, to: Point) -> F64 { (to.kib - from.kib) / (to.hour - from.hour) }
+
 // Replaces each run of neighbors by its median, to leave at most `count` points. Neighboring lows
 // tend to err together, so a thousand of them aren't a thousand separate pieces of evidence.
 pub fn condense(points: [Point], count: Int) -> List<Point> {

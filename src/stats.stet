@@ -16,6 +16,18 @@ pub fn median(values: [F64]) -> F64 {
 
 expect median([9.0, 1.0, 2.0]) == 2.0
 
+// Of two values in the middle, this takes the one that's nearer to 0.
+pub fn mild_median(values: [F64]) -> F64 {
+  require values.size > 0
+
+  rising = values.sorted_by(value => value)
+  (lower, upper) = (rising[(values.size - 1) / 2], rising[values.size / 2])
+  if lower.abs() < upper.abs() { lower } else { upper }
+}
+
+expect mild_median([200.0, 1.0]) == 1.0
+expect mild_median([-200.0, 1.0, 3.0, -2.0]) == 1.0
+
 pub fn mean(values: [F64]) -> F64 {
   require values.size > 0
 
@@ -66,3 +78,20 @@ pub fn bends(values: [F64]) -> List<F64> {
 }
 
 expect bends([1.0, 2.0, 3.0, 0.0]) == [0.0, 4.0]
+
+// The standard deviation of the noise in these values, which a slope or a few jumps don't affect.
+pub fn deviation(values: [F64]) -> F64 {
+  require values.size >= 3
+
+  median(bends(values)) / 1.65
+}
+
+// Replaces each value by the median of it and `reach` more on each side, or fewer near an end.
+pub fn running_median(values: [F64], reach: Int) -> List<F64> {
+  List.filled_by(values.size, at => {
+    side = min(reach, min(at, values.size - 1 - at))
+    median(values[at - side..=at + side])
+  })
+}
+
+expect running_median([9.0, 2.0, 0.0, 3.0, 4.0], 1) == [9.0, 2.0, 2.0, 3.0, 4.0]
