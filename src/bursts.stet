@@ -21,11 +21,16 @@ const least_hold_share = 0.85
 // The floor is about where it was if it's within this share of the jump.
 const near_share = 0.125
 
-// The floor, with each brief burst in it cut down to the level that it interrupted.
-pub fn flatten_bursts(samples: [Sample], cycles: [Cycle], least_kib: F64) -> List<Point> {
+// The floor of these cycles, with each brief burst in it cut down to the level that it interrupted.
+pub fn flatten_bursts(
+  samples: [Sample],
+  cycles: [Cycle],
+  floor: [Point],
+  least_kib: F64,
+) -> List<Point> {
   require cycles.size >= 3
 
-  var search = Search(samples, cycles, least_kib)
+  var search = Search(samples, cycles, floor, least_kib)
   for reach in reaches(search.lows.size / 2) {
     for foot in 0..search.lows.size - reach by reach.ceil_div(4) {
       if search.burst_from(Edge { foot, top: foot + reach }) is some(burst) {
@@ -64,14 +69,16 @@ type Search {
   usual_rate: F64,     // how fast the floor climbs anyway, in KiB an hour
 }
 
-fn Search.new(samples: [Sample], cycles: [Cycle], least_kib: F64) -> Search {
+fn Search.new(samples: [Sample], cycles: [Cycle], floor: [Point], least_kib: F64) -> Search {
   var lows = List<Low>()
   for at, cycle in cycles {
     if at == 0 or cycle.start != cycles[at - 1].end {
-      lows.push(Low { point: as_point(samples[cycle.start], samples[0]), follows_gap: true })
+      start = as_point(samples[cycle.start], samples[0])
+      swing_kib = F64(samples[cycle.end].held_kib) - floor[at].kib
+      lows.push(Low { point: Point { ..start, kib: start.kib - swing_kib }, follows_gap: true })
     }
 
-    lows.push(Low { point: as_point(samples[cycle.end], samples[0]), follows_gap: false })
+    lows.push(Low { point: floor[at], follows_gap: false })
   }
 
   // The feet lie outside the burst, and between them they add a cycle or so to its length.

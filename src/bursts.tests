@@ -10,8 +10,10 @@ fn flattened(lows: [Int]) -> List<Int> {
     }
   }
 
-  floor = flatten_bursts(samples, cycles.find_cycles(samples, 1024), 1024.0)
-  floor.first_items(lows.size).map(point => (point.kib / 1024.0).to_int_clamped())
+  found = cycles.find_cycles(samples, 1024)
+  flatten_bursts(samples, found, floor.extract_floor(samples, found), 1024.0)
+    .first_items(lows.size)
+    .map(point => (point.kib / 1024.0).to_int_clamped())
 }
 
 fn height(lows: [Int]) -> Int { flattened(lows).max() else panic("there are lows") }

@@ -4,8 +4,9 @@ import random
 import server/scenarios {
   CommandResult, read_file, remove_file, run_command, start_command, wait, write_file,
 }
+import ./chart
 import ./fake_proc { FakeProcess, FakeThread, exiting }
-import ./graphs { Teeth, days_of, flushed, sample, sawtooth, slow_teeth }
+import ./graphs { Day, Teeth, days_of, flushed, sample, sawtooth, slow_teeth }
 import ./series { Sample }
 
 fn report_on(lines: Str, options: Str = "") -> CommandResult {
@@ -628,5 +629,59 @@ test "only an unsure report on 48 hours of watching, with no period, suggests on
     ] {
       expect not result.stdout.contains("--period")
     }
+  })
+}
+
+// How far a day's readers raise the floor, in MiB.
+fn readers(hour: F64) -> F64 { 80.0 * Day.two_humps.busyness(hour) }
+
+test "a swing is no leak, and the report shows it" with scenarios {
+  scenarios.run(main, autostart: false, () => {
+    samples = days_of(72.0, hour => 300.0 + readers(hour))
+    result = report_on_days(samples)
+    expect result.exit_code == 0
+    expect result.stdout.contains("""
+      Cycles:   142 complete (12 required)
+      Period:   24h, 3 watched (3 required)
+      Swing:    80.0 MiB in a typical period
+      Shapes:   how far each typically missed the lows that came later
+                flat floor           0 KiB  <- chosen
+      """)
+    expect result.stdout.ends_with("Verdict:  NO LEAK. The floor is flat.\n")
+    expect result.stdout.contains(chart.draw(samples, cycles.find_cycles(samples, 1024, 24h)))
+    expect not report_on_days(samples[..1400]).stdout.contains("Swing:")
+  })
+}
+
+test "three days show a leak beneath the swing" with scenarios {
+  scenarios.run(main, autostart: false, () => {
+    result = report_on_days(days_of(72.0, hour => 300.0 + 3.0 * hour + readers(12.0 + hour)))
+    expect result.exit_code == 1 and result.stdout.contains("Swing:    80.0 MiB")
+    expect result.stdout.contains("Growth:   2.9 MiB to 3.1 MiB an hour")
+  })
+}
+
+test "a busy day and a quiet weekend neither make a leak nor hide one" with scenarios {
+  (rate, exit_code, scales) = each(
+    (0.0, 0, [1.0, 1.0, 2.5, 1.0, 1.0, 0.375, 0.375]),
+    (2.0, 1, [2.5, 2.5, 2.5, 2.5, 2.5, 0.625, 0.625]),
+  )
+
+  scenarios.run(main, autostart: false, () => {
+    samples = days_of(168.0, hour => {
+      300.0 + rate * hour + scales[(hour / 24.0).floor().to_int_clamped()] * readers(3.0 + hour)
+    })
+
+    expect report_on_days(samples).exit_code == exit_code
+  })
+}
+
+test "a nightly flush is no sudden fall, and a warm cache under a swing is no leak" with scenarios {
+  scenarios.run(main, autostart: false, () => {
+    flushing = days_of(96.0, hour => 300.0 + 5.0 * (hour - 3.0).floor_mod(24.0))
+    expect report_on_days(flushing).stdout.ends_with("NO LEAK. The floor is flat.\n")
+
+    warming = days_of(144.0, hour => 500.0 - 200.0 * (-hour / 2.0).exp() + readers(hour))
+    expect report_on_days(warming).stdout.contains("NO LEAK. The floor rose and then leveled off")
   })
 }

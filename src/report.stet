@@ -83,6 +83,7 @@ fn details(series: Series, assessment: Assessment, criteria: Criteria) -> Text {
   text += chart.draw(series.samples, assessment.cycles)
   text += cycles_row(assessment, criteria)
   text += period_row(series, criteria)
+  text += swing_row(series, assessment, criteria)
   if assessment.contest is some(contest) { text += shape_rows(contest) }
   text += growth_row(assessment.trend, criteria)
   text += row("Verdict:", "{headline(assessment.verdict)}. {explanation(assessment)}")
@@ -116,6 +117,12 @@ fn period_row(series: Series, criteria: Criteria) -> Text {
   period = criteria.period else return ""
   count = whole_periods(watched(series.samples), period)
   row("Period:", "{duration_text(period)}, {count} watched ({required_periods} required)")
+}
+
+fn swing_row(series: Series, assessment: Assessment, criteria: Criteria) -> Text {
+  period = criteria.period else return ""
+  if whole_periods(watched(series.samples), period) < required_periods { return "" }
+  row("Swing:", "{size_text(assessment.swing_kib)} in a typical period")
 }
 
 fn shape_rows(contest: Contest) -> Text {

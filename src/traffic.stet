@@ -65,5 +65,35 @@ fn Traffic.refine(self) -> Traffic? {
       <= typical_share * @swing.height_kib + 2.0 * scatter_kib
   })
 
-  Traffic { ..self, quiet, baseline, swing: Swing(heights_above(baseline, typical), @period_hours) }
+  Traffic {
+    ..copy self,
+    quiet,
+    baseline,
+    swing: Swing(heights_above(baseline, typical), @period_hours),
+  }
+}
+
+// The floor as it would be with no swing. It keeps the scatter of the lows, but where they stay
+// above or below a typical period's, that's put down to a busy or a quiet time.
+pub fn Traffic.without_swing(self, floor: [Point], blur_kib: F64) -> List<Point> {
+  claim result.size == floor.size
+
+  misses = @misses(floor)
+  scatter_kib = 2.0 * stats.deviation(misses)
+  near_kib = max(scatter_kib, blur_kib)
+  lasting = stats.running_median(misses, 2)
+  List.filled_by(floor.size, at => {
+    miss = if lasting[at].abs() <= near_kib { misses[at] } else { misses[at] - lasting[at] }
+
+    // An abrupt swing may come a cycle early or late, which leaves one low far off.
+    kept = if miss.abs() <= near_kib + scatter_kib { miss } else { 0.0 }
+
+    // However quiet it is, a swing is never less than nothing.
+    Point { ..floor[at], kib: min(@baseline.at(floor[at].hour) + kept, floor[at].kib) }
+  })
+}
+
+// How far off a quiet level typically is.
+pub fn Traffic.error_kib(self) -> F64 {
+  @noise_kib(@points) + @quiet.sum(one => one.allowed_kib) / F64(max(@quiet.size, 1))
 }

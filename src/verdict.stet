@@ -1,7 +1,8 @@
 // Weighs the cycles, the shapes and the growth of one series, and decides.
+import ./allowance { Allowance, allow_for_swing }
 import ./bursts { flatten_bursts }
-import ./cycles { Cycle, Drop, are_complete, blur_kib, find_cycles, usual_period, watched }
-import ./floor { Point, as_point, condense, extract_floor, span_hours }
+import ./cycles { Cycle, Drop, are_complete, find_cycles, usual_period, watched }
+import ./floor { Point, as_point, condense, span_hours }
 import ./forecast { Forecast }
 import ./growth { Growth, least_slowdown, measure_growth }
 import ./jumps
@@ -10,6 +11,7 @@ import ./periods { Period, has_three_periods, missing_time }
 import ./series { Sample }
 import ./shapes { Contest, compare_shapes }
 import ./stats
+import ./traffic { Traffic }
 
 // Growth is steady if its later half is known to keep this share of its earlier half's rate. More
 // is asked once a warm-up has been left out, since the tail of any curve looks straighter.
@@ -64,6 +66,7 @@ pub data Assessment {
   contest: Contest? = none,
   fall: Size? = none,            // the cycle that ended the floor's last sudden fall
   has_stepped_up: Bool = false,  // whether the floor ever rose suddenly, and stayed up
+  swing_kib: F64 = 0.0,          // from the quietest to the busiest time of a typical period
 }
 
 // A leak's whole range is above the tolerance, and comes from enough cycles. For no leak, none of
@@ -122,16 +125,19 @@ pub fn assess(samples: [Sample], criteria: Criteria) -> Assessment {
 
 fn check_periods(take found: Assessment, length: Duration, criteria: Criteria) -> Assessment {
   claim waits_for_periods(result.verdict, length, criteria)
-  claim identical(result, Assessment { ..found, verdict: result.verdict })
-  claim result.verdict == found.verdict
+  claim result.cycles == found.cycles
+  claim identical(result, found)
     or (criteria.period is some(period) and not has_three_periods(length, period))
 
   period = criteria.period else return found
   missing = missing_time(length, period) else return found
 
-  // Any other doubt may be about the swing, and so about nothing.
+  // The range, the shapes and any other doubt may be about nothing but the swing.
   for_cycles = if found.verdict is :unsure(:too_few_cycles, wait) { wait } else { 0s }
-  Assessment { ..found, verdict: :unsure(:too_few_periods, as_wait(max(missing, for_cycles))) }
+  Assessment {
+    verdict: :unsure(:too_few_periods, as_wait(max(missing, for_cycles))),
+    cycles: found.cycles,
+  }
 }
 
 // Judges the readings, however few periods they cover.
@@ -147,8 +153,8 @@ fn weigh(samples: [Sample], criteria: Criteria) -> Assessment {
   // The cycles, the fall and the range that those claims go by are the samples' own.
   claim result.cycles == find_cycles(samples, criteria.min_drop, criteria.period)
   claim if result.cycles.size > 0 {
-    lows = extract_floor(samples, result.cycles)
-    blur = blur_kib(samples, result.cycles)
+    allowance = allow_for_swing(samples, result.cycles, criteria.period)
+    (lows, blur) = (allowance.floor, allowance.blur_kib)
     result.fall == jumps.find_last_fall(lows, max(F64(criteria.min_drop), 2.0 * blur))
       and if result.verdict is :leak | :no_leak {
         result.trend is some(trend)
@@ -159,11 +165,13 @@ fn weigh(samples: [Sample], criteria: Criteria) -> Assessment {
 
   // It isn't unsure when the evidence is plain, and it speaks of steps only if it found one up.
   claim if result.cycles.size >= criteria.required_cycles {
+    allowance = allow_for_swing(samples, result.cycles, criteria.period)
     evidence = Evidence {
       samples,
       cycles: result.cycles,
-      floor: extract_floor(samples, result.cycles),
-      blur_kib: blur_kib(samples, result.cycles),
+      floor: allowance.floor,
+      blur_kib: allowance.blur_kib,
+      traffic: allowance.traffic,
       criteria,
       fall: result.fall,
     }
@@ -198,12 +206,12 @@ fn weigh(samples: [Sample], criteria: Criteria) -> Assessment {
   // A cycle has a fall in it, so this memory doesn't only rise.
   prove samples[cycles[0].end].held_kib < samples[cycles[0].peak].held_kib
 
-  floor = extract_floor(samples, cycles)
-  var evidence = Evidence { samples, cycles, floor, blur_kib: blur_kib(samples, cycles), criteria }
+  Allowance { floor, blur_kib, traffic } = allow_for_swing(samples, cycles, criteria.period)
+  var evidence = Evidence { samples, cycles, floor, blur_kib, traffic, criteria }
   evidence.fall = jumps.find_last_fall(floor, evidence.least_jump_kib())
   found = evidence.check_sinking(evidence.check_lulls(evidence.judge()))
   has_stepped_up = floor.size >= 3 and not evidence.sudden_rises().is_empty()
-  Assessment { ..found, fall: evidence.fall, has_stepped_up }
+  Assessment { ..found, fall: evidence.fall, has_stepped_up, swing_kib: evidence.swing_kib() }
 }
 
 // Judges a series whose process has exited.
@@ -250,8 +258,9 @@ fn before_shutdown(samples: [Sample], criteria: Criteria) -> [Sample] {
 type Evidence {
   samples: [Sample],
   cycles: [Cycle],
-  floor: [Point],
+  floor: [Point],  // with any swing allowed for, which the samples still have
   blur_kib: F64,
+  traffic: Traffic?,
   criteria: Criteria,
   fall: Size? = none,  // the first low after the floor's last sudden fall
 }
@@ -414,6 +423,8 @@ spec fn Evidence.is_latest(self, trend: Trend) -> Bool {
 
 fn Evidence.tolerance(self) -> F64 { F64(@criteria.tolerance) }
 
+fn Evidence.swing_kib(self) -> F64 { @traffic?.swing.height_kib else 0.0 }
+
 fn Evidence.trend(self, window: [Point]) -> Trend {
   Trend { growth: measure_growth(window, @blur_kib), cycle_count: window.size }
 }
@@ -429,7 +440,7 @@ fn Evidence.since_fall(self) -> [Point] { @floor[(@fall else 0)..] }
 
 // A brief burst of work doesn't set the earlier height that a leak has to pass.
 fn Evidence.floor_without_bursts(self) -> List<Point> {
-  flatten_bursts(@samples, @cycles, @least_jump_kib())
+  flatten_bursts(@samples, @cycles, @floor, @least_jump_kib())
 }
 
 fn Evidence.left_to_regain(self) -> F64? {
@@ -649,11 +660,14 @@ fn Evidence.late_climb(self) -> Verdict? {
   if is_climbing { @unsure(:climbing, watched(@samples) / 2) } else { none }
 }
 
-// Whether a reading is above a peak by more than the cycle's whole tooth, and the tolerance since.
+// Whether a reading is above a peak by more than the cycle's whole tooth, the tolerance since, and
+// what the swing may account for.
 fn Evidence.is_far_above(self, reading: Sample, peak: Sample, cycle: Cycle) -> Bool {
   tooth = @samples[cycle.peak].held_kib - @samples[cycle.end].held_kib
   tolerated = @tolerance() * F64(reading.at_ms - peak.at_ms) / 3_600_000.0
-  F64(reading.held_kib - peak.held_kib - tooth) > tolerated
+  last = @cycles.size - 1
+  swing_kib = max(@swing_kib(), F64(@samples[@cycles[last].end].held_kib) - @floor[last].kib)
+  F64(reading.held_kib - peak.held_kib - tooth) > tolerated + swing_kib
 }
 
 fn Evidence.explain_doubt(self, contest: Contest, growth: Growth) -> Verdict {
