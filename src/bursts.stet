@@ -92,7 +92,7 @@ fn Search.new(samples: [Sample], cycles: [Cycle], floor: [Point], least_kib: F64
   }
 }
 
-fn median_rate(points: [Point]) -> F64 {
+pub fn median_rate(points: [Point]) -> F64 {
   stats.median(List.filled_by(points.size - 1, at => {
     (points[at + 1].kib - points[at].kib) / (points[at + 1].hour - points[at].hour)
   }))

@@ -19,6 +19,9 @@ const level_points = 5
 // A service may be high as it boots, for one of this many parts of the floor.
 const high_start_parts = 32
 
+// Steps up are looked for in a floor that's been condensed to this many points.
+pub const max_rise_points = 60
+
 // Falls are looked for in no coarser a floor than this, so that `reach` is a small part of it.
 const min_fall_points = 120
 
@@ -26,7 +29,7 @@ const min_fall_points = 120
 pub fn find_rises(floor: [Point], least_kib: F64) -> List<F64> {
   require floor.size >= 3
 
-  points = condense(floor, 60)
+  points = condense(floor, max_rise_points)
   least = max(least_kib, noise_kib(points, :up))
   var hours = List<F64>()
   for at in side_points..=points.size - side_points {

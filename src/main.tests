@@ -685,3 +685,36 @@ test "a nightly flush is no sudden fall, and a warm cache under a swing is no le
     expect report_on_days(warming).stdout.contains("NO LEAK. The floor rose and then leveled off")
   })
 }
+
+test "after a step or a fall that doesn't repeat, no leak needs three periods since"
+    with scenarios {
+  (mib, words) = each(
+    (-200.0, "fell suddenly"),
+    (-30.0, "fell suddenly"),
+    (30.0, "stepped up, or rose in a gap"),
+  )
+  swing = each(0.0, 1.0)
+  scenarios.run(main, autostart: false, () => {
+    samples = days_of(102.0, hour => 600.0 + swing * readers(hour) - flushed(hour, 30.0, -mib))
+    early = report_on_days(samples[..1920])
+    expect early.exit_code == 3
+    expect early.stdout.ends_with("""
+      UNSURE. The floor {words}, and too few periods have been watched since.
+      Next:     Watch for about 6h 3m more.
+
+      """)
+    expect report_on_days(samples).exit_code == 0
+  })
+}
+
+test "a step in a gap needs three periods since too, and so does a small one after weeks"
+    with scenarios {
+  scenarios.run(main, autostart: false, () => {
+    stepped = days_of(194.0, hour => 600.0 + readers(hour) + flushed(hour, 100.0, 30.0))
+    expect report_on_days(stepped[..1920] + stepped[2400..3800]).exit_code == 3
+    expect report_on_days(stepped[..1920] + stepped[2400..]).exit_code == 0
+
+    late = days_of(960.0, hour => 600.0 + readers(hour) + flushed(hour, 925.0, 20.0))
+    expect report_on_days(late).stdout.contains("UNSURE. The floor stepped up")
+  })
+}

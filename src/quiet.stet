@@ -8,8 +8,8 @@ import ./swing { Swing }
 // An hour is quiet if it's typically within this share of the swing of the quietest.
 const quiet_share = 1.0 / 32.0
 
-// A period's quiet hours may come early or late by up to this share of it.
-const drift_share = 0.25
+// Quiet hours are looked for within this share of a period of the quietest, on each side.
+const window_share = 0.25
 
 // If the very quietest time wasn't seen, the level is an estimate that takes `allowed_kib` off.
 pub data Quiet { level: Point, allowed_kib: F64 }
@@ -21,7 +21,7 @@ pub fn find_quiet(floor: [Point], rate: F64, swing: Swing, scatter_kib: F64) -> 
   found = floor
     .filter(point => {
       periods = swing.periods_from_quietest(point.hour)
-      (periods - periods.round()).abs() <= drift_share
+      (periods - periods.round()).abs() <= window_share
     })
     .chunks_by(point => swing.periods_from_quietest(point.hour).round())
     .map(around => quietest_of(around, rate, swing, near_kib))
@@ -34,12 +34,12 @@ pub fn find_quiet(floor: [Point], rate: F64, swing: Swing, scatter_kib: F64) -> 
 }
 
 // The lowest that the floor held for half of the quiet hours, so that a stray low can't set it.
-fn quietest_of(points: [Point], rate: F64, swing: Swing, near_kib: F64) -> Quiet {
-  typical = points.map(point => swing.above_quietest(point.hour))
-  reach = min(typical.count(kib => kib <= near_kib) / 4, points.size / 8)
-  held = stats.running_median(points.map(point => point.kib - rate * point.hour), reach)
-  at = held.find_min_by(kib => kib) else panic("a chunk has points")
-  allowed_kib = typical.min() else panic("a chunk has points")
-  hour = points[at].hour
+fn quietest_of(around: [Point], rate: F64, swing: Swing, near_kib: F64) -> Quiet {
+  allowed_kib =
+    around.map(point => swing.above_quietest(point.hour)).min() else panic("a chunk has points")
+  quiet = around.filter(point => swing.above_quietest(point.hour) <= allowed_kib + near_kib)
+  held = stats.running_median(quiet.map(point => point.kib - rate * point.hour), quiet.size / 4)
+  at = held.find_min_by(kib => kib) else panic("the quietest is one")
+  hour = quiet[at].hour
   Quiet { level: Point { hour, kib: held[at] + rate * hour - allowed_kib }, allowed_kib }
 }

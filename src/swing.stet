@@ -17,7 +17,7 @@ fn slot_of(point: Point, period_hours: F64) -> F64 { (point.hour / period_hours 
 fn middle(points: [Point]) -> Point { condense(points, 1)[0] }
 
 pub type Swing {
-  period_hours: F64,
+  pub readonly period_hours: F64,
   shape: List<Point>,  // one period, by the hours since it began
   quietest: Point,
   pub readonly height_kib: F64,

@@ -1,6 +1,7 @@
 // Takes a floor apart into a swing, which repeats, and the baseline beneath it.
-import ./baseline { Baseline }
+import ./baseline { Baseline, draw_baseline }
 import ./floor { Point }
+import ./moves { Search }
 import ./quiet { Quiet, find_quiet }
 import ./stats
 import ./swing { Swing, thin_out }
@@ -31,10 +32,10 @@ pub fn find_traffic(floor: [Point], period_hours: F64, blur_kib: F64) -> Traffic
   if points.size < 3 { return none }
 
   line = stats.fit_line(points.map(point => point.hour), points.map(point => point.kib))
-  baseline = Baseline([0.0, 1.0].map(hour => Point { hour, kib: line.at(hour) }))
+  baseline = Baseline([0.0, 1.0].map(hour => Point { hour, kib: line.at(hour) }), [])
   swing = Swing(heights_above(baseline, points), period_hours)
   var traffic = Traffic { period_hours, points, quiet: [], baseline, swing }
-  for _ in 0..rounds { traffic = traffic.refine() else break }
+  for _ in 0..rounds { traffic = traffic.refine(blur_kib) else break }
 
   least = noise_factor * traffic.noise_kib(points) / traffic.swing.votes.sqrt()
   if traffic.swing.height_kib > max(least, max(blur_kib, page_kib)) { traffic } else { none }
@@ -52,13 +53,22 @@ fn Traffic.misses(self, points: [Point]) -> List<F64> {
 fn Traffic.noise_kib(self, points: [Point]) -> F64 { stats.deviation(@misses(points)) }
 
 // Returns none if there are too few quiet hours to draw a baseline through.
-fn Traffic.refine(self) -> Traffic? {
+fn Traffic.refine(self, blur_kib: F64) -> Traffic? {
   scatter_kib = 2.0 * @noise_kib(@points)
-  quiet = find_quiet(@points, @baseline.usual_rate(), @swing, scatter_kib)
+  unmoved =
+    @points.map(point => Point { ..point, kib: point.kib - @baseline.moved_kib(point.hour) })
+  quiet = find_quiet(unmoved, @baseline.usual_rate(), @swing, scatter_kib)
   if quiet.size < 2 { return none }
 
+  levels = quiet.map(one => Point {
+    ..one.level,
+    kib: one.level.kib + @baseline.moved_kib(one.level.hour),
+  })
+
+  least_kib = max(2.0 * max(scatter_kib, blur_kib), page_kib)
+  baseline = draw_baseline(levels, Search(@points, copy @swing, least_kib))
+
   // A straight line is a poor guess for the period of a warm-up, so that's no guide to the swing.
-  baseline = Baseline(quiet.map(one => one.level))
   usual_rate = baseline.usual_rate()
   typical = @points.filter(point => {
     (baseline.rate_at(point.hour) - usual_rate).abs() * @period_hours

@@ -8,6 +8,7 @@ import ./growth { Growth, least_slowdown, measure_growth }
 import ./jumps
 import ./lulls { close_lull, find_lulls }
 import ./periods { Period, has_three_periods, missing_time }
+import ./recent { find_recent_move }
 import ./series { Sample }
 import ./shapes { Contest, compare_shapes }
 import ./stats
@@ -50,6 +51,8 @@ pub table Doubt   | explanation: Str {
   climbing        | "The floor was level, but memory has now climbed far above its usual peaks."
   just_fell       | "The floor fell suddenly, and too few cycles have been seen since."
   regaining       | "The floor fell suddenly. It's climbing, but hasn't passed its earlier height."
+  fell_lately     | "The floor fell suddenly, and too few periods have been watched since."
+  rose_lately     | "The floor stepped up, or rose in a gap, and too few periods have been watched since."
   turned_up       | "The floor was lower not long ago, and has been climbing since."
   lull            | "The floor may have jumped in a long pause between lows. The range leaves that out."
 }
@@ -209,7 +212,7 @@ fn weigh(samples: [Sample], criteria: Criteria) -> Assessment {
   Allowance { floor, blur_kib, traffic } = allow_for_swing(samples, cycles, criteria.period)
   var evidence = Evidence { samples, cycles, floor, blur_kib, traffic, criteria }
   evidence.fall = jumps.find_last_fall(floor, evidence.least_jump_kib())
-  found = evidence.check_sinking(evidence.check_lulls(evidence.judge()))
+  found = evidence.check_recent_move(evidence.check_sinking(evidence.check_lulls(evidence.judge())))
   has_stepped_up = floor.size >= 3 and not evidence.sudden_rises().is_empty()
   Assessment { ..found, fall: evidence.fall, has_stepped_up, swing_kib: evidence.swing_kib() }
 }
@@ -391,6 +394,22 @@ fn Evidence.check_sinking(self, take found: Assessment) -> Assessment {
   }
 
   found
+}
+
+// With a period, what follows a step or a sudden fall can only be compared with itself.
+fn Evidence.check_recent_move(self, take found: Assessment) -> Assessment {
+  period = @criteria.period else return found
+  if @floor.size < growth.min_points { return found }
+  if found.verdict is not :no_leak | :unsure(:just_fell | :stepping, _) { return found }
+  move =
+    find_recent_move(@samples, @cycles, @floor, @fall, @least_jump_kib(), period) else return found
+  verdict: Verdict = if found.verdict is :unsure(doubt, wait) {
+    :unsure(doubt, max(wait, move.missing))
+  } else {
+    :unsure(if move.direction == :up { :rose_lately } else { :fell_lately }, as_wait(move.missing))
+  }
+
+  Assessment { ..found, verdict }
 }
 
 fn Evidence.may_be_sinking(self, growth: Growth) -> Bool { not (growth.low() >= -@tolerance()) }

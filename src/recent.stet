@@ -1,0 +1,71 @@
+// Finds a step or a sudden fall that fewer than three periods have been watched since.
+import ./bursts { median_rate }
+import ./cycles { Cycle, watched }
+import ./floor { Point, condense }
+import ./jumps { Direction, find_rises, max_rise_points }
+import ./periods { Period, missing_time }
+import ./series { Sample }
+
+// A step is looked for among this many lows, at the least, from before the last three periods.
+const least_earlier_lows = 8
+
+pub data RecentMove { direction: Direction, missing: Duration }
+
+// `fall` is the first low after the floor's last sudden fall.
+pub fn find_recent_move(
+  samples: [Sample],
+  cycles: [Cycle],
+  floor: [Point],
+  fall: Size?,
+  least_kib: F64,
+  period: Period,
+) -> RecentMove? {
+  require floor.size == cycles.size and floor.size >= 3
+
+  // Over weeks, the search of the whole floor is too coarse to see a step in the last few days.
+  older =
+    cycles.partition_point(cycle => missing_time(watched(samples[cycle.end..]), period) is none)
+  from = max(older - max((floor.size - older) / 3, least_earlier_lows), 0)
+  rise = max(last_rise(floor, 0, least_kib), last_rise(floor, from, least_kib))
+  (direction, low) = if rise > (fall else 0) {
+    (Direction.up, rise)
+  } else {
+    (Direction.down, try fall)
+  }
+
+  (before, after) = (cycles[low - 1].end, cycles[low].end)
+  moved_at = before + find_moment(samples[before..=after])
+  RecentMove { direction, missing: try missing_time(watched(samples[moved_at..]), period) }
+}
+
+// The position of the first low after the last step up since `from`, or 0 if there's none. What the
+// floor gained in a gap, beyond its usual climb, may have been a step, so gaps take no time here.
+fn last_rise(floor: [Point], from: Int, least_kib: F64) -> Int {
+  rate = max(median_rate(condense(floor[from..], max_rise_points)), 0.0)
+  lows = List.filled_by(floor.size, at => Point {
+    hour: F64(at),
+    kib: floor[at].kib - rate * floor[at].hour,
+  })
+
+  middle = find_rises(lows[from..], least_kib).last() else return 0
+
+  // That's only the middle of a run of lows, so the step is in that run or the one before.
+  end = lows.partition_point(low => low.hour <= middle)
+  start = max(end - (floor.size - from).ceil_div(max_rise_points) - 1, 1)
+  rises = List.filled_by(end - start, at => lows[start + at].kib - lows[start + at - 1].kib)
+  start + (rises.find_max_by(kib => kib) else panic("a step has lows before it"))
+}
+
+// The last of these readings to make most of the move from the first to the last. If none does, the
+// move may not have been over until the last.
+fn find_moment(samples: [Sample]) -> Int {
+  last = samples.size - 1
+  whole = samples[last].held_kib - samples[0].held_kib
+  for at in reverse 1..=last {
+    if 2 * (samples[at].held_kib - samples[at - 1].held_kib) * whole.sign() >= whole.abs() {
+      return at
+    }
+  }
+
+  last
+}
