@@ -47,8 +47,9 @@ pub fn Baseline.rate_at(self, hour: F64) -> F64 {
 
 pub fn Baseline.usual_rate(self) -> F64 { stats.mild_median(@rates()) }
 
-// The baseline through these quiet levels, with the sudden moves that account for them.
-pub fn draw_baseline(levels: [Point], search: Search) -> Baseline {
+// The baseline through these quiet levels, with the sudden moves that account for them. `start`
+// and `end` are the ends of the floor, less the typical swing.
+pub fn draw_baseline(levels: [Point], search: Search, start: Point, end: Point) -> Baseline {
   require levels.size >= 2
 
   rates = Baseline(levels, []).rates()
@@ -61,7 +62,6 @@ pub fn draw_baseline(levels: [Point], search: Search) -> Baseline {
   }
 
   inner = Baseline(levels, moves)
-  [start, end] = search.ends()
   gained = inner.at(start.hour) - start.kib
   if search.explain_at_end(gained, start.hour, levels[0].hour) is some(move) {
     moves.insert(0, move)

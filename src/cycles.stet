@@ -50,6 +50,9 @@ fn are_swing(samples: [Sample], cycles: [Cycle], floor: [Sample], period: Period
   is_slow = usual_period(samples, cycles).float_seconds() * most_humps > period.float_seconds()
   if not is_slow { return false }
 
+  // So few can't show that they keep their own time, unless they're plainly longer than a period.
+  if cycles.size < 3 and usual_period(samples, cycles) < period * 3 / 2 { return true }
+
   slack = period.ms() / same_time_parts
   repeats = cycles.filter_map(cycle => {
     (peak, end) = (samples[cycle.peak], samples[cycle.end])

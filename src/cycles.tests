@@ -91,3 +91,12 @@ test "major cleanups are still followed if they're frequent, or keep their own t
   count = F64(find_cycles(samples, one_mib, 24h).size)
   expect 120.0 / every_hours - 2.0 <= count <= 120.0 / every_hours
 }
+
+test "one very busy day between two quiet ones is still a swing" {
+  samples = days_of(72.0, hour => {
+    300.0
+      + (if 24.0 <= hour < 48.0 { 200.0 } else { 30.0 }) * Day.nightly_flush.busyness(3.0 + hour)
+  })
+
+  expect find_cycles(samples, one_mib, 24h).size == 142
+}

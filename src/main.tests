@@ -718,3 +718,33 @@ test "a step in a gap needs three periods since too, and so does a small one aft
     expect report_on_days(late).stdout.contains("UNSURE. The floor stepped up")
   })
 }
+
+test "a floor that ends above every earlier day isn't cleared until it has been quiet again"
+    with scenarios {
+  scenarios.run(main, autostart: false, () => {
+    samples = days_of(100.0, hour => 300.0 + (if hour > 75.0 { 1.5 } else { 1.0 }) * readers(hour))
+    high = report_on_days(samples[..1720])
+    expect high.exit_code == 3
+    expect high.stdout.contains("UNSURE. The floor is above the same hours of every earlier period")
+    expect high.stdout.ends_with("Next:     Watch for about 13h more.\n")
+    expect report_on_days(samples[..1720 + 13 * 20]).exit_code == 0
+
+    // It's enough that one earlier day was as busy.
+    twice =
+      days_of(86.0, hour => 300.0 + (if 27.0 < hour < 75.0 { 1.0 } else { 1.5 }) * readers(hour))
+    expect report_on_days(twice).exit_code == 0
+    expect report_on_days(days_of(86.0, hour => 300.0 + 0.8 * hour + readers(hour))).exit_code == 0
+  })
+}
+
+test "three periods of watching with only two nights in them give no verdict" with scenarios {
+  rate = each(0.0, 5.0)
+  scenarios.run(main, autostart: false, () => {
+    samples = days_of(144.0, hour => 300.0 + rate * hour + readers(hour))
+    result = report_on_days(
+      samples[240..840] + samples[1200..1800] + samples[2160..2280] + samples[2640..2770]
+    )
+    expect result.exit_code == 3 and result.stdout.contains("3 watched")
+    expect result.stdout.contains("UNSURE. The quiet hours have been seen in too few periods.")
+  })
+}

@@ -1,13 +1,14 @@
-// Finds a step or a sudden fall beneath a swing. A busy time can begin or end just as suddenly, so
-// a move counts only if it's about what the floor has gained or lost for good.
-import arrays
-import ./floor { Point }
+// Finds a step or a sudden fall that doesn't repeat. A busy time can begin or end just as suddenly,
+// so a move counts only if it's about what the floor has gained or lost for good.
+import ./floor { Point, kib_between }
 import ./stats
-import ./swing { Swing }
 
 // A move is sudden if it's over within one of these numbers of points, and this share of a period.
 const reaches = [1, 2, 4]
 const sudden_share = 1.0 / 12.0
+
+// The floor is compared with itself this many periods later.
+const shifts = [-2.0, -1.0, 1.0, 2.0]
 
 // A move accounts for a lasting change if it differs from that by no more than this share, and for
 // all of the change if it differs by no more than half as much.
@@ -21,22 +22,27 @@ pub data Move { hour: F64, kib: F64 }
 // A stretch of the points, and how much further the floor went there than on either side.
 data Jump { from: Int, to: Int, kib: F64 }
 
+// How far each point is above the floor of `hours` later.
+data Comparison { hours: F64, differences: List<F64> }
+
 pub type Search {
   points: [Point],
-  swing: Swing,
-  unswung: List<F64>,  // the points, less the typical swing
+  period_hours: F64,
   least_kib: F64,
+  sizes: List<F64>,
+  comparisons: List<Comparison>,
 }
 
-pub fn Search.new(points: [Point], take swing: Swing, least_kib: F64) -> Search {
-  // An abrupt swing may come a little early or late, which leaves one point far off.
-  unswung = stats.running_median(points.map(point => point.kib - swing.at(point.hour)), 1)
-  Search { points, swing, unswung, least_kib }
-}
+pub fn Search.new(points: [Point], period_hours: F64, least_kib: F64) -> Search {
+  comparisons = shifts.map(shift => {
+    hours = shift * period_hours
+    differences = points.map(point => point.kib - kib_between(points, point.hour + hours))
 
-// The floor near its start and near its end, less the typical swing.
-pub fn Search.ends(self) -> [Point; 2] {
-  arrays.map([1, @points.size - 2], at => Point { hour: @points[at].hour, kib: @unswung[at] })
+    // An abrupt swing may come a little early or late, which leaves one point far off.
+    Comparison { hours, differences: stats.running_median(differences, 1) }
+  })
+
+  Search { points, period_hours, least_kib, sizes: points.map(point => point.kib), comparisons }
 }
 
 // The sudden move between these hours that accounts for a lasting change of `kib`, if one does.
@@ -46,11 +52,16 @@ pub fn Search.explain(self, kib: F64, from_hour: F64, to_hour: F64) -> Move? {
 }
 
 // Before the first quiet hours or after the last, nothing tells a lasting move from a busier or a
-// quieter period. So there, a move has to be about the same with the typical swing left in.
+// quieter period. So there, a move doesn't count if other periods have one at the same time.
 pub fn Search.explain_at_end(self, kib: F64, from_hour: F64, to_hour: F64) -> Move? {
   jump = try @find_jump(kib, from_hour, to_hour)
-  seen = measure_jump(@points.map(point => point.kib), jump.from, jump.to, kib > 0.0)
-  if (seen.kib - jump.kib).abs() <= jump.kib.abs() / 2.0 { @as_move(jump, kib) } else { none }
+  seen = @as_seen(jump, kib > 0.0)
+  repeats = @comparable(jump.from, jump.to).any(other => {
+    (seen - measure_jump(other.differences, jump.from, jump.to, kib > 0.0)).abs()
+      > jump.kib.abs() / 2.0
+  })
+
+  if repeats { none } else { @as_move(jump, kib) }
 }
 
 // Whether the floor was clearly below a level at any time after `from_hour`.
@@ -66,11 +77,8 @@ fn Search.find_jump(self, kib: F64, from_hour: F64, to_hour: F64) -> Jump? {
   var fitting = List<Jump>()
   for reach in reaches {
     for at in reverse max(first, reach)..min(end, @points.size - reach) - reach {
-      jump = measure_jump(@unswung, at, at + reach, kib > 0.0)
-      hours = @points[jump.to].hour - @points[at].hour
-      is_sudden = reach == 1 or hours <= sudden_share * @swing.period_hours
-      fits = jump.kib.abs() >= @least_kib and (jump.kib - kib).abs() <= size_share * kib.abs()
-      if is_sudden and fits { fitting.push(jump) }
+      jump = @sudden_jump(at, at + reach, kib > 0.0) else continue
+      if (jump.kib - kib).abs() <= size_share * kib.abs() { fitting.push(jump) }
     }
   }
 
@@ -79,18 +87,50 @@ fn Search.find_jump(self, kib: F64, from_hour: F64, to_hour: F64) -> Jump? {
   fitting.first_where(jump => jump.kib.abs() >= tie_share * largest)
 }
 
-fn measure_jump(sizes: [F64], from: Int, to: Int, is_up: Bool) -> Jump {
+// The jump between two points, less what the floor usually does at that time of the period.
+fn Search.sudden_jump(self, from: Int, to: Int, is_up: Bool) -> Jump? {
+  is_slow = @points[to].hour - @points[from].hour > sudden_share * @period_hours
+  if is_slow and to > from + 1 { return none }
+  sizes = @comparable(from, to).map(other => measure_jump(other.differences, from, to, is_up))
+  if sizes.is_empty() { return none }
+
+  // If the floor went on smoothly, it's another period that had the move. But a nightly flush may
+  // outdo a step, so either direction will do.
+  jump = Jump { from, to, kib: stats.mild_median(sizes) }
+  was_seen = max(@as_seen(jump, true), -@as_seen(jump, false)) >= @least_kib / 2.0
+  if was_seen and jump.kib.abs() >= @least_kib { jump } else { none }
+}
+
+// The comparisons in which these two points both have a time within the watch to match.
+fn Search.comparable(self, from: Int, to: Int) -> List<read Comparison> {
+  (first, last) = (@points[0].hour, @points[@points.size - 1].hour)
+  var found = List<read Comparison>()
+  for other in @comparisons {
+    if first <= @points[from].hour + other.hours and @points[to].hour + other.hours <= last {
+      found.push(other)
+    }
+  }
+
+  found
+}
+
+fn Search.as_seen(self, jump: Jump, is_up: Bool) -> F64 {
+  measure_jump(@sizes, jump.from, jump.to, is_up)
+}
+
+fn measure_jump(sizes: [F64], from: Int, to: Int, is_up: Bool) -> F64 {
   (before, after) = (sizes[from] - sizes[2 * from - to], sizes[2 * to - from] - sizes[to])
-  drift = if is_up { max(before, after) } else { min(before, after) }
-  Jump { from, to, kib: sizes[to] - sizes[from] - drift }
+  sizes[to] - sizes[from] - if is_up { max(before, after) } else { min(before, after) }
 }
 
 // A move is put down to the moment at which it was steepest.
 fn Search.as_move(self, jump: Jump, lasting_kib: F64) -> Move {
-  changes = List.filled_by(
-    jump.to - jump.from,
-    at => @unswung[jump.from + at + 1] - @unswung[jump.from + at],
-  )
+  others = @comparable(jump.from, jump.to)
+  changes = List.filled_by(jump.to - jump.from, index => {
+    at = jump.from + index
+    others.sum(other => other.differences[at + 1] - other.differences[at])
+  })
+
   at = jump.from + (changes.find_max_by(kib => kib * lasting_kib) else panic("a jump takes time"))
   is_all = (jump.kib - lasting_kib).abs() <= size_share / 2.0 * lasting_kib.abs()
   Move {

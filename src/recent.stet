@@ -49,9 +49,10 @@ fn last_rise(floor: [Point], from: Int, least_kib: F64) -> Int {
 
   middle = find_rises(lows[from..], least_kib).last() else return 0
 
-  // That's only the middle of a run of lows, so the step is in that run or the one before.
-  end = lows.partition_point(low => low.hour <= middle)
-  start = max(end - (floor.size - from).ceil_div(max_rise_points) - 1, 1)
+  // That's only the middle of a run of lows, so the step is within a run or so of it.
+  (near, run) =
+    (lows.partition_point(low => low.hour <= middle), (floor.size - from).ceil_div(max_rise_points))
+  (start, end) = (max(near - run - 1, 1), min(near + run, floor.size))
   rises = List.filled_by(end - start, at => lows[start + at].kib - lows[start + at - 1].kib)
   start + (rises.find_max_by(kib => kib) else panic("a step has lows before it"))
 }

@@ -68,6 +68,11 @@ pub fn Swing.periods_from_quietest(self, hour: F64) -> F64 {
   (hour - @quietest.hour) / @period_hours
 }
 
+// The time from this hour until the next quietest one.
+pub fn Swing.hours_to_quietest(self, hour: F64) -> F64 {
+  (@quietest.hour - hour).floor_mod(@period_hours)
+}
+
 test "the swing is that of a typical period, and goes on repeating" {
   sizes = [5.0, 1.0, 9.0, 7.0, 50.0, 1.0, 90.0, 70.0, 5.0, 1.0, 9.0, 7.0]
   swing = Swing(List.filled_by(12, at => Point { hour: 6.0 * F64(at), kib: sizes[at] }), 24.0)

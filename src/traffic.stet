@@ -1,7 +1,8 @@
 // Takes a floor apart into a swing, which repeats, and the baseline beneath it.
 import ./baseline { Baseline, draw_baseline }
-import ./floor { Point }
+import ./floor { Point, condense, span_hours }
 import ./moves { Search }
+import ./periods { required_periods }
 import ./quiet { Quiet, find_quiet }
 import ./stats
 import ./swing { Swing, thin_out }
@@ -52,6 +53,11 @@ fn Traffic.misses(self, points: [Point]) -> List<F64> {
 
 fn Traffic.noise_kib(self, points: [Point]) -> F64 { stats.deviation(@misses(points)) }
 
+// Where a few neighboring points would be without the typical swing.
+fn Traffic.level_of(self, points: [Point]) -> Point {
+  condense(points.map(point => Point { ..point, kib: point.kib - @swing.at(point.hour) }), 1)[0]
+}
+
 // Returns none if there are too few quiet hours to draw a baseline through.
 fn Traffic.refine(self, blur_kib: F64) -> Traffic? {
   scatter_kib = 2.0 * @noise_kib(@points)
@@ -65,8 +71,13 @@ fn Traffic.refine(self, blur_kib: F64) -> Traffic? {
     kib: one.level.kib + @baseline.moved_kib(one.level.hour),
   })
 
-  least_kib = max(2.0 * max(scatter_kib, blur_kib), page_kib)
-  baseline = draw_baseline(levels, Search(@points, copy @swing, least_kib))
+  search = Search(@points, @period_hours, max(2.0 * max(scatter_kib, blur_kib), page_kib))
+  baseline = draw_baseline(
+    levels,
+    search,
+    @level_of(@points.first_items(3)),
+    @level_of(@points.last_items(3)),
+  )
 
   // A straight line is a poor guess for the period of a warm-up, so that's no guide to the swing.
   usual_rate = baseline.usual_rate()
@@ -75,11 +86,13 @@ fn Traffic.refine(self, blur_kib: F64) -> Traffic? {
       <= typical_share * @swing.height_kib + 2.0 * scatter_kib
   })
 
+  // It takes more than one period to show what repeats.
+  guide = if span_hours(typical) >= 2.0 * @period_hours { typical[..] } else { @points[..] }
   Traffic {
     ..copy self,
     quiet,
     baseline,
-    swing: Swing(heights_above(baseline, typical), @period_hours),
+    swing: Swing(heights_above(baseline, guide), @period_hours),
   }
 }
 
@@ -106,4 +119,11 @@ pub fn Traffic.without_swing(self, floor: [Point], blur_kib: F64) -> List<Point>
 // How far off a quiet level typically is.
 pub fn Traffic.error_kib(self) -> F64 {
   @noise_kib(@points) + @quiet.sum(one => one.allowed_kib) / F64(max(@quiet.size, 1))
+}
+
+// How many more periods' quiet hours have to be seen. An estimate from busier hours will do for
+// one.
+pub fn Traffic.quiet_periods_missing(self) -> Int {
+  seen = @quiet.count(one => one.allowed_kib <= @swing.height_kib / 4.0)
+  max(required_periods - min(seen + 1, @quiet.size), 0)
 }

@@ -2,16 +2,18 @@
 import ./allowance { Allowance, allow_for_swing }
 import ./bursts { flatten_bursts }
 import ./cycles { Cycle, Drop, are_complete, find_cycles, usual_period, watched }
-import ./floor { Point, as_point, condense, span_hours }
+import ./ending { Ending }
+import ./floor { Point, as_point, condense, extract_floor, span_hours }
 import ./forecast { Forecast }
 import ./growth { Growth, least_slowdown, measure_growth }
 import ./jumps
 import ./lulls { close_lull, find_lulls }
-import ./periods { Period, has_three_periods, missing_time }
+import ./periods { Period, has_three_periods, in_hours, missing_time }
 import ./recent { find_recent_move }
 import ./series { Sample }
 import ./shapes { Contest, compare_shapes }
 import ./stats
+import ./swing { thin_out }
 import ./traffic { Traffic }
 
 // Growth is steady if its later half is known to keep this share of its earlier half's rate. More
@@ -53,6 +55,8 @@ pub table Doubt   | explanation: Str {
   regaining       | "The floor fell suddenly. It's climbing, but hasn't passed its earlier height."
   fell_lately     | "The floor fell suddenly, and too few periods have been watched since."
   rose_lately     | "The floor stepped up, or rose in a gap, and too few periods have been watched since."
+  ends_high       | "The floor is above the same hours of every earlier period, and hasn't been quiet since."
+  rarely_quiet    | "The quiet hours have been seen in too few periods."
   turned_up       | "The floor was lower not long ago, and has been climbing since."
   lull            | "The floor may have jumped in a long pause between lows. The range leaves that out."
 }
@@ -212,7 +216,7 @@ fn weigh(samples: [Sample], criteria: Criteria) -> Assessment {
   Allowance { floor, blur_kib, traffic } = allow_for_swing(samples, cycles, criteria.period)
   var evidence = Evidence { samples, cycles, floor, blur_kib, traffic, criteria }
   evidence.fall = jumps.find_last_fall(floor, evidence.least_jump_kib())
-  found = evidence.check_recent_move(evidence.check_sinking(evidence.check_lulls(evidence.judge())))
+  found = evidence.check_repeats(evidence.check_sinking(evidence.check_lulls(evidence.judge())))
   has_stepped_up = floor.size >= 3 and not evidence.sudden_rises().is_empty()
   Assessment { ..found, fall: evidence.fall, has_stepped_up, swing_kib: evidence.swing_kib() }
 }
@@ -394,22 +398,6 @@ fn Evidence.check_sinking(self, take found: Assessment) -> Assessment {
   }
 
   found
-}
-
-// With a period, what follows a step or a sudden fall can only be compared with itself.
-fn Evidence.check_recent_move(self, take found: Assessment) -> Assessment {
-  period = @criteria.period else return found
-  if @floor.size < growth.min_points { return found }
-  if found.verdict is not :no_leak | :unsure(:just_fell | :stepping, _) { return found }
-  move =
-    find_recent_move(@samples, @cycles, @floor, @fall, @least_jump_kib(), period) else return found
-  verdict: Verdict = if found.verdict is :unsure(doubt, wait) {
-    :unsure(doubt, max(wait, move.missing))
-  } else {
-    :unsure(if move.direction == :up { :rose_lately } else { :fell_lately }, as_wait(move.missing))
-  }
-
-  Assessment { ..found, verdict }
 }
 
 fn Evidence.may_be_sinking(self, growth: Growth) -> Bool { not (growth.low() >= -@tolerance()) }
@@ -725,4 +713,54 @@ fn Evidence.stretch_to_settle(self, growth: Growth) -> F64 {
 // Asks for at least a quarter more than was watched, since less would hardly change the evidence.
 fn Evidence.unsure(self, doubt: Doubt, more: Duration) -> Verdict {
   :unsure(doubt, as_wait(max(more, watched(@samples) / 4)))
+}
+
+// With a period, a verdict also has to hold when like is compared with like.
+fn Evidence.check_repeats(self, take found: Assessment) -> Assessment {
+  claim identical(result, Assessment { ..found, verdict: result.verdict })
+
+  period = @criteria.period else return found
+  if @floor.size < growth.min_points { return found }
+  doubted: Verdict? = match found.verdict {
+    :leak => @rare_quiet(period)
+    :no_leak => @recent_move(period)
+      else @rare_quiet(period)
+      else @high_ending(found.trend else panic("a verdict has a range"), period)
+    :unsure(doubt, wait)
+      if doubt is :just_fell | :stepping and @recent_move(period) is some(:unsure(_, more)) =>
+        :unsure(doubt, max(wait, more))
+    :unsure(_, _) => none
+  }
+
+  Assessment { ..found, verdict: doubted else found.verdict }
+}
+
+// What follows a step or a sudden fall can only be compared with itself.
+fn Evidence.recent_move(self, period: Period) -> Verdict? {
+  move = try find_recent_move(@samples, @cycles, @floor, @fall, @least_jump_kib(), period)
+  :unsure(if move.direction == :up { :rose_lately } else { :fell_lately }, as_wait(move.missing))
+}
+
+// Gaps can leave three periods' worth of readings with few quiet hours among them.
+fn Evidence.rare_quiet(self, period: Period) -> Verdict? {
+  missing = try @traffic?.quiet_periods_missing()
+  if missing > 0 { :unsure(:rarely_quiet, as_wait(period * missing)) } else { none }
+}
+
+fn Evidence.high_ending(self, trend: Trend, period: Period) -> Verdict? {
+  hours = in_hours(period)
+  lows = thin_out(extract_floor(@samples, @cycles[(@fall else 0)..]), hours)
+  end_hour = lows[lows.size - 1].hour
+  ending = Ending {
+    period_hours: hours,
+    quiet_hour: @traffic?.quiet.last()?.level.hour else end_hour,
+    rate: trend.growth.rate,
+    least_kib: @least_jump_kib(),
+  }
+
+  if lows.size < 3 or not ending.is_above_earlier(lows) { return none }
+
+  // It takes a few cycles to see that the quiet hours have come.
+  until_quiet = @traffic?.swing.hours_to_quietest(end_hour) else hours
+  :unsure(:ends_high, as_wait(from_hours(until_quiet) + @usual_period() * brief_cycles))
 }
