@@ -748,3 +748,37 @@ test "three periods of watching with only two nights in them give no verdict" wi
     expect result.stdout.contains("UNSURE. The quiet hours have been seen in too few periods.")
   })
 }
+
+test "a floor that comes back to one level each day is no leak, however high it goes"
+    with scenarios {
+  scenarios.run(main, autostart: false, () => {
+    busier = days_of(120.0, hour => 300.0 + (1.0 + hour / 10.0) * readers(3.0 + hour))
+    expect report_on_days(busier).exit_code == 0
+
+    // Just one cleanup a day goes all the way down, and never at the same time.
+    dipping = days_of(120.0, hour => {
+      300.0
+        + if (hour + 5.0 * (hour / 24.0).floor()).floor_mod(24.0) < 0.4 { 0.0 } else { 3.0 * hour }
+    })
+
+    expect report_on_days(dipping).exit_code == 3
+  })
+}
+
+test "one rise between two quiet times isn't steady growth" with scenarios {
+  scenarios.run(main, autostart: false, () => {
+    filling = days_of(
+      72.0,
+      hour => 300.0 + 2.0 * (hour - 22.0).clamp(0.0, 20.0) + 2.0 * readers(9.0 + hour),
+    )
+    tapering =
+      days_of(72.0, hour => 900.0 - 600.0 * (-hour / 14.0).exp() + 2.0 * readers(21.0 + hour))
+    expect report_on_days(filling).exit_code != 1
+    expect report_on_days(tapering).exit_code == 3
+
+    // After a quick warm-up, the last day's busy hours bear out the rise.
+    leaking =
+      days_of(72.0, hour => 500.0 - 200.0 * (-hour / 2.0).exp() + 3.0 * hour + readers(hour))
+    expect report_on_days(leaking).exit_code == 1
+  })
+}

@@ -17,6 +17,9 @@ const noise_factor = 8.0
 // A period isn't typical if its growth differs from the usual by over this share of the swing.
 const typical_share = 0.5
 
+// The floor has kept up with the baseline if it's off by no more than this share of the rise.
+const kept_up_share = 0.1
+
 const page_kib = 4.0
 
 pub type Traffic {
@@ -126,4 +129,20 @@ pub fn Traffic.error_kib(self) -> F64 {
 pub fn Traffic.quiet_periods_missing(self) -> Int {
   seen = @quiet.count(one => one.allowed_kib <= @swing.height_kib / 4.0)
   max(required_periods - min(seen + 1, @quiet.size), 0)
+}
+
+// The baseline is straight from one quiet level to the next, whatever the floor did, so a single
+// rise would pass for steady growth. Growth since `from_hour` has to have been seen twice over.
+pub fn Traffic.has_risen_twice(self, from_hour: F64, least_rate: F64, kept_share: F64) -> Bool {
+  if @quiet.count(one => one.level.hour >= from_hour) >= 3 { return true }
+  [earlier, later] = @baseline.rates().last_items(2) else return false
+  min(earlier, later) > least_rate and (later >= kept_share * earlier or @has_kept_up(later))
+}
+
+// Whether the floor has gone on at just this rate for a good while since the last quiet hours.
+fn Traffic.has_kept_up(self, rate: F64) -> Bool {
+  end = @level_of(@points.last_items(3))
+  hours = end.hour - @quiet[@quiet.size - 1].level.hour
+  hours >= @period_hours / 3.0
+    and (end.kib - @baseline.at(end.hour)).abs() <= kept_up_share * rate * hours
 }

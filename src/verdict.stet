@@ -1,6 +1,7 @@
 // Weighs the cycles, the shapes and the growth of one series, and decides.
 import ./allowance { Allowance, allow_for_swing }
 import ./bursts { flatten_bursts }
+import ./comeback { has_come_back }
 import ./cycles { Cycle, Drop, are_complete, find_cycles, usual_period, watched }
 import ./ending { Ending }
 import ./floor { Point, as_point, condense, extract_floor, span_hours }
@@ -57,6 +58,7 @@ pub table Doubt   | explanation: Str {
   rose_lately     | "The floor stepped up, or rose in a gap, and too few periods have been watched since."
   ends_high       | "The floor is above the same hours of every earlier period, and hasn't been quiet since."
   rarely_quiet    | "The quiet hours have been seen in too few periods."
+  came_back       | "The floor has been rising, but it still comes back down to where it was."
   turned_up       | "The floor was lower not long ago, and has been climbing since."
   lull            | "The floor may have jumped in a long pause between lows. The range leaves that out."
 }
@@ -722,7 +724,9 @@ fn Evidence.check_repeats(self, take found: Assessment) -> Assessment {
   period = @criteria.period else return found
   if @floor.size < growth.min_points { return found }
   doubted: Verdict? = match found.verdict {
-    :leak => @rare_quiet(period)
+    :leak => @came_back(period)
+      else @rare_quiet(period)
+      else @single_rise(found.trend else panic("a verdict has a range"), period)
     :no_leak => @recent_move(period)
       else @rare_quiet(period)
       else @high_ending(found.trend else panic("a verdict has a range"), period)
@@ -733,6 +737,22 @@ fn Evidence.check_repeats(self, take found: Assessment) -> Assessment {
   }
 
   Assessment { ..found, verdict: doubted else found.verdict }
+}
+
+// A leak raises even the lowest low of a period, by more than is tolerated in that time.
+fn Evidence.came_back(self, period: Period) -> Verdict? {
+  near_kib = (@tolerance() * in_hours(period)).to_int_clamped(0, 1 << 48)
+  if has_come_back(@samples, @cycles, period, near_kib) {
+    @unsure(:came_back, period)
+  } else {
+    none
+  }
+}
+
+fn Evidence.single_rise(self, trend: Trend, period: Period) -> Verdict? {
+  from_hour = @floor[@floor.size - trend.cycle_count].hour
+  is_confirmed = try @traffic?.has_risen_twice(from_hour, @tolerance(), kept_share_after_warm_up)
+  if is_confirmed { none } else { @unsure(:unsteady, period) }
 }
 
 // What follows a step or a sudden fall can only be compared with itself.
