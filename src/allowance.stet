@@ -1,17 +1,15 @@
 // The floor that's judged, which has the swing allowed for if there's a period.
-import ./cycles { Cycle, blur_kib, usual_period }
+import ./cycles { Cycle, are_swing, blur_kib, usual_period }
 import ./floor { Point, extract_floor }
+import ./humps { traffic_in_readings }
 import ./periods { Period, in_hours }
 import ./series { Sample }
 import ./traffic { Traffic, find_traffic }
 
-// With fewer lows than this in a period, they can't show a swing.
-const least_lows = 1.5
-
 pub data Allowance {
   floor: List<Point>,
   blur_kib: F64,
-  traffic: Traffic? = none,  // the swing that was taken out of the floor, if it had one
+  traffic: Traffic? = none,  // none if there's no swing, or no period
 }
 
 pub fn allow_for_swing(samples: [Sample], cycles: [Cycle], period: Period?) -> Allowance {
@@ -24,9 +22,15 @@ pub fn allow_for_swing(samples: [Sample], cycles: [Cycle], period: Period?) -> A
   }
 
   plain = Allowance { floor: extract_floor(samples, cycles), blur_kib: blur_kib(samples, cycles) }
-  hours = in_hours(period else return plain)
-  if in_hours(usual_period(samples, cycles)) * least_lows > hours { return plain }
-  traffic = find_traffic(plain.floor, hours, plain.blur_kib) else return plain
+  length = period else return plain
+
+  // If each swing is one cycle, its low is already its quiet level.
+  if usual_period(samples, cycles) > length * 2 / 3
+      and are_swing(samples, cycles, samples, length) {
+    return Allowance { ..plain, traffic: traffic_in_readings(samples, length) }
+  }
+
+  traffic = find_traffic(plain.floor, in_hours(length), plain.blur_kib) else return plain
 
   // An error in a quiet level tilts the baseline, just as blur tilts a floor.
   Allowance {

@@ -33,6 +33,11 @@ fn moved_by(moved: [Point], hour: F64) -> F64 {
 
 pub fn Baseline.moved_kib(self, hour: F64) -> F64 { moved_by(@moved, hour) }
 
+pub fn Baseline.last_move(self) -> Move? {
+  last = try @moved.last()
+  Move { hour: last.hour, kib: last.kib - (@moved[..@moved.size - 1].last()?.kib else 0.0) }
+}
+
 pub fn Baseline.at(self, hour: F64) -> F64 { kib_between(@levels, hour) + @moved_kib(hour) }
 
 // The gradual growth from each quiet level to the next, in KiB an hour.

@@ -1,4 +1,5 @@
 // Finds the cleanup cycles in a series.
+import ./humps { are_humps, join_humps }
 import ./periods { Period }
 import ./series { Sample }
 import ./stats
@@ -39,14 +40,21 @@ pub fn find_cycles(samples: [Sample], min_drop: Drop, period: Period? = none) ->
 
   drop = max(min_drop, cleanup_threshold(samples, min_drop))
   cycles = follow_turns(samples, drop, at => follows_gap(samples, at))
-  major = find_major_cycles(samples, cycles, min_drop) else return cycles
+  major = find_major_cycles(samples, cycles, min_drop)
+  length = period else return (major else cycles)
   lows = cycles.map(cycle => samples[cycle.end])
-  if period is some(length) and are_swing(samples, major, lows, length) { cycles } else { major }
+  if major is some(slower) and not are_swing(samples, slower, lows, length) { return slower }
+
+  has_humps = not cycles.is_empty()
+    and usual_period(samples, cycles) < length * 9 / 10
+    and are_swing(samples, cycles, samples, length)
+    and are_humps(samples, cycles, length)
+  if has_humps { join_humps(samples, cycles, length, min_drop) } else { cycles }
 }
 
 // Whether these cycles are the humps of a swing: they're slow, and most of them fall when the floor
 // also fell a period before or after. A slower sawtooth that keeps its own time isn't a swing.
-fn are_swing(samples: [Sample], cycles: [Cycle], floor: [Sample], period: Period) -> Bool {
+pub fn are_swing(samples: [Sample], cycles: [Cycle], floor: [Sample], period: Period) -> Bool {
   is_slow = usual_period(samples, cycles).float_seconds() * most_humps > period.float_seconds()
   if not is_slow { return false }
 

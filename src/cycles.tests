@@ -100,3 +100,22 @@ test "one very busy day between two quiet ones is still a swing" {
 
   expect find_cycles(samples, one_mib, 24h).size == 142
 }
+
+test "with no other cleanup, each swing is one cycle, however many humps it has" {
+  (day, rate, jitter_mib) = (each(Day.all), each(0.0, 2.0), each(0.0, 0.2))
+  teeth = Teeth { hours: 240.0, height_mib: 0.0, jitter_mib, every_seconds: 180 }
+  samples = sawtooth(teeth, hour => 300.0 + rate * hour + 80.0 * day.busyness(12.0 + hour))
+  expect find_cycles(samples, one_mib, 24h).size == 9
+}
+
+test "cleanups that come just a few times a day are each a cycle" {
+  count = each(2, 3, 4)
+  teeth = Teeth {
+    hours: 240.1,
+    period_seconds: 86_400.0 / F64(count),
+    height_mib: 200.0,
+    every_seconds: 180,
+  }
+
+  expect find_cycles(sawtooth(teeth, _ => 300.0), one_mib, 24h).size == 10 * count - 1
+}

@@ -782,3 +782,21 @@ test "one rise between two quiet times isn't steady growth" with scenarios {
     expect report_on_days(leaking).exit_code == 1
   })
 }
+
+test "a service with no cleanups but its swing needs the required cycles of that" with scenarios {
+  (rate, exit_code) = each((0.0, 0), (2.0, 1))
+  scenarios.run(main, autostart: false, () => {
+    teeth = Teeth { hours: 326.0, height_mib: 0.0, every_seconds: 600 }
+    samples = sawtooth(teeth, hour => 300.0 + rate * hour + readers(hour))
+    early = report_on_days(samples[..1440])
+    expect early.exit_code == 3 and early.stdout.contains("too few complete cycles")
+    expect early.stdout.contains("Swing:    80.0 MiB")
+    expect report_on_days(samples).exit_code == exit_code
+
+    stepped = sawtooth(teeth, hour => 300.0 + readers(hour) + flushed(hour, 280.0, 30.0))
+    expect report_on_days(stepped).stdout.contains("UNSURE. The floor stepped up")
+
+    busier = sawtooth(teeth, hour => 300.0 + (if hour > 315.0 { 1.5 } else { 1.0 }) * readers(hour))
+    expect report_on_days(busier).stdout.contains("above the same hours of every earlier period")
+  })
+}

@@ -6,7 +6,7 @@ import ./stats
 import ./swing { Swing }
 
 // An hour is quiet if it's typically within this share of the swing of the quietest.
-const quiet_share = 1.0 / 32.0
+pub const quiet_share = 1.0 / 32.0
 
 // Quiet hours are looked for within this share of a period of the quietest, on each side.
 const window_share = 0.25

@@ -1,10 +1,11 @@
 // Finds a step or a sudden fall that fewer than three periods have been watched since.
 import ./bursts { median_rate }
 import ./cycles { Cycle, watched }
-import ./floor { Point, condense }
+import ./floor { Point, as_point, condense }
 import ./jumps { Direction, find_rises, max_rise_points }
 import ./periods { Period, missing_time }
 import ./series { Sample }
+import ./traffic { Traffic }
 
 // A step is looked for among this many lows, at the least, from before the last three periods.
 const least_earlier_lows = 8
@@ -36,6 +37,17 @@ pub fn find_recent_move(
   (before, after) = (cycles[low - 1].end, cycles[low].end)
   moved_at = before + find_moment(samples[before..=after])
   RecentMove { direction, missing: try missing_time(watched(samples[moved_at..]), period) }
+}
+
+// With one low a period, a step doesn't show in the lows for several. The readings show it at once.
+pub fn find_move_in_readings(samples: [Sample], traffic: Traffic, period: Period) -> RecentMove? {
+  move = try traffic.baseline.last_move()
+  since =
+    samples[samples.partition_point(sample => as_point(sample, samples[0]).hour < move.hour)..]
+  RecentMove {
+    direction: if move.kib > 0.0 { :up } else { :down },
+    missing: try missing_time(watched(since), period),
+  }
 }
 
 // The position of the first low after the last step up since `from`, or 0 if there's none. What the

@@ -7,6 +7,8 @@ const slots = 96.0
 // Each point of the swing is the median of this many or more, so that one odd period can't set it.
 const least_votes = 3
 
+const noise_factor = 4.2
+
 // Leaves at most one point in each slot of each period.
 pub fn thin_out(floor: [Point], period_hours: F64) -> List<Point> {
   floor.chunks_by(point => slot_of(point, period_hours)).map(middle)
@@ -21,7 +23,7 @@ pub type Swing {
   shape: List<Point>,  // one period, by the hours since it began
   quietest: Point,
   pub readonly height_kib: F64,
-  pub readonly votes: F64,  // how many points are behind each of the shape's
+  votes: F64,  // how many points are behind each of the shape's
 }
 
 // `heights` has how far each point of the floor is above the baseline.
@@ -59,6 +61,12 @@ pub fn Swing.new(heights: [Point], period_hours: F64) -> Swing {
 
 pub fn Swing.at(self, hour: F64) -> F64 {
   kib_between(@shape, @shape[0].hour + (hour - @shape[0].hour).floor_mod(@period_hours))
+}
+
+// The most that noise of this standard deviation would give as the height. The range of n draws
+// grows as the root of ln n, and a median of several is less noisy than one.
+pub fn Swing.height_of_noise(self, noise_kib: F64) -> F64 {
+  noise_factor * F64(@shape.size).ln().sqrt() * noise_kib / @votes.sqrt()
 }
 
 // How much busier than the quietest this hour typically is.

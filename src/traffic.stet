@@ -3,16 +3,13 @@ import ./baseline { Baseline, draw_baseline }
 import ./floor { Point, condense, span_hours }
 import ./moves { Search }
 import ./periods { required_periods }
-import ./quiet { Quiet, find_quiet }
+import ./quiet { Quiet, find_quiet, quiet_share }
 import ./stats
 import ./swing { Swing, thin_out }
 
 // The swing is measured from the baseline, and says where the baseline's quiet hours are. So each
 // is found from the other, this many times over.
 const rounds = 4
-
-// Noise alone gives a swing of up to about this many standard deviations of one of its points.
-const noise_factor = 8.0
 
 // A period isn't typical if its growth differs from the usual by over this share of the swing.
 const typical_share = 0.5
@@ -41,7 +38,7 @@ pub fn find_traffic(floor: [Point], period_hours: F64, blur_kib: F64) -> Traffic
   var traffic = Traffic { period_hours, points, quiet: [], baseline, swing }
   for _ in 0..rounds { traffic = traffic.refine(blur_kib) else break }
 
-  least = noise_factor * traffic.noise_kib(points) / traffic.swing.votes.sqrt()
+  least = traffic.swing.height_of_noise(traffic.noise_kib(points))
   if traffic.swing.height_kib > max(least, max(blur_kib, page_kib)) { traffic } else { none }
 }
 
@@ -74,7 +71,8 @@ fn Traffic.refine(self, blur_kib: F64) -> Traffic? {
     kib: one.level.kib + @baseline.moved_kib(one.level.hour),
   })
 
-  search = Search(@points, @period_hours, max(2.0 * max(scatter_kib, blur_kib), page_kib))
+  least_kib = max(2.0 * max(scatter_kib, blur_kib), max(quiet_share * @swing.height_kib, page_kib))
+  search = Search(@points, @period_hours, least_kib)
   baseline = draw_baseline(
     levels,
     search,

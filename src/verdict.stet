@@ -4,13 +4,14 @@ import ./bursts { flatten_bursts }
 import ./comeback { has_come_back }
 import ./cycles { Cycle, Drop, are_complete, find_cycles, usual_period, watched }
 import ./ending { Ending }
-import ./floor { Point, as_point, condense, extract_floor, span_hours }
+import ./floor { Point, as_point, condense, span_hours }
 import ./forecast { Forecast }
 import ./growth { Growth, least_slowdown, measure_growth }
+import ./humps { traffic_in_readings }
 import ./jumps
 import ./lulls { close_lull, find_lulls }
 import ./periods { Period, has_three_periods, in_hours, missing_time }
-import ./recent { find_recent_move }
+import ./recent { find_move_in_readings, find_recent_move }
 import ./series { Sample }
 import ./shapes { Contest, compare_shapes }
 import ./stats
@@ -209,7 +210,14 @@ fn weigh(samples: [Sample], criteria: Criteria) -> Assessment {
 
   cycles = find_cycles(samples, criteria.min_drop, criteria.period)
   if cycles.is_empty() {
-    return Assessment { verdict: :unsure(:no_cycles, as_wait(watched(samples))), cycles }
+    swing_kib = if criteria.period is some(period)
+        and traffic_in_readings(samples, period) is some(traffic) {
+      traffic.swing.height_kib
+    } else {
+      0.0
+    }
+
+    return Assessment { verdict: :unsure(:no_cycles, as_wait(watched(samples))), cycles, swing_kib }
   }
 
   // A cycle has a fall in it, so this memory doesn't only rise.
@@ -757,7 +765,14 @@ fn Evidence.single_rise(self, trend: Trend, period: Period) -> Verdict? {
 
 // What follows a step or a sudden fall can only be compared with itself.
 fn Evidence.recent_move(self, period: Period) -> Verdict? {
-  move = try find_recent_move(@samples, @cycles, @floor, @fall, @least_jump_kib(), period)
+  in_readings = if @traffic is some(traffic) and traffic.points.size > @floor.size {
+    find_move_in_readings(@samples, traffic, period)
+  } else {
+    none
+  }
+
+  move = try (in_readings
+    else find_recent_move(@samples, @cycles, @floor, @fall, @least_jump_kib(), period))
   :unsure(if move.direction == :up { :rose_lately } else { :fell_lately }, as_wait(move.missing))
 }
 
@@ -769,7 +784,15 @@ fn Evidence.rare_quiet(self, period: Period) -> Verdict? {
 
 fn Evidence.high_ending(self, trend: Trend, period: Period) -> Verdict? {
   hours = in_hours(period)
-  lows = thin_out(extract_floor(@samples, @cycles[(@fall else 0)..]), hours)
+  since = @since_fall()
+  lows = if @traffic is some(traffic) {
+    traffic.points.filter(point => point.hour >= since[0].hour)
+  } else {
+    thin_out(since, hours)
+  }
+
+  if lows.size < 3 { return none }
+
   end_hour = lows[lows.size - 1].hour
   ending = Ending {
     period_hours: hours,
@@ -778,9 +801,12 @@ fn Evidence.high_ending(self, trend: Trend, period: Period) -> Verdict? {
     least_kib: @least_jump_kib(),
   }
 
-  if lows.size < 3 or not ending.is_above_earlier(lows) { return none }
+  if not ending.is_above_earlier(lows) { return none }
 
   // It takes a few cycles to see that the quiet hours have come.
   until_quiet = @traffic?.swing.hours_to_quietest(end_hour) else hours
-  :unsure(:ends_high, as_wait(from_hours(until_quiet) + @usual_period() * brief_cycles))
+  :unsure(
+    :ends_high,
+    as_wait(from_hours(until_quiet) + min(@usual_period() * brief_cycles, period / 4)),
+  )
 }
