@@ -51,6 +51,18 @@ pub fn find_rises(floor: [Point], least_kib: F64) -> List<F64> {
   hours
 }
 
+// Those of `hours` at which the floor went on to a level that's `least_kib` higher. A baseline is
+// so smooth that even the small errors in its quiet levels can be fitted as stairs.
+pub fn clear_rises(floor: [Point], hours: [F64], least_kib: F64) -> List<F64> {
+  stairs = floor.chunks_by(point => hours.count(hour => hour <= point.hour))
+  var clear = List<F64>()
+  for at in 1..stairs.size {
+    if level(stairs[at]) - level(stairs[at - 1]) >= least_kib { clear.push(stairs[at][0].hour) }
+  }
+
+  clear
+}
+
 // The position of the first low after the last sudden, lasting fall of at least `least_kib`. A fall
 // that's spread over many short cycles shows only in runs of lows, so ever longer runs are tried.
 pub fn find_last_fall(floor: [Point], least_kib: F64) -> Size? {

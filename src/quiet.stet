@@ -29,7 +29,7 @@ pub fn find_quiet(floor: [Point], rate: F64, swing: Swing, scatter_kib: F64) -> 
 
   // With long cycles, it's usual for the nearest low to be some way off.
   allowed = found.map(quiet => quiet.allowed_kib).sorted_by(kib => kib)
-  most = max(near_kib + 2.0 * stats.mild_median(allowed), allowed[required_periods - 1])
+  most = max(max(near_kib, 2.0 * stats.mild_median(allowed)), allowed[required_periods - 1])
   found.filter(quiet => quiet.allowed_kib <= most)
 }
 

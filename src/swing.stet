@@ -7,6 +7,10 @@ const slots = 96.0
 // Each point of the swing is the median of this many or more, so that one odd period can't set it.
 const least_votes = 3
 
+// The swing is abrupt where it moves by this share of its height from one point to the next.
+const abrupt_share = 0.75
+
+// Noise alone hardly ever gives a swing that's higher than this allows.
 const noise_factor = 4.2
 
 // Leaves at most one point in each slot of each period.
@@ -60,7 +64,14 @@ pub fn Swing.new(heights: [Point], period_hours: F64) -> Swing {
 }
 
 pub fn Swing.at(self, hour: F64) -> F64 {
-  kib_between(@shape, @shape[0].hour + (hour - @shape[0].hour).floor_mod(@period_hours))
+  time = @shape[0].hour + (hour - @shape[0].hour).floor_mod(@period_hours)
+  next = min(@shape.partition_point(point => point.hour <= time), @shape.size - 1)
+  (from, to) = (@shape[next - 1], @shape[next])
+
+  // The floor is either before a flush or after it, and never halfway.
+  is_abrupt = (to.kib - from.kib).abs() > abrupt_share * @height_kib
+  if not is_abrupt { return kib_between([from, to], time) }
+  if time - from.hour < to.hour - time { from.kib } else { to.kib }
 }
 
 // The most that noise of this standard deviation would give as the height. The range of n draws
@@ -85,5 +96,6 @@ test "the swing is that of a typical period, and goes on repeating" {
   sizes = [5.0, 1.0, 9.0, 7.0, 50.0, 1.0, 90.0, 70.0, 5.0, 1.0, 9.0, 7.0]
   swing = Swing(List.filled_by(12, at => Point { hour: 6.0 * F64(at), kib: sizes[at] }), 24.0)
   expect swing.height_kib == 8.0 and swing.quietest == Point { hour: 6.0, kib: 1.0 }
-  expect swing.at(240.0 + 9.0) == 5.0 and swing.at(-3.0) == 6.0
+  expect swing.at(240.0 + 15.0) == 8.0 and swing.at(-3.0) == 6.0
+  expect swing.at(8.0) == 1.0 and swing.at(10.0) == 9.0
 }

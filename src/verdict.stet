@@ -653,7 +653,12 @@ fn Evidence.pending_steps(self, contest: Contest) -> Verdict? {
 fn Evidence.step_hours(self, contest: Contest) -> List<F64> {
   if @fall is not none { return @sudden_rises() }
   is_stepping = contest.winner == :steps and @trend(@floor).growth.high() > @tolerance()
-  if is_stepping { contest.rise_hours } else { [] }
+  if not is_stepping { return [] }
+  if @traffic is none {
+    contest.rise_hours
+  } else {
+    jumps.clear_rises(@floor, contest.rise_hours, @least_jump_kib())
+  }
 }
 
 // The floor says nothing about the time since the last cleanup, and little about the last few. So
@@ -759,7 +764,7 @@ fn Evidence.came_back(self, period: Period) -> Verdict? {
 
 fn Evidence.single_rise(self, trend: Trend, period: Period) -> Verdict? {
   from_hour = @floor[@floor.size - trend.cycle_count].hour
-  is_confirmed = try @traffic?.has_risen_twice(from_hour, @tolerance(), kept_share_after_warm_up)
+  is_confirmed = try @traffic?.has_risen_twice(from_hour, @tolerance(), 1.0 - lost_share)
   if is_confirmed { none } else { @unsure(:unsteady, period) }
 }
 

@@ -1,0 +1,167 @@
+// What the verdict has to be on drawn days of traffic, with a period of 24 hours.
+import random
+import ./graphs { Day, Teeth, flushed, pick, sawtooth }
+import ./series { Sample }
+import ./verdict { Assessment, Criteria, Verdict, assess, assess_ended }
+
+const daily = Criteria { period: 24h }
+
+fn between(edit rng: random.Rng, low: F64, high: F64) -> F64 { low + rng.float() * (high - low) }
+
+data Service {
+  teeth: Teeth,
+  day: Day,
+  began: F64,          // the time of day at which the watch began
+  heights: List<F64>,  // each day's swing in MiB, from three in the morning
+}
+
+// Its days are all alike.
+fn draw_service(edit rng: random.Rng, hours: F64) -> Service {
+  period_seconds = pick(edit rng, [1800.0, 1730.0, 1200.0, 907.0])
+  Service {
+    teeth: Teeth {
+      hours,
+      period_seconds,
+      floor_noise_mib: pick(edit rng, [0.0, 0.3, 1.5]),
+      seed: rng.below(1000),
+      every_seconds: (period_seconds / 10.0).to_int_clamped(),
+    },
+    day: Day.all[rng.below(Day.all.size)],
+    began: pick(edit rng, [0.0, 3.0, between(edit rng, 0.0, 24.0)]),
+    heights: List.filled(20, pick(edit rng, [0.0, 30.0, 80.0, 200.0])),
+  }
+}
+
+// It has weekends and big stories.
+fn draw_uneven_service(edit rng: random.Rng, hours: F64) -> Service {
+  heights = List.filled_by(20, _ => pick(edit rng, [30.0, 80.0, 80.0, 200.0]))
+  Service { ..draw_service(edit rng, hours), heights }
+}
+
+fn Service.day_number(self, hour: F64) -> Int {
+  ((@began + hour + 21.0) / 24.0).floor().to_int_clamped()
+}
+
+fn Service.samples(self, baseline_mib: fn(F64) -> F64) -> List<Sample> {
+  sawtooth(@teeth, hour => {
+    3000.0 + baseline_mib(hour) + @heights[@day_number(hour)] * @day.busyness(@began + hour)
+  })
+}
+
+fn Service.verdict(self, baseline_mib: fn(F64) -> F64) -> Verdict {
+  assess(@samples(baseline_mib), daily).verdict
+}
+
+test "three days tell a flat floor from a leak and from a sinking one, and measure each" {
+  var rng = random.new(each(0..60))
+  (service, rate) = (draw_service(edit rng, 72.0), each(-3.0, 0.0, 2.0, 10.0))
+  found = assess(service.samples(hour => rate * hour), daily)
+  expect match found.verdict {
+    :leak => rate > 0.0
+    :no_leak => rate == 0.0
+    :unsure(doubt, _) => rate < 0.0 and doubt == :sinking
+  }
+
+  expect found.trend is some(trend) and trend.growth.low() <= rate * 1024.0 <= trend.growth.high()
+  expect (found.swing_kib / 1024.0).is_near(service.heights[0], 6.0 + service.heights[0] / 16.0)
+}
+
+test "there's no verdict in under three days of watching, however long the gap" {
+  var rng = random.new(each(0..60))
+  (seen_hours, gap_hours) = (between(edit rng, 1.0, 71.7), pick(edit rng, [0.0, 5.0, 100.0]))
+  (gap_from, rate) = (between(edit rng, 0.2, 0.8) * seen_hours, each(0.0, 20.0))
+  samples = draw_service(edit rng, seen_hours + gap_hours)
+    .samples(hour => rate * hour)
+    .filter(sample => {
+      not (0.0 < F64(sample.at_ms) / 3_600_000.0 - gap_from < gap_hours)
+    })
+
+  for found in [assess(samples, daily), assess_ended(samples, daily)] {
+    expect found.verdict is :unsure(:too_few_periods, wait)
+      and wait.float_seconds() / 3600.0 >= 72.0 - seen_hours
+  }
+}
+
+test "days that differ only in their busy hours neither make a leak nor hide one" {
+  var rng = random.new(each(0..100))
+  var service = draw_uneven_service(edit rng, between(edit rng, 96.0, 168.0))
+  rate = pick(edit rng, [2.0, 5.0])
+  expect service.verdict(hour => rate * hour) == :leak
+  expect service.verdict(_ => 0.0) is :no_leak | :unsure(:ends_high, _)
+
+  last = service.day_number(service.teeth.hours - 1.0)
+  for edit height in service.heights[last..] { height = 30.0 }
+  expect service.verdict(_ => 0.0) == :no_leak
+}
+
+test "a floor that comes back to one level every day is never called a leak" {
+  var rng = random.new(each(0..100))
+  var service = draw_service(edit rng, between(edit rng, 72.0, 168.0))
+  growth_mib = pick(edit rng, [30.0, 100.0, 400.0])
+  service.heights = List.filled_by(20, at => growth_mib * F64(at))
+  expect service.verdict(_ => 0.0) != :leak
+
+  // A cache is emptied at any time of day, and fills faster each time.
+  flush_hours = List.filled_by(8, at => 24.0 * F64(at) + between(edit rng, 2.0, 22.0))
+  samples = sawtooth(service.teeth, hour => {
+    since = hour - (flush_hours.last_where(flush => flush <= hour) else 0.0)
+    300.0 + (since - 1.0).clamp(0.0, 2.0) * growth_mib * hour / 48.0
+  })
+
+  expect assess(samples, daily).verdict != :leak
+}
+
+test "a step or a fall is no leak, and is cleared just when three days have been watched since" {
+  var rng = random.new(each(0..100))
+  (hour_of_move, mib) =
+    (between(edit rng, 12.0, 60.0), pick(edit rng, [-300.0, -60.0, 60.0, 300.0]))
+  service = draw_service(edit rng, hour_of_move + 74.0)
+  samples = service.samples(hour => flushed(hour, hour_of_move, mib))
+  expect assess(samples, daily).verdict == :no_leak
+
+  cut_hour = between(edit rng, max(72.0, hour_of_move + 3.0), hour_of_move + 71.0)
+  early = samples.filter(sample => F64(sample.at_ms) / 3_600_000.0 <= cut_hour)
+  expect assess(early, daily).verdict is :unsure(_, _)
+}
+
+test "a warm cache is never called a leak, and doesn't hide one for long" {
+  var rng = random.new(each(0..100))
+  service = draw_service(edit rng, pick(edit rng, [72.0, 120.0]))
+  (mib, full_hour) =
+    (pick(edit rng, [50.0, 200.0, 1000.0]), between(edit rng, 0.05, 0.7) * service.teeth.hours)
+  expect service.verdict(hour => mib * min(hour / full_hour, 1.0)) != :leak
+  expect service.verdict(hour => -mib * (-4.0 * hour / full_hour).exp()) != :leak
+  if service.teeth.hours > 100.0 {
+    expect service.verdict(hour => -mib * (-hour / 2.0).exp()) == :no_leak
+    expect service.verdict(hour => 3.0 * hour - mib * (-hour / 2.0).exp()) == :leak
+  }
+}
+
+test "a leak isn't cleared if it began late, or if a flush has given some of it back" {
+  var rng = random.new(each(0..100))
+  service = draw_service(edit rng, pick(edit rng, [72.0, 96.0, 168.0]))
+  (hours, rate) = (service.teeth.hours, pick(edit rng, [3.0, 10.0]))
+  (began, flush_hour) =
+    (hours - between(edit rng, 12.0, 40.0), between(edit rng, 0.1, 0.97) * hours)
+  expect service.verdict(hour => rate * max(hour - began, 0.0)) != :no_leak
+  expect service.verdict(hour => rate * hour - flushed(hour, flush_hour, 24.0 * rate)) != :no_leak
+}
+
+test "any recording gets a verdict with any period" {
+  var rng = random.new(each(0..500))
+  var samples = List<Sample>(), at_ms = 0
+  (every_ms, rise_kib) = (1 << rng.below(20), rng.below(3) << rng.below(30))
+  for tooth in 0..rng.below(80) + 1 {
+    if rng.below(10) == 0 { at_ms += 1 << rng.below(40) }
+    low_kib = tooth * rise_kib + rng.below(1 << rng.below(20)) + tooth % 5 * rng.below(2) * 9000
+    for part in 0..8 {
+      at_ms += every_ms
+      samples.push(Sample { at_ms, held_kib: low_kib + part * (rise_kib + 4096) })
+    }
+  }
+
+  period = each(1us * (1 << rng.below(61)), 1ms * every_ms * (1 + rng.below(100)))
+  found = assess(samples, Criteria { required_cycles: 8, period: max(period, 1us) })
+  expect found.swing_kib >= 0.0
+  if found.trend is some(trend) { expect trend.growth.low() <= trend.growth.high() }
+}
