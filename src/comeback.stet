@@ -17,20 +17,18 @@ pub spec fn comes_back_each_period(samples: [Sample], cycles: [Cycle], period: P
 pub fn has_come_back(samples: [Sample], cycles: [Cycle], period: Period, near_kib: Size) -> Bool {
   require cycles.size > 0
 
-  claim if period_count(samples, period) > 0 and comes_back_each_period(samples, cycles, period) {
-    result
-  }
+  claim if comes_back_each_period(samples, cycles, period) { result }
 
   lowest = cycles.min_by(cycle => samples[cycle.end].held_kib) else panic("there are cycles")
   last = period_count(samples, period) - 1
-  cycles.any(cycle => {
+  last < 0 or cycles.any(cycle => {
     period_number(samples, cycle.end, period) >= last
       and samples[cycle.end].held_kib <= samples[lowest.end].held_kib + near_kib
   })
 }
 
 // Gaps count here, since periods go by elapsed time.
-pub fn period_count(samples: [Sample], period: Period) -> Int {
+fn period_count(samples: [Sample], period: Period) -> Int {
   whole_periods(Duration.from_ms(samples[samples.size - 1].at_ms - samples[0].at_ms), period)
 }
 

@@ -14,6 +14,10 @@ pub fn traffic_in_readings(samples: [Sample], period: Period) -> Traffic? {
   find_traffic(samples.map(sample => as_point(sample, samples[0])), in_hours(period), 0.0)
 }
 
+pub fn swing_in_readings(samples: [Sample], period: Period?) -> F64 {
+  traffic_in_readings(samples, period else return 0.0)?.swing.height_kib else 0.0
+}
+
 // Whether many of these cycles end in a slow ebb, and not in a cleanup.
 pub fn are_humps(samples: [Sample], cycles: [Cycle], period: Period) -> Bool {
   3 * cycles.count(cycle => is_ebb(samples[cycle.peak..=cycle.end], period)) >= cycles.size
@@ -36,7 +40,19 @@ pub fn join_humps(samples: [Sample], humps: [Cycle], period: Period, drop: Int) 
 
   traffic = traffic_in_readings(samples, period) else return humps
   var cycles = List<Cycle>(), open: Cycle? = none
-  for hump in humps {
+  for at, hump in humps {
+    // The cycles so far and the open one are complete, and lie in order before the humps to come.
+    invariant are_complete(cycles, samples, drop)
+    invariant every cycle in cycles { at > 0 and cycle.end <= humps[at - 1].end }
+    invariant if open is some(whole) {
+      at > 0
+        and whole.end == humps[at - 1].end
+        and whole.start < whole.peak < whole.end
+        and samples[whole.peak].held_kib - samples[whole.start].held_kib >= drop
+        and samples[whole.peak].held_kib - samples[whole.end].held_kib >= drop
+        and every cycle in cycles { cycle.end <= whole.start }
+    }
+
     if open is some(earlier) and earlier.end == hump.start {
       is_higher = samples[hump.peak].held_kib > samples[earlier.peak].held_kib
       open = Cycle {

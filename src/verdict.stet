@@ -1,13 +1,15 @@
 // Weighs the cycles, the shapes and the growth of one series, and decides.
+part repeats
+
 import ./allowance { Allowance, allow_for_swing }
 import ./bursts { flatten_bursts }
-import ./comeback { has_come_back }
+import ./comeback { comes_back_each_period, has_come_back }
 import ./cycles { Cycle, Drop, are_complete, find_cycles, usual_period, watched }
 import ./ending { Ending }
 import ./floor { Point, as_point, condense, span_hours }
 import ./forecast { Forecast }
 import ./growth { Growth, least_slowdown, measure_growth }
-import ./humps { traffic_in_readings }
+import ./humps { swing_in_readings }
 import ./jumps
 import ./lulls { close_lull, find_lulls }
 import ./periods { Period, has_three_periods, in_hours, missing_time }
@@ -119,6 +121,20 @@ pub spec fn waits_for_periods(verdict: Verdict, length: Duration, criteria: Crit
   }
 }
 
+// With a period, a floor that comes back to the same level in every one is never called a leak.
+spec fn is_no_leak_if_it_comes_back(
+  verdict: Verdict,
+  samples: [Sample],
+  cycles: [Cycle],
+  criteria: Criteria,
+) -> Bool {
+  if verdict is :leak and criteria.period is some(period) {
+    not comes_back_each_period(samples, cycles, period)
+  } else {
+    true
+  }
+}
+
 pub fn assess(samples: [Sample], criteria: Criteria) -> Assessment {
   require samples.size > 0
 
@@ -128,6 +144,7 @@ pub fn assess(samples: [Sample], criteria: Criteria) -> Assessment {
   claim is_cleared_only_if_not_sinking(result, criteria)
   claim is_cleared_only_since_fall(result, criteria)
   claim waits_for_periods(result.verdict, watched(samples), criteria)
+  claim is_no_leak_if_it_comes_back(result.verdict, samples, result.cycles, criteria)
   claim identical(result, check_periods(weigh(samples, criteria), watched(samples), criteria))
 
   check_periods(weigh(samples, criteria), watched(samples), criteria)
@@ -159,6 +176,7 @@ fn weigh(samples: [Sample], criteria: Criteria) -> Assessment {
   claim agrees_with_range(result, criteria)
   claim is_cleared_only_if_not_sinking(result, criteria)
   claim is_cleared_only_since_fall(result, criteria)
+  claim is_no_leak_if_it_comes_back(result.verdict, samples, result.cycles, criteria)
 
   // The cycles, the fall and the range that those claims go by are the samples' own.
   claim result.cycles == find_cycles(samples, criteria.min_drop, criteria.period)
@@ -173,7 +191,8 @@ fn weigh(samples: [Sample], criteria: Criteria) -> Assessment {
       }
   }
 
-  // It isn't unsure when the evidence is plain, and it speaks of steps only if it found one up.
+  // It isn't unsure when the evidence is plain, and it speaks of steps only if it found one up. A
+  // period gives more reasons for doubt.
   claim if result.cycles.size >= criteria.required_cycles {
     allowance = allow_for_swing(samples, result.cycles, criteria.period)
     evidence = Evidence {
@@ -186,8 +205,10 @@ fn weigh(samples: [Sample], criteria: Criteria) -> Assessment {
       fall: result.fall,
     }
 
-    (if evidence.is_plain_leak() { result.verdict is :leak })
-      and (if evidence.has_plainly_settled() { result.verdict is :no_leak })
+    (if criteria.period is none and evidence.is_plain_leak() { result.verdict is :leak })
+      and (if criteria.period is none and evidence.has_plainly_settled() {
+        result.verdict is :no_leak
+      })
       and (if result.verdict is :unsure(:stepping, _) { evidence.sudden_rises().size > 0 })
   }
 
@@ -210,13 +231,7 @@ fn weigh(samples: [Sample], criteria: Criteria) -> Assessment {
 
   cycles = find_cycles(samples, criteria.min_drop, criteria.period)
   if cycles.is_empty() {
-    swing_kib = if criteria.period is some(period)
-        and traffic_in_readings(samples, period) is some(traffic) {
-      traffic.swing.height_kib
-    } else {
-      0.0
-    }
-
+    swing_kib = swing_in_readings(samples, criteria.period)
     return Assessment { verdict: :unsure(:no_cycles, as_wait(watched(samples))), cycles, swing_kib }
   }
 
@@ -728,90 +743,4 @@ fn Evidence.stretch_to_settle(self, growth: Growth) -> F64 {
 // Asks for at least a quarter more than was watched, since less would hardly change the evidence.
 fn Evidence.unsure(self, doubt: Doubt, more: Duration) -> Verdict {
   :unsure(doubt, as_wait(max(more, watched(@samples) / 4)))
-}
-
-// With a period, a verdict also has to hold when like is compared with like.
-fn Evidence.check_repeats(self, take found: Assessment) -> Assessment {
-  claim identical(result, Assessment { ..found, verdict: result.verdict })
-
-  period = @criteria.period else return found
-  if @floor.size < growth.min_points { return found }
-  doubted: Verdict? = match found.verdict {
-    :leak => @came_back(period)
-      else @rare_quiet(period)
-      else @single_rise(found.trend else panic("a verdict has a range"), period)
-    :no_leak => @recent_move(period)
-      else @rare_quiet(period)
-      else @high_ending(found.trend else panic("a verdict has a range"), period)
-    :unsure(doubt, wait)
-      if doubt is :just_fell | :stepping and @recent_move(period) is some(:unsure(_, more)) =>
-        :unsure(doubt, max(wait, more))
-    :unsure(_, _) => none
-  }
-
-  Assessment { ..found, verdict: doubted else found.verdict }
-}
-
-// A leak raises even the lowest low of a period, by more than is tolerated in that time.
-fn Evidence.came_back(self, period: Period) -> Verdict? {
-  near_kib = (@tolerance() * in_hours(period)).to_int_clamped(0, 1 << 48)
-  if has_come_back(@samples, @cycles, period, near_kib) {
-    @unsure(:came_back, period)
-  } else {
-    none
-  }
-}
-
-fn Evidence.single_rise(self, trend: Trend, period: Period) -> Verdict? {
-  from_hour = @floor[@floor.size - trend.cycle_count].hour
-  is_confirmed = try @traffic?.has_risen_twice(from_hour, @tolerance(), 1.0 - lost_share)
-  if is_confirmed { none } else { @unsure(:unsteady, period) }
-}
-
-// What follows a step or a sudden fall can only be compared with itself.
-fn Evidence.recent_move(self, period: Period) -> Verdict? {
-  in_readings = if @traffic is some(traffic) and traffic.points.size > @floor.size {
-    find_move_in_readings(@samples, traffic, period)
-  } else {
-    none
-  }
-
-  move = try (in_readings
-    else find_recent_move(@samples, @cycles, @floor, @fall, @least_jump_kib(), period))
-  :unsure(if move.direction == :up { :rose_lately } else { :fell_lately }, as_wait(move.missing))
-}
-
-// Gaps can leave three periods' worth of readings with few quiet hours among them.
-fn Evidence.rare_quiet(self, period: Period) -> Verdict? {
-  missing = try @traffic?.quiet_periods_missing()
-  if missing > 0 { :unsure(:rarely_quiet, as_wait(period * missing)) } else { none }
-}
-
-fn Evidence.high_ending(self, trend: Trend, period: Period) -> Verdict? {
-  hours = in_hours(period)
-  since = @since_fall()
-  lows = if @traffic is some(traffic) {
-    traffic.points.filter(point => point.hour >= since[0].hour)
-  } else {
-    thin_out(since, hours)
-  }
-
-  if lows.size < 3 { return none }
-
-  end_hour = lows[lows.size - 1].hour
-  ending = Ending {
-    period_hours: hours,
-    quiet_hour: @traffic?.quiet.last()?.level.hour else end_hour,
-    rate: trend.growth.rate,
-    least_kib: @least_jump_kib(),
-  }
-
-  if not ending.is_above_earlier(lows) { return none }
-
-  // It takes a few cycles to see that the quiet hours have come.
-  until_quiet = @traffic?.swing.hours_to_quietest(end_hour) else hours
-  :unsure(
-    :ends_high,
-    as_wait(from_hours(until_quiet) + min(@usual_period() * brief_cycles, period / 4)),
-  )
 }

@@ -1,0 +1,107 @@
+// What more a verdict needs when the load repeats.
+part of verdict
+
+// With a period, a verdict also has to hold when like is compared with like.
+fn Evidence.check_repeats(self, take found: Assessment) -> Assessment {
+  claim identical(result, Assessment { ..found, verdict: result.verdict })
+  claim if @criteria.period is none { identical(result, found) }
+  claim result.verdict == found.verdict or is_held_back_for_period(found.verdict, result.verdict)
+  claim is_no_leak_if_it_comes_back(result.verdict, @samples, @cycles, @criteria)
+
+  period = @criteria.period else return found
+  doubted: Verdict? = match found.verdict {
+    :leak => @came_back(period)
+      else @rare_quiet(period)
+      else @single_rise(found.trend else panic("a verdict has a range"), period)
+    :no_leak => @recent_move(period)
+      else @rare_quiet(period)
+      else @high_ending(found.trend else panic("a verdict has a range"), period)
+    :unsure(doubt, wait)
+      if doubt is :just_fell | :stepping and @recent_move(period) is some(:unsure(_, more)) =>
+        :unsure(doubt, max(wait, more))
+    :unsure(_, _) => none
+  }
+
+  Assessment { ..found, verdict: doubted else found.verdict }
+}
+
+// A doubt is kept, though with a longer wait. A verdict can only give way to a doubt of this kind.
+spec fn is_held_back_for_period(before: Verdict, after: Verdict) -> Bool {
+  if before is :unsure(doubt, _) {
+    after is :unsure(same, _) and same == doubt
+  } else {
+    after is :unsure(
+      :came_back | :rarely_quiet | :unsteady | :rose_lately | :fell_lately | :ends_high,
+      _,
+    )
+  }
+}
+
+// A leak raises even the lowest low of a period, by more than is tolerated in that time.
+fn Evidence.came_back(self, period: Period) -> Verdict? {
+  near_kib = (@tolerance() * in_hours(period)).to_int_clamped(0, 1 << 48)
+  if has_come_back(@samples, @cycles, period, near_kib) {
+    @unsure(:came_back, period)
+  } else {
+    none
+  }
+}
+
+fn Evidence.single_rise(self, trend: Trend, period: Period) -> Verdict? {
+  from_hour = @floor[@floor.size - trend.cycle_count].hour
+  is_confirmed = try @traffic?.has_risen_twice(from_hour, @tolerance(), 1.0 - lost_share)
+  if is_confirmed { none } else { @unsure(:unsteady, period) }
+}
+
+// What follows a step or a sudden fall can only be compared with itself.
+fn Evidence.recent_move(self, period: Period) -> Verdict? {
+  claim result is none | some(:unsure(:rose_lately | :fell_lately, _))
+
+  if @floor.size < growth.min_points { return none }
+  in_readings = if @traffic is some(traffic) and traffic.points.size > @floor.size {
+    find_move_in_readings(@samples, traffic, period)
+  } else {
+    none
+  }
+
+  move = try (in_readings
+    else find_recent_move(@samples, @cycles, @floor, @fall, @least_jump_kib(), period))
+  :unsure(if move.direction == :up { :rose_lately } else { :fell_lately }, as_wait(move.missing))
+}
+
+// Gaps can leave three periods' worth of readings with few quiet hours among them.
+fn Evidence.rare_quiet(self, period: Period) -> Verdict? {
+  missing = try @traffic?.quiet_periods_missing()
+  if missing > 0 { :unsure(:rarely_quiet, as_wait(period * missing)) } else { none }
+}
+
+fn Evidence.high_ending(self, trend: Trend, period: Period) -> Verdict? {
+  claim result is none | some(:unsure(:ends_high, _))
+
+  hours = in_hours(period)
+  since = @since_fall()
+  lows = if @traffic is some(traffic) {
+    traffic.points.filter(point => point.hour >= since[0].hour)
+  } else {
+    thin_out(since, hours)
+  }
+
+  if lows.size < 3 { return none }
+
+  end_hour = lows[lows.size - 1].hour
+  ending = Ending {
+    period_hours: hours,
+    quiet_hour: @traffic?.quiet.last()?.level.hour else end_hour,
+    rate: trend.growth.rate,
+    least_kib: @least_jump_kib(),
+  }
+
+  if not ending.is_above_earlier(lows) { return none }
+
+  // It takes a few cycles to see that the quiet hours have come.
+  until_quiet = @traffic?.swing.hours_to_quietest(end_hour) else hours
+  :unsure(
+    :ends_high,
+    as_wait(from_hours(until_quiet) + min(@usual_period() * brief_cycles, period / 4)),
+  )
+}
