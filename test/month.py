@@ -7,13 +7,14 @@ import subprocess
 DAY = 24 * 3600
 
 
-def check(flush_kib, burst_kib, exit_code, *phrases):
+def check(flush_kib, burst_kib, exit_code, *phrases, swing_kib=0, options=()):
     rng = random.Random(1)
     with open("month.csv", "w") as file:
         file.write("process,uptime_ms,resident_kib,swapped_kib,time\n")
         for second in range(30 * DAY):
             # The leak is 2 MiB an hour, under teeth of 47 seconds.
             held = 300_000 + second * 2048 // 3600 + second % 47 * 1500 + int(rng.random() * 2000)
+            held += swing_kib * abs(second % DAY - DAY // 2) // (DAY // 2)
             if second < 22 * DAY:
                 held += flush_kib
             if 2 * DAY < second < 20 * DAY and second % (DAY // 4) < 600:
@@ -21,7 +22,8 @@ def check(flush_kib, burst_kib, exit_code, *phrases):
             file.write(f"7:1,{second * 1000},{held - 5000},5000,2027-01-09T10:00:00Z\n")
 
     done = subprocess.run(
-        [os.environ["PROGRAM"], "report", "month.csv"], capture_output=True, text=True, timeout=60
+        [os.environ["PROGRAM"], "report", "month.csv", *options],
+        capture_output=True, text=True, timeout=60,
     )
     os.remove("month.csv")
     assert done.returncode == exit_code, done.stdout + done.stderr
@@ -31,3 +33,7 @@ def check(flush_kib, burst_kib, exit_code, *phrases):
 check(0, 0, 1, "55147 complete", "Growth:   2.0 MiB to 2.0 MiB an hour")
 check(4_000_000, 0, 3, "The floor fell suddenly", "Growth:   2.0 MiB to 2.0 MiB an hour")
 check(100_000, 4_000_000, 1, "Verdict:  LEAK", "Growth:   1.6 MiB to 2.1 MiB an hour")
+check(
+    0, 0, 1, "55147 complete", "24h, 30 watched", "Growth:   2.0 MiB to 2.0 MiB an hour",
+    swing_kib=200_000, options=["--period", "24h"],
+)
