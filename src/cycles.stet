@@ -52,27 +52,36 @@ pub fn find_cycles(samples: [Sample], min_drop: Drop, period: Period? = none) ->
   if has_humps { join_humps(samples, cycles, length, min_drop) } else { cycles }
 }
 
-// Whether these cycles are the humps of a swing: they're slow, and most of them fall when the floor
-// also fell a period before or after. A slower sawtooth that keeps its own time isn't a swing.
+// Whether these cycles are the humps of a swing: they're slow, and they fall when the floor also
+// fell a period before or after. A slower sawtooth that keeps its own time isn't a swing. Noise can
+// add many brief cycles to a few slow ones, so this goes by the time that they take.
 pub fn are_swing(samples: [Sample], cycles: [Cycle], floor: [Sample], period: Period) -> Bool {
-  is_slow = usual_period(samples, cycles).float_seconds() * most_humps > period.float_seconds()
-  if not is_slow { return false }
+  slow = cycles.filter(
+    cycle => cycle.length(samples).float_seconds() * most_humps > period.float_seconds()
+  )
+  if slow.is_empty() or 2 * total_ms(samples, slow) < total_ms(samples, cycles) { return false }
 
   // So few can't show that they keep their own time, unless they're plainly longer than a period.
-  if cycles.size < 3 and usual_period(samples, cycles) < period * 3 / 2 { return true }
+  if slow.size < 3 and usual_period(samples, slow) < period * 3 / 2 { return true }
 
-  slack = period.ms() / same_time_parts
-  repeats = cycles.filter_map(cycle => {
-    (peak, end) = (samples[cycle.peak], samples[cycle.end])
-    deepest = try [-period.ms(), period.ms()]
+  odd = slow.filter(cycle => not falls_again(samples, cycle, floor, period))
+  2 * odd.size <= slow.size
+}
+
+fn total_ms(samples: [Sample], cycles: [Cycle]) -> Int {
+  cycles.sum(cycle => cycle.length(samples).ms())
+}
+
+// That's taken on trust if neither of those times was watched.
+fn falls_again(samples: [Sample], cycle: Cycle, floor: [Sample], period: Period) -> Bool {
+  (peak, end, slack) = (samples[cycle.peak], samples[cycle.end], period.ms() / same_time_parts)
+  deepest = [-period.ms(), period.ms()]
       .filter_map(
         shift => deepest_fall(floor, peak.at_ms + shift - slack, end.at_ms + shift + slack)
       )
       .max()
-    4 * deepest >= peak.held_kib - end.held_kib  // That period may have been far quieter.
-  })
-
-  2 * repeats.count(is_repeated => is_repeated) >= repeats.size
+    else return true
+  4 * deepest >= peak.held_kib - end.held_kib  // That period may have been far quieter.
 }
 
 // Returns none if nothing was seen between those times.
@@ -218,7 +227,7 @@ pub fn Cycle.length(self, samples: [Sample]) -> Duration {
 }
 
 pub fn usual_period(samples: [Sample], cycles: [Cycle]) -> Duration {
-  Duration.from_ms(cycles.sum(cycle => cycle.length(samples).ms()) / cycles.size)
+  Duration.from_ms(total_ms(samples, cycles) / cycles.size)
 }
 
 // How far memory typically rises between a low and the next reading. The true low fell between two

@@ -119,3 +119,13 @@ test "cleanups that come just a few times a day are each a cycle" {
 
   expect find_cycles(sawtooth(teeth, _ => 300.0), one_mib, 24h).size == 10 * count - 1
 }
+
+test "a few stray lows don't let the swing merge the cleanups after all" {
+  samples = days_of(120.0, hour => {
+    is_stray = hour.floor_mod(24.0) < 6.0 and hour.floor_mod(1.0) >= 0.5
+    300.0 + 80.0 * Day.wave.busyness(hour) + if is_stray { 20.0 } else { 0.0 }
+  })
+
+  expect 25 < find_cycles(samples, one_mib).size < 40
+  expect find_cycles(samples, one_mib, 24h).size == 238
+}
