@@ -726,8 +726,8 @@ test "a floor that ends above every earlier day isn't cleared until it has been 
     high = report_on_days(samples[..1720])
     expect high.exit_code == 3
     expect high.stdout.contains("UNSURE. The floor is above the same hours of every earlier period")
-    expect high.stdout.ends_with("Next:     Watch for about 13h more.\n")
-    expect report_on_days(samples[..1720 + 13 * 20]).exit_code == 0
+    expect high.stdout.ends_with("Next:     Watch for about 12h 33m more.\n")
+    expect report_on_days(samples[..1720 + 251]).exit_code == 0
 
     // It's enough that one earlier day was as busy.
     twice =
@@ -798,5 +798,17 @@ test "a service with no cleanups but its swing needs the required cycles of that
 
     busier = sawtooth(teeth, hour => 300.0 + (if hour > 315.0 { 1.5 } else { 1.0 }) * readers(hour))
     expect report_on_days(busier).stdout.contains("above the same hours of every earlier period")
+  })
+}
+
+test "a floor that has gone below its last quiet level isn't cleared, though it's busy now"
+    with scenarios {
+  scenarios.run(main, autostart: false, () => {
+    samples = days_of(160.0, hour => {
+      300.0 + 120.0 * Day.nightly_flush.busyness(hour) - 8.0 * (hour - 147.0).clamp(0.0, 5.0)
+    })
+
+    expect report_on_days(samples).stdout
+      .contains("UNSURE. The floor has gone below its last quiet level")
   })
 }

@@ -15,7 +15,7 @@ fn Evidence.check_repeats(self, take found: Assessment) -> Assessment {
       else @single_rise(found.trend else panic("a verdict has a range"), period)
     :no_leak => @recent_move(period)
       else @rare_quiet(period)
-      else @high_ending(found.trend else panic("a verdict has a range"), period)
+      else @odd_ending(found.trend else panic("a verdict has a range"), period)
     :unsure(doubt, wait)
       if doubt is :just_fell | :stepping and @recent_move(period) is some(:unsure(_, more)) =>
         :unsure(doubt, max(wait, more))
@@ -31,7 +31,7 @@ spec fn is_held_back_for_period(before: Verdict, after: Verdict) -> Bool {
     after is :unsure(same, _) and same == doubt
   } else {
     after is :unsure(
-      :came_back | :rarely_quiet | :unsteady | :rose_lately | :fell_lately | :ends_high,
+      :came_back | :rarely_quiet | :unsteady | :rose_lately | :fell_lately | :ends_high | :ends_low,
       _,
     )
   }
@@ -75,33 +75,37 @@ fn Evidence.rare_quiet(self, period: Period) -> Verdict? {
   if missing > 0 { :unsure(:rarely_quiet, as_wait(period * missing)) } else { none }
 }
 
-fn Evidence.high_ending(self, trend: Trend, period: Period) -> Verdict? {
-  claim result is none | some(:unsure(:ends_high, _))
+// Since the last quiet hours, a rise can't be told from a busy time, nor a fall be measured.
+fn Evidence.odd_ending(self, trend: Trend, period: Period) -> Verdict? {
+  claim result is none | some(:unsure(:ends_high | :ends_low, _))
 
-  hours = in_hours(period)
+  has_sunk = @traffic?.has_sunk_since_quiet(@least_jump_kib()) else false
+  if not has_sunk and not @ends_high(trend, period) { return none }
+
+  // It takes a few cycles to see that the quiet hours have come.
+  end_hour = as_point(@samples[@samples.size - 1], @samples[0]).hour
+  until_quiet = from_hours(@traffic?.swing.hours_to_quietest(end_hour) else in_hours(period))
+  wait = until_quiet + min(@usual_period() * brief_cycles, period / 4)
+  :unsure(if has_sunk { :ends_low } else { :ends_high }, as_wait(wait))
+}
+
+// The periods before a sudden fall are no excuse for a high ending.
+fn Evidence.ends_high(self, trend: Trend, period: Period) -> Bool {
   since = @since_fall()
   lows = if @traffic is some(traffic) {
     traffic.points.filter(point => point.hour >= since[0].hour)
   } else {
-    thin_out(since, hours)
+    thin_out(since, in_hours(period))
   }
 
-  if lows.size < 3 { return none }
+  if lows.size < 3 { return false }
 
-  end_hour = lows[lows.size - 1].hour
   ending = Ending {
-    period_hours: hours,
-    quiet_hour: @traffic?.quiet.last()?.level.hour else end_hour,
+    period_hours: in_hours(period),
+    quiet_hour: @traffic?.quiet.last()?.level.hour else lows[lows.size - 1].hour,
     rate: trend.growth.rate,
     least_kib: @least_jump_kib(),
   }
 
-  if not ending.is_above_earlier(lows) { return none }
-
-  // It takes a few cycles to see that the quiet hours have come.
-  until_quiet = @traffic?.swing.hours_to_quietest(end_hour) else hours
-  :unsure(
-    :ends_high,
-    as_wait(from_hours(until_quiet) + min(@usual_period() * brief_cycles, period / 4)),
-  )
+  ending.is_above_earlier(lows)
 }

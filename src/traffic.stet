@@ -144,3 +144,12 @@ fn Traffic.has_kept_up(self, rate: F64) -> Bool {
   hours >= @period_hours / 3.0
     and (end.kib - @baseline.at(end.hour)).abs() <= kept_up_share * rate * hours
 }
+
+// Whether the floor has been clearly below its last quiet level since. No quiet time explains that.
+pub fn Traffic.has_sunk_since_quiet(self, least_kib: F64) -> Bool {
+  last = @quiet.last()?.level.hour else return false
+  heights = @points
+    .filter(point => point.hour >= last)
+    .map(point => point.kib - min(@baseline.at(last), @baseline.at(point.hour)))
+  stats.running_median(heights, 1).any(kib => kib < -least_kib)
+}

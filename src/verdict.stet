@@ -60,6 +60,7 @@ pub table Doubt   | explanation: Str {
   fell_lately     | "The floor fell suddenly, and too few periods have been watched since."
   rose_lately     | "The floor stepped up, or rose in a gap, and too few periods have been watched since."
   ends_high       | "The floor is above the same hours of every earlier period, and hasn't been quiet since."
+  ends_low        | "The floor has gone below its last quiet level, and hasn't been quiet since."
   rarely_quiet    | "The quiet hours have been seen in too few periods."
   came_back       | "The floor has been rising, but it still comes back down to where it was."
   turned_up       | "The floor was lower not long ago, and has been climbing since."
