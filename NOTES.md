@@ -1,7 +1,11 @@
 # Notes
 
 ## Open questions about the spec
-None.
+- **Is a sudden rise since the last quiet hours a step, with `--period`?** It can't be told from a big
+  story yet, so it isn't. It holds back "no leak" only if the floor ends above every earlier period, so
+  after an even busier day it can be cleared until the next quiet hours show it.
+- **Is a big story on a floor with no swing a busy hour?** No. Nothing repeats there, so it's judged
+  as it is without a period, and can leave the verdict unsure.
 
 ## Rules that must always hold
 1. Memory that moves to swap still counts as held, so swapping never looks like a cleanup.
@@ -77,13 +81,20 @@ None.
 - A watch that fails partway still prints its report, and then exits with 2.
 
 ## Other rules, with `--period`
-- Growth is how far the floor moves from one period to the next, by elapsed time with gaps included.
-  What repeats is the swing, which is no growth, sinking, step or fall, even if it's abrupt.
-- A verdict needs three periods of watching in its series, without gaps, less a hundredth of one
-  period. With fewer, that's the reason that's given, and the time to watch is at least what's missing.
-- The cycles are the cleanups within the periods. With no other cleanup, each swing is one cycle.
-- Periods that differ only in how high their busy hours go neither make a leak nor hide one.
-- A floor that ends clearly above the same hours of every earlier period isn't cleared until the quiet
-  hours have been seen again.
-- After a lasting step or sudden fall that doesn't repeat, "no leak" needs three periods since.
-- Without a period, an unsure report on 48 hours of watching or more suggests `--period 24h`.
+- Too few periods is the reason that's given before any other, and no range or shapes are shown until
+  there are three. The time to watch is rounded up to what's printed.
+- A shutdown that's left out still counts toward the three periods.
+- A swing that doesn't stand out from the noise and blur of the lows is shown as 0 KiB, and that floor
+  is judged as it is.
+- Slower teeth are the swing if they come up to four times a period, and mostly at the same times. If
+  they're more frequent, or keep their own time, they're major cleanups.
+- With no other cleanup, a swing with several humps is still one cycle.
+- The quiet hours are those that are typically within a thirty-second of the swing of the quietest.
+  A verdict needs them in three periods. In one of those, hours within a quarter period will do.
+- A leak's stretch has to have three quiet times in it, or else each of the last two periods has to
+  have risen by more than the tolerance, with no sign of slowing.
+- "Leak" isn't given if the last whole period, or the time since, has a low within one period's
+  tolerance of the lowest of all.
+- What the floor gained in a gap, beyond its usual climb, counts as a step.
+- "Clearly above the same hours" is for the last two lows, by more than their noise and blur and the
+  growth that was measured. Periods from before a sudden fall don't count.

@@ -49,11 +49,44 @@ a watch is adding to it. To watch for longer, run `watch` again with the same `-
 | `--cycles 12` | The complete cycles that a verdict requires |
 | `--tolerance 1M` | How far the floor may rise or sink in an hour and still be cleared |
 | `--drop 1M` | The smallest fall that can be a cleanup |
+| `--period TIME` | Allow for a load that repeats this often, as in `--period 24h` |
 
 A process is running for as long as any of its threads is, even if its main thread has exited, and its
 memory is counted once. One with no live thread has ended, whether or not its parent has collected it.
 
 It exits with 0 for no leak, 1 for a leak, 2 for an error and 3 if it's unsure.
+
+## When the load repeats
+A floor that rises with the morning's readers and sinks at night can pass for a leak, or hide one. Give
+`--period 24h` to `watch` or `report`, and like is compared with like. It isn't stored, so it works on
+any recording. Without it, an unsure report on 48 hours of watching or more suggests it.
+
+    sawtooth watch --name paywall --for 72h --period 24h --log paywall.csv
+
+```
+Cycles:   142 complete (12 required)
+Period:   24h, 3 watched (3 required)
+Swing:    80.0 MiB in a typical period
+```
+
+- **The swing** is what repeats in each period, even if it's abrupt, like a nightly flush. It's no
+  growth, sinking, step or fall. The chart still shows the real readings, but the shapes, the range and
+  the explanation are of the floor without it.
+- **Growth** is how far the floor moves from one period's quiet hours to the next's. So a weekend or a
+  big story neither makes a leak nor hides one. Periods go by elapsed time, gaps included.
+- **A verdict needs three periods** of watching in one series, as well as the required cycles. Gaps
+  don't count, and a hundredth of one period is overlooked. After a lasting step or sudden fall that
+  doesn't repeat, "no leak" needs three periods since.
+- **The cycles** are the cleanups within the periods. With no other cleanup, each swing is one cycle.
+- **A floor that ends clearly above** the same hours of every earlier period isn't cleared until the
+  quiet hours have been seen again. Nor is one that has gone below its last quiet level.
+
+The period is taken on trust, and **a wrong one can give a wrong verdict:**
+- One that's too short is no help. Three periods of `1h` fit in a morning's rise, which is called a leak.
+- One that's a little off, such as `23h`, compares ever different hours. That drift can pass for a leak,
+  or cancel one.
+- A multiple, such as `48h`, is safe, but takes longer. What comes round more slowly than the period
+  isn't allowed for, so give `168h` if the nights differ through the week too.
 
 ## When the floor sinks
 Memory that's slowly being given back can hide a leak beneath it. So "no leak" needs the whole growth
@@ -94,9 +127,13 @@ unsure, and the range that's shown leaves that pause out.
 - A verdict is about the time that was watched. A cache that's still filling at a nearly steady rate,
   or filled too lately for that to stand out from the noise, can look like a leak. So does the rising
   side of a day's traffic, or of a major cycle whose top was never watched. Watch for longer than
-  those take.
+  those take, and give `--period` for the traffic.
 - A release of memory that just cancels a leak, to within the tolerance, looks like a flat floor, and
   is cleared. The ebb of a day's traffic can do that too.
+- With a period, what the floor did since the last quiet hours is partly hidden by the swing. A cache
+  that filled at a steady rate until then can look like a leak on a quiet day. A step or a fall that's
+  small beside the swing, or the change from one low to the next, can be missed, most of all in a gap.
+  If the quiet hours are never watched, the quietest that were stand in for them.
 - A leak that began too lately to stand out from the noise can be cleared.
 - A fall that's too slow or shallow to count still tilts the growth range down. It can hide a leak
   until the climb after it is clearly above the tolerance.
@@ -120,15 +157,21 @@ The proofs are about runs that don't crash. Here is what they show, and where ea
 - **Enough cycles.** A report exits with 0 or 1 only if it has the cycles that `--cycles` asks for. Each
   one rises and falls by at least `--drop`, and no two overlap. Memory that never falls is never called
   a leak. That every cycle is found, and that jitter isn't taken for one, is only tested.
+- **Enough periods.** With `--period`, a report exits with 0 or 1 only if the latest series was watched
+  for three, less a hundredth of one. Otherwise that's the verdict's reason, and its time to watch is at
+  least what's missing. Finding the gaps, and printing that time, is only tested.
+- **Coming back.** With `--period`, it isn't a leak if every whole period has a low at the level of the
+  lowest of all. For a series that has ended, that's without its shutdown. That it also holds with noise
+  in the lows is only tested.
 - **The range.** For exit code 1, the whole growth range is above `--tolerance`. For 0, all of it is
-  within the tolerance either way. In both cases it's measured on the latest lows. That it holds the
-  true rate is only tested.
+  within the tolerance either way. In both cases it's measured on the latest lows, with any swing taken
+  out. Taking it out, and that the range holds the true rate, is only tested.
 - **A sudden fall.** After the last one that's found, "no leak" needs the required number of cycles, and
   a range from those alone. The search is always made, and misses no fall from one low to the next that
   passes its tests for "sudden" and "lasting". That those tests pick out the falls described above is
   only tested, and so is finding one that's spread over many cycles.
-- **Reaching a verdict.** Given the required cycles, and no sudden fall or long pause, it says "leak"
-  if steady growth is the chosen shape, the range is above the tolerance, and the rise hasn't slowed,
+- **Reaching a verdict.** Given the required cycles, and no period, sudden fall or long pause, it says
+  "leak" if steady growth is the chosen shape, the range is above the tolerance, and the rise hasn't slowed,
   fallen behind or been given back. It says "no leak" if the floor is flat or has leveled off, its
   later half is within the tolerance (and all of it, if it's flat), and nothing has climbed lately.
   Choosing the shape, and each of those checks, is only tested.
@@ -142,8 +185,8 @@ The proofs are about runs that don't crash. Here is what they show, and where ea
 **Only tested,** besides those: that a flat floor, a warm cache and a single step aren't called leaks,
 that a leak or a late climb isn't cleared, that no cycle spans a gap, the earlier height that a leak
 has to pass, that a process hasn't ended while a thread runs, the handling of long pauses, the
-recording's format, and the words and numbers in the report. The tests use thousands of drawn floors
-with noise, steps, bursts, flushes and gaps, a simulated machine with restarts, power cuts and a full
+rest of what `--period` does, the recording's format, and the words and numbers in the report. The tests
+use thousands of drawn floors with noise, steps, bursts, flushes, gaps and daily swings, a simulated machine with restarts, power cuts and a full
 disk, real processes, and a month of readings. The drawn caches are full by seven tenths of the way
 through the watch, or later if they would have gained several teeth since.
 
