@@ -1,11 +1,7 @@
 # Notes
 
 ## Open questions about the spec
-- **Is a sudden rise since the last quiet hours a step, with `--period`?** It can't be told from a big
-  story yet, so it isn't. It holds back "no leak" only if the floor ends above every earlier period, so
-  after an even busier day it can be cleared until the next quiet hours show it.
-- **Is a big story on a floor with no swing a busy hour?** No. Nothing repeats there, so it's judged
-  as it is without a period, and can leave the verdict unsure.
+None.
 
 ## Rules that must always hold
 1. Memory that moves to swap still counts as held, so swapping never looks like a cleanup.
@@ -22,6 +18,8 @@
 10. A service is never said to have ended while one of its threads is running.
 11. With a period, we never get "leak" or "no leak" from fewer than three periods of watching.
 12. With a period, a floor that comes back to the same level in every period is never called a leak.
+13. With `--last`, the growth range never goes by a low from before the stretch.
+14. `--last` never changes what a watch records.
 
 ## Other rules
 - A verdict requires 12 complete cycles, and `--cycles` can set any number from 8 up. With fewer
@@ -98,3 +96,19 @@
 - What the floor gained in a gap, beyond its usual climb, counts as a step.
 - "Clearly above the same hours" is for the last two lows, by more than their noise and blur and the
   growth that was measured. Periods from before a sudden fall don't count.
+- A sudden rise since the last quiet hours can't be told from a big story yet, so it isn't a step. It
+  holds back "no leak" only if the floor ends above every earlier period, so after an even busier day
+  it can be cleared until the next quiet hours show it.
+- A big story on a floor with no swing isn't a busy hour. It's judged as it is without a period, and
+  can leave the verdict unsure.
+
+## Other rules, with `--last`
+- Only the last TIME of the latest series is judged, counted back from its last reading by elapsed
+  time, gaps included. A reading exactly TIME before the last is in it.
+- The chart, cycles, periods, swing, shapes, range and the hint about `--period` are the stretch's. A
+  "Judged:" line follows "Watched:", and the advice is to add the time to `--last`.
+- If the stretch holds all of the latest series, the report is as it is without the option.
+- Where a rule goes by a share of the watch, that's a share of the stretch. A shutdown is part of the
+  stretch, and is then left out of it.
+- For a run that has ended, the time to watch the next one goes by the stretch.
+- TIME is printed as other lengths are, so `96h` is shown as "4d".
