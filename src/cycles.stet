@@ -202,10 +202,10 @@ fn follows_gap(samples: [Sample], at: Int) -> Bool {
     or (at + 1 < samples.size and pause > gap_factor * pause_before(samples, at + 1))
 }
 
-// The time from the first reading to the last, less the gaps.
-pub fn watched(samples: [Sample]) -> Duration {
+// The time from the first reading, or the one at `from`, to the last, less the gaps.
+pub fn watched(samples: [Sample], from: Size = 0) -> Duration {
   var length = 0s
-  for at in 1..samples.size {
+  for at in from + 1..samples.size {
     if not follows_gap(samples, at) { length += Duration.from_ms(pause_before(samples, at)) }
   }
 

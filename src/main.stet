@@ -3,12 +3,13 @@ import cli
 import io
 import system
 import unix { Process }
-import ./cycles { are_complete, watched }
+import ./cycles { are_complete }
 import ./periods { Period, has_three_periods }
 import ./proc { Pid, Unexpected }
 import ./recording { InUse, NotARecording, Recorder, Recording }
 import ./report
 import ./series { History }
+import ./stretch { Length, in_stretch, watched_in_stretch }
 import ./target { Target }
 import ./units { SizeOption }
 import ./verdict { Assessment, Criteria, RequiredCycles, Verdict }
@@ -26,6 +27,7 @@ data Options {
   tolerance: SizeOption = units.one_mib,  // the rise or fall an hour that's still no leak
   drop: SizeOption = units.one_mib,       // the smallest fall that can be a cleanup
   period: Period?,                        // allow for a load that repeats this often, as in 24h
+  last: Length?,                          // judge only this much of the end of the latest series
   command: Command,
 }
 
@@ -45,7 +47,6 @@ data Watch {
     "give just one of --pid, --pid-file and --name"
 
 type Interval = Duration where it >= 1ms, "has to be at least 1ms"
-type Length = Duration where it > 0s, "has to be more than 0s"
 
 Watch is cli.Cli { name as "--name NAME", length as "--for TIME" }
 
@@ -53,6 +54,7 @@ Options is cli.Cli {
   tolerance as "--tolerance SIZE"
   drop as "--drop SIZE"
   period as "--period TIME"
+  last as "--last TIME"
   command as "COMMAND"
 }
 
@@ -68,7 +70,7 @@ data NoReadings {}
 
 // Exit codes 0 and 1 need the required number of complete cycles since the last restart, and a
 // growth range that's wholly above the tolerance for 1, or within it either way for 0. With a
-// period, they need three of those as well.
+// period, they need three of those as well. With `--last`, all of that is in the stretch.
 spec fn is_right_exit_code(
   code: u8,
   found: Assessment,
@@ -76,9 +78,10 @@ spec fn is_right_exit_code(
   criteria: Criteria,
 ) -> Bool {
   samples = history.series[history.series.size - 1].samples
+  length = watched_in_stretch(samples, criteria.last)
   has_enough = found.cycles.size >= criteria.required_cycles
-    and are_complete(found.cycles, samples, criteria.min_drop)
-    and (criteria.period is not some(period) or has_three_periods(watched(samples), period))
+    and are_complete(found.cycles, in_stretch(samples, criteria.last), criteria.min_drop)
+    and (criteria.period is not some(period) or has_three_periods(length, period))
   tolerance = F64(criteria.tolerance)
   match found.verdict {
     :leak =>
@@ -144,6 +147,7 @@ fn run(options: Options) -> u8 {
       and criteria.tolerance == options.tolerance.kib
       and criteria.min_drop == options.drop.kib
       and criteria.period == options.period
+      and criteria.last == options.last
   }
 
   criteria = Criteria {
@@ -151,6 +155,7 @@ fn run(options: Options) -> u8 {
     tolerance: options.tolerance.kib,
     min_drop: options.drop.kib,
     period: options.period,
+    last: options.last,
   }
 
   match options.command {

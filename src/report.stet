@@ -5,8 +5,9 @@ import ./cycles { watched }
 import ./periods { required_periods, whole_periods }
 import ./series { History, Series }
 import ./shapes { Contest }
+import ./stretch { in_stretch, stretch_start, watched_in_stretch }
 import ./units { duration_text, round_up_to_shown, size_text }
-import ./verdict { Assessment, Criteria, Trend, Verdict, assess, assess_ended }
+import ./verdict { Assessment, Criteria, Trend, Verdict, assess, assess_ended, assess_stretch }
 
 // With this much watching and no period, a day's traffic may be what keeps a verdict unsure.
 const hint_after = 48h
@@ -45,11 +46,18 @@ pub fn assess_latest(history: History, criteria: Criteria) -> Assessment {
   require history.series.size > 0
 
   latest = history.series[history.series.size - 1]
-  if latest.was_seen_to_end {
+  if is_cut(latest, criteria) {
+    assess_stretch(latest.samples, latest.was_seen_to_end, criteria)
+  } else if latest.was_seen_to_end {
     assess_ended(latest.samples, criteria)
   } else {
     assess(latest.samples, criteria)
   }
+}
+
+// Whether `--last` leaves any of the latest series out.
+fn is_cut(latest: Series, criteria: Criteria) -> Bool {
+  stretch_start(latest.samples, criteria.last) > 0
 }
 
 fn row(label: Str, value: Str) -> Text { "{label.pad_end(10)}{value}\n" }
@@ -71,7 +79,7 @@ fn watched_text(series: Series) -> Text {
 
 fn summary(series: Series, assessment: Assessment, criteria: Criteria) -> Text {
   cycles_row(assessment, criteria)
-    + period_row(series, criteria)
+    + period_row(watched(series.samples), criteria)
     + growth_row(assessment.trend, criteria)
     + row("Verdict:", headline(assessment.verdict))
 }
@@ -79,49 +87,69 @@ fn summary(series: Series, assessment: Assessment, criteria: Criteria) -> Text {
 fn details(series: Series, assessment: Assessment, criteria: Criteria) -> Text {
   held = size_text(F64(series.last.sample().held_kib))
   swapped = size_text(F64(series.last.swapped_kib))
-  var text = row("Held:", "{held} at the last reading, with {swapped} of it in swap")
-  text += chart.draw(series.samples, assessment.cycles)
+  length = watched_in_stretch(series.samples, criteria.last)
+  var text = judged_row(series, criteria)
+  text += row("Held:", "{held} at the last reading, with {swapped} of it in swap")
+  text += chart.draw(in_stretch(series.samples, criteria.last), assessment.cycles)
   text += cycles_row(assessment, criteria)
-  text += period_row(series, criteria)
-  text += swing_row(series, assessment, criteria)
+  text += period_row(length, criteria)
+  text += swing_row(length, assessment, criteria)
   if assessment.contest is some(contest) { text += shape_rows(contest) }
   text += growth_row(assessment.trend, criteria)
   text += row("Verdict:", "{headline(assessment.verdict)}. {explanation(assessment)}")
   if assessment.verdict is :unsure(_, wait) {
-    text += hint_row(series, criteria)
+    text += hint_row(length, criteria)
     text += row("Next:", advice(series, wait, criteria))
   }
 
   text
 }
 
-fn hint_row(series: Series, criteria: Criteria) -> Text {
-  if criteria.period is not none or watched(series.samples) < hint_after { return "" }
+fn judged_row(series: Series, criteria: Criteria) -> Text {
+  last = criteria.last else return ""
+  if not is_cut(series, criteria) { return "" }
+  readings = in_stretch(series.samples, last).size.with_noun("reading", "readings")
+  row("Judged:", "the last {duration_text(last)}, {readings}")
+}
+
+fn hint_row(length: Duration, criteria: Criteria) -> Text {
+  if criteria.period is not none or length < hint_after { return "" }
   row("Hint:", "If the load repeats each day, try --period 24h.")
 }
 
 fn advice(series: Series, wait: Duration, criteria: Criteria) -> Text {
-  needed = if series.was_seen_to_end { watched(series.samples) + wait } else { wait }
+  needed = if series.was_seen_to_end {
+    watched_in_stretch(series.samples, criteria.last) + wait
+  } else {
+    wait
+  }
 
   // Periods are counted closely, so the minutes that would be left off could matter.
   length = duration_text(if criteria.period is none { needed } else { round_up_to_shown(needed) })
-  if not series.was_seen_to_end { return "Watch for about {length} more." }
-  "This run has ended. Watch the next one for about {length}."
+  if series.was_seen_to_end {
+    return "This run has ended. Watch the next one for about {length}."
+  }
+
+  if is_cut(series, criteria) {
+    return "Watch for about {length} more, and add that to --last."
+  }
+
+  "Watch for about {length} more."
 }
 
 fn cycles_row(assessment: Assessment, criteria: Criteria) -> Text {
   row("Cycles:", "{assessment.cycles.size} complete ({criteria.required_cycles} required)")
 }
 
-fn period_row(series: Series, criteria: Criteria) -> Text {
+fn period_row(length: Duration, criteria: Criteria) -> Text {
   period = criteria.period else return ""
-  count = whole_periods(watched(series.samples), period)
+  count = whole_periods(length, period)
   row("Period:", "{duration_text(period)}, {count} watched ({required_periods} required)")
 }
 
-fn swing_row(series: Series, assessment: Assessment, criteria: Criteria) -> Text {
+fn swing_row(length: Duration, assessment: Assessment, criteria: Criteria) -> Text {
   period = criteria.period else return ""
-  if whole_periods(watched(series.samples), period) < required_periods { return "" }
+  if whole_periods(length, period) < required_periods { return "" }
   row("Swing:", "{size_text(assessment.swing_kib)} in a typical period")
 }
 

@@ -17,6 +17,7 @@ import ./recent { find_move_in_readings, find_recent_move }
 import ./series { Sample }
 import ./shapes { Contest, compare_shapes }
 import ./stats
+import ./stretch { Length, in_stretch, watched_in_stretch }
 import ./swing { thin_out }
 import ./traffic { Traffic }
 
@@ -43,6 +44,7 @@ pub data Criteria {
   tolerance: Tolerance = 1024,
   min_drop: Drop = 1024,
   period: Period? = none,  // how often the load repeats
+  last: Length? = none,    // how much of the latest series is judged
 }
 
 pub table Doubt   | explanation: Str {
@@ -265,6 +267,27 @@ pub fn assess_ended(samples: [Sample], criteria: Criteria) -> Assessment {
   // The shutdown isn't judged, but it's time that was watched.
   found = weigh(before_shutdown(samples, criteria), criteria)
   check_periods(found, watched(samples), criteria)
+}
+
+// Judges the last stretch of a series as if the watch had begun there.
+pub fn assess_stretch(samples: [Sample], has_ended: Bool, criteria: Criteria) -> Assessment {
+  require samples.size > 0
+
+  claim are_complete(result.cycles, in_stretch(samples, criteria.last), criteria.min_drop)
+  claim if result.cycles.size < criteria.required_cycles { result.verdict is :unsure(_, _) }
+  claim agrees_with_range(result, criteria)
+  claim is_cleared_only_if_not_sinking(result, criteria)
+  claim is_cleared_only_since_fall(result, criteria)
+  claim waits_for_periods(result.verdict, watched_in_stretch(samples, criteria.last), criteria)
+
+  found = weigh_alone(in_stretch(samples, criteria.last), has_ended, criteria)
+  check_periods(found, watched_in_stretch(samples, criteria.last), criteria)
+}
+
+fn weigh_alone(samples: [Sample], has_ended: Bool, criteria: Criteria) -> Assessment {
+  require samples.size > 0
+
+  weigh(if has_ended { before_shutdown(samples, criteria) } else { samples }, criteria)
 }
 
 // Leaves out the last fall of a series that has ended. A service may free its memory as it shuts
