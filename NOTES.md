@@ -1,7 +1,9 @@
 # Notes
 
 ## Open questions about the spec
-None.
+- **Should `--last` call the rising side of a slower sawtooth a leak?** By the ticket alone it would,
+  since the major cleanups lie before the stretch. Rules 3 and 4 outrank that, so it's unsure. One
+  flush isn't a sawtooth, though, unless it took the floor back to about where its climb began.
 
 ## Rules that must always hold
 1. Memory that moves to swap still counts as held, so swapping never looks like a cleanup.
@@ -111,4 +113,10 @@ None.
 - Where a rule goes by a share of the watch, that's a share of the stretch. A shutdown is part of the
   stretch, and is then left out of it.
 - For a run that has ended, the time to watch the next one goes by the stretch.
+- "Leak" isn't given while the rise may be one more tooth of a slower sawtooth. That's until it's half
+  as tall again as any earlier tooth, or has been watched for three times as long, which is the time
+  that's asked for.
+- An earlier tooth gave back half its rise or more, and the middle half of that rise took an eighth of
+  the time that the range is from, or more. If there's just one, it has to end within a quarter of its
+  rise of where it began.
 - TIME is printed as other lengths are, so `96h` is shown as "4d".

@@ -38,8 +38,7 @@ pub spec fn are_complete(cycles: [Cycle], samples: [Sample], drop: Int) -> Bool 
 pub fn find_cycles(samples: [Sample], min_drop: Drop, period: Period? = none) -> List<Cycle> {
   claim are_complete(result, samples, min_drop)
 
-  drop = max(min_drop, cleanup_threshold(samples, min_drop))
-  cycles = follow_turns(samples, drop, at => follows_gap(samples, at))
+  cycles = find_minor_cycles(samples, min_drop)
   major = find_major_cycles(samples, cycles, min_drop)
   length = period else return (major else cycles)
   lows = cycles.map(cycle => samples[cycle.end])
@@ -50,6 +49,14 @@ pub fn find_cycles(samples: [Sample], min_drop: Drop, period: Period? = none) ->
     and are_swing(samples, cycles, samples, length)
     and are_humps(samples, cycles, length)
   if has_humps { join_humps(samples, cycles, length, min_drop) } else { cycles }
+}
+
+// The cycles of every cleanup, whether or not their lows form a slower sawtooth.
+pub fn find_minor_cycles(samples: [Sample], min_drop: Drop) -> List<Cycle> {
+  claim are_complete(result, samples, min_drop)
+
+  drop = max(min_drop, cleanup_threshold(samples, min_drop))
+  follow_turns(samples, drop, at => follows_gap(samples, at))
 }
 
 // Whether these cycles are the humps of a swing: they're slow, and they fall when the floor also
@@ -134,8 +141,7 @@ fn find_major_cycles(samples: [Sample], minor: [Cycle], min_drop: Drop) -> List<
 
   if minor.is_empty() { return none }
   lows = minor.map(cycle => samples[cycle.end])
-  blur = (2.0 * blur_kib(samples, minor)).to_int() else panic("a rise is at most 2^48 KiB")
-  drop = max(min_drop, max(noise_kib(lows), blur))
+  drop = major_drop(samples, minor, lows, min_drop)
   major = follow_turns(lows, drop, at => minor[at].start != minor[at - 1].end)
   covered = major.filter(cycle => is_tooth(lows, cycle)).sum(cycle => cycle.end - cycle.start)
   if 3 * covered < lows.size { return none }
@@ -143,6 +149,14 @@ fn find_major_cycles(samples: [Sample], minor: [Cycle], min_drop: Drop) -> List<
   major.map(cycle => {
     Cycle { start: minor[cycle.start].end, peak: minor[cycle.peak].end, end: minor[cycle.end].end }
   })
+}
+
+// The smallest fall in the lows that can be a major cleanup.
+pub fn major_drop(samples: [Sample], minor: [Cycle], lows: [Sample], min_drop: Drop) -> Drop {
+  claim result >= min_drop
+
+  blur = (2.0 * blur_kib(samples, minor)).to_int() else panic("a rise is at most 2^48 KiB")
+  max(min_drop, max(noise_kib(lows), blur))
 }
 
 // A tooth builds up over several lows, unlike a burst of work, and then gives most of its rise
@@ -157,7 +171,7 @@ fn is_tooth(lows: [Sample], cycle: Cycle) -> Bool {
 
 // A fall counts once it's `drop` deep. Its low counts once memory has risen by `drop` again, since
 // until then the cleanup may still be under way.
-fn follow_turns(samples: [Sample], drop: Drop, is_after_gap: fn(Int) -> Bool) -> List<Cycle> {
+pub fn follow_turns(samples: [Sample], drop: Drop, is_after_gap: fn(Int) -> Bool) -> List<Cycle> {
   claim are_complete(result, samples, drop)
 
   var cycles = List<Cycle>()

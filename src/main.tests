@@ -962,3 +962,18 @@ test "below its heading, the report is the one for the stretch's readings alone"
       == alone.stdout.cut_text("Held:").1
   })
 }
+
+test "the rising side of a major tooth isn't called a leak, though it's all of the stretch"
+    with scenarios {
+  scenarios.run(main, autostart: false, () => {
+    samples = watch_of(119.0, hour => 300.0 + 5.0 * hour.floor_mod(24.0))
+    result = report_on_run(samples, "--last 12h")
+    expect result.exit_code == 3
+    expect result.stdout.ends_with("""
+      Growth:   4.4 MiB to 5.6 MiB an hour over the last 22 cycles (1.0 MiB tolerated)
+      Verdict:  UNSURE. The floor is rising, but it has done so before and been cleaned up.
+      Next:     Watch for about 2d 1h more, and add that to --last.
+
+      """)
+  })
+}

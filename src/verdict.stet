@@ -19,6 +19,7 @@ import ./shapes { Contest, compare_shapes }
 import ./stats
 import ./stretch { Length, in_stretch, watched_in_stretch }
 import ./swing { thin_out }
+import ./teeth { time_left_for_tooth }
 import ./traffic { Traffic }
 
 // Growth is steady if its later half is known to keep this share of its earlier half's rate. More
@@ -67,6 +68,7 @@ pub table Doubt   | explanation: Str {
   came_back       | "The floor has been rising, but it still comes back down to where it was."
   turned_up       | "The floor was lower not long ago, and has been climbing since."
   lull            | "The floor may have jumped in a long pause between lows. The range leaves that out."
+  may_be_tooth    | "The floor is rising, but it has done so before and been cleaned up."
 }
 
 pub type Verdict = leak | no_leak | unsure(doubt: Doubt, wait: Wait)
@@ -281,7 +283,22 @@ pub fn assess_stretch(samples: [Sample], has_ended: Bool, criteria: Criteria) ->
   claim waits_for_periods(result.verdict, watched_in_stretch(samples, criteria.last), criteria)
 
   found = weigh_alone(in_stretch(samples, criteria.last), has_ended, criteria)
-  check_periods(found, watched_in_stretch(samples, criteria.last), criteria)
+  length = watched_in_stretch(samples, criteria.last)
+  check_past(check_periods(found, length, criteria), samples, criteria)
+}
+
+// What came before the stretch can hold its verdict back, but gives none and changes nothing else.
+fn check_past(take found: Assessment, samples: [Sample], criteria: Criteria) -> Assessment {
+  claim identical(result, Assessment { ..found, verdict: result.verdict })
+  claim result.verdict == found.verdict
+    or (found.verdict is :leak and result.verdict is :unsure(:may_be_tooth, _))
+
+  if found.verdict is not :leak { return found }
+
+  count = found.trend?.cycle_count else panic("a verdict has a range")
+  length = usual_period(in_stretch(samples, criteria.last), found.cycles.last_items(count)) * count
+  left = time_left_for_tooth(samples, length, criteria) else return found
+  Assessment { ..found, verdict: :unsure(:may_be_tooth, as_wait(left)) }
 }
 
 fn weigh_alone(samples: [Sample], has_ended: Bool, criteria: Criteria) -> Assessment {
