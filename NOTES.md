@@ -4,6 +4,9 @@
 - **Should `--last` call the rising side of a slower sawtooth a leak?** By the ticket alone it would,
   since the major cleanups lie before the stretch. Rules 3 and 4 outrank that, so it's unsure. One
   flush isn't a sawtooth, though, unless it took the floor back to about where its climb began.
+- **Should `--last` clear one stair of a floor that climbs in steps?** Not if it has climbed faster than
+  the tolerance since a sudden fall, because rule 9 outranks the ticket. If it has never fallen, that
+  rule doesn't apply, so the stair is cleared as the ticket says.
 
 ## Rules that must always hold
 1. Memory that moves to swap still counts as held, so swapping never looks like a cleanup.
@@ -119,4 +122,6 @@
 - An earlier tooth gave back half its rise or more, and the middle half of that rise took an eighth of
   the time that the range is from, or more. If there's just one, it has to end within a quarter of its
   rise of where it began.
+- If the floor has stepped up several times since its last sudden fall, and by more than the tolerance
+  overall, "no leak" needs it to have held for twice the longest time between those steps.
 - TIME is printed as other lengths are, so `96h` is shown as "4d".

@@ -977,3 +977,17 @@ test "the rising side of a major tooth isn't called a leak, though it's all of t
       """)
   })
 }
+
+test "one stair of a climb since a fall isn't cleared, though it's all of the stretch"
+    with scenarios {
+  scenarios.run(main, autostart: false, () => {
+    samples =
+      watch_of(142.0, hour => 600.0 + 100.0 * (hour / 24.0).floor() - flushed(hour, 30.0, 300.0))
+    result = report_on_run(samples, "--last 20h")
+    expect result.exit_code == 3
+    expect result.stdout.contains(
+      "UNSURE. The floor is level now, but it has been climbing in steps."
+    )
+    expect result.stdout.ends_with(" more, and add that to --last.\n")
+  })
+}

@@ -101,3 +101,34 @@ test "a leak beneath major teeth is found once the stretch has enough of those" 
   expect verdict_on_last(samples, 8h) is :unsure(:may_be_tooth, _)
   expect verdict_on_last(samples, 150h) == :leak
 }
+
+test "a floor that has climbed in stairs ever since a fall isn't cleared on one of them" {
+  var rng = random.new(each(0..150))
+  (stair_hours, rate) = (between(edit rng, 12.0, 48.0), pick(edit rng, [3.0, 10.0]))
+  teeth = draw_teeth(edit rng, 100.0 + stair_hours * between(edit rng, 2.5, 25.0))
+  samples = sawtooth(teeth, hour => {
+    count = (max(hour - 100.0, 0.0) / stair_hours).floor()
+    900.0 - flushed(hour, 100.0, 500.0) + count * rate * stair_hours
+  })
+
+  expect verdict_on_last(samples, each(8h, 12h, 24h)) != :no_leak
+}
+
+test "stairs are cleared once they've stopped, or if they stay within the tolerance" {
+  (mib, hours, is_cleared) = each((100.0, 40.0, false), (100.0, 56.0, true), (12.0, 20.0, true))
+  samples = sawtooth(graphs.slow_teeth(196.0 + hours), hour => {
+    900.0 - flushed(hour, 100.0, 500.0) + mib * ((hour - 100.0).clamp(0.0, 96.0) / 24.0).floor()
+  })
+
+  expect (verdict_on_last(samples, 12h) == :no_leak) == is_cleared
+}
+
+test "a smooth climb or one step since a fall doesn't keep a level stretch from being cleared" {
+  var rng = random.new(each(0..30))
+  (rate, step_mib) = each((4.0, 0.0), (0.0, 400.0))
+  samples = sawtooth(draw_teeth(edit rng, 196.0), hour => {
+    900.0 - flushed(hour, 100.0, 500.0) + rate * min(hour, 172.0) + flushed(hour, 170.0, step_mib)
+  })
+
+  expect verdict_on_last(samples, 24h) == :no_leak
+}

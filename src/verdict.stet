@@ -16,6 +16,7 @@ import ./periods { Period, has_three_periods, in_hours, missing_time }
 import ./recent { find_move_in_readings, find_recent_move }
 import ./series { Sample }
 import ./shapes { Contest, compare_shapes }
+import ./stairs { hours_left_on_stair }
 import ./stats
 import ./stretch { Length, in_stretch, watched_in_stretch }
 import ./swing { thin_out }
@@ -69,6 +70,7 @@ pub table Doubt   | explanation: Str {
   turned_up       | "The floor was lower not long ago, and has been climbing since."
   lull            | "The floor may have jumped in a long pause between lows. The range leaves that out."
   may_be_tooth    | "The floor is rising, but it has done so before and been cleaned up."
+  may_be_stair    | "The floor is level now, but it has been climbing in steps."
 }
 
 pub type Verdict = leak | no_leak | unsure(doubt: Doubt, wait: Wait)
@@ -292,8 +294,14 @@ fn check_past(take found: Assessment, samples: [Sample], criteria: Criteria) -> 
   claim identical(result, Assessment { ..found, verdict: result.verdict })
   claim result.verdict == found.verdict
     or (found.verdict is :leak and result.verdict is :unsure(:may_be_tooth, _))
+    or (found.verdict is :no_leak and result.verdict is :unsure(:may_be_stair, _))
 
-  if found.verdict is not :leak { return found }
+  if found.verdict is :unsure(_, _) { return found }
+
+  if found.verdict is :no_leak {
+    hours = hours_left_on_stair(samples, criteria) else return found
+    return Assessment { ..found, verdict: :unsure(:may_be_stair, as_wait(from_hours(hours))) }
+  }
 
   count = found.trend?.cycle_count else panic("a verdict has a range")
   length = usual_period(in_stretch(samples, criteria.last), found.cycles.last_items(count)) * count
@@ -692,16 +700,8 @@ fn Evidence.clear_climb(self, lows: [Point]) -> Trend? {
   if trend.growth.low() > @tolerance() { trend } else { none }
 }
 
-// A floor that keeps stepping up is a leak between two steps. So after several, it has to hold for
-// twice as long as it ever did between them.
 fn Evidence.pending_steps(self, contest: Contest) -> Verdict? {
-  rises = @step_hours(contest)
-  if rises.size < 2 { return none }
-
-  var longest = 0.0
-  for at in 1..rises.size { longest = max(longest, rises[at] - rises[at - 1]) }
-  more_hours = rises[rises.size - 1] + 2.0 * longest - @floor[@floor.size - 1].hour
-  if more_hours <= 0.0 { return none }
+  more_hours = try jumps.hours_left_to_hold(@step_hours(contest), @floor[@floor.size - 1].hour)
   @unsure(if @sudden_rises().is_empty() { :unsteady } else { :stepping }, from_hours(more_hours))
 }
 
