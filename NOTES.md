@@ -124,4 +124,5 @@
   rise of where it began.
 - If the floor has stepped up several times since its last sudden fall, and by more than the tolerance
   overall, "no leak" needs it to have held for twice the longest time between those steps.
+- Rule 12 holds for the periods of the stretch, and also for those of the whole series.
 - TIME is printed as other lengths are, so `96h` is shown as "4d".

@@ -39,12 +39,15 @@ spec fn is_held_back_for_period(before: Verdict, after: Verdict) -> Bool {
 
 // A leak raises even the lowest low of a period, by more than is tolerated in that time.
 fn Evidence.came_back(self, period: Period) -> Verdict? {
-  near_kib = (@tolerance() * in_hours(period)).to_int_clamped(0, 1 << 48)
-  if has_come_back(@samples, @cycles, period, near_kib) {
+  if has_come_back(@samples, @cycles, period, tolerated_kib(@criteria, period)) {
     @unsure(:came_back, period)
   } else {
     none
   }
+}
+
+fn tolerated_kib(criteria: Criteria, period: Period) -> Size {
+  (F64(criteria.tolerance) * in_hours(period)).to_int_clamped(0, 1 << 48)
 }
 
 fn Evidence.single_rise(self, trend: Trend, period: Period) -> Verdict? {

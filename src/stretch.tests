@@ -132,3 +132,14 @@ test "a smooth climb or one step since a fall doesn't keep a level stretch from 
 
   expect verdict_on_last(samples, 24h) == :no_leak
 }
+
+test "a floor that comes back in each of the series' periods is no leak, though the stretch's differ" {
+  dip_hours = [6.5, 17.0, 5.5, 10.5, 7.5, 23.5, 0.5, 10.5]
+  samples = graphs.days_of(174.02, hour => {
+    is_dip = hour.floor_mod(24.0) == dip_hours[(hour / 24.0).floor().to_int_clamped()]
+    300.0 + if is_dip { 0.0 } else { 3.0 * hour }
+  })
+
+  expect assess(in_stretch(samples, 96h), Criteria { period: 24h }).verdict == :leak
+  expect verdict_on_last(samples, 96h, 24h) is :unsure(:came_back, _)
+}

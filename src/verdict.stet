@@ -293,20 +293,36 @@ pub fn assess_stretch(samples: [Sample], has_ended: Bool, criteria: Criteria) ->
 fn check_past(take found: Assessment, samples: [Sample], criteria: Criteria) -> Assessment {
   claim identical(result, Assessment { ..found, verdict: result.verdict })
   claim result.verdict == found.verdict
-    or (found.verdict is :leak and result.verdict is :unsure(:may_be_tooth, _))
+    or (found.verdict is :leak and result.verdict is :unsure(:came_back | :may_be_tooth, _))
     or (found.verdict is :no_leak and result.verdict is :unsure(:may_be_stair, _))
 
-  if found.verdict is :unsure(_, _) { return found }
-
-  if found.verdict is :no_leak {
-    hours = hours_left_on_stair(samples, criteria) else return found
-    return Assessment { ..found, verdict: :unsure(:may_be_stair, as_wait(from_hours(hours))) }
+  doubted: Verdict? = match found.verdict {
+    :leak => came_back_lately(samples, criteria) else may_be_tooth(found, samples, criteria)
+    :no_leak => may_be_stair(samples, criteria)
+    :unsure(_, _) => none
   }
 
+  Assessment { ..found, verdict: doubted else found.verdict }
+}
+
+// The series' periods begin at other times than the stretch's, and it may come back in each of
+// those.
+fn came_back_lately(samples: [Sample], criteria: Criteria) -> Verdict? {
+  period = try criteria.period
+  cycles = find_cycles(samples, criteria.min_drop, period)
+  if cycles.is_empty() { return none }
+  is_back = has_come_back(samples, cycles, period, tolerated_kib(criteria, period))
+  if is_back { :unsure(:came_back, as_wait(period)) } else { none }
+}
+
+fn may_be_tooth(found: Assessment, samples: [Sample], criteria: Criteria) -> Verdict? {
   count = found.trend?.cycle_count else panic("a verdict has a range")
   length = usual_period(in_stretch(samples, criteria.last), found.cycles.last_items(count)) * count
-  left = time_left_for_tooth(samples, length, criteria) else return found
-  Assessment { ..found, verdict: :unsure(:may_be_tooth, as_wait(left)) }
+  :unsure(:may_be_tooth, as_wait(try time_left_for_tooth(samples, length, criteria)))
+}
+
+fn may_be_stair(samples: [Sample], criteria: Criteria) -> Verdict? {
+  :unsure(:may_be_stair, as_wait(from_hours(try hours_left_on_stair(samples, criteria))))
 }
 
 fn weigh_alone(samples: [Sample], has_ended: Bool, criteria: Criteria) -> Assessment {
