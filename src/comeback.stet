@@ -15,13 +15,13 @@ pub spec fn comes_back_each_period(samples: [Sample], cycles: [Cycle], period: P
 
 // Whether the floor has been within `near_kib` of its lowest since the last whole period began.
 pub fn has_come_back(samples: [Sample], cycles: [Cycle], period: Period, near_kib: Size) -> Bool {
-  require cycles.size > 0
-
   claim if comes_back_each_period(samples, cycles, period) { result }
 
-  lowest = cycles.min_by(cycle => samples[cycle.end].held_kib) else panic("there are cycles")
   last = period_count(samples, period) - 1
-  last < 0 or cycles.any(cycle => {
+  if last < 0 { return true }
+
+  lowest = cycles.min_by(cycle => samples[cycle.end].held_kib) else return false
+  cycles.any(cycle => {
     period_number(samples, cycle.end, period) >= last
       and samples[cycle.end].held_kib <= samples[lowest.end].held_kib + near_kib
   })

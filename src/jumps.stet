@@ -54,6 +54,8 @@ pub fn find_rises(floor: [Point], least_kib: F64) -> List<F64> {
 // A floor that keeps stepping up is a leak between two steps. So after several, it has to hold for
 // twice as long as it ever did between them.
 pub fn hours_left_to_hold(rises: [F64], end_hour: F64) -> F64? {
+  claim if rises.size < 2 { result is none }
+
   if rises.size < 2 { return none }
 
   var longest = 0.0

@@ -45,6 +45,12 @@ pub fn build(history: History, criteria: Criteria) -> Report {
 pub fn assess_latest(history: History, criteria: Criteria) -> Assessment {
   require history.series.size > 0
 
+  claim {
+    series = history.series[history.series.size - 1]
+    stretch_start(series.samples, criteria.last) == 0
+      or identical(result, assess_stretch(series.samples, series.was_seen_to_end, criteria))
+  }
+
   latest = history.series[history.series.size - 1]
   if is_cut(latest, criteria) {
     assess_stretch(latest.samples, latest.was_seen_to_end, criteria)

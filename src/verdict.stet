@@ -283,6 +283,20 @@ pub fn assess_stretch(samples: [Sample], has_ended: Bool, criteria: Criteria) ->
   claim is_cleared_only_if_not_sinking(result, criteria)
   claim is_cleared_only_since_fall(result, criteria)
   claim waits_for_periods(result.verdict, watched_in_stretch(samples, criteria.last), criteria)
+  claim is_no_leak_if_it_comes_back(
+    result.verdict,
+    samples,
+    find_cycles(samples, criteria.min_drop, criteria.period),
+    criteria,
+  )
+
+  // The cycles, the range and any verdict but "unsure" come from the stretch's readings alone.
+  claim {
+    alone = weigh_alone(in_stretch(samples, criteria.last), has_ended, criteria)
+    result.cycles == alone.cycles
+      and (result.trend is none or identical(result.trend, alone.trend))
+      and (result.verdict is :unsure(_, _) or result.verdict == alone.verdict)
+  }
 
   found = weigh_alone(in_stretch(samples, criteria.last), has_ended, criteria)
   length = watched_in_stretch(samples, criteria.last)
@@ -295,6 +309,12 @@ fn check_past(take found: Assessment, samples: [Sample], criteria: Criteria) -> 
   claim result.verdict == found.verdict
     or (found.verdict is :leak and result.verdict is :unsure(:came_back | :may_be_tooth, _))
     or (found.verdict is :no_leak and result.verdict is :unsure(:may_be_stair, _))
+  claim is_no_leak_if_it_comes_back(
+    result.verdict,
+    samples,
+    find_cycles(samples, criteria.min_drop, criteria.period),
+    criteria,
+  )
 
   doubted: Verdict? = match found.verdict {
     :leak => came_back_lately(samples, criteria) else may_be_tooth(found, samples, criteria)
@@ -310,7 +330,6 @@ fn check_past(take found: Assessment, samples: [Sample], criteria: Criteria) -> 
 fn came_back_lately(samples: [Sample], criteria: Criteria) -> Verdict? {
   period = try criteria.period
   cycles = find_cycles(samples, criteria.min_drop, period)
-  if cycles.is_empty() { return none }
   is_back = has_come_back(samples, cycles, period, tolerated_kib(criteria, period))
   if is_back { :unsure(:came_back, as_wait(period)) } else { none }
 }
@@ -717,6 +736,10 @@ fn Evidence.clear_climb(self, lows: [Point]) -> Trend? {
 }
 
 fn Evidence.pending_steps(self, contest: Contest) -> Verdict? {
+  claim if @fall is none and contest.winner != :steps { result is none }
+  claim result is none | some(:unsure(:unsteady | :stepping, _))
+  claim if result is some(:unsure(:stepping, _)) { @sudden_rises().size > 0 }
+
   more_hours = try jumps.hours_left_to_hold(@step_hours(contest), @floor[@floor.size - 1].hour)
   @unsure(if @sudden_rises().is_empty() { :unsteady } else { :stepping }, from_hours(more_hours))
 }
