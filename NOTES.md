@@ -108,11 +108,6 @@
   can leave the verdict unsure.
 
 ## Other rules, with `--last`
-- Only the last TIME of the latest series is judged, counted back from its last reading by elapsed
-  time, gaps included. A reading exactly TIME before the last is in it.
-- The chart, cycles, periods, swing, shapes, range and the hint about `--period` are the stretch's. A
-  "Judged:" line follows "Watched:", and the advice is to add the time to `--last`.
-- If the stretch holds all of the latest series, the report is as it is without the option.
 - Where a rule goes by a share of the watch, that's a share of the stretch. A shutdown is part of the
   stretch, and is then left out of it.
 - For a run that has ended, the time to watch the next one goes by the stretch.

@@ -50,11 +50,36 @@ a watch is adding to it. To watch for longer, run `watch` again with the same `-
 | `--tolerance 1M` | How far the floor may rise or sink in an hour and still be cleared |
 | `--drop 1M` | The smallest fall that can be a cleanup |
 | `--period TIME` | Allow for a load that repeats this often, as in `--period 24h` |
+| `--last TIME` | Judge only this much of the end of the latest series, as in `--last 96h` |
 
 A process is running for as long as any of its threads is, even if its main thread has exited, and its
 memory is counted once. One with no live thread has ended, whether or not its parent has collected it.
 
 It exits with 0 for no leak, 1 for a leak, 2 for an error and 3 if it's unsure.
+
+## When you want to know how it's doing now
+Weeks of flat floor can leave a few days of leaking unsure. Give `--last` to `watch` or `report`, and
+only that much of the latest series is judged. It isn't stored, and a watch still records everything.
+
+    sawtooth report paywall.csv --last 24h
+
+```
+Watched:  4d, 1,921 readings
+Judged:   the last 24h, 481 readings
+```
+
+- **The stretch** is counted back from the series' last reading, by elapsed time, gaps included. If it
+  holds all of the series, the report is as it is without the option. Earlier series aren't cut.
+- **The chart, cycles, periods, swing, shapes and range** are the stretch's, so the required cycles and
+  periods have to lie within it. If it's unsure, watch for as long as it asks, and add that to `--last`.
+- **The past can still leave it unsure,** though it never gives a verdict or moves the range. A rise
+  isn't called a leak while it may be one more tooth of a slower sawtooth, or if the floor comes back in
+  each of the whole series' periods. A level stretch isn't cleared while it may be one stair of a floor
+  that has climbed in steps ever since a sudden fall.
+
+Otherwise the verdict is the one for a watch that began where the stretch does, so **choose a stretch
+that's longer than the service's habits.** A cache that's refilling after one flush can pass for a leak.
+If the floor has never fallen, a stretch between two of its steps is cleared.
 
 ## When the load repeats
 A floor that rises with the morning's readers and sinks at night can pass for a leak, or hide one. Give
@@ -163,6 +188,11 @@ The proofs are about runs that don't crash. Here is what they show, and where ea
 - **Coming back.** With `--period`, it isn't a leak if every whole period has a low at the level of the
   lowest of all. For a series that has ended, that's without its shutdown. That it also holds with noise
   in the lows is only tested.
+- **The last stretch.** With `--last`, the stretch is the readings after the last one that's more than
+  TIME before the end. For exit code 0 or 1, the required cycles and periods lie within it. If it leaves
+  any readings out, the range is worked out from its own alone, and "leak" or "no leak" is given only if
+  they give that by themselves. The rule about coming back holds for the whole series' periods too.
+  When the past holds a verdict back is otherwise only tested, and so is that a watch records the same.
 - **The range.** For exit code 1, the whole growth range is above `--tolerance`. For 0, all of it is
   within the tolerance either way. In both cases it's measured on the latest lows, with any swing taken
   out. Taking it out, and that the range holds the true rate, is only tested.
@@ -174,11 +204,11 @@ The proofs are about runs that don't crash. Here is what they show, and where ea
   "leak" if steady growth is the chosen shape, the range is above the tolerance, and the rise hasn't slowed,
   fallen behind or been given back. It says "no leak" if the floor is flat or has leveled off, its
   later half is within the tolerance (and all of it, if it's flat), and nothing has climbed lately.
-  Choosing the shape, and each of those checks, is only tested.
+  Choosing the shape, and each of those checks, is only tested, and so is reaching one with `--last`.
 - **Being unsure.** An unsure verdict has a time to watch, and the report ends with the line that's made
   from it. It gives steps as its reason only if it found a step up, and sinking only if the whole range
-  is below minus the tolerance. Finding a step, the report's words, and whether the time is enough,
-  are only tested.
+  is below minus the tolerance. Finding a step, those reasons with `--last`, the report's words, and
+  whether the time is enough, are only tested.
 - **Doing no harm.** It signals no process and starts none. It only ever creates a file or appends to
   one, and it appends only once it has read that file as a recording, as empty or as part of a header.
 
