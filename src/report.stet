@@ -1,7 +1,7 @@
 // The report that's printed for a history.
 import time
 import ./chart
-import ./cycles { watched }
+import ./cycles { are_complete, watched }
 import ./periods { required_periods, whole_periods }
 import ./series { History, Series }
 import ./shapes { Contest }
@@ -44,6 +44,16 @@ pub fn build(history: History, criteria: Criteria) -> Report {
 
 pub fn assess_latest(history: History, criteria: Criteria) -> Assessment {
   require history.series.size > 0
+
+  claim if result.cycles.size < criteria.required_cycles { result.verdict is :unsure(_, _) }
+  claim verdict.agrees_with_range(result, criteria)
+  claim verdict.is_cleared_only_if_not_sinking(result, criteria)
+  claim {
+    samples = history.series[history.series.size - 1].samples
+    length = watched_in_stretch(samples, criteria.last)
+    are_complete(result.cycles, in_stretch(samples, criteria.last), criteria.min_drop)
+      and verdict.waits_for_periods(result.verdict, length, criteria)
+  }
 
   claim {
     series = history.series[history.series.size - 1]

@@ -90,7 +90,7 @@ pub data Assessment {
 
 // A leak's whole range is above the tolerance, and comes from enough cycles. For no leak, none of
 // the range is above it.
-spec fn agrees_with_range(assessment: Assessment, criteria: Criteria) -> Bool {
+pub spec fn agrees_with_range(assessment: Assessment, criteria: Criteria) -> Bool {
   match assessment.verdict {
     :leak => assessment.trend is some(trend)
       and trend.cycle_count >= criteria.required_cycles
@@ -101,7 +101,7 @@ spec fn agrees_with_range(assessment: Assessment, criteria: Criteria) -> Bool {
 }
 
 // For no leak, none of the range is below minus the tolerance either.
-spec fn is_cleared_only_if_not_sinking(assessment: Assessment, criteria: Criteria) -> Bool {
+pub spec fn is_cleared_only_if_not_sinking(assessment: Assessment, criteria: Criteria) -> Bool {
   assessment.verdict is not :no_leak
     or (assessment.trend is some(trend) and trend.growth.low() >= -F64(criteria.tolerance))
 }
