@@ -170,7 +170,9 @@ unsure, and the range that's shown leaves that pause out.
   are both still below the old run's at the next reading.
 
 ## How sure it is
-The proofs are about runs that don't crash. Here is what they show, and where each one stops.
+The proofs are about runs that don't crash. Here is what they show, and where each one stops. They go
+by the cycles, gaps, steps and falls that the program finds, and don't show that it finds the right
+ones. REVIEWS.md has cases where it doesn't, and gives a wrong verdict.
 
 - **Swap.** Two runs of readings that differ only in how much is in swap get the same verdict for the
   latest series. Reading the figures from /proc or a recording is only tested, and not with real
@@ -182,43 +184,52 @@ The proofs are about runs that don't crash. Here is what they show, and where ea
 - **Enough cycles.** A report exits with 0 or 1 only if it has the cycles that `--cycles` asks for. Each
   one rises and falls by at least `--drop`, and no two overlap. Memory that never falls is never called
   a leak. That every cycle is found, and that jitter isn't taken for one, is only tested.
-- **Enough periods.** With `--period`, a report exits with 0 or 1 only if the latest series was watched
-  for three, less a hundredth of one. Otherwise that's the verdict's reason, and its time to watch is at
-  least what's missing. Finding the gaps, and printing that time, is only tested.
-- **Coming back.** With `--period`, it isn't a leak if every whole period has a low at the level of the
-  lowest of all. For a series that has ended, that's without its shutdown. That it also holds with noise
-  in the lows is only tested.
-- **The last stretch.** With `--last`, the stretch is the readings after the last one that's more than
-  TIME before the end. For exit code 0 or 1, the required cycles and periods lie within it. If it leaves
-  any readings out, the range is worked out from its own alone, and "leak" or "no leak" is given only if
-  they give that by themselves. The rule about coming back holds for the whole series' periods too.
-  When the past holds a verdict back is otherwise only tested, and so is that a watch records the same.
+- **Enough periods.** With `--period`, a report exits with 0 or 1 only if the latest series' time watched
+  comes to three periods, less a hundredth of one. Otherwise it's unsure for that reason, and asks for at
+  least the time that's missing. Working out the time watched, with the gaps left out, is only tested.
+- **The last stretch.** With `--last`, the stretch is the readings that are at most TIME before the last
+  one. For exit code 0 or 1, the required cycles and periods lie within it. If it's only part of the
+  series, the range comes from its readings alone, and earlier readings can change its verdict only to
+  unsure. That they do so for one tooth or one stair is only tested, and so is that `--last` doesn't
+  change what a watch records.
 - **The range.** For exit code 1, the whole growth range is above `--tolerance`. For 0, all of it is
-  within the tolerance either way. In both cases it's measured on the latest lows, with any swing taken
-  out. Taking it out, and that the range holds the true rate, is only tested.
+  within the tolerance either way. That the range holds the true rate is only tested.
+- **A time to watch.** An unsure verdict always has one, and the report ends with the line that's made
+  from it. Whether that time is enough is only tested.
+- **Doing no harm.** It signals no process and starts none. It only ever creates a file or appends to
+  one, and it appends only once it has read that file as a recording, as empty or as part of a header.
+
+The rest are proved of the code that judges one series. That the report passes its answer on unchanged is
+only tested.
+
+- **The latest lows.** The range behind "leak" or "no leak" is measured on the latest lows, with any
+  swing taken out. Taking it out is only tested.
+- **Coming back.** With `--period`, it isn't a leak if every whole period has a low that's exactly as low
+  as the lowest of all. A shutdown is left out. With `--last`, that goes for the whole series' periods
+  too. Real lows differ a little, and for those the rule is only tested.
 - **A sudden fall.** After the last one that's found, "no leak" needs the required number of cycles, and
   a range from those alone. The search is always made, and misses no fall from one low to the next that
   passes its tests for "sudden" and "lasting". That those tests pick out the falls described above is
   only tested, and so is finding one that's spread over many cycles.
-- **Reaching a verdict.** Given the required cycles, and no period, sudden fall or long pause, it says
-  "leak" if steady growth is the chosen shape, the range is above the tolerance, and the rise hasn't slowed,
-  fallen behind or been given back. It says "no leak" if the floor is flat or has leveled off, its
-  later half is within the tolerance (and all of it, if it's flat), and nothing has climbed lately.
-  Choosing the shape, and each of those checks, is only tested, and so is reaching one with `--last`.
-- **Being unsure.** An unsure verdict has a time to watch, and the report ends with the line that's made
-  from it. It gives steps as its reason only if it found a step up, and sinking only if the whole range
-  is below minus the tolerance. Finding a step, those reasons with `--last`, the report's words, and
-  whether the time is enough, are only tested.
-- **Doing no harm.** It signals no process and starts none. It only ever creates a file or appends to
-  one, and it appends only once it has read that file as a recording, as empty or as part of a header.
+- **Reaching a verdict.** Plain evidence gets one, given the required cycles and no period, sudden fall
+  or long pause. It's "leak" if steady growth is the chosen shape, the range is above the tolerance, and
+  the rise hasn't slowed, fallen behind or been given back. It's "no leak" if the floor is flat or has
+  leveled off, its later half is within the tolerance (and all of it, if it's flat), and nothing has
+  climbed lately. Choosing the shape, and each of those checks, is only tested, and so is reaching a
+  verdict with `--last`.
+- **The reason for being unsure.** It says "has risen in sudden steps" only if it found a step up, and
+  "still sinking" only if the whole range is below minus the tolerance. The other reasons that speak of
+  steps, which come with `--period` and `--last`, are only tested.
 
 **Only tested,** besides those: that a flat floor, a warm cache and a single step aren't called leaks,
-that a leak or a late climb isn't cleared, that no cycle spans a gap, the earlier height that a leak
-has to pass, that a process hasn't ended while a thread runs, the handling of long pauses, the
-rest of what `--period` does, the recording's format, and the words and numbers in the report. The tests
-use thousands of drawn floors with noise, steps, bursts, flushes, gaps and daily swings, a simulated machine with restarts, power cuts and a full
-disk, real processes, and a month of readings. The drawn caches are full by seven tenths of the way
-through the watch, or later if they would have gained several teeth since.
+that a leak, a late climb or a climb since a fall isn't cleared, that no cycle spans a gap, the earlier
+height that a leak has to pass, that a process hasn't ended while a thread runs, the handling of long
+pauses, the rest of what `--period` does, the recording's format, and the words and numbers in the report.
+
+The tests use thousands of drawn floors with noise, steps, bursts, flushes, gaps and daily swings, a
+simulated machine with restarts, power cuts and a full disk, real processes, and a month of readings.
+The drawn caches are full by seven tenths of the way through the watch, or later if they would have
+gained several teeth since.
 
 **Checked as it runs:** the time to watch is a second or more. The program can read only /proc and the
 files that you name, and can write only to `--log`.
