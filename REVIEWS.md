@@ -66,3 +66,60 @@ These are as README.md or NOTES.md describes them, but could hurt. I saw each on
 - **Memory that grows 100 MiB an hour with no cleanup** stays unsure, and is told to watch for another day.
 - **A leak is cleared** while a release cancels it, and for its first four hours at 4 MiB an hour in noisy
   lows. So is a 60 MiB step since the last quiet hours, if an earlier day was busier.
+
+## 2027-01-09, a second look, of a855e8c
+The code is as it was, so the bugs above stand. I looked at what comes after the last low, at each hour of
+the day for a step under `--period`, and at how a watch finds its process. The cases use rec.py, above.
+
+I tried 60,000 drawn recordings with known answers, with other periods, `--cycles 8`, ended runs, odd teeth,
+too few readings in a cycle, and a change of `--every` between watches. Eleven came out wrong: four called
+a step or a cache a leak under `--period`, five were like the last review's bug 5, and two called a flat
+floor under ever taller teeth a leak. Most of the cases below came from sweeps that were made by hand.
+I found no panic. Nothing went wrong with CRLF, a byte order mark, extreme options, a full standard output,
+a pid file that's linked or whose folder is remade, or a storm of forks and threads. A month of readings
+with periods down to a minute took under 2 s. I didn't try real swapping, hugetlb or another user's process.
+
+### Bugs, worst first
+1. **A flush between two watches gets a leak cleared, with no options.** Both of these have climbed ever
+   since a 500 MiB flush, so by rule 9 they can't be cleared, and README.md says that a verdict has to allow
+   for a flush in a gap. With no gap, both are unsure. With it, they say "NO LEAK. The floor is flat.", exit
+   with 0, and give a range "over the last" cycles that all lie in the first watch.
+   - Two weeks with a nightly cleanup, a six-hour gap, and then five days that leak 4 MiB an hour:
+     `'800 + 4 * (h % 24) if h < 336 else 300 + 4 * (h - 336)' 456 'not 330 < h < 336'`. The second watch
+     alone is LEAK, from 238 cycles.
+   - Two flat days, a one-hour gap, and then a day that gains 480 MiB with no cleanup:
+     `'800 if h < 48 else 300 + 20 * (h - 48) - round(h * 20) % 10 * 4' 72 'not 47 < h < 48'`.
+2. **When the cleanups stop, days of climbing are cleared.** NOTES.md rules out "no leak" while memory is over
+   a tooth above its tallest recent peak. Both of these should be unsure, and say "NO LEAK. The floor is flat."
+   - A nightly cleanup of 96 MiB stops, and the floor climbs 4 MiB an hour for three and a half days:
+     `'300 + 4 * (h % 24 if h < 336 else h - 336)' 420`. It ends at 636 MiB, and no peak before was over 432.
+   - Under a daily swing, teeth of 36 MiB stop, and memory climbs as fast for two days:
+     `'300 + 80 * (8 <= h % 24 < 20) if h < 96 else 300 + 4 * (h - 96) - round(h * 20) % 10 * 4' 144`, with
+     `--period 24h`. It ends at 492 MiB in the quiet hours, which were at 300, and no peak before was over 416.
+3. **With `--period 24h`, a single step is called a leak.** Rule 4 forbids that. Each of these has one step
+   of 200 MiB, and says "LEAK. The floor is rising steadily", at about 4 MiB an hour. In watches of three
+   or four days, it happened for about 1 in 500 sudden steps, and 1 in 60 that took two or three hours.
+   - Two hours before a nightly flush, with two identical days after it:
+     `'300 + 4 * (h % 24) + 200 * (h >= 22)' 72`.
+   - Over two hours of the fourth evening: `'300 + 80 * (8 <= h % 24 < 20) + 100 * min(2, max(0, h - 91))' 120`.
+   - In a six-hour gap: `'300 + 12 * (h % 24) + 200 * (h > 44)' 96 'not 44 < h < 50'`.
+4. **Given a thread's id, `--pid` says that a running service has ended.** htop lists such ids under "PID".
+   It should refuse the id, or watch until the process ends, by rule 10. It says "watching process", and when
+   that thread exits, "the process has ended" and "This run has ended". This one stops after 2 s, not 5:
+
+       python3 -c 'import threading as t, time; x = t.Thread(target=time.sleep, args=[2]); x.start()
+       print(x.native_id, flush=True); time.sleep(9)' | (read id; tmp/main watch --pid $id --every 100ms --for 5s)
+
+### For the owner to decide
+I saw each of these. They may be meant, but could hurt.
+- **After a restart, `--name` can settle on a child that the old run left behind,** since for a moment it's
+  the only one with that name. It doesn't look again while that child lives. The new run leaked 10 MiB a
+  second, and the report was the child's NO LEAK, with exit code 0.
+- **`--name` compares only 15 bytes,** which neither README.md nor NOTES.md says. With the API not running,
+  `--name subscription-service-api` watched subscription-service-worker, and showed only its pid.
+- **Memory that has sunk 1.4 GiB over three days with no cleanup is "flat",** and cleared on the cycles from
+  before: `'3000 if h < 48 else 3000 - 20 * (h - 48) - round(h * 20) % 10 * 4' 120`. Should it be "still sinking"?
+- **With `--period 24h`, a flush since the last quiet hours can hide a steep climb,** even when it's two thirds
+  of the swing: `'800 + 12 * (h % 24) + (h > 232) * (20 * (h - 232) - 200)' 240` is NO LEAK.
+- **With `--period 24h`, a cache that has been full for 32 of 72 hours is LEAK:**
+  `'300 + 12 * (h % 24) + 5 * min(h, 40)' 72`. README.md warns of this only for a quiet day.
