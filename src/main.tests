@@ -991,3 +991,31 @@ test "one stair of a climb since a fall isn't cleared, though it's all of the st
     expect result.stdout.ends_with(" more, and add that to --last.\n")
   })
 }
+
+// A reading every six minutes, up to and including `hours`, under one tooth an hour.
+fn hourly_teeth(hours: F64, floor_mib: fn(F64) -> F64) -> List<Sample> {
+  sawtooth(Teeth { hours, period_seconds: 3600.0, every_seconds: 360 }, floor_mib)
+}
+
+fn is_unsure_because(result: CommandResult, reason: Str) -> Bool {
+  result.exit_code == 3
+    and result.stdout.contains("Verdict:  UNSURE. {reason}\n")
+    and result.stdout.contains("\nNext:     Watch for about ")
+}
+
+test "days of climbing aren't cleared by the cycles from before the cleanups stopped"
+    with scenarios {
+  scenarios.run(main, autostart: false, () => {
+    reason = "The floor was level, but memory has now climbed far above its usual peaks."
+    nightly = hourly_teeth(420.0, hour => {
+      300.0 + 4.0 * if hour < 336.0 { hour.floor_mod(24.0) } else { hour - 336.0 }
+    })
+
+    expect is_unsure_because(report_on_run(nightly), reason)
+
+    days =
+      hourly_teeth(96.0, hour => if 8.0 <= hour.floor_mod(24.0) < 20.0 { 380.0 } else { 300.0 })
+    climb = List.filled_by(480, at => sample(360 * (961 + at), 300.4 + 0.4 * F64(at)))
+    expect is_unsure_because(report_on_days(days + climb), reason)
+  })
+}
