@@ -165,3 +165,19 @@ test "any recording gets a verdict with any period" {
   expect found.swing_kib >= 0.0
   if found.trend is some(trend) { expect trend.growth.low() <= trend.growth.high() }
 }
+
+test "old days never clear memory that has since climbed over a tooth above their peaks" {
+  var rng = random.new(each(0..100))
+  service = draw_uneven_service(edit rng, between(edit rng, 72.0, 168.0))
+  days = service.samples(_ => 0.0)
+  (last, top_kib) =
+    (days[days.size - 1], days.map(one => one.held_kib).max() else panic("it has some"))
+  climb_kib = top_kib - last.held_kib + (50 + rng.below(100)) * 1024
+  count = 10 + rng.below(2000)
+  climb = List.filled_by(count, at => Sample {
+    at_ms: last.at_ms + (at + 1) * service.teeth.every_seconds * 1000,
+    held_kib: last.held_kib + climb_kib * (at + 1) / count,
+  })
+
+  expect assess(days + climb, daily).verdict != :no_leak
+}

@@ -410,3 +410,46 @@ test "any other earlier height has to be passed" {
 
   expect assess(samples, Criteria {}).verdict is :unsure(_, _)
 }
+
+// Which cleanups stop. If all do, a few may come again at the end, and leave memory where it is.
+type Stopping = major_ones | all_for_good | all_for_a_while
+
+test "old cycles never clear memory that has since climbed over a tooth above their peaks" {
+  var rng = random.new(each(0..100))
+  (stopping, stop_hour) = (each(Stopping.all), between(edit rng, 340.0, 500.0))
+  major_mib = if stopping == :major_ones { between(edit rng, 60.0, 200.0) } else { 0.0 }
+
+  // A tooth is at most 40 MiB more than the major one, so this is well over one above the peaks.
+  climb_mib = (major_mib + 40.0) * between(edit rng, 2.4, 3.5)
+  climb_hours = between(edit rng, 30.0, 300.0)
+  teeth = draw_teeth(edit rng, stop_hour + climb_hours + 3.5, 3600.0)
+  floor = sawtooth(teeth, hour => {
+    500.0
+      + if hour < stop_hour {
+        major_mib * ((hour - stop_hour) / 24.0).floor_mod(1.0)
+      } else {
+        climb_mib * (hour - stop_hour) / climb_hours
+      }
+  })
+
+  samples = floor.map(sample => {
+    share = (F64(sample.at_ms) / 3_600_000.0 - stop_hour) / climb_hours
+    is_bare =
+      share > 0.0 and (stopping == :all_for_good or (stopping == :all_for_a_while and share < 1.0))
+    if is_bare {
+      graphs.sample(sample.at_ms / 1000, 500.0 + climb_mib * share)
+    } else {
+      sample
+    }
+  })
+
+  expect assess(samples, Criteria {}).verdict != :no_leak
+  expect assess_ended(samples, Criteria {}).verdict != :no_leak
+}
+
+test "a floor that creeps up within the tolerance is cleared, however many teeth that adds up to" {
+  var rng = random.new(each(0..30))
+  cycle_count = between(edit rng, 300.0, 1000.0)
+  (teeth, rate) = (draw_teeth(edit rng, cycle_count, 3600.0), between(edit rng, 0.3, 0.9))
+  expect assess(sawtooth(teeth, hour => 500.0 + rate * hour), Criteria {}).verdict == :no_leak
+}

@@ -119,6 +119,20 @@ spec fn is_cleared_only_since_fall(assessment: Assessment, criteria: Criteria) -
   }
 }
 
+// Memory that's cleared doesn't end over a tooth above all that it held up to its last low.
+spec fn is_cleared_only_near_its_peaks(
+  verdict: Verdict,
+  samples: [Sample],
+  cycles: [Cycle],
+) -> Bool {
+  verdict is not :no_leak or any cycle in cycles {
+    tooth_kib = samples[cycle.peak].held_kib - samples[cycle.start].held_kib
+    any at in 0..=cycles[cycles.size - 1].end {
+      samples[samples.size - 1].held_kib <= samples[at].held_kib + tooth_kib
+    }
+  }
+}
+
 // With a period, there's no verdict until three have been watched, and the rest are asked for.
 pub spec fn waits_for_periods(verdict: Verdict, length: Duration, criteria: Criteria) -> Bool {
   if criteria.period is some(period) and not has_three_periods(length, period) {
@@ -184,6 +198,7 @@ fn weigh(samples: [Sample], criteria: Criteria) -> Assessment {
   claim is_cleared_only_if_not_sinking(result, criteria)
   claim is_cleared_only_since_fall(result, criteria)
   claim is_no_leak_if_it_comes_back(result.verdict, samples, result.cycles, criteria)
+  claim is_cleared_only_near_its_peaks(result.verdict, samples, result.cycles)
 
   // The cycles, the fall and the range that those claims go by are the samples' own.
   claim result.cycles == find_cycles(samples, criteria.min_drop, criteria.period)
