@@ -25,6 +25,8 @@
 12. With a period, a floor that comes back to the same level in every period is never called a leak.
 13. With `--last`, the growth range never goes by a low from before the stretch.
 14. `--last` never changes what a watch records.
+15. We're never told "no leak" on old cycles while memory has since climbed over a tooth above its
+    earlier peaks.
 
 ## Other rules
 - A verdict requires 12 complete cycles, and `--cycles` can set any number from 8 up. With fewer
@@ -65,7 +67,8 @@
 - "No leak" isn't given while the floor is clearly climbing from its lowest recent point, however it
   got down there, or over any stretch at the end that has the required cycles.
 - "No leak" isn't given while memory is over a tooth above its tallest recent peak, or has stayed that
-  far above a typical one for three cycles' time.
+  far above a typical one for three cycles' time. That allows for the swing, and for as much creep as
+  the lows have shown, up to the tolerance. Above every peak since the last fall, it allows for neither.
 - Gaps don't count as time watched. With too few cycles, the time to watch allows for two more than
   are missing, since a new watch begins partway through one.
 - The growth range is a 99% interval, widened by what could have been missed between two readings.

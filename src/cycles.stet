@@ -240,6 +240,10 @@ pub fn Cycle.length(self, samples: [Sample]) -> Duration {
   Duration.from_ms(samples[@end].at_ms - samples[@start].at_ms)
 }
 
+pub fn Cycle.rise_kib(self, samples: [Sample]) -> Int {
+  samples[@peak].held_kib - samples[@start].held_kib
+}
+
 pub fn usual_period(samples: [Sample], cycles: [Cycle]) -> Duration {
   Duration.from_ms(total_ms(samples, cycles) / cycles.size)
 }

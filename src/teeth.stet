@@ -24,7 +24,7 @@ pub fn time_left_for_tooth(samples: [Sample], length: Duration, criteria: Criter
   floor = [Sample { ..lows[0], held_kib: 1 << 48 }] + lows
   least_climb = length / slow_parts
   teeth = follow_turns(floor, drop, _ => false).filter(turn => {
-    2 * fall_kib(floor, turn) >= rise_kib(floor, turn) and climb_time(floor, turn) >= least_climb
+    2 * fall_kib(floor, turn) >= turn.rise_kib(floor) and climb_time(floor, turn) >= least_climb
   })
 
   // One flush makes no sawtooth, unless it took the floor back to about where it began.
@@ -50,21 +50,17 @@ fn lows_without_swing(samples: [Sample], cycles: [Cycle], criteria: Criteria) ->
     .map(chunk => chunk.min_by(low => low.held_kib) else panic("a chunk has lows"))
 }
 
-fn rise_kib(floor: [Sample], tooth: Cycle) -> Int {
-  floor[tooth.peak].held_kib - floor[tooth.start].held_kib
-}
-
 fn fall_kib(floor: [Sample], tooth: Cycle) -> Int {
   floor[tooth.peak].held_kib - floor[tooth.end].held_kib
 }
 
 fn ends_where_it_began(floor: [Sample], tooth: Cycle) -> Bool {
-  4 * (rise_kib(floor, tooth) - fall_kib(floor, tooth)).abs() <= rise_kib(floor, tooth)
+  4 * (tooth.rise_kib(floor) - fall_kib(floor, tooth)).abs() <= tooth.rise_kib(floor)
 }
 
 // How long the middle half of the rise took. A step or a burst of work takes next to no time.
 fn climb_time(floor: [Sample], tooth: Cycle) -> Duration {
-  (foot, rise) = (floor[tooth.start].held_kib, rise_kib(floor, tooth))
+  (foot, rise) = (floor[tooth.start].held_kib, tooth.rise_kib(floor))
   middle =
     floor[tooth.start..tooth.peak].filter(low => rise <= 4 * (low.held_kib - foot) <= 3 * rise)
   if middle.is_empty() { return 0s }

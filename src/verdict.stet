@@ -1,5 +1,5 @@
 // Weighs the cycles, the shapes and the growth of one series, and decides.
-part repeats
+part latest, repeats
 
 import ./allowance { Allowance, allow_for_swing }
 import ./bursts { flatten_bursts }
@@ -263,7 +263,8 @@ fn weigh(samples: [Sample], criteria: Criteria) -> Assessment {
   Allowance { floor, blur_kib, traffic } = allow_for_swing(samples, cycles, criteria.period)
   var evidence = Evidence { samples, cycles, floor, blur_kib, traffic, criteria }
   evidence.fall = jumps.find_last_fall(floor, evidence.least_jump_kib())
-  found = evidence.check_repeats(evidence.check_sinking(evidence.check_lulls(evidence.judge())))
+  by_cycles = evidence.check_repeats(evidence.check_sinking(evidence.check_lulls(evidence.judge())))
+  found = evidence.check_peaks(by_cycles)
   has_stepped_up = floor.size >= 3 and not evidence.sudden_rises().is_empty()
   Assessment { ..found, fall: evidence.fall, has_stepped_up, swing_kib: evidence.swing_kib() }
 }
@@ -415,6 +416,7 @@ spec fn Evidence.has_plainly_settled(self) -> Bool {
     and (winner == :leveling or (winner == :flat and @is_within_tolerance(@floor)))
     and @is_within_tolerance(later)
     and @late_climb() is none
+    and not @is_above_peaks()
     and @upturn(later) is none
 }
 
@@ -792,14 +794,25 @@ fn Evidence.late_climb(self) -> Verdict? {
   if is_climbing { @unsure(:climbing, watched(@samples) / 2) } else { none }
 }
 
-// Whether a reading is above a peak by more than the cycle's whole tooth, the tolerance since, and
-// what the swing may account for.
+// Whether a reading is above a peak by more than the cycle's whole tooth, the floor's creep since,
+// and what the swing may account for.
 fn Evidence.is_far_above(self, reading: Sample, peak: Sample, cycle: Cycle) -> Bool {
   tooth = @samples[cycle.peak].held_kib - @samples[cycle.end].held_kib
   tolerated = @tolerance() * F64(reading.at_ms - peak.at_ms) / 3_600_000.0
   last = @cycles.size - 1
   swing_kib = max(@swing_kib(), F64(@samples[@cycles[last].end].held_kib) - @floor[last].kib)
-  F64(reading.held_kib - peak.held_kib - tooth) > tolerated + swing_kib
+  F64(reading.held_kib - peak.held_kib - tooth) > min(tolerated, @seen_rise(cycle)) + swing_kib
+}
+
+// How far the lows show the floor to have risen since a cycle, by its trend or by where it has held
+// for the required cycles. Time in which no low was seen adds nothing.
+fn Evidence.seen_rise(self, cycle: Cycle) -> F64 {
+  then = @floor[@cycles.partition_point(other => other.end < cycle.end)]
+  hours = @floor[@floor.size - 1].hour - then.hour + in_hours(@usual_period())
+  rate = @trend(later_half(@floor).last_items(@since_fall().size)).growth.rate
+  held = @floor.last_items(@criteria.required_cycles).min_by(low => low.kib)
+    else panic("there are cycles")
+  max(max(rate * hours, held.kib - then.kib), 0.0)
 }
 
 fn Evidence.explain_doubt(self, contest: Contest, growth: Growth) -> Verdict {
