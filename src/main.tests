@@ -1019,3 +1019,23 @@ test "days of climbing aren't cleared by the cycles from before the cleanups sto
     expect is_unsure_because(report_on_days(days + climb), reason)
   })
 }
+
+fn with_gap(samples: [Sample], from_hour: Int, to_hour: Int) -> List<Sample> {
+  samples.filter(sample => not (from_hour * 3_600_000 < sample.at_ms < to_hour * 3_600_000))
+}
+
+test "a flush between two watches counts, though no complete cycle follows it" with scenarios {
+  scenarios.run(main, autostart: false, () => {
+    nightly = hourly_teeth(456.0, hour => {
+      if hour < 336.0 { 800.0 + 4.0 * hour.floor_mod(24.0) } else { 300.0 + 4.0 * (hour - 336.0) }
+    })
+
+    climb = List.filled_by(481, at => sample(180 * (960 + at), 300.0 + F64(at)))
+    for samples in [with_gap(nightly, 330, 336), watch_of(47.0, _ => 800.0) + climb] {
+      expect is_unsure_because(
+        report_on_run(samples),
+        "The floor fell suddenly, and too few cycles have been seen since.",
+      )
+    }
+  })
+}
