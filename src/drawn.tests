@@ -453,3 +453,73 @@ test "a floor that creeps up within the tolerance is cleared, however many teeth
   (teeth, rate) = (draw_teeth(edit rng, cycle_count, 3600.0), between(edit rng, 0.3, 0.9))
   expect assess(sawtooth(teeth, hour => 500.0 + rate * hour), Criteria {}).verdict == :no_leak
 }
+
+// How a flush can be left with no complete cycle to show it.
+type Unseen = in_gap | soon_after_gap | in_gap_under_major_teeth | under_major_teeth
+
+test "the cycles before a flush give no verdict, whatever little has been seen since" {
+  var rng = random.new(each(0..50))
+  (kind, rate_before) = (each(Unseen.all), each(0.0, 3.0))
+  major_mib = if kind is :in_gap | :soon_after_gap { 0.0 } else { 100.0 }
+  (flush_hour, flush_mib) = (between(edit rng, 350.0, 400.0).floor(), pick(edit rng, [60.0, 500.0]))
+
+  // In the last case, it's too soon for the lows to have risen as they do in a major tooth.
+  (hours_since, rate) = if kind == :under_major_teeth {
+    (between(edit rng, 1.5, 2.0), 1.5)
+  } else {
+    (between(edit rng, 0.5, 100.0), pick(edit rng, [0.0, 1.5, 4.0]))
+  }
+
+  teeth = draw_teeth(edit rng, flush_hour + hours_since, 3600.0)
+  low_mib = 900.0 + rate_before * (flush_hour - 48.0) - flush_mib
+  whole = sawtooth(teeth, hour => {
+    if hour >= flush_hour { return low_mib + rate * (hour - flush_hour) }
+    900.0 + rate_before * hour + major_mib * (hour / 24.0).floor_mod(1.0)
+  })
+
+  gap_end = flush_hour - if kind == :soon_after_gap { 0.5 } else { 0.0 }
+  gap_hours = if kind == :under_major_teeth { 0.0 } else { pick(edit rng, [2.0, 6.0, 20.0]) }
+  samples = whole.filter_map(sample => {
+    hour = F64(sample.at_ms) / 3_600_000.0
+    if 0.0 < gap_end - hour < gap_hours { return none }
+    if hour < flush_hour or major_mib > 0.0 { return sample }
+    graphs.sample(sample.at_ms / 1000, low_mib + rate * (hour - flush_hour))
+  })
+
+  for period in [none, some(24h)] {
+    expect assess(samples, Criteria { period }).verdict is :unsure(_, _)
+  }
+}
+
+test "a brief second watch at the old level takes no verdict away" {
+  var rng = random.new(each(0..60))
+  (first, rate) = (draw_long_watch(edit rng), each(0.0, 5.0))
+  (gap_hours, second_hours) = (between(edit rng, 1.0, 3.0), between(edit rng, 0.1, 1.0))
+  watches = TwoWatches {
+    teeth: Teeth { ..first, hours: first.hours + gap_hours + second_hours },
+    gap_from_hour: first.hours,
+    gap_hours,
+  }
+
+  expect watches.verdict_on(hour => 500.0 + rate * hour)
+    == if rate > 0.0 { :leak } else { :no_leak }
+}
+
+test "nor do they clear a floor that has climbed ever since, though its few new lows are as high" {
+  var rng = random.new(each(0..50))
+  (flush_hour, rate) = (between(edit rng, 100.0, 400.0).floor(), pick(edit rng, [4.0, 20.0]))
+  (bare_hours, gap_hours) = (between(edit rng, 20.0, 60.0).floor(), each(0.0, 3.0))
+  teeth = draw_teeth(edit rng, flush_hour + bare_hours + between(edit rng, 1.5, 3.5), 3600.0)
+  whole = sawtooth(teeth, hour => {
+    2000.0 + if hour < flush_hour { 0.0 } else { rate * (hour - flush_hour - bare_hours - 1.0) }
+  })
+
+  samples = whole.filter_map(sample => {
+    hour = F64(sample.at_ms) / 3_600_000.0
+    if 0.0 < flush_hour - hour < gap_hours { return none }
+    if not (0.0 <= hour - flush_hour < bare_hours) { return sample }
+    graphs.sample(sample.at_ms / 1000, 2000.0 + rate * (hour - flush_hour - bare_hours - 1.0))
+  })
+
+  expect assess(samples, Criteria {}).verdict != :no_leak
+}
