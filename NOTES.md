@@ -19,7 +19,7 @@
 7. Watching never changes the service, and never damages a recording or any other file.
 8. We're never told that the floor rose in steps when it only stepped down.
 9. We're never told "no leak" while the floor has been climbing faster than the tolerance ever since
-   its last sudden fall.
+   its last sudden fall, whether or not that fall was watched.
 10. A service is never said to have ended while one of its threads is running.
 11. With a period, we never get "leak" or "no leak" from fewer than three periods of watching.
 12. With a period, a floor that comes back to the same level in every period is never called a leak.
@@ -64,6 +64,8 @@
 - A cache has warmed up (rule 4) once its flat stretch stands out from the noise.
 - "No leak" goes by the later half, unless the whole floor is flat. It never reaches back past a
   sudden fall. Once a fall is in the earlier half, the later half is enough.
+- A fall counts even if no complete cycle follows it, and holds back "leak" as well. After a gap, any
+  reading can show one. With no gap it takes a cleanup's low, since a last reading may be a shutdown.
 - "No leak" isn't given while the floor is clearly climbing from its lowest recent point, however it
   got down there, or over any stretch at the end that has the required cycles.
 - "No leak" isn't given while memory is over a tooth above its tallest recent peak, or has stayed that
@@ -107,6 +109,8 @@
 - A sudden rise since the last quiet hours can't be told from a big story yet, so it isn't a step. It
   holds back "no leak" only if the floor ends above every earlier period, so after an even busier day
   it can be cleared until the next quiet hours show it.
+- "No leak" waits for another period if the last quiet level is below the one before by more than the
+  tolerance allows, since that may have been a sudden fall.
 - A big story on a floor with no swing isn't a busy hour. It's judged as it is without a period, and
   can leave the verdict unsure.
 

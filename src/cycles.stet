@@ -216,6 +216,14 @@ fn follows_gap(samples: [Sample], at: Int) -> Bool {
     or (at + 1 < samples.size and pause > gap_factor * pause_before(samples, at + 1))
 }
 
+pub fn has_gap(samples: [Sample], from: Size) -> Bool {
+  for at in from + 1..samples.size {
+    if follows_gap(samples, at) { return true }
+  }
+
+  false
+}
+
 // The time from the first reading, or the one at `from`, to the last, less the gaps.
 pub fn watched(samples: [Sample], from: Size = 0) -> Duration {
   var length = 0s

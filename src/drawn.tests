@@ -486,8 +486,11 @@ test "the cycles before a flush give no verdict, whatever little has been seen s
     graphs.sample(sample.at_ms / 1000, low_mib + rate * (hour - flush_hour))
   })
 
-  for period in [none, some(24h)] {
-    expect assess(samples, Criteria { period }).verdict is :unsure(_, _)
+  expect assess(samples, Criteria {}).verdict is :unsure(_, _)
+
+  // With a period, the major teeth are the swing, so the minor cycles since can give a verdict.
+  if kind != :in_gap_under_major_teeth or hours_since < 24.0 {
+    expect assess(samples, Criteria { period: 24h }).verdict is :unsure(_, _)
   }
 }
 

@@ -117,6 +117,12 @@ pub fn find_last_fall(floor: [Point], least_kib: F64) -> Size? {
   }
 }
 
+// Whether this would end a sudden, lasting fall, if it were the floor's next low.
+pub fn would_fall_to(low: Point, floor: [Point], least_kib: F64) -> Bool {
+  floor[floor.size - 1].kib - low.kib >= least_kib
+    and find_last_fall(floor + [low], least_kib) == floor.size
+}
+
 // Whether the low at `at` ends a sudden, lasting fall from the one before it.
 spec fn falls_at(floor: [Point], at: Int, least_kib: F64) -> Bool {
   lows = condense(floor, floor.size)

@@ -16,6 +16,7 @@ fn Evidence.check_repeats(self, take found: Assessment) -> Assessment {
     :no_leak => @recent_move(period)
       else @rare_quiet(period)
       else @odd_ending(found.trend else panic("a verdict has a range"), period)
+      else @low_quiet(period)
     :unsure(doubt, wait)
       if doubt is :just_fell | :stepping and @recent_move(period) is some(:unsure(_, more)) =>
         :unsure(doubt, max(wait, more))
@@ -31,7 +32,8 @@ spec fn is_held_back_for_period(before: Verdict, after: Verdict) -> Bool {
     after is :unsure(same, _) and same == doubt
   } else {
     after is :unsure(
-      :came_back | :rarely_quiet | :unsteady | :rose_lately | :fell_lately | :ends_high | :ends_low,
+      :came_back | :rarely_quiet | :unsteady | :rose_lately | :fell_lately | :ends_high | :ends_low
+        | :low_quiet,
       _,
     )
   }
@@ -90,6 +92,15 @@ fn Evidence.odd_ending(self, trend: Trend, period: Period) -> Verdict? {
   until_quiet = from_hours(@traffic?.swing.hours_to_quietest(end_hour) else in_hours(period))
   wait = until_quiet + min(@usual_period() * brief_cycles, period / 4)
   :unsure(if has_sunk { :ends_low } else { :ends_high }, as_wait(wait))
+}
+
+// A fall in the last quiet hours may have too few lows after it to be seen as sudden, and the
+// baseline then sinks smoothly to it.
+fn Evidence.low_quiet(self, period: Period) -> Verdict? {
+  [earlier, later] = (try @traffic?.quiet[..]).last_items(2) else return none
+  tolerated = @tolerance() * (later.level.hour - earlier.level.hour)
+  has_fallen = earlier.level.kib - later.level.kib > tolerated + @least_jump_kib()
+  if has_fallen { :unsure(:low_quiet, as_wait(period)) } else { none }
 }
 
 // The periods before a sudden fall are no excuse for a high ending.

@@ -4,7 +4,9 @@ part latest, repeats
 import ./allowance { Allowance, allow_for_swing }
 import ./bursts { flatten_bursts }
 import ./comeback { comes_back_each_period, has_come_back }
-import ./cycles { Cycle, Drop, are_complete, find_cycles, usual_period, watched }
+import ./cycles {
+  Cycle, Drop, are_complete, find_cycles, find_minor_cycles, has_gap, usual_period, watched,
+}
 import ./ending { Ending }
 import ./floor { Point, as_point, condense, span_hours }
 import ./forecast { Forecast }
@@ -65,6 +67,7 @@ pub table Doubt   | explanation: Str {
   rose_lately     | "The floor stepped up, or rose in a gap, and too few periods have been watched since."
   ends_high       | "The floor is above the same hours of every earlier period, and hasn't been quiet since."
   ends_low        | "The floor has gone below its last quiet level, and hasn't been quiet since."
+  low_quiet       | "The floor was far lower in its last quiet hours than in those before."
   rarely_quiet    | "The quiet hours have been seen in too few periods."
   came_back       | "The floor has been rising, but it still comes back down to where it was."
   turned_up       | "The floor was lower not long ago, and has been climbing since."
@@ -264,7 +267,7 @@ fn weigh(samples: [Sample], criteria: Criteria) -> Assessment {
   var evidence = Evidence { samples, cycles, floor, blur_kib, traffic, criteria }
   evidence.fall = jumps.find_last_fall(floor, evidence.least_jump_kib())
   by_cycles = evidence.check_repeats(evidence.check_sinking(evidence.check_lulls(evidence.judge())))
-  found = evidence.check_peaks(by_cycles)
+  found = evidence.check_peaks(evidence.check_hidden_fall(by_cycles))
   has_stepped_up = floor.size >= 3 and not evidence.sudden_rises().is_empty()
   Assessment { ..found, fall: evidence.fall, has_stepped_up, swing_kib: evidence.swing_kib() }
 }
@@ -401,6 +404,7 @@ type Evidence {
 // The whole floor has risen steadily, with no fall or lull, and is clearly above the tolerance.
 spec fn Evidence.is_plain_leak(self) -> Bool {
   @fall is none
+    and @hidden_fall() is none
     and find_lulls(@floor).is_empty()
     and compare_shapes(@floor).winner == :growth
     and @trend(@floor).growth.low() > F64(@criteria.tolerance)
@@ -413,6 +417,7 @@ spec fn Evidence.is_plain_leak(self) -> Bool {
 spec fn Evidence.has_plainly_settled(self) -> Bool {
   (winner, later) = (compare_shapes(@floor).winner, later_half(@floor))
   @fall is none
+    and @hidden_fall() is none
     and (winner == :leveling or (winner == :flat and @is_within_tolerance(@floor)))
     and @is_within_tolerance(later)
     and @late_climb() is none
@@ -690,12 +695,13 @@ fn Evidence.has_fallen_behind(self, window: [Point]) -> Bool {
 }
 
 // The readings after the last low. Those within a cycle of the end are left out, since they may
-// have caught the service shutting down.
+// have caught the service shutting down, apart from a low that's known not to have.
 fn Evidence.later_readings(self) -> List<Point> {
   until_ms = @samples[@samples.size - 1].at_ms - @usual_period().ms()
-  @samples[@cycles[@cycles.size - 1].end + 1..]
-    .filter(sample => sample.at_ms <= until_ms)
-    .map(sample => as_point(sample, @samples[0]))
+  var later =
+    @samples[@cycles[@cycles.size - 1].end + 1..].filter(sample => sample.at_ms <= until_ms)
+  if @low_since_cycles() is some(low) { later.push(@samples[low]) }
+  later.map(sample => as_point(sample, @samples[0]))
 }
 
 // What counts is whether the floor is rising now. So this goes by its later half, unless the whole
