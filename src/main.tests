@@ -1039,3 +1039,26 @@ test "a flush between two watches counts, though no complete cycle follows it" w
     }
   })
 }
+
+test "one stair isn't cleared if the steps took hours, or the floor never fell, or fell long ago"
+    with scenarios {
+  scenarios.run(main, autostart: false, () => {
+    job = watch_of(234.0, hour => {
+      if hour < 100.0 { return 800.0 }
+      (days, time) = (((hour - 100.0) / 24.0).floor(), (hour - 100.0).floor_mod(24.0))
+      300.0 + 100.0 * (days + max(time - 18.0, 0.0) / 6.0)
+    })
+
+    never_fell = hourly_teeth(468.0, hour => 300.0 + 200.0 * (hour / 48.0).floor())
+    fell_early = watch_of(396.0, hour => {
+      if hour < 24.0 { 800.0 } else { 300.0 + 200.0 * ((hour - 24.0) / 48.0).floor() }
+    })
+
+    for (samples, last) in [(job, "12h"), (never_fell, "24h"), (fell_early, "24h")] {
+      expect is_unsure_because(
+        report_on_run(samples, "--last {last}"),
+        "The floor is level now, but it has been climbing in steps.",
+      )
+    }
+  })
+}
