@@ -143,3 +143,94 @@ test "a floor that comes back in each of the series' periods is no leak, though 
   expect assess(in_stretch(samples, 96h), Criteria { period: 24h }).verdict == :leak
   expect verdict_on_last(samples, 96h, 24h) is :unsure(:came_back, _)
 }
+
+// What came before a staircase.
+type Prelude = nothing | flush | early_flush | long_calm | nightly_teeth
+
+data Staircase {
+  prelude: Prelude,
+  step_hours: List<F64>,  // when each step was over
+  rise_hours: F64,
+  step_mib: F64,
+  longest_hours: F64,  // between two steps
+}
+
+fn Prelude.hours(self) -> F64 {
+  match self {
+    :nothing => 0.0
+    :flush => 100.0
+    :early_flush => 8.0
+    :long_calm => 700.0
+    :nightly_teeth => 240.0
+  }
+}
+
+// Its steps are `least_hours` apart or more, and gain at least 3 MiB an hour.
+fn draw_staircase(edit rng: random.Rng, prelude: Prelude, least_hours: F64) -> Staircase {
+  usual = least_hours * between(edit rng, 1.0, 2.5)
+  waits = List.filled_by(2 + rng.below(8), _ => usual * between(edit rng, 1.0, 1.5))
+  Staircase {
+    prelude,
+    step_hours: List.filled_by(waits.size, at => prelude.hours() + waits[..=at].sum()),
+    rise_hours: pick(edit rng, [0.01, 1.0, 3.0, 6.0, 9.0]),
+    step_mib: usual * pick(edit rng, [4.5, 15.0]),
+    longest_hours: waits[1..].max() else panic("there are two steps"),
+  }
+}
+
+// The readings until the floor has held for `share` times the longest time between its steps.
+fn Staircase.samples(self, teeth: Teeth, share: F64, swing_mib: fn(F64) -> F64) -> List<Sample> {
+  hours = @step_hours[@step_hours.size - 1] + share * @longest_hours
+  sawtooth(Teeth { ..teeth, hours }, hour => {
+    before = match @prelude {
+      :flush | :early_flush => 500.0
+      :nightly_teeth => 4.0 * hour.floor_mod(24.0)
+      else => 0.0
+    }
+
+    risen = @step_hours.sum(end => (1.0 + (hour - end) / @rise_hours).clamp(0.0, 1.0))
+    300.0 + swing_mib(hour) + if hour < @prelude.hours() { before } else { @step_mib * risen }
+  })
+}
+
+test "a staircase is cleared just when it has held for twice the longest time between its steps" {
+  var rng = random.new(each(0..30))
+  (stairs, teeth) = (draw_staircase(edit rng, each(Prelude.all), 20.0), draw_teeth(edit rng, 0.0))
+  early = stairs.samples(teeth, between(edit rng, 1.0, 1.8), _ => 0.0)
+  expect verdict_on_last(early, each(12h, 20h)) != :no_leak
+  expect assess(early, Criteria {}).verdict != :no_leak
+  expect verdict_on_last(stairs.samples(teeth, 2.3, _ => 0.0), 40h) == :no_leak
+}
+
+test "nor is it cleared any sooner beneath the day's swing" {
+  var rng = random.new(each(0..20))
+  stairs = draw_staircase(edit rng, each(Prelude.nothing, Prelude.flush), 80.0)
+  (teeth, day) = (draw_teeth(edit rng, 0.0), Day.all[rng.below(Day.all.size)])
+  samples = stairs.samples(teeth, between(edit rng, 1.0, 1.6), hour => 80.0 * day.busyness(hour))
+  expect verdict_on_last(samples, 72h, 24h) != :no_leak
+}
+
+type Climb = straight | tapering | uneven | with_bursts | with_gaps | after_a_step
+
+test "one climb that has stopped is cleared, however it went" {
+  var rng = random.new(each(0..30))
+  (kind, rate) = (each(Climb.all), pick(edit rng, [1.5, 4.0, 20.0]))
+  (began, hours) = (pick(edit rng, [0.0, 60.0]), between(edit rng, 60.0, 300.0))
+  whole = sawtooth(draw_teeth(edit rng, began + hours + 24.0), hour => {
+    time = (hour - began).clamp(0.0, hours)
+    300.0 + rate * time + match kind {
+      :tapering => rate * time * (1.0 - time / hours)
+      :uneven => rate * 2.0 * (time / 4.0).sin()
+      :with_bursts => if time < hours and time.floor_mod(24.0) > 21.0 { 500.0 } else { 0.0 }
+      :after_a_step => flushed(hour, 20.0, 200.0)
+      else => 0.0
+    }
+  })
+
+  samples = whole.filter(sample => {
+    time = F64(sample.at_ms) / 3_600_000.0 - began
+    kind != :with_gaps or time > hours or time.floor_mod(40.0) < 30.0
+  })
+
+  expect verdict_on_last(samples, 24h) == :no_leak
+}
