@@ -1,12 +1,10 @@
 # Notes
 
 ## Open questions about the spec
-- **Should `--last` call the rising side of a slower sawtooth a leak?** By the ticket alone it would,
-  since the major cleanups lie before the stretch. Rules 3 and 4 outrank that, so it's unsure. One
-  flush isn't a sawtooth, though, unless it took the floor back to about where its climb began.
-- **Should `--last` clear one stair of a floor that climbs in steps?** Not if it has climbed faster than
-  the tolerance since a sudden fall, because rule 9 outranks the ticket. If it has never fallen, that
-  rule doesn't apply, so the stair is cleared as the ticket says.
+- **Does a long calm excuse the steps after it?** Steps have to hold if the floor rose "faster than the
+  tolerance overall", and "however long the series is". After a flat month, five daily steps of 100 MiB
+  are within the tolerance over the whole series. That's taken as no excuse: it's enough that the floor
+  has risen faster than the tolerance since one of the steps.
 
 ## Rules that must always hold
 1. Memory that moves to swap still counts as held, so swapping never looks like a cleanup.
@@ -77,7 +75,10 @@
 - An explanation speaks of sudden steps only if a sudden, lasting step up was found. The table of
   shapes may still mark them as chosen for a smooth floor, since it shows which predicted best.
 - After several steps up, the floor has to hold for twice the longest time between them. A fall
-  doesn't cancel that.
+  doesn't cancel that, unless the steps are before the stretch of `--last`.
+- Since the last sudden fall, or the start of the series, a lasting rise of up to a day between level
+  stretches is a step for that rule, if the floor has risen faster than the tolerance overall. So is a rise
+  in a gap. A longer one is a climb. With a period, a slow step is timed only to within about one.
 - Each series is judged alone, and the latest one sets the exit code. The last fall of a series that
   has ended is left out, as part of its shutdown. That's at most an eighth of the watch, or five minutes
   if that's longer.
@@ -124,7 +125,5 @@
 - An earlier tooth gave back half its rise or more, and the middle half of that rise took an eighth of
   the time that the range is from, or more. If there's just one, it has to end within a quarter of its
   rise of where it began.
-- If the floor has stepped up several times since its last sudden fall, and by more than the tolerance
-  overall, "no leak" needs it to have held for twice the longest time between those steps.
 - Rule 12 holds for the periods of the stretch, and also for those of the whole series.
 - TIME is printed as other lengths are, so `96h` is shown as "4d".

@@ -43,7 +43,7 @@ pub fn flatten_bursts(
 }
 
 // The numbers of cycles that a jump is tried over. With short cycles, it may take many.
-fn reaches(most: Int) -> List<Int> {
+pub fn reaches(most: Int) -> List<Int> {
   var all = List<Int>(), reach = 1
   while reach <= most {
     all.push(reach)

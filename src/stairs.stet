@@ -1,28 +1,152 @@
 // Tells whether a level stretch may be just one stair of a floor that's still climbing.
 import ./allowance { Allowance, allow_for_swing }
-import ./cycles { find_cycles }
-import ./growth { measure_growth }
+import ./bursts { reaches }
+import ./cycles { Cycle, find_minor_cycles, usual_period }
+import ./floor { Point, kib_between }
 import ./jumps
+import ./periods { in_hours }
 import ./series { Sample }
+import ./shapes
+import ./stats
+import ./swing { thin_out }
 import ./verdict { Criteria }
 
-// If the floor has climbed in steps since its last sudden fall, and faster than the tolerance, this
-// is how much longer it has to hold.
-pub fn hours_left_on_stair(samples: [Sample], criteria: Criteria) -> F64? {
-  cycles = find_cycles(samples, criteria.min_drop, criteria.period)
-  if cycles.is_empty() { return none }
-  Allowance { floor, blur_kib, .. } = allow_for_swing(samples, cycles, criteria.period)
-  least_kib = max(F64(criteria.min_drop), 2.0 * blur_kib)
-  since = floor[try jumps.find_last_fall(floor, least_kib)..]
-  if since.size < growth.min_points { return none }
-  if measure_growth(since, blur_kib).rate <= F64(criteria.tolerance) { return none }
+// A rise that takes longer than this is a climb, and not a step.
+const longest_step = 24h
 
-  // Many stairs look like a smooth climb, so ever more of the end is searched.
-  var count = jumps.max_rise_points
-  loop {
-    rises = jumps.find_rises(since.last_items(count), least_kib)
-    if jumps.hours_left_to_hold(rises, since[since.size - 1].hour) is some(hours) { return hours }
-    if count >= since.size { return none }
-    count *= 2
+// The floor is level on each side of a step for this share of the time that's being cleared, or of
+// the longest step if that's less. What comes and goes in so little time is ignored.
+const brief_share = 0.25
+
+// While it's level, it rises by at most these shares of the step's height and of its steepness.
+const level_height_share = 0.125
+const level_rate_share = 0.25
+
+// The floor has been level for `length`. If it has climbed in steps since its last sudden fall, or
+// since it began, and faster than the tolerance, this is how much longer it has to hold.
+pub fn hours_left_on_stair(
+  samples: [Sample],
+  cycles: [Cycle],
+  length: Duration,
+  criteria: Criteria,
+) -> F64? {
+  if cycles.is_empty() { return none }
+
+  whole = floor_with_stairs(samples, cycles, length, criteria)
+  least_kib = max(F64(criteria.min_drop), 2.0 * whole.blur_kib)
+  since = whole.floor[(jumps.find_last_fall(whole.floor, least_kib) else 0)..]
+  scale_hours = in_hours(min(length, longest_step))
+  lows = thin_out(since, 2.0 * scale_hours)
+  if lows.size < 3 { return none }
+
+  least_step_kib = max(least_kib, jumps.noise_kib(lows, :up))
+  floor = smooth(lows, brief_share * scale_hours, least_step_kib)
+  stairs = Stairs {
+    floor,
+    levels: lasting_levels(floor),
+    least_kib: least_step_kib,
+    level_hours: brief_share * scale_hours,
+    // With a period, a rise may be spread from the quiet hours before it to those after.
+    longest_hours: in_hours(longest_step + (criteria.period else 0s) * 3 / 2),
+    tolerance: F64(criteria.tolerance),
   }
+
+  jumps.hours_left_to_hold(stairs.fast_steps().map(top => top.hour), since[since.size - 1].hour)
+}
+
+// Major cycles that are too slow to have been judged would hide the stairs between their lows.
+fn floor_with_stairs(
+  samples: [Sample],
+  cycles: [Cycle],
+  length: Duration,
+  criteria: Criteria,
+) -> Allowance {
+  if usual_period(samples, cycles) * shapes.min_points <= length {
+    return allow_for_swing(samples, cycles, criteria.period)
+  }
+
+  allow_for_swing(samples, find_minor_cycles(samples, criteria.min_drop), criteria.period)
+}
+
+// The lows without their noise, from about the lowest on. So a fall that was too early to count
+// hides no step.
+fn smooth(lows: [Point], brief_hours: F64, near_kib: F64) -> List<Point> {
+  reach = max(lows.count(low => low.hour > lows[lows.size - 1].hour - brief_hours), 2)
+  sizes = stats.running_median(lows.map(low => low.kib), reach)
+  lowest = sizes.min() else panic("there are lows")
+  from = sizes.find_where(kib => kib <= lowest + near_kib) else panic("the lowest is one")
+  List.filled_by(lows.size - from, at => Point { ..lows[from + at], kib: sizes[from + at] })
+}
+
+// At each low, the height that the floor never went below again. What a job gives back is no step.
+fn lasting_levels(take lows: List<Point>) -> List<Point> {
+  var levels = lows
+  for at in reverse 1..levels.size { levels[at - 1].kib = min(levels[at - 1].kib, levels[at].kib) }
+  levels
+}
+
+data Rise { kib: F64, hours: F64 }
+
+type Stairs {
+  floor: List<Point>,
+  levels: List<Point>,
+  least_kib: F64,
+  level_hours: F64,
+  longest_hours: F64,
+  tolerance: F64,
+}
+
+// The tops of all the steps, if the floor has risen faster than the tolerance. A long calm doesn't
+// excuse what came after it, so otherwise they're those from the first that it has done so since.
+fn Stairs.fast_steps(self) -> List<Point> {
+  tops = @find_steps()
+  if tops.is_empty() or @is_fast_since(@levels[0]) { return tops }
+  first = tops.find_where(top => @is_fast_since(top)) else return []
+  copy tops[first..]
+}
+
+fn Stairs.is_fast_since(self, from: Point) -> Bool {
+  end = @levels[@levels.size - 1]
+  end.kib - from.kib > @tolerance * (end.hour - from.hour)
+}
+
+// Each step is put where all but the last of its rise was over.
+fn Stairs.find_steps(self) -> List<Point> {
+  tries = reaches(@levels.size)
+  var tops = List<Point>(), foot = 0
+  while foot < @levels.size - 1 {
+    if tries.first_where(reach => @is_step(foot, foot + reach)) is some(reach) {
+      rise = @levels[foot..=foot + reach]
+      kib = rise[reach].kib - level_height_share * (rise[reach].kib - rise[0].kib)
+      top = rise.find_where(point => point.kib >= kib) else panic("the last is one")
+      tops.push(Point { ..rise[top], kib: rise[reach].kib })
+      foot += reach
+    } else {
+      foot += 1
+    }
+  }
+
+  tops
+}
+
+// Whether the floor began to rise at one position, was done by the other, and was level on both
+// sides. What it gained in a gap counts, however long that was.
+fn Stairs.is_step(self, foot: Int, top: Int) -> Bool {
+  (from, to) = (@levels[foot], @levels.get(top) else return false)
+  (kib, hours) = (to.kib - from.kib, to.hour - from.hour)
+  side_hours = max(hours / 2.0, @level_hours)
+  kib >= @least_kib
+    and (hours <= @longest_hours or top == foot + 1)
+    and 2.0 * (@levels[foot + 1].kib - from.kib) * F64(top - foot) >= kib
+    and @is_level(@floor, from, -side_hours, Rise { kib, hours })
+    and @is_level(@levels, to, side_hours, Rise { kib, hours })
+}
+
+// The floor's own end may cut a side short.
+fn Stairs.is_level(self, floor: [Point], from: Point, side_hours: F64, step: Rise) -> Bool {
+  hour = (from.hour + side_hours).clamp(floor[0].hour, floor[floor.size - 1].hour)
+  (kib, hours) = ((kib_between(floor, hour) - from.kib).abs(), (hour - from.hour).abs())
+  hours >= min(step.hours / 2.0, @level_hours)
+    and kib <= level_rate_share * step.kib / step.hours * hours
+    and kib <= max(level_height_share * step.kib, @tolerance * hours)
 }

@@ -234,3 +234,14 @@ test "one climb that has stopped is cleared, however it went" {
 
   expect verdict_on_last(samples, 24h) == :no_leak
 }
+
+test "two slow steps since a flush have to hold with no stretch too, though the later half is level" {
+  (hours, is_cleared) = each((200.0, false), (220.0, true))
+  samples = sawtooth(graphs.slow_teeth(hours), hour => {
+    risen = [44.0, 99.0].sum(end => (1.0 + (hour - end) / 12.0).clamp(0.0, 1.0))
+    800.0 - flushed(hour, 24.0, 500.0) + 200.0 * risen
+  })
+
+  verdict = assess(samples, Criteria {}).verdict
+  expect if is_cleared { verdict == :no_leak } else { verdict is :unsure(:may_be_stair, _) }
+}

@@ -1,5 +1,5 @@
 // Weighs the cycles, the shapes and the growth of one series, and decides.
-part latest, repeats
+part latest, past, repeats
 
 import ./allowance { Allowance, allow_for_swing }
 import ./bursts { flatten_bursts }
@@ -169,9 +169,16 @@ pub fn assess(samples: [Sample], criteria: Criteria) -> Assessment {
   claim is_cleared_only_since_fall(result, criteria)
   claim waits_for_periods(result.verdict, watched(samples), criteria)
   claim is_no_leak_if_it_comes_back(result.verdict, samples, result.cycles, criteria)
-  claim identical(result, check_periods(weigh(samples, criteria), watched(samples), criteria))
+  claim identical(
+    result,
+    check_past(
+      check_periods(weigh(samples, criteria), watched(samples), criteria),
+      samples,
+      criteria,
+    ),
+  )
 
-  check_periods(weigh(samples, criteria), watched(samples), criteria)
+  check_past(check_periods(weigh(samples, criteria), watched(samples), criteria), samples, criteria)
 }
 
 fn check_periods(take found: Assessment, length: Duration, criteria: Criteria) -> Assessment {
@@ -282,14 +289,17 @@ pub fn assess_ended(samples: [Sample], criteria: Criteria) -> Assessment {
   claim is_cleared_only_if_not_sinking(result, criteria)
   claim is_cleared_only_since_fall(result, criteria)
   claim waits_for_periods(result.verdict, watched(samples), criteria)
-  claim identical(
-    result,
-    check_periods(weigh(before_shutdown(samples, criteria), criteria), watched(samples), criteria),
-  )
+  claim {
+    alone = weigh(before_shutdown(samples, criteria), criteria)
+    identical(
+      result,
+      check_past(check_periods(alone, watched(samples), criteria), samples, criteria),
+    )
+  }
 
   // The shutdown isn't judged, but it's time that was watched.
   found = weigh(before_shutdown(samples, criteria), criteria)
-  check_periods(found, watched(samples), criteria)
+  check_past(check_periods(found, watched(samples), criteria), samples, criteria)
 }
 
 // Judges the last stretch of a series as if the watch had begun there.
@@ -319,48 +329,7 @@ pub fn assess_stretch(samples: [Sample], has_ended: Bool, criteria: Criteria) ->
 
   found = weigh_alone(in_stretch(samples, criteria.last), has_ended, criteria)
   length = watched_in_stretch(samples, criteria.last)
-  check_past(check_periods(found, length, criteria), samples, criteria)
-}
-
-// What came before the stretch can hold its verdict back, but gives none and changes nothing else.
-fn check_past(take found: Assessment, samples: [Sample], criteria: Criteria) -> Assessment {
-  claim identical(result, Assessment { ..found, verdict: result.verdict })
-  claim result.verdict == found.verdict
-    or (found.verdict is :leak and result.verdict is :unsure(:came_back | :may_be_tooth, _))
-    or (found.verdict is :no_leak and result.verdict is :unsure(:may_be_stair, _))
-  claim is_no_leak_if_it_comes_back(
-    result.verdict,
-    samples,
-    find_cycles(samples, criteria.min_drop, criteria.period),
-    criteria,
-  )
-
-  doubted: Verdict? = match found.verdict {
-    :leak => came_back_lately(samples, criteria) else may_be_tooth(found, samples, criteria)
-    :no_leak => may_be_stair(samples, criteria)
-    :unsure(_, _) => none
-  }
-
-  Assessment { ..found, verdict: doubted else found.verdict }
-}
-
-// The series' periods begin at other times than the stretch's, and it may come back in each of
-// those.
-fn came_back_lately(samples: [Sample], criteria: Criteria) -> Verdict? {
-  period = try criteria.period
-  cycles = find_cycles(samples, criteria.min_drop, period)
-  is_back = has_come_back(samples, cycles, period, tolerated_kib(criteria, period))
-  if is_back { :unsure(:came_back, as_wait(period)) } else { none }
-}
-
-fn may_be_tooth(found: Assessment, samples: [Sample], criteria: Criteria) -> Verdict? {
-  count = found.trend?.cycle_count else panic("a verdict has a range")
-  length = usual_period(in_stretch(samples, criteria.last), found.cycles.last_items(count)) * count
-  :unsure(:may_be_tooth, as_wait(try time_left_for_tooth(samples, length, criteria)))
-}
-
-fn may_be_stair(samples: [Sample], criteria: Criteria) -> Verdict? {
-  :unsure(:may_be_stair, as_wait(from_hours(try hours_left_on_stair(samples, criteria))))
+  check_before_stretch(check_periods(found, length, criteria), samples, criteria)
 }
 
 fn weigh_alone(samples: [Sample], has_ended: Bool, criteria: Criteria) -> Assessment {
