@@ -1062,3 +1062,19 @@ test "one stair isn't cleared if the steps took hours, or the floor never fell, 
     }
   })
 }
+
+test "major teeth on a flat floor aren't a leak, though the watch began with a quiet time"
+    with scenarios {
+  (quiet_hours, last_rate, hours) = each((26.0, 4.4, 103.8), (312.0, 5.0, 493.8))
+  scenarios.run(main, autostart: false, () => {
+    samples = watch_of(hours, hour => {
+      rate = if hour <= quiet_hours { 0.0 } else if hour < hours - 25.8 { 4.0 } else { last_rate }
+      300.0 + rate * hour.floor_mod(26.0)
+    })
+
+    expect is_unsure_because(
+      report_on_run(samples),
+      "The floor is rising, but it has done so before and been cleaned up.",
+    )
+  })
+}
