@@ -1,7 +1,7 @@
 // What the verdict on a last stretch has to be, on drawn floors with a long past.
 import random
 import ./graphs { Day, Teeth, flushed, pick, sawtooth }
-import ./verdict { Criteria, Verdict, assess, assess_stretch }
+import ./verdict { Criteria, Verdict, assess, assess_ended, assess_stretch }
 
 fn between(edit rng: random.Rng, low: F64, high: F64) -> F64 { low + rng.float() * (high - low) }
 
@@ -244,4 +244,49 @@ test "two slow steps since a flush have to hold with no stretch too, though the 
 
   verdict = assess(samples, Criteria {}).verdict
   expect if is_cleared { verdict == :no_leak } else { verdict is :unsure(:may_be_stair, _) }
+}
+
+test "a sawtooth on a flat floor is never a leak, with any options or none" {
+  var rng = random.new(each(0..120))
+  (period, last) = each<(Duration?, Duration?)>((none, none), (24h, none), (24h, 72h))
+  tooth_hours = if period is none {
+    between(edit rng, 10.0, 40.0)
+  } else {
+    between(edit rng, 60.0, 110.0)
+  }
+
+  (count, rate) = (2 + rng.below(4), pick(edit rng, [4.0, 10.0]))
+  quiet_hours = tooth_hours * pick(edit rng, [0.0, 1.0, 3.0, 8.0])
+  teeth =
+    draw_teeth(edit rng, quiet_hours + tooth_hours * (F64(count) - between(edit rng, 0.01, 0.2)))
+  scales =
+    List.filled_by(count, at => if at < count - 1 { 1.0 } else { between(edit rng, 1.0, 1.3) })
+  (day, swing_mib) = (
+    Day.all[rng.below(Day.all.size)],
+    if period is none { 0.0 } else { pick(edit rng, [0.0, 80.0]) },
+  )
+  samples = sawtooth(teeth, hour => {
+    time = max(hour - quiet_hours, 0.0)
+    scale = scales[(time / tooth_hours).floor().to_int_clamped()]
+    300.0 + scale * rate * time.floor_mod(tooth_hours) + swing_mib * day.busyness(hour)
+  })
+
+  criteria = Criteria { period, last }
+  if last is none {
+    expect assess(samples, criteria).verdict != :leak
+    expect assess_ended(samples, criteria).verdict != :leak
+  } else {
+    expect assess_stretch(samples, false, criteria).verdict != :leak
+  }
+}
+
+test "a floor whose major lows keep climbing is a leak, however few of them there are" {
+  var rng = random.new(each(0..20))
+  rate = pick(edit rng, [2.0, 3.0])
+  samples = sawtooth(draw_teeth(edit rng, 103.8), hour => {
+    time = max(hour - 26.0, 0.0)
+    300.0 + rate * time + 4.0 * time.floor_mod(26.0)
+  })
+
+  expect assess(samples, Criteria {}).verdict == :leak
 }
