@@ -59,6 +59,14 @@
   back, so the burst's height counts.
 - "Leak" isn't given if the last lows, or the readings since, are clearly below the line through the
   lows before them.
+- "Leak" isn't given while the rise may be one more tooth of a slower sawtooth. That's until it's half
+  as tall again as any earlier tooth, or has been watched for three times as long, which is the time
+  that's asked for.
+- An earlier tooth gave back half its rise or more, and the middle half of that rise took an eighth of
+  the time that the range is from, or more. If there's just one, it has to end within a quarter of its
+  rise of where it began.
+- There's no wait for a tooth if the last two both ended higher than they began, the last by more than
+  the tolerance, unless `--last` leaves some of the series out.
 - A cache has warmed up (rule 4) once its flat stretch stands out from the noise.
 - "No leak" goes by the later half, unless the whole floor is flat. It never reaches back past a
   sudden fall. Once a fall is in the earlier half, the later half is enough.
@@ -119,11 +127,5 @@
 - Where a rule goes by a share of the watch, that's a share of the stretch. A shutdown is part of the
   stretch, and is then left out of it.
 - For a run that has ended, the time to watch the next one goes by the stretch.
-- "Leak" isn't given while the rise may be one more tooth of a slower sawtooth. That's until it's half
-  as tall again as any earlier tooth, or has been watched for three times as long, which is the time
-  that's asked for.
-- An earlier tooth gave back half its rise or more, and the middle half of that rise took an eighth of
-  the time that the range is from, or more. If there's just one, it has to end within a quarter of its
-  rise of where it began.
 - Rule 12 holds for the periods of the stretch, and also for those of the whole series.
 - TIME is printed as other lengths are, so `96h` is shown as "4d".

@@ -940,6 +940,13 @@ test "earlier series are reported as before, and so is a latest one that's all i
   })
 }
 
+// The wait for one more tooth goes by the whole of an earlier one, which a stretch may cut short.
+fn below_heading(report: Str) -> Text {
+  below = report.cut_text("Held:").1 else panic("a report has that row")
+  if below.contains("it has done so before") { return copy below.cut_text("Next:").0 }
+  below.replace(", and add that to --last", "")
+}
+
 test "below its heading, the report is the one for the stretch's readings alone" with scenarios {
   var rng = random.new(each(0..12))
   (options, ending) = (each("", "--period 24h"), ["", "7,,,,ended\n"][rng.below(2)])
@@ -958,8 +965,7 @@ test "below its heading, the report is the one for the stretch's readings alone"
     cut = report_on(lines_for("7", samples, _ => 0) + ending, "--last {hours}h {options}")
     alone = report_on(lines_for("7", samples.last_items(30 * hours + 1), _ => 0) + ending, options)
     expect cut.exit_code == alone.exit_code
-    expect cut.stdout.replace(", and add that to --last", "").cut_text("Held:").1
-      == alone.stdout.cut_text("Held:").1
+    expect below_heading(cut.stdout) == below_heading(alone.stdout)
   })
 }
 

@@ -23,7 +23,8 @@ fn check_before_stretch(
   cycles = find_cycles(samples, criteria.min_drop, criteria.period)
   length = trend_length(found, in_stretch(samples, criteria.last))
   doubted = if found.verdict == :leak {
-    came_back_lately(samples, cycles, criteria) else may_be_tooth(samples, length, criteria)
+    came_back_lately(samples, cycles, criteria)
+      else may_be_tooth(find_sawtooth(samples, length, criteria), samples)
   } else {
     may_be_stair(samples, cycles, length, criteria)
   }
@@ -31,15 +32,25 @@ fn check_before_stretch(
   Assessment { ..found, verdict: doubted else found.verdict }
 }
 
-// With no stretch, the range may still come from just one stair.
+// With no stretch, the range may still come from just one tooth or one stair. But all the teeth are
+// being judged, so it's a leak if their lows keep climbing.
 fn check_past(take found: Assessment, samples: [Sample], criteria: Criteria) -> Assessment {
   claim identical(result, Assessment { ..found, verdict: result.verdict })
   claim result.verdict == found.verdict
+    or (found.verdict is :leak and result.verdict is :unsure(:may_be_tooth, _))
     or (found.verdict is :no_leak and result.verdict is :unsure(:may_be_stair, _))
 
-  if found.verdict != :no_leak { return found }
+  if found.verdict is :unsure(_, _) { return found }
 
-  doubted = may_be_stair(samples, found.cycles, trend_length(found, samples), criteria)
+  length = trend_length(found, samples)
+  doubted = if found.verdict == :leak {
+    sawtooth = find_sawtooth(samples, length, criteria) else return found
+    if sawtooth.keeps_climbing(criteria.tolerance) { return found }
+    may_be_tooth(sawtooth, samples)
+  } else {
+    may_be_stair(samples, found.cycles, length, criteria)
+  }
+
   Assessment { ..found, verdict: doubted else found.verdict }
 }
 
@@ -57,8 +68,8 @@ fn came_back_lately(samples: [Sample], cycles: [Cycle], criteria: Criteria) -> V
   if is_back { :unsure(:came_back, as_wait(period)) } else { none }
 }
 
-fn may_be_tooth(samples: [Sample], length: Duration, criteria: Criteria) -> Verdict? {
-  :unsure(:may_be_tooth, as_wait(try time_left_for_tooth(samples, length, criteria)))
+fn may_be_tooth(sawtooth: Sawtooth?, samples: [Sample]) -> Verdict? {
+  :unsure(:may_be_tooth, as_wait(try sawtooth?.time_left(samples)))
 }
 
 fn may_be_stair(

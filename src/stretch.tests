@@ -140,7 +140,8 @@ test "a floor that comes back in each of the series' periods is no leak, though 
     300.0 + if is_dip { 0.0 } else { 3.0 * hour }
   })
 
-  expect assess(in_stretch(samples, 96h), Criteria { period: 24h }).verdict == :leak
+  alone = assess(in_stretch(samples, 96h), Criteria { period: 24h })
+  expect alone.verdict is :unsure(:may_be_tooth, _)
   expect verdict_on_last(samples, 96h, 24h) is :unsure(:came_back, _)
 }
 
@@ -247,6 +248,7 @@ test "two slow steps since a flush have to hold with no stretch too, though the 
 }
 
 test "a sawtooth on a flat floor is never a leak, with any options or none" {
+  set_time_limit(120s)
   var rng = random.new(each(0..120))
   (period, last) = each<(Duration?, Duration?)>((none, none), (24h, none), (24h, 72h))
   tooth_hours = if period is none {

@@ -22,7 +22,7 @@ import ./stairs { hours_left_on_stair }
 import ./stats
 import ./stretch { Length, in_stretch, watched_in_stretch }
 import ./swing { thin_out }
-import ./teeth { time_left_for_tooth }
+import ./teeth { Sawtooth, find_sawtooth }
 import ./traffic { Traffic }
 
 // Growth is steady if its later half is known to keep this share of its earlier half's rate. More
