@@ -1084,3 +1084,24 @@ test "major teeth on a flat floor aren't a leak, though the watch began with a q
     )
   })
 }
+
+test "with a period, one step isn't a leak, if it's sudden, takes hours or lies in a gap"
+    with scenarios {
+  scenarios.run(main, autostart: false, () => {
+    before_flush =
+      watch_of(72.0, hour => 300.0 + 4.0 * hour.floor_mod(24.0) + flushed(hour, 22.0, 200.0))
+    slow = watch_of(120.0, hour => {
+      (if 8.0 <= hour.floor_mod(24.0) < 20.0 { 380.0 } else { 300.0 })
+        + 100.0 * (hour - 91.0).clamp(0.0, 2.0)
+    })
+
+    unseen =
+      watch_of(96.0, hour => 300.0 + 12.0 * hour.floor_mod(24.0) + flushed(hour, 45.0, 200.0))
+    for samples in [before_flush, slow, with_gap(unseen, 44, 50)] {
+      expect is_unsure_because(
+        report_on_days(samples),
+        "The floor has risen, but a single step could account for that.",
+      )
+    }
+  })
+}
