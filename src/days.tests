@@ -181,3 +181,26 @@ test "old days never clear memory that has since climbed over a tooth above thei
 
   expect assess(days + climb, daily).verdict != :no_leak
 }
+
+test "one rise is never a leak, at any hour of the day, if it takes up to three hours or is in a gap" {
+  set_time_limit(120s)
+  var rng = random.new(each(0..1500))
+  (rise_hours, gap_hours) =
+    [(0.001, 0.0), (2.0, 0.0), (3.0, 0.0), (3.0, 6.0), (20.0, 20.0)][rng.below(5)]
+  hours = pick(edit rng, [72.0, 84.0, 96.0, 120.0])
+  service = draw_service(edit rng, hours + gap_hours)
+  (from, mib) = (between(edit rng, 1.0, hours - 4.0), pick(edit rng, [60.0, 200.0, 1000.0]))
+  samples = service
+    .samples(hour => mib * ((hour - from) / rise_hours).clamp(0.0, 1.0))
+    .filter(sample => not (0.0 < F64(sample.at_ms) / 3_600_000.0 - from < gap_hours))
+  expect assess(samples, daily).verdict != :leak
+}
+
+test "a gap doesn't hide a leak that goes on to either side of it" {
+  var rng = random.new(each(0..60))
+  (gap_hours, from) = (pick(edit rng, [2.0, 6.0]), between(edit rng, 5.0, 90.0))
+  samples = draw_service(edit rng, 96.0 + gap_hours)
+    .samples(hour => 4.0 * hour)
+    .filter(sample => not (0.0 < F64(sample.at_ms) / 3_600_000.0 - from < gap_hours))
+  expect assess(samples, daily).verdict == :leak
+}
