@@ -112,6 +112,9 @@
   have risen by more than the tolerance, with no sign of slowing.
 - "Leak" isn't given if the last whole period, or the time since, has a low within one period's
   tolerance of the lowest of all.
+- "Leak" isn't given if one rise, or one gap, holds a quarter of the growth or more, and the quiet hours
+  that can be compared without it show no growth beyond the tolerance. Such a rise takes up to three
+  hours, or a third of a period if that's less.
 - What the floor gained in a gap, beyond its usual climb, counts as a step.
 - "Clearly above the same hours" is for the last two lows, by more than their noise and blur and the
   growth that was measured. Periods from before a sudden fall don't count.

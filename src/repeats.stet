@@ -13,6 +13,7 @@ fn Evidence.check_repeats(self, take found: Assessment) -> Assessment {
     :leak => @came_back(period)
       else @rare_quiet(period)
       else @single_rise(found.trend else panic("a verdict has a range"), period)
+      else @one_step(found.trend else panic("a verdict has a range"), period)
     :no_leak => @recent_move(period)
       else @rare_quiet(period)
       else @odd_ending(found.trend else panic("a verdict has a range"), period)
@@ -32,8 +33,8 @@ spec fn is_held_back_for_period(before: Verdict, after: Verdict) -> Bool {
     after is :unsure(same, _) and same == doubt
   } else {
     after is :unsure(
-      :came_back | :rarely_quiet | :unsteady | :rose_lately | :fell_lately | :ends_high | :ends_low
-        | :low_quiet,
+      :came_back | :rarely_quiet | :unsteady | :one_step | :rose_lately | :fell_lately | :ends_high
+        | :ends_low | :low_quiet,
       _,
     )
   }
@@ -56,6 +57,23 @@ fn Evidence.single_rise(self, trend: Trend, period: Period) -> Verdict? {
   from_hour = @floor[@floor.size - trend.cycle_count].hour
   is_confirmed = try @traffic?.has_risen_twice(from_hour, @tolerance(), 1.0 - lost_share)
   if is_confirmed { none } else { @unsure(:unsteady, period) }
+}
+
+// It asks for the three periods that it takes to clear a step, or for one that shows more growth.
+fn Evidence.one_step(self, trend: Trend, period: Period) -> Verdict? {
+  from_hour = @floor[@floor.size - trend.cycle_count].hour
+  points = if @traffic is some(traffic) {
+    copy traffic.points
+  } else {
+    thin_out(@floor, in_hours(period))
+  }
+
+  if points.size < 2 { return none }
+
+  grown_kib = trend.growth.rate * (@floor[@floor.size - 1].hour - from_hour)
+  hour = try Lows(points, from_hour, @traffic?.swing, period).find_one_step(grown_kib, @tolerance())
+  after = @samples.partition_point(sample => as_point(sample, @samples[0]).hour < hour)
+  @unsure(:one_step, missing_time(watched(@samples[after..]), period) else period)
 }
 
 // What follows a step or a sudden fall can only be compared with itself.

@@ -14,6 +14,7 @@ import ./growth { Growth, least_slowdown, measure_growth }
 import ./humps { swing_in_readings }
 import ./jumps
 import ./lulls { close_lull, find_lulls }
+import ./one_step { Lows }
 import ./periods { Period, has_three_periods, in_hours, missing_time }
 import ./recent { find_move_in_readings, find_recent_move }
 import ./series { Sample }
@@ -59,6 +60,7 @@ pub table Doubt   | explanation: Str {
   unsteady        | "The floor is rising, but not clearly at a steady rate. It may yet level off."
   sinking         | "The floor is still sinking, which could hide a leak."
   stepping        | "The floor has risen in sudden steps, and more may come."
+  one_step        | "The floor has risen, but a single step could account for that."
   given_back      | "The floor was rising, but memory has since fallen far below it."
   climbing        | "The floor was level, but memory has now climbed far above its usual peaks."
   just_fell       | "The floor fell suddenly, and too few cycles have been seen since."
