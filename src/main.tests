@@ -2,7 +2,7 @@
 import math
 import random
 import server/scenarios {
-  CommandResult, read_file, remove_file, run_command, start_command, wait, write_file,
+  CommandResult, DiskFault, read_file, remove_file, run_command, start_command, wait, write_file,
 }
 import ./chart
 import ./fake_proc { FakeProcess, FakeThread, exiting }
@@ -1103,5 +1103,30 @@ test "with a period, one step isn't a leak, if it's sudden, takes hours or lies 
         "The floor has risen, but a single step could account for that.",
       )
     }
+  })
+}
+
+// Starts a watch, holds it up at each of these files in turn, and has the process exec meanwhile.
+fn watch_through_execs(options: Str, names: [Str]) -> CommandResult {
+  var process = FakeProcess {}
+  process.show()
+  scenarios.set_disk_fault(:stalled("/proc/42/{names[0]}"))
+  watcher = start_command("watch {options}")
+  for at in 1..=names.size {
+    wait(10ms)
+    process.stack += 4096
+    process.show()
+    next = if names.get(at) is some(name) { DiskFault.stalled("/proc/42/{name}") } else { :ok }
+    scenarios.set_disk_fault(next, optional: true)
+  }
+
+  exit_code = watcher.wait_for_exit(1m) else panic("its time is up")
+  CommandResult { exit_code, stdout: watcher.stdout(), stderr: watcher.stderr() }
+}
+
+test "a process that execs just as the watch begins is watched" with scenarios {
+  scenarios.run(main, autostart: false, () => {
+    result = watch_through_execs("--pid 42 --for 1s", ["status"])
+    expect result.exit_code == 3 and result.stderr == "sawtooth: watching process 42\n"
   })
 }
