@@ -1130,3 +1130,24 @@ test "a process that execs just as the watch begins is watched" with scenarios {
     expect result.exit_code == 3 and result.stderr == "sawtooth: watching process 42\n"
   })
 }
+
+test "a running process gets its reading, wherever in it and however often it execs"
+    with scenarios {
+  (target, first, count) =
+    (each("--pid 42", "--name paywall", "--pid-file pid"), each(0..3), each(1..=6))
+  files = ["stat", "status", "smaps_rollup"]
+  scenarios.run(main, autostart: false, files: [("pid", "42\n")], () => {
+    names = List.filled_by(count, at => files[(first + at) % files.size])
+    result = watch_through_execs("{target} --for 1s", names)
+    expect result.exit_code == 3 and result.stderr == "sawtooth: watching process 42\n"
+    expect result.stdout.contains(", 1 reading\nHeld:     100.0 MiB")
+  })
+}
+
+test "a process with no memory, such as a kernel thread, is refused" with scenarios {
+  scenarios.run(main, autostart: false, () => {
+    FakeProcess { state: each(exiting, "Z") }.show()
+    expect run_command("watch --pid 42 --for 1s")
+      == refusal("no such process is running, or it has no memory of its own")
+  })
+}

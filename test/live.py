@@ -121,7 +121,21 @@ def follow_a_pid_file():
     check(watch, 3, f"process {service.pid}", "Series 2 of", "0 complete")
 
 
+def watch_as_it_starts():
+    """The process execs several times, just as the watch takes its only reading."""
+    for _ in range(200):
+        service = subprocess.Popen(["env"] * 8 + ["sleep", "60"])
+        try:
+            command = [os.environ["PROGRAM"], "watch", "--pid", str(service.pid), "--for", "1s"]
+            done = subprocess.run(command, capture_output=True, text=True, timeout=60)
+        finally:
+            service.kill()
+            service.wait()
+        assert done.returncode == 3 and "1 reading" in done.stdout, done.stdout + done.stderr
+
+
 def main():
+    watch_as_it_starts()
     with ThreadPoolExecutor(7) as pool:
         for job in [
             pool.submit(watch_to_the_end, "leak", 1, "Verdict:  LEAK"),
