@@ -33,8 +33,9 @@
 - A floor that's still sinking is to be watched for as long again.
 - A service with no cleanups stays "unsure", however fast it grows.
 - A service is one process. For a pool of workers, watch one worker.
-- A process's name is its main thread's, even once that has exited. If every thread that's tried exits
-  during a reading, that reading is skipped.
+- A process's name is its main thread's, even once that has exited.
+- A reading that's spoiled by an exec, or by threads that exit, is taken again at once. It's skipped
+  after 20 tries, or if no thread is found that has memory.
 - Private memory is anonymous memory, in RAM or in swap, and private hugetlb pages, less what was
   freed by `MADV_FREE`. Mapped files and shared memory don't count.
 - A complete cycle runs from one cleanup's low to the next. A low counts once memory has risen again.

@@ -1113,7 +1113,7 @@ fn watch_through_execs(options: Str, names: [Str]) -> CommandResult {
   scenarios.set_disk_fault(:stalled("/proc/42/{names[0]}"))
   watcher = start_command("watch {options}")
   for at in 1..=names.size {
-    wait(10ms)
+    wait(500ms)
     process.stack += 4096
     process.show()
     next = if names.get(at) is some(name) { DiskFault.stalled("/proc/42/{name}") } else { :ok }

@@ -5,6 +5,9 @@ import ./proc { Instance, Observation, Pid, has_several_threads, identify, obser
 import ./series { Event }
 import ./target { Search, Target }
 
+// A reading is skipped once this many tries in a row have been spoiled.
+const most_tries = 20
+
 pub data Schedule { every: Duration, length: Duration }
 
 // Why a watch can't begin. Later on, either of these is waited out as part of a restart.
@@ -13,8 +16,8 @@ pub type NoTarget = not_running | several(List<Pid>)
 pub fn find_first(target: Target) -> Instance {
   match target.find(none) {
     :found(instance) => {
-      // Threads that come and go quickly can spoil any one reading.
-      if observe(instance) is not none or has_several_threads(instance.pid) { return instance }
+      // With threads that come and go quickly, none may have been found that has memory.
+      if instance.stack is not none or has_several_threads(instance.pid) { return instance }
     }
     :several(pids) => fail NoTarget.several(pids)
     :absent | :ended => {}
@@ -46,7 +49,7 @@ pub fn follow(target: Target, first: Instance, schedule: Schedule, keep: fn(Even
       if search is :ended { return }
       if search is :found(current) {
         instance = current
-        if observe(current) is some(seen) {
+        if take_reading(current) is some(seen) {
           if last_seen is some(last) and seen.follows_hidden_exec(last) {
             keep(:ended(last.reading.process))
           }
@@ -62,6 +65,18 @@ pub fn follow(target: Target, first: Instance, schedule: Schedule, keep: fn(Even
       if signals.next(max(next_turn - Clock.monotonic(), 1ms)) is not none { return }
     }
   })
+}
+
+// An exec spoils a reading that it falls in, and a process that's starting may make several.
+fn take_reading(instance: Instance) -> Observation? {
+  var current = instance
+  for _ in 0..most_tries {
+    if observe(current) is some(seen) { return seen }
+    current = try identify(instance.pid)
+    if current.stack is none or not current.is_same_process(instance) { return none }
+  }
+
+  none
 }
 
 fn has_exited(instance: Instance) -> Bool {
