@@ -1151,3 +1151,18 @@ test "a process with no memory, such as a kernel thread, is refused" with scenar
       == refusal("no such process is running, or it has no memory of its own")
   })
 }
+
+test "three flat days aren't said to have warmed up" with scenarios {
+  scenarios.run(main, autostart: false, () => {
+    teeth = Teeth {
+      hours: 72.05,
+      period_seconds: 1730.0,
+      floor_noise_mib: 1.0,
+      seed: 35,
+      every_seconds: 180,
+    }
+
+    result = report_on_days(sawtooth(teeth, hour => 300.0 + readers(6.0 + hour)))
+    expect result.exit_code == 0 and result.stdout.ends_with("NO LEAK. The floor is flat.\n")
+  })
+}
