@@ -1,5 +1,5 @@
 import random
-import ./graphs { Teeth, pick, sawtooth, slow_teeth }
+import ./graphs { Day, Teeth, pick, sawtooth, slow_teeth }
 
 // Two to four days of teeth, on a floor that has made all of its move by a third of the way.
 fn explain_move(edit rng: random.Rng, mib: F64, share_done: fn(F64) -> F64) -> Text {
@@ -37,4 +37,32 @@ test "a floor that did step up is explained by that" {
   (mib, when) = (pick(edit rng, [100.0, 400.0]), 0.5 + 0.5 * rng.float())
   expect explain_move(edit rng, mib, time => if time < when { 0.0 } else { 1.0 })
     == "NO LEAK. The floor moved in sudden steps, and has held since."
+}
+
+fn explain_flat(teeth: Teeth, day: Day, began: F64, swing_mib: F64, period: Duration?) -> Text {
+  samples = sawtooth(teeth, hour => 300.0 + swing_mib * day.busyness(began + hour))
+  assessment = assess(samples, Criteria { period })
+  "{headline(assessment.verdict)}. {explanation(assessment)}"
+}
+
+test "a flat floor is said to be flat, however noisy its lows, with a swing or without" {
+  var rng = random.new(each(0..200))
+  teeth = Teeth {
+    hours: pick(edit rng, [72.05, 96.0]),
+    period_seconds: pick(edit rng, [1730.0, 1800.0, 2700.0]),
+    floor_noise_mib: pick(edit rng, [0.0, 0.3, 0.5, 1.5]),
+    seed: rng.below(1000),
+    every_seconds: 180,
+  }
+
+  (day, began) = (Day.all[rng.below(Day.all.size)], 24.0 * rng.float())
+  (swing_mib, period) = each<(F64, Duration?)>((0.0, none), (80.0, 24h))
+  expect explain_flat(teeth, day, began, swing_mib, period) == "NO LEAK. The floor is flat."
+}
+
+test "a cache that stands out from the noise is still said to have warmed up" {
+  var rng = random.new(each(0..50))
+  mib = pick(edit rng, [20.0, 100.0])
+  expect explain_move(edit rng, mib, time => min(time, 1.0))
+    == "NO LEAK. The floor rose and then leveled off, as a warming cache does."
 }
