@@ -12,6 +12,8 @@ import ./verdict { Assessment, Criteria, Trend, Verdict, assess, assess_ended, a
 // With this much watching and no period, a day's traffic may be what keeps a verdict unsure.
 const hint_after = 48h
 
+const flat_floor = "The floor is flat."
+
 pub data Report { text: Text, latest_verdict: Verdict }
 
 // Each series is judged alone. The latest one has the last word, since a restart may have been a
@@ -201,10 +203,12 @@ fn explanation(assessment: Assessment) -> Str {
     :unsure(doubt, _) => doubt.explanation
     :no_leak if assessment.fall is not none =>
       "The floor fell suddenly, and its growth is now within the tolerance."
+    // In noise, any shape may happen to predict best.
+    :no_leak if not assessment.has_moved => flat_floor
     :no_leak if assessment.trend is some(trend) and trend.growth.high() < 0.0 =>
       "The floor is falling."
     :no_leak => match assessment.contest?.winner else panic("a floor is cleared after a contest") {
-      :flat => "The floor is flat."
+      :flat => flat_floor
       :leveling => "The floor rose and then leveled off, as a warming cache does."
       :steps if assessment.has_stepped_up => "The floor moved in sudden steps, and has held since."
       :steps => "The floor has moved, but its growth is now within the tolerance."

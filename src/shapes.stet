@@ -153,6 +153,7 @@ pub data Contest {
   scores: List<Score>,
   winner: Shape,
   rise_hours: List<F64>,  // when the floor stepped up, if it's read as steps
+  height_kib: F64,  // from the lowest to the highest point of the winner, fitted to the whole floor
 }
 
 // Steady growth wins only if it predicts clearly better than all the others. Between those, a tie
@@ -168,7 +169,18 @@ pub fn compare_shapes(floor: [Point]) -> Contest {
   })
 
   best_rival = rivals.min_by(score => fit(score.shape, points).cost(points))
-  Contest { scores, winner: best_rival?.shape else :growth, rise_hours: rise_hours(points) }
+  winner = best_rival?.shape else :growth
+  Contest {
+    scores,
+    winner,
+    rise_hours: rise_hours(points),
+    height_kib: fit(winner, points).height_kib(points),
+  }
+}
+
+fn Curve.height_kib(self, points: [Point]) -> F64 {
+  sizes = points.map(point => @at(point.hour)).sorted_by(kib => kib)
+  sizes[sizes.size - 1] - sizes[0]
 }
 
 fn rise_hours(points: [Point]) -> List<F64> {

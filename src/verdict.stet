@@ -37,6 +37,9 @@ const lost_share = 0.1
 // Memory that hasn't come down in this many cycles' time has stayed up.
 const brief_cycles = 3
 
+// A move stands out from the scatter of the lows if it's this many standard deviations.
+const noise_factor = 4.0
+
 // A shutdown takes no longer than this, or than an eighth of the watch if that's longer.
 const slow_shutdown = 5m
 
@@ -90,6 +93,7 @@ pub data Assessment {
   contest: Contest? = none,
   fall: Size? = none,            // the cycle that ended the floor's last sudden fall
   has_stepped_up: Bool = false,  // whether the floor ever rose suddenly, and stayed up
+  has_moved: Bool = false,       // whether the chosen shape stands out from the noise of the lows
   swing_kib: F64 = 0.0,          // from the quietest to the busiest time of a typical period
 }
 
@@ -278,7 +282,13 @@ fn weigh(samples: [Sample], criteria: Criteria) -> Assessment {
   by_cycles = evidence.check_repeats(evidence.check_sinking(evidence.check_lulls(evidence.judge())))
   found = evidence.check_peaks(evidence.check_hidden_fall(by_cycles))
   has_stepped_up = floor.size >= 3 and not evidence.sudden_rises().is_empty()
-  Assessment { ..found, fall: evidence.fall, has_stepped_up, swing_kib: evidence.swing_kib() }
+  Assessment {
+    ..found,
+    fall: evidence.fall,
+    has_stepped_up,
+    has_moved: found.contest is some(contest) and contest.height_kib > evidence.noise_kib(),
+    swing_kib: evidence.swing_kib(),
+  }
 }
 
 // Judges a series whose process has exited.
@@ -540,6 +550,12 @@ fn Evidence.trend(self, window: [Point]) -> Trend {
 
 // Two lows may differ by the blur when the floor hasn't moved at all.
 fn Evidence.least_jump_kib(self) -> F64 { max(F64(@criteria.min_drop), 2.0 * @blur_kib) }
+
+// How far a floor that never moved may seem to have. Blur can drift for many lows on end, so it's
+// added to their scatter.
+fn Evidence.noise_kib(self) -> F64 {
+  @blur_kib + noise_factor * stats.deviation(@floor.map(low => low.kib))
+}
 
 // The step shape also cuts a smooth climb into stairs, so its rises are no proof of a sudden one.
 fn Evidence.sudden_rises(self) -> List<F64> { jumps.find_rises(@floor, @least_jump_kib()) }
