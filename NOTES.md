@@ -81,7 +81,7 @@
 - Gaps don't count as time watched. With too few cycles, the time to watch allows for two more than
   are missing, since a new watch begins partway through one.
 - The growth range is a 99% interval, widened by what could have been missed between two readings.
-- A cleared floor is said to be flat unless it fell suddenly, or the shape that's chosen is taller than
+- A cleared floor is said to be flat unless it moved suddenly, or the shape that's chosen is taller than
   four times the scatter of the lows plus what could have been missed between two readings.
 - An explanation speaks of sudden steps only if a sudden, lasting step up was found. The table of
   shapes may still mark them as chosen for a smooth floor, since it shows which predicted best.

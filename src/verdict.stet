@@ -282,11 +282,13 @@ fn weigh(samples: [Sample], criteria: Criteria) -> Assessment {
   by_cycles = evidence.check_repeats(evidence.check_sinking(evidence.check_lulls(evidence.judge())))
   found = evidence.check_peaks(evidence.check_hidden_fall(by_cycles))
   has_stepped_up = floor.size >= 3 and not evidence.sudden_rises().is_empty()
+  has_moved = found.contest is some(contest)
+    and (contest.height_kib > evidence.noise_kib() or (contest.winner == :steps and has_stepped_up))
   Assessment {
     ..found,
     fall: evidence.fall,
     has_stepped_up,
-    has_moved: found.contest is some(contest) and contest.height_kib > evidence.noise_kib(),
+    has_moved,
     swing_kib: evidence.swing_kib(),
   }
 }
