@@ -153,7 +153,6 @@ pub data Contest {
   scores: List<Score>,
   winner: Shape,
   rise_hours: List<F64>,  // when the floor stepped up, if it's read as steps
-  height_kib: F64,  // from the lowest to the highest point of the winner, fitted to the whole floor
 }
 
 // Steady growth wins only if it predicts clearly better than all the others. Between those, a tie
@@ -169,18 +168,7 @@ pub fn compare_shapes(floor: [Point]) -> Contest {
   })
 
   best_rival = rivals.min_by(score => fit(score.shape, points).cost(points))
-  winner = best_rival?.shape else :growth
-  Contest {
-    scores,
-    winner,
-    rise_hours: rise_hours(points),
-    height_kib: fit(winner, points).height_kib(points),
-  }
-}
-
-fn Curve.height_kib(self, points: [Point]) -> F64 {
-  sizes = points.map(point => @at(point.hour)).sorted_by(kib => kib)
-  sizes[sizes.size - 1] - sizes[0]
+  Contest { scores, winner: best_rival?.shape else :growth, rise_hours: rise_hours(points) }
 }
 
 fn rise_hours(points: [Point]) -> List<F64> {
@@ -191,4 +179,12 @@ fn rise_hours(points: [Point]) -> List<F64> {
   }
 
   hours
+}
+
+// From the lowest to the highest point of a shape that's fitted to the whole floor.
+pub fn Shape.height_kib(self, floor: [Point]) -> F64 {
+  points = condense(floor, max_points)
+  curve = fit(self, points)
+  sizes = points.map(point => curve.at(point.hour)).sorted_by(kib => kib)
+  sizes[sizes.size - 1] - sizes[0]
 }

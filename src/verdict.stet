@@ -18,7 +18,7 @@ import ./one_step { Lows }
 import ./periods { Period, has_three_periods, in_hours, missing_time }
 import ./recent { find_move_in_readings, find_recent_move }
 import ./series { Sample }
-import ./shapes { Contest, compare_shapes }
+import ./shapes { Contest, Shape, compare_shapes }
 import ./stairs { hours_left_on_stair }
 import ./stats
 import ./stretch { Length, in_stretch, watched_in_stretch }
@@ -243,8 +243,9 @@ fn weigh(samples: [Sample], criteria: Criteria) -> Assessment {
       fall: result.fall,
     }
 
-    (if criteria.period is none and evidence.is_plain_leak() { result.verdict is :leak })
-      and (if criteria.period is none and evidence.has_plainly_settled() {
+    is_plain = criteria.period is none and evidence.hidden_fall() is none
+    (if is_plain and evidence.is_plain_leak() { result.verdict is :leak })
+      and (if is_plain and evidence.has_plainly_settled() and evidence.ends_near_peaks() {
         result.verdict is :no_leak
       })
       and (if result.verdict is :unsure(:stepping, _) { evidence.sudden_rises().size > 0 })
@@ -283,7 +284,7 @@ fn weigh(samples: [Sample], criteria: Criteria) -> Assessment {
   found = evidence.check_peaks(evidence.check_hidden_fall(by_cycles))
   has_stepped_up = floor.size >= 3 and not evidence.sudden_rises().is_empty()
   has_moved = found.contest is some(contest)
-    and (contest.height_kib > evidence.noise_kib() or (contest.winner == :steps and has_stepped_up))
+    and (evidence.stands_out(contest.winner) or (contest.winner == :steps and has_stepped_up))
   Assessment {
     ..found,
     fall: evidence.fall,
@@ -387,7 +388,6 @@ type Evidence {
 // The whole floor has risen steadily, with no fall or lull, and is clearly above the tolerance.
 spec fn Evidence.is_plain_leak(self) -> Bool {
   @fall is none
-    and @hidden_fall() is none
     and find_lulls(@floor).is_empty()
     and compare_shapes(@floor).winner == :growth
     and @trend(@floor).growth.low() > F64(@criteria.tolerance)
@@ -398,13 +398,15 @@ spec fn Evidence.is_plain_leak(self) -> Bool {
 
 // The floor is flat or has leveled off, with no fall or lull, and nothing has climbed lately.
 spec fn Evidence.has_plainly_settled(self) -> Bool {
-  (winner, later) = (compare_shapes(@floor).winner, later_half(@floor))
+  @has_settled_as(compare_shapes(@floor).winner)
+}
+
+spec fn Evidence.has_settled_as(self, winner: Shape) -> Bool {
+  later = later_half(@floor)
   @fall is none
-    and @hidden_fall() is none
     and (winner == :leveling or (winner == :flat and @is_within_tolerance(@floor)))
     and @is_within_tolerance(later)
     and @late_climb() is none
-    and not @is_above_peaks()
     and @upturn(later) is none
 }
 
@@ -553,10 +555,10 @@ fn Evidence.trend(self, window: [Point]) -> Trend {
 // Two lows may differ by the blur when the floor hasn't moved at all.
 fn Evidence.least_jump_kib(self) -> F64 { max(F64(@criteria.min_drop), 2.0 * @blur_kib) }
 
-// How far a floor that never moved may seem to have. Blur can drift for many lows on end, so it's
-// added to their scatter.
-fn Evidence.noise_kib(self) -> F64 {
-  @blur_kib + noise_factor * stats.deviation(@floor.map(low => low.kib))
+// Whether a shape is taller than a floor that never moved may seem. Blur can drift for many lows on
+// end, so it's added to their scatter.
+fn Evidence.stands_out(self, shape: Shape) -> Bool {
+  shape.height_kib(@floor) > @blur_kib + noise_factor * stats.deviation(@floor.map(low => low.kib))
 }
 
 // The step shape also cuts a smooth climb into stairs, so its rises are no proof of a sudden one.
@@ -701,6 +703,15 @@ fn Evidence.rule_out_leak(self, contest: Contest) -> Assessment {
   claim if result.verdict is :no_leak {
     result.trend is some(trend) and @is_latest(trend) and trend.cycle_count <= @since_fall().size
   }
+
+  claim if @floor.size >= shapes.min_points and @has_settled_as(contest.winner) {
+    result.verdict is :no_leak
+      and result.trend is some(trend)
+      and trend.growth.low() >= -@tolerance()
+      and find_lulls(@floor.last_items(trend.cycle_count)).is_empty()
+  }
+
+  claim if result.verdict is :unsure(:stepping, _) { @sudden_rises().size > 0 }
 
   since = @since_fall()
   window = later_half(@floor).last_items(since.size)
