@@ -204,3 +204,12 @@ test "a gap doesn't hide a leak that goes on to either side of it" {
     .filter(sample => not (0.0 < F64(sample.at_ms) / 3_600_000.0 - from < gap_hours))
   expect assess(samples, daily).verdict == :leak
 }
+
+test "nor does a long burst of work, at any hour" {
+  var rng = random.new(each(0..60))
+  (from, hours) = (between(edit rng, 30.0, 300.0), between(edit rng, 5.0, 10.0))
+  service = draw_service(edit rng, 400.0)
+  verdict =
+    service.verdict(hour => 4.0 * hour + if 0.0 < hour - from < hours { 3000.0 } else { 0.0 })
+  expect verdict is not :unsure(:one_step, _)
+}

@@ -64,6 +64,9 @@ fn Evidence.hidden_fall(self) -> Size? {
   if @low_since_cycles() is some(low) and @falls_to(low, @floor) { return low }
 
   for count in reverse max(@cycles.size - @criteria.required_cycles + 1, 2)..@cycles.size {
+    next = @cycles.get(count + 1)?.end else @samples.size - 1
+    if not @is_long(@cycles[count - 1].end, next) { continue }
+
     low = @lowest_between(@cycles[count - 1].end, @cycles[count].end)
     if @falls_to(low, @floor[..count]) and @stays_below(low, @floor[count - 1]) { return low }
   }
@@ -92,9 +95,14 @@ fn Evidence.falls_to(self, low: Size, before: [Point]) -> Bool {
   jumps.would_fall_to(as_point(@samples[low], @samples[0]), before, @least_jump_kib())
 }
 
-// Memory that's back at its level within half of the required cycles' time has only dipped.
+// Memory that's soon back at its level has only dipped.
 fn Evidence.stays_below(self, low: Size, level: Point) -> Bool {
-  back = @samples[low..].first_where(sample => F64(sample.held_kib) >= level.kib) else return true
-  Duration.from_ms(back.at_ms - @samples[low].at_ms)
+  back = @samples[low..].find_where(sample => F64(sample.held_kib) >= level.kib) else return true
+  @is_long(low, low + back)
+}
+
+// Whether half of the required cycles would usually fit between two readings.
+fn Evidence.is_long(self, from: Size, to: Size) -> Bool {
+  Duration.from_ms(@samples[to].at_ms - @samples[from].at_ms)
     > @usual_period() * @criteria.required_cycles / 2
 }

@@ -128,5 +128,7 @@ fn Lows.quiet_rate_without(self, rise: Span, pairs: [Pair]) -> F64 {
   total = quiet
     .chunks_by(pair => (pair.span.to_hour / in_hours(@period)).floor())
     .sum(chunk => F64(chunk.size) * stats.median(chunk.map(pair => pair.rate)))
-  total / F64(quiet.size)
+
+  // If the rise began a burst, leaving it out leaves the burst's fall in the total.
+  max(total / F64(quiet.size), stats.median(quiet.map(pair => pair.rate)))
 }
