@@ -213,3 +213,10 @@ test "nor does a long burst of work, at any hour" {
     service.verdict(hour => 4.0 * hour + if 0.0 < hour - from < hours { 3000.0 } else { 0.0 })
   expect verdict is not :unsure(:one_step, _)
 }
+
+test "nor does the flush that it has climbed back from" {
+  var rng = random.new(each(0..40))
+  service = draw_service(edit rng, 200.0 + between(edit rng, 45.0, 65.0))
+  verdict = service.verdict(hour => if hour < 200.0 { 0.0 } else { 20.0 * (hour - 200.0) - 500.0 })
+  expect verdict is not :unsure(:one_step, _)
+}
