@@ -1166,3 +1166,19 @@ test "three flat days aren't said to have warmed up" with scenarios {
     expect result.exit_code == 0 and result.stdout.ends_with("NO LEAK. The floor is flat.\n")
   })
 }
+
+test "with a period, a climb since a flush isn't cleared, though it's above the last quiet level"
+    with scenarios {
+  scenarios.run(main, autostart: false, () => {
+    samples = watch_of(240.0, hour => {
+      800.0
+        + 12.0 * hour.floor_mod(24.0)
+        + if hour > 232.0 { 20.0 * (hour - 232.0) - 200.0 } else { 0.0 }
+    })
+
+    expect is_unsure_because(
+      report_on_days(samples),
+      "The floor was lower not long ago, and has been climbing since.",
+    )
+  })
+}
