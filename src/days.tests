@@ -220,3 +220,14 @@ test "nor does the flush that it has climbed back from" {
   verdict = service.verdict(hour => if hour < 200.0 { 0.0 } else { 20.0 * (hour - 200.0) - 500.0 })
   expect verdict is not :unsure(:one_step, _)
 }
+
+test "a climb since a flush in the last day isn't cleared, however much of it has been regained" {
+  var rng = random.new(each(0..200))
+  service = draw_service(edit rng, between(edit rng, 96.0, 240.0))
+  (hours_since, mib) = (between(edit rng, 4.0, 20.0), pick(edit rng, [60.0, 150.0]))
+  flush_hour = service.teeth.hours - hours_since
+  rate = mib / hours_since * between(edit rng, 0.6, 1.1)
+  verdict =
+    service.verdict(hour => rate * max(hour - flush_hour, 0.0) - flushed(hour, flush_hour, mib))
+  expect verdict != :no_leak
+}
