@@ -125,7 +125,8 @@
   holds back "no leak" only if the floor ends above every earlier period, so after an even busier day
   it can be cleared until the next quiet hours show it.
 - "No leak" waits for another period if the last quiet level is below the one before by more than the
-  tolerance allows, since that may have been a sudden fall.
+  tolerance allows, since that may have been a sudden fall. So it does if the floor has dropped suddenly
+  below a typical period's since the quiet hours before last, and has been gaining on that since.
 - A big story on a floor with no swing isn't a busy hour. It's judged as it is without a period, and
   can leave the verdict unsure.
 

@@ -18,6 +18,7 @@ fn Evidence.check_repeats(self, take found: Assessment) -> Assessment {
       else @rare_quiet(period)
       else @odd_ending(found.trend else panic("a verdict has a range"), period)
       else @low_quiet(period)
+      else @regained_flush(period)
     :unsure(doubt, wait)
       if doubt is :just_fell | :stepping and @recent_move(period) is some(:unsure(_, more)) =>
         :unsure(doubt, max(wait, more))
@@ -34,7 +35,7 @@ spec fn is_held_back_for_period(before: Verdict, after: Verdict) -> Bool {
   } else {
     after is :unsure(
       :came_back | :rarely_quiet | :unsteady | :one_step | :rose_lately | :fell_lately | :ends_high
-        | :ends_low | :low_quiet,
+        | :ends_low | :low_quiet | :turned_up,
       _,
     )
   }
@@ -130,6 +131,12 @@ fn Evidence.low_quiet(self, period: Period) -> Verdict? {
   tolerated = @tolerance() * (later.level.hour - earlier.level.hour)
   has_fallen = earlier.level.kib - later.level.kib > tolerated + @least_jump_kib()
   if has_fallen { :unsure(:low_quiet, as_wait(period)) } else { none }
+}
+
+// A flush in the busy hours leaves no trace in the baseline once the floor has climbed back.
+fn Evidence.regained_flush(self, period: Period) -> Verdict? {
+  is_regaining = try @traffic?.is_regaining_flush(@least_jump_kib(), @tolerance())
+  if is_regaining { :unsure(:turned_up, as_wait(period)) } else { none }
 }
 
 // The periods before a sudden fall are no excuse for a high ending.

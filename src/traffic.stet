@@ -1,6 +1,8 @@
 // Takes a floor apart into a swing, which repeats, and the baseline beneath it.
 import ./baseline { Baseline, draw_baseline }
+import ./bursts { median_rate }
 import ./floor { Point, condense, span_hours }
+import ./growth { measure_growth }
 import ./moves { Search }
 import ./periods { required_periods }
 import ./quiet { Quiet, find_quiet, quiet_share }
@@ -16,6 +18,9 @@ const typical_share = 0.5
 
 // The floor has kept up with the baseline if it's off by no more than this share of the rise.
 const kept_up_share = 0.1
+
+// A drop stands out from the noise if it's this many standard deviations.
+const flush_noise_factor = 5.0
 
 const page_kib = 4.0
 
@@ -152,4 +157,26 @@ pub fn Traffic.has_sunk_since_quiet(self, least_kib: F64) -> Bool {
     .filter(point => point.hour >= last)
     .map(point => point.kib - min(@baseline.at(last), @baseline.at(point.hour)))
   stats.running_median(heights, 1).any(kib => kib < -least_kib)
+}
+
+// Whether the floor has dropped suddenly of late, to below a typical period's,
+// and has gained on that ever since. After busy hours that end early, it catches up all at once.
+pub fn Traffic.is_regaining_flush(self, least_kib: F64, tolerance: F64) -> Bool {
+  // The flush itself may have been taken for the last quiet hours.
+  from = @quiet.last_items(2).first()?.level.hour else return false
+  lows = @points.filter(point => point.hour >= from)
+  misses = @misses(lows)
+  unusual = List.filled_by(lows.size, at => Point { ..lows[at], kib: misses[at] })
+  least = max(least_kib, flush_noise_factor * @noise_kib(@points))
+  for at in 1..=lows.size - growth.min_points {
+    is_flush = lows[at - 1].kib - lows[at].kib >= least
+      and misses[at - 1] - misses[at] >= least
+      and max(misses[at], misses[at + 1]) <= -least
+    if is_flush
+        and min(measure_growth(unusual[at..], 0.0).low(), median_rate(unusual[at..])) > tolerance {
+      return true
+    }
+  }
+
+  false
 }
