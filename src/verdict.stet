@@ -175,6 +175,7 @@ pub fn assess(samples: [Sample], criteria: Criteria) -> Assessment {
   claim is_cleared_only_since_fall(result, criteria)
   claim waits_for_periods(result.verdict, watched(samples), criteria)
   claim is_no_leak_if_it_comes_back(result.verdict, samples, result.cycles, criteria)
+  claim is_cleared_only_near_its_peaks(result.verdict, samples, result.cycles)
   claim identical(
     result,
     check_past(
