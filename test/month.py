@@ -41,4 +41,8 @@ check(
     4_000_000, 0, 1, "Judged:   the last 4d, 345,601 readings", "Growth:   2.0 MiB to 2.0 MiB an hour",
     swing_kib=200_000, options=["--last", "96h", "--period", "24h"],
 )
+check(
+    0, 4_000_000, 1, "Verdict:  LEAK",
+    swing_kib=200_000, options=["--period", "24h", "--cycles", "50000"],
+)
 check(4_000_000, 0, 0, "Judged:   the last 4d", options=["--last", "96h", "--tolerance", "3M"])
