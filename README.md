@@ -54,6 +54,7 @@ a watch is adding to it. To watch for longer, run `watch` again with the same `-
 
 A process is running for as long as any of its threads is, even if its main thread has exited, and its
 memory is counted once. One with no live thread has ended, whether or not its parent has collected it.
+A process can be watched from the moment it's started, even while it's still calling `exec`.
 
 It exits with 0 for no leak, 1 for a leak, 2 for an error and 3 if it's unsure.
 
@@ -72,14 +73,27 @@ Judged:   the last 24h, 481 readings
   holds all of the series, the report is as it is without the option. Earlier series aren't cut.
 - **The chart, cycles, periods, swing, shapes and range** are the stretch's, so the required cycles and
   periods have to lie within it. If it's unsure, watch for as long as it asks, and add that to `--last`.
-- **The past can still leave it unsure,** though it never gives a verdict or moves the range. A rise
-  isn't called a leak while it may be one more tooth of a slower sawtooth, or if the floor comes back in
-  each of the whole series' periods. A level stretch isn't cleared while it may be one stair of a floor
-  that has climbed in steps ever since a sudden fall.
+- **The past can still leave it unsure,** though it never gives a verdict or moves the range. The whole
+  series is searched for [teeth and stairs](#when-it-may-be-one-tooth-or-one-stair), and a rise isn't
+  called a leak if the floor comes back in each of the whole series' periods.
 
 Otherwise the verdict is the one for a watch that began where the stretch does, so **choose a stretch
 that's longer than the service's habits.** A cache that's refilling after one flush can pass for a leak.
-If the floor has never fallen, a stretch between two of its steps is cleared.
+
+## When it may be one tooth or one stair
+These hold with `--last` and without.
+
+- **A rise isn't called a leak while it may be one more tooth** of a slower sawtooth. It has to be half as
+  tall again as any earlier tooth, or last three times as long. But if the major lows keep climbing, it's
+  a leak at once, unless `--last` leaves some of the series out.
+- **A level floor isn't cleared while it may be one stair.** If it has stepped up twice or more since its
+  last sudden fall, or since its series began, and faster than the tolerance overall, it has to hold for
+  twice the longest time between those steps. A rise of up to a day between level stretches is a step.
+  One climb that has stopped is cleared.
+
+## When the cleanups stop
+Old cycles can't clear memory that has since climbed over a tooth above its earlier peaks, however slowly
+it got there. The verdict is unsure.
 
 ## When the load repeats
 A floor that rises with the morning's readers and sinks at night can pass for a leak, or hide one. Give
@@ -104,7 +118,14 @@ Swing:    80.0 MiB in a typical period
   doesn't repeat, "no leak" needs three periods since.
 - **The cycles** are the cleanups within the periods. With no other cleanup, each swing is one cycle.
 - **A floor that ends clearly above** the same hours of every earlier period isn't cleared until the
-  quiet hours have been seen again. Nor is one that has gone below its last quiet level.
+  quiet hours have been seen again. Nor is one that has gone below its last quiet level, or is climbing
+  back from a flush.
+- **A single step isn't a leak.** That's one rise that takes up to three hours, or a third of the period
+  if that's less, or lies in a gap. The quiet hours have to show growth without it.
+- **A step can be too small to tell from the swing.** If the periods are alike, the limit is the largest of
+  a thirty-second of the swing, four times the scatter of the lows, and twice what memory rises in one
+  reading after a cleanup. A smaller step counts as growth. If some periods are much busier than others,
+  the limit is the busiest one's swing, and a step up to that size is, rarely, called a leak.
 
 The period is taken on trust, and **a wrong one can give a wrong verdict:**
 - One that's too short is no help. Three periods of `1h` fit in a morning's rise, which is called a leak.
@@ -124,7 +145,8 @@ A sudden, lasting fall of the floor, such as a cache flush, is no evidence that 
 After one, "no leak" goes only by the floor since, and needs the required number of cycles there,
 counting the one that ended the fall. "Leak" needs the floor to have climbed past its earlier height,
 which is the highest that it held over five lows, apart from a high start and any brief burst. Until
-one of those holds, the verdict is unsure.
+one of those holds, the verdict is unsure. A fall in a gap counts as any other does, even if no complete
+cycle follows it.
 
 A fall counts if it's all of these:
 - **Deep.** It's at least `--drop`, about five times the scatter of the lows, and twice what memory
@@ -207,24 +229,29 @@ only tested.
 - **Coming back.** With `--period`, it isn't a leak if every whole period has a low that's exactly as low
   as the lowest of all. A shutdown is left out. With `--last`, that goes for the whole series' periods
   too. Real lows differ a little, and for those the rule is only tested.
+- **Earlier peaks.** Memory isn't cleared if its last reading is more than the tallest tooth above all that
+  it held up to its last low. A shutdown is left out. The closer limits that it really keeps to, by a
+  typical tooth and by recent peaks, are only tested.
 - **A sudden fall.** After the last one that's found, "no leak" needs the required number of cycles, and
   a range from those alone. The search is always made, and misses no fall from one low to the next that
   passes its tests for "sudden" and "lasting". That those tests pick out the falls described above is
-  only tested, and so is finding one that's spread over many cycles.
+  only tested, and so is finding one that's spread over many cycles, or that no complete cycle shows.
 - **Reaching a verdict.** Plain evidence gets one, given the required cycles and no period, sudden fall
   or long pause. It's "leak" if steady growth is the chosen shape, the range is above the tolerance, and
   the rise hasn't slowed, fallen behind or been given back. It's "no leak" if the floor is flat or has
-  leveled off, its later half is within the tolerance (and all of it, if it's flat), and nothing has
-  climbed lately. Choosing the shape, and each of those checks, is only tested, and so is reaching a
-  verdict with `--last`.
+  leveled off, its later half is within the tolerance (and all of it, if it's flat), nothing has climbed
+  lately, and memory ends within a tooth of its peaks. After that, only the wait for one more tooth or
+  stair can make it unsure. Choosing the shape, each of those checks and those two waits are only tested,
+  and so is reaching a verdict with `--last`.
 - **The reason for being unsure.** It says "has risen in sudden steps" only if it found a step up, and
   "still sinking" only if the whole range is below minus the tolerance. The other reasons that speak of
-  steps, which come with `--period` and `--last`, are only tested.
+  steps are only tested.
 
 **Only tested,** besides those: that a flat floor, a warm cache and a single step aren't called leaks,
 that a leak, a late climb or a climb since a fall isn't cleared, that no cycle spans a gap, the earlier
-height that a leak has to pass, that a process hasn't ended while a thread runs, the handling of long
-pauses, the rest of what `--period` does, the recording's format, and the words and numbers in the report.
+height that a leak has to pass, that a process hasn't ended while a thread runs, that an `exec` doesn't
+spoil a watch, the handling of long pauses, the rest of what `--period` does, the recording's format,
+and the words and numbers in the report.
 
 The tests use thousands of drawn floors with noise, steps, bursts, flushes, gaps and daily swings, a
 simulated machine with restarts, power cuts and a full disk, real processes, and a month of readings.

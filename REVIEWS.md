@@ -1,4 +1,6 @@
 # Reviews
+Each review is as it was written. Of their bugs, the first review's 4 and 5 and the second's 4 are still
+open. Of their gaps, the nine steps and the flush since the last quiet hours are closed.
 
 ## 2027-01-09, of da34693
 I tried some 30,000 drawn recordings with known answers, with and without `--last` and `--period`, and
