@@ -1,11 +1,5 @@
 # Notes
 
-## Open questions about the spec
-- **Does a long calm excuse the steps after it?** Steps have to hold if the floor rose "faster than the
-  tolerance overall", and "however long the series is". After a flat month, five daily steps of 100 MiB
-  are within the tolerance over the whole series. That's taken as no excuse: it's enough that the floor
-  has risen faster than the tolerance since one of the steps.
-
 ## Rules that must always hold
 1. Memory that moves to swap still counts as held, so swapping never looks like a cleanup.
 2. A restart begins a new series. The fall across it is never taken for a cleanup.
@@ -90,6 +84,8 @@
 - Since the last sudden fall, or the start of the series, a lasting rise of up to a day between level
   stretches is a step for that rule, if the floor has risen faster than the tolerance overall. So is a rise
   in a gap. A longer one is a climb. With a period, a slow step is timed only to within about one.
+  A long calm doesn't excuse the steps after it: it's enough that the floor has risen faster than the
+  tolerance since one of them.
 - Each series is judged alone, and the latest one sets the exit code. The last fall of a series that
   has ended is left out, as part of its shutdown. That's at most an eighth of the watch, or five minutes
   if that's longer.
