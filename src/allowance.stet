@@ -1,5 +1,5 @@
 // The floor that's judged, which has the swing allowed for if there's a period.
-import ./cycles { Cycle, are_swing, blur_kib, usual_period }
+import ./cycles { Cycle, are_swing, blur_kib, usual_cycle_time }
 import ./floor { Point, extract_floor }
 import ./humps { traffic_in_readings }
 import ./periods { Period, in_hours }
@@ -25,7 +25,7 @@ pub fn allow_for_swing(samples: [Sample], cycles: [Cycle], period: Period?) -> A
   length = period else return plain
 
   // If each swing is one cycle, its low is already its quiet level.
-  if usual_period(samples, cycles) > length * 2 / 3
+  if usual_cycle_time(samples, cycles) > length * 2 / 3
       and are_swing(samples, cycles, samples, length) {
     return Allowance { ..plain, traffic: traffic_in_readings(samples, length) }
   }

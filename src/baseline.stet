@@ -1,7 +1,7 @@
 // The baseline is the floor without its swing. It runs straight from each quiet level to the next,
 // apart from any sudden move on the way.
 import ./floor { Point, kib_between, rate_between }
-import ./moves { Move, Search }
+import ./moves { Move, MoveSearch }
 import ./stats
 
 // A period's growth is compared with that of this many periods on each side.
@@ -54,7 +54,7 @@ pub fn Baseline.usual_rate(self) -> F64 { stats.mild_median(@rates()) }
 
 // The baseline through these quiet levels, with the sudden moves that account for them. `start`
 // and `end` are the ends of the floor, less the typical swing.
-pub fn draw_baseline(levels: [Point], search: Search, start: Point, end: Point) -> Baseline {
+pub fn draw_baseline(levels: [Point], search: MoveSearch, start: Point, end: Point) -> Baseline {
   require levels.size >= 2
 
   rates = Baseline(levels, []).rates()

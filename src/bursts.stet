@@ -1,5 +1,5 @@
 // Finds brief bursts of work, in which the floor is seen to jump up and soon to come back.
-import ./cycles { Cycle, usual_period, watched }
+import ./cycles { Cycle, usual_cycle_time, watched }
 import ./floor { Point, as_point, condense }
 import ./jumps
 import ./series { Sample }
@@ -30,7 +30,7 @@ pub fn flatten_bursts(
 ) -> List<Point> {
   require cycles.size >= 3
 
-  var search = Search(samples, cycles, floor, least_kib)
+  var search = BurstSearch(samples, cycles, floor, least_kib)
   for reach in reaches(search.lows.size / 2) {
     for foot in 0..search.lows.size - reach by reach.ceil_div(4) {
       if search.burst_from(Edge { foot, top: foot + reach }) is some(burst) {
@@ -62,14 +62,19 @@ data Edge { foot: Int, top: Int }
 // The positions of the lows on either side of a burst.
 data Burst { before: Int, after: Int }
 
-type Search {
+type BurstSearch {
   lows: List<Low>,
   least_kib: F64,
   longest_hours: F64,  // from one foot of a burst to the other
   usual_rate: F64,     // how fast the floor climbs anyway, in KiB an hour
 }
 
-fn Search.new(samples: [Sample], cycles: [Cycle], floor: [Point], least_kib: F64) -> Search {
+fn BurstSearch.new(
+  samples: [Sample],
+  cycles: [Cycle],
+  floor: [Point],
+  least_kib: F64,
+) -> BurstSearch {
   var lows = List<Low>()
   for at, cycle in cycles {
     if at == 0 or cycle.start != cycles[at - 1].end {
@@ -82,9 +87,9 @@ fn Search.new(samples: [Sample], cycles: [Cycle], floor: [Point], least_kib: F64
   }
 
   // The feet lie outside the burst, and between them they add a cycle or so to its length.
-  longest = watched(samples) / brief_parts + usual_period(samples, cycles) * 3 / 2
+  longest = watched(samples) / brief_parts + usual_cycle_time(samples, cycles) * 3 / 2
   points = lows.map(low => low.point)
-  Search {
+  BurstSearch {
     lows,
     least_kib: max(least_kib, jumps.noise_kib(points, :up)),
     longest_hours: longest.float_seconds() / 3600.0,
@@ -98,14 +103,14 @@ pub fn median_rate(points: [Point]) -> F64 {
   }))
 }
 
-fn Search.kib(self, at: Int) -> F64 { @lows[at].point.kib }
+fn BurstSearch.kib(self, at: Int) -> F64 { @lows[at].point.kib }
 
-fn Search.hours_between(self, one: Int, other: Int) -> F64 {
+fn BurstSearch.hours_between(self, one: Int, other: Int) -> F64 {
   (@lows[one].point.hour - @lows[other].point.hour).abs()
 }
 
 // The lows from one position to another, in either order, as far as there are any.
-fn Search.stretch(self, one: Int, other: Int) -> [Low] {
+fn BurstSearch.lows_between(self, one: Int, other: Int) -> [Low] {
   @lows[max(min(one, other), 0)..=min(max(one, other), @lows.size - 1)]
 }
 
@@ -113,7 +118,7 @@ fn highest_kib(lows: [Low]) -> F64 { lows.map(low => low.point.kib).max() else p
 fn lowest_kib(lows: [Low]) -> F64 { lows.map(low => low.point.kib).min() else panic("no lows") }
 
 // The burst that begins with this rise, if one does.
-fn Search.burst_from(self, rise: Edge) -> Burst? {
+fn BurstSearch.burst_from(self, rise: Edge) -> Burst? {
   if not @is_seen_jump(rise) { return none }
 
   before = @outside(rise)
@@ -128,32 +133,32 @@ fn Search.burst_from(self, rise: Edge) -> Burst? {
 }
 
 // Whether the floor moved suddenly between an edge's foot and its top, and not in a gap.
-fn Search.is_seen_jump(self, edge: Edge) -> Bool {
+fn BurstSearch.is_seen_jump(self, edge: Edge) -> Bool {
   Edge { foot, top } = edge
   jump = @kib(top) - @kib(foot)
   jump >= @least_kib
-    and jump >= sudden_factor * (@kib(foot) - lowest_kib(@stretch(foot, 2 * foot - top)))
-    and jump >= sudden_factor * (highest_kib(@stretch(top, 2 * top - foot)) - @kib(top))
-    and not @stretch(foot, top)[1..].any(low => low.follows_gap)
+    and jump >= sudden_factor * (@kib(foot) - lowest_kib(@lows_between(foot, 2 * foot - top)))
+    and jump >= sudden_factor * (highest_kib(@lows_between(top, 2 * top - foot)) - @kib(top))
+    and not @lows_between(foot, top)[1..].any(low => low.follows_gap)
 }
 
 // Whether the floor held after a jump, and the jump made much of its height.
-fn Search.is_side_of_burst(self, edge: Edge, other: Edge) -> Bool {
+fn BurstSearch.is_side_of_burst(self, edge: Edge, other: Edge) -> Bool {
   Edge { foot, top } = edge
   past_other_top = other.top + (other.foot - other.top).sign()
   @hours_between(top, past_other_top) >= least_hold_share * @hours_between(foot, top)
     and @kib(top) - @kib(foot)
-      >= least_jump_share * (highest_kib(@stretch(foot, other.foot)) - @kib(foot))
+      >= least_jump_share * (highest_kib(@lows_between(foot, other.foot)) - @kib(foot))
 }
 
 // A jump that takes several cycles may go a little beyond its foot. This low is clear of it.
-fn Search.outside(self, edge: Edge) -> Int {
+fn BurstSearch.outside(self, edge: Edge) -> Int {
   step = edge.foot - edge.top
   (edge.foot + step - step.sign()).clamp(0, @lows.size - 1)
 }
 
 // The first low soon after a rise that's under `kib`, allowing for the floor's usual climb.
-fn Search.first_low_under(self, rise: Edge, kib: F64) -> Int? {
+fn BurstSearch.first_low_under(self, rise: Edge, kib: F64) -> Int? {
   for at in rise.top + 1..@lows.size {
     hours = @hours_between(rise.foot, at)
     if hours > @longest_hours { break }
@@ -163,7 +168,7 @@ fn Search.first_low_under(self, rise: Edge, kib: F64) -> Int? {
   none
 }
 
-fn Search.flatten(edit self, burst: Burst) {
+fn BurstSearch.flatten(edit self, burst: Burst) {
   level = min(@kib(burst.before), @kib(burst.after))
   for edit low in @lows[burst.before + 1..burst.after] { low.point.kib = min(low.point.kib, level) }
 }

@@ -45,7 +45,7 @@ pub fn find_cycles(samples: [Sample], min_drop: Drop, period: Period? = none) ->
   if major is some(slower) and not are_swing(samples, slower, lows, length) { return slower }
 
   has_humps = not cycles.is_empty()
-    and usual_period(samples, cycles) < length * 9 / 10
+    and usual_cycle_time(samples, cycles) < length * 9 / 10
     and are_swing(samples, cycles, samples, length)
     and are_humps(samples, cycles, length)
   if has_humps { join_humps(samples, cycles, length, min_drop) } else { cycles }
@@ -69,7 +69,7 @@ pub fn are_swing(samples: [Sample], cycles: [Cycle], floor: [Sample], period: Pe
   if slow.is_empty() or 2 * total_ms(samples, slow) < total_ms(samples, cycles) { return false }
 
   // So few can't show that they keep their own time, unless they're plainly longer than a period.
-  if slow.size < 3 and usual_period(samples, slow) < period * 3 / 2 { return true }
+  if slow.size < 3 and usual_cycle_time(samples, slow) < period * 3 / 2 { return true }
 
   odd = slow.filter(cycle => not falls_again(samples, cycle, floor, period))
   2 * odd.size <= slow.size
@@ -252,7 +252,7 @@ pub fn Cycle.rise_kib(self, samples: [Sample]) -> Int {
   samples[@peak].held_kib - samples[@start].held_kib
 }
 
-pub fn usual_period(samples: [Sample], cycles: [Cycle]) -> Duration {
+pub fn usual_cycle_time(samples: [Sample], cycles: [Cycle]) -> Duration {
   Duration.from_ms(total_ms(samples, cycles) / cycles.size)
 }
 

@@ -64,10 +64,10 @@ fn drift_factor(misses: [F64]) -> F64 {
 
 // How many times as long a watch has to be to bring the two margins within `margin`. Scatter gains
 // from both a longer line and more points on it, and blur only from the first.
-pub fn Growth.stretch_for(self, margin: F64) -> F64 {
+pub fn Growth.watch_factor_for(self, margin: F64) -> F64 {
   require margin > 0.0
 
-  var stretch = 1.0
-  while @scatter_margin / stretch.pow(1.5) + @blur_margin / stretch > margin { stretch *= 1.05 }
-  stretch
+  var factor = 1.0
+  while @scatter_margin / factor.pow(1.5) + @blur_margin / factor > margin { factor *= 1.05 }
+  factor
 }

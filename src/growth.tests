@@ -25,8 +25,8 @@ test "readings that drift against the cleanups don't make a flat floor rise" {
 
 test "watching for as long as it says narrows the range about as much as it says" {
   teeth = Teeth { floor_noise_mib: 4.0 }
-  stretch = growth_of(teeth, 0.0).stretch_for(200.0)
-  later = growth_of(Teeth { ..teeth, hours: teeth.hours * stretch }, 0.0)
+  factor = growth_of(teeth, 0.0).watch_factor_for(200.0)
+  later = growth_of(Teeth { ..teeth, hours: teeth.hours * factor }, 0.0)
   expect 100.0 < later.high() - later.rate < 400.0
 }
 

@@ -45,7 +45,7 @@ fn Evidence.check_hidden_fall(self, take found: Assessment) -> Assessment {
   low = @hidden_fall() else return found
 
   seen = @cycles.count(cycle => cycle.end >= low)
-  for_cycles = @usual_period() * (@criteria.required_cycles - seen + 2)
+  for_cycles = @usual_cycle_time() * (@criteria.required_cycles - seen + 2)
   for_periods = if @criteria.period is some(period) {
     missing_time(watched(@samples, from: low), period) else 0s
   } else {
@@ -104,5 +104,5 @@ fn Evidence.stays_below(self, low: Size, level: Point) -> Bool {
 // Whether half of the required cycles would usually fit between two readings.
 fn Evidence.is_long(self, from: Size, to: Size) -> Bool {
   Duration.from_ms(@samples[to].at_ms - @samples[from].at_ms)
-    > @usual_period() * @criteria.required_cycles / 2
+    > @usual_cycle_time() * @criteria.required_cycles / 2
 }

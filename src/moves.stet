@@ -25,7 +25,7 @@ data Jump { from: Int, to: Int, kib: F64 }
 // How far each point is above the floor of `hours` later.
 data Comparison { hours: F64, differences: List<F64> }
 
-pub type Search {
+pub type MoveSearch {
   points: [Point],
   period_hours: F64,
   least_kib: F64,
@@ -33,7 +33,7 @@ pub type Search {
   comparisons: List<Comparison>,
 }
 
-pub fn Search.new(points: [Point], period_hours: F64, least_kib: F64) -> Search {
+pub fn MoveSearch.new(points: [Point], period_hours: F64, least_kib: F64) -> MoveSearch {
   comparisons = shifts.map(shift => {
     hours = shift * period_hours
     differences = points.map(point => point.kib - kib_between(points, point.hour + hours))
@@ -42,18 +42,18 @@ pub fn Search.new(points: [Point], period_hours: F64, least_kib: F64) -> Search 
     Comparison { hours, differences: stats.running_median(differences, 1) }
   })
 
-  Search { points, period_hours, least_kib, sizes: points.map(point => point.kib), comparisons }
+  MoveSearch { points, period_hours, least_kib, sizes: points.map(point => point.kib), comparisons }
 }
 
 // The sudden move between these hours that accounts for a lasting change of `kib`, if one does.
-pub fn Search.explain(self, kib: F64, from_hour: F64, to_hour: F64) -> Move? {
+pub fn MoveSearch.explain(self, kib: F64, from_hour: F64, to_hour: F64) -> Move? {
   jump = try @find_jump(kib, from_hour, to_hour)
   @as_move(jump, kib)
 }
 
 // Before the first quiet hours or after the last, nothing tells a lasting move from a busier or a
 // quieter period. So there, a move doesn't count if other periods have one at the same time.
-pub fn Search.explain_at_end(self, kib: F64, from_hour: F64, to_hour: F64) -> Move? {
+pub fn MoveSearch.explain_at_end(self, kib: F64, from_hour: F64, to_hour: F64) -> Move? {
   jump = try @find_jump(kib, from_hour, to_hour)
   seen = @as_seen(jump, kib > 0.0)
   repeats = @comparable(jump.from, jump.to).any(other => {
@@ -65,11 +65,11 @@ pub fn Search.explain_at_end(self, kib: F64, from_hour: F64, to_hour: F64) -> Mo
 }
 
 // Whether the floor was clearly below a level at any time after `from_hour`.
-pub fn Search.went_below(self, from_hour: F64, kib_at: fn(F64) -> F64) -> Bool {
+pub fn MoveSearch.went_below(self, from_hour: F64, kib_at: fn(F64) -> F64) -> Bool {
   @points.any(point => point.hour > from_hour and point.kib < kib_at(point.hour) - @least_kib)
 }
 
-fn Search.find_jump(self, kib: F64, from_hour: F64, to_hour: F64) -> Jump? {
+fn MoveSearch.find_jump(self, kib: F64, from_hour: F64, to_hour: F64) -> Jump? {
   if kib.abs() < @least_kib { return none }
 
   first = @points.partition_point(point => point.hour < from_hour)
@@ -88,7 +88,7 @@ fn Search.find_jump(self, kib: F64, from_hour: F64, to_hour: F64) -> Jump? {
 }
 
 // The jump between two points, less what the floor usually does at that time of the period.
-fn Search.sudden_jump(self, from: Int, to: Int, is_up: Bool) -> Jump? {
+fn MoveSearch.sudden_jump(self, from: Int, to: Int, is_up: Bool) -> Jump? {
   is_slow = @points[to].hour - @points[from].hour > sudden_share * @period_hours
   if is_slow and to > from + 1 { return none }
   sizes = @comparable(from, to).map(other => measure_jump(other.differences, from, to, is_up))
@@ -102,7 +102,7 @@ fn Search.sudden_jump(self, from: Int, to: Int, is_up: Bool) -> Jump? {
 }
 
 // The comparisons in which these two points both have a time within the watch to match.
-fn Search.comparable(self, from: Int, to: Int) -> List<read Comparison> {
+fn MoveSearch.comparable(self, from: Int, to: Int) -> List<read Comparison> {
   (first, last) = (@points[0].hour, @points[@points.size - 1].hour)
   var found = List<read Comparison>()
   for other in @comparisons {
@@ -114,7 +114,7 @@ fn Search.comparable(self, from: Int, to: Int) -> List<read Comparison> {
   found
 }
 
-fn Search.as_seen(self, jump: Jump, is_up: Bool) -> F64 {
+fn MoveSearch.as_seen(self, jump: Jump, is_up: Bool) -> F64 {
   measure_jump(@sizes, jump.from, jump.to, is_up)
 }
 
@@ -124,7 +124,7 @@ fn measure_jump(sizes: [F64], from: Int, to: Int, is_up: Bool) -> F64 {
 }
 
 // A move is put down to the moment at which it was steepest.
-fn Search.as_move(self, jump: Jump, lasting_kib: F64) -> Move {
+fn MoveSearch.as_move(self, jump: Jump, lasting_kib: F64) -> Move {
   others = @comparable(jump.from, jump.to)
   changes = List.filled_by(jump.to - jump.from, index => {
     at = jump.from + index

@@ -6,7 +6,7 @@ import ./stats
 import ./swing { Swing }
 
 // A step takes up to this long, or a third of a period if that's less.
-const longest_step = 3h
+const longest_single_step = 3h
 
 // A rise is looked into if it's at least this share of all the growth. A baseline can show more
 // growth than a step gave, as it goes on at the same rate after the last quiet hours.
@@ -69,7 +69,7 @@ fn Lows.find_rises(self, least_kib: F64) -> List<Span> {
   ]
 
   // A step may begin just after one low, and end just before another.
-  most_hours = in_hours(min(longest_step, @period / 3)) + 2.0 * @spacing_hours
+  most_hours = in_hours(min(longest_single_step, @period / 3)) + 2.0 * @spacing_hours
   var rises = List<Span>()
   for from, first in @points[..@points.size - 1] {
     to = max(@points.partition_point(point => point.hour <= first.hour + most_hours) - 1, from + 1)

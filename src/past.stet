@@ -57,7 +57,7 @@ fn check_past(take found: Assessment, samples: [Sample], criteria: Criteria) -> 
 // The time that the cycles behind a verdict's range took.
 fn trend_length(found: Assessment, judged: [Sample]) -> Duration {
   count = found.trend?.cycle_count else panic("a verdict has a range")
-  usual_period(judged, found.cycles.last_items(count)) * count
+  usual_cycle_time(judged, found.cycles.last_items(count)) * count
 }
 
 // The series' periods begin at other times than the stretch's, and it may come back in each of

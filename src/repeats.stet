@@ -120,7 +120,7 @@ fn Evidence.odd_ending(self, trend: Trend, period: Period) -> Verdict? {
   // It takes a few cycles to see that the quiet hours have come.
   end_hour = as_point(@samples[@samples.size - 1], @samples[0]).hour
   until_quiet = from_hours(@traffic?.swing.hours_to_quietest(end_hour) else in_hours(period))
-  wait = until_quiet + min(@usual_period() * brief_cycles, period / 4)
+  wait = until_quiet + min(@usual_cycle_time() * brief_cycles, period / 4)
   :unsure(if has_sunk { :ends_low } else { :ends_high }, as_wait(wait))
 }
 

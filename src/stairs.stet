@@ -1,7 +1,7 @@
 // Tells whether a level stretch may be just one stair of a floor that's still climbing.
 import ./allowance { Allowance, allow_for_swing }
 import ./bursts { reaches }
-import ./cycles { Cycle, find_minor_cycles, usual_period }
+import ./cycles { Cycle, find_minor_cycles, usual_cycle_time }
 import ./floor { Point, kib_between }
 import ./jumps
 import ./periods { in_hours }
@@ -12,10 +12,10 @@ import ./swing { thin_out }
 import ./verdict { Criteria }
 
 // A rise that takes longer than this is a climb, and not a step.
-const longest_step = 24h
+const longest_stair_rise = 24h
 
 // The floor is level on each side of a step for this share of the time that's being cleared, or of
-// the longest step if that's less. What comes and goes in so little time is ignored.
+// the longest rise if that's less. What comes and goes in so little time is ignored.
 const brief_share = 0.25
 
 // While it's level, it rises by at most these shares of the step's height and of its steepness.
@@ -35,7 +35,7 @@ pub fn hours_left_on_stair(
   whole = floor_with_stairs(samples, cycles, length, criteria)
   least_kib = max(F64(criteria.min_drop), 2.0 * whole.blur_kib)
   since = whole.floor[(jumps.find_last_fall(whole.floor, least_kib) else 0)..]
-  scale_hours = in_hours(min(length, longest_step))
+  scale_hours = in_hours(min(length, longest_stair_rise))
   lows = thin_out(since, 2.0 * scale_hours)
   if lows.size < 3 { return none }
 
@@ -47,7 +47,7 @@ pub fn hours_left_on_stair(
     least_kib: least_step_kib,
     level_hours: brief_share * scale_hours,
     // With a period, a rise may be spread from the quiet hours before it to those after.
-    longest_hours: in_hours(longest_step + (criteria.period else 0s) * 3 / 2),
+    longest_hours: in_hours(longest_stair_rise + (criteria.period else 0s) * 3 / 2),
     tolerance: F64(criteria.tolerance),
   }
 
@@ -61,7 +61,7 @@ fn floor_with_stairs(
   length: Duration,
   criteria: Criteria,
 ) -> Allowance {
-  if usual_period(samples, cycles) * shapes.min_points <= length {
+  if usual_cycle_time(samples, cycles) * shapes.min_points <= length {
     return allow_for_swing(samples, cycles, criteria.period)
   }
 

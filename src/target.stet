@@ -8,14 +8,14 @@ const max_name_bytes = 15
 
 pub type Target = pid(Pid) | pid_file(Path) | name(Text)
 
-pub type Search =
+pub type Lookup =
   | found(Instance)
   | absent
   | several(List<Pid>)  // Picking one might watch a supervisor in place of its leaking worker.
   | ended               // It won't come back.
 
 // `previous` is the process that was found last time.
-pub fn Target.find(self, previous: Instance?) -> Search {
+pub fn Target.find(self, previous: Instance?) -> Lookup {
   match self {
     :pid(pid) => {
       instance = identify(pid) else return :ended

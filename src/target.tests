@@ -10,7 +10,7 @@ fn install(process: FakeProcess) -> Instance {
 }
 
 // Searches as if the tool's own pid were 7.
-fn find_named(name: Str) -> Search {
+fn find_named(name: Str) -> Lookup {
   Process.pid.answer_next(7)
   Target.name(name).find(none)
 }

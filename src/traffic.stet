@@ -3,7 +3,7 @@ import ./baseline { Baseline, draw_baseline }
 import ./bursts { median_rate }
 import ./floor { Point, condense, span_hours }
 import ./growth { measure_growth }
-import ./moves { Search }
+import ./moves { MoveSearch }
 import ./periods { required_periods }
 import ./quiet { Quiet, find_quiet, quiet_share }
 import ./stats
@@ -77,7 +77,7 @@ fn Traffic.refine(self, blur_kib: F64) -> Traffic? {
   })
 
   least_kib = max(2.0 * max(scatter_kib, blur_kib), max(quiet_share * @swing.height_kib, page_kib))
-  search = Search(@points, @period_hours, least_kib)
+  search = MoveSearch(@points, @period_hours, least_kib)
   baseline = draw_baseline(
     levels,
     search,

@@ -5,7 +5,7 @@ import ./allowance { Allowance, allow_for_swing }
 import ./bursts { flatten_bursts }
 import ./comeback { comes_back_each_period, has_come_back }
 import ./cycles {
-  Cycle, Drop, are_complete, find_cycles, find_minor_cycles, has_gap, usual_period, watched,
+  Cycle, Drop, are_complete, find_cycles, find_minor_cycles, has_gap, usual_cycle_time, watched,
 }
 import ./ending { Ending }
 import ./floor { Point, as_point, condense, span_hours }
@@ -483,7 +483,7 @@ fn Evidence.check_lulls(self, take found: Assessment) -> Assessment {
 
     if not is_confirmed {
       // The lull may have been days, so the wait goes by the time that was really watched.
-      more_hours = span_hours(closed) * max(@stretch_to_settle(trend.growth) - 1.0, 1.0)
+      more_hours = span_hours(closed) * max(@watch_factor_to_settle(trend.growth) - 1.0, 1.0)
       return Assessment { ..found, verdict: :unsure(:lull, as_wait(from_hours(more_hours))), trend }
     }
   }
@@ -589,16 +589,16 @@ fn last_readings(samples: [Sample], length: Duration) -> [Sample] {
 
 fn as_wait(length: Duration) -> Wait { max(length, 1s) }
 
-fn Evidence.usual_period(self) -> Duration { usual_period(@samples, @cycles) }
+fn Evidence.usual_cycle_time(self) -> Duration { usual_cycle_time(@samples, @cycles) }
 
 fn Evidence.too_few_cycles(self) -> Assessment {
   // The second estimate is the larger if cleanups have stopped, or the watch has gaps.
-  period = max(@usual_period(), watched(@samples) / (@cycles.size + 2))
+  cycle_time = max(@usual_cycle_time(), watched(@samples) / (@cycles.size + 2))
   doubt: Doubt = if @fall is none { :too_few_cycles } else { :just_fell }
   seen = @since_fall()
 
   // A new watch begins partway through a cycle, and has to see memory rise after its last low.
-  wait = period * (@criteria.required_cycles - seen.size) + period * 2
+  wait = cycle_time * (@criteria.required_cycles - seen.size) + cycle_time * 2
   Assessment {
     verdict: :unsure(doubt, as_wait(wait)),
     cycles: @cycles,
@@ -689,7 +689,7 @@ fn Evidence.has_fallen_behind(self, window: [Point]) -> Bool {
 // The readings after the last low. Those within a cycle of the end are left out, since they may
 // have caught the service shutting down, apart from a low that's known not to have.
 fn Evidence.later_readings(self) -> List<Point> {
-  until_ms = @samples[@samples.size - 1].at_ms - @usual_period().ms()
+  until_ms = @samples[@samples.size - 1].at_ms - @usual_cycle_time().ms()
   var later =
     @samples[@cycles[@cycles.size - 1].end + 1..].filter(sample => sample.at_ms <= until_ms)
   if @low_since_cycles() is some(low) { later.push(@samples[low]) }
@@ -790,7 +790,8 @@ fn Evidence.late_climb(self) -> Verdict? {
   by_height = usual.sorted_by(cycle => @samples[cycle.peak].held_kib)
   (typical, tallest) = (by_height[usual.size / 2], by_height[usual.size - 1])
   latest = @samples[@samples.size - 1]
-  lowest = last_readings(@samples, @usual_period() * brief_cycles).min_by(sample => sample.held_kib)
+  lowest = last_readings(@samples, @usual_cycle_time() * brief_cycles)
+      .min_by(sample => sample.held_kib)
     else panic("the latest is one")
 
   // A major cycle's peak is only the highest of its lows, and a reading may be on a minor tooth.
@@ -815,7 +816,7 @@ fn Evidence.is_far_above(self, reading: Sample, peak: Sample, cycle: Cycle) -> B
 // for the required cycles. Time in which no low was seen adds nothing.
 fn Evidence.seen_rise(self, cycle: Cycle) -> F64 {
   then = @floor[@cycles.partition_point(other => other.end < cycle.end)]
-  hours = @floor[@floor.size - 1].hour - then.hour + in_hours(@usual_period())
+  hours = @floor[@floor.size - 1].hour - then.hour + in_hours(@usual_cycle_time())
   rate = @trend(later_half(@floor).last_items(@since_fall().size)).growth.rate
   held = @floor.last_items(@criteria.required_cycles).min_by(low => low.kib)
     else panic("there are cycles")
@@ -826,7 +827,7 @@ fn Evidence.explain_doubt(self, contest: Contest, growth: Growth) -> Verdict {
   if contest.winner == :steps and @sudden_rises().last() is some(last_rise) {
     // After this many more cycles, the last step has passed into the earlier half.
     count = 2 * @floor.count(low => low.hour <= last_rise) - @floor.size
-    if count > 0 { return @unsure(:stepping, @usual_period() * count) }
+    if count > 0 { return @unsure(:stepping, @usual_cycle_time() * count) }
   }
 
   if growth.low() > @tolerance() and @left_to_regain() is some(kib) {
@@ -843,16 +844,16 @@ fn Evidence.explain_doubt(self, contest: Contest, growth: Growth) -> Verdict {
 }
 
 fn Evidence.too_wide(self, growth: Growth) -> Verdict {
-  // It's only the floor since a fall that has to be stretched.
+  // It's only the floor since a fall that has to be watched for longer.
   since = @since_fall()
   hours_since = watched(@samples).float_seconds() / 3600.0 * F64(since.size) / F64(@floor.size)
-  @unsure(:imprecise, from_hours(hours_since * (@stretch_to_settle(growth) - 1.0)))
+  @unsure(:imprecise, from_hours(hours_since * (@watch_factor_to_settle(growth) - 1.0)))
 }
 
 // The range has to clear the nearer end of the tolerance. A rate that's very near it might never do
 // so.
-fn Evidence.stretch_to_settle(self, growth: Growth) -> F64 {
-  growth.stretch_for(max((growth.rate.abs() - @tolerance()).abs(), @tolerance() / 2.0))
+fn Evidence.watch_factor_to_settle(self, growth: Growth) -> F64 {
+  growth.watch_factor_for(max((growth.rate.abs() - @tolerance()).abs(), @tolerance() / 2.0))
 }
 
 // Asks for at least a quarter more than was watched, since less would hardly change the evidence.

@@ -3,7 +3,7 @@ import io
 import sockets
 import ./proc { Instance, Observation, Pid, has_several_threads, identify, observe }
 import ./series { Event }
-import ./target { Search, Target }
+import ./target { Lookup, Target }
 
 // A reading is skipped once this many tries in a row have been spoiled.
 const most_tries = 20
@@ -31,23 +31,23 @@ pub fn find_first(target: Target) -> Instance {
 pub fn follow(target: Target, first: Instance, schedule: Schedule, keep: fn(Event) fails io.Error) {
   sockets.receive_signals([:int, :term], signals => {
     began = Clock.monotonic()
-    var instance = first, previous = Search.absent
+    var instance = first, previous = Lookup.absent
     var last_seen: Observation? = none
     loop {
       turn_began = Clock.monotonic()
-      search = target.find(instance)
-      is_unreadable = search is :found(current) and current.stack is none
-      if search != previous and not is_unreadable {
-        io.print_error("sawtooth: {news(search)}")
-        previous = search
+      lookup = target.find(instance)
+      is_unreadable = lookup is :found(current) and current.stack is none
+      if lookup != previous and not is_unreadable {
+        io.print_error("sawtooth: {news(lookup)}")
+        previous = lookup
       }
 
-      if search is not :found(_) and has_exited(instance) and last_seen.take() is some(last) {
+      if lookup is not :found(_) and has_exited(instance) and last_seen.take() is some(last) {
         keep(:ended(last.reading.process))
       }
 
-      if search is :ended { return }
-      if search is :found(current) {
+      if lookup is :ended { return }
+      if lookup is :found(current) {
         instance = current
         if take_reading(current) is some(seen) {
           if last_seen is some(last) and seen.follows_hidden_exec(last) {
@@ -83,8 +83,8 @@ fn has_exited(instance: Instance) -> Bool {
   not (identify(instance.pid) is some(current) and current.is_same_process(instance))
 }
 
-fn news(search: Search) -> Text {
-  match search {
+fn news(lookup: Lookup) -> Text {
+  match lookup {
     :found(instance) => "watching process {instance.pid}"
     :absent => "the service isn't running; waiting for it to restart"
     :several(pids) => "processes {pids} all have that name; waiting until there's just one"
