@@ -1,8 +1,9 @@
 // The floor that's judged, which has the swing allowed for if there's a period.
+import ./hours { in_hours }
 import ./cycles { Cycle, are_swing, blur_kib, usual_cycle_time }
 import ./floor { Point, extract_floor }
 import ./humps { traffic_in_readings }
-import ./periods { Period, in_hours }
+import ./periods { Period }
 import ./series { Sample }
 import ./traffic { Traffic, find_traffic }
 

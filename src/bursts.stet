@@ -1,9 +1,9 @@
 // Finds brief bursts of work, in which the floor is seen to jump up and soon to come back.
+import ./hours { in_hours }
 import ./cycles { Cycle, usual_cycle_time, watched }
-import ./floor { Point, as_point, condense }
+import ./floor { Point, as_point, condense, median_rate }
 import ./jumps
 import ./series { Sample }
-import ./stats
 
 // A burst is over within one of this many parts of the watch.
 const brief_parts = 16
@@ -31,7 +31,7 @@ pub fn flatten_bursts(
   require cycles.size >= 3
 
   var search = BurstSearch(samples, cycles, floor, least_kib)
-  for reach in reaches(search.lows.size / 2) {
+  for reach in jumps.reaches_up_to(search.lows.size / 2) {
     for foot in 0..search.lows.size - reach by reach.ceil_div(4) {
       if search.burst_from(Edge { foot, top: foot + reach }) is some(burst) {
         search.flatten(burst)
@@ -40,17 +40,6 @@ pub fn flatten_bursts(
   }
 
   search.lows.filter(low => not low.follows_gap).map(low => low.point)
-}
-
-// The numbers of cycles that a jump is tried over. With short cycles, it may take many.
-pub fn reaches(most: Int) -> List<Int> {
-  var all = List<Int>(), reach = 1
-  while reach <= most {
-    all.push(reach)
-    reach += reach.ceil_div(2)
-  }
-
-  all
 }
 
 // The first low of a watch ends no cycle, so it isn't on the floor. But a jump may be seen from it.
@@ -92,15 +81,9 @@ fn BurstSearch.new(
   BurstSearch {
     lows,
     least_kib: max(least_kib, jumps.noise_kib(points, :up)),
-    longest_hours: longest.float_seconds() / 3600.0,
+    longest_hours: in_hours(longest),
     usual_rate: max(median_rate(condense(points, 60)), 0.0),
   }
-}
-
-pub fn median_rate(points: [Point]) -> F64 {
-  stats.median(List.filled_by(points.size - 1, at => {
-    (points[at + 1].kib - points[at].kib) / (points[at + 1].hour - points[at].hour)
-  }))
 }
 
 fn BurstSearch.kib(self, at: Int) -> F64 { @lows[at].point.kib }
@@ -124,7 +107,7 @@ fn BurstSearch.burst_from(self, rise: Edge) -> Burst? {
   before = @outside(rise)
   slack = max(near_share * (@kib(rise.top) - @kib(before)), @least_kib / 2.0)
   end = try @first_low_under(rise, @kib(before) + slack)
-  fall = try reaches(end - rise.top)
+  fall = try jumps.reaches_up_to(end - rise.top)
     .map(reach => Edge { foot: end, top: end - reach })
     .first_where(edge => @is_seen_jump(edge) and @is_side_of_burst(edge, rise))
   after = @outside(fall)

@@ -1,8 +1,9 @@
 // What the verdict has to be on drawn days of traffic, with a period of 24 hours.
 import random
+import ./criteria { Criteria }
 import ./graphs { Day, Teeth, flushed, pick, sawtooth }
 import ./series { Sample }
-import ./verdict { Assessment, Criteria, Verdict, assess, assess_ended }
+import ./verdict { Assessment, Verdict, assess, assess_ended }
 
 const daily = Criteria { period: 24h }
 

@@ -1,9 +1,10 @@
 // What the verdict has to be on drawn floors, whatever the teeth above them are like. These come
 // from seeds, since generated parameters lean to the ends of their ranges.
 import random
+import ./criteria { Criteria }
 import ./graphs { Teeth, flushed, pick, sawtooth, slow_teeth }
 import ./series { Sample }
-import ./verdict { Criteria, Doubt, Verdict, assess, assess_ended }
+import ./verdict { Doubt, Verdict, assess, assess_ended }
 
 fn between(edit rng: random.Rng, low: F64, high: F64) -> F64 { low + rng.float() * (high - low) }
 

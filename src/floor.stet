@@ -1,7 +1,11 @@
 // The floor under a sawtooth, which has a point for the low that ends each complete cycle.
+import ./hours { ms_per_hour }
 import ./cycles { Cycle }
 import ./series { Sample }
 import ./stats
+
+// Memory is counted in pages, so a smaller difference between two lows means nothing.
+pub const page_kib = 4.0
 
 pub data Point { hour: F64, kib: F64 }
 
@@ -10,7 +14,7 @@ pub fn extract_floor(samples: [Sample], cycles: [Cycle]) -> List<Point> {
 }
 
 pub fn as_point(sample: Sample, first: Sample) -> Point {
-  Point { hour: F64(sample.at_ms - first.at_ms) / 3_600_000.0, kib: F64(sample.held_kib) }
+  Point { hour: F64(sample.at_ms - first.at_ms) / ms_per_hour, kib: F64(sample.held_kib) }
 }
 
 pub fn span_hours(points: [Point]) -> F64 { points[points.size - 1].hour - points[0].hour }
@@ -26,6 +30,11 @@ pub fn kib_between(points: [Point], hour: F64) -> F64 {
 
 // In KiB an hour.
 pub fn rate_between(from: Point, to: Point) -> F64 { (to.kib - from.kib) / (to.hour - from.hour) }
+
+// The typical rate from one point to the next.
+pub fn median_rate(points: [Point]) -> F64 {
+  stats.median(List.filled_by(points.size - 1, at => rate_between(points[at], points[at + 1])))
+}
 
 // Replaces each run of neighbors by its median, to leave at most `count` points. Neighboring lows
 // tend to err together, so a thousand of them aren't a thousand separate pieces of evidence.

@@ -176,3 +176,14 @@ fn usual_change(points: [Point], at: Int, direction: Direction, value: fn(Point)
   near = points[first..=first + count]
   stats.median(List.filled_by(count, index => value(near[index + 1]) - value(near[index])))
 }
+
+// The numbers of cycles that a jump is tried over. With short cycles, it may take many.
+pub fn reaches_up_to(most: Int) -> List<Int> {
+  var all = List<Int>(), reach = 1
+  while reach <= most {
+    all.push(reach)
+    reach += reach.ceil_div(2)
+  }
+
+  all
+}

@@ -3,6 +3,7 @@ import cli
 import io
 import system
 import unix { Process }
+import ./criteria { Criteria, RequiredCycles }
 import ./cycles { are_complete }
 import ./periods { Period, has_three_periods }
 import ./proc { Pid, Unexpected }
@@ -12,7 +13,7 @@ import ./series { History }
 import ./stretch { Length, in_stretch, watched_in_stretch }
 import ./target { Target }
 import ./units { SizeOption }
-import ./verdict { Assessment, Criteria, RequiredCycles, Verdict }
+import ./verdict { Assessment, Verdict }
 import ./watch { NoTarget, Schedule }
 
 // Watching changes neither the service nor any file, except by adding to a recording.

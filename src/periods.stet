@@ -25,8 +25,6 @@ pub fn missing_time(length: Duration, period: Period) -> Duration? {
   period * required_periods - length
 }
 
-pub fn in_hours(length: Duration) -> F64 { length.float_seconds() / 3600.0 }
-
 expect whole_periods(71h + 45m + 36s, 24h) == 3
 expect whole_periods(71h + 45m + 35s, 24h) == 2
 expect whole_periods(239h + 50m, 24h) == 10

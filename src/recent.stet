@@ -1,7 +1,6 @@
 // Finds a step or a sudden fall that fewer than three periods have been watched since.
-import ./bursts { median_rate }
 import ./cycles { Cycle, watched }
-import ./floor { Point, as_point, condense }
+import ./floor { Point, as_point, condense, median_rate }
 import ./jumps { Direction, find_rises, max_rise_points }
 import ./periods { Period, missing_time }
 import ./series { Sample }

@@ -1,5 +1,6 @@
 // The report that's printed for a history.
 import time
+import ./criteria { Criteria }
 import ./chart
 import ./cycles { are_complete, watched }
 import ./periods { required_periods, whole_periods }
@@ -7,7 +8,7 @@ import ./series { History, Series }
 import ./shapes { Contest }
 import ./stretch { in_stretch, stretch_start, watched_in_stretch }
 import ./units { duration_text, round_up_to_shown, size_text }
-import ./verdict { Assessment, Criteria, Trend, Verdict, assess, assess_ended, assess_stretch }
+import ./verdict { Assessment, Trend, Verdict, assess, assess_ended, assess_stretch }
 
 // With this much watching and no period, a day's traffic may be what keeps a verdict unsure.
 const hint_after = 48h

@@ -1,11 +1,10 @@
 // The four shapes that a floor may have, and the contest between them.
-import ./floor { Point, condense, span_hours }
+import ./floor { Point, condense, page_kib, span_hours }
 import ./stats { Line }
 
 pub const min_points = 8
 const max_points = 60
 const max_steps = 4
-const page_kib = 4.0
 
 // A shape is still in the running if it misses by no more than this many times the least miss.
 const tie_factor = 1.25

@@ -1,15 +1,14 @@
 // Tells whether a level stretch may be just one stair of a floor that's still climbing.
 import ./allowance { Allowance, allow_for_swing }
-import ./bursts { reaches }
 import ./cycles { Cycle, find_minor_cycles, usual_cycle_time }
 import ./floor { Point, kib_between }
 import ./jumps
-import ./periods { in_hours }
+import ./hours { in_hours }
 import ./series { Sample }
 import ./shapes
 import ./stats
 import ./swing { thin_out }
-import ./verdict { Criteria }
+import ./criteria { Criteria }
 
 // A rise that takes longer than this is a climb, and not a step.
 const longest_stair_rise = 24h
@@ -33,7 +32,7 @@ pub fn hours_left_on_stair(
   if cycles.is_empty() { return none }
 
   whole = floor_with_stairs(samples, cycles, length, criteria)
-  least_kib = max(F64(criteria.min_drop), 2.0 * whole.blur_kib)
+  least_kib = criteria.least_jump_kib(whole.blur_kib)
   since = whole.floor[(jumps.find_last_fall(whole.floor, least_kib) else 0)..]
   scale_hours = in_hours(min(length, longest_stair_rise))
   lows = thin_out(since, 2.0 * scale_hours)
@@ -112,7 +111,7 @@ fn Stairs.is_fast_since(self, from: Point) -> Bool {
 
 // Each step is put where all but the last of its rise was over.
 fn Stairs.find_steps(self) -> List<Point> {
-  tries = reaches(@levels.size)
+  tries = jumps.reaches_up_to(@levels.size)
   var tops = List<Point>(), foot = 0
   while foot < @levels.size - 1 {
     if tries.first_where(reach => @is_step(foot, foot + reach)) is some(reach) {

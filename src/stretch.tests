@@ -1,7 +1,8 @@
 // What the verdict on a last stretch has to be, on drawn floors with a long past.
 import random
+import ./criteria { Criteria }
 import ./graphs { Day, Teeth, flushed, pick, sawtooth }
-import ./verdict { Criteria, Verdict, assess, assess_ended, assess_stretch }
+import ./verdict { Verdict, assess, assess_ended, assess_stretch }
 
 fn between(edit rng: random.Rng, low: F64, high: F64) -> F64 { low + rng.float() * (high - low) }
 

@@ -1,7 +1,6 @@
 // Takes a floor apart into a swing, which repeats, and the baseline beneath it.
 import ./baseline { Baseline, draw_baseline }
-import ./bursts { median_rate }
-import ./floor { Point, condense, span_hours }
+import ./floor { Point, condense, median_rate, page_kib, span_hours }
 import ./growth { measure_growth }
 import ./moves { MoveSearch }
 import ./periods { required_periods }
@@ -21,8 +20,6 @@ const kept_up_share = 0.1
 
 // A drop stands out from the noise if it's this many standard deviations.
 const flush_noise_factor = 5.0
-
-const page_kib = 4.0
 
 pub type Traffic {
   pub readonly period_hours: F64,

@@ -1,11 +1,13 @@
 // Weighs the cycles, the shapes and the growth of one series, and decides.
 part latest, past, repeats
 
+import ./criteria { Criteria }
+import ./hours { from_hours, gained_in, in_hours }
 import ./allowance { Allowance, allow_for_swing }
 import ./bursts { flatten_bursts }
 import ./comeback { comes_back_each_period, has_come_back }
 import ./cycles {
-  Cycle, Drop, are_complete, find_cycles, find_minor_cycles, has_gap, usual_cycle_time, watched,
+  Cycle, are_complete, find_cycles, find_minor_cycles, has_gap, usual_cycle_time, watched,
 }
 import ./ending { Ending }
 import ./floor { Point, as_point, condense, span_hours }
@@ -15,13 +17,13 @@ import ./humps { swing_in_readings }
 import ./jumps
 import ./lulls { close_lull, find_lulls }
 import ./one_step { Lows }
-import ./periods { Period, has_three_periods, in_hours, missing_time }
+import ./periods { Period, has_three_periods, missing_time }
 import ./recent { find_move_in_readings, find_recent_move }
 import ./series { Sample }
 import ./shapes { Contest, Shape, compare_shapes }
 import ./stairs { hours_left_on_stair }
 import ./stats
-import ./stretch { Length, in_stretch, watched_in_stretch }
+import ./stretch { in_stretch, watched_in_stretch }
 import ./swing { thin_out }
 import ./teeth { Sawtooth, find_sawtooth }
 import ./traffic { Traffic }
@@ -43,17 +45,7 @@ const noise_factor = 4.0
 // A shutdown takes no longer than this, or than an eighth of the watch if that's longer.
 const slow_shutdown = 5m
 
-pub type RequiredCycles = Int where it >= shapes.min_points, "has to be at least 8"
-pub type Tolerance = Int where it > 0  // in KiB an hour
 pub type Wait = Duration where it >= 1s
-
-pub data Criteria {
-  required_cycles: RequiredCycles = 12,
-  tolerance: Tolerance = 1024,
-  min_drop: Drop = 1024,
-  period: Period? = none,  // how often the load repeats
-  last: Length? = none,    // how much of the latest series is judged
-}
 
 pub table Doubt   | explanation: Str {
   no_cycles       | "No complete cycle has been seen. If the graph is jagged, take readings more often."
@@ -553,8 +545,7 @@ fn Evidence.trend(self, window: [Point]) -> Trend {
   Trend { growth: measure_growth(window, @blur_kib), cycle_count: window.size }
 }
 
-// Two lows may differ by the blur when the floor hasn't moved at all.
-fn Evidence.least_jump_kib(self) -> F64 { max(F64(@criteria.min_drop), 2.0 * @blur_kib) }
+fn Evidence.least_jump_kib(self) -> F64 { @criteria.least_jump_kib(@blur_kib) }
 
 // Whether a shape is taller than a floor that never moved may seem. Blur can drift for many lows on
 // end, so it's added to their scatter.
@@ -579,8 +570,6 @@ fn Evidence.left_to_regain(self) -> F64? {
 }
 
 fn later_half(window: [Point]) -> [Point] { window[window.size / 2..] }
-
-fn from_hours(hours: F64) -> Duration { Duration.from_ms((hours * 3_600_000.0).to_int_clamped()) }
 
 fn last_readings(samples: [Sample], length: Duration) -> [Sample] {
   from_ms = samples[samples.size - 1].at_ms - length.ms()
@@ -806,7 +795,7 @@ fn Evidence.late_climb(self) -> Verdict? {
 // and what the swing may account for.
 fn Evidence.is_far_above(self, reading: Sample, peak: Sample, cycle: Cycle) -> Bool {
   tooth = @samples[cycle.peak].held_kib - @samples[cycle.end].held_kib
-  tolerated = @tolerance() * F64(reading.at_ms - peak.at_ms) / 3_600_000.0
+  tolerated = gained_in(reading.at_ms - peak.at_ms, @tolerance())
   last = @cycles.size - 1
   swing_kib = max(@swing_kib(), F64(@samples[@cycles[last].end].held_kib) - @floor[last].kib)
   F64(reading.held_kib - peak.held_kib - tooth) > min(tolerated, @seen_rise(cycle)) + swing_kib
@@ -846,7 +835,7 @@ fn Evidence.explain_doubt(self, contest: Contest, growth: Growth) -> Verdict {
 fn Evidence.too_wide(self, growth: Growth) -> Verdict {
   // It's only the floor since a fall that has to be watched for longer.
   since = @since_fall()
-  hours_since = watched(@samples).float_seconds() / 3600.0 * F64(since.size) / F64(@floor.size)
+  hours_since = in_hours(watched(@samples)) * F64(since.size) / F64(@floor.size)
   @unsure(:imprecise, from_hours(hours_since * (@watch_factor_to_settle(growth) - 1.0)))
 }
 
