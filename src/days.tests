@@ -3,7 +3,7 @@ import random
 import ./criteria { Criteria }
 import ./graphs { Day, Teeth, flushed, pick, sawtooth }
 import ./series { Sample }
-import ./verdict { Assessment, Verdict, assess, assess_ended }
+import ./verdict { Assessment, Verdict, assess }
 
 const daily = Criteria { period: 24h }
 
@@ -77,7 +77,7 @@ test "there's no verdict in under three days of watching, however long the gap" 
       not (0.0 < F64(sample.at_ms) / 3_600_000.0 - gap_from < gap_hours)
     })
 
-  for found in [assess(samples, daily), assess_ended(samples, daily)] {
+  for found in [assess(samples, daily), assess(samples, daily, has_ended: true)] {
     expect found.verdict is :unsure(:too_few_periods, wait)
       and wait.float_seconds() / 3600.0 >= 72.0 - seen_hours
   }

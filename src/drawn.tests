@@ -4,7 +4,7 @@ import random
 import ./criteria { Criteria }
 import ./graphs { Teeth, flushed, pick, sawtooth, slow_teeth }
 import ./series { Sample }
-import ./verdict { Doubt, Verdict, assess, assess_ended }
+import ./verdict { Doubt, Verdict, assess }
 
 fn between(edit rng: random.Rng, low: F64, high: F64) -> F64 { low + rng.float() * (high - low) }
 
@@ -68,7 +68,7 @@ test "a flat floor, a warm cache and a single step are never called leaks" {
   samples = sawtooth(teeth, hour => floor.floor_mib(hour))
   criteria = Criteria { required_cycles: 8 + 4 * rng.below(2), tolerance: 64 << rng.below(7) }
   expect assess(samples, criteria).verdict != :leak
-  expect assess_ended(samples, criteria).verdict != :leak
+  expect assess(samples, criteria, has_ended: true).verdict != :leak
 }
 
 // What the cleanups do once a cache is full. The major ones run only while it's filling.
@@ -97,7 +97,9 @@ test "a cache that has plainly stopped filling is never called a leak, whatever 
   }
 
   expect assess(samples, Criteria {}).verdict != :leak
-  if full_hour < 0.8 * teeth.hours { expect assess_ended(samples, Criteria {}).verdict != :leak }
+  if full_hour < 0.8 * teeth.hours {
+    expect assess(samples, Criteria {}, has_ended: true).verdict != :leak
+  }
 }
 
 test "a long watch clears a flat floor, a cache or a step, if they settled early in it" {
@@ -144,7 +146,7 @@ test "memory that has climbed far and stayed there is never cleared, whatever ca
   }
 
   expect assess(samples, Criteria {}).verdict != :no_leak
-  expect assess_ended(samples, Criteria {}).verdict != :no_leak
+  expect assess(samples, Criteria {}, has_ended: true).verdict != :no_leak
 }
 
 test "a long watch clears a flat floor under major and minor teeth, wherever in them it ends" {
@@ -159,7 +161,7 @@ test "a long watch clears a flat floor under major and minor teeth, wherever in 
   major_mib = between(edit rng, 80.0, 400.0)
   samples = sawtooth(teeth, hour => 500.0 + major_mib * hour.floor_mod(1.0))
   expect assess(samples, Criteria { tolerance: 4096 }).verdict == :no_leak
-  expect assess_ended(samples, Criteria { tolerance: 4096 }).verdict == :no_leak
+  expect assess(samples, Criteria { tolerance: 4096 }, has_ended: true).verdict == :no_leak
 }
 
 // Two watches that add to one recording, with a gap between them.
@@ -311,7 +313,7 @@ test "a floor that sinks faster than the tolerance is never cleared, after a flu
   (flush_hour, flush_mib) = (between(edit rng, 0.0, teeth.hours), pick(edit rng, [0.0, 500.0]))
   samples = sawtooth(teeth, hour => 9000.0 - rate * hour - flushed(hour, flush_hour, flush_mib))
   expect assess(samples, Criteria {}).verdict is :unsure(_, _)
-  expect assess_ended(samples, Criteria {}).verdict is :unsure(_, _)
+  expect assess(samples, Criteria {}, has_ended: true).verdict is :unsure(_, _)
 }
 
 test "nor is it cleared by a step up between two watches" {
@@ -445,7 +447,7 @@ test "old cycles never clear memory that has since climbed over a tooth above th
   })
 
   expect assess(samples, Criteria {}).verdict != :no_leak
-  expect assess_ended(samples, Criteria {}).verdict != :no_leak
+  expect assess(samples, Criteria {}, has_ended: true).verdict != :no_leak
 }
 
 test "a floor that creeps up within the tolerance is cleared, however many teeth that adds up to" {

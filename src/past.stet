@@ -1,54 +1,40 @@
 // How the whole of a series can hold back a verdict that went by only its latest cycles.
 part of verdict
 
-// What came before the stretch can hold its verdict back, but gives none and changes nothing else.
-fn check_before_stretch(
-  take found: Assessment,
-  samples: [Sample],
-  criteria: Criteria,
-) -> Assessment {
-  claim identical(result, Assessment { ..found, verdict: result.verdict })
-  claim result.verdict == found.verdict
-    or (found.verdict is :leak and result.verdict is :unsure(:came_back | :may_be_tooth, _))
-    or (found.verdict is :no_leak and result.verdict is :unsure(:may_be_stair, _))
-  claim is_no_leak_if_it_comes_back(
-    result.verdict,
-    samples,
-    find_cycles(samples, criteria.min_drop, criteria.period),
-    criteria,
-  )
+// The cycles behind a range may be just one tooth or one stair of a longer story. So the whole
+// series can hold a verdict back, but it gives none and changes nothing else.
+fn check_whole_series(take found: Assessment, samples: [Sample], criteria: Criteria) -> Assessment {
+  require samples.size > 0
 
-  if found.verdict is :unsure(_, _) { return found }
-
-  cycles = find_cycles(samples, criteria.min_drop, criteria.period)
-  length = trend_length(found, in_stretch(samples, criteria.last))
-  doubted = if found.verdict == :leak {
-    came_back_lately(samples, cycles, criteria)
-      else may_be_tooth(find_sawtooth(samples, length, criteria), samples)
-  } else {
-    may_be_stair(samples, cycles, length, criteria)
-  }
-
-  Assessment { ..found, verdict: doubted else found.verdict }
-}
-
-// With no stretch, the range may still come from just one tooth or one stair. But all the teeth are
-// being judged, so it's a leak if their lows keep climbing.
-fn check_past(take found: Assessment, samples: [Sample], criteria: Criteria) -> Assessment {
   claim identical(result, Assessment { ..found, verdict: result.verdict })
   claim result.verdict == found.verdict
     or (found.verdict is :leak and result.verdict is :unsure(:may_be_tooth, _))
     or (found.verdict is :no_leak and result.verdict is :unsure(:may_be_stair, _))
+    or (found.verdict is :leak
+      and result.verdict is :unsure(:came_back, _)
+      and stretch_start(samples, criteria.last) > 0)
+  claim if stretch_start(samples, criteria.last) > 0 {
+    cycles = find_cycles(samples, criteria.min_drop, criteria.period)
+    is_no_leak_if_it_comes_back(result.verdict, samples, cycles, criteria)
+  }
 
   if found.verdict is :unsure(_, _) { return found }
 
-  length = trend_length(found, samples)
-  doubted = if found.verdict == :leak {
-    sawtooth = find_sawtooth(samples, length, criteria) else return found
-    if sawtooth.keeps_climbing(criteria.tolerance) { return found }
-    may_be_tooth(sawtooth, samples)
+  // If no readings were cut off, the cycles are known, and so is whether they come back.
+  was_cut = is_cut(samples, criteria.last)
+  cycles = if was_cut {
+    find_cycles(samples, criteria.min_drop, criteria.period)
   } else {
-    may_be_stair(samples, found.cycles, length, criteria)
+    found.cycles
+  }
+
+  length = trend_length(found, in_stretch(samples, criteria.last))
+  doubted = if found.verdict == :no_leak {
+    may_be_stair(samples, cycles, length, criteria)
+  } else if was_cut and came_back_lately(samples, cycles, criteria) is some(doubt) {
+    doubt
+  } else {
+    may_be_tooth(samples, length, criteria)
   }
 
   Assessment { ..found, verdict: doubted else found.verdict }
@@ -68,8 +54,16 @@ fn came_back_lately(samples: [Sample], cycles: [Cycle], criteria: Criteria) -> V
   if is_back { :unsure(:came_back, as_wait(period)) } else { none }
 }
 
-fn may_be_tooth(sawtooth: Sawtooth?, samples: [Sample]) -> Verdict? {
-  :unsure(:may_be_tooth, as_wait(try sawtooth?.time_left(samples)))
+// The floor has been rising for `length`.
+fn may_be_tooth(samples: [Sample], length: Duration, criteria: Criteria) -> Verdict? {
+  sawtooth = try find_sawtooth(samples, length, criteria)
+
+  // If all the teeth are being judged, it's a leak if their lows keep climbing.
+  if not is_cut(samples, criteria.last) and sawtooth.keeps_climbing(criteria.tolerance) {
+    return none
+  }
+
+  :unsure(:may_be_tooth, as_wait(try sawtooth.time_left(samples)))
 }
 
 fn may_be_stair(

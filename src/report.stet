@@ -6,9 +6,9 @@ import ./cycles { are_complete, watched }
 import ./periods { required_periods, whole_periods }
 import ./series { History, Series }
 import ./shapes { Contest }
-import ./stretch { in_stretch, stretch_start, watched_in_stretch }
+import ./stretch { in_stretch, is_cut, watched_in_stretch }
 import ./units { duration_text, round_up_to_shown, size_text }
-import ./verdict { Assessment, Trend, Verdict, assess, assess_ended, assess_stretch }
+import ./verdict { Assessment, Trend, Verdict, assess }
 
 // With this much watching and no period, a day's traffic may be what keeps a verdict unsure.
 const hint_after = 48h
@@ -35,7 +35,7 @@ pub fn build(history: History, criteria: Criteria) -> Report {
   var text = ""
   for index, series in history.series[..count - 1] {
     text += heading(series, index + 1, count)
-    text += summary(series, assess_ended(series.samples, criteria), criteria)
+    text += summary(series, assess_earlier(series, criteria), criteria)
     text += "\n"
   }
 
@@ -60,23 +60,16 @@ pub fn assess_latest(history: History, criteria: Criteria) -> Assessment {
 
   claim {
     series = history.series[history.series.size - 1]
-    stretch_start(series.samples, criteria.last) == 0
-      or identical(result, assess_stretch(series.samples, series.was_seen_to_end, criteria))
+    identical(result, assess(series.samples, criteria, has_ended: series.was_seen_to_end))
   }
 
   latest = history.series[history.series.size - 1]
-  if is_cut(latest, criteria) {
-    assess_stretch(latest.samples, latest.was_seen_to_end, criteria)
-  } else if latest.was_seen_to_end {
-    assess_ended(latest.samples, criteria)
-  } else {
-    assess(latest.samples, criteria)
-  }
+  assess(latest.samples, criteria, has_ended: latest.was_seen_to_end)
 }
 
-// Whether `--last` leaves any of the latest series out.
-fn is_cut(latest: Series, criteria: Criteria) -> Bool {
-  stretch_start(latest.samples, criteria.last) > 0
+// An earlier series has ended, and `--last` doesn't cut it.
+fn assess_earlier(series: Series, criteria: Criteria) -> Assessment {
+  assess(series.samples, Criteria { ..criteria, last: none }, has_ended: true)
 }
 
 fn row(label: Str, value: Str) -> Text { "{label.pad_end(10)}{value}\n" }
@@ -126,7 +119,7 @@ fn details(series: Series, assessment: Assessment, criteria: Criteria) -> Text {
 
 fn judged_row(series: Series, criteria: Criteria) -> Text {
   last = criteria.last else return ""
-  if not is_cut(series, criteria) { return "" }
+  if not is_cut(series.samples, criteria.last) { return "" }
   readings = in_stretch(series.samples, last).size.with_noun("reading", "readings")
   row("Judged:", "the last {duration_text(last)}, {readings}")
 }
@@ -149,7 +142,7 @@ fn advice(series: Series, wait: Duration, criteria: Criteria) -> Text {
     return "This run has ended. Watch the next one for about {length}."
   }
 
-  if is_cut(series, criteria) {
+  if is_cut(series.samples, criteria.last) {
     return "Watch for about {length} more, and add that to --last."
   }
 

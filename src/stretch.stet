@@ -27,6 +27,13 @@ spec fn age(samples: [Sample], at: Int) -> Duration {
   Duration.from_ms(samples[samples.size - 1].at_ms - samples[at].at_ms)
 }
 
+// Whether the stretch leaves any of the series out.
+pub fn is_cut(samples: [Sample], last: Length?) -> Bool {
+  require samples.size > 0
+
+  stretch_start(samples, last) > 0
+}
+
 pub fn in_stretch(samples: [Sample], last: Length?) -> [Sample] {
   require samples.size > 0
 

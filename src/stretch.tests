@@ -2,7 +2,7 @@
 import random
 import ./criteria { Criteria }
 import ./graphs { Day, Teeth, flushed, pick, sawtooth }
-import ./verdict { Verdict, assess, assess_ended, assess_stretch }
+import ./verdict { Verdict, assess }
 
 fn between(edit rng: random.Rng, low: F64, high: F64) -> F64 { low + rng.float() * (high - low) }
 
@@ -19,7 +19,7 @@ fn draw_teeth(edit rng: random.Rng, hours: F64) -> Teeth {
 }
 
 fn verdict_on_last(samples: [Sample], last: Length, period: Duration? = none) -> Verdict {
-  assess_stretch(samples, false, Criteria { last, period }).verdict
+  assess(samples, Criteria { last, period }).verdict
 }
 
 test "a leak is found after twenty flat days, and a floor is cleared after twenty that leaked" {
@@ -275,11 +275,9 @@ test "a sawtooth on a flat floor is never a leak, with any options or none" {
   })
 
   criteria = Criteria { period, last }
+  expect assess(samples, criteria).verdict != :leak
   if last is none {
-    expect assess(samples, criteria).verdict != :leak
-    expect assess_ended(samples, criteria).verdict != :leak
-  } else {
-    expect assess_stretch(samples, false, criteria).verdict != :leak
+    expect assess(samples, criteria, has_ended: true).verdict != :leak
   }
 }
 

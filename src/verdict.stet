@@ -23,9 +23,9 @@ import ./series { Sample }
 import ./shapes { Contest, Shape, compare_shapes }
 import ./stairs { hours_left_on_stair }
 import ./stats
-import ./stretch { in_stretch, watched_in_stretch }
+import ./stretch { in_stretch, is_cut, stretch_start, watched_in_stretch }
 import ./swing { thin_out }
-import ./teeth { Sawtooth, find_sawtooth }
+import ./teeth { find_sawtooth }
 import ./traffic { Traffic }
 
 // Growth is steady if its later half is known to keep this share of its earlier half's rate. More
@@ -157,27 +157,49 @@ spec fn is_no_leak_if_it_comes_back(
   }
 }
 
-pub fn assess(samples: [Sample], criteria: Criteria) -> Assessment {
+// Judges the last stretch of a series as if the watch had begun there, or all of it if `criteria`
+// gives no stretch. `has_ended` says that its process has exited.
+pub fn assess(samples: [Sample], criteria: Criteria, has_ended: Bool = false) -> Assessment {
   require samples.size > 0
 
-  claim are_complete(result.cycles, samples, criteria.min_drop)
+  claim are_complete(result.cycles, in_stretch(samples, criteria.last), criteria.min_drop)
   claim if result.cycles.size < criteria.required_cycles { result.verdict is :unsure(_, _) }
   claim agrees_with_range(result, criteria)
   claim is_cleared_only_if_not_sinking(result, criteria)
   claim is_cleared_only_since_fall(result, criteria)
-  claim waits_for_periods(result.verdict, watched(samples), criteria)
-  claim is_no_leak_if_it_comes_back(result.verdict, samples, result.cycles, criteria)
-  claim is_cleared_only_near_its_peaks(result.verdict, samples, result.cycles)
-  claim identical(
-    result,
-    check_past(
-      check_periods(weigh(samples, criteria), watched(samples), criteria),
-      samples,
-      criteria,
-    ),
-  )
+  claim waits_for_periods(result.verdict, watched_in_stretch(samples, criteria.last), criteria)
+  claim {
+    stretch = in_stretch(samples, criteria.last)
+    judged = if has_ended { before_shutdown(stretch, criteria) } else { stretch }
+    is_no_leak_if_it_comes_back(result.verdict, judged, result.cycles, criteria)
+      and is_cleared_only_near_its_peaks(result.verdict, judged, result.cycles)
+  }
 
-  check_past(check_periods(weigh(samples, criteria), watched(samples), criteria), samples, criteria)
+  // Coming back in each of the whole series' periods rules out a leak too.
+  claim if stretch_start(samples, criteria.last) > 0 or not has_ended {
+    cycles = find_cycles(samples, criteria.min_drop, criteria.period)
+    is_no_leak_if_it_comes_back(result.verdict, samples, cycles, criteria)
+  }
+
+  // The cycles, the range and any verdict but "unsure" come from the stretch's readings alone. What
+  // is claimed of `weigh` carries over, but for the two checks that follow it.
+  claim {
+    stretch = in_stretch(samples, criteria.last)
+    alone = weigh(if has_ended { before_shutdown(stretch, criteria) } else { stretch }, criteria)
+    counted = check_periods(alone, watched_in_stretch(samples, criteria.last), criteria)
+    result.cycles == alone.cycles
+      and (result.trend is none or identical(result.trend, alone.trend))
+      and (result.verdict is :unsure(_, _) or result.verdict == alone.verdict)
+      and identical(result, check_whole_series(counted, samples, criteria))
+  }
+
+  stretch = in_stretch(samples, criteria.last)
+  judged = if has_ended { before_shutdown(stretch, criteria) } else { stretch }
+  var found = weigh(judged, criteria)
+
+  // A shutdown isn't judged, but it's time that was watched.
+  found = check_periods(found, watched_in_stretch(samples, criteria.last), criteria)
+  check_whole_series(found, samples, criteria)
 }
 
 fn check_periods(take found: Assessment, length: Duration, criteria: Criteria) -> Assessment {
@@ -285,65 +307,6 @@ fn weigh(samples: [Sample], criteria: Criteria) -> Assessment {
     has_moved,
     swing_kib: evidence.swing_kib(),
   }
-}
-
-// Judges a series whose process has exited.
-pub fn assess_ended(samples: [Sample], criteria: Criteria) -> Assessment {
-  require samples.size > 0
-
-  claim are_complete(result.cycles, samples, criteria.min_drop)
-  claim if result.cycles.size < criteria.required_cycles { result.verdict is :unsure(_, _) }
-  claim agrees_with_range(result, criteria)
-  claim is_cleared_only_if_not_sinking(result, criteria)
-  claim is_cleared_only_since_fall(result, criteria)
-  claim waits_for_periods(result.verdict, watched(samples), criteria)
-  claim {
-    alone = weigh(before_shutdown(samples, criteria), criteria)
-    identical(
-      result,
-      check_past(check_periods(alone, watched(samples), criteria), samples, criteria),
-    )
-  }
-
-  // The shutdown isn't judged, but it's time that was watched.
-  found = weigh(before_shutdown(samples, criteria), criteria)
-  check_past(check_periods(found, watched(samples), criteria), samples, criteria)
-}
-
-// Judges the last stretch of a series as if the watch had begun there.
-pub fn assess_stretch(samples: [Sample], has_ended: Bool, criteria: Criteria) -> Assessment {
-  require samples.size > 0
-
-  claim are_complete(result.cycles, in_stretch(samples, criteria.last), criteria.min_drop)
-  claim if result.cycles.size < criteria.required_cycles { result.verdict is :unsure(_, _) }
-  claim agrees_with_range(result, criteria)
-  claim is_cleared_only_if_not_sinking(result, criteria)
-  claim is_cleared_only_since_fall(result, criteria)
-  claim waits_for_periods(result.verdict, watched_in_stretch(samples, criteria.last), criteria)
-  claim is_no_leak_if_it_comes_back(
-    result.verdict,
-    samples,
-    find_cycles(samples, criteria.min_drop, criteria.period),
-    criteria,
-  )
-
-  // The cycles, the range and any verdict but "unsure" come from the stretch's readings alone.
-  claim {
-    alone = weigh_alone(in_stretch(samples, criteria.last), has_ended, criteria)
-    result.cycles == alone.cycles
-      and (result.trend is none or identical(result.trend, alone.trend))
-      and (result.verdict is :unsure(_, _) or result.verdict == alone.verdict)
-  }
-
-  found = weigh_alone(in_stretch(samples, criteria.last), has_ended, criteria)
-  length = watched_in_stretch(samples, criteria.last)
-  check_before_stretch(check_periods(found, length, criteria), samples, criteria)
-}
-
-fn weigh_alone(samples: [Sample], has_ended: Bool, criteria: Criteria) -> Assessment {
-  require samples.size > 0
-
-  weigh(if has_ended { before_shutdown(samples, criteria) } else { samples }, criteria)
 }
 
 // Leaves out the last fall of a series that has ended. A service may free its memory as it shuts

@@ -361,7 +361,7 @@ fn then_resting(samples: [Sample], hours: Int, mib: F64) -> List<Sample> {
 test "a cache isn't called a leak if the cleanups stopped when it was full" {
   samples = then_resting(sawtooth(Teeth { hours: 2.0 }, hour => 500.0 + 50.0 * hour), 20, 620.0)
   expect assess(samples, Criteria {}).verdict is :unsure(_, _)
-  expect assess_ended(samples, Criteria {}).verdict is :unsure(_, _)
+  expect assess(samples, Criteria {}, has_ended: true).verdict is :unsure(_, _)
 }
 
 test "nor if only the major cleanups stopped" {
@@ -378,7 +378,7 @@ test "nor if its last three lows are plainly level" {
 
 test "three days of rest before an exit aren't left out as its shutdown" {
   samples = then_resting(sawtooth(Teeth {}, hour => 500.0 + 50.0 * hour), 72, 300.0)
-  expect assess_ended(samples, Criteria {}).verdict is :unsure(:given_back, _)
+  expect assess(samples, Criteria {}, has_ended: true).verdict is :unsure(:given_back, _)
 }
 
 test "a week of flat floor doesn't clear a leak that has run for the last twelve hours" {
