@@ -1,7 +1,7 @@
 // The floor that's judged, which has the swing allowed for if there's a period.
-import ./hours { in_hours }
 import ./cycles { Cycle, are_swing, blur_kib, usual_cycle_time }
 import ./floor { Point, extract_floor }
+import ./hours { in_hours }
 import ./humps { traffic_in_readings }
 import ./periods { Period }
 import ./series { Sample }

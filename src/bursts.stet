@@ -1,7 +1,7 @@
 // Finds brief bursts of work, in which the floor is seen to jump up and soon to come back.
-import ./hours { in_hours }
 import ./cycles { Cycle, usual_cycle_time, watched }
 import ./floor { Point, as_point, condense, median_rate }
+import ./hours { in_hours }
 import ./jumps
 import ./series { Sample }
 

@@ -1,9 +1,10 @@
 // What the verdict has to be on drawn days of traffic, with a period of 24 hours.
 import random
+import ./assessment { Verdict }
 import ./criteria { Criteria }
 import ./graphs { Day, Teeth, flushed, pick, sawtooth }
 import ./series { Sample }
-import ./verdict { Assessment, Verdict, assess }
+import ./verdict { assess }
 
 const daily = Criteria { period: 24h }
 

@@ -1,10 +1,11 @@
 // What the verdict has to be on drawn floors, whatever the teeth above them are like. These come
 // from seeds, since generated parameters lean to the ends of their ranges.
 import random
+import ./assessment { Doubt, Verdict }
 import ./criteria { Criteria }
 import ./graphs { Teeth, flushed, pick, sawtooth, slow_teeth }
 import ./series { Sample }
-import ./verdict { Doubt, Verdict, assess }
+import ./verdict { assess }
 
 fn between(edit rng: random.Rng, low: F64, high: F64) -> F64 { low + rng.float() * (high - low) }
 

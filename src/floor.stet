@@ -1,6 +1,6 @@
 // The floor under a sawtooth, which has a point for the low that ends each complete cycle.
-import ./hours { ms_per_hour }
 import ./cycles { Cycle }
+import ./hours { ms_per_hour }
 import ./series { Sample }
 import ./stats
 

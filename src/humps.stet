@@ -1,8 +1,8 @@
 // A service with no cleanups has only its swing for cycles. If that has a hump in the morning and
 // another in the evening, it's still one cycle.
-import ./hours { in_hours }
 import ./cycles { Cycle, are_complete }
 import ./floor { as_point }
+import ./hours { in_hours }
 import ./periods { Period }
 import ./series { Sample }
 import ./traffic { Traffic, find_traffic }

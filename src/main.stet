@@ -3,6 +3,7 @@ import cli
 import io
 import system
 import unix { Process }
+import ./assessment { Assessment, Verdict }
 import ./criteria { Criteria, RequiredCycles }
 import ./cycles { are_complete }
 import ./periods { Period, has_three_periods }
@@ -13,7 +14,6 @@ import ./series { History }
 import ./stretch { Length, in_stretch, watched_in_stretch }
 import ./target { Target }
 import ./units { SizeOption }
-import ./verdict { Assessment, Verdict }
 import ./watch { NoTarget, Schedule }
 
 // Watching changes neither the service nor any file, except by adding to a recording.

@@ -1,7 +1,7 @@
 // Tells whether a single step could account for a floor's growth. It compares the lows with those
 // of other periods, since a step that wasn't found is smoothed into the baseline or the swing.
-import ./hours { in_hours }
 import ./floor { Point, kib_between, rate_between }
+import ./hours { in_hours }
 import ./periods { Period, required_periods }
 import ./stats
 import ./swing { Swing }

@@ -1,14 +1,16 @@
 // The report that's printed for a history.
 import time
-import ./criteria { Criteria }
+import ./assessment { Assessment, Trend, Verdict }
 import ./chart
+import ./criteria { Criteria }
 import ./cycles { are_complete, watched }
 import ./periods { required_periods, whole_periods }
+import ./promises
 import ./series { History, Series }
 import ./shapes { Contest }
 import ./stretch { in_stretch, is_cut, watched_in_stretch }
 import ./units { duration_text, round_up_to_shown, size_text }
-import ./verdict { Assessment, Trend, Verdict, assess }
+import ./verdict { assess }
 
 // With this much watching and no period, a day's traffic may be what keeps a verdict unsure.
 const hint_after = 48h
@@ -49,13 +51,13 @@ pub fn assess_latest(history: History, criteria: Criteria) -> Assessment {
   require history.series.size > 0
 
   claim if result.cycles.size < criteria.required_cycles { result.verdict is :unsure(_, _) }
-  claim verdict.agrees_with_range(result, criteria)
-  claim verdict.is_cleared_only_if_not_sinking(result, criteria)
+  claim promises.agrees_with_range(result, criteria)
+  claim promises.is_cleared_only_if_not_sinking(result, criteria)
   claim {
     samples = history.series[history.series.size - 1].samples
     length = watched_in_stretch(samples, criteria.last)
     are_complete(result.cycles, in_stretch(samples, criteria.last), criteria.min_drop)
-      and verdict.waits_for_periods(result.verdict, length, criteria)
+      and promises.waits_for_periods(result.verdict, length, criteria)
   }
 
   claim {

@@ -1,14 +1,14 @@
 // Tells whether a level stretch may be just one stair of a floor that's still climbing.
 import ./allowance { Allowance, allow_for_swing }
+import ./criteria { Criteria }
 import ./cycles { Cycle, find_minor_cycles, usual_cycle_time }
 import ./floor { Point, kib_between }
-import ./jumps
 import ./hours { in_hours }
+import ./jumps
 import ./series { Sample }
 import ./shapes
 import ./stats
 import ./swing { thin_out }
-import ./criteria { Criteria }
 
 // A rise that takes longer than this is a climb, and not a step.
 const longest_stair_rise = 24h

@@ -1,8 +1,9 @@
 // What the verdict on a last stretch has to be, on drawn floors with a long past.
 import random
+import ./assessment { Verdict }
 import ./criteria { Criteria }
 import ./graphs { Day, Teeth, flushed, pick, sawtooth }
-import ./verdict { Verdict, assess }
+import ./verdict { assess }
 
 fn between(edit rng: random.Rng, low: F64, high: F64) -> F64 { low + rng.float() * (high - low) }
 

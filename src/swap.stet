@@ -1,7 +1,7 @@
 // The proof that swapping can't change a verdict. The program never calls this.
+import ./criteria { Criteria }
 import ./report
 import ./series { Event, History, Series }
-import ./criteria { Criteria }
 
 // Takes two runs of events that differ only in how much of the memory is in swap, and in the date.
 pub fn swapping_changes_no_verdict(events: [Event], swapped: [Event], criteria: Criteria) -> Bool {

@@ -1,10 +1,10 @@
 // Tells whether a rise may be just one tooth of a slower sawtooth, which the cycles that were
 // judged don't show.
-import ./hours { in_hours }
+import ./criteria { Criteria }
 import ./cycles { Cycle, find_minor_cycles, follow_turns, major_drop, watched }
+import ./hours { in_hours }
 import ./periods { Period }
 import ./series { Sample }
-import ./criteria { Criteria }
 
 // A tooth is slow if the middle half of its climb took one of this many parts of the time that the
 // floor has now been rising. A faster one can't explain that rise.

@@ -1,11 +1,11 @@
 // Weighs the cycles, the shapes and the growth of one series, and decides.
 part latest, past, repeats
 
-import ./criteria { Criteria }
-import ./hours { from_hours, gained_in, in_hours }
 import ./allowance { Allowance, allow_for_swing }
+import ./assessment { Assessment, Doubt, Trend, Verdict, as_wait }
 import ./bursts { flatten_bursts }
-import ./comeback { comes_back_each_period, has_come_back }
+import ./comeback { has_come_back }
+import ./criteria { Criteria }
 import ./cycles {
   Cycle, are_complete, find_cycles, find_minor_cycles, has_gap, usual_cycle_time, watched,
 }
@@ -13,11 +13,16 @@ import ./ending { Ending }
 import ./floor { Point, as_point, condense, span_hours }
 import ./forecast { Forecast }
 import ./growth { Growth, least_slowdown, measure_growth }
+import ./hours { from_hours, gained_in, in_hours }
 import ./humps { swing_in_readings }
 import ./jumps
 import ./lulls { close_lull, find_lulls }
 import ./one_step { Lows }
 import ./periods { Period, has_three_periods, missing_time }
+import ./promises {
+  agrees_with_range, is_cleared_only_if_not_sinking, is_cleared_only_near_its_peaks,
+  is_cleared_only_since_fall, is_no_leak_if_it_comes_back, waits_for_periods,
+}
 import ./recent { find_move_in_readings, find_recent_move }
 import ./series { Sample }
 import ./shapes { Contest, Shape, compare_shapes }
@@ -44,118 +49,6 @@ const noise_factor = 4.0
 
 // A shutdown takes no longer than this, or than an eighth of the watch if that's longer.
 const slow_shutdown = 5m
-
-pub type Wait = Duration where it >= 1s
-
-pub table Doubt   | explanation: Str {
-  no_cycles       | "No complete cycle has been seen. If the graph is jagged, take readings more often."
-  too_few_cycles  | "There are too few complete cycles to judge, however the graph looks."
-  too_few_periods | "Too few periods were watched to compare like with like."
-  imprecise       | "The growth range is too wide to tell a leak from none."
-  unsteady        | "The floor is rising, but not clearly at a steady rate. It may yet level off."
-  sinking         | "The floor is still sinking, which could hide a leak."
-  stepping        | "The floor has risen in sudden steps, and more may come."
-  one_step        | "The floor has risen, but a single step could account for that."
-  given_back      | "The floor was rising, but memory has since fallen far below it."
-  climbing        | "The floor was level, but memory has now climbed far above its usual peaks."
-  just_fell       | "The floor fell suddenly, and too few cycles have been seen since."
-  regaining       | "The floor fell suddenly. It's climbing, but hasn't passed its earlier height."
-  fell_lately     | "The floor fell suddenly, and too few periods have been watched since."
-  rose_lately     | "The floor stepped up, or rose in a gap, and too few periods have been watched since."
-  ends_high       | "The floor is above the same hours of every earlier period, and hasn't been quiet since."
-  ends_low        | "The floor has gone below its last quiet level, and hasn't been quiet since."
-  low_quiet       | "The floor was far lower in its last quiet hours than in those before."
-  rarely_quiet    | "The quiet hours have been seen in too few periods."
-  came_back       | "The floor has been rising, but it still comes back down to where it was."
-  turned_up       | "The floor was lower not long ago, and has been climbing since."
-  lull            | "The floor may have jumped in a long pause between lows. The range leaves that out."
-  may_be_tooth    | "The floor is rising, but it has done so before and been cleaned up."
-  may_be_stair    | "The floor is level now, but it has been climbing in steps."
-}
-
-pub type Verdict = leak | no_leak | unsure(doubt: Doubt, wait: Wait)
-
-// The growth over the last `cycle_count` cycles.
-pub data Trend { growth: Growth, cycle_count: Size }
-
-pub data Assessment {
-  verdict: Verdict,
-  cycles: List<Cycle>,
-  trend: Trend? = none,
-  contest: Contest? = none,
-  fall: Size? = none,            // the cycle that ended the floor's last sudden fall
-  has_stepped_up: Bool = false,  // whether the floor ever rose suddenly, and stayed up
-  has_moved: Bool = false,       // whether the chosen shape stands out from the noise of the lows
-  swing_kib: F64 = 0.0,          // from the quietest to the busiest time of a typical period
-}
-
-// A leak's whole range is above the tolerance, and comes from enough cycles. For no leak, none of
-// the range is above it.
-pub spec fn agrees_with_range(assessment: Assessment, criteria: Criteria) -> Bool {
-  match assessment.verdict {
-    :leak => assessment.trend is some(trend)
-      and trend.cycle_count >= criteria.required_cycles
-      and trend.growth.low() > F64(criteria.tolerance)
-    :no_leak => assessment.trend is some(trend) and trend.growth.high() <= F64(criteria.tolerance)
-    :unsure(_, _) => true
-  }
-}
-
-// For no leak, none of the range is below minus the tolerance either.
-pub spec fn is_cleared_only_if_not_sinking(assessment: Assessment, criteria: Criteria) -> Bool {
-  assessment.verdict is not :no_leak
-    or (assessment.trend is some(trend) and trend.growth.low() >= -F64(criteria.tolerance))
-}
-
-// After a sudden fall, no leak needs the required cycles since, and a range from those cycles
-// alone.
-spec fn is_cleared_only_since_fall(assessment: Assessment, criteria: Criteria) -> Bool {
-  if assessment.verdict is :no_leak and assessment.fall is some(fall) {
-    cycles_since = assessment.cycles.size - fall
-    cycles_since >= criteria.required_cycles
-      and assessment.trend is some(trend)
-      and trend.cycle_count <= cycles_since
-  } else {
-    true
-  }
-}
-
-// Memory that's cleared doesn't end over a tooth above all that it held up to its last low.
-spec fn is_cleared_only_near_its_peaks(
-  verdict: Verdict,
-  samples: [Sample],
-  cycles: [Cycle],
-) -> Bool {
-  verdict is not :no_leak or any cycle in cycles {
-    tooth_kib = samples[cycle.peak].held_kib - samples[cycle.start].held_kib
-    any at in 0..=cycles[cycles.size - 1].end {
-      samples[samples.size - 1].held_kib <= samples[at].held_kib + tooth_kib
-    }
-  }
-}
-
-// With a period, there's no verdict until three have been watched, and the rest are asked for.
-pub spec fn waits_for_periods(verdict: Verdict, length: Duration, criteria: Criteria) -> Bool {
-  if criteria.period is some(period) and not has_three_periods(length, period) {
-    verdict is :unsure(:too_few_periods, wait) and wait >= period * 3 - length
-  } else {
-    true
-  }
-}
-
-// With a period, a floor that comes back to the same level in every one is never called a leak.
-spec fn is_no_leak_if_it_comes_back(
-  verdict: Verdict,
-  samples: [Sample],
-  cycles: [Cycle],
-  criteria: Criteria,
-) -> Bool {
-  if verdict is :leak and criteria.period is some(period) {
-    not comes_back_each_period(samples, cycles, period)
-  } else {
-    true
-  }
-}
 
 // Judges the last stretch of a series as if the watch had begun there, or all of it if `criteria`
 // gives no stretch. `has_ended` says that its process has exited.
@@ -538,8 +431,6 @@ fn last_readings(samples: [Sample], length: Duration) -> [Sample] {
   from_ms = samples[samples.size - 1].at_ms - length.ms()
   samples[samples.partition_point(sample => sample.at_ms < from_ms)..]
 }
-
-fn as_wait(length: Duration) -> Wait { max(length, 1s) }
 
 fn Evidence.usual_cycle_time(self) -> Duration { usual_cycle_time(@samples, @cycles) }
 
