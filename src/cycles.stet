@@ -252,6 +252,10 @@ pub fn Cycle.rise_kib(self, samples: [Sample]) -> Int {
   samples[@peak].held_kib - samples[@start].held_kib
 }
 
+pub fn Cycle.fall_kib(self, samples: [Sample]) -> Int {
+  samples[@peak].held_kib - samples[@end].held_kib
+}
+
 pub fn usual_cycle_time(samples: [Sample], cycles: [Cycle]) -> Duration {
   Duration.from_ms(total_ms(samples, cycles) / cycles.size)
 }

@@ -19,6 +19,8 @@ pub fn as_point(sample: Sample, first: Sample) -> Point {
 
 pub fn span_hours(points: [Point]) -> F64 { points[points.size - 1].hour - points[0].hour }
 
+pub fn later_half(window: [Point]) -> [Point] { window[window.size / 2..] }
+
 // The height at this hour of straight lines between the points. The first and last lines go on.
 pub fn kib_between(points: [Point], hour: F64) -> F64 {
   require points.size >= 2

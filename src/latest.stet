@@ -1,39 +1,6 @@
 // What the latest readings have to say about a verdict, where the cycles don't show it.
 part of verdict
 
-// The cycles can't vouch for memory that has since gone far beyond them.
-fn Evidence.check_peaks(self, take found: Assessment) -> Assessment {
-  proved require @cycles.size > 0 and are_complete(@cycles, @samples, @criteria.min_drop)
-
-  claim identical(result, Assessment { ..found, verdict: result.verdict })
-  claim result.verdict == found.verdict
-    or (found.verdict is :no_leak and result.verdict is :unsure(:climbing, _))
-  claim is_cleared_only_near_its_peaks(result.verdict, @samples, @cycles)
-  claim if @fall is none and @ends_near_peaks() { result.verdict == found.verdict }
-
-  if found.verdict != :no_leak or not @is_above_peaks() { return found }
-  Assessment { ..found, verdict: @unsure(:climbing, watched(@samples) / 2) }
-}
-
-// Memory ends within even the smallest tooth of a height that it reached in its cycles.
-spec fn Evidence.ends_near_peaks(self) -> Bool {
-  any at in @cycles[0].start..=@cycles[@cycles.size - 1].end {
-    every cycle in @cycles {
-      @samples[@samples.size - 1].held_kib <= @samples[at].held_kib + cycle.rise_kib(@samples)
-    }
-  }
-}
-
-// Whether memory ends over a typical tooth above every peak since the last fall. Those peaks have
-// the swing and any creep in them, so nothing more is allowed for.
-fn Evidence.is_above_peaks(self) -> Bool {
-  from = if @fall is some(fall) { @cycles[fall].end } else { @cycles[0].start }
-  top = @samples[from..=@cycles[@cycles.size - 1].end].max_by(sample => sample.held_kib)
-    else panic("a low is a reading")
-  typical = @cycles.sorted_by(cycle => cycle.rise_kib(@samples))[@cycles.size / 2]
-  @samples[@samples.size - 1].held_kib > top.held_kib + typical.rise_kib(@samples)
-}
-
 // A fall counts though the floor's own lows don't show it, and too few cycles have been seen since.
 fn Evidence.check_hidden_fall(self, take found: Assessment) -> Assessment {
   claim result.cycles == found.cycles

@@ -1,6 +1,9 @@
 // What more a verdict needs when the load repeats.
 part of verdict
 
+// It takes this many cycles to see that the quiet hours have come.
+const cycles_to_see_quiet = 3
+
 // With a period, a verdict also has to hold when like is compared with like.
 fn Evidence.check_repeats(self, take found: Assessment) -> Assessment {
   claim identical(result, Assessment { ..found, verdict: result.verdict })
@@ -117,10 +120,9 @@ fn Evidence.odd_ending(self, trend: Trend, period: Period) -> Verdict? {
   has_sunk = @traffic?.has_sunk_since_quiet(@least_jump_kib()) else false
   if not has_sunk and not @ends_high(trend, period) { return none }
 
-  // It takes a few cycles to see that the quiet hours have come.
   end_hour = as_point(@samples[@samples.size - 1], @samples[0]).hour
   until_quiet = from_hours(@traffic?.swing.hours_to_quietest(end_hour) else in_hours(period))
-  wait = until_quiet + min(@usual_cycle_time() * brief_cycles, period / 4)
+  wait = until_quiet + min(@usual_cycle_time() * cycles_to_see_quiet, period / 4)
   :unsure(if has_sunk { :ends_low } else { :ends_high }, as_wait(wait))
 }
 

@@ -19,6 +19,12 @@ pub fn Reading.sample(self) -> Sample {
   Sample { at_ms: @uptime_ms, held_kib: @resident_kib + @swapped_kib }
 }
 
+// The readings that are at most `length` before the last one.
+pub fn last_readings(samples: [Sample], length: Duration) -> [Sample] {
+  from_ms = samples[samples.size - 1].at_ms - length.ms()
+  samples[samples.partition_point(sample => sample.at_ms < from_ms)..]
+}
+
 pub proof fn swapping_changes_nothing(before: Reading, after: Reading, moved_kib: Int) {
   require after.uptime_ms == before.uptime_ms
   require after.resident_kib == before.resident_kib - moved_kib

@@ -34,7 +34,7 @@ pub fn find_sawtooth(samples: [Sample], length: Duration, criteria: Criteria) ->
 
   // Taking out the swing can gather a period's climb into a few hours, so the lows have a say too.
   teeth = follow_turns(floor, drop, _ => false).filter(turn => {
-    2 * fall_kib(floor, turn) >= turn.rise_kib(floor)
+    2 * turn.fall_kib(floor) >= turn.rise_kib(floor)
       and max(climb_time(floor, turn), climb_time(lows, turn)) >= length / slow_parts
   })
 
@@ -100,12 +100,8 @@ fn without_swing(lows: [Sample], period: Period?) -> List<Sample> {
   floor
 }
 
-fn fall_kib(floor: [Sample], tooth: Cycle) -> Int {
-  floor[tooth.peak].held_kib - floor[tooth.end].held_kib
-}
-
 fn ends_where_it_began(floor: [Sample], tooth: Cycle) -> Bool {
-  4 * (tooth.rise_kib(floor) - fall_kib(floor, tooth)).abs() <= tooth.rise_kib(floor)
+  4 * (tooth.rise_kib(floor) - tooth.fall_kib(floor)).abs() <= tooth.rise_kib(floor)
 }
 
 // How long the middle half of the rise took. A step or a burst of work takes next to no time.

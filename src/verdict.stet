@@ -10,10 +10,10 @@ import ./cycles {
   Cycle, are_complete, find_cycles, find_minor_cycles, has_gap, usual_cycle_time, watched,
 }
 import ./ending { Ending }
-import ./floor { Point, as_point, condense, span_hours }
+import ./floor { Point, as_point, condense, later_half, span_hours }
 import ./forecast { Forecast }
 import ./growth { Growth, least_slowdown, measure_growth }
-import ./hours { from_hours, gained_in, in_hours }
+import ./hours { from_hours, in_hours }
 import ./humps { swing_in_readings }
 import ./jumps
 import ./lulls { close_lull, find_lulls }
@@ -24,7 +24,8 @@ import ./promises {
   is_cleared_only_since_fall, is_no_leak_if_it_comes_back, waits_for_periods,
 }
 import ./recent { find_move_in_readings, find_recent_move }
-import ./series { Sample }
+import ./rules/peaks { above_recent_peaks, check_peaks, ends_near_peaks }
+import ./series { Sample, last_readings }
 import ./shapes { Contest, Shape, compare_shapes }
 import ./stairs { hours_left_on_stair }
 import ./stats
@@ -40,9 +41,6 @@ const kept_share_after_warm_up = 0.8
 
 // It isn't steady if it's known to have lost more than this share of its rate along the way.
 const lost_share = 0.1
-
-// Memory that hasn't come down in this many cycles' time has stayed up.
-const brief_cycles = 3
 
 // A move stands out from the scatter of the lows if it's this many standard deviations.
 const noise_factor = 4.0
@@ -140,22 +138,14 @@ fn weigh(samples: [Sample], criteria: Criteria) -> Assessment {
   // It isn't unsure when the evidence is plain, and it speaks of steps only if it found one up. A
   // period gives more reasons for doubt.
   claim if result.cycles.size >= criteria.required_cycles {
-    allowance = allow_for_swing(samples, result.cycles, criteria.period)
-    evidence = Evidence {
-      samples,
-      cycles: result.cycles,
-      floor: allowance.floor,
-      blur_kib: allowance.blur_kib,
-      traffic: allowance.traffic,
-      criteria,
-      fall: result.fall,
-    }
-
+    evidence = Evidence(samples, result.cycles, criteria)
     is_plain = criteria.period is none and evidence.hidden_fall() is none
     (if is_plain and evidence.is_plain_leak() { result.verdict is :leak })
-      and (if is_plain and evidence.has_plainly_settled() and evidence.ends_near_peaks() {
-        result.verdict is :no_leak
-      })
+      and (if is_plain
+          and evidence.has_plainly_settled()
+          and ends_near_peaks(samples, result.cycles) {
+            result.verdict is :no_leak
+          })
       and (if result.verdict is :unsure(:stepping, _) { evidence.sudden_rises().size > 0 })
   }
 
@@ -185,12 +175,10 @@ fn weigh(samples: [Sample], criteria: Criteria) -> Assessment {
   // A cycle has a fall in it, so this memory doesn't only rise.
   prove samples[cycles[0].end].held_kib < samples[cycles[0].peak].held_kib
 
-  Allowance { floor, blur_kib, traffic } = allow_for_swing(samples, cycles, criteria.period)
-  var evidence = Evidence { samples, cycles, floor, blur_kib, traffic, criteria }
-  evidence.fall = jumps.find_last_fall(floor, evidence.least_jump_kib())
+  evidence = Evidence(samples, cycles, criteria)
   by_cycles = evidence.check_repeats(evidence.check_sinking(evidence.check_lulls(evidence.judge())))
-  found = evidence.check_peaks(evidence.check_hidden_fall(by_cycles))
-  has_stepped_up = floor.size >= 3 and not evidence.sudden_rises().is_empty()
+  found = check_peaks(evidence, evidence.check_hidden_fall(by_cycles))
+  has_stepped_up = cycles.size >= 3 and not evidence.sudden_rises().is_empty()
   has_moved = found.contest is some(contest)
     and (evidence.stands_out(contest.winner) or (contest.winner == :steps and has_stepped_up))
   Assessment {
@@ -223,16 +211,39 @@ fn before_shutdown(samples: [Sample], criteria: Criteria) -> [Sample] {
   samples[..=from + top]
 }
 
-type Evidence {
-  samples: [Sample],
-  cycles: [Cycle],
-  floor: [Point],  // with any swing allowed for, which the samples still have
-  blur_kib: F64,
-  traffic: Traffic?,
-  criteria: Criteria,
-  fall: Size? = none,  // the first low after the floor's last sudden fall
+// What was measured of the readings that are judged. Every rule goes by this.
+pub type Evidence {
+  pub readonly samples: [Sample],
+  pub readonly cycles: [Cycle],
+  pub readonly floor: List<Point>,  // with any swing allowed for, which the samples still have
+  pub readonly blur_kib: F64,
+  pub readonly traffic: Traffic?,
+  pub readonly criteria: Criteria,
+  pub readonly fall: Size?,  // the first low after the floor's last sudden fall
 }
   claim @floor.size == @cycles.size
+
+pub fn Evidence.new(samples: [Sample], cycles: [Cycle], criteria: Criteria) -> Evidence {
+  require cycles.size > 0
+
+  claim {
+    allowance = allow_for_swing(samples, cycles, criteria.period)
+    (lows, blur) = (allowance.floor, allowance.blur_kib)
+    identical(result, Evidence {
+      samples,
+      cycles,
+      floor: lows,
+      blur_kib: blur,
+      traffic: allowance.traffic,
+      criteria,
+      fall: jumps.find_last_fall(lows, max(F64(criteria.min_drop), 2.0 * blur)),
+    })
+  }
+
+  Allowance { floor, blur_kib, traffic } = take allow_for_swing(samples, cycles, criteria.period)
+  fall = jumps.find_last_fall(floor, criteria.least_jump_kib(blur_kib))
+  Evidence { samples, cycles, floor, blur_kib, traffic, criteria, fall }
+}
 
 // The whole floor has risen steadily, with no fall or lull, and is clearly above the tolerance.
 spec fn Evidence.is_plain_leak(self) -> Bool {
@@ -255,7 +266,7 @@ spec fn Evidence.has_settled_as(self, winner: Shape) -> Bool {
   @fall is none
     and (winner == :leveling or (winner == :flat and @is_within_tolerance(@floor)))
     and @is_within_tolerance(later)
-    and @late_climb() is none
+    and above_recent_peaks(self) is none
     and @upturn(later) is none
 }
 
@@ -393,15 +404,15 @@ spec fn Evidence.is_latest(self, trend: Trend) -> Bool {
     and identical(trend.growth, measure_growth(@floor.last_items(trend.cycle_count), @blur_kib))
 }
 
-fn Evidence.tolerance(self) -> F64 { F64(@criteria.tolerance) }
+pub fn Evidence.tolerance(self) -> F64 { F64(@criteria.tolerance) }
 
-fn Evidence.swing_kib(self) -> F64 { @traffic?.swing.height_kib else 0.0 }
+pub fn Evidence.swing_kib(self) -> F64 { @traffic?.swing.height_kib else 0.0 }
 
-fn Evidence.trend(self, window: [Point]) -> Trend {
+pub fn Evidence.trend(self, window: [Point]) -> Trend {
   Trend { growth: measure_growth(window, @blur_kib), cycle_count: window.size }
 }
 
-fn Evidence.least_jump_kib(self) -> F64 { @criteria.least_jump_kib(@blur_kib) }
+pub fn Evidence.least_jump_kib(self) -> F64 { @criteria.least_jump_kib(@blur_kib) }
 
 // Whether a shape is taller than a floor that never moved may seem. Blur can drift for many lows on
 // end, so it's added to their scatter.
@@ -410,10 +421,13 @@ fn Evidence.stands_out(self, shape: Shape) -> Bool {
 }
 
 // The step shape also cuts a smooth climb into stairs, so its rises are no proof of a sudden one.
-fn Evidence.sudden_rises(self) -> List<F64> { jumps.find_rises(@floor, @least_jump_kib()) }
+pub fn Evidence.sudden_rises(self) -> List<F64> { jumps.find_rises(@floor, @least_jump_kib()) }
 
 // This is the whole floor if it has never fallen suddenly.
-fn Evidence.since_fall(self) -> [Point] { @floor[(@fall else 0)..] }
+pub fn Evidence.since_fall(self) -> [Point] { @floor[(@fall else 0)..] }
+
+// The later half of the floor, though none of it from before a sudden fall.
+pub fn Evidence.recent_lows(self) -> [Point] { later_half(@floor).last_items(@since_fall().size) }
 
 // A brief burst of work doesn't set the earlier height that a leak has to pass.
 fn Evidence.floor_without_bursts(self) -> List<Point> {
@@ -425,14 +439,7 @@ fn Evidence.left_to_regain(self) -> F64? {
   jumps.left_to_regain(@floor_without_bursts(), fall, @least_jump_kib())
 }
 
-fn later_half(window: [Point]) -> [Point] { window[window.size / 2..] }
-
-fn last_readings(samples: [Sample], length: Duration) -> [Sample] {
-  from_ms = samples[samples.size - 1].at_ms - length.ms()
-  samples[samples.partition_point(sample => sample.at_ms < from_ms)..]
-}
-
-fn Evidence.usual_cycle_time(self) -> Duration { usual_cycle_time(@samples, @cycles) }
+pub fn Evidence.usual_cycle_time(self) -> Duration { usual_cycle_time(@samples, @cycles) }
 
 fn Evidence.too_few_cycles(self) -> Assessment {
   // The second estimate is the larger if cleanups have stopped, or the watch has gaps.
@@ -558,12 +565,12 @@ fn Evidence.rule_out_leak(self, contest: Contest) -> Assessment {
   claim if result.verdict is :unsure(:stepping, _) { @sudden_rises().size > 0 }
 
   since = @since_fall()
-  window = later_half(@floor).last_items(since.size)
+  window = @recent_lows()
   recent = @trend(window)
   is_flat = contest.winner == :flat and recent.growth.rate.abs() <= @tolerance()
   trend = if is_flat { @trend(since) } else { recent }
   verdict: Verdict = if trend.growth.high() <= @tolerance() {
-    @pending_steps(contest) else @late_climb() else :no_leak
+    @pending_steps(contest) else above_recent_peaks(self) else :no_leak
   } else {
     @explain_doubt(contest, trend.growth)
   }
@@ -623,49 +630,6 @@ fn Evidence.step_hours(self, contest: Contest) -> List<F64> {
   }
 }
 
-// The floor says nothing about the time since the last cleanup, and little about the last few. So
-// memory mustn't be far above the tallest peak that came before those. That may have been a spike,
-// so nor may it have stayed far above a typical one.
-fn Evidence.late_climb(self) -> Verdict? {
-  // The cycle that ended a fall has its peak from before it.
-  after_fall = if @fall is some(fall) { @cycles[fall + 1..] } else { @cycles }
-  usual = after_fall[max(after_fall.size - @cycles.size.ceil_div(2), 0)..after_fall.size * 9 / 10]
-  by_height = usual.sorted_by(cycle => @samples[cycle.peak].held_kib)
-  (typical, tallest) = (by_height[usual.size / 2], by_height[usual.size - 1])
-  latest = @samples[@samples.size - 1]
-  lowest = last_readings(@samples, @usual_cycle_time() * brief_cycles)
-      .min_by(sample => sample.held_kib)
-    else panic("the latest is one")
-
-  // A major cycle's peak is only the highest of its lows, and a reading may be on a minor tooth.
-  top = @samples[tallest.start..tallest.end].max_by(sample => sample.held_kib)
-    else panic("a cycle has readings")
-  is_climbing =
-    @is_far_above(latest, top, tallest) or @is_far_above(lowest, @samples[typical.peak], typical)
-  if is_climbing { @unsure(:climbing, watched(@samples) / 2) } else { none }
-}
-
-// Whether a reading is above a peak by more than the cycle's whole tooth, the floor's creep since,
-// and what the swing may account for.
-fn Evidence.is_far_above(self, reading: Sample, peak: Sample, cycle: Cycle) -> Bool {
-  tooth = @samples[cycle.peak].held_kib - @samples[cycle.end].held_kib
-  tolerated = gained_in(reading.at_ms - peak.at_ms, @tolerance())
-  last = @cycles.size - 1
-  swing_kib = max(@swing_kib(), F64(@samples[@cycles[last].end].held_kib) - @floor[last].kib)
-  F64(reading.held_kib - peak.held_kib - tooth) > min(tolerated, @seen_rise(cycle)) + swing_kib
-}
-
-// How far the lows show the floor to have risen since a cycle, by its trend or by where it has held
-// for the required cycles. Time in which no low was seen adds nothing.
-fn Evidence.seen_rise(self, cycle: Cycle) -> F64 {
-  then = @floor[@cycles.partition_point(other => other.end < cycle.end)]
-  hours = @floor[@floor.size - 1].hour - then.hour + in_hours(@usual_cycle_time())
-  rate = @trend(later_half(@floor).last_items(@since_fall().size)).growth.rate
-  held = @floor.last_items(@criteria.required_cycles).min_by(low => low.kib)
-    else panic("there are cycles")
-  max(max(rate * hours, held.kib - then.kib), 0.0)
-}
-
 fn Evidence.explain_doubt(self, contest: Contest, growth: Growth) -> Verdict {
   if contest.winner == :steps and @sudden_rises().last() is some(last_rise) {
     // After this many more cycles, the last step has passed into the earlier half.
@@ -700,6 +664,6 @@ fn Evidence.watch_factor_to_settle(self, growth: Growth) -> F64 {
 }
 
 // Asks for at least a quarter more than was watched, since less would hardly change the evidence.
-fn Evidence.unsure(self, doubt: Doubt, more: Duration) -> Verdict {
+pub fn Evidence.unsure(self, doubt: Doubt, more: Duration) -> Verdict {
   :unsure(doubt, as_wait(max(more, watched(@samples) / 4)))
 }
