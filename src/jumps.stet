@@ -51,19 +51,6 @@ pub fn find_rises(floor: [Point], least_kib: F64) -> List<F64> {
   hours
 }
 
-// A floor that keeps stepping up is a leak between two steps. So after several, it has to hold for
-// twice as long as it ever did between them.
-pub fn hours_left_to_hold(rises: [F64], end_hour: F64) -> F64? {
-  claim if rises.size < 2 { result is none }
-
-  if rises.size < 2 { return none }
-
-  var longest = 0.0
-  for at in 1..rises.size { longest = max(longest, rises[at] - rises[at - 1]) }
-  hours = rises[rises.size - 1] + 2.0 * longest - end_hour
-  if hours <= 0.0 { none } else { hours }
-}
-
 // Those of `hours` at which the floor went on to a level that's `least_kib` higher. A baseline is
 // so smooth that even the small errors in its quiet levels can be fitted as stairs.
 pub fn clear_rises(floor: [Point], hours: [F64], least_kib: F64) -> List<F64> {

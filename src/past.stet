@@ -65,13 +65,3 @@ fn may_be_tooth(samples: [Sample], length: Duration, criteria: Criteria) -> Verd
 
   :unsure(:may_be_tooth, as_wait(try sawtooth.time_left(samples)))
 }
-
-fn may_be_stair(
-  samples: [Sample],
-  cycles: [Cycle],
-  length: Duration,
-  criteria: Criteria,
-) -> Verdict? {
-  hours = try hours_left_on_stair(samples, cycles, length, criteria)
-  :unsure(:may_be_stair, as_wait(from_hours(hours)))
-}

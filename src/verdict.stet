@@ -25,9 +25,9 @@ import ./promises {
 }
 import ./recent { find_move_in_readings, find_recent_move }
 import ./rules/peaks { above_recent_peaks, check_peaks, ends_near_peaks }
+import ./rules/stairs { may_be_stair, pending_steps }
 import ./series { Sample, last_readings }
 import ./shapes { Contest, Shape, compare_shapes }
-import ./stairs { hours_left_on_stair }
 import ./stats
 import ./stretch { in_stretch, is_cut, stretch_start, watched_in_stretch }
 import ./swing { thin_out }
@@ -570,7 +570,7 @@ fn Evidence.rule_out_leak(self, contest: Contest) -> Assessment {
   is_flat = contest.winner == :flat and recent.growth.rate.abs() <= @tolerance()
   trend = if is_flat { @trend(since) } else { recent }
   verdict: Verdict = if trend.growth.high() <= @tolerance() {
-    @pending_steps(contest) else above_recent_peaks(self) else :no_leak
+    pending_steps(self, contest) else above_recent_peaks(self) else :no_leak
   } else {
     @explain_doubt(contest, trend.growth)
   }
@@ -607,27 +607,6 @@ fn Evidence.clear_climb(self, lows: [Point]) -> Trend? {
   if lows.size < growth.min_points { return none }
   trend = @trend(lows)
   if trend.growth.low() > @tolerance() { trend } else { none }
-}
-
-fn Evidence.pending_steps(self, contest: Contest) -> Verdict? {
-  claim if @fall is none and contest.winner != :steps { result is none }
-  claim result is none | some(:unsure(:unsteady | :stepping, _))
-  claim if result is some(:unsure(:stepping, _)) { @sudden_rises().size > 0 }
-
-  more_hours = try jumps.hours_left_to_hold(@step_hours(contest), @floor[@floor.size - 1].hour)
-  @unsure(if @sudden_rises().is_empty() { :unsteady } else { :stepping }, from_hours(more_hours))
-}
-
-// A fall doesn't cancel the steps before it, though it hides them from the contest and the trend.
-fn Evidence.step_hours(self, contest: Contest) -> List<F64> {
-  if @fall is not none { return @sudden_rises() }
-  is_stepping = contest.winner == :steps and @trend(@floor).growth.high() > @tolerance()
-  if not is_stepping { return [] }
-  if @traffic is none {
-    contest.rise_hours
-  } else {
-    jumps.clear_rises(@floor, contest.rise_hours, @least_jump_kib())
-  }
 }
 
 fn Evidence.explain_doubt(self, contest: Contest, growth: Growth) -> Verdict {

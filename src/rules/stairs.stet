@@ -1,14 +1,22 @@
-// Tells whether a level stretch may be just one stair of a floor that's still climbing.
-import ./allowance { Allowance, allow_for_swing }
-import ./criteria { Criteria }
-import ./cycles { Cycle, find_minor_cycles, usual_cycle_time }
-import ./floor { Point, kib_between }
-import ./hours { in_hours }
-import ./jumps
-import ./series { Sample }
-import ./shapes
-import ./stats
-import ./swing { thin_out }
+// A floor that has stepped up several times isn't cleared until it has held for long enough.
+//
+// Steps are found in two ways, and `hours_left_to_hold` is the rule for both. `pending_steps` takes
+// the ones that show in the floor that's judged, even before a fall. `may_be_stair` searches the
+// whole series since its last fall, where a step may take hours or lie before the stretch. Each
+// sees steps that the other doesn't, and each has its own words. The first asks for at least a
+// quarter more watching, and the second for just the time that's left.
+import /src/allowance { Allowance, allow_for_swing }
+import /src/assessment { Doubt, Verdict, as_wait }
+import /src/criteria { Criteria }
+import /src/cycles { Cycle, find_minor_cycles, usual_cycle_time }
+import /src/floor { Point, kib_between }
+import /src/hours { from_hours, in_hours }
+import /src/jumps
+import /src/series { Sample }
+import /src/shapes { Contest }
+import /src/stats
+import /src/swing { thin_out }
+import /src/verdict { Evidence }
 
 // A rise that takes longer than this is a climb, and not a step.
 const longest_stair_rise = 24h
@@ -21,14 +29,48 @@ const brief_share = 0.25
 const level_height_share = 0.125
 const level_rate_share = 0.25
 
-// The floor has been level for `length`. If it has climbed in steps since its last sudden fall, or
-// since it began, and faster than the tolerance, this is how much longer it has to hold.
-pub fn hours_left_on_stair(
+// A floor that keeps stepping up is a leak between two steps. So after several, it has to hold for
+// twice as long as it ever did between them.
+fn hours_left_to_hold(rises: [F64], end_hour: F64) -> F64? {
+  claim if rises.size < 2 { result is none }
+
+  if rises.size < 2 { return none }
+
+  var longest = 0.0
+  for at in 1..rises.size { longest = max(longest, rises[at] - rises[at - 1]) }
+  hours = rises[rises.size - 1] + 2.0 * longest - end_hour
+  if hours <= 0.0 { none } else { hours }
+}
+
+pub fn pending_steps(evidence: Evidence, contest: Contest) -> Verdict? {
+  claim if evidence.fall is none and contest.winner != :steps { result is none }
+  claim result is none | some(:unsure(:unsteady | :stepping, _))
+  claim if result is some(:unsure(:stepping, _)) { evidence.sudden_rises().size > 0 }
+
+  end_hour = evidence.floor[evidence.floor.size - 1].hour
+  hours = try hours_left_to_hold(step_hours(evidence, contest), end_hour)
+  doubt: Doubt = if evidence.sudden_rises().is_empty() { :unsteady } else { :stepping }
+  evidence.unsure(doubt, from_hours(hours))
+}
+
+// A fall doesn't cancel the steps before it, though it hides them from the contest and the trend.
+fn step_hours(evidence: Evidence, contest: Contest) -> List<F64> {
+  if evidence.fall is not none { return evidence.sudden_rises() }
+  is_stepping =
+    contest.winner == :steps and evidence.trend(evidence.floor).growth.high() > evidence.tolerance()
+  if not is_stepping { return [] }
+  if evidence.traffic is none { return contest.rise_hours }
+  jumps.clear_rises(evidence.floor, contest.rise_hours, evidence.least_jump_kib())
+}
+
+// The floor has been level for `length`. That may be just one stair, if it has climbed in steps
+// since its last sudden fall, or since it began, and faster than the tolerance.
+pub fn may_be_stair(
   samples: [Sample],
   cycles: [Cycle],
   length: Duration,
   criteria: Criteria,
-) -> F64? {
+) -> Verdict? {
   if cycles.is_empty() { return none }
 
   whole = floor_with_stairs(samples, cycles, length, criteria)
@@ -50,7 +92,9 @@ pub fn hours_left_on_stair(
     tolerance: F64(criteria.tolerance),
   }
 
-  jumps.hours_left_to_hold(stairs.fast_steps().map(top => top.hour), since[since.size - 1].hour)
+  hours =
+    try hours_left_to_hold(stairs.fast_steps().map(top => top.hour), since[since.size - 1].hour)
+  :unsure(:may_be_stair, as_wait(from_hours(hours)))
 }
 
 // Major cycles that are too slow to have been judged would hide the stairs between their lows.
