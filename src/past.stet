@@ -31,7 +31,9 @@ fn check_whole_series(take found: Assessment, samples: [Sample], criteria: Crite
   length = trend_length(found, in_stretch(samples, criteria.last))
   doubted = if found.verdict == :no_leak {
     may_be_stair(samples, cycles, length, criteria)
-  } else if was_cut and came_back_lately(samples, cycles, criteria) is some(doubt) {
+  } else if was_cut and came_back(samples, cycles, criteria) is some(doubt) {
+    // The series' periods begin at other times than the stretch's. It has no least wait, since a
+    // share of the stretch says nothing about those.
     doubt
   } else {
     may_be_tooth(samples, length, criteria)
@@ -44,24 +46,4 @@ fn check_whole_series(take found: Assessment, samples: [Sample], criteria: Crite
 fn trend_length(found: Assessment, judged: [Sample]) -> Duration {
   count = found.trend?.cycle_count else panic("a verdict has a range")
   usual_cycle_time(judged, found.cycles.last_items(count)) * count
-}
-
-// The series' periods begin at other times than the stretch's, and it may come back in each of
-// those.
-fn came_back_lately(samples: [Sample], cycles: [Cycle], criteria: Criteria) -> Verdict? {
-  period = try criteria.period
-  is_back = has_come_back(samples, cycles, period, tolerated_kib(criteria, period))
-  if is_back { :unsure(:came_back, as_wait(period)) } else { none }
-}
-
-// The floor has been rising for `length`.
-fn may_be_tooth(samples: [Sample], length: Duration, criteria: Criteria) -> Verdict? {
-  sawtooth = try find_sawtooth(samples, length, criteria)
-
-  // If all the teeth are being judged, it's a leak if their lows keep climbing.
-  if not is_cut(samples, criteria.last) and sawtooth.keeps_climbing(criteria.tolerance) {
-    return none
-  }
-
-  :unsure(:may_be_tooth, as_wait(try sawtooth.time_left(samples)))
 }

@@ -1,10 +1,10 @@
 // What an assessment promises, in terms that the claims use. None of this is built, and it's
 // written apart from the code that it checks, so that one slip can't change both.
 import ./assessment { Assessment, Verdict }
-import ./comeback { comes_back_each_period }
 import ./criteria { Criteria }
 import ./cycles { Cycle }
 import ./periods { has_three_periods }
+import ./rules/comeback { comes_back_each_period }
 import ./series { Sample }
 
 // A leak's whole range is above the tolerance, and comes from enough cycles. For no leak, none of

@@ -13,7 +13,7 @@ fn Evidence.check_repeats(self, take found: Assessment) -> Assessment {
 
   period = @criteria.period else return found
   doubted: Verdict? = match found.verdict {
-    :leak => @came_back(period)
+    :leak => came_back(@samples, @cycles, @criteria, least_wait: @least_wait())
       else @rare_quiet(period)
       else @single_rise(found.trend else panic("a verdict has a range"), period)
       else @one_step(found.trend else panic("a verdict has a range"), period)
@@ -42,19 +42,6 @@ spec fn is_held_back_for_period(before: Verdict, after: Verdict) -> Bool {
       _,
     )
   }
-}
-
-// A leak raises even the lowest low of a period, by more than is tolerated in that time.
-fn Evidence.came_back(self, period: Period) -> Verdict? {
-  if has_come_back(@samples, @cycles, period, tolerated_kib(@criteria, period)) {
-    @unsure(:came_back, period)
-  } else {
-    none
-  }
-}
-
-fn tolerated_kib(criteria: Criteria, period: Period) -> Size {
-  (F64(criteria.tolerance) * in_hours(period)).to_int_clamped(0, 1 << 48)
 }
 
 fn Evidence.single_rise(self, trend: Trend, period: Period) -> Verdict? {

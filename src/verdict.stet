@@ -4,7 +4,6 @@ part latest, past, repeats
 import ./allowance { Allowance, allow_for_swing }
 import ./assessment { Assessment, Doubt, Trend, Verdict, as_wait }
 import ./bursts { flatten_bursts }
-import ./comeback { has_come_back }
 import ./criteria { Criteria }
 import ./cycles {
   Cycle, are_complete, find_cycles, find_minor_cycles, has_gap, usual_cycle_time, watched,
@@ -24,14 +23,15 @@ import ./promises {
   is_cleared_only_since_fall, is_no_leak_if_it_comes_back, waits_for_periods,
 }
 import ./recent { find_move_in_readings, find_recent_move }
+import ./rules/comeback { came_back }
 import ./rules/peaks { above_recent_peaks, check_peaks, ends_near_peaks }
 import ./rules/stairs { may_be_stair, pending_steps }
+import ./rules/teeth { may_be_tooth }
 import ./series { Sample, last_readings }
 import ./shapes { Contest, Shape, compare_shapes }
 import ./stats
 import ./stretch { in_stretch, is_cut, stretch_start, watched_in_stretch }
 import ./swing { thin_out }
-import ./teeth { find_sawtooth }
 import ./traffic { Traffic }
 
 // Growth is steady if its later half is known to keep this share of its earlier half's rate. More
@@ -642,7 +642,9 @@ fn Evidence.watch_factor_to_settle(self, growth: Growth) -> F64 {
   growth.watch_factor_for(max((growth.rate.abs() - @tolerance()).abs(), @tolerance() / 2.0))
 }
 
-// Asks for at least a quarter more than was watched, since less would hardly change the evidence.
+// A quarter more than was watched, since less would hardly change the evidence.
+pub fn Evidence.least_wait(self) -> Duration { watched(@samples) / 4 }
+
 pub fn Evidence.unsure(self, doubt: Doubt, more: Duration) -> Verdict {
-  :unsure(doubt, as_wait(max(more, watched(@samples) / 4)))
+  :unsure(doubt, as_wait(max(more, @least_wait())))
 }

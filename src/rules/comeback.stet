@@ -1,7 +1,11 @@
-// Tells whether a floor keeps coming back down to one level, whatever it does in between.
-import ./cycles { Cycle }
-import ./periods { Period, whole_periods }
-import ./series { Sample }
+// With a period, a floor that keeps coming back down to one level is no leak, whatever it does in
+// between.
+import /src/assessment { Verdict, as_wait }
+import /src/criteria { Criteria }
+import /src/cycles { Cycle }
+import /src/hours { in_hours }
+import /src/periods { Period, whole_periods }
+import /src/series { Sample }
 
 // Every whole period since the first reading has a low at the level of the lowest of all.
 pub spec fn comes_back_each_period(samples: [Sample], cycles: [Cycle], period: Period) -> Bool {
@@ -13,8 +17,22 @@ pub spec fn comes_back_each_period(samples: [Sample], cycles: [Cycle], period: P
   }
 }
 
+// A leak raises even the lowest low of a period, by more than is tolerated in that time. This asks
+// for one more period, or for `least_wait` if that's longer.
+pub fn came_back(
+  samples: [Sample],
+  cycles: [Cycle],
+  criteria: Criteria,
+  least_wait: Duration = 0s,
+) -> Verdict? {
+  period = try criteria.period
+  tolerated_kib = (F64(criteria.tolerance) * in_hours(period)).to_int_clamped(0, 1 << 48)
+  if not has_come_back(samples, cycles, period, tolerated_kib) { return none }
+  :unsure(:came_back, as_wait(max(period, least_wait)))
+}
+
 // Whether the floor has been within `near_kib` of its lowest since the last whole period began.
-pub fn has_come_back(samples: [Sample], cycles: [Cycle], period: Period, near_kib: Size) -> Bool {
+fn has_come_back(samples: [Sample], cycles: [Cycle], period: Period, near_kib: Size) -> Bool {
   claim if comes_back_each_period(samples, cycles, period) { result }
 
   last = period_count(samples, period) - 1

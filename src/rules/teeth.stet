@@ -1,10 +1,12 @@
-// Tells whether a rise may be just one tooth of a slower sawtooth, which the cycles that were
-// judged don't show.
-import ./criteria { Criteria }
-import ./cycles { Cycle, find_minor_cycles, follow_turns, major_drop, watched }
-import ./hours { in_hours }
-import ./periods { Period }
-import ./series { Sample }
+// A rise isn't called a leak while it may be just one tooth of a slower sawtooth, which the cycles
+// that were judged don't show.
+import /src/assessment { Verdict, as_wait }
+import /src/criteria { Criteria }
+import /src/cycles { Cycle, find_minor_cycles, follow_turns, major_drop, watched }
+import /src/hours { in_hours }
+import /src/periods { Period }
+import /src/series { Sample }
+import /src/stretch { is_cut }
 
 // A tooth is slow if the middle half of its climb took one of this many parts of the time that the
 // floor has now been rising. A faster one can't explain that rise.
@@ -14,15 +16,27 @@ const slow_parts = 8
 const most_height = 1.5
 const most_length = 3
 
-pub type Sawtooth {
+type Sawtooth {
   lows: List<Sample>,
   floor: List<Sample>,  // the lows without any swing
   teeth: List<Cycle>,   // the earlier ones, as positions in both of those
   drop: Int,
 }
 
-// The floor has been rising for `length`. Returns none if no earlier teeth could account for that.
-pub fn find_sawtooth(samples: [Sample], length: Duration, criteria: Criteria) -> Sawtooth? {
+// The floor has been rising for `length`.
+pub fn may_be_tooth(samples: [Sample], length: Duration, criteria: Criteria) -> Verdict? {
+  sawtooth = try find_sawtooth(samples, length, criteria)
+
+  // If all the teeth are being judged, it's a leak if their lows keep climbing.
+  if not is_cut(samples, criteria.last) and sawtooth.keeps_climbing(criteria.tolerance) {
+    return none
+  }
+
+  :unsure(:may_be_tooth, as_wait(try sawtooth.time_left(samples)))
+}
+
+// Returns none if no earlier teeth could account for a rise of that length.
+fn find_sawtooth(samples: [Sample], length: Duration, criteria: Criteria) -> Sawtooth? {
   minor = find_minor_cycles(samples, criteria.min_drop)
   if minor.is_empty() { return none }
   seen = minor.map(cycle => samples[cycle.end])
@@ -47,7 +61,7 @@ pub fn find_sawtooth(samples: [Sample], length: Duration, criteria: Criteria) ->
 }
 
 // Until this much more has been watched, the latest rise may be a tooth like the earlier ones.
-pub fn Sawtooth.time_left(self, samples: [Sample]) -> Duration? {
+fn Sawtooth.time_left(self, samples: [Sample]) -> Duration? {
   foot = (try @teeth.last()).end
   if @has_outgrown(@floor[@floor.size - 1].held_kib, @floor)
       and @has_outgrown(highest_kib(@lows[foot..]), @lows) {
@@ -76,7 +90,7 @@ fn highest_kib(lows: [Sample]) -> Int {
 
 // Whether the last two teeth both ended above where they began, and the last by more than is
 // tolerated. The earlier one's length says little, since it may take in a quiet start.
-pub fn Sawtooth.keeps_climbing(self, tolerance: Int) -> Bool {
+fn Sawtooth.keeps_climbing(self, tolerance: Int) -> Bool {
   [earlier, last] = @teeth.last_items(2) else return false
   min(@gain_kib(earlier), @gain_kib(last)) >= @drop
     and F64(@gain_kib(last)) > F64(tolerance) * in_hours(last.length(@floor))
