@@ -1,23 +1,22 @@
 // Weighs the cycles, the shapes and the growth of one series, and decides.
-part latest, past, repeats
+part past, repeats
 
 import ./allowance { Allowance, allow_for_swing }
 import ./assessment { Assessment, Doubt, Trend, Verdict, as_wait }
 import ./bursts { flatten_bursts }
 import ./criteria { Criteria }
-import ./cycles {
-  Cycle, are_complete, find_cycles, find_minor_cycles, has_gap, usual_cycle_time, watched,
-}
+import ./cycles { Cycle, are_complete, find_cycles, usual_cycle_time, watched }
 import ./ending { Ending }
 import ./floor { Point, as_point, condense, later_half, span_hours }
 import ./forecast { Forecast }
 import ./growth { Growth, least_slowdown, measure_growth }
+import ./hidden_fall { find_hidden_fall, low_since_cycles }
 import ./hours { from_hours, in_hours }
 import ./humps { swing_in_readings }
 import ./jumps
 import ./lulls { close_lull, find_lulls }
 import ./one_step { Lows }
-import ./periods { Period, has_three_periods, missing_time }
+import ./periods { Period, missing_time }
 import ./promises {
   agrees_with_range, is_cleared_only_if_not_sinking, is_cleared_only_near_its_peaks,
   is_cleared_only_since_fall, is_no_leak_if_it_comes_back, waits_for_periods,
@@ -27,6 +26,7 @@ import ./rules/comeback { came_back }
 import ./rules/peaks { above_recent_peaks, check_peaks, ends_near_peaks }
 import ./rules/stairs { may_be_stair, pending_steps }
 import ./rules/teeth { may_be_tooth }
+import ./rules/too_few { check_hidden_fall, check_periods, too_few_cycles }
 import ./series { Sample, last_readings }
 import ./shapes { Contest, Shape, compare_shapes }
 import ./stats
@@ -93,23 +93,6 @@ pub fn assess(samples: [Sample], criteria: Criteria, has_ended: Bool = false) ->
   check_whole_series(found, samples, criteria)
 }
 
-fn check_periods(take found: Assessment, length: Duration, criteria: Criteria) -> Assessment {
-  claim waits_for_periods(result.verdict, length, criteria)
-  claim result.cycles == found.cycles
-  claim identical(result, found)
-    or (criteria.period is some(period) and not has_three_periods(length, period))
-
-  period = criteria.period else return found
-  missing = missing_time(length, period) else return found
-
-  // The range, the shapes and any other doubt may be about nothing but the swing.
-  for_cycles = if found.verdict is :unsure(:too_few_cycles, wait) { wait } else { 0s }
-  Assessment {
-    verdict: :unsure(:too_few_periods, as_wait(max(missing, for_cycles))),
-    cycles: found.cycles,
-  }
-}
-
 // Judges the readings, however few periods they cover.
 fn weigh(samples: [Sample], criteria: Criteria) -> Assessment {
   require samples.size > 0
@@ -139,7 +122,7 @@ fn weigh(samples: [Sample], criteria: Criteria) -> Assessment {
   // period gives more reasons for doubt.
   claim if result.cycles.size >= criteria.required_cycles {
     evidence = Evidence(samples, result.cycles, criteria)
-    is_plain = criteria.period is none and evidence.hidden_fall() is none
+    is_plain = criteria.period is none and find_hidden_fall(evidence) is none
     (if is_plain and evidence.is_plain_leak() { result.verdict is :leak })
       and (if is_plain
           and evidence.has_plainly_settled()
@@ -177,7 +160,7 @@ fn weigh(samples: [Sample], criteria: Criteria) -> Assessment {
 
   evidence = Evidence(samples, cycles, criteria)
   by_cycles = evidence.check_repeats(evidence.check_sinking(evidence.check_lulls(evidence.judge())))
-  found = check_peaks(evidence, evidence.check_hidden_fall(by_cycles))
+  found = check_peaks(evidence, check_hidden_fall(evidence, by_cycles))
   has_stepped_up = cycles.size >= 3 and not evidence.sudden_rises().is_empty()
   has_moved = found.contest is some(contest)
     and (evidence.stands_out(contest.winner) or (contest.winner == :steps and has_stepped_up))
@@ -304,14 +287,14 @@ fn Evidence.judge(self) -> Assessment {
     result.verdict is :unsure(:too_few_cycles | :just_fell, _)
   }
 
-  if @cycles.size < @criteria.required_cycles { return @too_few_cycles() }
+  if @cycles.size < @criteria.required_cycles { return too_few_cycles(self) }
 
   contest = compare_shapes(@floor)
   if @find_leak(contest) is some(found) { return found }
   if @fall is none { return @rule_out_leak(contest) }
 
   since = @since_fall()
-  if since.size < @criteria.required_cycles { return @too_few_cycles() }
+  if since.size < @criteria.required_cycles { return too_few_cycles(self) }
   contest_since = compare_shapes(since)
   @judge_growth(since, contest_since, kept_share_after_warm_up) else @rule_out_leak(contest_since)
 }
@@ -441,21 +424,6 @@ fn Evidence.left_to_regain(self) -> F64? {
 
 pub fn Evidence.usual_cycle_time(self) -> Duration { usual_cycle_time(@samples, @cycles) }
 
-fn Evidence.too_few_cycles(self) -> Assessment {
-  // The second estimate is the larger if cleanups have stopped, or the watch has gaps.
-  cycle_time = max(@usual_cycle_time(), watched(@samples) / (@cycles.size + 2))
-  doubt: Doubt = if @fall is none { :too_few_cycles } else { :just_fell }
-  seen = @since_fall()
-
-  // A new watch begins partway through a cycle, and has to see memory rise after its last low.
-  wait = cycle_time * (@criteria.required_cycles - seen.size) + cycle_time * 2
-  Assessment {
-    verdict: :unsure(doubt, as_wait(wait)),
-    cycles: @cycles,
-    trend: if seen.size >= growth.min_points { @trend(seen) } else { none },
-  }
-}
-
 // A warm-up, or a quiet start, can hide a leak in the floor as a whole. So the later half is also
 // tried alone, if it has the required number of cycles by itself.
 fn Evidence.find_leak(self, contest: Contest) -> Assessment? {
@@ -542,7 +510,7 @@ fn Evidence.later_readings(self) -> List<Point> {
   until_ms = @samples[@samples.size - 1].at_ms - @usual_cycle_time().ms()
   var later =
     @samples[@cycles[@cycles.size - 1].end + 1..].filter(sample => sample.at_ms <= until_ms)
-  if @low_since_cycles() is some(low) { later.push(@samples[low]) }
+  if low_since_cycles(self) is some(low) { later.push(@samples[low]) }
   later.map(sample => as_point(sample, @samples[0]))
 }
 
