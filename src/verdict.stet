@@ -7,14 +7,13 @@ import ./bursts { flatten_bursts }
 import ./criteria { Criteria }
 import ./cycles { Cycle, are_complete, find_cycles, usual_cycle_time, watched }
 import ./ending { Ending }
-import ./floor { Point, as_point, condense, later_half, span_hours }
+import ./floor { Point, as_point, condense, later_half }
 import ./forecast { Forecast }
 import ./growth { Growth, least_slowdown, measure_growth }
 import ./hidden_fall { find_hidden_fall, low_since_cycles }
 import ./hours { from_hours, in_hours }
 import ./humps { swing_in_readings }
 import ./jumps
-import ./lulls { close_lull, find_lulls }
 import ./one_step { Lows }
 import ./periods { Period, missing_time }
 import ./promises {
@@ -23,10 +22,13 @@ import ./promises {
 }
 import ./recent { find_move_in_readings, find_recent_move }
 import ./rules/comeback { came_back }
+import ./rules/lulls { check_lulls, find_lulls }
 import ./rules/peaks { above_recent_peaks, check_peaks, ends_near_peaks }
+import ./rules/sinking { check_sinking }
 import ./rules/stairs { may_be_stair, pending_steps }
 import ./rules/teeth { may_be_tooth }
 import ./rules/too_few { check_hidden_fall, check_periods, too_few_cycles }
+import ./rules/too_wide { too_wide }
 import ./series { Sample, last_readings }
 import ./shapes { Contest, Shape, compare_shapes }
 import ./stats
@@ -159,7 +161,8 @@ fn weigh(samples: [Sample], criteria: Criteria) -> Assessment {
   prove samples[cycles[0].end].held_kib < samples[cycles[0].peak].held_kib
 
   evidence = Evidence(samples, cycles, criteria)
-  by_cycles = evidence.check_repeats(evidence.check_sinking(evidence.check_lulls(evidence.judge())))
+  by_cycles =
+    evidence.check_repeats(check_sinking(evidence, check_lulls(evidence, evidence.judge())))
   found = check_peaks(evidence, check_hidden_fall(evidence, by_cycles))
   has_stepped_up = cycles.size >= 3 and not evidence.sudden_rises().is_empty()
   has_moved = found.contest is some(contest)
@@ -297,89 +300,6 @@ fn Evidence.judge(self) -> Assessment {
   if since.size < @criteria.required_cycles { return too_few_cycles(self) }
   contest_since = compare_shapes(since)
   @judge_growth(since, contest_since, kept_share_after_warm_up) else @rule_out_leak(contest_since)
-}
-
-// Nobody saw what the floor did during a lull. One step there can pass for steady growth, and one
-// flush can cancel a climb. So a verdict has to hold with any one lull left out.
-fn Evidence.check_lulls(self, take found: Assessment) -> Assessment {
-  claim result.cycles == found.cycles
-  claim identical(result, found)
-    or (found.verdict is :leak | :no_leak and result.verdict is :unsure(:lull, _))
-  claim if found.trend is some(trend) and trend.cycle_count >= 2 and @floor.size >= 2 {
-    identical(result, found) or not find_lulls(@floor.last_items(trend.cycle_count)).is_empty()
-  }
-
-  if found.verdict is :unsure(_, _) { return found }
-
-  window = @floor.last_items(found.trend?.cycle_count else panic("a verdict has a range"))
-  for end in find_lulls(window) {
-    closed = close_lull(window, end)
-    trend = @trend(closed)
-    is_confirmed = if found.verdict == :leak {
-      trend.growth.low() > @tolerance()
-    } else {
-      // A fall just after the lull was taken for the end of a brief burst.
-      trend.growth.high() <= @tolerance()
-        and jumps.find_last_fall(closed, @least_jump_kib()) is none
-    }
-
-    if not is_confirmed {
-      // The lull may have been days, so the wait goes by the time that was really watched.
-      more_hours = span_hours(closed) * max(@watch_factor_to_settle(trend.growth) - 1.0, 1.0)
-      return Assessment { ..found, verdict: :unsure(:lull, as_wait(from_hours(more_hours))), trend }
-    }
-  }
-
-  found
-}
-
-// Memory that's being given back can hide a leak beneath it. So a floor isn't cleared while its
-// range reaches below minus the tolerance, as it is or with any one lull left out.
-fn Evidence.check_sinking(self, take found: Assessment) -> Assessment {
-  claim result.cycles == found.cycles
-  claim is_cleared_only_if_not_sinking(result, @criteria)
-  claim identical(result, found) or (found.verdict is :no_leak and @is_held_back(result))
-  claim if found.trend is some(trend) and trend.cycle_count >= 2 and @floor.size >= 2 {
-    identical(result, found)
-      or @may_be_sinking(trend.growth)
-      or not find_lulls(@floor.last_items(trend.cycle_count)).is_empty()
-  }
-
-  if found.verdict != :no_leak { return found }
-
-  whole = found.trend else panic("a verdict has a range")
-  if @may_be_sinking(whole.growth) { return @hold_back(found, whole) }
-
-  window = @floor.last_items(whole.cycle_count)
-  for end in find_lulls(window) {
-    trend = @trend(close_lull(window, end))
-    if @may_be_sinking(trend.growth) { return @hold_back(found, trend) }
-  }
-
-  found
-}
-
-fn Evidence.may_be_sinking(self, growth: Growth) -> Bool { not (growth.low() >= -@tolerance()) }
-
-spec fn Evidence.is_held_back(self, assessment: Assessment) -> Bool {
-  assessment.trend is some(trend)
-    and if trend.growth.high() < -@tolerance() {
-      assessment.verdict is :unsure(:sinking, _)
-    } else {
-      assessment.verdict is :unsure(:imprecise, _)
-    }
-}
-
-fn Evidence.hold_back(self, take found: Assessment, trend: Trend) -> Assessment {
-  claim result.cycles == found.cycles and @is_held_back(result)
-
-  verdict = if trend.growth.high() < -@tolerance() {
-    @unsure(:sinking, watched(@samples))
-  } else {
-    @too_wide(trend.growth)
-  }
-
-  Assessment { ..found, verdict, trend }
 }
 
 spec fn Evidence.is_latest(self, trend: Trend) -> Bool {
@@ -594,20 +514,7 @@ fn Evidence.explain_doubt(self, contest: Contest, growth: Growth) -> Verdict {
     return @unsure(:unsteady, watched(@samples))
   }
 
-  @too_wide(growth)
-}
-
-fn Evidence.too_wide(self, growth: Growth) -> Verdict {
-  // It's only the floor since a fall that has to be watched for longer.
-  since = @since_fall()
-  hours_since = in_hours(watched(@samples)) * F64(since.size) / F64(@floor.size)
-  @unsure(:imprecise, from_hours(hours_since * (@watch_factor_to_settle(growth) - 1.0)))
-}
-
-// The range has to clear the nearer end of the tolerance. A rate that's very near it might never do
-// so.
-fn Evidence.watch_factor_to_settle(self, growth: Growth) -> F64 {
-  growth.watch_factor_for(max((growth.rate.abs() - @tolerance()).abs(), @tolerance() / 2.0))
+  too_wide(self, growth)
 }
 
 // A quarter more than was watched, since less would hardly change the evidence.
