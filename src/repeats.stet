@@ -15,8 +15,8 @@ fn Evidence.check_repeats(self, take found: Assessment) -> Assessment {
   doubted: Verdict? = match found.verdict {
     :leak => came_back(@samples, @cycles, @criteria, least_wait: @least_wait())
       else @rare_quiet(period)
-      else @single_rise(found.trend else panic("a verdict has a range"), period)
-      else @one_step(found.trend else panic("a verdict has a range"), period)
+      else grew_in_one_period(self, found.trend else panic("a verdict has a range"), period)
+      else grew_by_one_step(self, found.trend else panic("a verdict has a range"), period)
     :no_leak => @recent_move(period)
       else @rare_quiet(period)
       else @odd_ending(found.trend else panic("a verdict has a range"), period)
@@ -42,40 +42,6 @@ spec fn is_held_back_for_period(before: Verdict, after: Verdict) -> Bool {
       _,
     )
   }
-}
-
-fn Evidence.single_rise(self, trend: Trend, period: Period) -> Verdict? {
-  from_hour = @floor[@floor.size - trend.cycle_count].hour
-  is_confirmed = try @traffic?.has_risen_twice(from_hour, @tolerance(), 1.0 - lost_share)
-  if is_confirmed { none } else { @unsure(:unsteady, period) }
-}
-
-// It asks for the three periods that it takes to clear a step, or for one that shows more growth.
-fn Evidence.one_step(self, trend: Trend, period: Period) -> Verdict? {
-  from_hour = @floor[@floor.size - trend.cycle_count].hour
-  points = @comparable_lows(period)
-  if points.size < 2 { return none }
-
-  grown_kib = trend.growth.rate * (@floor[@floor.size - 1].hour - from_hour)
-  hour = try Lows(points, from_hour, @traffic?.swing, period).find_one_step(grown_kib, @tolerance())
-  after = @samples.partition_point(sample => as_point(sample, @samples[0]).hour < hour)
-  @unsure(:one_step, missing_time(watched(@samples[after..]), period) else period)
-}
-
-// The lows with their swing. Those from before a sudden fall are left out, unless the lows never
-// went below them: a step can distort the swing so that the baseline seems to fall.
-fn Evidence.comparable_lows(self, period: Period) -> List<Point> {
-  lows = if @traffic is some(traffic) {
-    copy traffic.points
-  } else {
-    thin_out(@floor, in_hours(period))
-  }
-
-  fall_hour = @since_fall()[0].hour
-  since = lows.filter(low => low.hour >= fall_hour)
-  before = lows.filter(low => fall_hour - in_hours(period) <= low.hour < fall_hour)
-  level = before.map(low => low.kib).min() else return lows
-  if since.any(low => low.kib < level - @least_jump_kib()) { since } else { lows }
 }
 
 // What follows a step or a sudden fall can only be compared with itself.

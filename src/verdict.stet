@@ -14,8 +14,7 @@ import ./hidden_fall { find_hidden_fall, low_since_cycles }
 import ./hours { from_hours, in_hours }
 import ./humps { swing_in_readings }
 import ./jumps
-import ./one_step { Lows }
-import ./periods { Period, missing_time }
+import ./periods { Period }
 import ./promises {
   agrees_with_range, is_cleared_only_if_not_sinking, is_cleared_only_near_its_peaks,
   is_cleared_only_since_fall, is_no_leak_if_it_comes_back, waits_for_periods,
@@ -24,6 +23,7 @@ import ./recent { find_move_in_readings, find_recent_move }
 import ./rules/comeback { came_back }
 import ./rules/lulls { check_lulls, find_lulls }
 import ./rules/peaks { above_recent_peaks, check_peaks, ends_near_peaks }
+import ./rules/single_rise { grew_by_one_step, grew_in_one_period }
 import ./rules/sinking { check_sinking }
 import ./rules/stairs { may_be_stair, pending_steps }
 import ./rules/teeth { may_be_tooth }
@@ -42,7 +42,7 @@ const kept_share = 0.6
 const kept_share_after_warm_up = 0.8
 
 // It isn't steady if it's known to have lost more than this share of its rate along the way.
-const lost_share = 0.1
+pub const lost_share = 0.1
 
 // A move stands out from the scatter of the lows if it's this many standard deviations.
 const noise_factor = 4.0

@@ -1,10 +1,18 @@
-// Tells whether a single step could account for a floor's growth. It compares the lows with those
-// of other periods, since a step that wasn't found is smoothed into the baseline or the swing.
-import ./floor { Point, kib_between, rate_between }
-import ./hours { in_hours }
-import ./periods { Period, required_periods }
-import ./stats
-import ./swing { Swing }
+// With a period, the baseline runs straight from one quiet level to the next, so a floor that rose
+// just once can pass for steady growth. Two rules look for that, and neither covers the other.
+//
+// `grew_in_one_period` goes by the quiet levels. It doubts growth that only one period showed,
+// however gradual it was, as when a cache fills. `grew_by_one_step` goes by the lows. It doubts
+// growth that a few hours could account for, even if the baseline has spread that over several
+// periods.
+import /src/assessment { Trend, Verdict }
+import /src/cycles { watched }
+import /src/floor { Point, as_point, kib_between, rate_between }
+import /src/hours { in_hours }
+import /src/periods { Period, missing_time, required_periods }
+import /src/stats
+import /src/swing { Swing, thin_out }
+import /src/verdict { Evidence, lost_share }
 
 // A step takes up to this long, or a third of a period if that's less.
 const longest_single_step = 3h
@@ -19,12 +27,56 @@ const quiet_parts = 6
 // Two lows have unwatched time between them if they're this many times as far apart as usual.
 const gap_factor = 3.0
 
+pub fn grew_in_one_period(evidence: Evidence, trend: Trend, period: Period) -> Verdict? {
+  from_hour = first_hour(evidence, trend)
+  is_confirmed =
+    try evidence.traffic?.has_risen_twice(from_hour, evidence.tolerance(), 1.0 - lost_share)
+  if is_confirmed { none } else { evidence.unsure(:unsteady, period) }
+}
+
+// It asks for the three periods that it takes to clear a step, or for one that shows more growth.
+pub fn grew_by_one_step(evidence: Evidence, trend: Trend, period: Period) -> Verdict? {
+  Evidence { samples, floor, .. } = evidence
+  points = comparable_lows(evidence, period)
+  if points.size < 2 { return none }
+
+  from_hour = first_hour(evidence, trend)
+  grown_kib = trend.growth.rate * (floor[floor.size - 1].hour - from_hour)
+  lows = Lows(points, from_hour, evidence.traffic?.swing, period)
+  hour = try lows.find_one_step(grown_kib, evidence.tolerance())
+  after = samples.partition_point(sample => as_point(sample, samples[0]).hour < hour)
+  evidence.unsure(:one_step, missing_time(watched(samples[after..]), period) else period)
+}
+
+// The hour of the first low that a trend was measured on.
+fn first_hour(evidence: Evidence, trend: Trend) -> F64 {
+  evidence.floor[evidence.floor.size - trend.cycle_count].hour
+}
+
+// The lows with their swing. Those from before a sudden fall are left out, unless the lows never
+// went below them: a step can distort the swing so that the baseline seems to fall.
+fn comparable_lows(evidence: Evidence, period: Period) -> List<Point> {
+  lows = if evidence.traffic is some(traffic) {
+    copy traffic.points
+  } else {
+    thin_out(evidence.floor, in_hours(period))
+  }
+
+  fall_hour = evidence.since_fall()[0].hour
+  since = lows.filter(low => low.hour >= fall_hour)
+  before = lows.filter(low => fall_hour - in_hours(period) <= low.hour < fall_hour)
+  level = before.map(low => low.kib).min() else return lows
+  if since.any(low => low.kib < level - evidence.least_jump_kib()) { since } else { lows }
+}
+
 data Span { from_hour: F64, to_hour: F64 }
 
 // A low, and the floor at the same time of an earlier period.
 data Pair { span: Span, rate: F64, busy_kib: F64 }
 
-pub type Lows {
+// The lows are compared with those of other periods, since a step that wasn't found is smoothed
+// into the baseline or the swing.
+type Lows {
   points: List<Point>,  // with the swing still in them
   swing: Swing?,
   period: Period,
@@ -32,7 +84,7 @@ pub type Lows {
 }
 
 // The points since `from_hour`, or three periods' worth if that's more.
-pub fn Lows.new(points: [Point], from_hour: F64, swing: Swing?, period: Period) -> Lows {
+fn Lows.new(points: [Point], from_hour: F64, swing: Swing?, period: Period) -> Lows {
   require points.size >= 2
 
   spacing_hours = stats.median(spans_between(points).map(span => span.hours()))
@@ -43,7 +95,7 @@ pub fn Lows.new(points: [Point], from_hour: F64, swing: Swing?, period: Period) 
 
 // The floor seems to have grown by `kib`. If it shows no growth beyond `tolerance` once one rise or
 // gap is left out, this is the hour at which that ended.
-pub fn Lows.find_one_step(self, kib: F64, tolerance: F64) -> F64? {
+fn Lows.find_one_step(self, kib: F64, tolerance: F64) -> F64? {
   rises = @find_rises(least_growth_share * kib)
   if rises.is_empty() { return none }
 
