@@ -1,29 +1,26 @@
 // Weighs the cycles, the shapes and the growth of one series, and decides.
-part past, repeats
+part past
 
 import ./allowance { Allowance, allow_for_swing }
 import ./assessment { Assessment, Doubt, Trend, Verdict, as_wait }
 import ./bursts { flatten_bursts }
 import ./criteria { Criteria }
 import ./cycles { Cycle, are_complete, find_cycles, usual_cycle_time, watched }
-import ./ending { Ending }
 import ./floor { Point, as_point, condense, later_half }
 import ./forecast { Forecast }
 import ./growth { Growth, least_slowdown, measure_growth }
 import ./hidden_fall { find_hidden_fall, low_since_cycles }
-import ./hours { from_hours, in_hours }
+import ./hours { from_hours }
 import ./humps { swing_in_readings }
 import ./jumps
-import ./periods { Period }
 import ./promises {
   agrees_with_range, is_cleared_only_if_not_sinking, is_cleared_only_near_its_peaks,
   is_cleared_only_since_fall, is_no_leak_if_it_comes_back, waits_for_periods,
 }
-import ./recent { find_move_in_readings, find_recent_move }
 import ./rules/comeback { came_back }
 import ./rules/lulls { check_lulls, find_lulls }
 import ./rules/peaks { above_recent_peaks, check_peaks, ends_near_peaks }
-import ./rules/single_rise { grew_by_one_step, grew_in_one_period }
+import ./rules/repeats { check_repeats }
 import ./rules/sinking { check_sinking }
 import ./rules/stairs { may_be_stair, pending_steps }
 import ./rules/teeth { may_be_tooth }
@@ -33,7 +30,6 @@ import ./series { Sample, last_readings }
 import ./shapes { Contest, Shape, compare_shapes }
 import ./stats
 import ./stretch { in_stretch, is_cut, stretch_start, watched_in_stretch }
-import ./swing { thin_out }
 import ./traffic { Traffic }
 
 // Growth is steady if its later half is known to keep this share of its earlier half's rate. More
@@ -162,7 +158,7 @@ fn weigh(samples: [Sample], criteria: Criteria) -> Assessment {
 
   evidence = Evidence(samples, cycles, criteria)
   by_cycles =
-    evidence.check_repeats(check_sinking(evidence, check_lulls(evidence, evidence.judge())))
+    check_repeats(evidence, check_sinking(evidence, check_lulls(evidence, evidence.judge())))
   found = check_peaks(evidence, check_hidden_fall(evidence, by_cycles))
   has_stepped_up = cycles.size >= 3 and not evidence.sudden_rises().is_empty()
   has_moved = found.contest is some(contest)

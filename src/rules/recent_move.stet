@@ -1,26 +1,39 @@
-// Finds a step or a sudden fall that fewer than three periods have been watched since.
-import ./cycles { Cycle, watched }
-import ./floor { Point, as_point, condense, median_rate }
-import ./jumps { Direction, find_rises, max_rise_points }
-import ./periods { Period, missing_time }
-import ./series { Sample }
-import ./traffic { Traffic }
+// With a period, what follows a step or a sudden fall can only be compared with itself. So "no
+// leak" needs three periods since.
+import /src/assessment { Verdict, as_wait }
+import /src/cycles { watched }
+import /src/floor { Point, as_point, condense, median_rate }
+import /src/growth
+import /src/jumps { Direction, find_rises, max_rise_points }
+import /src/periods { Period, missing_time }
+import /src/series { Sample }
+import /src/traffic { Traffic }
+import /src/verdict { Evidence }
 
 // A step is looked for among this many lows, at the least, from before the last three periods.
 const least_earlier_lows = 8
 
-pub data RecentMove { direction: Direction, missing: Duration }
+data RecentMove { direction: Direction, missing: Duration }
 
-// `fall` is the first low after the floor's last sudden fall.
-pub fn find_recent_move(
-  samples: [Sample],
-  cycles: [Cycle],
-  floor: [Point],
-  fall: Size?,
-  least_kib: F64,
-  period: Period,
-) -> RecentMove? {
-  require floor.size == cycles.size and floor.size >= 3
+pub fn recent_move(evidence: Evidence, period: Period) -> Verdict? {
+  claim result is none | some(:unsure(:rose_lately | :fell_lately, _))
+
+  if evidence.floor.size < growth.min_points { return none }
+  in_readings = if evidence.traffic is some(traffic) and traffic.points.size > evidence.floor.size {
+    find_move_in_readings(evidence.samples, traffic, period)
+  } else {
+    none
+  }
+
+  move = try (in_readings else find_move_in_lows(evidence, period))
+  :unsure(if move.direction == :up { :rose_lately } else { :fell_lately }, as_wait(move.missing))
+}
+
+fn find_move_in_lows(evidence: Evidence, period: Period) -> RecentMove? {
+  require evidence.floor.size >= 3
+
+  Evidence { samples, cycles, floor, fall, .. } = evidence
+  least_kib = evidence.least_jump_kib()
 
   // Over weeks, the search of the whole floor is too coarse to see a step in the last few days.
   older =
@@ -39,7 +52,7 @@ pub fn find_recent_move(
 }
 
 // With one low a period, a step doesn't show in the lows for several. The readings show it at once.
-pub fn find_move_in_readings(samples: [Sample], traffic: Traffic, period: Period) -> RecentMove? {
+fn find_move_in_readings(samples: [Sample], traffic: Traffic, period: Period) -> RecentMove? {
   move = try traffic.baseline.last_move()
   since =
     samples[samples.partition_point(sample => as_point(sample, samples[0]).hour < move.hour)..]
