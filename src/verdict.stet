@@ -3,13 +3,11 @@ part past
 
 import ./allowance { Allowance, allow_for_swing }
 import ./assessment { Assessment, Doubt, Trend, Verdict, as_wait }
-import ./bursts { flatten_bursts }
 import ./criteria { Criteria }
 import ./cycles { Cycle, are_complete, find_cycles, usual_cycle_time, watched }
-import ./floor { Point, as_point, condense, later_half }
-import ./forecast { Forecast }
-import ./growth { Growth, least_slowdown, measure_growth }
-import ./hidden_fall { find_hidden_fall, low_since_cycles }
+import ./floor { Point, later_half }
+import ./growth { Growth, measure_growth }
+import ./hidden_fall { find_hidden_fall }
 import ./hours { from_hours }
 import ./humps { swing_in_readings }
 import ./jumps
@@ -18,6 +16,7 @@ import ./promises {
   is_cleared_only_since_fall, is_no_leak_if_it_comes_back, waits_for_periods,
 }
 import ./rules/comeback { came_back }
+import ./rules/leak { find_leak, find_leak_since_fall, is_plain_leak, kib_below_earlier_height }
 import ./rules/lulls { check_lulls, find_lulls }
 import ./rules/peaks { above_recent_peaks, check_peaks, ends_near_peaks }
 import ./rules/repeats { check_repeats }
@@ -31,14 +30,6 @@ import ./shapes { Contest, Shape, compare_shapes }
 import ./stats
 import ./stretch { in_stretch, is_cut, stretch_start, watched_in_stretch }
 import ./traffic { Traffic }
-
-// Growth is steady if its later half is known to keep this share of its earlier half's rate. More
-// is asked once a warm-up has been left out, since the tail of any curve looks straighter.
-const kept_share = 0.6
-const kept_share_after_warm_up = 0.8
-
-// It isn't steady if it's known to have lost more than this share of its rate along the way.
-pub const lost_share = 0.1
 
 // A move stands out from the scatter of the lows if it's this many standard deviations.
 const noise_factor = 4.0
@@ -121,7 +112,7 @@ fn weigh(samples: [Sample], criteria: Criteria) -> Assessment {
   claim if result.cycles.size >= criteria.required_cycles {
     evidence = Evidence(samples, result.cycles, criteria)
     is_plain = criteria.period is none and find_hidden_fall(evidence) is none
-    (if is_plain and evidence.is_plain_leak() { result.verdict is :leak })
+    (if is_plain and is_plain_leak(evidence) { result.verdict is :leak })
       and (if is_plain
           and evidence.has_plainly_settled()
           and ends_near_peaks(samples, result.cycles) {
@@ -227,17 +218,6 @@ pub fn Evidence.new(samples: [Sample], cycles: [Cycle], criteria: Criteria) -> E
   Evidence { samples, cycles, floor, blur_kib, traffic, criteria, fall }
 }
 
-// The whole floor has risen steadily, with no fall or lull, and is clearly above the tolerance.
-spec fn Evidence.is_plain_leak(self) -> Bool {
-  @fall is none
-    and find_lulls(@floor).is_empty()
-    and compare_shapes(@floor).winner == :growth
-    and @trend(@floor).growth.low() > F64(@criteria.tolerance)
-    and is_steady(@floor, kept_share)
-    and not @was_given_back(@floor)
-    and not @has_fallen_behind(@floor)
-}
-
 // The floor is flat or has leveled off, with no fall or lull, and nothing has climbed lately.
 spec fn Evidence.has_plainly_settled(self) -> Bool {
   @has_settled_as(compare_shapes(@floor).winner)
@@ -269,7 +249,7 @@ fn Evidence.judge(self) -> Assessment {
     @since_fall().size >= max(@criteria.required_cycles, trend.cycle_count)
   }
 
-  claim if @cycles.size >= @criteria.required_cycles and @is_plain_leak() {
+  claim if @cycles.size >= @criteria.required_cycles and is_plain_leak(self) {
     result.verdict is :leak and result.trend?.cycle_count == @floor.size
   }
 
@@ -289,13 +269,13 @@ fn Evidence.judge(self) -> Assessment {
   if @cycles.size < @criteria.required_cycles { return too_few_cycles(self) }
 
   contest = compare_shapes(@floor)
-  if @find_leak(contest) is some(found) { return found }
+  if find_leak(self, contest) is some(found) { return found }
   if @fall is none { return @rule_out_leak(contest) }
 
   since = @since_fall()
   if since.size < @criteria.required_cycles { return too_few_cycles(self) }
   contest_since = compare_shapes(since)
-  @judge_growth(since, contest_since, kept_share_after_warm_up) else @rule_out_leak(contest_since)
+  find_leak_since_fall(self, contest_since) else @rule_out_leak(contest_since)
 }
 
 spec fn Evidence.is_latest(self, trend: Trend) -> Bool {
@@ -328,107 +308,7 @@ pub fn Evidence.since_fall(self) -> [Point] { @floor[(@fall else 0)..] }
 // The later half of the floor, though none of it from before a sudden fall.
 pub fn Evidence.recent_lows(self) -> [Point] { later_half(@floor).last_items(@since_fall().size) }
 
-// A brief burst of work doesn't set the earlier height that a leak has to pass.
-fn Evidence.floor_without_bursts(self) -> List<Point> {
-  flatten_bursts(@samples, @cycles, @floor, @least_jump_kib())
-}
-
-fn Evidence.left_to_regain(self) -> F64? {
-  fall = try @fall
-  jumps.left_to_regain(@floor_without_bursts(), fall, @least_jump_kib())
-}
-
 pub fn Evidence.usual_cycle_time(self) -> Duration { usual_cycle_time(@samples, @cycles) }
-
-// A warm-up, or a quiet start, can hide a leak in the floor as a whole. So the later half is also
-// tried alone, if it has the required number of cycles by itself.
-fn Evidence.find_leak(self, contest: Contest) -> Assessment? {
-  if @judge_growth(@floor, contest, kept_share) is some(found) { return found }
-  later = later_half(@floor)
-  if later.size < @criteria.required_cycles { return none }
-  if not reaches_new_heights(@floor_without_bursts()) { return none }
-  @judge_growth(later, compare_shapes(later), kept_share_after_warm_up)
-}
-
-// A rise that only regains what an earlier cleanup gave back may be the next tooth of a slow cycle.
-fn reaches_new_heights(floor: [Point]) -> Bool {
-  later = stats.median(later_half(floor).map(point => point.kib))
-  condense(floor[..floor.size / 2], 8).all(point => point.kib < later)
-}
-
-fn Evidence.judge_growth(self, window: [Point], contest: Contest, share: F64) -> Assessment? {
-  claim if result is some(found) {
-    found.cycles == @cycles
-      and found.verdict is not :no_leak
-      and found.trend is some(shown)
-      and identical(shown, @trend(window))
-      and shown.growth.low() > @tolerance()
-  }
-
-  trend = @trend(window)
-  is_growing = contest.winner == :growth and trend.growth.low() > @tolerance()
-  if not is_growing or not is_steady(window, share) { return none }
-
-  verdict: Verdict = if @was_given_back(window) {
-    @unsure(:given_back, watched(@samples) / 2)
-  } else {
-    :leak
-  }
-
-  if verdict == :leak and (@left_to_regain() is not none or @has_fallen_behind(window)) {
-    return none
-  }
-
-  Assessment { verdict, cycles: @cycles, trend, contest }
-}
-
-// Blur is left out here. It's already been shown not to explain the rise, and so little of the
-// floor goes into each part that it would hide any slowing.
-fn is_steady(window: [Point], share: F64) -> Bool {
-  early = measure_growth(window[..window.size / 2], 0.0)
-  late = measure_growth(later_half(window), 0.0)
-  late.low() > max(share * early.rate, 0.0)
-    and least_slowdown(window) <= lost_share * early.rate
-    and not has_stalled(window, early.low())
-}
-
-// A cache that has only just reached its limit shows in the last lows alone.
-fn has_stalled(window: [Point], earlier_rate: F64) -> Bool {
-  [4, 8, 16].any(parts => {
-    tail = window.last_items(max(window.size / parts, growth.min_points))
-    measure_growth(tail, 0.0).high() < earlier_rate / 2.0
-  })
-}
-
-// Whether memory has fallen clearly below the middle of the window's rise.
-fn Evidence.was_given_back(self, window: [Point]) -> Bool {
-  lows = window.map(point => point.kib)
-  limit = stats.median(lows) - 2.0 * stats.median(stats.bends(lows))
-  @floor[@floor.size - 1].kib < limit or @later_readings().any(reading => reading.kib < limit)
-}
-
-// Whether the last lows, or the readings since, are clearly below the rise that came before them.
-fn Evidence.has_fallen_behind(self, window: [Point]) -> Bool {
-  var count = 1
-  while count <= window.size / 4 {
-    early = Forecast(window[..window.size - count], @blur_kib, @least_jump_kib())
-    if window.last_items(count).count(low => early.is_above(low)) > count / 2 { return true }
-    count *= 2
-  }
-
-  whole = Forecast(window, @blur_kib, @least_jump_kib())
-  @later_readings().any(reading => whole.is_above(reading))
-}
-
-// The readings after the last low. Those within a cycle of the end are left out, since they may
-// have caught the service shutting down, apart from a low that's known not to have.
-fn Evidence.later_readings(self) -> List<Point> {
-  until_ms = @samples[@samples.size - 1].at_ms - @usual_cycle_time().ms()
-  var later =
-    @samples[@cycles[@cycles.size - 1].end + 1..].filter(sample => sample.at_ms <= until_ms)
-  if low_since_cycles(self) is some(low) { later.push(@samples[low]) }
-  later.map(sample => as_point(sample, @samples[0]))
-}
 
 // What counts is whether the floor is rising now. So this goes by its later half, unless the whole
 // floor is flat, which gives a narrower range. Neither reaches back past a sudden fall.
@@ -500,7 +380,7 @@ fn Evidence.explain_doubt(self, contest: Contest, growth: Growth) -> Verdict {
     if count > 0 { return @unsure(:stepping, @usual_cycle_time() * count) }
   }
 
-  if growth.low() > @tolerance() and @left_to_regain() is some(kib) {
+  if growth.low() > @tolerance() and kib_below_earlier_height(self) is some(kib) {
     return @unsure(:regaining, from_hours(kib / growth.rate))
   }
 

@@ -12,7 +12,8 @@ import /src/hours { in_hours }
 import /src/periods { Period, missing_time, required_periods }
 import /src/stats
 import /src/swing { Swing, thin_out }
-import /src/verdict { Evidence, lost_share }
+import /src/verdict { Evidence }
+import ./leak { lost_share }
 
 // A step takes up to this long, or a third of a period if that's less.
 const longest_single_step = 3h
