@@ -6,9 +6,8 @@ import ./assessment { Assessment, Doubt, Trend, Verdict, as_wait }
 import ./criteria { Criteria }
 import ./cycles { Cycle, are_complete, find_cycles, usual_cycle_time, watched }
 import ./floor { Point, later_half }
-import ./growth { Growth, measure_growth }
+import ./growth { measure_growth }
 import ./hidden_fall { find_hidden_fall }
-import ./hours { from_hours }
 import ./humps { swing_in_readings }
 import ./jumps
 import ./promises {
@@ -16,17 +15,17 @@ import ./promises {
   is_cleared_only_since_fall, is_no_leak_if_it_comes_back, waits_for_periods,
 }
 import ./rules/comeback { came_back }
-import ./rules/leak { find_leak, find_leak_since_fall, is_plain_leak, kib_below_earlier_height }
+import ./rules/leak { find_leak, find_leak_since_fall, is_plain_leak }
 import ./rules/lulls { check_lulls, find_lulls }
-import ./rules/peaks { above_recent_peaks, check_peaks, ends_near_peaks }
+import ./rules/no_leak { has_plainly_settled, rule_out_leak }
+import ./rules/peaks { check_peaks, ends_near_peaks }
 import ./rules/repeats { check_repeats }
 import ./rules/sinking { check_sinking }
-import ./rules/stairs { may_be_stair, pending_steps }
+import ./rules/stairs { may_be_stair }
 import ./rules/teeth { may_be_tooth }
 import ./rules/too_few { check_hidden_fall, check_periods, too_few_cycles }
-import ./rules/too_wide { too_wide }
 import ./series { Sample, last_readings }
-import ./shapes { Contest, Shape, compare_shapes }
+import ./shapes { Shape, compare_shapes }
 import ./stats
 import ./stretch { in_stretch, is_cut, stretch_start, watched_in_stretch }
 import ./traffic { Traffic }
@@ -114,7 +113,7 @@ fn weigh(samples: [Sample], criteria: Criteria) -> Assessment {
     is_plain = criteria.period is none and find_hidden_fall(evidence) is none
     (if is_plain and is_plain_leak(evidence) { result.verdict is :leak })
       and (if is_plain
-          and evidence.has_plainly_settled()
+          and has_plainly_settled(evidence)
           and ends_near_peaks(samples, result.cycles) {
             result.verdict is :no_leak
           })
@@ -218,26 +217,6 @@ pub fn Evidence.new(samples: [Sample], cycles: [Cycle], criteria: Criteria) -> E
   Evidence { samples, cycles, floor, blur_kib, traffic, criteria, fall }
 }
 
-// The floor is flat or has leveled off, with no fall or lull, and nothing has climbed lately.
-spec fn Evidence.has_plainly_settled(self) -> Bool {
-  @has_settled_as(compare_shapes(@floor).winner)
-}
-
-spec fn Evidence.has_settled_as(self, winner: Shape) -> Bool {
-  later = later_half(@floor)
-  @fall is none
-    and (winner == :leveling or (winner == :flat and @is_within_tolerance(@floor)))
-    and @is_within_tolerance(later)
-    and above_recent_peaks(self) is none
-    and @upturn(later) is none
-}
-
-spec fn Evidence.is_within_tolerance(self, window: [Point]) -> Bool {
-  range = @trend(window).growth
-  find_lulls(window).is_empty()
-    and -F64(@criteria.tolerance) <= range.low() <= range.high() <= F64(@criteria.tolerance)
-}
-
 // A sudden fall is no evidence that growth has stopped, so only the floor since can clear a
 // service.
 fn Evidence.judge(self) -> Assessment {
@@ -253,7 +232,7 @@ fn Evidence.judge(self) -> Assessment {
     result.verdict is :leak and result.trend?.cycle_count == @floor.size
   }
 
-  claim if @cycles.size >= @criteria.required_cycles and @has_plainly_settled() {
+  claim if @cycles.size >= @criteria.required_cycles and has_plainly_settled(self) {
     result.verdict is :no_leak
       and result.trend is some(trend)
       and trend.growth.low() >= -@tolerance()
@@ -270,15 +249,15 @@ fn Evidence.judge(self) -> Assessment {
 
   contest = compare_shapes(@floor)
   if find_leak(self, contest) is some(found) { return found }
-  if @fall is none { return @rule_out_leak(contest) }
+  if @fall is none { return rule_out_leak(self, contest) }
 
   since = @since_fall()
   if since.size < @criteria.required_cycles { return too_few_cycles(self) }
   contest_since = compare_shapes(since)
-  find_leak_since_fall(self, contest_since) else @rule_out_leak(contest_since)
+  find_leak_since_fall(self, contest_since) else rule_out_leak(self, contest_since)
 }
 
-spec fn Evidence.is_latest(self, trend: Trend) -> Bool {
+pub spec fn Evidence.is_latest(self, trend: Trend) -> Bool {
   growth.min_points <= trend.cycle_count <= @floor.size
     and identical(trend.growth, measure_growth(@floor.last_items(trend.cycle_count), @blur_kib))
 }
@@ -309,89 +288,6 @@ pub fn Evidence.since_fall(self) -> [Point] { @floor[(@fall else 0)..] }
 pub fn Evidence.recent_lows(self) -> [Point] { later_half(@floor).last_items(@since_fall().size) }
 
 pub fn Evidence.usual_cycle_time(self) -> Duration { usual_cycle_time(@samples, @cycles) }
-
-// What counts is whether the floor is rising now. So this goes by its later half, unless the whole
-// floor is flat, which gives a narrower range. Neither reaches back past a sudden fall.
-fn Evidence.rule_out_leak(self, contest: Contest) -> Assessment {
-  claim result.cycles == @cycles and result.verdict is not :leak
-  claim agrees_with_range(result, @criteria)
-  claim if result.verdict is :no_leak {
-    result.trend is some(trend) and @is_latest(trend) and trend.cycle_count <= @since_fall().size
-  }
-
-  claim if @floor.size >= shapes.min_points and @has_settled_as(contest.winner) {
-    result.verdict is :no_leak
-      and result.trend is some(trend)
-      and trend.growth.low() >= -@tolerance()
-      and find_lulls(@floor.last_items(trend.cycle_count)).is_empty()
-  }
-
-  claim if result.verdict is :unsure(:stepping, _) { @sudden_rises().size > 0 }
-
-  since = @since_fall()
-  window = @recent_lows()
-  recent = @trend(window)
-  is_flat = contest.winner == :flat and recent.growth.rate.abs() <= @tolerance()
-  trend = if is_flat { @trend(since) } else { recent }
-  verdict: Verdict = if trend.growth.high() <= @tolerance() {
-    pending_steps(self, contest) else above_recent_peaks(self) else :no_leak
-  } else {
-    @explain_doubt(contest, trend.growth)
-  }
-
-  if verdict == :no_leak and @upturn(window) is some(climb) {
-    return Assessment {
-      verdict: @unsure(:turned_up, watched(@samples) / 2),
-      cycles: @cycles,
-      trend: climb,
-      contest,
-    }
-  }
-
-  Assessment { verdict, cycles: @cycles, trend, contest }
-}
-
-// A recent trend that's clearly above the tolerance. A fall that was too slow, small or brief to
-// count can hide one, so this tries the floor since its lowest point. So can a long flat past, so
-// it also tries ever longer stretches at the end.
-fn Evidence.upturn(self, window: [Point]) -> Trend? {
-  lowest = window.find_min_by(point => point.kib) else panic("there are cycles")
-  if @clear_climb(window[lowest..]) is some(trend) { return trend }
-
-  var count: Int = @criteria.required_cycles
-  while count < window.size {
-    if @clear_climb(window.last_items(count)) is some(trend) { return trend }
-    count += count / 2
-  }
-
-  none
-}
-
-fn Evidence.clear_climb(self, lows: [Point]) -> Trend? {
-  if lows.size < growth.min_points { return none }
-  trend = @trend(lows)
-  if trend.growth.low() > @tolerance() { trend } else { none }
-}
-
-fn Evidence.explain_doubt(self, contest: Contest, growth: Growth) -> Verdict {
-  if contest.winner == :steps and @sudden_rises().last() is some(last_rise) {
-    // After this many more cycles, the last step has passed into the earlier half.
-    count = 2 * @floor.count(low => low.hour <= last_rise) - @floor.size
-    if count > 0 { return @unsure(:stepping, @usual_cycle_time() * count) }
-  }
-
-  if growth.low() > @tolerance() and kib_below_earlier_height(self) is some(kib) {
-    return @unsure(:regaining, from_hours(kib / growth.rate))
-  }
-
-  has_risen = @trend(@since_fall()).growth.low() > @tolerance()
-  is_still_warming = contest.winner == :leveling and has_risen and growth.rate > @tolerance()
-  if is_still_warming or growth.low() > @tolerance() {
-    return @unsure(:unsteady, watched(@samples))
-  }
-
-  too_wide(self, growth)
-}
 
 // A quarter more than was watched, since less would hardly change the evidence.
 pub fn Evidence.least_wait(self) -> Duration { watched(@samples) / 4 }
