@@ -1,10 +1,10 @@
 // Finds a sudden fall that the floor's own lows don't show. The first low of a watch ends no cycle,
 // and if the cleanups pause after a fall, there's just one low for all the time that it lasts.
 import ./cycles { Cycle, find_minor_cycles, has_gap }
+import ./evidence { Evidence }
 import ./floor { Point, as_point }
 import ./jumps
 import ./series { Sample }
-import ./verdict { Evidence }
 
 // The position of the lowest reading after such a fall.
 pub fn find_hidden_fall(evidence: Evidence) -> Size? {

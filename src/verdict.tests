@@ -1,4 +1,5 @@
 import random
+import ./assessment { Verdict }
 import ./graphs { Teeth, flushed, graph, pick, sample, sawtooth, slow_teeth }
 
 // A day of noisy teeth. A test that calls this runs once for each seed.

@@ -2,6 +2,7 @@
 import /src/assessment { Assessment, Verdict }
 import /src/bursts { flatten_bursts }
 import /src/cycles { watched }
+import /src/evidence { Evidence }
 import /src/floor { Point, as_point, condense, later_half }
 import /src/forecast { Forecast }
 import /src/growth { least_slowdown, measure_growth }
@@ -9,7 +10,6 @@ import /src/hidden_fall { low_since_cycles }
 import /src/jumps
 import /src/shapes { Contest, compare_shapes }
 import /src/stats
-import /src/verdict { Evidence }
 import ./lulls { find_lulls }
 
 // Growth is steady if its later half is known to keep this share of its earlier half's rate. More

@@ -1,10 +1,10 @@
 // A lull is a long stretch with no low in it, because the readings or the cleanups paused.
 import /src/assessment { Assessment, as_wait }
+import /src/evidence { Evidence }
 import /src/floor { Point, span_hours }
 import /src/hours { from_hours }
 import /src/jumps
 import /src/stats
-import /src/verdict { Evidence }
 import ./too_wide { watch_factor_to_settle }
 
 // A lull is over this many times as long as the usual time between two lows.

@@ -1,12 +1,12 @@
 // Clears a floor in which no leak was found, or says why it can't be cleared.
 import /src/assessment { Assessment, Trend, Verdict }
 import /src/cycles { watched }
+import /src/evidence { Evidence }
 import /src/floor { Point, later_half }
 import /src/growth { Growth }
 import /src/hours { from_hours }
 import /src/promises { agrees_with_range }
 import /src/shapes { Contest, Shape, compare_shapes }
-import /src/verdict { Evidence }
 import ./leak { kib_below_earlier_height }
 import ./lulls { find_lulls }
 import ./peaks { above_recent_peaks }

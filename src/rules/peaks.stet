@@ -7,10 +7,10 @@
 // by what the floor moved in that cycle, so going by either for both would change some verdicts.
 import /src/assessment { Assessment, Verdict }
 import /src/cycles { Cycle, are_complete, watched }
+import /src/evidence { Evidence }
 import /src/hours { gained_in, in_hours }
 import /src/promises { is_cleared_only_near_its_peaks }
 import /src/series { Sample, last_readings }
-import /src/verdict { Evidence }
 
 // Memory that hasn't come down in this many cycles' time has stayed up.
 const brief_cycles = 3

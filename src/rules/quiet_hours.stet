@@ -1,12 +1,12 @@
 // With a period, only the quiet hours show where the floor is. So they have to have been seen often
 // enough, and nothing that has happened since may cast doubt on them.
 import /src/assessment { Trend, Verdict, as_wait }
+import /src/evidence { Evidence }
 import /src/floor { Point, as_point }
 import /src/hours { from_hours, in_hours }
 import /src/periods { Period }
 import /src/stats
 import /src/swing { thin_out }
-import /src/verdict { Evidence }
 
 // The low before the last has its say if it's within this share of a period of it.
 const end_share = 1.0 / 16.0

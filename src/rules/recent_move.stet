@@ -2,13 +2,13 @@
 // leak" needs three periods since.
 import /src/assessment { Verdict, as_wait }
 import /src/cycles { watched }
+import /src/evidence { Evidence }
 import /src/floor { Point, as_point, condense, median_rate }
 import /src/growth
 import /src/jumps { Direction, find_rises, max_rise_points }
 import /src/periods { Period, missing_time }
 import /src/series { Sample }
 import /src/traffic { Traffic }
-import /src/verdict { Evidence }
 
 // A step is looked for among this many lows, at the least, from before the last three periods.
 const least_earlier_lows = 8

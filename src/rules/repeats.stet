@@ -1,7 +1,7 @@
 // With a period, a verdict also has to hold when like is compared with like.
 import /src/assessment { Assessment, Verdict }
+import /src/evidence { Evidence }
 import /src/promises { is_no_leak_if_it_comes_back }
-import /src/verdict { Evidence }
 import ./comeback { came_back }
 import ./quiet_hours { low_quiet, odd_ending, rare_quiet, regained_flush }
 import ./recent_move { recent_move }

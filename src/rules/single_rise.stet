@@ -7,12 +7,12 @@
 // periods.
 import /src/assessment { Trend, Verdict }
 import /src/cycles { watched }
+import /src/evidence { Evidence }
 import /src/floor { Point, as_point, kib_between, rate_between }
 import /src/hours { in_hours }
 import /src/periods { Period, missing_time, required_periods }
 import /src/stats
 import /src/swing { Swing, thin_out }
-import /src/verdict { Evidence }
 import ./leak { lost_share }
 
 // A step takes up to this long, or a third of a period if that's less.

@@ -2,9 +2,9 @@
 // range reaches below minus the tolerance, as it is or with any one lull left out.
 import /src/assessment { Assessment, Trend }
 import /src/cycles { watched }
+import /src/evidence { Evidence }
 import /src/growth { Growth }
 import /src/promises { is_cleared_only_if_not_sinking }
-import /src/verdict { Evidence }
 import ./lulls { close_lull, find_lulls }
 import ./too_wide { too_wide }
 

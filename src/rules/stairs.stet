@@ -9,6 +9,7 @@ import /src/allowance { Allowance, allow_for_swing }
 import /src/assessment { Doubt, Verdict, as_wait }
 import /src/criteria { Criteria }
 import /src/cycles { Cycle, find_minor_cycles, usual_cycle_time }
+import /src/evidence { Evidence }
 import /src/floor { Point, kib_between }
 import /src/hours { from_hours, in_hours }
 import /src/jumps
@@ -16,7 +17,6 @@ import /src/series { Sample }
 import /src/shapes { Contest }
 import /src/stats
 import /src/swing { thin_out }
-import /src/verdict { Evidence }
 
 // A rise that takes longer than this is a climb, and not a step.
 const longest_stair_rise = 24h

@@ -3,11 +3,11 @@
 import /src/assessment { Assessment, Doubt, as_wait }
 import /src/criteria { Criteria }
 import /src/cycles { watched }
+import /src/evidence { Evidence }
 import /src/growth
 import /src/hidden_fall { find_hidden_fall }
 import /src/periods { has_three_periods, missing_time }
 import /src/promises { waits_for_periods }
-import /src/verdict { Evidence }
 
 // The floor has too few cycles, in all or since its last sudden fall.
 pub fn too_few_cycles(evidence: Evidence) -> Assessment {

@@ -1,9 +1,9 @@
 // A growth range that takes in an end of the tolerance tells nothing. A longer watch narrows it.
 import /src/assessment { Verdict }
 import /src/cycles { watched }
+import /src/evidence { Evidence }
 import /src/growth { Growth }
 import /src/hours { from_hours, in_hours }
-import /src/verdict { Evidence }
 
 pub fn too_wide(evidence: Evidence, growth: Growth) -> Verdict {
   // It's only the floor since a fall that has to be watched for longer.

@@ -1,9 +1,20 @@
-// How the whole of a series can hold back a verdict that went by only its latest cycles.
-part of verdict
-
 // The cycles behind a range may be just one tooth or one stair of a longer story. So the whole
 // series can hold a verdict back, but it gives none and changes nothing else.
-fn check_whole_series(take found: Assessment, samples: [Sample], criteria: Criteria) -> Assessment {
+import /src/assessment { Assessment }
+import /src/criteria { Criteria }
+import /src/cycles { find_cycles, usual_cycle_time }
+import /src/promises { is_no_leak_if_it_comes_back }
+import /src/series { Sample }
+import /src/stretch { in_stretch, is_cut, stretch_start }
+import ./comeback { came_back }
+import ./stairs { may_be_stair }
+import ./teeth { may_be_tooth }
+
+pub fn check_whole_series(
+  take found: Assessment,
+  samples: [Sample],
+  criteria: Criteria,
+) -> Assessment {
   require samples.size > 0
 
   claim identical(result, Assessment { ..found, verdict: result.verdict })
@@ -32,8 +43,8 @@ fn check_whole_series(take found: Assessment, samples: [Sample], criteria: Crite
   doubted = if found.verdict == :no_leak {
     may_be_stair(samples, cycles, length, criteria)
   } else if was_cut and came_back(samples, cycles, criteria) is some(doubt) {
-    // The series' periods begin at other times than the stretch's. It has no least wait, since a
-    // share of the stretch says nothing about those.
+    // The series' periods begin at other times than the stretch's. This asks for just one
+    // more of them, however long the watch was.
     doubt
   } else {
     may_be_tooth(samples, length, criteria)
