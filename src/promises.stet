@@ -1,8 +1,11 @@
 // What an assessment promises, in terms that the claims use. None of this is built, and it's
 // written apart from the code that it checks, so that one slip can't change both.
+import ./allowance { allow_for_swing }
 import ./assessment { Assessment, Verdict }
 import ./criteria { Criteria }
 import ./cycles { Cycle }
+import ./growth { measure_growth }
+import ./jumps
 import ./periods { has_three_periods }
 import ./rules/comeback { comes_back_each_period }
 import ./series { Sample }
@@ -72,5 +75,29 @@ pub spec fn is_no_leak_if_it_comes_back(
     not comes_back_each_period(samples, cycles, period)
   } else {
     true
+  }
+}
+
+// The fall and the range are those of the samples' own floor, and the range is of its latest lows.
+pub spec fn is_measured_on_latest_lows(
+  assessment: Assessment,
+  samples: [Sample],
+  criteria: Criteria,
+) -> Bool {
+  allowance = allow_for_swing(samples, assessment.cycles, criteria.period)
+  (lows, blur) = (allowance.floor, allowance.blur_kib)
+  assessment.fall == jumps.find_last_fall(lows, max(F64(criteria.min_drop), 2.0 * blur))
+    and if assessment.verdict is :leak | :no_leak {
+      assessment.trend is some(trend)
+        and growth.min_points <= trend.cycle_count <= lows.size
+        and identical(trend.growth, measure_growth(lows.last_items(trend.cycle_count), blur))
+    } else {
+      true
+    }
+}
+
+pub spec fn never_falls(samples: [Sample]) -> Bool {
+  every i in 0..samples.size {
+    every j in i..samples.size { samples[i].held_kib <= samples[j].held_kib }
   }
 }

@@ -1,16 +1,23 @@
-// Weighs the cycles, the shapes and the growth of one series, and decides.
-import ./allowance { allow_for_swing }
+// The steps from the readings of one series to a verdict.
+//
+//   1. `assess` picks the readings to judge: the stretch of `--last`, without any shutdown.
+//   2. `weigh` finds their cycles, and measures the floor beneath those.
+//   3. `judge_floor` looks for a leak, and otherwise tries to clear the floor. Only this step can
+//      say "leak" or "no leak".
+//   4. `weigh` puts that through five checks, any of which can turn it into "unsure".
+//   5. `assess` does so with two more, which look beyond the readings that were judged.
+//
+// Each rule is in rules/, and the terms of the claims are in promises.stet or beside their rule.
 import ./assessment { Assessment, as_wait }
 import ./criteria { Criteria }
 import ./cycles { are_complete, find_cycles, watched }
 import ./evidence { Evidence }
-import ./growth { measure_growth }
 import ./hidden_fall { find_hidden_fall }
 import ./humps { swing_in_readings }
-import ./jumps
 import ./promises {
   agrees_with_range, is_cleared_only_if_not_sinking, is_cleared_only_near_its_peaks,
-  is_cleared_only_since_fall, is_no_leak_if_it_comes_back, waits_for_periods,
+  is_cleared_only_since_fall, is_measured_on_latest_lows, is_no_leak_if_it_comes_back, never_falls,
+  waits_for_periods,
 }
 import ./rules/leak { find_leak, find_leak_since_fall, is_plain_leak }
 import ./rules/lulls { check_lulls, find_lulls }
@@ -65,7 +72,7 @@ pub fn assess(samples: [Sample], criteria: Criteria, has_ended: Bool = false) ->
   judged = if has_ended { before_shutdown(stretch, criteria) } else { stretch }
   var found = weigh(judged, criteria)
 
-  // A shutdown isn't judged, but it's time that was watched.
+  // Too few periods replaces any other doubt. A shutdown isn't judged, but it counts toward them.
   found = check_periods(found, watched_in_stretch(samples, criteria.last), criteria)
   check_whole_series(found, samples, criteria)
 }
@@ -84,28 +91,18 @@ fn weigh(samples: [Sample], criteria: Criteria) -> Assessment {
 
   // The cycles, the fall and the range that those claims go by are the samples' own.
   claim result.cycles == find_cycles(samples, criteria.min_drop, criteria.period)
-  claim if result.cycles.size > 0 {
-    allowance = allow_for_swing(samples, result.cycles, criteria.period)
-    (lows, blur) = (allowance.floor, allowance.blur_kib)
-    result.fall == jumps.find_last_fall(lows, max(F64(criteria.min_drop), 2.0 * blur))
-      and if result.verdict is :leak | :no_leak {
-        result.trend is some(trend)
-          and growth.min_points <= trend.cycle_count <= lows.size
-          and identical(trend.growth, measure_growth(lows.last_items(trend.cycle_count), blur))
-      }
-  }
+  claim if result.cycles.size > 0 { is_measured_on_latest_lows(result, samples, criteria) }
 
   // It isn't unsure when the evidence is plain, and it speaks of steps only if it found one up. A
   // period gives more reasons for doubt.
   claim if result.cycles.size >= criteria.required_cycles {
     evidence = Evidence(samples, result.cycles, criteria)
     is_plain = criteria.period is none and find_hidden_fall(evidence) is none
+    is_near_peaks = ends_near_peaks(samples, result.cycles)
     (if is_plain and is_plain_leak(evidence) { result.verdict is :leak })
-      and (if is_plain
-          and has_plainly_settled(evidence)
-          and ends_near_peaks(samples, result.cycles) {
-            result.verdict is :no_leak
-          })
+      and (if is_plain and has_plainly_settled(evidence) and is_near_peaks {
+        result.verdict is :no_leak
+      })
       and (if result.verdict is :unsure(:stepping, _) { evidence.sudden_rises().size > 0 })
   }
 
@@ -120,11 +117,7 @@ fn weigh(samples: [Sample], criteria: Criteria) -> Assessment {
   }
 
   // However steeply memory rises, it isn't called a leak if no cleanup was ever seen.
-  claim if (every i in 0..samples.size {
-    every j in i..samples.size { samples[i].held_kib <= samples[j].held_kib }
-  }) {
-    result.verdict is not :leak
-  }
+  claim if never_falls(samples) { result.verdict is not :leak }
 
   cycles = find_cycles(samples, criteria.min_drop, criteria.period)
   if cycles.is_empty() {
@@ -136,14 +129,20 @@ fn weigh(samples: [Sample], criteria: Criteria) -> Assessment {
   prove samples[cycles[0].end].held_kib < samples[cycles[0].peak].held_kib
 
   evidence = Evidence(samples, cycles, criteria)
-  by_cycles =
-    check_repeats(evidence, check_sinking(evidence, check_lulls(evidence, judge_floor(evidence))))
-  found = check_peaks(evidence, check_hidden_fall(evidence, by_cycles))
+  var found = judge_floor(evidence)
+
+  // A check keeps any doubt that it's given, so their order can't change whether there's a verdict.
+  // But it does change the report, which has the reason, the range and the wait of the first doubt.
+  // Only `check_repeats` may lengthen that wait.
+  found = check_lulls(evidence, found)
+  found = check_sinking(evidence, found)
+  found = check_repeats(evidence, found)
+  found = check_hidden_fall(evidence, found)
+  found = check_peaks(evidence, found)
   evidence.describe(found)
 }
 
-// A sudden fall is no evidence that growth has stopped, so only the floor since can clear a
-// service.
+// The verdict that the floor's shape and growth give, before any of the checks.
 fn judge_floor(evidence: Evidence) -> Assessment {
   claim result.cycles == evidence.cycles
   claim agrees_with_range(result, evidence.criteria)
@@ -173,14 +172,16 @@ fn judge_floor(evidence: Evidence) -> Assessment {
     result.verdict is :unsure(:too_few_cycles | :just_fell, _)
   }
 
-  if evidence.cycles.size < evidence.criteria.required_cycles { return too_few_cycles(evidence) }
+  required = evidence.criteria.required_cycles
+  if evidence.cycles.size < required { return too_few_cycles(evidence) }
 
   contest = compare_shapes(evidence.floor)
   if find_leak(evidence, contest) is some(found) { return found }
   if evidence.fall is none { return rule_out_leak(evidence, contest) }
 
+  // A sudden fall is no evidence that growth has stopped, so only the floor since can clear it.
   since = evidence.since_fall()
-  if since.size < evidence.criteria.required_cycles { return too_few_cycles(evidence) }
+  if since.size < required { return too_few_cycles(evidence) }
   contest_since = compare_shapes(since)
   find_leak_since_fall(evidence, contest_since) else rule_out_leak(evidence, contest_since)
 }

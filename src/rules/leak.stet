@@ -41,7 +41,7 @@ pub fn find_leak(evidence: Evidence, contest: Contest) -> Assessment? {
   judge_growth(evidence, later, compare_shapes(later), kept_share_after_warm_up)
 }
 
-// The same goes for the floor since a sudden fall, and `contest` is for those lows alone.
+// Tries just the floor since the last sudden fall. `contest` is for those lows alone.
 pub fn find_leak_since_fall(evidence: Evidence, contest: Contest) -> Assessment? {
   judge_growth(evidence, evidence.since_fall(), contest, kept_share_after_warm_up)
 }
@@ -121,14 +121,14 @@ fn has_fallen_behind(evidence: Evidence, window: [Point]) -> Bool {
 // The readings after the last low. Those within a cycle of the end are left out, since they may
 // have caught the service shutting down, apart from a low that's known not to have.
 fn later_readings(evidence: Evidence) -> List<Point> {
-  until_ms = evidence.samples[evidence.samples.size - 1].at_ms - evidence.usual_cycle_time().ms()
-  var later = evidence.samples[evidence.cycles[evidence.cycles.size - 1].end + 1..].filter(
-    sample => sample.at_ms <= until_ms
-  )
-  if low_since_cycles(evidence) is some(low) { later.push(evidence.samples[low]) }
-  later.map(sample => as_point(sample, evidence.samples[0]))
+  Evidence { samples, cycles, .. } = evidence
+  until_ms = samples[samples.size - 1].at_ms - evidence.usual_cycle_time().ms()
+  var later = samples[cycles[cycles.size - 1].end + 1..].filter(sample => sample.at_ms <= until_ms)
+  if low_since_cycles(evidence) is some(low) { later.push(samples[low]) }
+  later.map(sample => as_point(sample, samples[0]))
 }
 
+// How far the floor has yet to climb after a sudden fall, if it hasn't passed its earlier height.
 pub fn kib_below_earlier_height(evidence: Evidence) -> F64? {
   fall = try evidence.fall
   jumps.left_to_regain(floor_without_bursts(evidence), fall, evidence.least_jump_kib())

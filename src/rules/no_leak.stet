@@ -28,12 +28,8 @@ spec fn has_settled_as(evidence: Evidence, winner: Shape) -> Bool {
 }
 
 spec fn is_within_tolerance(evidence: Evidence, window: [Point]) -> Bool {
-  range = evidence.trend(window).growth
-  find_lulls(window).is_empty()
-    and -F64(evidence.criteria.tolerance)
-      <= range.low()
-      <= range.high()
-      <= F64(evidence.criteria.tolerance)
+  (range, tolerance) = (evidence.trend(window).growth, F64(evidence.criteria.tolerance))
+  find_lulls(window).is_empty() and -tolerance <= range.low() <= range.high() <= tolerance
 }
 
 // What counts is whether the floor is rising now. So this goes by its later half, unless the whole
