@@ -1,4 +1,4 @@
-import ./graphs { Day, Teeth, days_of, graph, sample, sawtooth }
+import ./graphs { Day, Teeth, graph, readings_before, sample, sawtooth }
 
 const one_mib = 1024
 
@@ -51,7 +51,7 @@ test "too few readings have no cycles" {
 }
 
 test "major cleanups are followed where the lows of minor ones form a sawtooth" {
-  teeth = Teeth { hours: 12.5, period_seconds: 61.0, floor_noise_mib: 0.3, seed: each(0..3) }
+  teeth = Teeth { hours: 12.5, cycle_seconds: 61.0, floor_noise_mib: 0.3, seed: each(0..3) }
   samples = sawtooth(teeth, hour => 100.0 + 200.0 * hour.floor_mod(1.0))
   cycles = find_cycles(samples, one_mib)
   expect cycles.size == 11
@@ -75,7 +75,7 @@ test "a low that memory rests at isn't blurred" {
 
 test "with a period, the swing doesn't merge the cleanups within it" {
   (day, rate) = (each(Day.all), each(0.0, 2.0))
-  samples = days_of(120.0, hour => 300.0 + rate * hour + 120.0 * day.busyness(hour))
+  samples = readings_before(120.0, hour => 300.0 + rate * hour + 120.0 * day.busyness(hour))
 
   // When the office opens, the floor jumps by more than that moment's cleanup frees.
   expect find_cycles(samples, one_mib, 24h).size == if day == :office_hours { 233 } else { 238 }
@@ -93,7 +93,7 @@ test "major cleanups are still followed if they're frequent, or keep their own t
 }
 
 test "one very busy day between two quiet ones is still a swing" {
-  samples = days_of(72.0, hour => {
+  samples = readings_before(72.0, hour => {
     300.0
       + (if 24.0 <= hour < 48.0 { 200.0 } else { 30.0 }) * Day.nightly_flush.busyness(3.0 + hour)
   })
@@ -112,7 +112,7 @@ test "cleanups that come just a few times a day are each a cycle" {
   count = each(2, 3, 4)
   teeth = Teeth {
     hours: 240.1,
-    period_seconds: 86_400.0 / F64(count),
+    cycle_seconds: 86_400.0 / F64(count),
     height_mib: 200.0,
     every_seconds: 180,
   }
@@ -121,7 +121,7 @@ test "cleanups that come just a few times a day are each a cycle" {
 }
 
 test "a few stray lows don't let the swing merge the cleanups after all" {
-  samples = days_of(120.0, hour => {
+  samples = readings_before(120.0, hour => {
     is_stray = hour.floor_mod(24.0) < 6.0 and hour.floor_mod(1.0) >= 0.5
     300.0 + 80.0 * Day.wave.busyness(hour) + if is_stray { 20.0 } else { 0.0 }
   })

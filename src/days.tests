@@ -2,13 +2,12 @@
 import random
 import ./assessment { Verdict }
 import ./criteria { Criteria }
-import ./graphs { Day, Teeth, flushed, pick, sawtooth }
+import ./draws { between, draw_clean_teeth, draw_day, pick }
+import ./graphs { Day, Teeth, flush_at, hour_of, sawtooth, step_at, with_gap }
 import ./series { Sample }
 import ./verdict { assess }
 
 const daily = Criteria { period: 24h }
-
-fn between(edit rng: random.Rng, low: F64, high: F64) -> F64 { low + rng.float() * (high - low) }
 
 data Service {
   teeth: Teeth,
@@ -19,16 +18,9 @@ data Service {
 
 // Its days are all alike.
 fn draw_service(edit rng: random.Rng, hours: F64) -> Service {
-  period_seconds = pick(edit rng, [1800.0, 1730.0, 1200.0, 907.0])
   Service {
-    teeth: Teeth {
-      hours,
-      period_seconds,
-      floor_noise_mib: pick(edit rng, [0.0, 0.3, 1.5]),
-      seed: rng.below(1000),
-      every_seconds: (period_seconds / 10.0).to_int_clamped(),
-    },
-    day: Day.all[rng.below(Day.all.size)],
+    teeth: draw_clean_teeth(edit rng, hours, height_mib: 40.0),
+    day: draw_day(edit rng),
     began: pick(edit rng, [0.0, 3.0, between(edit rng, 0.0, 24.0)]),
     heights: List.filled(20, pick(edit rng, [0.0, 30.0, 80.0, 200.0])),
   }
@@ -72,12 +64,8 @@ test "there's no verdict in under three days of watching, however long the gap" 
   var rng = random.new(each(0..60))
   (seen_hours, gap_hours) = (between(edit rng, 1.0, 71.7), pick(edit rng, [0.0, 5.0, 100.0]))
   (gap_from, rate) = (between(edit rng, 0.2, 0.8) * seen_hours, each(0.0, 20.0))
-  samples = draw_service(edit rng, seen_hours + gap_hours)
-    .samples(hour => rate * hour)
-    .filter(sample => {
-      not (0.0 < F64(sample.at_ms) / 3_600_000.0 - gap_from < gap_hours)
-    })
-
+  whole = draw_service(edit rng, seen_hours + gap_hours).samples(hour => rate * hour)
+  samples = with_gap(whole, gap_from, gap_from + gap_hours)
   for found in [assess(samples, daily), assess(samples, daily, has_ended: true)] {
     expect found.verdict is :unsure(:too_few_periods, wait)
       and wait.float_seconds() / 3600.0 >= 72.0 - seen_hours
@@ -118,11 +106,11 @@ test "a step or a fall is no leak, and is cleared just when three days have been
   (hour_of_move, mib) =
     (between(edit rng, 12.0, 60.0), pick(edit rng, [-300.0, -60.0, 60.0, 300.0]))
   service = draw_service(edit rng, hour_of_move + 74.0)
-  samples = service.samples(hour => flushed(hour, hour_of_move, mib))
+  samples = service.samples(hour => step_at(hour, hour_of_move, mib))
   expect assess(samples, daily).verdict == :no_leak
 
   cut_hour = between(edit rng, max(72.0, hour_of_move + 3.0), hour_of_move + 71.0)
-  early = samples.filter(sample => F64(sample.at_ms) / 3_600_000.0 <= cut_hour)
+  early = samples.filter(sample => hour_of(sample) <= cut_hour)
   expect assess(early, daily).verdict is :unsure(_, _)
 }
 
@@ -146,7 +134,7 @@ test "a leak isn't cleared if it began late, or if a flush has given some of it 
   (began, flush_hour) =
     (hours - between(edit rng, 12.0, 40.0), between(edit rng, 0.1, 0.97) * hours)
   expect service.verdict(hour => rate * max(hour - began, 0.0)) != :no_leak
-  expect service.verdict(hour => rate * hour - flushed(hour, flush_hour, 24.0 * rate)) != :no_leak
+  expect service.verdict(hour => rate * hour + flush_at(hour, flush_hour, 24.0 * rate)) != :no_leak
 }
 
 test "any recording gets a verdict with any period" {
@@ -192,19 +180,15 @@ test "one rise is never a leak, at any hour of the day, if it takes up to three 
   hours = pick(edit rng, [72.0, 84.0, 96.0, 120.0])
   service = draw_service(edit rng, hours + gap_hours)
   (from, mib) = (between(edit rng, 1.0, hours - 4.0), pick(edit rng, [60.0, 200.0, 1000.0]))
-  samples = service
-    .samples(hour => mib * ((hour - from) / rise_hours).clamp(0.0, 1.0))
-    .filter(sample => not (0.0 < F64(sample.at_ms) / 3_600_000.0 - from < gap_hours))
-  expect assess(samples, daily).verdict != :leak
+  whole = service.samples(hour => mib * ((hour - from) / rise_hours).clamp(0.0, 1.0))
+  expect assess(with_gap(whole, from, from + gap_hours), daily).verdict != :leak
 }
 
 test "a gap doesn't hide a leak that goes on to either side of it" {
   var rng = random.new(each(0..60))
   (gap_hours, from) = (pick(edit rng, [2.0, 6.0]), between(edit rng, 5.0, 90.0))
-  samples = draw_service(edit rng, 96.0 + gap_hours)
-    .samples(hour => 4.0 * hour)
-    .filter(sample => not (0.0 < F64(sample.at_ms) / 3_600_000.0 - from < gap_hours))
-  expect assess(samples, daily).verdict == :leak
+  whole = draw_service(edit rng, 96.0 + gap_hours).samples(hour => 4.0 * hour)
+  expect assess(with_gap(whole, from, from + gap_hours), daily).verdict == :leak
 }
 
 test "nor does a long burst of work, at any hour" {
@@ -230,6 +214,6 @@ test "a climb since a flush in the last day isn't cleared, however much of it ha
   flush_hour = service.teeth.hours - hours_since
   rate = mib / hours_since * between(edit rng, 0.6, 1.1)
   verdict =
-    service.verdict(hour => rate * max(hour - flush_hour, 0.0) - flushed(hour, flush_hour, mib))
+    service.verdict(hour => rate * max(hour - flush_hour, 0.0) + flush_at(hour, flush_hour, mib))
   expect verdict != :no_leak
 }

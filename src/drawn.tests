@@ -3,36 +3,23 @@
 import random
 import ./assessment { Doubt, Verdict }
 import ./criteria { Criteria }
-import ./graphs { Teeth, flushed, pick, sawtooth, slow_teeth }
+import ./draws { between, draw_rough_teeth, pick }
+import ./graphs { Teeth, flush_at, hour_of, sawtooth, small_teeth, with_gap }
 import ./series { Sample }
 import ./verdict { assess }
-
-fn between(edit rng: random.Rng, low: F64, high: F64) -> F64 { low + rng.float() * (high - low) }
-
-fn draw_teeth(edit rng: random.Rng, cycle_count: F64, period_seconds: F64) -> Teeth {
-  Teeth {
-    hours: cycle_count * period_seconds / 3600.0,
-    period_seconds,
-    height_mib: pick(edit rng, [20.0, 40.0]),
-    floor_noise_mib: pick(edit rng, [0.0, 0.3, 1.5]),
-    jitter_mib: pick(edit rng, [0.0, 0.2]),
-    seed: rng.below(1000),
-    every_seconds: (period_seconds / between(edit rng, 8.0, 16.0)).to_int_clamped(),
-  }
-}
 
 // From barely enough cycles to plenty, over minutes or days.
 fn draw_any_watch(edit rng: random.Rng) -> Teeth {
   cycle_count = pick(edit rng, [10.0, 14.0, 20.0, 30.0, 80.0]) * between(edit rng, 1.0, 1.4)
-  period_seconds = between(edit rng, 30.0, 1800.0)
-  draw_teeth(edit rng, cycle_count, period_seconds)
+  cycle_seconds = between(edit rng, 30.0, 1800.0)
+  draw_rough_teeth(edit rng, cycle_count, cycle_seconds)
 }
 
 // Two days or more, which leaves no excuse for being unsure.
 fn draw_long_watch(edit rng: random.Rng) -> Teeth {
   cycle_count = between(edit rng, 100.0, 150.0)
-  period_seconds = between(edit rng, 1800.0, 2400.0)
-  draw_teeth(edit rng, cycle_count, period_seconds)
+  cycle_seconds = between(edit rng, 1800.0, 2400.0)
+  draw_rough_teeth(edit rng, cycle_count, cycle_seconds)
 }
 
 type Harmless = flat | step | capped_cache | tapering_cache
@@ -79,7 +66,7 @@ test "a cache that has plainly stopped filling is never called a leak, whatever 
   var rng = random.new(each(0..100))
   afterward = each(Afterward.all)
   cycle_count = between(edit rng, 200.0, 400.0)
-  teeth = draw_teeth(edit rng, cycle_count, between(edit rng, 30.0, 1800.0))
+  teeth = draw_rough_teeth(edit rng, cycle_count, between(edit rng, 30.0, 1800.0))
   latest_share = if afterward == :cleanups_go_on { 0.98 } else { 0.8 }
   full_hour = teeth.hours * between(edit rng, latest_share - 0.3, latest_share)
 
@@ -92,7 +79,7 @@ test "a cache that has plainly stopped filling is never called a leak, whatever 
   })
 
   if afterward == :cleanups_stop {
-    full = samples.partition_point(sample => F64(sample.at_ms) < full_hour * 3_600_000.0)
+    full = samples.partition_point(sample => hour_of(sample) < full_hour)
     resting_kib = samples[full].held_kib
     for edit sample in samples[full..] { sample.held_kib = resting_kib }
   }
@@ -121,10 +108,11 @@ test "a long watch finds a steady leak, and no watch clears one" {
 test "a stretch that's a leak by itself is never cleared by the flat floor before it" {
   var rng = random.new(each(0..100))
   (leaking_cycles, flat_cycles) = (between(edit rng, 20.0, 60.0), between(edit rng, 20.0, 1500.0))
-  teeth = draw_teeth(edit rng, flat_cycles + leaking_cycles, between(edit rng, 1200.0, 2400.0))
-  (began, rate) = (flat_cycles * teeth.period_seconds / 3600.0, between(edit rng, 3.0, 10.0))
+  teeth =
+    draw_rough_teeth(edit rng, flat_cycles + leaking_cycles, between(edit rng, 1200.0, 2400.0))
+  (began, rate) = (flat_cycles * teeth.cycle_seconds / 3600.0, between(edit rng, 3.0, 10.0))
   samples = sawtooth(teeth, hour => 500.0 + rate * max(hour - began, 0.0))
-  leaking = samples.filter(sample => F64(sample.at_ms) >= began * 3_600_000.0)
+  leaking = samples.filter(sample => hour_of(sample) >= began)
   expect assess(leaking, Criteria {}).verdict != :leak
     or assess(samples, Criteria {}).verdict != :no_leak
 }
@@ -133,7 +121,7 @@ test "memory that has climbed far and stayed there is never cleared, whatever ca
   var rng = random.new(each(0..200))
   teeth = draw_long_watch(edit rng)
   (burst_from, burst_mib) = (between(edit rng, 0.0, teeth.hours), between(edit rng, 0.0, 3000.0))
-  burst_hours = teeth.period_seconds / 3600.0 * between(edit rng, 0.2, 4.0)
+  burst_hours = teeth.cycle_seconds / 3600.0 * between(edit rng, 0.2, 4.0)
   var samples = sawtooth(teeth, hour => {
     500.0 + if 0.0 < hour - burst_from < burst_hours { burst_mib } else { 0.0 }
   })
@@ -154,7 +142,7 @@ test "a long watch clears a flat floor under major and minor teeth, wherever in 
   var rng = random.new(each(0..40))
   teeth = Teeth {
     hours: between(edit rng, 40.0, 50.0),
-    period_seconds: 225.0,
+    cycle_seconds: 225.0,
     height_mib: between(edit rng, 20.0, 400.0),
     every_seconds: 15,
   }
@@ -178,10 +166,7 @@ fn draw_two_watches(edit rng: random.Rng, take teeth: Teeth) -> TwoWatches {
 }
 
 fn TwoWatches.verdict_on(self, floor_mib: fn(F64) -> F64) -> Verdict {
-  samples = sawtooth(@teeth, floor_mib).filter(sample => {
-    not (0.0 < F64(sample.at_ms) / 3_600_000.0 - @gap_from_hour < @gap_hours)
-  })
-
+  samples = with_gap(sawtooth(@teeth, floor_mib), @gap_from_hour, @gap_from_hour + @gap_hours)
   assess(samples, Criteria {}).verdict
 }
 
@@ -204,16 +189,16 @@ test "a flush in or near a gap never clears a floor that has climbed ever since"
   gap_end = watches.gap_from_hour + watches.gap_hours
   near = teeth.hours * between(edit rng, 0.0, 0.04)
   flush_hour = each(watches.gap_from_hour - near, gap_end, gap_end + near)
-  expect watches.verdict_on(hour => 9000.0 + rate * hour - flushed(hour, flush_hour, flush_mib))
+  expect watches.verdict_on(hour => 9000.0 + rate * hour + flush_at(hour, flush_hour, flush_mib))
     != :no_leak
 }
 
 test "a flush just after a gap isn't taken for the end of a brief burst" {
-  watches = TwoWatches { teeth: slow_teeth(96.0), gap_from_hour: 31.0, gap_hours: 55.0 }
+  watches = TwoWatches { teeth: small_teeth(96.0), gap_from_hour: 31.0, gap_hours: 55.0 }
 
   // The faster climb shows in the lows since the flush. The slower one is lost in their blur.
   (rate, mib, expected) = each((1.5, 85.0, Doubt.turned_up), (1.2, 68.0, Doubt.lull))
-  verdict = watches.verdict_on(hour => 500.0 + rate * hour - flushed(hour, 86.9, mib))
+  verdict = watches.verdict_on(hour => 500.0 + rate * hour + flush_at(hour, 86.9, mib))
   expect verdict is :unsure(doubt, _) and doubt == expected
 }
 
@@ -221,7 +206,7 @@ test "major teeth on a flat floor are never a leak, once a watch has seen the to
   var rng = random.new(each(0..150))
   (tooth_count, lows_in_tooth) = (3 + rng.below(10), between(edit rng, 40.0, 80.0))
   cycle_count = (F64(tooth_count) - between(edit rng, 0.04, 0.3)) * lows_in_tooth
-  teeth = draw_teeth(edit rng, cycle_count, 3600.0 / lows_in_tooth)
+  teeth = draw_rough_teeth(edit rng, cycle_count, 3600.0 / lows_in_tooth)
 
   // A tooth takes an hour. All of the first and the last is watched, and a part of each other one.
   seen = List.filled_by(tooth_count, at => {
@@ -267,7 +252,7 @@ test "the time to watch is the same, however long ago an earlier brief watch was
   teeth = draw_any_watch(edit rng)
   floor = draw_settling(edit rng, each(Harmless.all), 0.01 * teeth.hours, 2.0 * teeth.hours)
   (flush_hour, flush_mib) = (between(edit rng, 0.0, teeth.hours), pick(edit rng, [0.0, 200.0]))
-  samples = sawtooth(teeth, hour => floor.floor_mib(hour) - flushed(hour, flush_hour, flush_mib))
+  samples = sawtooth(teeth, hour => floor.floor_mib(hour) + flush_at(hour, flush_hour, flush_mib))
   waits = [2, 365].map(days => {
     later = samples[2..].map(sample => Sample { ..sample, at_ms: sample.at_ms + days * 86_400_000 })
     verdict = assess(samples[..2] + later, Criteria {}).verdict
@@ -279,7 +264,7 @@ test "the time to watch is the same, however long ago an earlier brief watch was
 
 test "with too few cycles, the time that it asks for is enough, whenever the next watch begins" {
   var rng = random.new(each(0..300))
-  teeth = draw_teeth(edit rng, 100.0, between(edit rng, 30.0, 1800.0))
+  teeth = draw_rough_teeth(edit rng, 100.0, between(edit rng, 30.0, 1800.0))
   whole = sawtooth(teeth, _ => 500.0)
   first = whole[..(F64(whole.size) * between(edit rng, 0.05, 0.128)).to_int_clamped()]
   :unsure(:too_few_cycles, wait) = assess(first, Criteria {}).verdict else panic("it has 3 to 11")
@@ -312,7 +297,7 @@ test "a floor that sinks faster than the tolerance is never cleared, after a flu
   teeth = draw_any_watch(edit rng)
   rate = pick(edit rng, [1.5, 3.0, 20.0])
   (flush_hour, flush_mib) = (between(edit rng, 0.0, teeth.hours), pick(edit rng, [0.0, 500.0]))
-  samples = sawtooth(teeth, hour => 9000.0 - rate * hour - flushed(hour, flush_hour, flush_mib))
+  samples = sawtooth(teeth, hour => 9000.0 - rate * hour + flush_at(hour, flush_hour, flush_mib))
   expect assess(samples, Criteria {}).verdict is :unsure(_, _)
   expect assess(samples, Criteria {}, has_ended: true).verdict is :unsure(_, _)
 }
@@ -356,7 +341,7 @@ data BurstStory { teeth: Teeth, rate: F64, flush_hour: F64, flush_mib: F64, burs
 fn draw_burst_story(edit rng: random.Rng) -> BurstStory {
   hours = between(edit rng, 48.0, 96.0)
   cycle_count = pick(edit rng, [200.0, 400.0, 1500.0])
-  teeth = draw_teeth(edit rng, cycle_count, hours * 3600.0 / cycle_count)
+  teeth = draw_rough_teeth(edit rng, cycle_count, hours * 3600.0 / cycle_count)
   (rate, length) = (between(edit rng, 5.0, 15.0), hours * between(edit rng, 0.025, 0.055))
   (rise_share, fall_share) = (pick(edit rng, [0.001, 0.15]), pick(edit rng, [0.001, 0.15]))
   BurstStory {
@@ -376,10 +361,10 @@ fn draw_burst_story(edit rng: random.Rng) -> BurstStory {
 
 // The burst moves once in each cycle, between cleanups, since a steep slope would hide them.
 fn BurstStory.samples(self) -> List<Sample> {
-  cycle_hours = @teeth.period_seconds / 3600.0
+  cycle_hours = @teeth.cycle_seconds / 3600.0
   sawtooth(@teeth, hour => {
     burst_mib = @burst.mib_at((hour / cycle_hours).round() * cycle_hours)
-    500.0 + @rate * hour + burst_mib - flushed(hour, @flush_hour, @flush_mib)
+    500.0 + @rate * hour + burst_mib + flush_at(hour, @flush_hour, @flush_mib)
   })
 }
 
@@ -396,7 +381,7 @@ test "any other earlier height has to be passed" {
   var rng = random.new(each(0..40))
   var story = draw_burst_story(edit rng)
   (kind, hours, burst) = (each(NoBurst.all), story.teeth.hours, story.burst)
-  cycle_hours = story.teeth.period_seconds / 3600.0
+  cycle_hours = story.teeth.cycle_seconds / 3600.0
   slope = Hump { ..burst, rise_hours: 0.001, hold_hours: 0.0, fall_hours: 0.001 }
   slope_hours = hours * between(edit rng, 0.035, 0.06)
   story.burst = match kind {
@@ -408,10 +393,7 @@ test "any other earlier height has to be passed" {
 
   edge_hour = if kind == :rises_in_gap { burst.from_hour } else { story.burst.end_hour() }
   gap_hours = if kind is :rises_in_gap | :falls_in_gap { 2.5 * cycle_hours } else { 0.0 }
-  samples = story.samples().filter(sample => {
-    (F64(sample.at_ms) / 3_600_000.0 - edge_hour).abs() >= gap_hours / 2.0
-  })
-
+  samples = with_gap(story.samples(), edge_hour - gap_hours / 2.0, edge_hour + gap_hours / 2.0)
   expect assess(samples, Criteria {}).verdict is :unsure(_, _)
 }
 
@@ -426,7 +408,7 @@ test "old cycles never clear memory that has since climbed over a tooth above th
   // A tooth is at most 40 MiB more than the major one, so this is well over one above the peaks.
   climb_mib = (major_mib + 40.0) * between(edit rng, 2.4, 3.5)
   climb_hours = between(edit rng, 30.0, 300.0)
-  teeth = draw_teeth(edit rng, stop_hour + climb_hours + 3.5, 3600.0)
+  teeth = draw_rough_teeth(edit rng, stop_hour + climb_hours + 3.5, 3600.0)
   floor = sawtooth(teeth, hour => {
     500.0
       + if hour < stop_hour {
@@ -437,7 +419,7 @@ test "old cycles never clear memory that has since climbed over a tooth above th
   })
 
   samples = floor.map(sample => {
-    share = (F64(sample.at_ms) / 3_600_000.0 - stop_hour) / climb_hours
+    share = (hour_of(sample) - stop_hour) / climb_hours
     is_bare =
       share > 0.0 and (stopping == :all_for_good or (stopping == :all_for_a_while and share < 1.0))
     if is_bare {
@@ -454,7 +436,7 @@ test "old cycles never clear memory that has since climbed over a tooth above th
 test "a floor that creeps up within the tolerance is cleared, however many teeth that adds up to" {
   var rng = random.new(each(0..30))
   cycle_count = between(edit rng, 300.0, 1000.0)
-  (teeth, rate) = (draw_teeth(edit rng, cycle_count, 3600.0), between(edit rng, 0.3, 0.9))
+  (teeth, rate) = (draw_rough_teeth(edit rng, cycle_count, 3600.0), between(edit rng, 0.3, 0.9))
   expect assess(sawtooth(teeth, hour => 500.0 + rate * hour), Criteria {}).verdict == :no_leak
 }
 
@@ -474,7 +456,7 @@ test "the cycles before a flush give no verdict, whatever little has been seen s
     (between(edit rng, 0.5, 100.0), pick(edit rng, [0.0, 1.5, 4.0]))
   }
 
-  teeth = draw_teeth(edit rng, flush_hour + hours_since, 3600.0)
+  teeth = draw_rough_teeth(edit rng, flush_hour + hours_since, 3600.0)
   low_mib = 900.0 + rate_before * (flush_hour - 48.0) - flush_mib
   whole = sawtooth(teeth, hour => {
     if hour >= flush_hour { return low_mib + rate * (hour - flush_hour) }
@@ -483,9 +465,8 @@ test "the cycles before a flush give no verdict, whatever little has been seen s
 
   gap_end = flush_hour - if kind == :soon_after_gap { 0.5 } else { 0.0 }
   gap_hours = if kind == :under_major_teeth { 0.0 } else { pick(edit rng, [2.0, 6.0, 20.0]) }
-  samples = whole.filter_map(sample => {
-    hour = F64(sample.at_ms) / 3_600_000.0
-    if 0.0 < gap_end - hour < gap_hours { return none }
+  samples = with_gap(whole, gap_end - gap_hours, gap_end).map(sample => {
+    hour = hour_of(sample)
     if hour < flush_hour or major_mib > 0.0 { return sample }
     graphs.sample(sample.at_ms / 1000, low_mib + rate * (hour - flush_hour))
   })
@@ -516,14 +497,13 @@ test "nor do they clear a floor that has climbed ever since, though its few new 
   var rng = random.new(each(0..50))
   (flush_hour, rate) = (between(edit rng, 100.0, 400.0).floor(), pick(edit rng, [4.0, 20.0]))
   (bare_hours, gap_hours) = (between(edit rng, 20.0, 60.0).floor(), each(0.0, 3.0))
-  teeth = draw_teeth(edit rng, flush_hour + bare_hours + between(edit rng, 1.5, 3.5), 3600.0)
+  teeth = draw_rough_teeth(edit rng, flush_hour + bare_hours + between(edit rng, 1.5, 3.5), 3600.0)
   whole = sawtooth(teeth, hour => {
     2000.0 + if hour < flush_hour { 0.0 } else { rate * (hour - flush_hour - bare_hours - 1.0) }
   })
 
-  samples = whole.filter_map(sample => {
-    hour = F64(sample.at_ms) / 3_600_000.0
-    if 0.0 < flush_hour - hour < gap_hours { return none }
+  samples = with_gap(whole, flush_hour - gap_hours, flush_hour).map(sample => {
+    hour = hour_of(sample)
     if not (0.0 <= hour - flush_hour < bare_hours) { return sample }
     graphs.sample(sample.at_ms / 1000, 2000.0 + rate * (hour - flush_hour - bare_hours - 1.0))
   })

@@ -18,7 +18,7 @@ test "the range holds the true rate, and is narrow enough to use" {
 }
 
 test "readings that drift against the cleanups don't make a flat floor rise" {
-  growth = growth_of(Teeth { period_seconds: 59.98, height_mib: 300.0 }, 0.0)
+  growth = growth_of(Teeth { cycle_seconds: 59.98, height_mib: 300.0 }, 0.0)
   expect growth.rate > 4.0 * 1024.0
   expect growth.low() <= 0.0
 }

@@ -6,7 +6,10 @@ import server/scenarios {
 }
 import ./chart
 import ./fake_proc { FakeProcess, FakeThread, exiting }
-import ./graphs { Day, Teeth, days_of, flushed, sample, sawtooth, slow_teeth }
+import ./graphs {
+  Day, Teeth, flush_at, readings_before, readings_through, sample, sawtooth, small_teeth, step_at,
+  teeth_every, with_gap,
+}
 import ./series { Sample }
 
 fn report_on(lines: Str, options: Str = "") -> CommandResult {
@@ -81,7 +84,7 @@ test "the printed range is the one that the verdict came from" with scenarios {
   )
 
   scenarios.run(main, autostart: false, () => {
-    report = report_on_run(sawtooth(slow_teeth(6.0), hour => 100.0 + rate * hour)).stdout
+    report = report_on_run(sawtooth(small_teeth(6.0), hour => 100.0 + rate * hour)).stdout
     expect report.lines().filter(line => line.starts_with("Growth:"))
       == ["Growth:   {range} an hour over the last {cycle_count} cycles (1.0 MiB tolerated)"]
     expect report.contains("\nVerdict:  {words} ")
@@ -113,7 +116,7 @@ test "the options set the criteria" with scenarios {
 
 // A floor that starts at 600 MiB, and gives back `flush_mib` at hour 18.
 fn flushing(hours: F64, mib_an_hour: F64, flush_mib: F64) -> List<Sample> {
-  sawtooth(slow_teeth(hours), hour => 600.0 + mib_an_hour * hour - flushed(hour, 18.0, flush_mib))
+  sawtooth(small_teeth(hours), hour => 600.0 + mib_an_hour * hour + flush_at(hour, 18.0, flush_mib))
 }
 
 fn report_on_run(samples: [Sample], options: Str = "") -> CommandResult {
@@ -503,8 +506,8 @@ test "a full disk ends the watch with an error" with scenarios {
 
 test "the week between two watches isn't counted as time that was watched" with scenarios {
   scenarios.run(main, autostart: false, () => {
-    samples = sawtooth(slow_teeth(172.0), _ => 100.0)
-    report = report_on_run(samples[..=60] + samples.last_items(61)).stdout
+    samples = sawtooth(small_teeth(172.0), _ => 100.0)
+    report = report_on_run(with_gap(samples, 2.0, 170.0)).stdout
     expect report.contains("Watched:  4h in 7d 4h, 122 readings\n")
     expect report.contains("Cycles:   8 complete")
     expect report.contains("Next:     Watch for about 2h 24m more.")
@@ -512,7 +515,7 @@ test "the week between two watches isn't counted as time that was watched" with 
 }
 
 fn report_on_floor(hours: F64, floor_mib: fn(F64) -> F64) -> CommandResult {
-  report_on_run(sawtooth(Teeth { ..slow_teeth(hours), height_mib: 40.0 }, floor_mib))
+  report_on_run(sawtooth(Teeth { ..small_teeth(hours), height_mib: 40.0 }, floor_mib))
 }
 
 // Slowly gives back 400 MiB from its start.
@@ -543,7 +546,7 @@ test "a floor that has leveled off, or sinks within the tolerance, is cleared" w
 
 // A job holds 2,000 MiB from hour 5 to hour 7, and a flush frees 100 MiB at hour 14.
 fn job_and_flush(hour: F64) -> F64 {
-  (if 5.0 <= hour < 7.0 { 2000.0 } else { 0.0 }) - flushed(hour, 14.0, 100.0)
+  (if 5.0 <= hour < 7.0 { 2000.0 } else { 0.0 }) + flush_at(hour, 14.0, 100.0)
 }
 
 test "an early burst of work doesn't hide a leak, though a gradual climb counts" with scenarios {
@@ -581,7 +584,7 @@ test "a verdict needs three periods, less a hundredth of one" with scenarios {
   (rate, exit_code) = each((0.0, 0), (5.0, 1))
   ending = each("", "7,,,,ended\n")
   scenarios.run(main, autostart: false, () => {
-    samples = days_of(72.0, hour => 300.0 + rate * hour)
+    samples = readings_before(72.0, hour => 300.0 + rate * hour)
     enough = report_on(lines_for("7", samples[..=1436], _ => 0) + ending, "--period 24h")
     expect enough.exit_code == exit_code and enough.stdout.contains("24h, 3 watched")
 
@@ -594,15 +597,15 @@ test "a verdict needs three periods, less a hundredth of one" with scenarios {
 
 test "the time that's asked for is never cut short of the missing periods" with scenarios {
   scenarios.run(main, autostart: false, () => {
-    samples = days_of(each(0.1, 0.6), _ => 300.0)
+    samples = readings_before(each(0.1, 0.6), _ => 300.0)
     expect report_on_days(samples).stdout.ends_with("Next:     Watch for about 3d more.\n")
   })
 }
 
 test "gaps aren't periods, and a restart begins the count again" with scenarios {
   scenarios.run(main, autostart: false, () => {
-    samples = days_of(96.0, hour => 300.0 + 10.0 * hour)
-    gapped = report_on_days(samples[..=800] + samples[1300..])
+    samples = readings_before(96.0, hour => 300.0 + 10.0 * hour)
+    gapped = report_on_days(with_gap(samples, 40.0, 65.0))
     expect gapped.exit_code == 3 and gapped.stdout.ends_with("Watch for about 1h 3m more.\n")
 
     runs = lines_for("7", samples[..1440], _ => 0) + lines_for("8", samples[1440..], _ => 0)
@@ -615,16 +618,16 @@ test "gaps aren't periods, and a restart begins the count again" with scenarios 
 
 test "only an unsure report on 48 hours of watching, with no period, suggests one" with scenarios {
   scenarios.run(main, autostart: false, () => {
-    sinking = days_of(50.0, hour => 900.0 - 5.0 * hour)
+    sinking = readings_before(50.0, hour => 900.0 - 5.0 * hour)
     expect report_on_run(sinking[..=960]).stdout
       .contains("\nHint:     If the load repeats each day, try --period 24h.\nNext:  ")
 
     restarted = lines_for("7", sinking, _ => 0) + lines_for("8", sinking[..9], _ => 0)
     for result in [
       report_on_run(sinking[..960]),
-      report_on_run(sinking[..400] + sinking[500..]),
+      report_on_run(with_gap(sinking, 19.95, 25.0)),
       report_on_days(sinking),
-      report_on_run(days_of(50.0, _ => 300.0)),
+      report_on_run(readings_before(50.0, _ => 300.0)),
       report_on(restarted),
     ] {
       expect not result.stdout.contains("--period")
@@ -637,7 +640,7 @@ fn readers(hour: F64) -> F64 { 80.0 * Day.two_humps.busyness(hour) }
 
 test "a swing is no leak, and the report shows it" with scenarios {
   scenarios.run(main, autostart: false, () => {
-    samples = days_of(72.0, hour => 300.0 + readers(hour))
+    samples = readings_before(72.0, hour => 300.0 + readers(hour))
     result = report_on_days(samples)
     expect result.exit_code == 0
     expect result.stdout.contains("""
@@ -655,7 +658,8 @@ test "a swing is no leak, and the report shows it" with scenarios {
 
 test "three days show a leak beneath the swing" with scenarios {
   scenarios.run(main, autostart: false, () => {
-    result = report_on_days(days_of(72.0, hour => 300.0 + 3.0 * hour + readers(12.0 + hour)))
+    result =
+      report_on_days(readings_before(72.0, hour => 300.0 + 3.0 * hour + readers(12.0 + hour)))
     expect result.exit_code == 1 and result.stdout.contains("Swing:    80.0 MiB")
     expect result.stdout.contains("Growth:   2.9 MiB to 3.1 MiB an hour")
   })
@@ -668,7 +672,7 @@ test "a busy day and a quiet weekend neither make a leak nor hide one" with scen
   )
 
   scenarios.run(main, autostart: false, () => {
-    samples = days_of(168.0, hour => {
+    samples = readings_before(168.0, hour => {
       300.0 + rate * hour + scales[(hour / 24.0).floor().to_int_clamped()] * readers(3.0 + hour)
     })
 
@@ -678,10 +682,10 @@ test "a busy day and a quiet weekend neither make a leak nor hide one" with scen
 
 test "a nightly flush is no sudden fall, and a warm cache under a swing is no leak" with scenarios {
   scenarios.run(main, autostart: false, () => {
-    flushing = days_of(96.0, hour => 300.0 + 5.0 * (hour - 3.0).floor_mod(24.0))
+    flushing = readings_before(96.0, hour => 300.0 + 5.0 * (hour - 3.0).floor_mod(24.0))
     expect report_on_days(flushing).stdout.ends_with("NO LEAK. The floor is flat.\n")
 
-    warming = days_of(144.0, hour => 500.0 - 200.0 * (-hour / 2.0).exp() + readers(hour))
+    warming = readings_before(144.0, hour => 500.0 - 200.0 * (-hour / 2.0).exp() + readers(hour))
     expect report_on_days(warming).stdout.contains("NO LEAK. The floor rose and then leveled off")
   })
 }
@@ -695,7 +699,8 @@ test "after a step or a fall that doesn't repeat, no leak needs three periods si
   )
   swing = each(0.0, 1.0)
   scenarios.run(main, autostart: false, () => {
-    samples = days_of(102.0, hour => 600.0 + swing * readers(hour) - flushed(hour, 30.0, -mib))
+    samples =
+      readings_before(102.0, hour => 600.0 + swing * readers(hour) + step_at(hour, 30.0, mib))
     early = report_on_days(samples[..1920])
     expect early.exit_code == 3
     expect early.stdout.ends_with("""
@@ -710,11 +715,11 @@ test "after a step or a fall that doesn't repeat, no leak needs three periods si
 test "a step in a gap needs three periods since too, and so does a small one after weeks"
     with scenarios {
   scenarios.run(main, autostart: false, () => {
-    stepped = days_of(194.0, hour => 600.0 + readers(hour) + flushed(hour, 100.0, 30.0))
-    expect report_on_days(stepped[..1920] + stepped[2400..3800]).exit_code == 3
-    expect report_on_days(stepped[..1920] + stepped[2400..]).exit_code == 0
+    stepped = readings_before(194.0, hour => 600.0 + readers(hour) + step_at(hour, 100.0, 30.0))
+    expect report_on_days(with_gap(stepped[..3800], 95.95, 120.0)).exit_code == 3
+    expect report_on_days(with_gap(stepped, 95.95, 120.0)).exit_code == 0
 
-    late = days_of(960.0, hour => 600.0 + readers(hour) + flushed(hour, 925.0, 20.0))
+    late = readings_before(960.0, hour => 600.0 + readers(hour) + step_at(hour, 925.0, 20.0))
     expect report_on_days(late).stdout.contains("UNSURE. The floor stepped up")
   })
 }
@@ -722,7 +727,8 @@ test "a step in a gap needs three periods since too, and so does a small one aft
 test "a floor that ends above every earlier day isn't cleared until it has been quiet again"
     with scenarios {
   scenarios.run(main, autostart: false, () => {
-    samples = days_of(100.0, hour => 300.0 + (if hour > 75.0 { 1.5 } else { 1.0 }) * readers(hour))
+    samples =
+      readings_before(100.0, hour => 300.0 + (if hour > 75.0 { 1.5 } else { 1.0 }) * readers(hour))
     high = report_on_days(samples[..1720])
     expect high.exit_code == 3
     expect high.stdout.contains("UNSURE. The floor is above the same hours of every earlier period")
@@ -730,17 +736,21 @@ test "a floor that ends above every earlier day isn't cleared until it has been 
     expect report_on_days(samples[..1720 + 251]).exit_code == 0
 
     // It's enough that one earlier day was as busy.
-    twice =
-      days_of(86.0, hour => 300.0 + (if 27.0 < hour < 75.0 { 1.0 } else { 1.5 }) * readers(hour))
+    twice = readings_before(
+      86.0,
+      hour => 300.0 + (if 27.0 < hour < 75.0 { 1.0 } else { 1.5 }) * readers(hour),
+    )
     expect report_on_days(twice).exit_code == 0
-    expect report_on_days(days_of(86.0, hour => 300.0 + 0.8 * hour + readers(hour))).exit_code == 0
+    expect report_on_days(
+      readings_before(86.0, hour => 300.0 + 0.8 * hour + readers(hour))
+    ).exit_code == 0
   })
 }
 
 test "three periods of watching with only two nights in them give no verdict" with scenarios {
   rate = each(0.0, 5.0)
   scenarios.run(main, autostart: false, () => {
-    samples = days_of(144.0, hour => 300.0 + rate * hour + readers(hour))
+    samples = readings_before(144.0, hour => 300.0 + rate * hour + readers(hour))
     result = report_on_days(
       samples[240..840] + samples[1200..1800] + samples[2160..2280] + samples[2640..2770]
     )
@@ -752,11 +762,11 @@ test "three periods of watching with only two nights in them give no verdict" wi
 test "a floor that comes back to one level each day is no leak, however high it goes"
     with scenarios {
   scenarios.run(main, autostart: false, () => {
-    busier = days_of(120.0, hour => 300.0 + (1.0 + hour / 10.0) * readers(3.0 + hour))
+    busier = readings_before(120.0, hour => 300.0 + (1.0 + hour / 10.0) * readers(3.0 + hour))
     expect report_on_days(busier).exit_code == 0
 
     // Just one cleanup a day goes all the way down, and never at the same time.
-    dipping = days_of(120.0, hour => {
+    dipping = readings_before(120.0, hour => {
       300.0
         + if (hour + 5.0 * (hour / 24.0).floor()).floor_mod(24.0) < 0.4 { 0.0 } else { 3.0 * hour }
     })
@@ -767,18 +777,22 @@ test "a floor that comes back to one level each day is no leak, however high it 
 
 test "one rise between two quiet times isn't steady growth" with scenarios {
   scenarios.run(main, autostart: false, () => {
-    filling = days_of(
+    filling = readings_before(
       72.0,
       hour => 300.0 + 2.0 * (hour - 22.0).clamp(0.0, 20.0) + 2.0 * readers(9.0 + hour),
     )
-    tapering =
-      days_of(72.0, hour => 900.0 - 600.0 * (-hour / 14.0).exp() + 2.0 * readers(21.0 + hour))
+    tapering = readings_before(
+      72.0,
+      hour => 900.0 - 600.0 * (-hour / 14.0).exp() + 2.0 * readers(21.0 + hour),
+    )
     expect report_on_days(filling).exit_code != 1
     expect report_on_days(tapering).exit_code == 3
 
     // After a quick warm-up, the last day's busy hours bear out the rise.
-    leaking =
-      days_of(72.0, hour => 500.0 - 200.0 * (-hour / 2.0).exp() + 3.0 * hour + readers(hour))
+    leaking = readings_before(
+      72.0,
+      hour => 500.0 - 200.0 * (-hour / 2.0).exp() + 3.0 * hour + readers(hour),
+    )
     expect report_on_days(leaking).exit_code == 1
   })
 }
@@ -793,7 +807,7 @@ test "a service with no cleanups but its swing needs the required cycles of that
     expect early.stdout.contains("Swing:    80.0 MiB")
     expect report_on_days(samples).exit_code == exit_code
 
-    stepped = sawtooth(teeth, hour => 300.0 + readers(hour) + flushed(hour, 280.0, 30.0))
+    stepped = sawtooth(teeth, hour => 300.0 + readers(hour) + step_at(hour, 280.0, 30.0))
     expect report_on_days(stepped).stdout.contains("UNSURE. The floor stepped up")
 
     busier = sawtooth(teeth, hour => 300.0 + (if hour > 315.0 { 1.5 } else { 1.0 }) * readers(hour))
@@ -804,7 +818,7 @@ test "a service with no cleanups but its swing needs the required cycles of that
 test "a floor that has gone below its last quiet level isn't cleared, though it's busy now"
     with scenarios {
   scenarios.run(main, autostart: false, () => {
-    samples = days_of(160.0, hour => {
+    samples = readings_before(160.0, hour => {
       300.0 + 120.0 * Day.nightly_flush.busyness(hour) - 8.0 * (hour - 147.0).clamp(0.0, 5.0)
     })
 
@@ -813,13 +827,10 @@ test "a floor that has gone below its last quiet level isn't cleared, though it'
   })
 }
 
-// A reading every three minutes, up to and including `hours`, under two teeth an hour.
-fn watch_of(hours: F64, floor_mib: fn(F64) -> F64) -> List<Sample> {
-  days_of(hours + 0.02, floor_mib)
-}
-
 // Three flat days, and then one that leaks 4 MiB an hour.
-fn late_leak() -> List<Sample> { watch_of(96.0, hour => 300.0 + 4.0 * max(hour - 72.0, 0.0)) }
+fn late_leak() -> List<Sample> {
+  readings_through(96.0, hour => 300.0 + 4.0 * max(hour - 72.0, 0.0))
+}
 
 test "both commands take --last, which is written like --for and isn't stored" with scenarios {
   scenarios.run(main, autostart: false, () => {
@@ -867,7 +878,7 @@ test "only the last stretch is judged, and a reading at its very start is in it"
     )
     expect report_on_run(late_leak(), "--last 23h59m59s").stdout.contains(", 480 readings\n")
 
-    mended = watch_of(96.0, hour => 300.0 + 4.0 * min(hour, 72.0))
+    mended = readings_through(96.0, hour => 300.0 + 4.0 * min(hour, 72.0))
     expect report_on_run(mended, "--last 24h").exit_code == 0
   })
 }
@@ -889,15 +900,15 @@ test "the required cycles have to lie in the stretch, and the advice says to len
 
 test "gaps count toward the length of the stretch" with scenarios {
   scenarios.run(main, autostart: false, () => {
-    samples = watch_of(49.0, _ => 300.0)
-    result = report_on_run(samples[..=480] + samples[940..], "--last 24h")
+    samples = readings_through(49.0, _ => 300.0)
+    result = report_on_run(with_gap(samples, 24.0, 47.0), "--last 24h")
     expect result.exit_code == 3 and result.stdout.contains("the last 24h, 41 readings\n")
   })
 }
 
 test "the required periods have to lie in the stretch" with scenarios {
   scenarios.run(main, autostart: false, () => {
-    samples = watch_of(408.0, hour => 300.0 + 4.0 * max(hour - 312.0, 0.0) + readers(hour))
+    samples = readings_through(408.0, hour => 300.0 + 4.0 * max(hour - 312.0, 0.0) + readers(hour))
     enough = report_on_run(samples, "--last 96h --period 24h")
     expect enough.exit_code == 1 and enough.stdout.contains("24h, 4 watched (3 required)\nSwing: ")
 
@@ -910,8 +921,8 @@ test "the required periods have to lie in the stretch" with scenarios {
 test "a gap that begins the stretch isn't time watched, though a lone reading follows it"
     with scenarios {
   scenarios.run(main, autostart: false, () => {
-    samples = watch_of(96.0, hour => 300.0 + 4.0 * hour)
-    gapped = samples[..=200] + [samples[1400]] + samples[1600..]
+    samples = readings_through(96.0, hour => 300.0 + 4.0 * hour)
+    gapped = with_gap(with_gap(samples, 10.0, 70.0), 70.0, 80.0)
     result = report_on_run(gapped, "--last 86h --period 24h")
     expect result.exit_code == 3 and result.stdout.contains("24h, 0 watched")
   })
@@ -919,10 +930,10 @@ test "a gap that begins the stretch isn't time watched, though a lone reading fo
 
 test "the hint about --period goes by the time watched in the stretch" with scenarios {
   scenarios.run(main, autostart: false, () => {
-    sinking = watch_of(96.0, hour => 900.0 - 5.0 * hour)
+    sinking = readings_through(96.0, hour => 900.0 - 5.0 * hour)
     expect report_on_run(sinking, "--last 48h").stdout.contains("\nHint: ")
     expect not report_on_run(sinking, "--last 47h").stdout.contains("\nHint: ")
-    expect not report_on_run(sinking[..1200] + sinking[1300..], "--last 50h").stdout
+    expect not report_on_run(with_gap(sinking, 59.95, 65.0), "--last 50h").stdout
       .contains("\nHint: ")
   })
 }
@@ -930,8 +941,8 @@ test "the hint about --period goes by the time watched in the stretch" with scen
 test "earlier series are reported as before, and so is a latest one that's all in the stretch"
     with scenarios {
   scenarios.run(main, autostart: false, () => {
-    lines = lines_for("7", watch_of(each(8.0, 24.0), hour => 700.0 + 10.0 * hour), _ => 0)
-      + lines_for("8", watch_of(each(2.0, 8.0), _ => 300.0), _ => 0)
+    lines = lines_for("7", readings_through(each(8.0, 24.0), hour => 700.0 + 10.0 * hour), _ => 0)
+      + lines_for("8", readings_through(each(2.0, 8.0), _ => 300.0), _ => 0)
     plain = report_on(lines)
     for length in ["8h", "12h", "1000000h"] { expect report_on(lines, "--last {length}") == plain }
 
@@ -953,12 +964,12 @@ test "below its heading, the report is the one for the stretch's readings alone"
   hours = 4 + rng.below(if options == "" { 50 } else { 150 })
   (rate_before, rate) = (F64(rng.below(21) - 10), F64(4 * rng.below(3) - 4))
   (move_hour, move_mib) = (200.0 * rng.float(), F64(200 * rng.below(3) - 200))
-  teeth = Teeth { ..slow_teeth(200.0), floor_noise_mib: 0.3, seed: rng.below(1000) }
+  teeth = Teeth { ..small_teeth(200.0), floor_noise_mib: 0.3, seed: rng.below(1000) }
   samples = sawtooth(teeth, hour => {
     since = hour - F64(200 - hours)
     3000.0
       + since * (if since < 0.0 { rate_before } else { rate })
-      + flushed(hour, move_hour, move_mib)
+      + step_at(hour, move_hour, move_mib)
   })
 
   scenarios.run(main, autostart: false, () => {
@@ -972,7 +983,7 @@ test "below its heading, the report is the one for the stretch's readings alone"
 test "the rising side of a major tooth isn't called a leak, though it's all of the stretch"
     with scenarios {
   scenarios.run(main, autostart: false, () => {
-    samples = watch_of(119.0, hour => 300.0 + 5.0 * hour.floor_mod(24.0))
+    samples = readings_through(119.0, hour => 300.0 + 5.0 * hour.floor_mod(24.0))
     result = report_on_run(samples, "--last 12h")
     expect result.exit_code == 3
     expect result.stdout.ends_with("""
@@ -987,8 +998,10 @@ test "the rising side of a major tooth isn't called a leak, though it's all of t
 test "one stair of a climb since a fall isn't cleared, though it's all of the stretch"
     with scenarios {
   scenarios.run(main, autostart: false, () => {
-    samples =
-      watch_of(142.0, hour => 600.0 + 100.0 * (hour / 24.0).floor() - flushed(hour, 30.0, 300.0))
+    samples = readings_through(
+      142.0,
+      hour => 600.0 + 100.0 * (hour / 24.0).floor() + flush_at(hour, 30.0, 300.0),
+    )
     result = report_on_run(samples, "--last 20h")
     expect result.exit_code == 3
     expect result.stdout.contains(
@@ -996,11 +1009,6 @@ test "one stair of a climb since a fall isn't cleared, though it's all of the st
     )
     expect result.stdout.ends_with(" more, and add that to --last.\n")
   })
-}
-
-// A reading every six minutes, up to and including `hours`, under one tooth an hour.
-fn hourly_teeth(hours: F64, floor_mib: fn(F64) -> F64) -> List<Sample> {
-  sawtooth(Teeth { hours, period_seconds: 3600.0, every_seconds: 360 }, floor_mib)
 }
 
 fn is_unsure_because(result: CommandResult, reason: Str) -> Bool {
@@ -1013,31 +1021,31 @@ test "days of climbing aren't cleared by the cycles from before the cleanups sto
     with scenarios {
   scenarios.run(main, autostart: false, () => {
     reason = "The floor was level, but memory has now climbed far above its usual peaks."
-    nightly = hourly_teeth(420.0, hour => {
+    nightly = sawtooth(teeth_every(1h, 420.0), hour => {
       300.0 + 4.0 * if hour < 336.0 { hour.floor_mod(24.0) } else { hour - 336.0 }
     })
 
     expect is_unsure_because(report_on_run(nightly), reason)
 
-    days =
-      hourly_teeth(96.0, hour => if 8.0 <= hour.floor_mod(24.0) < 20.0 { 380.0 } else { 300.0 })
+    days = sawtooth(teeth_every(1h, 96.0), hour => if 8.0 <= hour.floor_mod(24.0) < 20.0 {
+      380.0
+    } else {
+      300.0
+    })
+
     climb = List.filled_by(480, at => sample(360 * (961 + at), 300.4 + 0.4 * F64(at)))
     expect is_unsure_because(report_on_days(days + climb), reason)
   })
 }
 
-fn with_gap(samples: [Sample], from_hour: Int, to_hour: Int) -> List<Sample> {
-  samples.filter(sample => not (from_hour * 3_600_000 < sample.at_ms < to_hour * 3_600_000))
-}
-
 test "a flush between two watches counts, though no complete cycle follows it" with scenarios {
   scenarios.run(main, autostart: false, () => {
-    nightly = hourly_teeth(456.0, hour => {
+    nightly = sawtooth(teeth_every(1h, 456.0), hour => {
       if hour < 336.0 { 800.0 + 4.0 * hour.floor_mod(24.0) } else { 300.0 + 4.0 * (hour - 336.0) }
     })
 
     climb = List.filled_by(481, at => sample(180 * (960 + at), 300.0 + F64(at)))
-    for samples in [with_gap(nightly, 330, 336), watch_of(47.0, _ => 800.0) + climb] {
+    for samples in [with_gap(nightly, 330.0, 336.0), readings_through(47.0, _ => 800.0) + climb] {
       expect is_unsure_because(
         report_on_run(samples),
         "The floor fell suddenly, and too few cycles have been seen since.",
@@ -1049,14 +1057,14 @@ test "a flush between two watches counts, though no complete cycle follows it" w
 test "one stair isn't cleared if the steps took hours, or the floor never fell, or fell long ago"
     with scenarios {
   scenarios.run(main, autostart: false, () => {
-    job = watch_of(234.0, hour => {
+    job = readings_through(234.0, hour => {
       if hour < 100.0 { return 800.0 }
       (days, time) = (((hour - 100.0) / 24.0).floor(), (hour - 100.0).floor_mod(24.0))
       300.0 + 100.0 * (days + max(time - 18.0, 0.0) / 6.0)
     })
 
-    never_fell = hourly_teeth(468.0, hour => 300.0 + 200.0 * (hour / 48.0).floor())
-    fell_early = watch_of(396.0, hour => {
+    never_fell = sawtooth(teeth_every(1h, 468.0), hour => 300.0 + 200.0 * (hour / 48.0).floor())
+    fell_early = readings_through(396.0, hour => {
       if hour < 24.0 { 800.0 } else { 300.0 + 200.0 * ((hour - 24.0) / 48.0).floor() }
     })
 
@@ -1073,7 +1081,7 @@ test "major teeth on a flat floor aren't a leak, though the watch began with a q
     with scenarios {
   (quiet_hours, last_rate, hours) = each((26.0, 4.4, 103.8), (312.0, 5.0, 493.8))
   scenarios.run(main, autostart: false, () => {
-    samples = watch_of(hours, hour => {
+    samples = readings_through(hours, hour => {
       rate = if hour <= quiet_hours { 0.0 } else if hour < hours - 25.8 { 4.0 } else { last_rate }
       300.0 + rate * hour.floor_mod(26.0)
     })
@@ -1088,16 +1096,20 @@ test "major teeth on a flat floor aren't a leak, though the watch began with a q
 test "with a period, one step isn't a leak, if it's sudden, takes hours or lies in a gap"
     with scenarios {
   scenarios.run(main, autostart: false, () => {
-    before_flush =
-      watch_of(72.0, hour => 300.0 + 4.0 * hour.floor_mod(24.0) + flushed(hour, 22.0, 200.0))
-    slow = watch_of(120.0, hour => {
+    before_flush = readings_through(
+      72.0,
+      hour => 300.0 + 4.0 * hour.floor_mod(24.0) + step_at(hour, 22.0, 200.0),
+    )
+    slow = readings_through(120.0, hour => {
       (if 8.0 <= hour.floor_mod(24.0) < 20.0 { 380.0 } else { 300.0 })
         + 100.0 * (hour - 91.0).clamp(0.0, 2.0)
     })
 
-    unseen =
-      watch_of(96.0, hour => 300.0 + 12.0 * hour.floor_mod(24.0) + flushed(hour, 45.0, 200.0))
-    for samples in [before_flush, slow, with_gap(unseen, 44, 50)] {
+    unseen = readings_through(
+      96.0,
+      hour => 300.0 + 12.0 * hour.floor_mod(24.0) + step_at(hour, 45.0, 200.0),
+    )
+    for samples in [before_flush, slow, with_gap(unseen, 44.0, 50.0)] {
       expect is_unsure_because(
         report_on_days(samples),
         "The floor has risen, but a single step could account for that.",
@@ -1156,7 +1168,7 @@ test "three flat days aren't said to have warmed up" with scenarios {
   scenarios.run(main, autostart: false, () => {
     teeth = Teeth {
       hours: 72.05,
-      period_seconds: 1730.0,
+      cycle_seconds: 1730.0,
       floor_noise_mib: 1.0,
       seed: 35,
       every_seconds: 180,
@@ -1170,7 +1182,7 @@ test "three flat days aren't said to have warmed up" with scenarios {
 test "with a period, a climb since a flush isn't cleared, though it's above the last quiet level"
     with scenarios {
   scenarios.run(main, autostart: false, () => {
-    samples = watch_of(240.0, hour => {
+    samples = readings_through(240.0, hour => {
       800.0
         + 12.0 * hour.floor_mod(24.0)
         + if hour > 232.0 { 20.0 * (hour - 232.0) - 200.0 } else { 0.0 }

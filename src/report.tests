@@ -1,10 +1,11 @@
 import random
-import ./graphs { Day, Teeth, pick, sawtooth, slow_teeth }
+import ./draws { draw_day, pick }
+import ./graphs { Day, Teeth, sawtooth, small_teeth }
 
 // Two to four days of teeth, on a floor that has made all of its move by a third of the way.
 fn explain_move(edit rng: random.Rng, mib: F64, share_done: fn(F64) -> F64) -> Text {
   teeth = Teeth {
-    ..slow_teeth(48.0 + 48.0 * rng.float()),
+    ..small_teeth(48.0 + 48.0 * rng.float()),
     floor_noise_mib: pick(edit rng, [0.0, 0.3, 1.5]),
     seed: rng.below(1000),
   }
@@ -49,13 +50,13 @@ test "a flat floor is said to be flat, however noisy its lows, with a swing or w
   var rng = random.new(each(0..200))
   teeth = Teeth {
     hours: pick(edit rng, [72.05, 96.0]),
-    period_seconds: pick(edit rng, [1730.0, 1800.0, 2700.0]),
+    cycle_seconds: pick(edit rng, [1730.0, 1800.0, 2700.0]),
     floor_noise_mib: pick(edit rng, [0.0, 0.3, 0.5, 1.5]),
     seed: rng.below(1000),
     every_seconds: 180,
   }
 
-  (day, began) = (Day.all[rng.below(Day.all.size)], 24.0 * rng.float())
+  (day, began) = (draw_day(edit rng), 24.0 * rng.float())
   (swing_mib, period) = each<(F64, Duration?)>((0.0, none), (80.0, 24h))
   expect explain_flat(teeth, day, began, swing_mib, period) == "NO LEAK. The floor is flat."
 }

@@ -2,22 +2,9 @@
 import random
 import ./assessment { Verdict }
 import ./criteria { Criteria }
-import ./graphs { Day, Teeth, flushed, pick, sawtooth }
+import ./draws { between, draw_clean_teeth, draw_day, pick }
+import ./graphs { Teeth, flush_at, hour_of, readings_before, sawtooth, small_teeth, step_at }
 import ./verdict { assess }
-
-fn between(edit rng: random.Rng, low: F64, high: F64) -> F64 { low + rng.float() * (high - low) }
-
-fn draw_teeth(edit rng: random.Rng, hours: F64) -> Teeth {
-  period_seconds = pick(edit rng, [1800.0, 1730.0, 1200.0, 907.0])
-  Teeth {
-    hours,
-    period_seconds,
-    height_mib: 20.0,
-    floor_noise_mib: pick(edit rng, [0.0, 0.3, 1.5]),
-    seed: rng.below(1000),
-    every_seconds: (period_seconds / 10.0).to_int_clamped(),
-  }
-}
 
 fn verdict_on_last(samples: [Sample], last: Length, period: Duration? = none) -> Verdict {
   assess(samples, Criteria { last, period }).verdict
@@ -25,9 +12,9 @@ fn verdict_on_last(samples: [Sample], last: Length, period: Duration? = none) ->
 
 test "a leak is found after twenty flat days, and a floor is cleared after twenty that leaked" {
   var rng = random.new(each(0..30))
-  (teeth, period) = (draw_teeth(edit rng, 576.0), each(none, some(24h)))
+  (teeth, period) = (draw_clean_teeth(edit rng, 576.0), each(none, some(24h)))
   swing_mib = if period is none { 0.0 } else { pick(edit rng, [30.0, 80.0, 200.0]) }
-  day = Day.all[rng.below(Day.all.size)]
+  day = draw_day(edit rng)
   began =
     sawtooth(teeth, hour => 300.0 + 4.0 * max(hour - 480.0, 0.0) + swing_mib * day.busyness(hour))
   ended = sawtooth(teeth, hour => 300.0 + 4.0 * min(hour, 480.0) + swing_mib * day.busyness(hour))
@@ -39,7 +26,7 @@ test "major teeth on a flat floor are never a leak, however little of one is in 
   var rng = random.new(each(0..300))
   (tooth_hours, tooth_mib) = (between(edit rng, 10.0, 40.0), pick(edit rng, [60.0, 200.0, 900.0]))
   quiet_hours = pick(edit rng, [0.0, 300.0])
-  teeth = draw_teeth(edit rng, quiet_hours + tooth_hours * between(edit rng, 1.1, 9.0))
+  teeth = draw_clean_teeth(edit rng, quiet_hours + tooth_hours * between(edit rng, 1.1, 9.0))
   scales = List.filled_by(10, _ => between(edit rng, 1.0, 1.3))
   whole = sawtooth(teeth, hour => {
     count = max(hour - quiet_hours, 0.0) / tooth_hours
@@ -60,15 +47,14 @@ test "major teeth on a flat floor are never a leak, however little of one is in 
 
 test "nor is a weekly tooth beneath the day's swing" {
   var rng = random.new(each(0..30))
-  (teeth, day) =
-    (draw_teeth(edit rng, between(edit rng, 420.0, 503.0)), Day.all[rng.below(Day.all.size)])
+  (teeth, day) = (draw_clean_teeth(edit rng, between(edit rng, 420.0, 503.0)), draw_day(edit rng))
   samples = sawtooth(teeth, hour => 300.0 + 3.0 * hour.floor_mod(168.0) + 80.0 * day.busyness(hour))
   expect verdict_on_last(samples, each(72h, 96h), 24h) != :leak
 }
 
 test "a rise is a leak once it has outgrown or outlasted the teeth before it" {
   (rate, hours) = each((20.0, 12.0), (2.0, 80.0))
-  samples = sawtooth(graphs.slow_teeth(240.0 + hours), hour => {
+  samples = sawtooth(small_teeth(240.0 + hours), hour => {
     300.0 + if hour < 240.0 { 6.0 * hour.floor_mod(24.0) } else { rate * (hour - 240.0) }
   })
 
@@ -81,16 +67,16 @@ type Past = flush | step | long_job | nightly_job | partial_flush | deep_flush
 
 test "a past with no sawtooth in it doesn't keep a stretch from being a leak" {
   var rng = random.new(each(0..10))
-  (teeth, past) = (draw_teeth(edit rng, 124.0), each(Past.all))
+  (teeth, past) = (draw_clean_teeth(edit rng, 124.0), each(Past.all))
   samples = sawtooth(teeth, hour => {
     then = min(hour, 100.0)
     2000.0 + 4.0 * (hour - then) + match past {
-      :flush => -flushed(then, 95.0, 500.0)
-      :step => flushed(then, 95.0, 500.0)
+      :flush => flush_at(then, 95.0, 500.0)
+      :step => step_at(then, 95.0, 500.0)
       :long_job => if 20.0 < then < 95.0 { 500.0 } else { 0.0 }
       :nightly_job => if then.floor_mod(24.0) > 8.0 { 500.0 } else { 0.0 }
-      :partial_flush => 4.0 * then - flushed(then, 95.0, 220.0)
-      :deep_flush => 4.0 * then - flushed(then, 95.0, 900.0)
+      :partial_flush => 4.0 * then + flush_at(then, 95.0, 220.0)
+      :deep_flush => 4.0 * then + flush_at(then, 95.0, 900.0)
     }
   })
 
@@ -98,8 +84,7 @@ test "a past with no sawtooth in it doesn't keep a stretch from being a leak" {
 }
 
 test "a leak beneath major teeth is found once the stretch has enough of those" {
-  samples =
-    sawtooth(graphs.slow_teeth(299.0), hour => 300.0 + 2.0 * hour + 40.0 * hour.floor_mod(10.0))
+  samples = sawtooth(small_teeth(299.0), hour => 300.0 + 2.0 * hour + 40.0 * hour.floor_mod(10.0))
   expect verdict_on_last(samples, 8h) is :unsure(:may_be_tooth, _)
   expect verdict_on_last(samples, 150h) == :leak
 }
@@ -107,10 +92,10 @@ test "a leak beneath major teeth is found once the stretch has enough of those" 
 test "a floor that has climbed in stairs ever since a fall isn't cleared on one of them" {
   var rng = random.new(each(0..150))
   (stair_hours, rate) = (between(edit rng, 12.0, 48.0), pick(edit rng, [3.0, 10.0]))
-  teeth = draw_teeth(edit rng, 100.0 + stair_hours * between(edit rng, 2.5, 25.0))
+  teeth = draw_clean_teeth(edit rng, 100.0 + stair_hours * between(edit rng, 2.5, 25.0))
   samples = sawtooth(teeth, hour => {
     count = (max(hour - 100.0, 0.0) / stair_hours).floor()
-    900.0 - flushed(hour, 100.0, 500.0) + count * rate * stair_hours
+    900.0 + flush_at(hour, 100.0, 500.0) + count * rate * stair_hours
   })
 
   expect verdict_on_last(samples, each(8h, 12h, 24h)) != :no_leak
@@ -118,8 +103,8 @@ test "a floor that has climbed in stairs ever since a fall isn't cleared on one 
 
 test "stairs are cleared once they've stopped, or if they stay within the tolerance" {
   (mib, hours, is_cleared) = each((100.0, 40.0, false), (100.0, 56.0, true), (12.0, 20.0, true))
-  samples = sawtooth(graphs.slow_teeth(196.0 + hours), hour => {
-    900.0 - flushed(hour, 100.0, 500.0) + mib * ((hour - 100.0).clamp(0.0, 96.0) / 24.0).floor()
+  samples = sawtooth(small_teeth(196.0 + hours), hour => {
+    900.0 + flush_at(hour, 100.0, 500.0) + mib * ((hour - 100.0).clamp(0.0, 96.0) / 24.0).floor()
   })
 
   expect (verdict_on_last(samples, 12h) == :no_leak) == is_cleared
@@ -128,8 +113,8 @@ test "stairs are cleared once they've stopped, or if they stay within the tolera
 test "a smooth climb or one step since a fall doesn't keep a level stretch from being cleared" {
   var rng = random.new(each(0..30))
   (rate, step_mib) = each((4.0, 0.0), (0.0, 400.0))
-  samples = sawtooth(draw_teeth(edit rng, 196.0), hour => {
-    900.0 - flushed(hour, 100.0, 500.0) + rate * min(hour, 172.0) + flushed(hour, 170.0, step_mib)
+  samples = sawtooth(draw_clean_teeth(edit rng, 196.0), hour => {
+    900.0 + flush_at(hour, 100.0, 500.0) + rate * min(hour, 172.0) + step_at(hour, 170.0, step_mib)
   })
 
   expect verdict_on_last(samples, 24h) == :no_leak
@@ -137,7 +122,7 @@ test "a smooth climb or one step since a fall doesn't keep a level stretch from 
 
 test "a floor that comes back in each of the series' periods is no leak, though the stretch's differ" {
   dip_hours = [6.5, 17.0, 5.5, 10.5, 7.5, 23.5, 0.5, 10.5]
-  samples = graphs.days_of(174.02, hour => {
+  samples = readings_before(174.02, hour => {
     is_dip = hour.floor_mod(24.0) == dip_hours[(hour / 24.0).floor().to_int_clamped()]
     300.0 + if is_dip { 0.0 } else { 3.0 * hour }
   })
@@ -198,7 +183,8 @@ fn Staircase.samples(self, teeth: Teeth, share: F64, swing_mib: fn(F64) -> F64) 
 
 test "a staircase is cleared just when it has held for twice the longest time between its steps" {
   var rng = random.new(each(0..30))
-  (stairs, teeth) = (draw_staircase(edit rng, each(Prelude.all), 20.0), draw_teeth(edit rng, 0.0))
+  (stairs, teeth) =
+    (draw_staircase(edit rng, each(Prelude.all), 20.0), draw_clean_teeth(edit rng, 0.0))
   early = stairs.samples(teeth, between(edit rng, 1.0, 1.8), _ => 0.0)
   expect verdict_on_last(early, each(12h, 20h)) != :no_leak
   expect assess(early, Criteria {}).verdict != :no_leak
@@ -208,7 +194,7 @@ test "a staircase is cleared just when it has held for twice the longest time be
 test "nor is it cleared any sooner beneath the day's swing" {
   var rng = random.new(each(0..20))
   stairs = draw_staircase(edit rng, each(Prelude.nothing, Prelude.flush), 80.0)
-  (teeth, day) = (draw_teeth(edit rng, 0.0), Day.all[rng.below(Day.all.size)])
+  (teeth, day) = (draw_clean_teeth(edit rng, 0.0), draw_day(edit rng))
   samples = stairs.samples(teeth, between(edit rng, 1.0, 1.6), hour => 80.0 * day.busyness(hour))
   expect verdict_on_last(samples, 72h, 24h) != :no_leak
 }
@@ -219,19 +205,19 @@ test "one climb that has stopped is cleared, however it went" {
   var rng = random.new(each(0..30))
   (kind, rate) = (each(Climb.all), pick(edit rng, [1.5, 4.0, 20.0]))
   (began, hours) = (pick(edit rng, [0.0, 60.0]), between(edit rng, 60.0, 300.0))
-  whole = sawtooth(draw_teeth(edit rng, began + hours + 24.0), hour => {
+  whole = sawtooth(draw_clean_teeth(edit rng, began + hours + 24.0), hour => {
     time = (hour - began).clamp(0.0, hours)
     300.0 + rate * time + match kind {
       :tapering => rate * time * (1.0 - time / hours)
       :uneven => rate * 2.0 * (time / 4.0).sin()
       :with_bursts => if time < hours and time.floor_mod(24.0) > 21.0 { 500.0 } else { 0.0 }
-      :after_a_step => flushed(hour, 20.0, 200.0)
+      :after_a_step => step_at(hour, 20.0, 200.0)
       else => 0.0
     }
   })
 
   samples = whole.filter(sample => {
-    time = F64(sample.at_ms) / 3_600_000.0 - began
+    time = hour_of(sample) - began
     kind != :with_gaps or time > hours or time.floor_mod(40.0) < 30.0
   })
 
@@ -240,9 +226,9 @@ test "one climb that has stopped is cleared, however it went" {
 
 test "two slow steps since a flush have to hold with no stretch too, though the later half is level" {
   (hours, is_cleared) = each((200.0, false), (220.0, true))
-  samples = sawtooth(graphs.slow_teeth(hours), hour => {
+  samples = sawtooth(small_teeth(hours), hour => {
     risen = [44.0, 99.0].sum(end => (1.0 + (hour - end) / 12.0).clamp(0.0, 1.0))
-    800.0 - flushed(hour, 24.0, 500.0) + 200.0 * risen
+    800.0 + flush_at(hour, 24.0, 500.0) + 200.0 * risen
   })
 
   verdict = assess(samples, Criteria {}).verdict
@@ -261,14 +247,14 @@ test "a sawtooth on a flat floor is never a leak, with any options or none" {
 
   (count, rate) = (2 + rng.below(4), pick(edit rng, [4.0, 10.0]))
   quiet_hours = tooth_hours * pick(edit rng, [0.0, 1.0, 3.0, 8.0])
-  teeth =
-    draw_teeth(edit rng, quiet_hours + tooth_hours * (F64(count) - between(edit rng, 0.01, 0.2)))
+  teeth = draw_clean_teeth(
+    edit rng,
+    quiet_hours + tooth_hours * (F64(count) - between(edit rng, 0.01, 0.2)),
+  )
   scales =
     List.filled_by(count, at => if at < count - 1 { 1.0 } else { between(edit rng, 1.0, 1.3) })
-  (day, swing_mib) = (
-    Day.all[rng.below(Day.all.size)],
-    if period is none { 0.0 } else { pick(edit rng, [0.0, 80.0]) },
-  )
+  (day, swing_mib) =
+    (draw_day(edit rng), if period is none { 0.0 } else { pick(edit rng, [0.0, 80.0]) })
   samples = sawtooth(teeth, hour => {
     time = max(hour - quiet_hours, 0.0)
     scale = scales[(time / tooth_hours).floor().to_int_clamped()]
@@ -285,7 +271,7 @@ test "a sawtooth on a flat floor is never a leak, with any options or none" {
 test "a floor whose major lows keep climbing is a leak, however few of them there are" {
   var rng = random.new(each(0..20))
   rate = pick(edit rng, [2.0, 3.0])
-  samples = sawtooth(draw_teeth(edit rng, 103.8), hour => {
+  samples = sawtooth(draw_clean_teeth(edit rng, 103.8), hour => {
     time = max(hour - 26.0, 0.0)
     300.0 + rate * time + 4.0 * time.floor_mod(26.0)
   })

@@ -1,6 +1,6 @@
 import ./cycles { blur_kib, find_cycles }
 import ./floor { extract_floor }
-import ./graphs { Day, Teeth, days_of, sawtooth }
+import ./graphs { Day, Teeth, readings_before, sawtooth }
 import ./series { Sample }
 
 fn traffic_of(samples: [Sample]) -> Traffic? {
@@ -10,14 +10,14 @@ fn traffic_of(samples: [Sample]) -> Traffic? {
 
 test "the swing's height leaves growth out, whenever the watch begins" {
   (day, rate, began) = (each(Day.all), each(-3.0, 0.0, 3.0, 30.0), F64(each(0..24)))
-  samples = days_of(72.0, hour => 300.0 + rate * hour + 80.0 * day.busyness(began + hour))
+  samples = readings_before(72.0, hour => 300.0 + rate * hour + 80.0 * day.busyness(began + hour))
   expect traffic_of(samples) is some(traffic) and 76.0 <= traffic.swing.height_kib / 1024.0 <= 80.5
 }
 
 test "the baseline goes by the quiet hours, however busy the others are" {
   (day, rate) = (each(Day.all), each(0.0, 2.0))
   heights = [80.0, 80.0, 200.0, 80.0, 80.0, 30.0, 30.0]
-  samples = days_of(168.0, hour => {
+  samples = readings_before(168.0, hour => {
     300.0 + rate * hour + heights[(hour / 24.0).floor().to_int_clamped()] * day.busyness(3.0 + hour)
   })
 

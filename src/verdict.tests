@@ -1,6 +1,7 @@
 import random
 import ./assessment { Verdict }
-import ./graphs { Teeth, flushed, graph, pick, sample, sawtooth, slow_teeth }
+import ./draws { pick }
+import ./graphs { Teeth, flush_at, graph, hour_of, sample, sawtooth, small_teeth }
 
 // A day of noisy teeth. A test that calls this runs once for each seed.
 fn day() -> Teeth {
@@ -25,7 +26,7 @@ test "a flat floor is no leak, and a sinking one is unsure" {
 
 test "a range that's only partly below minus the tolerance is too wide" {
   rate = each(-0.9, -1.1)
-  expect verdict_on(slow_teeth(24.0), hour => 200.0 + rate * hour) is :unsure(:imprecise, _)
+  expect verdict_on(small_teeth(24.0), hour => 200.0 + rate * hour) is :unsure(:imprecise, _)
 }
 
 test "both ends of the tolerance are within it" {
@@ -165,23 +166,23 @@ test "any lows at all get a verdict" (lows: List<u32>, pause_ms: u32) {
 }
 
 test "what minor cleanups leave for a major one isn't a leak, but what that leaves is" {
-  teeth = Teeth { hours: 30.9, period_seconds: 61.0, floor_noise_mib: 0.3 }
+  teeth = Teeth { hours: 30.9, cycle_seconds: 61.0, floor_noise_mib: 0.3 }
   expect verdict_on(teeth, hour => 200.0 + 100.0 * hour.floor_mod(1.0)) == :no_leak
   expect verdict_on(teeth, hour => 200.0 + 100.0 * hour.floor_mod(1.0) + 5.0 * hour) == :leak
 }
 
 test "the rise after the only major cleanup so far isn't called a leak" {
   began = each(0.1, 0.5, 0.9)
-  teeth = Teeth { hours: 2.0 - began - 0.05, period_seconds: 61.0, floor_noise_mib: 0.3 }
+  teeth = Teeth { hours: 2.0 - began - 0.05, cycle_seconds: 61.0, floor_noise_mib: 0.3 }
   verdict = verdict_on(teeth, hour => 200.0 + 300.0 * (hour + began).floor_mod(1.0))
   expect verdict is :unsure(_, _)
 }
 
 // Leaks 5 MiB an hour, and empties a cache of 300 MiB at hour 18.
-fn flushed_leak(hour: F64) -> F64 { 600.0 + 5.0 * hour - flushed(hour, 18.0, 300.0) }
+fn flushed_leak(hour: F64) -> F64 { 600.0 + 5.0 * hour + flush_at(hour, 18.0, 300.0) }
 
 test "a climb with a flush in it isn't said to have risen in steps" {
-  expect verdict_on(slow_teeth(48.0), flushed_leak) is :unsure(doubt, _) and doubt != :stepping
+  expect verdict_on(small_teeth(48.0), flushed_leak) is :unsure(doubt, _) and doubt != :stepping
 }
 
 fn holds_rate(assessment: Assessment, mib_an_hour: F64) -> Bool {
@@ -196,8 +197,8 @@ test "a flush doesn't clear a leak, and the range holds its rate" {
     (600.0, 3.0, [16.0, 19.0][..], 200.0),
   )
 
-  samples = sawtooth(slow_teeth(24.0), hour => {
-    start + rate * hour - flush_hours.sum(flush_hour => flushed(hour, flush_hour, mib))
+  samples = sawtooth(small_teeth(24.0), hour => {
+    start + rate * hour + flush_hours.sum(flush_hour => flush_at(hour, flush_hour, mib))
   })
 
   assessment = assess(samples, Criteria {})
@@ -206,15 +207,15 @@ test "a flush doesn't clear a leak, and the range holds its rate" {
 }
 
 test "it asks to watch until a flush has been regained, and then finds the leak" {
-  expect verdict_on(slow_teeth(24.0), flushed_leak) is :unsure(:regaining, wait)
+  expect verdict_on(small_teeth(24.0), flushed_leak) is :unsure(:regaining, wait)
     and 54h < wait < 56h
-  expect verdict_on(slow_teeth(77.0), flushed_leak) is :unsure(:regaining, _)
-  expect verdict_on(slow_teeth(80.0), flushed_leak) == :leak
+  expect verdict_on(small_teeth(77.0), flushed_leak) is :unsure(:regaining, _)
+  expect verdict_on(small_teeth(80.0), flushed_leak) == :leak
 }
 
 test "a cache that refills after a flush is no leak, once the floor has held since" {
   verdict = verdict_on(day(), hour => {
-    600.0 - flushed(hour, 4.0, 300.0) + 100.0 * (hour - 4.0).clamp(0.0, 3.0)
+    600.0 + flush_at(hour, 4.0, 300.0) + 100.0 * (hour - 4.0).clamp(0.0, 3.0)
   })
 
   expect verdict == :no_leak
@@ -243,7 +244,7 @@ test "a climb isn't hidden by a fall that was too slow or too brief to count as 
 
 test "a flush doesn't cancel the steps before it" {
   verdict = verdict_on(day(), hour => {
-    800.0 + steps(hour, [2.0, 11.0]) - flushed(hour, 18.0, 800.0)
+    800.0 + steps(hour, [2.0, 11.0]) + flush_at(hour, 18.0, 800.0)
   })
 
   expect verdict is :unsure(:stepping, _)
@@ -251,7 +252,7 @@ test "a flush doesn't cancel the steps before it" {
 
 test "the peaks before a flush don't excuse a climb after the last cleanup" {
   climb = List.filled_by(40, at => sample(86_410 + at * 10, 240.0 + 5.0 * F64(at)))
-  samples = sawtooth(day(), hour => 500.0 - flushed(hour, 18.0, 300.0)) + climb
+  samples = sawtooth(day(), hour => 500.0 + flush_at(hour, 18.0, 300.0)) + climb
   expect assess(samples, Criteria {}).verdict is :unsure(:climbing, _)
 }
 
@@ -268,7 +269,7 @@ data Story {
 // does most harm well inside the watch.
 fn draw_story(edit rng: random.Rng) -> Story {
   teeth = Teeth {
-    ..slow_teeth(pick(edit rng, [24.0, 48.0, 96.0])),
+    ..small_teeth(pick(edit rng, [24.0, 48.0, 96.0])),
     floor_noise_mib: pick(edit rng, [0.0, 1.0]),
     seed: rng.below(1000),
   }
@@ -285,15 +286,16 @@ fn draw_story(edit rng: random.Rng) -> Story {
 
 fn Story.floor_mib(self, hour: F64) -> F64 {
   climb = @rate_before * min(hour, @flush_hour) + @rate_after * max(hour - @flush_hour, 0.0)
-  4000.0 + climb - flushed(hour, @flush_hour, @flush_mib)
+  4000.0 + climb + flush_at(hour, @flush_hour, @flush_mib)
 }
 
 test "a floor that never steps up is never said to have" {
   var rng = random.new(each(0..1000))
   story = draw_story(edit rng)
   (other_hour, other_mib) = (rng.float() * story.teeth.hours, pick(edit rng, [0.0, 5.0, 200.0]))
-  var samples =
-    sawtooth(story.teeth, hour => { story.floor_mib(hour) - flushed(hour, other_hour, other_mib) })
+  var samples = sawtooth(story.teeth, hour => {
+    story.floor_mib(hour) + flush_at(hour, other_hour, other_mib)
+  })
 
   // The floor also climbs unseen during a gap in the readings.
   gap = rng.below(samples.size - 100)
@@ -306,7 +308,7 @@ test "a floor that has climbed ever since its last sudden fall is never cleared"
   story = draw_story(edit rng)
   (earlier_hour, earlier_mib) = (rng.float() * story.flush_hour, pick(edit rng, [0.0, 200.0]))
   verdict = verdict_on(story.teeth, hour => {
-    story.floor_mib(hour) - flushed(hour, earlier_hour, earlier_mib)
+    story.floor_mib(hour) + flush_at(hour, earlier_hour, earlier_mib)
   })
 
   expect verdict != :no_leak
@@ -319,7 +321,7 @@ test "a floor that has regained only part of a flush is unsure, with a range tha
   hours_since = drawn.teeth.hours - flush_hour
   story = Story {
     ..drawn,
-    teeth: slow_teeth(drawn.teeth.hours),  // With noise, one range in a hundred is meant to miss.
+    teeth: small_teeth(drawn.teeth.hours),  // With noise, one range in a hundred is meant to miss.
     flush_hour,
     flush_mib: drawn.flush_mib + drawn.rate_after * hours_since,
   }
@@ -343,7 +345,7 @@ test "once enough has been seen since a flush, a floor is cleared if it holds an
   // The flush comes with a cleanup, and the twelfth low from there on is 3h 40m later. Over so
   // short a time, the blur alone can make the range too wide.
   hours_since = pick(edit rng, [0.1, 3.5, 3.8, 5.0, 30.0])
-  verdict = verdict_on(slow_teeth(story.flush_hour + hours_since), hour => story.floor_mib(hour))
+  verdict = verdict_on(small_teeth(story.flush_hour + hours_since), hour => story.floor_mib(hour))
   if hours_since < 3.7 {
     expect verdict is :unsure(_, _)
   } else if story.rate_after < 0.0 {
@@ -366,7 +368,7 @@ test "a cache isn't called a leak if the cleanups stopped when it was full" {
 }
 
 test "nor if only the major cleanups stopped" {
-  verdict = verdict_on(Teeth { hours: 40.0, period_seconds: 61.0 }, hour => {
+  verdict = verdict_on(Teeth { hours: 40.0, cycle_seconds: 61.0 }, hour => {
     500.0 + if hour < 16.0 { 20.0 * hour + 100.0 * hour.floor_mod(1.0) } else { 320.0 }
   })
 
@@ -374,7 +376,7 @@ test "nor if only the major cleanups stopped" {
 }
 
 test "nor if its last three lows are plainly level" {
-  expect verdict_on(slow_teeth(16.1), hour => 500.0 + 40.0 * min(hour, 15.3)) is :unsure(_, _)
+  expect verdict_on(small_teeth(16.1), hour => 500.0 + 40.0 * min(hour, 15.3)) is :unsure(_, _)
 }
 
 test "three days of rest before an exit aren't left out as its shutdown" {
@@ -396,7 +398,7 @@ test "one spike doesn't excuse a climb of gigabytes after the last cleanup" {
 }
 
 test "a minor tooth that's taller than the major ones isn't taken for a climb" {
-  teeth = Teeth { hours: 14.914, period_seconds: 60.0, height_mib: 400.0, every_seconds: 2 }
+  teeth = Teeth { hours: 14.914, cycle_seconds: 60.0, height_mib: 400.0, every_seconds: 2 }
   samples = sawtooth(teeth, hour => 500.0 + 100.0 * hour.floor_mod(1.0))
   expect assess(samples, Criteria { tolerance: 4096 }).verdict == :no_leak
 }
@@ -404,15 +406,13 @@ test "a minor tooth that's taller than the major ones isn't taken for a climb" {
 test "a major tooth that's lower than earlier ones isn't a leak, though the watch has gaps" {
   watches = [(1.0, 4.99), (6.0, 9.99), (11.0, 14.99), (16.0, 19.99), (21.0, 23.0), (25.1, 29.9)]
   whole = sawtooth(Teeth { hours: 30.0 }, hour => 500.0 + 100.0 * hour.floor_mod(5.0))
-  samples = whole.filter(sample => {
-    watches.any(((from, to)) => from <= F64(sample.at_ms) / 3_600_000.0 <= to)
-  })
+  samples = whole.filter(sample => { watches.any(((from, to)) => from <= hour_of(sample) <= to) })
 
   expect assess(samples, Criteria {}).verdict is :unsure(_, _)
 }
 
 test "a second watch, for as long as it asks, brings the one cycle that was missing" {
-  whole = sawtooth(slow_teeth(12.0), _ => 100.0)
+  whole = sawtooth(small_teeth(12.0), _ => 100.0)
   first = whole[..125]
   :unsure(:too_few_cycles, wait) = assess(first, Criteria {}).verdict else panic("there are 11")
   second = whole[201..].filter(sample => sample.at_ms <= whole[201].at_ms + wait.ms())
