@@ -191,7 +191,7 @@ test "a gap doesn't hide a leak that goes on to either side of it" {
   expect assess(with_gap(whole, from, from + gap_hours), daily).verdict == :leak
 }
 
-test "nor does a long burst of work, at any hour" {
+test "a leak with a long burst of work in it, at any hour, isn't put down to one step" {
   var rng = random.new(each(0..60))
   (from, hours) = (between(edit rng, 30.0, 300.0), between(edit rng, 5.0, 10.0))
   service = draw_service(edit rng, 400.0)
@@ -200,7 +200,7 @@ test "nor does a long burst of work, at any hour" {
   expect verdict is not :unsure(:one_step, _)
 }
 
-test "nor does the flush that it has climbed back from" {
+test "a leak that has climbed back from a flush isn't put down to one step" {
   var rng = random.new(each(0..40))
   service = draw_service(edit rng, 200.0 + between(edit rng, 45.0, 65.0))
   verdict = service.verdict(hour => if hour < 200.0 { 0.0 } else { 20.0 * (hour - 200.0) - 500.0 })

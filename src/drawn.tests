@@ -302,7 +302,7 @@ test "a floor that sinks faster than the tolerance is never cleared, after a flu
   expect assess(samples, Criteria {}, has_ended: true).verdict is :unsure(_, _)
 }
 
-test "nor is it cleared by a step up between two watches" {
+test "a sinking floor isn't cleared by a step up between two watches" {
   var rng = random.new(each(0..300))
   teeth = draw_any_watch(edit rng)
   watches = draw_two_watches(edit rng, teeth)
@@ -377,7 +377,7 @@ test "a brief burst early in the watch doesn't hide a leak, with a flush or with
 
 type NoBurst = climbs_gradually | sinks_gradually | lasts_long | rises_in_gap | falls_in_gap
 
-test "any other earlier height has to be passed" {
+test "a leak has to pass any earlier height that wasn't a brief burst" {
   var rng = random.new(each(0..40))
   var story = draw_burst_story(edit rng)
   (kind, hours, burst) = (each(NoBurst.all), story.teeth.hours, story.burst)
@@ -493,7 +493,7 @@ test "a brief second watch at the old level takes no verdict away" {
     == if rate > 0.0 { :leak } else { :no_leak }
 }
 
-test "nor do they clear a floor that has climbed ever since, though its few new lows are as high" {
+test "the cycles before a flush don't clear a climb since, though its few new lows are as high" {
   var rng = random.new(each(0..50))
   (flush_hour, rate) = (between(edit rng, 100.0, 400.0).floor(), pick(edit rng, [4.0, 20.0]))
   (bare_hours, gap_hours) = (between(edit rng, 20.0, 60.0).floor(), each(0.0, 3.0))

@@ -45,7 +45,7 @@ test "major teeth on a flat floor are never a leak, however little of one is in 
   }
 }
 
-test "nor is a weekly tooth beneath the day's swing" {
+test "a weekly tooth beneath the day's swing is never a leak" {
   var rng = random.new(each(0..30))
   (teeth, day) = (draw_clean_teeth(edit rng, between(edit rng, 420.0, 503.0)), draw_day(edit rng))
   samples = sawtooth(teeth, hour => 300.0 + 3.0 * hour.floor_mod(168.0) + 80.0 * day.busyness(hour))
@@ -191,7 +191,7 @@ test "a staircase is cleared just when it has held for twice the longest time be
   expect verdict_on_last(stairs.samples(teeth, 2.3, _ => 0.0), 40h) == :no_leak
 }
 
-test "nor is it cleared any sooner beneath the day's swing" {
+test "a staircase isn't cleared any sooner beneath the day's swing" {
   var rng = random.new(each(0..20))
   stairs = draw_staircase(edit rng, each(Prelude.nothing, Prelude.flush), 80.0)
   (teeth, day) = (draw_clean_teeth(edit rng, 0.0), draw_day(edit rng))

@@ -86,7 +86,7 @@ test "steps that may come again aren't cleared in the lull between them" {
   expect verdict_on(day(), hour => steps(hour, [2.0, 11.0])) is :unsure(:stepping, _)
 }
 
-test "nor are slow rises, but they aren't called sudden steps" {
+test "slow rises that may come again aren't cleared, but aren't called sudden steps" {
   verdict = verdict_on(day(), hour => {
     200.0 + 25.0 * ((hour - 1.0).clamp(0.0, 2.0) + (hour - 10.0).clamp(0.0, 2.0))
   })
@@ -206,7 +206,7 @@ test "a flush doesn't clear a leak, and the range holds its rate" {
   expect holds_rate(assessment, rate)
 }
 
-test "it asks to watch until a flush has been regained, and then finds the leak" {
+test "a leak is unsure until it has regained a flush, and that's the time that's asked for" {
   expect verdict_on(small_teeth(24.0), flushed_leak) is :unsure(:regaining, wait)
     and 54h < wait < 56h
   expect verdict_on(small_teeth(77.0), flushed_leak) is :unsure(:regaining, _)
@@ -367,7 +367,7 @@ test "a cache isn't called a leak if the cleanups stopped when it was full" {
   expect assess(samples, Criteria {}, has_ended: true).verdict is :unsure(_, _)
 }
 
-test "nor if only the major cleanups stopped" {
+test "a cache isn't called a leak if only the major cleanups stopped when it was full" {
   verdict = verdict_on(Teeth { hours: 40.0, cycle_seconds: 61.0 }, hour => {
     500.0 + if hour < 16.0 { 20.0 * hour + 100.0 * hour.floor_mod(1.0) } else { 320.0 }
   })
@@ -375,7 +375,7 @@ test "nor if only the major cleanups stopped" {
   expect verdict is :unsure(_, _)
 }
 
-test "nor if its last three lows are plainly level" {
+test "a cache isn't called a leak if its last three lows are plainly level" {
   expect verdict_on(small_teeth(16.1), hour => 500.0 + 40.0 * min(hour, 15.3)) is :unsure(_, _)
 }
 
