@@ -1,4 +1,4 @@
-import ./graphs { graph }
+import ./test_helpers/graphs { graph }
 
 test "the floor is marked where each cycle ends" {
   samples = graph([1, 5, 2, 6, 3, 8, 4, 10])

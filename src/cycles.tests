@@ -1,4 +1,4 @@
-import ./graphs { Day, Teeth, graph, readings_before, sample, sawtooth }
+import ./test_helpers/graphs { Day, Teeth, graph, readings_before, sample, sawtooth }
 
 const one_mib = 1024
 

@@ -1,6 +1,6 @@
 import ./cycles { blur_kib, find_cycles }
 import ./floor { extract_floor }
-import ./graphs { Teeth, sawtooth }
+import ./test_helpers/graphs { Teeth, sawtooth }
 
 fn growth_of(teeth: Teeth, mib_per_hour: F64) -> Growth {
   samples = sawtooth(teeth, hour => 200.0 + mib_per_hour * hour)

@@ -1,5 +1,5 @@
 import system { FakeDisk }
-import ./fake_proc { FakeProcess, FakeThread }
+import ./test_helpers/fake_proc { FakeProcess, FakeThread }
 
 with Fs, Disk, FileInfo, FileControl = FakeDisk.new()
 

@@ -1,6 +1,6 @@
 import random
-import ./draws { draw_day, pick }
-import ./graphs { Day, Teeth, sawtooth, small_teeth }
+import ./test_helpers/draws { draw_day, pick }
+import ./test_helpers/graphs { Day, Teeth, sawtooth, small_teeth }
 
 // Two to four days of teeth, on a floor that has made all of its move by a third of the way.
 fn explain_move(edit rng: random.Rng, mib: F64, share_done: fn(F64) -> F64) -> Text {

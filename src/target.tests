@@ -1,5 +1,5 @@
 import system { FakeDisk }
-import ./fake_proc { FakeProcess }
+import ./test_helpers/fake_proc { FakeProcess }
 
 with Fs, Disk, FileInfo, FileControl = FakeDisk.new()
 

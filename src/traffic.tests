@@ -1,7 +1,7 @@
 import ./cycles { blur_kib, find_cycles }
 import ./floor { extract_floor }
-import ./graphs { Day, Teeth, readings_before, sawtooth }
 import ./series { Sample }
+import ./test_helpers/graphs { Day, Teeth, readings_before, sawtooth }
 
 fn traffic_of(samples: [Sample]) -> Traffic? {
   cycles = find_cycles(samples, 1024, 24h)

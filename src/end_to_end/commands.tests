@@ -1,9 +1,9 @@
 // Helpers for the tests in this folder, which run the real main on a simulated machine.
 import server/scenarios { CommandResult, run_command, wait }
-import /src/fake_proc { FakeProcess }
-import /src/graphs { Day, Teeth, sawtooth }
 import /src/recording
 import /src/series { Sample }
+import /src/test_helpers/fake_proc { FakeProcess }
+import /src/test_helpers/graphs { Day, Teeth, sawtooth }
 
 pub fn report_on(lines: Str, options: Str = "") -> CommandResult {
   run_command("report - {options}", input: "{recording.header}\n{lines}")

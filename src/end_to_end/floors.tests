@@ -1,11 +1,11 @@
 // What `report` says of floors that fall, sink, burst or climb.
 import math
 import server/scenarios { CommandResult }
-import /src/graphs {
-  Teeth, flush_at, readings_through, sample, sawtooth, small_teeth, teeth_every, with_gap,
-}
 import /src/main
 import /src/series { Sample }
+import /src/test_helpers/graphs {
+  Teeth, flush_at, readings_through, sample, sawtooth, small_teeth, teeth_every, with_gap,
+}
 import ./commands { is_unsure_because, lines_for, report_on, report_on_days, report_on_run }
 
 // A floor that starts at 600 MiB, and gives back `flush_mib` at hour 18.

@@ -1,13 +1,13 @@
 // What `--last` does.
 import random
 import server/scenarios { read_file, run_command, start_command, wait }
-import /src/fake_proc { FakeProcess }
-import /src/graphs {
-  Teeth, flush_at, readings_through, sawtooth, small_teeth, step_at, teeth_every, with_gap,
-}
 import /src/main
 import /src/recording
 import /src/series { Sample }
+import /src/test_helpers/fake_proc { FakeProcess }
+import /src/test_helpers/graphs {
+  Teeth, flush_at, readings_through, sawtooth, small_teeth, step_at, teeth_every, with_gap,
+}
 import ./commands { is_unsure_because, lines_for, play_teeth, readers, report_on, report_on_run }
 
 // Three flat days, and then one that leaks 4 MiB an hour.

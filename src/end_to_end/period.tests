@@ -2,9 +2,11 @@
 import server/scenarios { run_command }
 import /src/chart
 import /src/cycles
-import /src/fake_proc { FakeProcess }
-import /src/graphs { Day, Teeth, readings_before, readings_through, sawtooth, step_at, with_gap }
 import /src/main
+import /src/test_helpers/fake_proc { FakeProcess }
+import /src/test_helpers/graphs {
+  Day, Teeth, readings_before, readings_through, sawtooth, step_at, with_gap,
+}
 import ./commands {
   is_unsure_because, lines_for, readers, report_on, report_on_days, report_on_run,
 }

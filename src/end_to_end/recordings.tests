@@ -1,8 +1,8 @@
 // How a recording is read, added to and kept safe.
 import server/scenarios { CommandResult, read_file, run_command, start_command, wait, write_file }
-import /src/fake_proc { FakeProcess }
 import /src/main
 import /src/recording
+import /src/test_helpers/fake_proc { FakeProcess }
 import ./commands { refusal, report_on }
 
 test "a report has a part for each series, and passes over damaged lines" with scenarios {

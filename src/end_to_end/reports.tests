@@ -1,7 +1,7 @@
 // What `report` says and exits with, for the plain options, swap, gaps and restarts.
 import server/scenarios
-import /src/graphs { Teeth, sample, sawtooth, small_teeth, with_gap }
 import /src/main
+import /src/test_helpers/graphs { Teeth, sample, sawtooth, small_teeth, with_gap }
 import ./commands { lines_for, report_on, report_on_run, run_of }
 
 test "each verdict has its words and its exit code" with scenarios {

@@ -3,8 +3,8 @@ import random
 import server/scenarios {
   CommandResult, DiskFault, read_file, remove_file, run_command, start_command, wait, write_file,
 }
-import /src/fake_proc { FakeProcess, FakeThread, exiting }
 import /src/main
+import /src/test_helpers/fake_proc { FakeProcess, FakeThread, exiting }
 import ./commands { play_teeth, refusal }
 
 // Linux's count of resident pages is inexact, and mremap counts a moving block twice for a moment.

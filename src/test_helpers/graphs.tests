@@ -1,7 +1,7 @@
 // Made-up memory graphs for the tests.
 import math
 import random
-import ./series { Sample }
+import /src/series { Sample }
 
 pub fn sample(seconds: Int, mib: F64) -> Sample {
   Sample { at_ms: seconds * 1000, held_kib: (mib * 1024.0).to_int() else panic("a huge size") }

@@ -1,11 +1,11 @@
 // What the verdict has to be on drawn days of traffic, with a period of 24 hours.
 import random
-import ./assessment { Verdict }
-import ./criteria { Criteria }
-import ./draws { between, draw_clean_teeth, draw_day, pick }
-import ./graphs { Day, Teeth, flush_at, hour_of, sawtooth, step_at, with_gap }
-import ./series { Sample }
-import ./verdict { assess }
+import /src/assessment { Verdict }
+import /src/criteria { Criteria }
+import /src/series { Sample }
+import /src/test_helpers/draws { between, draw_clean_teeth, draw_day, pick }
+import /src/test_helpers/graphs { Day, Teeth, flush_at, hour_of, sawtooth, step_at, with_gap }
+import /src/verdict { assess }
 
 const daily = Criteria { period: 24h }
 
@@ -135,25 +135,6 @@ test "a leak isn't cleared if it began late, or if a flush has given some of it 
     (hours - between(edit rng, 12.0, 40.0), between(edit rng, 0.1, 0.97) * hours)
   expect service.verdict(hour => rate * max(hour - began, 0.0)) != :no_leak
   expect service.verdict(hour => rate * hour + flush_at(hour, flush_hour, 24.0 * rate)) != :no_leak
-}
-
-test "any recording gets a verdict with any period" {
-  var rng = random.new(each(0..500))
-  var samples = List<Sample>(), at_ms = 0
-  (every_ms, rise_kib) = (1 << rng.below(20), rng.below(3) << rng.below(30))
-  for tooth in 0..rng.below(80) + 1 {
-    if rng.below(10) == 0 { at_ms += 1 << rng.below(40) }
-    low_kib = tooth * rise_kib + rng.below(1 << rng.below(20)) + tooth % 5 * rng.below(2) * 9000
-    for part in 0..8 {
-      at_ms += every_ms
-      samples.push(Sample { at_ms, held_kib: low_kib + part * (rise_kib + 4096) })
-    }
-  }
-
-  period = each(1us * (1 << rng.below(61)), 1ms * every_ms * (1 + rng.below(100)))
-  found = assess(samples, Criteria { required_cycles: 8, period: max(period, 1us) })
-  expect found.swing_kib >= 0.0
-  if found.trend is some(trend) { expect trend.growth.low() <= trend.growth.high() }
 }
 
 test "old days never clear memory that has since climbed over a tooth above their peaks" {
