@@ -74,11 +74,9 @@ pub spec fn Evidence.is_latest(self, trend: Trend) -> Bool {
     and identical(trend.growth, measure_growth(@floor.last_items(trend.cycle_count), @blur_kib))
 }
 
-// A quarter more than was watched, since less would hardly change the evidence.
-pub fn Evidence.least_wait(self) -> Duration { watched(@samples) / 4 }
-
+// Asks for at least a quarter more than was watched, since less would hardly change the evidence.
 pub fn Evidence.unsure(self, doubt: Doubt, more: Duration) -> Verdict {
-  :unsure(doubt, as_wait(max(more, @least_wait())))
+  :unsure(doubt, as_wait(max(more, watched(@samples) / 4)))
 }
 
 // Adds what the report needs to explain a verdict.

@@ -1,7 +1,6 @@
 // With a period, a floor that keeps coming back down to one level is no leak, whatever it does in
 // between.
-import /src/assessment { Verdict, as_wait }
-import /src/criteria { Criteria }
+import /src/criteria { Tolerance }
 import /src/cycles { Cycle }
 import /src/hours { in_hours }
 import /src/periods { Period, whole_periods }
@@ -17,27 +16,24 @@ pub spec fn comes_back_each_period(samples: [Sample], cycles: [Cycle], period: P
   }
 }
 
-// A leak raises even the lowest low of a period, by more than is tolerated in that time. This asks
-// for one more period, or for `least_wait` if that's longer.
-pub fn came_back(
+// Whether the floor has been near its lowest since the last whole period began. A leak raises even
+// the lowest low of a period, by more than is tolerated in that time.
+//
+// `check_repeats` asks this of the cycles that were judged, and `check_whole_series` of all of
+// them, whose periods begin at other times than a stretch's. Both then wait for one more period,
+// but the first asks for a quarter more watching if that's longer.
+pub fn has_come_back(
   samples: [Sample],
   cycles: [Cycle],
-  criteria: Criteria,
-  least_wait: Duration = 0s,
-) -> Verdict? {
-  period = try criteria.period
-  tolerated_kib = (F64(criteria.tolerance) * in_hours(period)).to_int_clamped(0, 1 << 48)
-  if not has_come_back(samples, cycles, period, tolerated_kib) { return none }
-  :unsure(:came_back, as_wait(max(period, least_wait)))
-}
-
-// Whether the floor has been within `near_kib` of its lowest since the last whole period began.
-fn has_come_back(samples: [Sample], cycles: [Cycle], period: Period, near_kib: Size) -> Bool {
+  period: Period,
+  tolerance: Tolerance,
+) -> Bool {
   claim if comes_back_each_period(samples, cycles, period) { result }
 
   last = period_count(samples, period) - 1
   if last < 0 { return true }
 
+  near_kib: Size = (F64(tolerance) * in_hours(period)).to_int_clamped(0, 1 << 48)
   lowest = cycles.min_by(cycle => samples[cycle.end].held_kib) else return false
   cycles.any(cycle => {
     period_number(samples, cycle.end, period) >= last

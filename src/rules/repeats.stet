@@ -2,7 +2,7 @@
 import /src/assessment { Assessment, Verdict }
 import /src/evidence { Evidence }
 import /src/promises { is_no_leak_if_it_comes_back }
-import ./comeback { came_back }
+import ./comeback { has_come_back }
 import ./quiet_hours { low_quiet, odd_ending, rare_quiet, regained_flush }
 import ./recent_move { recent_move }
 import ./single_rise { grew_by_one_step, grew_in_one_period }
@@ -18,11 +18,12 @@ pub fn check_repeats(evidence: Evidence, take found: Assessment) -> Assessment {
 
   period = evidence.criteria.period else return found
   doubted: Verdict? = match found.verdict {
+    :leak
+      if has_come_back(evidence.samples, evidence.cycles, period, evidence.criteria.tolerance) =>
+        evidence.unsure(:came_back, period)
     :leak => {
-      Evidence { samples, cycles, criteria, .. } = evidence
       trend = found.trend else panic("a verdict has a range")
-      came_back(samples, cycles, criteria, least_wait: evidence.least_wait())
-        else rare_quiet(evidence, period)
+      rare_quiet(evidence, period)
         else grew_in_one_period(evidence, trend, period)
         else grew_by_one_step(evidence, trend, period)
     }

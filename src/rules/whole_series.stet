@@ -1,12 +1,12 @@
 // The cycles behind a range may be just one tooth or one stair of a longer story. So the whole
 // series can hold a verdict back, but it gives none and changes nothing else.
-import /src/assessment { Assessment }
+import /src/assessment { Assessment, Verdict, as_wait }
 import /src/criteria { Criteria }
 import /src/cycles { find_cycles, usual_cycle_time }
 import /src/promises { is_no_leak_if_it_comes_back }
 import /src/series { Sample }
 import /src/stretch { in_stretch, is_cut, stretch_start }
-import ./comeback { came_back }
+import ./comeback { has_come_back }
 import ./stairs { may_be_stair }
 import ./teeth { may_be_tooth }
 
@@ -23,6 +23,7 @@ pub fn check_whole_series(
     or (found.verdict is :no_leak and result.verdict is :unsure(:may_be_stair, _))
     or (found.verdict is :leak
       and result.verdict is :unsure(:came_back, _)
+      and criteria.period is not none
       and stretch_start(samples, criteria.last) > 0)
   claim if stretch_start(samples, criteria.last) > 0 {
     cycles = find_cycles(samples, criteria.min_drop, criteria.period)
@@ -40,12 +41,12 @@ pub fn check_whole_series(
   }
 
   length = trend_length(found, in_stretch(samples, criteria.last))
-  doubted = if found.verdict == :no_leak {
+  doubted: Verdict? = if found.verdict == :no_leak {
     may_be_stair(samples, cycles, length, criteria)
-  } else if was_cut and came_back(samples, cycles, criteria) is some(doubt) {
-    // The series' periods begin at other times than the stretch's. This asks for just one
-    // more of them, however long the watch was.
-    doubt
+  } else if was_cut
+      and criteria.period is some(period)
+      and has_come_back(samples, cycles, period, criteria.tolerance) {
+    :unsure(:came_back, as_wait(period))
   } else {
     may_be_tooth(samples, length, criteria)
   }
